@@ -2,17 +2,27 @@
 import json { Json }
 import server/http { Request, SignedIn }
 import server/verbs { Verbs }
-import ./diagram { NodeKind }
+import ./diagram { Meters, NodeKind, Pipe }
 import ./state { database }
 
 pub fn add_routes(edit router: http.Router<Text>) { router.read("GET /diagram", show_diagram) }
 
 data NodeView { name: Text, kind: NodeKind }
-data DiagramView is Json { nodes: List<NodeView> }
+data PipeView { name: Text, from: Text, to: Text, length: Meters }
+data DiagramView is Json { revision: Int, nodes: List<NodeView>, pipes: List<PipeView> }
 
 // It isn't paged, since a technician takes all of one revision into the field.
 fn show_diagram(_: SignedIn<Text>, request: Request) -> DiagramView {
-  database.read(request, state => DiagramView {
-    nodes: state.diagram.nodes.all().map(row => NodeView { name: row.key(), kind: row.value() }),
+  database.read(request, state => {
+    diagram = state.diagram
+    DiagramView {
+      revision: diagram.revision,
+      nodes: diagram.nodes.all().map(row => NodeView { name: row.key(), kind: row.value() }),
+      pipes: diagram.pipes.all().map(row => pipe_view(row.key(), row.value())),
+    }
   })
+}
+
+fn pipe_view(name: Str, pipe: Pipe) -> PipeView {
+  PipeView { name, from: pipe.route.from, to: pipe.route.to, length: pipe.route.length }
 }

@@ -11,12 +11,14 @@ import server/members
 import server/saved_state
 import ./accounts
 import ./diagram_routes
+import ./markup_routes
 import ./roles { Role }
 import ./state { database }
 
 fn add_routes(edit router: http.Router<Text>) {
   accounts.add_routes(edit router)
   diagram_routes.add_routes(edit router)
+  markup_routes.add_routes(edit router)
   router.health("/healthz", () => true)
 }
 

@@ -1,0 +1,102 @@
+// The routes that take markups and show their history.
+import error
+import json { Json }
+import server/http { Created, Reply, Request, Response, SignedIn }
+import server/saved_state { Tx }
+import server/verbs { Verbs }
+import ./diagram { Name }
+import ./edits { Edit, Outcome, Refused }
+import ./merge
+import ./state { database, Markup, State }
+
+pub fn add_routes(edit router: http.Router<Text>) {
+  router.read("GET /markups", list_markups)
+  router.read("GET /markups/:revision", show_markup)
+  router.with(http.Options { max_body: 1 << 20 }, group => {
+    group.write("POST /markups", post_markup)
+  })
+}
+
+type Note = Text where it.size <= 2_000
+type Edits = List<Edit> where 1 <= it.size <= 1_000, "must have 1 to 1,000 edits"
+
+// The sender chooses `name`, so that a markup can be sent again, however long after.
+data NewMarkup is Json { name: Name, base_revision: Size, note: Note = "", edits: Edits }
+
+data Receipt is Json {
+  revision: Int,
+  name: Text,
+  author: Text,
+  merged_at: Moment,
+  base_revision: Int,
+  note: Text,
+  edits: List<Edit>,
+  outcomes: List<Outcome>,
+}
+
+fn receipt(revision: Int, markup: Markup) -> Receipt {
+  Receipt {
+    revision,
+    name: markup.name,
+    author: markup.author_name,
+    merged_at: markup.merged_at,
+    base_revision: markup.base_revision,
+    note: markup.note,
+    edits: markup.edits,
+    outcomes: markup.outcomes,
+  }
+}
+
+fn post_markup(caller: SignedIn<Text>, request: Request, new: NewMarkup) -> Response {
+  database.write(request, caller, (state, tx) => submit(edit state, tx, new))
+}
+
+fn submit(edit state: State, tx: Tx, new: NewMarkup) -> Response {
+  if state.markups.find(it => it.sent_as, (tx.user_id, new.name)) is some((revision, earlier)) {
+    if earlier.base_revision != new.base_revision or earlier.edits != new.edits {
+      fail error.conflict("you've sent another markup under that name", code: "name_reused")
+    }
+
+    return http.json_of(200, receipt(revision, earlier))
+  }
+
+  if new.base_revision > state.diagram.revision {
+    fail error.conflict("the diagram hasn't reached that revision", code: "unknown_revision")
+  }
+
+  outcomes = merge.merge(edit state.diagram, new.edits) catch refused { fail explain(refused) }
+  author = tx.members.get(tx.user_id) else panic("a member is never removed")
+  markup = Markup {
+    name: new.name,
+    author_id: author.id,
+    author_name: author.name,
+    merged_at: tx.now,
+    base_revision: new.base_revision,
+    note: new.note,
+    edits: new.edits,
+    outcomes,
+  }
+
+  state.markups.insert(state.diagram.revision, markup)
+  Created(receipt(state.diagram.revision, markup)).respond()
+}
+
+fn explain(refused: Refused) -> error.Error {
+  failure = error.new(422, "{refused.mistake.message}", code: "{refused.mistake}")
+  error.with_field(failure, "edits[{refused.edit_index}]")
+}
+
+fn show_markup(_: SignedIn<Text>, revision: Int) -> Receipt {
+  receipt(revision, error.found(database.state().markups.get(revision)))
+}
+
+type PageSize = Int where 1 <= it <= 100
+data Wanted is http.Query { after: Size = 0, limit: PageSize = 20 }
+data History is Json { markups: List<Receipt> }
+
+fn list_markups(_: SignedIn<Text>, request: Request, wanted: Wanted) -> History {
+  database.read(request, state => {
+    rows = state.markups.all().after(wanted.after).limit(wanted.limit)
+    History { markups: rows.map(row => receipt(row.key(), row.value())) }
+  })
+}
