@@ -4,23 +4,39 @@ import ./diagram { Meters, Name, NodeKind }
 
 pub type Length = Meters where it > 0
 
+// A Name, or one that the service made for a piece.
+pub type PipeName = Text where 1 <= it.size <= 64
+
 pub data AddNode { name: Name, kind: NodeKind }
 pub data AddPipe { name: Name, from: Name, to: Name, length: Length }
 
-pub type Edit = add_node(AddNode) | add_pipe(AddPipe)
+// Puts a tee at a point on a pipe. `node` becomes a junction, unless there's a node of that name.
+pub data SplitPipe { pipe: PipeName, at: Meters, node: Name }
+
+pub type Edit = add_node(AddNode) | add_pipe(AddPipe) | split_pipe(SplitPipe)
 pub Edit is Json { tag = :member("edit") }
 
 pub type Effect =
   | applied
+  | relocated  // It was applied to a pipe that has replaced the one it names.
   | unchanged  // The diagram already said so.
   | overruled  // It would have taken away a gas source.
 
-pub data Outcome { effect: Effect }
+// `pipe` and `at` say where the edit landed, and `pieces` names the two halves of a split.
+pub data Outcome {
+  effect: Effect,
+  pipe: Text? = none,
+  at: Meters? = none,
+  pieces: List<Text>? = none,
+}
+
 pub Outcome is Json
 
 // Why an edit makes no sense. Its whole markup is then refused.
 pub table Mistake | message: Literal {
   unknown_node    | "names a node that isn't in the diagram"
+  unknown_pipe    | "names a pipe that the diagram has never had"
+  off_the_pipe    | "is past the end of the pipe that it names"
   name_taken      | "gives a new pipe the name of another"
 }
 

@@ -1,12 +1,16 @@
 // Short ways to write edits, for the other tests.
-import ./diagram { Diagram, Name, NodeKind }
-import ./edits { AddNode, AddPipe, Edit, Length }
+import ./diagram { Diagram, Meters, Name, NodeKind }
+import ./edits { AddNode, AddPipe, Edit, Length, PipeName, SplitPipe }
 import ./merge
 
 pub fn node(name: Name, kind: NodeKind) -> Edit { :add_node(AddNode { name, kind }) }
 
 pub fn pipe(name: Name, from: Name, to: Name, length: Length) -> Edit {
   :add_pipe(AddPipe { name, from, to, length })
+}
+
+pub fn split(pipe_name: PipeName, at: Meters, node_name: Name) -> Edit {
+  :split_pipe(SplitPipe { pipe: pipe_name, at, node: node_name })
 }
 
 // The well W feeds the separator S by the pipe P. The junction J has no pipes yet.
@@ -16,7 +20,15 @@ pub fn first_edits() -> List<Edit> {
 
 // Those edits, as revision 1.
 pub fn small_field() -> Diagram {
-  var diagram = Diagram {}
+  var diagram = Diagram()
   _ = merge.merge(edit diagram, first_edits())
   diagram
+}
+
+// The pipes in the order of their names, as in "P W-S 1000.00".
+pub fn pipes_of(diagram: Diagram) -> List<Text> {
+  diagram.pipes.all().map(row => {
+    route = row.value().route
+    "{row.key()} {route.from}-{route.to} {route.length}"
+  })
 }

@@ -24,7 +24,7 @@ pub MarkupIndexes is store.Indexes<Int, Markup> {
 }
 
 pub type State {
-  pub diagram: Diagram = Diagram {},
+  pub diagram: Diagram = Diagram(),
   // A markup's key is the revision that it made.
   pub markups: store.Table<Int, Markup, store.InMemory, MarkupIndexes> = store.Table(),
 }
