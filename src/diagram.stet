@@ -1,4 +1,4 @@
-// The gas field's diagram: nodes, and the pipes between them.
+// The gas field's diagram: nodes, the pipes between them, and the valves along those pipes.
 import json { Json }
 import server/store
 
@@ -26,18 +26,53 @@ pub table NodeKind.is_source(self) -> Bool {
 // A pipe's ends and length never change, so its name says what a technician was looking at.
 pub data Route { from: Text, to: Text, length: Meters }
 
+// Why a pipe or a valve is disputed.
+pub type Reason =
+  | challenged         // Someone doubts it.
+  | contested_removal  // One report says that it's gone, and another that it's there.
+  | two_places         // It has been reported in two places.
+  | at_a_tee           // The valve is at the same point as a tee, and may be on either side.
+
+// The markup of that revision says who raised it.
+pub data Dispute { reason: Reason, revision: Int }
+pub Dispute is Json
+
 // `reported` is the last revision in which someone said that the pipe is there.
 pub data Pipe { route: Route, reported: Int }
+
+// A valve that's been removed keeps its row, so that a later report of it can be seen to conflict.
+// `reported` is the last revision in which someone said where it is, or that it's gone.
+pub data Valve {
+  pipe: Text,
+  at: Meters,
+  reported: Int,
+  is_removed: Bool = false,
+  disputes: List<Dispute> = [],
+}
+
+pub data ValveIndexes { pipe: store.Index<Text> }
+
+pub ValveIndexes is store.Indexes<Text, Valve> {
+  fn add_keys(edit self, _name: Text, valve: Valve) {
+    if not valve.is_removed { @pipe.add(valve.pipe) }
+  }
+}
 
 // What became of a pipe that's no longer in the diagram.
 pub type Fate = split(Pieces)
 pub data Pieces { at: Meters, first: Text, second: Text }
 pub data FormerPipe { route: Route, fate: Fate }
 
+// The piece that has a point of the whole pipe, and how far along that piece it is.
+pub fn Pieces.find(self, point: Meters) -> (Text, Meters) {
+  if point <= @at { (@first, point) } else { (@second, point - @at) }
+}
+
 pub type Diagram {
   pub revision: Int = 0,  // Each markup adds one.
   pub nodes: store.Table<Text, NodeKind> = store.Table(),
   pub pipes: store.Table<Text, Pipe> = store.Table(),
+  pub valves: store.Table<Text, Valve, store.InMemory, ValveIndexes> = store.Table(),
   // These are kept for good, since an offline edit or a saved plan may still name one.
   pub former_pipes: store.Table<Text, FormerPipe> = store.Table(),
   names_made: Int = 0,
@@ -54,6 +89,23 @@ pub fn Diagram.route_of(self, name: Str) -> Route? {
 
 pub fn Diagram.pipe(self, name: Str) -> Pipe {
   @pipes.get(name) else panic("the caller has found this pipe in the diagram")
+}
+
+// Returns none unless the valve is in the diagram now.
+pub fn Diagram.valve(self, name: Str) -> Valve? {
+  valve = try @valves.get(name)
+  if valve.is_removed or not @pipes.has(valve.pipe) { none } else { valve }
+}
+
+pub fn Diagram.valves_on(self, pipe: Str) -> List<(Text, Valve)> {
+  @valves.all_with_key(it => it.pipe, pipe).to_list()
+}
+
+pub fn Diagram.is_disputed(self, valve: Valve) -> Bool { not valve.disputes.is_empty() }
+
+pub fn Diagram.dispute_valve(edit self, name: Str, reason: Reason) {
+  dispute = Dispute { reason, revision: @revision }
+  _ = @valves.update(name, valve => { _ = valve.disputes.push_unique(dispute) })
 }
 
 // Makes a name such as P~7 for a pipe that comes from P. Nobody can choose a name with a ~ in it.
@@ -75,5 +127,11 @@ pub fn Diagram.split(edit self, name: Str, at: Meters, node: Str) -> Pieces {
 
   @pipes.remove(name)
   @former_pipes.insert(name, FormerPipe { route: pipe.route, fate: :split(pieces) })
+  for (valve_name, valve) in @valves_on(name) {
+    (piece, at_on_piece) = pieces.find(valve.at)
+    @valves.put(valve_name, Valve { ..valve, pipe: piece, at: at_on_piece })
+    if valve.at == at { @dispute_valve(valve_name, :at_a_tee) }
+  }
+
   pieces
 }

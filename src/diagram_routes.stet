@@ -2,14 +2,21 @@
 import json { Json }
 import server/http { Request, SignedIn }
 import server/verbs { Verbs }
-import ./diagram { Meters, NodeKind, Pipe }
+import ./diagram { Diagram, Dispute, Meters, NodeKind, Pipe }
 import ./state { database }
 
 pub fn add_routes(edit router: http.Router<Text>) { router.read("GET /diagram", show_diagram) }
 
 data NodeView { name: Text, kind: NodeKind }
 data PipeView { name: Text, from: Text, to: Text, length: Meters }
-data DiagramView is Json { revision: Int, nodes: List<NodeView>, pipes: List<PipeView> }
+data ValveView { name: Text, pipe: Text, at: Meters, is_disputed: Bool, disputes: List<Dispute> }
+
+data DiagramView is Json {
+  revision: Int,
+  nodes: List<NodeView>,
+  pipes: List<PipeView>,
+  valves: List<ValveView>,
+}
 
 // It isn't paged, since a technician takes all of one revision into the field.
 fn show_diagram(_: SignedIn<Text>, request: Request) -> DiagramView {
@@ -19,10 +26,24 @@ fn show_diagram(_: SignedIn<Text>, request: Request) -> DiagramView {
       revision: diagram.revision,
       nodes: diagram.nodes.all().map(row => NodeView { name: row.key(), kind: row.value() }),
       pipes: diagram.pipes.all().map(row => pipe_view(row.key(), row.value())),
+      valves: valve_views(diagram),
     }
   })
 }
 
 fn pipe_view(name: Str, pipe: Pipe) -> PipeView {
   PipeView { name, from: pipe.route.from, to: pipe.route.to, length: pipe.route.length }
+}
+
+fn valve_views(diagram: Diagram) -> List<ValveView> {
+  diagram.valves.all().keys().filter_map(name => {
+    valve = try diagram.valve(name)
+    ValveView {
+      name,
+      pipe: valve.pipe,
+      at: valve.at,
+      is_disputed: diagram.is_disputed(valve),
+      disputes: valve.disputes,
+    }
+  })
 }

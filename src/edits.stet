@@ -1,6 +1,6 @@
 // The edits that a markup is made of, and what can become of each.
 import json { Json }
-import ./diagram { Meters, Name, NodeKind }
+import ./diagram { Meters, Name, NodeKind, Reason }
 
 pub type Length = Meters where it > 0
 
@@ -13,18 +13,30 @@ pub data AddPipe { name: Name, from: Name, to: Name, length: Length }
 // Puts a tee at a point on a pipe. `node` becomes a junction, unless there's a node of that name.
 pub data SplitPipe { pipe: PipeName, at: Meters, node: Name }
 
-pub type Edit = add_node(AddNode) | add_pipe(AddPipe) | split_pipe(SplitPipe)
+pub data InsertValve { name: Name, pipe: PipeName, at: Meters }
+pub data OnValve { valve: Name }
+
+pub type Edit =
+  | add_node(AddNode)
+  | add_pipe(AddPipe)
+  | split_pipe(SplitPipe)
+  | insert_valve(InsertValve)
+  | remove_valve(OnValve)
+  | dispute_valve(OnValve)
+
 pub Edit is Json { tag = :member("edit") }
 
 pub type Effect =
   | applied
   | relocated  // It was applied to a pipe that has replaced the one it names.
+  | disputed   // It conflicts with another report or is in doubt, so an engineer has to look.
   | unchanged  // The diagram already said so.
   | overruled  // It would have taken away a gas source.
 
 // `pipe` and `at` say where the edit landed, and `pieces` names the two halves of a split.
 pub data Outcome {
   effect: Effect,
+  reason: Reason? = none,
   pipe: Text? = none,
   at: Meters? = none,
   pieces: List<Text>? = none,
@@ -36,6 +48,7 @@ pub Outcome is Json
 pub table Mistake | message: Literal {
   unknown_node    | "names a node that isn't in the diagram"
   unknown_pipe    | "names a pipe that the diagram has never had"
+  unknown_valve   | "names a valve that the diagram has never had"
   off_the_pipe    | "is past the end of the pipe that it names"
   name_taken      | "gives a new pipe the name of another"
 }

@@ -64,7 +64,10 @@ fn submit(edit state: State, tx: Tx, new: NewMarkup) -> Response {
     fail error.conflict("the diagram hasn't reached that revision", code: "unknown_revision")
   }
 
-  outcomes = merge.merge(edit state.diagram, new.edits) catch refused { fail explain(refused) }
+  outcomes = merge.merge(edit state.diagram, new.base_revision, new.edits) catch refused {
+    fail explain(refused)
+  }
+
   author = tx.members.get(tx.user_id) else panic("a member is never removed")
   markup = Markup {
     name: new.name,

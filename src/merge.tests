@@ -1,43 +1,97 @@
-import ./sample { node, pipe, pipes_of, small_field, split }
+import ./sample { node, pipe, pipes_of, place_of, small_field, split, valve }
 
 test "a technician can add a gas source, but not take one away" {
   var diagram = small_field()
-  outcomes = merge(edit diagram, [node("W", :junction), node("J", :supply), node("S", :equipment)])
+  outcomes =
+    merge(edit diagram, 1, [node("W", :junction), node("J", :supply), node("S", :equipment)])
   expect outcomes.map(it => it.effect) == [:overruled, :applied, :unchanged]
   expect diagram.nodes.get("W") == :well and diagram.nodes.get("J") == :supply
 }
 
 test "two people may report the same pipe, but not give two pipes one name" {
   var diagram = small_field()
-  expect merge(edit diagram, [pipe("P", "W", "S", 1000)])[0].effect == :unchanged
-  expect merge(edit diagram, [pipe("P", "W", "J", 1000)]) fails Refused { mistake: :name_taken, .. }
+  expect merge(edit diagram, 1, [pipe("P", "W", "S", 1000)])[0].effect == :unchanged
+  expect merge(edit diagram, 1, [pipe("P", "W", "J", 1000)]) fails Refused {
+    mistake: :name_taken,
+    ..,
+  }
 }
 
 test "a split of a pipe that has already been split lands on the right piece" {
   var diagram = small_field()
-  expect merge(edit diagram, [split("P", 400, "T")])[0].pieces == ["P~1", "P~2"]
-  late = merge(edit diagram, [split("P", 650.25, "U")])[0]
+  expect merge(edit diagram, 1, [split("P", 400, "T")])[0].pieces == ["P~1", "P~2"]
+  late = merge(edit diagram, 1, [split("P", 650.25, "U")])[0]
   expect late.effect == :relocated and late.pipe == "P~2" and late.at == 250.25
   expect pipes_of(diagram) == ["P~1 W-T 400.00", "P~3 T-U 250.25", "P~4 U-S 349.75"]
 }
 
 test "two people may find the same tee, under one name or two" {
   var diagram = small_field()
-  outcomes = merge(edit diagram, [split("P", 400, "T"), split("P", 400, "T"), split("P", 400, "U")])
+  outcomes =
+    merge(edit diagram, 1, [split("P", 400, "T"), split("P", 400, "T"), split("P", 400, "U")])
   expect outcomes.map(it => it.effect) == [:applied, :unchanged, :relocated]
   expect pipes_of(diagram) == ["P~2 T-S 600.00", "P~3 W-U 400.00", "P~4 U-T 0.00"]
 }
 
 test "a split has to be on a pipe, and the pipe's name stays taken" {
   var diagram = small_field()
-  expect merge(edit diagram, [split("Q", 1, "T")]) fails Refused { mistake: :unknown_pipe, .. }
-  expect merge(edit diagram, [split("P", 1000.01, "T")]) fails Refused {
+  expect merge(edit diagram, 1, [split("Q", 1, "T")]) fails Refused { mistake: :unknown_pipe, .. }
+  expect merge(edit diagram, 1, [split("P", 1000.01, "T")]) fails Refused {
     mistake: :off_the_pipe,
     ..,
   }
 
-  expect merge(edit diagram, [split("P", 1, "T"), pipe("P", "W", "J", 5)]) fails Refused {
+  expect merge(edit diagram, 1, [split("P", 1, "T"), pipe("P", "W", "J", 5)]) fails Refused {
     edit_index: 1,
     mistake: :name_taken,
   }
+}
+
+// Two people make these edits offline, on the diagram as it is. The test runs once for each order.
+fn merge_in_each_order(edit diagram: Diagram, one: Edit, other: Edit) {
+  base_revision = diagram.revision
+  for change in each([one, other], [other, one]) {
+    _ = merge(edit diagram, base_revision, [change])
+  }
+}
+
+test "a valve ends up in the same place, whether it or a split arrives first" {
+  var diagram = small_field()
+  merge_in_each_order(edit diagram, valve("V", "P", 700), split("P", 400, "T"))
+  expect place_of(diagram, "V") == "P~2 300.00"
+}
+
+test "a valve at the same point as a tee is disputed, whichever arrives first" {
+  var diagram = small_field()
+  merge_in_each_order(edit diagram, valve("V", "P", 400), split("P", 400, "T"))
+  expect place_of(diagram, "V") == "P~1 400.00 at_a_tee"
+}
+
+test "a valve that's reported twice is disputed only if the places differ" {
+  var diagram = small_field()
+  _ = merge(edit diagram, 1, [valve("V", "P", 700), split("P", 400, "T")])
+  expect merge(edit diagram, 1, [valve("V", "P", 700)])[0].effect == :unchanged
+  expect merge(edit diagram, 1, [valve("V", "P", 100)])[0].reason == :two_places
+  expect place_of(diagram, "V") == "P~2 300.00 two_places"
+}
+
+test "a valve is moved by removing it and inserting it again" {
+  var diagram = small_field()
+  _ = merge(edit diagram, 1, [valve("V", "P", 700)])
+  _ = merge(edit diagram, 2, [sample.remove_valve("V"), valve("V", "P", 20)])
+  expect place_of(diagram, "V") == "P 20.00"
+}
+
+test "a valve that one person removes and another finds is disputed, whichever arrives first" {
+  var diagram = small_field()
+  _ = merge(edit diagram, 1, [valve("V", "P", 700)])
+  merge_in_each_order(edit diagram, valve("V", "P", 700), sample.remove_valve("V"))
+  expect place_of(diagram, "V") == "P 700.00 contested_removal"
+}
+
+test "a technician can't end a dispute by moving the valve" {
+  var diagram = small_field()
+  _ = merge(edit diagram, 1, [valve("V", "P", 700), sample.dispute_valve("V")])
+  _ = merge(edit diagram, 2, [sample.remove_valve("V"), valve("V", "P", 20)])
+  expect place_of(diagram, "V") == "P 700.00 challenged contested_removal two_places"
 }

@@ -1,6 +1,6 @@
 // Short ways to write edits, for the other tests.
-import ./diagram { Diagram, Meters, Name, NodeKind }
-import ./edits { AddNode, AddPipe, Edit, Length, PipeName, SplitPipe }
+import ./diagram { Diagram, Dispute, Meters, Name, NodeKind }
+import ./edits { AddNode, AddPipe, Edit, InsertValve, Length, OnValve, PipeName, SplitPipe }
 import ./merge
 
 pub fn node(name: Name, kind: NodeKind) -> Edit { :add_node(AddNode { name, kind }) }
@@ -13,6 +13,13 @@ pub fn split(pipe_name: PipeName, at: Meters, node_name: Name) -> Edit {
   :split_pipe(SplitPipe { pipe: pipe_name, at, node: node_name })
 }
 
+pub fn valve(name: Name, pipe_name: PipeName, at: Meters) -> Edit {
+  :insert_valve(InsertValve { name, pipe: pipe_name, at })
+}
+
+pub fn remove_valve(name: Name) -> Edit { :remove_valve(OnValve { valve: name }) }
+pub fn dispute_valve(name: Name) -> Edit { :dispute_valve(OnValve { valve: name }) }
+
 // The well W feeds the separator S by the pipe P. The junction J has no pipes yet.
 pub fn first_edits() -> List<Edit> {
   [node("W", :well), node("S", :equipment), node("J", :junction), pipe("P", "W", "S", 1000)]
@@ -21,7 +28,7 @@ pub fn first_edits() -> List<Edit> {
 // Those edits, as revision 1.
 pub fn small_field() -> Diagram {
   var diagram = Diagram()
-  _ = merge.merge(edit diagram, first_edits())
+  _ = merge.merge(edit diagram, 0, first_edits())
   diagram
 }
 
@@ -32,3 +39,11 @@ pub fn pipes_of(diagram: Diagram) -> List<Text> {
     "{row.key()} {route.from}-{route.to} {route.length}"
   })
 }
+
+// Where a valve is, and why it's disputed if it is, as in "P 10.00 at_a_tee".
+pub fn place_of(diagram: Diagram, name: Str) -> Text {
+  found = diagram.valve(name) else return "gone"
+  "{found.pipe} {found.at}" + reasons(found.disputes)
+}
+
+fn reasons(disputes: [Dispute]) -> Text { disputes.map(it => " {it.reason}").join("") }
