@@ -38,7 +38,7 @@ pub data Dispute { reason: Reason, revision: Int }
 pub Dispute is Json
 
 // `reported` is the last revision in which someone said that the pipe is there.
-pub data Pipe { route: Route, reported: Int }
+pub data Pipe { route: Route, reported: Int, disputes: List<Dispute> = [] }
 
 // A valve that's been removed keeps its row, so that a later report of it can be seen to conflict.
 // `reported` is the last revision in which someone said where it is, or that it's gone.
@@ -59,7 +59,7 @@ pub ValveIndexes is store.Indexes<Text, Valve> {
 }
 
 // What became of a pipe that's no longer in the diagram.
-pub type Fate = split(Pieces)
+pub type Fate = split(Pieces) | removed
 pub data Pieces { at: Meters, first: Text, second: Text }
 pub data FormerPipe { route: Route, fate: Fate }
 
@@ -101,11 +101,35 @@ pub fn Diagram.valves_on(self, pipe: Str) -> List<(Text, Valve)> {
   @valves.all_with_key(it => it.pipe, pipe).to_list()
 }
 
-pub fn Diagram.is_disputed(self, valve: Valve) -> Bool { not valve.disputes.is_empty() }
+// If a pipe is in doubt, so is what the valves on it separate.
+pub fn Diagram.is_disputed(self, valve: Valve) -> Bool {
+  not valve.disputes.is_empty()
+    or @pipes.get(valve.pipe) is some(pipe) and not pipe.disputes.is_empty()
+}
 
 pub fn Diagram.dispute_valve(edit self, name: Str, reason: Reason) {
   dispute = Dispute { reason, revision: @revision }
   _ = @valves.update(name, valve => { _ = valve.disputes.push_unique(dispute) })
+}
+
+// A disputed pipe counts as present, so one that was removed comes back, with its valves.
+pub fn Diagram.dispute_pipe(edit self, name: Str, reason: Reason) {
+  if @former_pipes.get(name) is some(former) {
+    if former.fate is not :removed {
+      panic("a pipe that was replaced is disputed through its heirs")
+    }
+
+    @pipes.insert(name, Pipe { route: former.route, reported: @revision })
+    @former_pipes.remove(name)
+  }
+
+  dispute = Dispute { reason, revision: @revision }
+  _ = @pipes.update(name, pipe => { _ = pipe.disputes.push_unique(dispute) })
+}
+
+pub fn Diagram.retire(edit self, name: Str, take fate: Fate) {
+  @former_pipes.insert(name, FormerPipe { route: @pipe(name).route, fate })
+  @pipes.remove(name)
 }
 
 // Makes a name such as P~7 for a pipe that comes from P. Nobody can choose a name with a ~ in it.
@@ -125,8 +149,7 @@ pub fn Diagram.split(edit self, name: Str, at: Meters, node: Str) -> Pieces {
     route: Route { from: node, to, length: length - at },
   })
 
-  @pipes.remove(name)
-  @former_pipes.insert(name, FormerPipe { route: pipe.route, fate: :split(pieces) })
+  @retire(name, :split(pieces))
   for (valve_name, valve) in @valves_on(name) {
     (piece, at_on_piece) = pieces.find(valve.at)
     @valves.put(valve_name, Valve { ..valve, pipe: piece, at: at_on_piece })

@@ -8,7 +8,16 @@ import ./state { database }
 pub fn add_routes(edit router: http.Router<Text>) { router.read("GET /diagram", show_diagram) }
 
 data NodeView { name: Text, kind: NodeKind }
-data PipeView { name: Text, from: Text, to: Text, length: Meters }
+
+data PipeView {
+  name: Text,
+  from: Text,
+  to: Text,
+  length: Meters,
+  is_disputed: Bool,
+  disputes: List<Dispute>,
+}
+
 data ValveView { name: Text, pipe: Text, at: Meters, is_disputed: Bool, disputes: List<Dispute> }
 
 data DiagramView is Json {
@@ -32,7 +41,14 @@ fn show_diagram(_: SignedIn<Text>, request: Request) -> DiagramView {
 }
 
 fn pipe_view(name: Str, pipe: Pipe) -> PipeView {
-  PipeView { name, from: pipe.route.from, to: pipe.route.to, length: pipe.route.length }
+  PipeView {
+    name,
+    from: pipe.route.from,
+    to: pipe.route.to,
+    length: pipe.route.length,
+    is_disputed: not pipe.disputes.is_empty(),
+    disputes: pipe.disputes,
+  }
 }
 
 fn valve_views(diagram: Diagram) -> List<ValveView> {

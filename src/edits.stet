@@ -14,12 +14,15 @@ pub data AddPipe { name: Name, from: Name, to: Name, length: Length }
 pub data SplitPipe { pipe: PipeName, at: Meters, node: Name }
 
 pub data InsertValve { name: Name, pipe: PipeName, at: Meters }
+pub data OnPipe { pipe: PipeName }
 pub data OnValve { valve: Name }
 
 pub type Edit =
   | add_node(AddNode)
   | add_pipe(AddPipe)
   | split_pipe(SplitPipe)
+  | remove_pipe(OnPipe)
+  | dispute_pipe(OnPipe)
   | insert_valve(InsertValve)
   | remove_valve(OnValve)
   | dispute_valve(OnValve)

@@ -1,7 +1,7 @@
 // Follows a pipe that someone named to the pipes that have since replaced it.
 import ./diagram { Diagram, Meters }
 
-// Where a point is now.
+// Where a point is now. Its pipe may have been removed.
 pub data Spot { pipe: Text, at: Meters, is_at_tee: Bool = false }
 
 // The pipe has to be one that the diagram has had, and `at` has to be on it. A point at a split
@@ -15,8 +15,24 @@ pub fn locate(diagram: Diagram, pipe: Str, at: Meters) -> Spot {
         is_at_tee = spot.is_at_tee or spot.at == pieces.at
         spot = Spot { ..spot, pipe: piece, at: at_on_piece, is_at_tee }
       }
+      :removed => break
     }
   }
 
   spot
+}
+
+// The pipe and all that have come from it, whether or not they're still in the diagram.
+pub fn family(diagram: Diagram, pipe: Str) -> List<Text> {
+  var found: List<Text> = [pipe], at = 0
+  while at < found.size {
+    match diagram.former_pipes.get(found[at])?.fate {
+      some(:split(pieces)) => found.append([pieces.first, pieces.second])
+      some(:removed) | none => {}
+    }
+
+    at += 1
+  }
+
+  found
 }

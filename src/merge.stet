@@ -12,6 +12,10 @@ fn Author.missed_valve(self, name: Str) -> Bool {
   @before.valves.get(name) is some(valve) and valve.reported > @base_revision
 }
 
+fn Author.missed_pipe(self, name: Str) -> Bool {
+  @before.pipes.get(name) is some(pipe) and pipe.reported > @base_revision
+}
+
 // Returns an outcome for each edit. If it fails, the diagram is half merged and must be dropped.
 pub fn merge(edit diagram: Diagram, base_revision: Int, edits: [Edit]) -> List<Outcome> {
   author = Author { base_revision, before: copy diagram }
@@ -33,6 +37,8 @@ fn apply(edit diagram: Diagram, author: Author, change: Edit) -> Outcome {
     :add_node(new) => add_node(edit diagram, new)
     :add_pipe(new) => add_pipe(edit diagram, new)
     :split_pipe(split) => split_pipe(edit diagram, split)
+    :remove_pipe(target) => remove_pipe(edit diagram, author, target.pipe)
+    :dispute_pipe(target) => challenge_pipe(edit diagram, target.pipe)
     :insert_valve(new) => insert_valve(edit diagram, author, new)
     :remove_valve(target) => remove_valve(edit diagram, author, target.valve)
     :dispute_valve(target) => challenge_valve(edit diagram, target.valve)
@@ -52,13 +58,27 @@ fn add_node(edit diagram: Diagram, new: AddNode) -> Outcome {
 
 fn add_pipe(edit diagram: Diagram, new: AddPipe) -> Outcome {
   route = Route { from: new.from, to: new.to, length: new.length }
-  if diagram.pipes.get(new.name)?.route == route {
-    _ = diagram.pipes.update(new.name, pipe => { pipe.reported = diagram.revision })
-    return Outcome { effect: :unchanged }
-  }
-
+  if diagram.route_of(new.name) == route { return report_again(edit diagram, new.name) }
   draw_pipe(edit diagram, new.name, route)
   Outcome { effect: :applied }
+}
+
+// Someone else has found a pipe that the diagram has had. That's no conflict if it has only been
+// split since.
+fn report_again(edit diagram: Diagram, name: Str) -> Outcome {
+  var outcome = Outcome { effect: :unchanged }
+  for each in lineage.family(diagram, name) {
+    match diagram.former_pipes.get(each)?.fate {
+      none => _ = diagram.pipes.update(each, pipe => { pipe.reported = diagram.revision })
+      some(:split(_)) => {}
+      some(:removed) => outcome = Outcome {
+        effect: :disputed,
+        reason: restore_if_removed(edit diagram, each),
+      }
+    }
+  }
+
+  outcome
 }
 
 fn draw_pipe(edit diagram: Diagram, name: Str, route: Route) {
@@ -72,26 +92,103 @@ fn draw_pipe(edit diagram: Diagram, name: Str, route: Route) {
 
 fn split_pipe(edit diagram: Diagram, split: SplitPipe) -> Outcome {
   spot = find_spot(diagram, split.pipe, split.at)
+  var doubt = restore_if_removed(edit diagram, spot.pipe)
   route = diagram.pipe(spot.pipe).route
-  if spot.at == route.length and split.node == route.to
-      or spot.at == 0 and split.node == route.from {
-    return Outcome { effect: :unchanged }
+  is_known =
+    (spot.at, split.node) == (route.length, route.to) or (spot.at, split.node) == (0, route.from)
+  if is_known {
+    return if doubt is none {
+      Outcome { effect: :unchanged }
+    } else {
+      landed(split.pipe, spot, doubt)
+    }
   }
 
   if not diagram.nodes.has(split.node) { diagram.nodes.insert(split.node, :junction) }
   pieces = diagram.split(spot.pipe, spot.at, split.node)
-  Outcome { ..landed(split.pipe, spot), pieces: [pieces.first, pieces.second] }
+
+  // One tee that's measured twice leaves a loop between the two places.
+  if split.node == route.from or split.node == route.to {
+    doubt = :two_places
+    diagram.dispute_pipe(
+      if split.node == route.from { pieces.first } else { pieces.second },
+      :two_places,
+    )
+  }
+
+  Outcome { ..landed(split.pipe, spot, doubt), pieces: [pieces.first, pieces.second] }
+}
+
+fn remove_pipe(edit diagram: Diagram, author: Author, name: Str) -> Outcome {
+  _ = known_route(diagram, name)
+  if is_uncontested(diagram, author, name) and not has_contested_valve(diagram, author, name) {
+    diagram.retire(name, :removed)
+    return Outcome { effect: :applied }
+  }
+
+  remaining = lineage.family(diagram, name).filter(each => diagram.pipes.has(each))
+  if remaining.is_empty() { return Outcome { effect: :unchanged } }
+  for each in remaining { diagram.dispute_pipe(each, :contested_removal) }
+  Outcome { effect: :disputed, reason: :contested_removal }
+}
+
+// Whether the pipe is still as the author saw it, so that their word is enough to replace it.
+fn is_uncontested(diagram: Diagram, author: Author, name: Str) -> Bool {
+  diagram.pipes.get(name) is some(pipe)
+    and pipe.disputes.is_empty()
+    and not author.missed_pipe(name)
+}
+
+fn has_contested_valve(diagram: Diagram, author: Author, pipe: Str) -> Bool {
+  diagram.valves_on(pipe)
+    .any(((name, valve)) => diagram.is_disputed(valve) or author.missed_valve(name))
+}
+
+fn challenge_pipe(edit diagram: Diagram, name: Str) -> Outcome {
+  _ = known_route(diagram, name)
+  dispute_family(edit diagram, name, :challenged)
+  Outcome { effect: :disputed, reason: :challenged }
+}
+
+// Disputes all that has become of a pipe, and brings back any part of it that was removed.
+fn dispute_family(edit diagram: Diagram, name: Str, reason: Reason) {
+  for each in lineage.family(diagram, name) {
+    match diagram.former_pipes.get(each)?.fate {
+      none | some(:removed) => diagram.dispute_pipe(each, reason)
+      some(:split(_)) => {}
+    }
+  }
+}
+
+// Finding a tee or a valve on a pipe shows that the pipe is there. If it had been removed, this
+// brings it back, and returns why it's disputed.
+fn restore_if_removed(edit diagram: Diagram, pipe: Str) -> Reason? {
+  if diagram.pipes.has(pipe) { return none }
+  diagram.dispute_pipe(pipe, :contested_removal)
+  :contested_removal
 }
 
 fn insert_valve(edit diagram: Diagram, author: Author, new: InsertValve) -> Outcome {
   spot = find_spot(diagram, new.pipe, new.at)
+  pipe_doubt = restore_if_removed(edit diagram, spot.pipe)
+
+  // A valve that went with its pipe can be put on another, but stays disputed if it was.
+  var valve = Valve { pipe: spot.pipe, at: spot.at, reported: diagram.revision }
+  if diagram.valves.get(new.name) is some(earlier) { valve.disputes = earlier.disputes }
   if diagram.valve(new.name) is some(known) {
     diagram.valves.put(new.name, Valve { ..known, reported: diagram.revision })
-    if known.pipe == spot.pipe and known.at == spot.at { return Outcome { effect: :unchanged } }
-    return dispute_valve(edit diagram, new.name, :two_places)
+    if (known.pipe, known.at) != (spot.pipe, spot.at) {
+      return dispute_valve(edit diagram, new.name, :two_places)
+    }
+
+    return if pipe_doubt is none {
+      Outcome { effect: :unchanged }
+    } else {
+      landed(new.pipe, spot, pipe_doubt)
+    }
   }
 
-  diagram.valves.put(new.name, Valve { pipe: spot.pipe, at: spot.at, reported: diagram.revision })
+  diagram.valves.put(new.name, valve)
   doubt: Reason? = if author.missed_valve(new.name) {
     :contested_removal
   } else if spot.is_at_tee {
@@ -100,8 +197,8 @@ fn insert_valve(edit diagram: Diagram, author: Author, new: InsertValve) -> Outc
     none
   }
 
-  reason = doubt else return landed(new.pipe, spot)
-  Outcome { ..dispute_valve(edit diagram, new.name, reason), pipe: spot.pipe, at: spot.at }
+  if doubt is some(reason) { diagram.dispute_valve(new.name, reason) }
+  landed(new.pipe, spot, doubt else pipe_doubt)
 }
 
 fn remove_valve(edit diagram: Diagram, author: Author, name: Str) -> Outcome {
@@ -126,13 +223,23 @@ fn dispute_valve(edit diagram: Diagram, name: Str, reason: Reason) -> Outcome {
   Outcome { effect: :disputed, reason }
 }
 
+fn known_route(diagram: Diagram, pipe: Str) -> Route {
+  diagram.route_of(pipe) else fail Mistake.unknown_pipe
+}
+
 fn find_spot(diagram: Diagram, pipe: Str, at: Meters) -> Spot {
-  route = diagram.route_of(pipe) else fail Mistake.unknown_pipe
-  if at > route.length { fail Mistake.off_the_pipe }
+  if at > known_route(diagram, pipe).length { fail Mistake.off_the_pipe }
   lineage.locate(diagram, pipe, at)
 }
 
-fn landed(named_pipe: Str, spot: Spot) -> Outcome {
-  effect: Effect = if spot.pipe == named_pipe { :applied } else { :relocated }
-  Outcome { effect, pipe: spot.pipe, at: spot.at }
+fn landed(named_pipe: Str, spot: Spot, doubt: Reason?) -> Outcome {
+  effect: Effect = if doubt is not none {
+    :disputed
+  } else if spot.pipe == named_pipe {
+    :applied
+  } else {
+    :relocated
+  }
+
+  Outcome { effect, reason: doubt, pipe: spot.pipe, at: spot.at }
 }

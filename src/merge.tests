@@ -95,3 +95,44 @@ test "a technician can't end a dispute by moving the valve" {
   _ = merge(edit diagram, 2, [sample.remove_valve("V"), valve("V", "P", 20)])
   expect place_of(diagram, "V") == "P 700.00 challenged contested_removal two_places"
 }
+
+test "a pipe that nobody contests is removed with its valves, however many people say so" {
+  var diagram = small_field()
+  _ = merge(edit diagram, 1, [valve("V", "P", 700)])
+  merge_in_each_order(edit diagram, sample.remove_pipe("P"), sample.remove_pipe("P"))
+  expect pipes_of(diagram) == [] and place_of(diagram, "V") == "gone"
+}
+
+test "a pipe stays if one person removes it and another finds a valve on it" {
+  var diagram = small_field()
+  _ = merge(edit diagram, 1, [valve("OLD", "P", 5)])
+  merge_in_each_order(edit diagram, sample.remove_pipe("P"), valve("V", "P", 700))
+  expect pipes_of(diagram) == ["P W-S 1000.00 contested_removal"]
+  expect place_of(diagram, "OLD") == "P 5.00"
+  expect diagram.valve("V") is some(found) and diagram.is_disputed(found)
+}
+
+test "a pipe stays if one person removes it and another finds a tee on it" {
+  var diagram = small_field()
+  merge_in_each_order(edit diagram, sample.remove_pipe("P"), split("P", 400, "T"))
+  expect pipes_of(diagram)
+    == ["P~1 W-T 400.00 contested_removal", "P~2 T-S 600.00 contested_removal"]
+}
+
+test "a pipe stays if one person removes it and another disputes it" {
+  var diagram = small_field()
+  merge_in_each_order(edit diagram, sample.remove_pipe("P"), sample.dispute_pipe("P"))
+  expect not diagram.pipe("P").disputes.is_empty()
+}
+
+test "a pipe stays if one person removes it and another draws it again" {
+  var diagram = small_field()
+  merge_in_each_order(edit diagram, sample.remove_pipe("P"), pipe("P", "W", "S", 1000))
+  expect pipes_of(diagram) == ["P W-S 1000.00 contested_removal"]
+}
+
+test "a tee that's measured in two places leaves a disputed loop" {
+  var diagram = small_field()
+  merge_in_each_order(edit diagram, split("P", 400, "T"), split("P", 405, "T"))
+  expect pipes_of(diagram).count(it => it.ends_with("T-T 5.00 two_places")) == 1
+}

@@ -1,6 +1,6 @@
 // Short ways to write edits, for the other tests.
 import ./diagram { Diagram, Dispute, Meters, Name, NodeKind }
-import ./edits { AddNode, AddPipe, Edit, InsertValve, Length, OnValve, PipeName, SplitPipe }
+import ./edits { AddNode, AddPipe, Edit, InsertValve, Length, OnPipe, OnValve, PipeName, SplitPipe }
 import ./merge
 
 pub fn node(name: Name, kind: NodeKind) -> Edit { :add_node(AddNode { name, kind }) }
@@ -17,6 +17,8 @@ pub fn valve(name: Name, pipe_name: PipeName, at: Meters) -> Edit {
   :insert_valve(InsertValve { name, pipe: pipe_name, at })
 }
 
+pub fn remove_pipe(name: PipeName) -> Edit { :remove_pipe(OnPipe { pipe: name }) }
+pub fn dispute_pipe(name: PipeName) -> Edit { :dispute_pipe(OnPipe { pipe: name }) }
 pub fn remove_valve(name: Name) -> Edit { :remove_valve(OnValve { valve: name }) }
 pub fn dispute_valve(name: Name) -> Edit { :dispute_valve(OnValve { valve: name }) }
 
@@ -32,11 +34,11 @@ pub fn small_field() -> Diagram {
   diagram
 }
 
-// The pipes in the order of their names, as in "P W-S 1000.00".
+// The pipes in the order of their names, with any disputes, as in "P W-S 1000.00".
 pub fn pipes_of(diagram: Diagram) -> List<Text> {
   diagram.pipes.all().map(row => {
     route = row.value().route
-    "{row.key()} {route.from}-{route.to} {route.length}"
+    "{row.key()} {route.from}-{route.to} {route.length}" + reasons(row.value().disputes)
   })
 }
 
