@@ -31,6 +31,8 @@ pub type Reason =
   | challenged         // Someone doubts it.
   | contested_removal  // One report says that it's gone, and another that it's there.
   | two_places         // It has been reported in two places.
+  | rival_routes       // The reports of where the pipe goes don't agree.
+  | estimated_place    // The valve, or a tee on the pipe, was measured along an earlier route.
   | at_a_tee           // The valve is at the same point as a tee, and may be on either side.
 
 // The markup of that revision says who raised it.
@@ -59,7 +61,7 @@ pub ValveIndexes is store.Indexes<Text, Valve> {
 }
 
 // What became of a pipe that's no longer in the diagram.
-pub type Fate = split(Pieces) | removed
+pub type Fate = split(Pieces) | rerouted(Text) | removed
 pub data Pieces { at: Meters, first: Text, second: Text }
 pub data FormerPipe { route: Route, fate: Fate }
 
@@ -157,4 +159,12 @@ pub fn Diagram.split(edit self, name: Str, at: Meters, node: Str) -> Pieces {
   }
 
   pieces
+}
+
+// The point that's the same share of the way along another route.
+pub fn scale(at: Meters, old_length: Meters, new_length: Meters) -> Meters {
+  require at <= old_length
+
+  if old_length == 0 { return 0 }
+  Distance.units(at.units * new_length.units / old_length.units)
 }

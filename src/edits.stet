@@ -13,6 +13,20 @@ pub data AddPipe { name: Name, from: Name, to: Name, length: Length }
 // Puts a tee at a point on a pipe. `node` becomes a junction, unless there's a node of that name.
 pub data SplitPipe { pipe: PipeName, at: Meters, node: Name }
 
+// Replaces `pipe` with a pipe called `name`, which keeps its `from`, its `to` or both. `valves`
+// says where the valves are along the new route.
+pub data ReroutePipe {
+  pipe: PipeName,
+  name: Name,
+  from: Name,
+  to: Name,
+  length: Length,
+  valves: Measurements = [],
+}
+
+pub data Measurement { name: Name, at: Meters }
+pub type Measurements = List<Measurement> where it.size <= 100, "must have at most 100 valves"
+
 pub data InsertValve { name: Name, pipe: PipeName, at: Meters }
 pub data OnPipe { pipe: PipeName }
 pub data OnValve { valve: Name }
@@ -21,6 +35,7 @@ pub type Edit =
   | add_node(AddNode)
   | add_pipe(AddPipe)
   | split_pipe(SplitPipe)
+  | reroute_pipe(ReroutePipe)
   | remove_pipe(OnPipe)
   | dispute_pipe(OnPipe)
   | insert_valve(InsertValve)
@@ -53,6 +68,7 @@ pub table Mistake | message: Literal {
   unknown_pipe    | "names a pipe that the diagram has never had"
   unknown_valve   | "names a valve that the diagram has never had"
   off_the_pipe    | "is past the end of the pipe that it names"
+  no_shared_end   | "has to keep the pipe's from or its to"
   name_taken      | "gives a new pipe the name of another"
 }
 

@@ -1,8 +1,10 @@
 // Follows a pipe that someone named to the pipes that have since replaced it.
-import ./diagram { Diagram, Meters }
+import ./diagram { Diagram, Meters, scale }
 
 // Where a point is now. Its pipe may have been removed.
-pub data Spot { pipe: Text, at: Meters, is_at_tee: Bool = false }
+// If the point's pipe was rerouted, it's only known to be somewhere on `estimated_along`, which is
+// the pipe that the first such reroute made.
+pub data Spot { pipe: Text, at: Meters, is_at_tee: Bool = false, estimated_along: Text? = none }
 
 // The pipe has to be one that the diagram has had, and `at` has to be on it. A point at a split
 // goes to the end of the first piece.
@@ -14,6 +16,12 @@ pub fn locate(diagram: Diagram, pipe: Str, at: Meters) -> Spot {
         (piece, at_on_piece) = pieces.find(spot.at)
         is_at_tee = spot.is_at_tee or spot.at == pieces.at
         spot = Spot { ..spot, pipe: piece, at: at_on_piece, is_at_tee }
+      }
+      :rerouted(successor) => {
+        route = diagram.route_of(successor) else panic("a pipe's name is kept for good")
+        spot.at = scale(spot.at, former.route.length, route.length)
+        spot.pipe = successor
+        if spot.estimated_along is none { spot.estimated_along = successor }
       }
       :removed => break
     }
@@ -28,6 +36,7 @@ pub fn family(diagram: Diagram, pipe: Str) -> List<Text> {
   while at < found.size {
     match diagram.former_pipes.get(found[at])?.fate {
       some(:split(pieces)) => found.append([pieces.first, pieces.second])
+      some(:rerouted(successor)) => found.push(successor)
       some(:removed) | none => {}
     }
 

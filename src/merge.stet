@@ -1,6 +1,8 @@
 // Merges a markup's edits into the diagram.
-import ./diagram { Diagram, Meters, Pipe, Reason, Route, Valve }
-import ./edits { AddNode, AddPipe, Edit, Effect, InsertValve, Mistake, Outcome, Refused, SplitPipe }
+import ./diagram { Diagram, Meters, Pipe, Reason, Route, scale, Valve }
+import ./edits {
+  AddNode, AddPipe, Edit, Effect, InsertValve, Mistake, Outcome, Refused, ReroutePipe, SplitPipe,
+}
 import ./lineage { Spot }
 
 // What a markup's author knew. They had seen `base_revision`, and the diagram had reached `before`
@@ -37,6 +39,7 @@ fn apply(edit diagram: Diagram, author: Author, change: Edit) -> Outcome {
     :add_node(new) => add_node(edit diagram, new)
     :add_pipe(new) => add_pipe(edit diagram, new)
     :split_pipe(split) => split_pipe(edit diagram, split)
+    :reroute_pipe(reroute) => reroute_pipe(edit diagram, author, reroute)
     :remove_pipe(target) => remove_pipe(edit diagram, author, target.pipe)
     :dispute_pipe(target) => challenge_pipe(edit diagram, target.pipe)
     :insert_valve(new) => insert_valve(edit diagram, author, new)
@@ -71,6 +74,10 @@ fn report_again(edit diagram: Diagram, name: Str) -> Outcome {
     match diagram.former_pipes.get(each)?.fate {
       none => _ = diagram.pipes.update(each, pipe => { pipe.reported = diagram.revision })
       some(:split(_)) => {}
+      some(:rerouted(_)) => {
+        dispute_family(edit diagram, name, :rival_routes)
+        return Outcome { effect: :disputed, reason: :rival_routes }
+      }
       some(:removed) => outcome = Outcome {
         effect: :disputed,
         reason: restore_if_removed(edit diagram, each),
@@ -93,6 +100,13 @@ fn draw_pipe(edit diagram: Diagram, name: Str, route: Route) {
 fn split_pipe(edit diagram: Diagram, split: SplitPipe) -> Outcome {
   spot = find_spot(diagram, split.pipe, split.at)
   var doubt = restore_if_removed(edit diagram, spot.pipe)
+
+  // A tee whose place is estimated may be on either side of any valve along the new route.
+  if spot.estimated_along is some(new_route) {
+    doubt = :estimated_place
+    dispute_family(edit diagram, new_route, :estimated_place)
+  }
+
   route = diagram.pipe(spot.pipe).route
   is_known =
     (spot.at, split.node) == (route.length, route.to) or (spot.at, split.node) == (0, route.from)
@@ -117,6 +131,61 @@ fn split_pipe(edit diagram: Diagram, split: SplitPipe) -> Outcome {
   }
 
   Outcome { ..landed(split.pipe, spot, doubt), pieces: [pieces.first, pieces.second] }
+}
+
+fn reroute_pipe(edit diagram: Diagram, author: Author, reroute: ReroutePipe) -> Outcome {
+  old_route = known_route(diagram, reroute.pipe)
+  route = Route { from: reroute.from, to: reroute.to, length: reroute.length }
+  if route.from != old_route.from and route.to != old_route.to { fail Mistake.no_shared_end }
+  if reroute.valves.any(valve => valve.at > route.length) { fail Mistake.off_the_pipe }
+
+  is_repeat = diagram.former_pipes.get(reroute.pipe)?.fate == :rerouted(reroute.name)
+    and diagram.route_of(reroute.name) == route
+  var outcome = Outcome { effect: :applied }
+  if is_repeat {
+    outcome = report_again(edit diagram, reroute.name)
+  } else if is_uncontested(diagram, author, reroute.pipe) {
+    draw_pipe(edit diagram, reroute.name, route)
+    if carry_valves(edit diagram, author, reroute) is some(reason) {
+      outcome = Outcome { effect: :disputed, reason }
+    }
+
+    diagram.retire(reroute.pipe, :rerouted(reroute.name))
+  } else {
+    draw_pipe(edit diagram, reroute.name, route)
+    diagram.dispute_pipe(reroute.name, :rival_routes)
+    dispute_family(edit diagram, reroute.pipe, :rival_routes)
+    outcome = Outcome { effect: :disputed, reason: :rival_routes }
+  }
+
+  // The list may have valves that are new, or that the diagram has somewhere else.
+  for valve in reroute.valves {
+    new = InsertValve { name: valve.name, pipe: reroute.name, at: valve.at }
+    inserted = insert_valve(edit diagram, author, new)
+    if inserted.effect is not :unchanged and outcome.effect is not :disputed {
+      outcome = Outcome { effect: inserted.effect, reason: inserted.reason }
+    }
+  }
+
+  outcome
+}
+
+// Moves a pipe's valves to its new route. If that leaves any of them in doubt, it returns a reason.
+fn carry_valves(edit diagram: Diagram, author: Author, reroute: ReroutePipe) -> Reason? {
+  old_length = diagram.pipe(reroute.pipe).route.length
+  var doubt: Reason? = none
+  for (name, valve) in diagram.valves_on(reroute.pipe) {
+    measured = reroute.valves.first_where(it => it.name == name)?.at
+    at = measured else scale(valve.at, old_length, reroute.length)
+    diagram.valves.put(name, Valve { ..valve, pipe: reroute.name, at })
+    if measured is none or author.missed_valve(name) {
+      reason: Reason = if measured is none { :estimated_place } else { :two_places }
+      diagram.dispute_valve(name, reason)
+      doubt = reason
+    }
+  }
+
+  doubt
 }
 
 fn remove_pipe(edit diagram: Diagram, author: Author, name: Str) -> Outcome {
@@ -150,12 +219,18 @@ fn challenge_pipe(edit diagram: Diagram, name: Str) -> Outcome {
   Outcome { effect: :disputed, reason: :challenged }
 }
 
-// Disputes all that has become of a pipe, and brings back any part of it that was removed.
+// Disputes all that has become of a pipe, and brings back any part of it that was removed or
+// rerouted. So gas can get between all the nodes that anyone has had on it.
 fn dispute_family(edit diagram: Diagram, name: Str, reason: Reason) {
   for each in lineage.family(diagram, name) {
     match diagram.former_pipes.get(each)?.fate {
       none | some(:removed) => diagram.dispute_pipe(each, reason)
       some(:split(_)) => {}
+      some(:rerouted(_)) => {
+        old_route = diagram.name_after(each)
+        draw_pipe(edit diagram, old_route, known_route(diagram, each))
+        diagram.dispute_pipe(old_route, reason)
+      }
     }
   }
 }
@@ -191,6 +266,8 @@ fn insert_valve(edit diagram: Diagram, author: Author, new: InsertValve) -> Outc
   diagram.valves.put(new.name, valve)
   doubt: Reason? = if author.missed_valve(new.name) {
     :contested_removal
+  } else if spot.estimated_along is not none {
+    :estimated_place
   } else if spot.is_at_tee {
     :at_a_tee
   } else {

@@ -1,4 +1,4 @@
-import ./sample { node, pipe, pipes_of, place_of, small_field, split, valve }
+import ./sample { node, pipe, pipes_of, place_of, reroute, small_field, split, valve }
 
 test "a technician can add a gas source, but not take one away" {
   var diagram = small_field()
@@ -135,4 +135,70 @@ test "a tee that's measured in two places leaves a disputed loop" {
   var diagram = small_field()
   merge_in_each_order(edit diagram, split("P", 400, "T"), split("P", 405, "T"))
   expect pipes_of(diagram).count(it => it.ends_with("T-T 5.00 two_places")) == 1
+}
+
+test "a reroute puts the valves that it lists where it says, and estimates the others" {
+  var diagram = small_field()
+  _ = merge(edit diagram, 1, [valve("A", "P", 100), valve("B", "P", 500)])
+  outcome = merge(edit diagram, 2, [reroute("P", "R", "W", "J", 600, [("A", 90), ("C", 5)])])[0]
+  expect outcome.reason == :estimated_place and pipes_of(diagram) == ["R W-J 600.00"]
+  expect ["A", "B", "C"].map(name => place_of(diagram, name))
+    == ["R 90.00", "R 300.00 estimated_place", "R 5.00"]
+}
+
+test "a valve follows a reroute that its finder didn't know of, and is disputed" {
+  var diagram = small_field()
+  merge_in_each_order(edit diagram, reroute("P", "R", "W", "J", 600), valve("V", "P", 250))
+  expect pipes_of(diagram) == ["R W-J 600.00"]
+  expect place_of(diagram, "V") == "R 150.00 estimated_place"
+}
+
+test "a valve follows a split, a reroute and another split" {
+  var diagram = small_field()
+  _ = merge(edit diagram, 1, [split("P", 400, "T")])
+  _ = merge(edit diagram, 2, [reroute("P~2", "R", "T", "J", 1200), split("R", 100, "U")])
+  outcome = merge(edit diagram, 1, [valve("V", "P", 700)])[0]
+  expect outcome == Outcome { effect: :disputed, reason: :estimated_place, pipe: "R~4", at: 500 }
+}
+
+test "a tee on a rerouted pipe puts all of its valves in doubt" {
+  var diagram = small_field()
+  _ = merge(edit diagram, 1, [valve("V", "P", 900)])
+  rerouted = reroute("P", "R", "W", "J", 600, [("V", 10)])
+  merge_in_each_order(edit diagram, rerouted, split("P", 500, "T"))
+  expect diagram.pipes.all().values().all(it => not it.disputes.is_empty())
+  expect diagram.valve("V") is some(found) and diagram.is_disputed(found)
+}
+
+test "two reroutes of one pipe leave both routes and the old one, disputed" {
+  var diagram = small_field()
+  merge_in_each_order(edit diagram, reroute("P", "Q", "J", "S", 5), reroute("P", "R", "W", "J", 6))
+  expect pipes_of(diagram)
+    == ["P~1 W-S 1000.00 rival_routes", "Q J-S 5.00 rival_routes", "R W-J 6.00 rival_routes"]
+}
+
+test "two people may make the same reroute" {
+  var diagram = small_field()
+  rerouted = reroute("P", "R", "W", "J", 600, [("V", 10)])
+  merge_in_each_order(edit diagram, rerouted, rerouted)
+  expect pipes_of(diagram) == ["R W-J 600.00"] and place_of(diagram, "V") == "R 10.00"
+}
+
+test "a new route stays if someone else removed the old one" {
+  var diagram = small_field()
+  merge_in_each_order(edit diagram, reroute("P", "R", "W", "J", 600), sample.remove_pipe("P"))
+  expect not diagram.pipe("R").disputes.is_empty()
+}
+
+test "a reroute has to keep an end, and to have its valves on the new route" {
+  var diagram = small_field()
+  expect merge(edit diagram, 1, [reroute("P", "R", "S", "W", 5)]) fails Refused {
+    mistake: :no_shared_end,
+    ..,
+  }
+
+  expect merge(edit diagram, 1, [reroute("P", "R", "W", "S", 5, [("V", 6)])]) fails Refused {
+    mistake: :off_the_pipe,
+    ..,
+  }
 }

@@ -1,6 +1,9 @@
 // Short ways to write edits, for the other tests.
 import ./diagram { Diagram, Dispute, Meters, Name, NodeKind }
-import ./edits { AddNode, AddPipe, Edit, InsertValve, Length, OnPipe, OnValve, PipeName, SplitPipe }
+import ./edits {
+  AddNode, AddPipe, Edit, InsertValve, Length, Measurement, OnPipe, OnValve, PipeName, ReroutePipe,
+  SplitPipe,
+}
 import ./merge
 
 pub fn node(name: Name, kind: NodeKind) -> Edit { :add_node(AddNode { name, kind }) }
@@ -11,6 +14,18 @@ pub fn pipe(name: Name, from: Name, to: Name, length: Length) -> Edit {
 
 pub fn split(pipe_name: PipeName, at: Meters, node_name: Name) -> Edit {
   :split_pipe(SplitPipe { pipe: pipe_name, at, node: node_name })
+}
+
+pub fn reroute(
+  pipe_name: PipeName,
+  name: Name,
+  from: Name,
+  to: Name,
+  length: Length,
+  valves: [(Name, Meters)] = [],
+) -> Edit {
+  measured = valves.map(((valve_name, at)) => Measurement { name: valve_name, at })
+  :reroute_pipe(ReroutePipe { pipe: pipe_name, name, from, to, length, valves: measured })
 }
 
 pub fn valve(name: Name, pipe_name: PipeName, at: Meters) -> Edit {
