@@ -1,0 +1,168 @@
+// The edits to pipes.
+part of merge
+
+fn add_pipe(edit diagram: Diagram, new: AddPipe) -> Outcome {
+  route = Route { from: new.from, to: new.to, length: new.length }
+  if diagram.route_of(new.name) == route { return report_again(edit diagram, new.name) }
+  draw_pipe(edit diagram, new.name, route)
+  Outcome { effect: :applied }
+}
+
+// Someone else has found a pipe that the diagram has had. That's no conflict if it has only been
+// split since.
+fn report_again(edit diagram: Diagram, name: Str) -> Outcome {
+  var outcome = Outcome { effect: :unchanged }
+  for each in lineage.family(diagram, name) {
+    match diagram.former_pipes.get(each)?.fate {
+      none => _ = diagram.pipes.update(each, pipe => { pipe.reported = diagram.revision })
+      some(:split(_)) => {}
+      some(:rerouted(_)) => {
+        dispute_family(edit diagram, name, :rival_routes)
+        return Outcome { effect: :disputed, reason: :rival_routes }
+      }
+      some(:removed) => outcome = Outcome {
+        effect: :disputed,
+        reason: restore_if_removed(edit diagram, each),
+      }
+    }
+  }
+
+  outcome
+}
+
+fn draw_pipe(edit diagram: Diagram, name: Str, route: Route) {
+  if not diagram.nodes.has(route.from) or not diagram.nodes.has(route.to) {
+    fail Mistake.unknown_node
+  }
+
+  if diagram.route_of(name) is not none { fail Mistake.name_taken }
+  diagram.pipes.insert(name, Pipe { route, reported: diagram.revision })
+}
+
+fn split_pipe(edit diagram: Diagram, split: SplitPipe) -> Outcome {
+  spot = find_spot(diagram, split.pipe, split.at)
+  var doubt = restore_if_removed(edit diagram, spot.pipe)
+
+  // A tee whose place is estimated may be on either side of any valve along the new route.
+  if spot.estimated_along is some(new_route) {
+    doubt = :estimated_place
+    dispute_family(edit diagram, new_route, :estimated_place)
+  }
+
+  route = diagram.pipe(spot.pipe).route
+  is_known =
+    (spot.at, split.node) == (route.length, route.to) or (spot.at, split.node) == (0, route.from)
+  if is_known {
+    return if doubt is none {
+      Outcome { effect: :unchanged }
+    } else {
+      landed(split.pipe, spot, doubt)
+    }
+  }
+
+  if not diagram.nodes.has(split.node) { diagram.nodes.insert(split.node, :junction) }
+  pieces = diagram.split(spot.pipe, spot.at, split.node)
+
+  // One tee that's measured twice leaves a loop between the two places.
+  if split.node == route.from or split.node == route.to {
+    doubt = :two_places
+    diagram.dispute_pipe(
+      if split.node == route.from { pieces.first } else { pieces.second },
+      :two_places,
+    )
+  }
+
+  Outcome { ..landed(split.pipe, spot, doubt), pieces: [pieces.first, pieces.second] }
+}
+
+fn reroute_pipe(edit diagram: Diagram, author: Author, reroute: ReroutePipe) -> Outcome {
+  old_route = known_route(diagram, reroute.pipe)
+  route = Route { from: reroute.from, to: reroute.to, length: reroute.length }
+  if route.from != old_route.from and route.to != old_route.to { fail Mistake.no_shared_end }
+  if reroute.valves.any(valve => valve.at > route.length) { fail Mistake.off_the_pipe }
+
+  is_repeat = diagram.former_pipes.get(reroute.pipe)?.fate == :rerouted(reroute.name)
+    and diagram.route_of(reroute.name) == route
+  var outcome = Outcome { effect: :applied }
+  if is_repeat {
+    outcome = report_again(edit diagram, reroute.name)
+  } else if is_uncontested(diagram, author, reroute.pipe) {
+    draw_pipe(edit diagram, reroute.name, route)
+    if carry_valves(edit diagram, author, reroute) is some(reason) {
+      outcome = Outcome { effect: :disputed, reason }
+    }
+
+    diagram.retire(reroute.pipe, :rerouted(reroute.name))
+  } else {
+    draw_pipe(edit diagram, reroute.name, route)
+    diagram.dispute_pipe(reroute.name, :rival_routes)
+    dispute_family(edit diagram, reroute.pipe, :rival_routes)
+    outcome = Outcome { effect: :disputed, reason: :rival_routes }
+  }
+
+  // The list may have valves that are new, or that the diagram has somewhere else.
+  for valve in reroute.valves {
+    new = InsertValve { name: valve.name, pipe: reroute.name, at: valve.at }
+    inserted = insert_valve(edit diagram, author, new)
+    if inserted.effect is not :unchanged and outcome.effect is not :disputed {
+      outcome = Outcome { effect: inserted.effect, reason: inserted.reason }
+    }
+  }
+
+  outcome
+}
+
+fn remove_pipe(edit diagram: Diagram, author: Author, name: Str) -> Outcome {
+  _ = known_route(diagram, name)
+  if is_uncontested(diagram, author, name) and not has_contested_valve(diagram, author, name) {
+    diagram.retire(name, :removed)
+    return Outcome { effect: :applied }
+  }
+
+  remaining = lineage.family(diagram, name).filter(each => diagram.pipes.has(each))
+  if remaining.is_empty() { return Outcome { effect: :unchanged } }
+  for each in remaining { diagram.dispute_pipe(each, :contested_removal) }
+  Outcome { effect: :disputed, reason: :contested_removal }
+}
+
+// Whether the pipe is still as the author saw it, so that their word is enough to replace it.
+fn is_uncontested(diagram: Diagram, author: Author, name: Str) -> Bool {
+  diagram.pipes.get(name) is some(pipe)
+    and pipe.disputes.is_empty()
+    and not author.missed_pipe(name)
+}
+
+fn has_contested_valve(diagram: Diagram, author: Author, pipe: Str) -> Bool {
+  diagram.valves_on(pipe)
+    .any(((name, valve)) => diagram.is_disputed(valve) or author.missed_valve(name))
+}
+
+fn challenge_pipe(edit diagram: Diagram, name: Str) -> Outcome {
+  _ = known_route(diagram, name)
+  dispute_family(edit diagram, name, :challenged)
+  Outcome { effect: :disputed, reason: :challenged }
+}
+
+// Disputes all that has become of a pipe, and brings back any part of it that was removed or
+// rerouted. So gas can get between all the nodes that anyone has had on it.
+fn dispute_family(edit diagram: Diagram, name: Str, reason: Reason) {
+  for each in lineage.family(diagram, name) {
+    match diagram.former_pipes.get(each)?.fate {
+      none | some(:removed) => diagram.dispute_pipe(each, reason)
+      some(:split(_)) => {}
+      some(:rerouted(_)) => {
+        old_route = diagram.name_after(each)
+        draw_pipe(edit diagram, old_route, known_route(diagram, each))
+        diagram.dispute_pipe(old_route, reason)
+      }
+    }
+  }
+}
+
+// Finding a tee or a valve on a pipe shows that the pipe is there. If it had been removed, this
+// brings it back, and returns why it's disputed.
+fn restore_if_removed(edit diagram: Diagram, pipe: Str) -> Reason? {
+  if diagram.pipes.has(pipe) { return none }
+  diagram.dispute_pipe(pipe, :contested_removal)
+  :contested_removal
+}

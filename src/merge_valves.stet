@@ -1,0 +1,77 @@
+// The edits to valves.
+part of merge
+
+fn insert_valve(edit diagram: Diagram, author: Author, new: InsertValve) -> Outcome {
+  spot = find_spot(diagram, new.pipe, new.at)
+  pipe_doubt = restore_if_removed(edit diagram, spot.pipe)
+
+  // A valve that went with its pipe can be put on another, but stays disputed if it was.
+  var valve = Valve { pipe: spot.pipe, at: spot.at, reported: diagram.revision }
+  if diagram.valves.get(new.name) is some(earlier) { valve.disputes = earlier.disputes }
+  if diagram.valve(new.name) is some(known) {
+    diagram.valves.put(new.name, Valve { ..known, reported: diagram.revision })
+    if (known.pipe, known.at) != (spot.pipe, spot.at) {
+      return dispute_valve(edit diagram, new.name, :two_places)
+    }
+
+    return if pipe_doubt is none {
+      Outcome { effect: :unchanged }
+    } else {
+      landed(new.pipe, spot, pipe_doubt)
+    }
+  }
+
+  diagram.valves.put(new.name, valve)
+  doubt: Reason? = if author.missed_valve(new.name) {
+    :contested_removal
+  } else if spot.estimated_along is not none {
+    :estimated_place
+  } else if spot.is_at_tee {
+    :at_a_tee
+  } else {
+    none
+  }
+
+  if doubt is some(reason) { diagram.dispute_valve(new.name, reason) }
+  landed(new.pipe, spot, doubt else pipe_doubt)
+}
+
+// Moves a pipe's valves to its new route. If that leaves any of them in doubt, it returns a reason.
+fn carry_valves(edit diagram: Diagram, author: Author, reroute: ReroutePipe) -> Reason? {
+  old_length = diagram.pipe(reroute.pipe).route.length
+  var doubt: Reason? = none
+  for (name, valve) in diagram.valves_on(reroute.pipe) {
+    measured = reroute.valves.first_where(it => it.name == name)?.at
+    at = measured else scale(valve.at, old_length, reroute.length)
+    diagram.valves.put(name, Valve { ..valve, pipe: reroute.name, at })
+    if measured is none or author.missed_valve(name) {
+      reason: Reason = if measured is none { :estimated_place } else { :two_places }
+      diagram.dispute_valve(name, reason)
+      doubt = reason
+    }
+  }
+
+  doubt
+}
+
+fn remove_valve(edit diagram: Diagram, author: Author, name: Str) -> Outcome {
+  valve = diagram.valves.get(name) else fail Mistake.unknown_valve
+  if valve.is_removed { return Outcome { effect: :unchanged } }
+  if diagram.is_disputed(valve) or author.missed_valve(name) {
+    return dispute_valve(edit diagram, name, :contested_removal)
+  }
+
+  diagram.valves.put(name, Valve { ..valve, is_removed: true, reported: diagram.revision })
+  Outcome { effect: :applied }
+}
+
+fn challenge_valve(edit diagram: Diagram, name: Str) -> Outcome {
+  valve = diagram.valves.get(name) else fail Mistake.unknown_valve
+  if valve.is_removed { return Outcome { effect: :unchanged } }
+  dispute_valve(edit diagram, name, :challenged)
+}
+
+fn dispute_valve(edit diagram: Diagram, name: Str, reason: Reason) -> Outcome {
+  diagram.dispute_valve(name, reason)
+  Outcome { effect: :disputed, reason }
+}
