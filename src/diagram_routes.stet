@@ -5,7 +5,10 @@ import server/verbs { Verbs }
 import ./diagram { Diagram, Dispute, Meters, NodeKind, Pipe }
 import ./state { database }
 
-pub fn add_routes(edit router: http.Router<Text>) { router.read("GET /diagram", show_diagram) }
+pub fn add_routes(edit router: http.Router<Text>) {
+  router.read("GET /diagram", show_diagram)
+  router.read("GET /disputes", list_disputes)
+}
 
 data NodeView { name: Text, kind: NodeKind }
 
@@ -34,10 +37,24 @@ fn show_diagram(_: SignedIn<Text>, request: Request) -> DiagramView {
     DiagramView {
       revision: diagram.revision,
       nodes: diagram.nodes.all().map(row => NodeView { name: row.key(), kind: row.value() }),
-      pipes: diagram.pipes.all().map(row => pipe_view(row.key(), row.value())),
+      pipes: pipe_views(diagram),
       valves: valve_views(diagram),
     }
   })
+}
+
+data Disputes is Json { revision: Int, pipes: List<PipeView>, valves: List<ValveView> }
+
+fn list_disputes(_: SignedIn<Text>, request: Request) -> Disputes {
+  database.read(request, state => Disputes {
+    revision: state.diagram.revision,
+    pipes: pipe_views(state.diagram).filter(pipe => pipe.is_disputed),
+    valves: valve_views(state.diagram).filter(valve => valve.is_disputed),
+  })
+}
+
+fn pipe_views(diagram: Diagram) -> List<PipeView> {
+  diagram.pipes.all().map(row => pipe_view(row.key(), row.value()))
 }
 
 fn pipe_view(name: Str, pipe: Pipe) -> PipeView {

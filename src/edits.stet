@@ -41,8 +41,15 @@ pub type Edit =
   | insert_valve(InsertValve)
   | remove_valve(OnValve)
   | dispute_valve(OnValve)
+  | confirm_pipe(OnPipe)
+  | confirm_valve(OnValve)
 
 pub Edit is Json { tag = :member("edit") }
+
+// A settlement is an engineer's markup of the latest revision. It can end disputes, and its
+// removals and reroutes go through whatever has been reported.
+pub type MarkupKind = correction | settlement
+pub MarkupKind is Json
 
 pub type Effect =
   | applied
@@ -69,6 +76,8 @@ pub table Mistake | message: Literal {
   unknown_valve   | "names a valve that the diagram has never had"
   off_the_pipe    | "is past the end of the pipe that it names"
   no_shared_end   | "has to keep the pipe's from or its to"
+  not_present     | "confirms something that's no longer in the diagram"
+  needs_engineer  | "is only allowed in a settlement"
   name_taken      | "gives a new pipe the name of another"
 }
 

@@ -3,7 +3,7 @@ import json
 import tasks
 import server/scenarios { Reply, TestClient, anonymous, as_user }
 import ./edits { Edit }
-import ./sample { first_edits, node, pipe }
+import ./sample { confirm_valve, dispute_valve, first_edits, node, pipe, valve }
 
 fn with_server(scenario: fn()) {
   scenarios.run(main, settings: ["ADMIN_NAME=root", "ADMIN_PASSWORD=root password"], scenario)
@@ -124,5 +124,21 @@ test "whatever fails, an acknowledged markup is kept, and none is merged in part
     _ = tasks.map_index(3, number => send_well(tom, number))
     diagram = tom.get("/diagram")
     expect diagram.int_at("revision") == 3 and diagram.int_at("pipes.size") == 3
+  })
+}
+
+test "only an engineer who has seen the latest revision settles a dispute" with scenarios {
+  with_server(() => {
+    (tom, eve) = (hire("tom", "technician"), hire("eve", "engineer"))
+    _ = send(tom, "survey", 0, first_edits() + [valve("V", "P", 10)])
+    expect send(tom, "stuck", 1, [dispute_valve("V")]).text_at("outcomes.0.effect") == "disputed"
+    expect eve.get("/disputes").text_at("valves.0.disputes.0.reason") == "challenged"
+
+    confirm: List<Edit> = [confirm_valve("V")]
+    expect send(tom, "fine", 2, confirm).text_at("error") == "needs_engineer"
+    expect tom.post("/settlements", markup("fine", 2, confirm)).status() == 403
+    expect eve.post("/settlements", markup("fine", 1, confirm)).text_at("error") == "stale_revision"
+    expect eve.post("/settlements", markup("fine", 2, confirm)).status() == 201
+    expect eve.get("/disputes").int_at("valves.size") == 0
   })
 }

@@ -5,8 +5,9 @@ import server/http { Created, Reply, Request, Response, SignedIn }
 import server/saved_state { Tx }
 import server/verbs { Verbs }
 import ./diagram { Name }
-import ./edits { Edit, Outcome, Refused }
+import ./edits { Edit, MarkupKind, Outcome, Refused }
 import ./merge
+import ./roles { Engineer }
 import ./state { database, Markup, State }
 
 pub fn add_routes(edit router: http.Router<Text>) {
@@ -14,6 +15,7 @@ pub fn add_routes(edit router: http.Router<Text>) {
   router.read("GET /markups/:revision", show_markup)
   router.with(http.Options { max_body: 1 << 20 }, group => {
     group.write("POST /markups", post_markup)
+    group.write("POST /settlements", post_settlement)
   })
 }
 
@@ -26,6 +28,7 @@ data NewMarkup is Json { name: Name, base_revision: Size, note: Note = "", edits
 data Receipt is Json {
   revision: Int,
   name: Text,
+  kind: MarkupKind,
   author: Text,
   merged_at: Moment,
   base_revision: Int,
@@ -38,6 +41,7 @@ fn receipt(revision: Int, markup: Markup) -> Receipt {
   Receipt {
     revision,
     name: markup.name,
+    kind: markup.kind,
     author: markup.author_name,
     merged_at: markup.merged_at,
     base_revision: markup.base_revision,
@@ -48,12 +52,18 @@ fn receipt(revision: Int, markup: Markup) -> Receipt {
 }
 
 fn post_markup(caller: SignedIn<Text>, request: Request, new: NewMarkup) -> Response {
-  database.write(request, caller, (state, tx) => submit(edit state, tx, new))
+  database.write(request, caller, (state, tx) => submit(edit state, tx, :correction, new))
 }
 
-fn submit(edit state: State, tx: Tx, new: NewMarkup) -> Response {
+fn post_settlement(engineer: Engineer, request: Request, new: NewMarkup) -> Response {
+  database.write(request, engineer.caller, (state, tx) => submit(edit state, tx, :settlement, new))
+}
+
+fn submit(edit state: State, tx: Tx, kind: MarkupKind, new: NewMarkup) -> Response {
   if state.markups.find(it => it.sent_as, (tx.user_id, new.name)) is some((revision, earlier)) {
-    if earlier.base_revision != new.base_revision or earlier.edits != new.edits {
+    if earlier.kind != kind
+        or earlier.base_revision != new.base_revision
+        or earlier.edits != new.edits {
       fail error.conflict("you've sent another markup under that name", code: "name_reused")
     }
 
@@ -64,13 +74,19 @@ fn submit(edit state: State, tx: Tx, new: NewMarkup) -> Response {
     fail error.conflict("the diagram hasn't reached that revision", code: "unknown_revision")
   }
 
-  outcomes = merge.merge(edit state.diagram, new.base_revision, new.edits) catch refused {
+  // Otherwise an engineer could end a dispute over a report that they haven't seen.
+  if kind is :settlement and new.base_revision != state.diagram.revision {
+    fail error.conflict("the diagram has changed since that revision", code: "stale_revision")
+  }
+
+  outcomes = merge.merge(edit state.diagram, new.base_revision, new.edits, kind) catch refused {
     fail explain(refused)
   }
 
   author = tx.members.get(tx.user_id) else panic("a member is never removed")
   markup = Markup {
     name: new.name,
+    kind,
     author_id: author.id,
     author_name: author.name,
     merged_at: tx.now,

@@ -4,13 +4,14 @@ part merge_pipes, merge_valves
 
 import ./diagram { Diagram, Meters, Pipe, Reason, Route, scale, Valve }
 import ./edits {
-  AddNode, AddPipe, Edit, Effect, InsertValve, Mistake, Outcome, Refused, ReroutePipe, SplitPipe,
+  AddNode, AddPipe, Edit, Effect, InsertValve, MarkupKind, Mistake, Outcome, Refused, ReroutePipe,
+  SplitPipe,
 }
 import ./lineage { Spot }
 
 // What a markup's author knew. They had seen `base_revision`, and the diagram had reached `before`
 // by the time that their markup arrived.
-type Author { base_revision: Int, before: Diagram }
+type Author { base_revision: Int, before: Diagram, is_settling: Bool }
 
 // Whether someone else has reported on this valve since the author's copy of the diagram.
 fn Author.missed_valve(self, name: Str) -> Bool {
@@ -22,8 +23,13 @@ fn Author.missed_pipe(self, name: Str) -> Bool {
 }
 
 // Returns an outcome for each edit. If it fails, the diagram is half merged and must be dropped.
-pub fn merge(edit diagram: Diagram, base_revision: Int, edits: [Edit]) -> List<Outcome> {
-  author = Author { base_revision, before: copy diagram }
+pub fn merge(
+  edit diagram: Diagram,
+  base_revision: Int,
+  edits: [Edit],
+  kind: MarkupKind = :correction,
+) -> List<Outcome> {
+  author = Author { base_revision, before: copy diagram, is_settling: kind is :settlement }
   diagram.revision += 1
   var outcomes = List<Outcome>()
   for edit_index, each in edits {
@@ -39,7 +45,7 @@ pub fn merge(edit diagram: Diagram, base_revision: Int, edits: [Edit]) -> List<O
 
 fn apply(edit diagram: Diagram, author: Author, change: Edit) -> Outcome {
   match change {
-    :add_node(new) => add_node(edit diagram, new)
+    :add_node(new) => add_node(edit diagram, author, new)
     :add_pipe(new) => add_pipe(edit diagram, new)
     :split_pipe(split) => split_pipe(edit diagram, split)
     :reroute_pipe(reroute) => reroute_pipe(edit diagram, author, reroute)
@@ -48,14 +54,18 @@ fn apply(edit diagram: Diagram, author: Author, change: Edit) -> Outcome {
     :insert_valve(new) => insert_valve(edit diagram, author, new)
     :remove_valve(target) => remove_valve(edit diagram, author, target.valve)
     :dispute_valve(target) => challenge_valve(edit diagram, target.valve)
+    :confirm_pipe(_) | :confirm_valve(_) if not author.is_settling => fail Mistake.needs_engineer
+    :confirm_pipe(target) => confirm_pipe(edit diagram, target.pipe)
+    :confirm_valve(target) => confirm_valve(edit diagram, target.valve)
   }
 }
 
 // Nodes of one name are one node. If two people meant different ones, that only adds paths.
-fn add_node(edit diagram: Diagram, new: AddNode) -> Outcome {
+fn add_node(edit diagram: Diagram, author: Author, new: AddNode) -> Outcome {
   if diagram.nodes.get(new.name) is some(kind) {
     if kind == new.kind { return Outcome { effect: :unchanged } }
-    if kind.is_source() and not new.kind.is_source() { return Outcome { effect: :overruled } }
+    loses_source = kind.is_source() and not new.kind.is_source()
+    if loses_source and not author.is_settling { return Outcome { effect: :overruled } }
   }
 
   diagram.nodes.put(new.name, new.kind)

@@ -202,3 +202,30 @@ test "a reroute has to keep an end, and to have its valves on the new route" {
     ..,
   }
 }
+
+test "a settlement chooses between rival routes, and a late removal doesn't undo it" {
+  var diagram = small_field()
+  _ = merge(edit diagram, 1, [reroute("P", "Q", "J", "S", 5, [("V", 1)])])
+  _ = merge(edit diagram, 1, [reroute("P", "R", "W", "J", 6, [("V", 2)])])
+  chosen = [
+    sample.remove_pipe("P~1"),
+    sample.remove_pipe("Q"),
+    sample.confirm_pipe("R"),
+    valve("V", "R", 2),
+    sample.confirm_valve("V"),
+  ]
+
+  _ = merge(edit diagram, 3, chosen, :settlement)
+  expect pipes_of(diagram) == ["R W-J 6.00"] and place_of(diagram, "V") == "R 2.00"
+  expect merge(edit diagram, 3, [sample.remove_pipe("R")])[0].effect == :disputed
+}
+
+test "a settlement can take away a gas source, but not confirm a pipe that's gone" {
+  var diagram = small_field()
+  _ = merge(edit diagram, 1, [node("W", :junction), sample.remove_pipe("P")], :settlement)
+  expect diagram.nodes.get("W") == :junction
+  expect merge(edit diagram, 2, [sample.confirm_pipe("P")], :settlement) fails Refused {
+    mistake: :not_present,
+    ..,
+  }
+}

@@ -125,16 +125,21 @@ fn remove_pipe(edit diagram: Diagram, author: Author, name: Str) -> Outcome {
   Outcome { effect: :disputed, reason: :contested_removal }
 }
 
-// Whether the pipe is still as the author saw it, so that their word is enough to replace it.
+// Whether the author's word is enough to remove or reroute the pipe.
 fn is_uncontested(diagram: Diagram, author: Author, name: Str) -> Bool {
-  diagram.pipes.get(name) is some(pipe)
-    and pipe.disputes.is_empty()
-    and not author.missed_pipe(name)
+  pipe = diagram.pipes.get(name) else return false
+  author.is_settling or pipe.disputes.is_empty() and not author.missed_pipe(name)
 }
 
 fn has_contested_valve(diagram: Diagram, author: Author, pipe: Str) -> Bool {
-  diagram.valves_on(pipe)
-    .any(((name, valve)) => diagram.is_disputed(valve) or author.missed_valve(name))
+  diagram.valves_on(pipe).any(((name, valve)) => is_valve_contested(diagram, author, name, valve))
+}
+
+fn confirm_pipe(edit diagram: Diagram, name: Str) -> Outcome {
+  route = known_route(diagram, name)
+  if not diagram.pipes.has(name) { fail Mistake.not_present }
+  diagram.pipes.put(name, Pipe { route, reported: diagram.revision, disputes: [] })
+  Outcome { effect: :applied }
 }
 
 fn challenge_pipe(edit diagram: Diagram, name: Str) -> Outcome {

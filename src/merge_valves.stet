@@ -57,11 +57,29 @@ fn carry_valves(edit diagram: Diagram, author: Author, reroute: ReroutePipe) -> 
 fn remove_valve(edit diagram: Diagram, author: Author, name: Str) -> Outcome {
   valve = diagram.valves.get(name) else fail Mistake.unknown_valve
   if valve.is_removed { return Outcome { effect: :unchanged } }
-  if diagram.is_disputed(valve) or author.missed_valve(name) {
+  if is_valve_contested(diagram, author, name, valve) {
     return dispute_valve(edit diagram, name, :contested_removal)
   }
 
-  diagram.valves.put(name, Valve { ..valve, is_removed: true, reported: diagram.revision })
+  diagram.valves.put(name, Valve {
+    ..valve,
+    is_removed: true,
+    disputes: [],
+    reported: diagram.revision,
+  })
+
+  Outcome { effect: :applied }
+}
+
+// Whether it takes more than the author's word to remove the valve.
+fn is_valve_contested(diagram: Diagram, author: Author, name: Str, valve: Valve) -> Bool {
+  not author.is_settling and (diagram.is_disputed(valve) or author.missed_valve(name))
+}
+
+fn confirm_valve(edit diagram: Diagram, name: Str) -> Outcome {
+  if not diagram.valves.has(name) { fail Mistake.unknown_valve }
+  valve = diagram.valve(name) else fail Mistake.not_present
+  diagram.valves.put(name, Valve { ..valve, disputes: [], reported: diagram.revision })
   Outcome { effect: :applied }
 }
 

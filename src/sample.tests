@@ -34,6 +34,8 @@ pub fn valve(name: Name, pipe_name: PipeName, at: Meters) -> Edit {
 
 pub fn remove_pipe(name: PipeName) -> Edit { :remove_pipe(OnPipe { pipe: name }) }
 pub fn dispute_pipe(name: PipeName) -> Edit { :dispute_pipe(OnPipe { pipe: name }) }
+pub fn confirm_pipe(name: PipeName) -> Edit { :confirm_pipe(OnPipe { pipe: name }) }
+pub fn confirm_valve(name: Name) -> Edit { :confirm_valve(OnValve { valve: name }) }
 pub fn remove_valve(name: Name) -> Edit { :remove_valve(OnValve { valve: name }) }
 pub fn dispute_valve(name: Name) -> Edit { :dispute_valve(OnValve { valve: name }) }
 

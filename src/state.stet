@@ -2,10 +2,13 @@
 import server/saved_state
 import server/store
 import ./diagram { Diagram }
-import ./edits { Edit, Outcome }
+import ./edits { Edit, MarkupKind, Outcome }
+import ./lineage
+import ./roles
 
 pub data Markup {
   name: Text,
+  kind: MarkupKind,
   author_id: Text,
   author_name: Text,
   merged_at: Moment,
@@ -44,5 +47,34 @@ pub State is saved_state.Stored {
 
     history_is_fixed = after.markups.all_old_rows(before.markups, _ => false)
     tx.guard_rule("a markup is never changed or removed", history_is_fixed)
+
+    may_settle = roles.is_engineer(tx.role) or keeps_hazards(before.diagram, after.diagram)
+    tx.guard_rule("only an engineer ends a dispute or takes away a gas source", may_settle)
   }
+}
+
+// Whether every gas source is still one, and everything that was disputed is still there and still
+// disputed, if only as two pieces.
+fn keeps_hazards(before: Diagram, after: Diagram) -> Bool {
+  sources_stay = after.nodes.all_changes(before.nodes, (_, was, now) => {
+    was?.is_source() != true or now?.is_source() == true
+  })
+
+  pipes_stay = after.pipes.all_changes(before.pipes, (name, was, _) => {
+    was?.disputes.is_empty() != false or is_wholly_disputed(after, name)
+  })
+
+  valves_stay = after.valves.all_changes(before.valves, (_, was, now) => {
+    was?.disputes.is_empty() != false
+      or now is some(valve) and not valve.is_removed and not valve.disputes.is_empty()
+  })
+
+  sources_stay and pipes_stay and valves_stay
+}
+
+fn is_wholly_disputed(diagram: Diagram, pipe: Str) -> Bool {
+  lineage.family(diagram, pipe).all(name => {
+    diagram.pipes.get(name)?.disputes.is_empty() == false
+      or diagram.former_pipes.get(name)?.fate is some(:split(_))
+  })
 }
