@@ -1,0 +1,60 @@
+import ./edits { Edit }
+import ./merge
+import ./sample { dispute_pipe, dispute_valve, node, pipe, remove_valve, small_field, valve }
+
+const separator = Area { nodes: ["S"] }
+
+// The small field, with the valves A and B on P, and then these edits.
+fn field(edits: [Edit]) -> Diagram {
+  var diagram = small_field()
+  _ = merge.merge(edit diagram, 1, [valve("A", "P", 100), valve("B", "P", 900)])
+  _ = merge.merge(edit diagram, 2, edits)
+  diagram
+}
+
+// The nodes of the open path, as in "W J S", or "isolated".
+fn leak(edits: [Edit], area: Area, closed: [Text]) -> Text {
+  diagram = field(edits)
+  find_open_path(diagram, Network(diagram), area, closed)?.nodes.join(" ") else "isolated"
+}
+
+fn stretch(start: Meters, end: Meters) -> Area {
+  Area { stretches: [Stretch { pipe: "P", start, end }] }
+}
+
+test "a closed valve isolates what's behind it, until there's a way around" {
+  expect leak([], separator, []) == "W S"
+  expect leak([], separator, ["A"]) == "isolated"
+  expect leak([pipe("Q", "J", "W", 5), pipe("R", "S", "J", 5)], separator, ["A"]) == "W J S"
+}
+
+test "a valve that's disputed, on a disputed pipe or gone counts as open" {
+  change = each(dispute_valve("A"), dispute_pipe("P"), remove_valve("A"))
+  expect leak([change], separator, ["A"]) == "W S"
+}
+
+test "a disputed pipe counts as present" {
+  bypass = [pipe("Q", "W", "S", 5), dispute_pipe("Q"), sample.remove_pipe("Q")]
+  expect leak(bypass, separator, ["A"]) == "W S"
+}
+
+test "a stretch needs a valve beyond each end that gas can come from" {
+  expect leak([], stretch(200, 300), ["A"]) == "isolated"
+  expect leak([], stretch(200, 300), ["B"]) == "W"
+  expect leak([], stretch(100, 300), ["A"]) == "W"
+  expect leak([node("S", :supply)], stretch(200, 300), ["A"]) == "S"
+  expect leak([node("S", :supply)], stretch(200, 900), ["A", "B"]) == "S"
+  expect leak([node("S", :supply)], stretch(200, 899.99), ["A", "B"]) == "isolated"
+}
+
+test "no valve isolates a well from itself" {
+  expect leak([], Area { nodes: ["W"] }, ["A", "B"]) == "W"
+}
+
+test "a wrong finding doesn't pass the check" {
+  diagram = field([])
+  expect not is_sealed(diagram, separator, [], Set.of(["S"]))
+  expect not is_sealed(diagram, separator, ["A"], Set.of(["S", "W"]))
+  expect not is_sealed(diagram, separator, ["A"], Set.of(["J"]))
+  expect not is_open(diagram, separator, ["A"], GasPath { nodes: ["W", "S"], pipes: ["P"] })
+}

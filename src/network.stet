@@ -1,0 +1,111 @@
+// The diagram as a numbered graph, which is built once and then searched for many plans. Nothing
+// here is proved, so isolation.stet checks what it finds before that's shown to anyone.
+import graph
+import ./area { Area }
+import ./diagram { Diagram, Meters }
+
+// Where a valve is, by its pipe's number.
+data Seat { pipe: Size, at: Meters }
+
+pub type Network {
+  nodes: List<Text>,
+  node_numbers: Map<Text, Size>,
+  is_source: List<Bool>,
+  pipes: List<Text>,
+  pipe_numbers: Map<Text, Size>,
+  ends: List<(Int, Int)>,
+  links: graph.Network,
+  valves: Map<Text, Seat>,  // Only those that hold gas when they're closed.
+}
+
+pub fn Network.new(diagram: Diagram) -> Network {
+  nodes = diagram.nodes.all().keys()
+  pipes = diagram.pipes.all().keys()
+  (node_numbers, pipe_numbers) = (number(nodes), number(pipes))
+  ends = diagram.pipes.all().map(row => {
+    route = row.value().route
+    (Int(node_numbers[route.from]), Int(node_numbers[route.to]))
+  })
+
+  var valves = Map<Text, Seat>()
+  for name in diagram.valves.all().keys() {
+    if diagram.valve(name) is some(valve) and not diagram.is_disputed(valve) {
+      valves[name] = Seat { pipe: pipe_numbers[valve.pipe], at: valve.at }
+    }
+  }
+
+  links = graph.Network.undirected(nodes.size, ends) else panic("every pipe ends at nodes")
+  is_source = diagram.nodes.all().map(row => row.value().is_source())
+  Network { nodes, node_numbers, is_source, pipes, pipe_numbers, ends, links, valves }
+}
+
+fn number(names: [Text]) -> Map<Text, Size> {
+  var numbers = Map<Text, Size>()
+  for position, name in names { numbers[name] = position }
+  numbers
+}
+
+// A way for gas to go, from a source. `pipes[i]` joins `nodes[i]` to the next node.
+pub data GasPath { nodes: List<Text>, pipes: List<Text> }
+
+// A zone is the nodes that a work area is open to.
+pub type Finding = open(GasPath) | sealed(zone: Set<Text>)
+
+// Returns a path with the fewest pipes, or else the zone. The area has to be a current one.
+pub fn Network.find(self, area: Area, closed: [Text]) -> Finding {
+  search = @search(area, closed)
+  var node = search.source else return :sealed(Set.of(search.reached.map(each => @nodes[each])))
+  var path = GasPath { nodes: [@nodes[node]], pipes: [] }
+  while search.arrivals[node] is :by(pipe) {
+    (from, to) = @ends[pipe]
+    node = if node == from { to } else { from }
+    path.pipes.push(@pipes[pipe])
+    path.nodes.push(@nodes[node])
+  }
+
+  :open(path)
+}
+
+type Arrival = not_yet | at_start | by(pipe: u32)
+data Search { arrivals: List<Arrival>, reached: List<Int>, source: Int? = none }
+
+fn Search.arrive(edit self, node: Int, arrival: Arrival) {
+  if @arrivals[node] is not :not_yet { return }
+  @arrivals[node] = arrival
+  @reached.push(node)
+}
+
+// This goes outward from the work area, so it usually stops within a few pipes.
+fn Network.search(self, area: Area, closed: [Text]) -> Search {
+  // For each pipe that's shut, the positions of its first and last closed valves.
+  var spans = Map<Size, (Meters, Meters)>(), is_shut = List.filled(@pipes.size, false)
+  for name in closed {
+    Seat { pipe, at } = @valves.get(name) else continue
+    (first, last) = spans.get(pipe) else (at, at)
+    spans[pipe] = (min(first, at), max(last, at))
+    is_shut[pipe] = true
+  }
+
+  var search = Search { arrivals: List.filled(@nodes.size, Arrival.not_yet), reached: [] }
+  for name in area.nodes { search.arrive(@node_numbers[name], :at_start) }
+  for stretch in area.stretches {
+    pipe = @pipe_numbers[stretch.pipe]
+    (from, to) = @ends[pipe]
+    if not is_shut[pipe] or spans[pipe].0 >= stretch.start { search.arrive(from, :at_start) }
+    if not is_shut[pipe] or spans[pipe].1 <= stretch.end { search.arrive(to, :at_start) }
+  }
+
+  var done = 0
+  while done < search.reached.size {
+    node = search.reached[done]
+    if @is_source[node] { return Search { ..search, source: node } }
+    neighbors = @links.successors(node)
+    for position, pipe in @links.out_edges(node) {
+      if not is_shut[pipe] { search.arrive(neighbors[position], :by(pipe)) }
+    }
+
+    done += 1
+  }
+
+  search
+}
