@@ -4,6 +4,7 @@ import json { Json }
 import server/account
 import server/http { Anyone, Created, NoLimit, Reply, Request, Response, SignedIn, Staff }
 import server/members
+import server/saved_state
 import server/verbs { Verbs }
 import ./roles { Role }
 import ./state { database }
@@ -19,6 +20,10 @@ pub fn add_routes(edit router: http.Router<Text>) {
     group.write("POST /members", add_member)
     group.write("PUT /password", change_password)
   })
+}
+
+pub fn name_of_caller(tx: saved_state.Tx) -> Text {
+  tx.members.get(tx.user_id)?.name else panic("a member is never removed")
 }
 
 // server/members limits this route itself.

@@ -1,4 +1,5 @@
 // The edits that a markup is made of, and what can become of each.
+import error
 import json { Json }
 import ./diagram { Meters, Name, NodeKind, Reason }
 
@@ -69,16 +70,20 @@ pub data Outcome {
 
 pub Outcome is Json
 
-// Why an edit makes no sense. Its whole markup is then refused.
+// Why an edit or a plan makes no sense. The whole request is then refused.
 pub table Mistake | message: Literal {
   unknown_node    | "names a node that isn't in the diagram"
   unknown_pipe    | "names a pipe that the diagram has never had"
   unknown_valve   | "names a valve that the diagram has never had"
-  off_the_pipe    | "is past the end of the pipe that it names"
+  off_the_pipe    | "isn't along the pipe that it names"
   no_shared_end   | "has to keep the pipe's from or its to"
   not_present     | "confirms something that's no longer in the diagram"
   needs_engineer  | "is only allowed in a settlement"
   name_taken      | "gives a new pipe the name of another"
+}
+
+pub fn Mistake.at(self, field: Str) -> error.Error {
+  error.with_field(error.new(422, "{@message}", code: "{self}"), field)
 }
 
 pub data Refused { edit_index: Int, mistake: Mistake }

@@ -12,6 +12,7 @@ import server/saved_state
 import ./accounts
 import ./diagram_routes
 import ./markup_routes
+import ./plan_routes
 import ./roles { Role }
 import ./state { database }
 
@@ -19,6 +20,7 @@ fn add_routes(edit router: http.Router<Text>) {
   accounts.add_routes(edit router)
   diagram_routes.add_routes(edit router)
   markup_routes.add_routes(edit router)
+  plan_routes.add_routes(edit router)
   router.health("/healthz", () => true)
 }
 

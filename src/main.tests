@@ -142,3 +142,87 @@ test "only an engineer who has seen the latest revision settles a dispute" with 
     expect eve.get("/disputes").int_at("valves.size") == 0
   })
 }
+
+const isolate_separator = `{"work_area":{"nodes":["S"]},"valves":["V"]}`
+
+// Tom draws the small field with the valve V, and Eve saves the plan "repair", which closes it.
+fn field_with_plan() -> (TestClient, TestClient) {
+  (tom, eve) = (hire("tom", "technician"), hire("eve", "engineer"))
+  expect send(tom, "survey", 0, first_edits() + [valve("V", "P", 10)]).status() == 201
+  expect eve.put("/plans/repair", isolate_separator).text_at("review.status") == "valid"
+  (tom, eve)
+}
+
+test "a plan is shown as invalid, with its open path, once a bypass is reported" with scenarios {
+  with_server(() => {
+    (tom, eve) = field_with_plan()
+    _ = send(tom, "bypass", 1, [pipe("Q", "W", "J", 5), pipe("R", "J", "S", 5)])
+    plan = tom.get("/plans/repair")
+    expect plan.text_at("review.status") == "invalid"
+    expect plan.json_at("review.open_path") == `{"nodes":["W","J","S"],"pipes":["Q","R"]}`
+    expect eve.get("/plans").text_at("plans.0.review.status") == "invalid"
+    expect plan.header("cache-control").contains("no-store")
+  })
+}
+
+test "a retried save isn't shown the status that it first got" with scenarios {
+  with_server(() => {
+    (tom, eve) = field_with_plan()
+    keyed = eve.with_header("idempotency-key", "k")
+    expect keyed.put("/plans/paint", isolate_separator).text_at("review.status") == "valid"
+    _ = send(tom, "stuck", 1, [dispute_valve("V")])
+    retry = keyed.put("/plans/paint", isolate_separator)
+    expect retry.text_at("review.status") == "invalid" and retry.int_at("version") == 1
+    expect retry.json_at("review.unusable_valves") == `[{"name":"V","fault":"disputed"}]`
+  })
+}
+
+test "a plan isn't valid just because its work area has left the diagram" with scenarios {
+  with_server(() => {
+    (tom, eve) = field_with_plan()
+    weld = `{"work_area":{"stretches":[{"pipe":"P","start":500}]},"valves":["V"]}`
+    expect eve.put("/plans/weld", weld).text_at("review.status") == "valid"
+    _ = send(tom, "gone", 1, [sample.remove_pipe("P")])
+    plan = eve.get("/plans/weld")
+    expect plan.text_at("review.status") == "invalid"
+    expect plan.json_at("review.removed_pipes") == `["P"]`
+  })
+}
+
+test "a plan has to have a work area, and to name things that the diagram has had" with scenarios {
+  with_server(() => {
+    (_, eve) = field_with_plan()
+    expect eve.put("/plans/x", `{"work_area":{},"valves":[]}`).status() == 400
+    for (body, code) in [
+      (`{"work_area":{"nodes":["X"]},"valves":[]}`, "unknown_node"),
+      (`{"work_area":{"nodes":["S"]},"valves":["X"]}`, "unknown_valve"),
+      (`{"work_area":{"stretches":[{"pipe":"X"}]},"valves":[]}`, "unknown_pipe"),
+      (`{"work_area":{"stretches":[{"pipe":"P","end":1001}]},"valves":[]}`, "off_the_pipe"),
+      (`{"work_area":{"stretches":[{"pipe":"P","start":9,"end":8}]},"valves":[]}`, "off_the_pipe"),
+    ] {
+      expect eve.put("/plans/x", body).text_at("error") == code
+    }
+  })
+}
+
+test "only an engineer saves or deletes a plan" with scenarios {
+  with_server(() => {
+    (tom, eve) = field_with_plan()
+    expect tom.put("/plans/mine", isolate_separator).status() == 403
+    expect tom.delete("/plans/repair").status() == 403
+    expect eve.delete("/plans/repair").status() == 204
+    expect eve.delete("/plans/repair").status() == 404 and tom.get("/plans/repair").status() == 404
+  })
+}
+
+test "when two engineers replace the same version of a plan, only one succeeds" with scenarios {
+  with_server(() => {
+    engineers = [field_with_plan().1, hire("ed", "engineer")]
+    body = `{"replaces_version":1,"work_area":{"nodes":["J"]},"valves":[]}`
+    statuses = simulate(
+      only: [],
+      () => tasks.map_index(2, i => engineers[i].put("/plans/repair", body).status()),
+    )
+    expect statuses.has(200) and statuses.has(409)
+  })
+}

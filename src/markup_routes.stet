@@ -4,8 +4,9 @@ import json { Json }
 import server/http { Created, Reply, Request, Response, SignedIn }
 import server/saved_state { Tx }
 import server/verbs { Verbs }
+import ./accounts
 import ./diagram { Name }
-import ./edits { Edit, MarkupKind, Outcome, Refused }
+import ./edits { Edit, MarkupKind, Outcome }
 import ./merge
 import ./roles { Engineer }
 import ./state { database, Markup, State }
@@ -80,15 +81,14 @@ fn submit(edit state: State, tx: Tx, kind: MarkupKind, new: NewMarkup) -> Respon
   }
 
   outcomes = merge.merge(edit state.diagram, new.base_revision, new.edits, kind) catch refused {
-    fail explain(refused)
+    fail refused.mistake.at("edits[{refused.edit_index}]")
   }
 
-  author = tx.members.get(tx.user_id) else panic("a member is never removed")
   markup = Markup {
     name: new.name,
     kind,
-    author_id: author.id,
-    author_name: author.name,
+    author_id: tx.user_id,
+    author_name: accounts.name_of_caller(tx),
     merged_at: tx.now,
     base_revision: new.base_revision,
     note: new.note,
@@ -98,11 +98,6 @@ fn submit(edit state: State, tx: Tx, kind: MarkupKind, new: NewMarkup) -> Respon
 
   state.markups.insert(state.diagram.revision, markup)
   Created(receipt(state.diagram.revision, markup)).respond()
-}
-
-fn explain(refused: Refused) -> error.Error {
-  failure = error.new(422, "{refused.mistake.message}", code: "{refused.mistake}")
-  error.with_field(failure, "edits[{refused.edit_index}]")
 }
 
 fn show_markup(_: SignedIn<Text>, revision: Int) -> Receipt {

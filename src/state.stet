@@ -4,6 +4,7 @@ import server/store
 import ./diagram { Diagram }
 import ./edits { Edit, MarkupKind, Outcome }
 import ./lineage
+import ./plans { Plan }
 import ./roles
 
 pub data Markup {
@@ -30,6 +31,7 @@ pub type State {
   pub diagram: Diagram = Diagram(),
   // A markup's key is the revision that it made.
   pub markups: store.Table<Int, Markup, store.InMemory, MarkupIndexes> = store.Table(),
+  pub plans: store.Table<Text, Plan> = store.Table(),
 }
 
 pub State is store.Tables

@@ -1,0 +1,150 @@
+// The routes for isolation plans. Every member may read them, and engineers write them.
+import error
+import json { Json }
+import server/http { Request, Response, SignedIn }
+import server/verbs { Verbs }
+import ./accounts
+import ./area { Area, Stretch }
+import ./diagram { Diagram, Meters, Name }
+import ./edits { Mistake, PipeName }
+import ./network { Network }
+import ./plans { Plan, Review }
+import ./roles { Engineer }
+import ./state { database }
+
+pub fn add_routes(edit router: http.Router<Text>) {
+  router.read("GET /plans", list_plans)
+  router.read("GET /plans/:name", show_plan)
+  router.write("PUT /plans/:name", save_plan)
+  router.write("DELETE /plans/:name", delete_plan)
+}
+
+data PlanView {
+  name: Text,
+  version: Int,
+  description: Text,
+  author: Text,
+  saved_at: Moment,
+  work_area: Area,
+  valves: List<Text>,
+  review: Review,
+}
+
+PlanView is Json { writes_null = true }
+
+fn view(diagram: Diagram, network: Network, name: Str, plan: Plan) -> PlanView {
+  PlanView {
+    name,
+    version: plan.version,
+    description: plan.description,
+    author: plan.author_name,
+    saved_at: plan.saved_at,
+    work_area: plan.area,
+    valves: plan.valves,
+    review: plans.review(diagram, network, plan),
+  }
+}
+
+fn show_plan(_: SignedIn<Text>, request: Request, name: Str) -> PlanView {
+  read_plan(request, name)
+}
+
+fn read_plan(request: Request, name: Str) -> PlanView {
+  database.read(request, state => {
+    plan = error.found(state.plans.get(name))
+    view(state.diagram, Network(state.diagram), name, plan)
+  })
+}
+
+type PageSize = Int where 1 <= it <= 50
+data Wanted is http.Query { from: Text = "", limit: PageSize = 20 }
+
+data PlanList { plans: List<PlanView>, next: Text? }
+PlanList is Json { writes_null = true }
+
+fn list_plans(_: SignedIn<Text>, request: Request, wanted: Wanted) -> PlanList {
+  database.read(request, state => {
+    network = Network(state.diagram)
+    page = state.plans.all()
+      .page(wanted.from, wanted.limit, (name, plan) => { view(state.diagram, network, name, plan) })
+
+    PlanList { plans: page.items, next: page.next }
+  })
+}
+
+// A stretch runs to the ends of its pipe unless it says otherwise.
+data NewStretch { pipe: PipeName, start: Meters = 0, end: Meters? = none }
+
+data NewArea { nodes: List<Name> = [], stretches: List<NewStretch> = [] }
+  where 1 <= nodes.size + stretches.size <= 100, "must have 1 to 100 nodes and stretches"
+
+type Description = Text where it.size <= 2_000
+type ValveList = List<Name> where it.size <= 1_000, "must have at most 1,000 valves"
+
+// `replaces_version` is 0 for a new plan.
+data NewPlan is Json {
+  replaces_version: Size = 0,
+  description: Description = "",
+  work_area: NewArea,
+  valves: ValveList,
+}
+
+// A plan that doesn't isolate its area is saved too, and is shown as invalid.
+fn save_plan(engineer: Engineer, request: Request, name: Name, new: NewPlan) -> PlanView {
+  _ = database.write(request, engineer.caller, (state, tx) => {
+    if new.replaces_version != (state.plans.get(name)?.version else 0) {
+      fail error.conflict("that isn't the plan's latest version", code: "stale_version")
+    }
+
+    plan = Plan {
+      version: new.replaces_version + 1,
+      description: new.description,
+      area: checked_area(state.diagram, new.work_area),
+      valves: checked_valves(state.diagram, new.valves),
+      author_name: accounts.name_of_caller(tx),
+      saved_at: tx.now,
+    }
+
+    state.plans.put(name, plan)
+    http.empty(204)
+  })
+
+  // The review stays out of the write's response. That's stored, and a retry under the same
+  // idempotency key would be shown an old "valid".
+  read_plan(request, name)
+}
+
+fn checked_area(diagram: Diagram, new: NewArea) -> Area {
+  if new.nodes.find_where(name => not diagram.nodes.has(name)) is some(position) {
+    fail Mistake.unknown_node.at("work_area.nodes[{position}]")
+  }
+
+  var stretches = List<Stretch>()
+  for position, stretch in new.stretches {
+    field = "work_area.stretches[{position}]"
+    route = diagram.route_of(stretch.pipe) else fail Mistake.unknown_pipe.at(field)
+    end = stretch.end else route.length
+    if not stretch.start <= end <= route.length { fail Mistake.off_the_pipe.at(field) }
+    stretches.push(Stretch { pipe: stretch.pipe, start: stretch.start, end })
+  }
+
+  Area { nodes: new.nodes.map(name => Text(name)), stretches }
+}
+
+fn checked_valves(diagram: Diagram, names: [Name]) -> List<Text> {
+  var valves = Set<Text>()
+  for position, name in names {
+    if not diagram.valves.has(name) { fail Mistake.unknown_valve.at("valves[{position}]") }
+    valves.add(name)
+  }
+
+  valves.keys()
+}
+
+fn delete_plan(engineer: Engineer, request: Request, name: Str) -> Response {
+  database.write(request, engineer.caller, (state, _) => {
+    if not state.plans.has(name) { fail error.not_found() }
+    state.plans.remove(name)
+    http.empty(204)
+  })
+}

@@ -1,0 +1,64 @@
+// Isolation plans, and what the diagram says about them now.
+import json { Json }
+import ./area { Area }
+import ./diagram { Diagram }
+import ./isolation { is_isolated, is_open_path }
+import ./network { GasPath, Network }
+
+// A plan is saved without a status, so there's none to go stale.
+pub data Plan {
+  version: Int,
+  description: Text,
+  area: Area,
+  valves: List<Text>,
+  author_name: Text,
+  saved_at: Moment,
+}
+
+pub type Status = valid | invalid
+pub Status is Json
+
+// Why one of a plan's valves counts as open.
+pub type Fault = disputed | gone
+pub data UnusableValve { name: Text, fault: Fault }
+
+pub data Review {
+  revision: Int,
+  status: Status,
+  current_area: Area,
+  open_path: GasPath?,
+  removed_pipes: List<Text>,  // The work area was on these, so it can no longer be found.
+  unusable_valves: List<UnusableValve>,
+}
+
+pub Review is Json { writes_null = true }
+
+// This is the only source of a status that's shown. `network` has to be the diagram's.
+pub fn review(diagram: Diagram, network: Network, plan: Plan) -> Review {
+  claim if result.status is :valid { is_isolated(diagram, result.current_area, plan.valves) }
+  claim if result.open_path is some(path) {
+    is_open_path(diagram, result.current_area, plan.valves, path)
+  }
+
+  // A plan is never called invalid without a reason.
+  claim (result.status is :valid) == (result.open_path is none and result.removed_pipes.is_empty())
+
+  current = plan.area.current(diagram)
+  open_path = isolation.find_open_path(diagram, network, current.area, plan.valves)
+  Review {
+    revision: diagram.revision,
+    status: if open_path is none and current.removed.is_empty() { :valid } else { :invalid },
+    current_area: current.area,
+    open_path,
+    removed_pipes: current.removed,
+    unusable_valves: plan.valves.filter_map(name => UnusableValve {
+      name,
+      fault: try fault(diagram, name),
+    }),
+  }
+}
+
+fn fault(diagram: Diagram, name: Str) -> Fault? {
+  valve = diagram.valve(name) else return :gone
+  if diagram.is_disputed(valve) { :disputed } else { none }
+}
