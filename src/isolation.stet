@@ -79,6 +79,21 @@ pub fn find_open_path(diagram: Diagram, network: Network, area: Area, closed: [T
   }
 }
 
+pub type Proposal = close(valves: List<Text>) | impossible(GasPath)
+
+// Returns valves that isolate the area, or else a path that's open with every valve closed.
+pub fn propose(diagram: Diagram, network: Network, area: Area, preferred: [Text]) -> Proposal {
+  claim if result is :close(valves) { is_isolated(diagram, area, valves) }
+
+  if network.cut(area, preferred) is some(valves) {
+    if find_open_path(diagram, network, area, valves) is not none { panic("the cut leaks") }
+    return :close(valves)
+  }
+
+  path = find_open_path(diagram, network, area, diagram.valves.all().keys())
+  :impossible(path else panic("closing every valve would have been a cut"))
+}
+
 // A zone seals an area if it has no source, has every way into the area, and no gas flows into it.
 spec fn seals(diagram: Diagram, area: Area, closed: [Text], zone: Set<Text>) -> Bool {
   (every node in zone { diagram.nodes.row(node) is not some(:well | :supply) })

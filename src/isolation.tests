@@ -58,3 +58,40 @@ test "a wrong finding doesn't pass the check" {
   expect not is_sealed(diagram, separator, ["A"], Set.of(["J"]))
   expect not is_open(diagram, separator, ["A"], GasPath { nodes: ["W", "S"], pipes: ["P"] })
 }
+
+// The valves that are proposed, as in "A B", or else the path that none can shut.
+fn proposed(edits: [Edit], area: Area, preferred: [Text] = []) -> Text {
+  diagram = field(edits)
+  match propose(diagram, Network(diagram), area, preferred) {
+    :close(valves) => valves.join(" ")
+    :impossible(path) => "open by {path.pipes.join(" ")}"
+  }
+}
+
+test "a proposal keeps the plan's valves where it can, and otherwise takes the nearest" {
+  bypass = [pipe("Q", "S", "W", 50), valve("C", "Q", 10), valve("D", "Q", 40)]
+  expect proposed(bypass, separator) == "B C"
+  expect proposed(bypass, separator, ["A"]) == "A C"
+  expect proposed(bypass + [dispute_valve("C")], separator, ["A", "C"]) == "A D"
+}
+
+test "a proposal takes one new valve over two of the plan's" {
+  loop_to_header = [
+    pipe("Q", "S", "J", 9),
+    pipe("R", "S", "J", 9),
+    valve("C", "Q", 1),
+    valve("D", "R", 1),
+  ]
+
+  expect proposed(loop_to_header, Area { nodes: ["J"] }, ["C", "D"]) == "B"
+}
+
+test "a proposal for a stretch only has valves outside it" {
+  expect proposed([], stretch(100.01, 950)) == "A"
+  expect proposed([node("S", :supply)], stretch(200, 300)) == "A B"
+  expect proposed([], stretch(100, 950)) == "open by "
+}
+
+test "a bypass with no valve can't be shut" {
+  expect proposed([pipe("Q", "S", "W", 50)], separator, ["A"]) == "open by Q"
+}

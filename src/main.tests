@@ -162,6 +162,14 @@ test "a plan is shown as invalid, with its open path, once a bypass is reported"
     expect plan.json_at("review.open_path") == `{"nodes":["W","J","S"],"pipes":["Q","R"]}`
     expect eve.get("/plans").text_at("plans.0.review.status") == "invalid"
     expect plan.header("cache-control").contains("no-store")
+    expect plan.json_at("review.replacement") == "null"
+    expect plan.json_at("review.unstoppable_path.pipes") == `["Q","R"]`
+
+    // Once the bypass has a valve, there's a list to propose, and it makes the plan valid.
+    _ = send(tom, "found", 2, [valve("X", "Q", 1)])
+    expect eve.get("/plans/repair").json_at("review.replacement") == `["V","X"]`
+    revised = `{"replaces_version":1,"work_area":{"nodes":["S"]},"valves":["V","X"]}`
+    expect eve.put("/plans/repair", revised).text_at("review.status") == "valid"
   })
 }
 

@@ -1,5 +1,7 @@
 // The diagram as a numbered graph, which is built once and then searched for many plans. Nothing
 // here is proved, so isolation.stet checks what it finds before that's shown to anyone.
+part network_cut
+
 import graph
 import ./area { Area }
 import ./diagram { Diagram, Meters }

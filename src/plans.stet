@@ -27,7 +27,9 @@ pub data Review {
   status: Status,
   current_area: Area,
   open_path: GasPath?,
-  removed_pipes: List<Text>,  // The work area was on these, so it can no longer be found.
+  replacement: List<Text>?,    // Valves that would close off the open path, and every other.
+  unstoppable_path: GasPath?,  // If there's no such list, a path that no valve can shut.
+  removed_pipes: List<Text>,   // The work area was on these, so it can no longer be found.
   unusable_valves: List<UnusableValve>,
 }
 
@@ -40,16 +42,30 @@ pub fn review(diagram: Diagram, network: Network, plan: Plan) -> Review {
     is_open_path(diagram, result.current_area, plan.valves, path)
   }
 
+  claim if result.replacement is some(valves) { is_isolated(diagram, result.current_area, valves) }
+
   // A plan is never called invalid without a reason.
   claim (result.status is :valid) == (result.open_path is none and result.removed_pipes.is_empty())
 
   current = plan.area.current(diagram)
   open_path = isolation.find_open_path(diagram, network, current.area, plan.valves)
+  var replacement: List<Text>? = none, unstoppable_path: GasPath? = none
+
+  // A list for what's left of an area would look as if it covered the rest.
+  if open_path is not none and current.removed.is_empty() {
+    match isolation.propose(diagram, network, current.area, plan.valves) {
+      :close(valves) => replacement = valves
+      :impossible(path) => unstoppable_path = path
+    }
+  }
+
   Review {
     revision: diagram.revision,
     status: if open_path is none and current.removed.is_empty() { :valid } else { :invalid },
     current_area: current.area,
     open_path,
+    replacement,
+    unstoppable_path,
     removed_pipes: current.removed,
     unusable_valves: plan.valves.filter_map(name => UnusableValve {
       name,
