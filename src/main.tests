@@ -3,7 +3,7 @@ import json
 import tasks
 import server/scenarios { Reply, TestClient, anonymous, as_user }
 import ./edits { Edit }
-import ./sample { confirm_valve, dispute_valve, first_edits, node, pipe, valve }
+import ./sample { confirm_valve, dispute_valve, first_edits, node, pipe, split, valve }
 
 fn with_server(scenario: fn()) {
   scenarios.run(main, settings: ["ADMIN_NAME=root", "ADMIN_PASSWORD=root password"], scenario)
@@ -232,5 +232,45 @@ test "when two engineers replace the same version of a plan, only one succeeds" 
       () => tasks.map_index(2, i => engineers[i].put("/plans/repair", body).status()),
     )
     expect statuses.has(200) and statuses.has(409)
+  })
+}
+
+test "a plan names the markup that invalidated it, and that markup names the plan" with scenarios {
+  with_server(() => {
+    (tom, eve) = field_with_plan()
+    _ = eve.put("/plans/draft", `{"work_area":{"nodes":["S"]},"valves":[]}`)
+    _ = eve.put("/plans/spare", `{"work_area":{"nodes":["J"]},"valves":[]}`)
+
+    // The tee is behind the valve, so it takes another well to reach the separator.
+    expect send(tom, "tee", 1, [split("P", 500, "T")]).json_at("invalidated_plans") == "[]"
+    well = send(tom, "well", 2, [node("W2", :well), pipe("Q", "W2", "T", 5)])
+    expect well.json_at("invalidated_plans") == `["repair"]`
+    expect send(tom, "later", 3, [node("K", :junction)]).json_at("invalidated_plans") == "[]"
+
+    invalid = eve.get("/plans?status=invalid")
+    expect invalid.int_at("plans.size") == 2
+    expect invalid.json_at("plans.0.invalidated_by") == "null"
+    expect invalid.int_at("plans.1.invalidated_by") == 3
+
+    _ = send(tom, "cut", 4, [sample.remove_pipe("Q")])
+    expect eve.get("/plans/repair").json_at("invalidated_by") == "null"
+    expect eve.get("/plans?status=valid").int_at("plans.size") == 2
+  })
+}
+
+test "a plan that's saved while a bypass is reported ends up invalid" with scenarios {
+  with_server(() => {
+    (tom, eve) = field_with_plan()
+    replies = simulate(only: [], () => tasks.map_index(2, i => match i {
+      0 => eve.put("/plans/paint", isolate_separator)
+      else => send(tom, "bypass", 1, [pipe("Q", "W", "S", 5)])
+    }))
+
+    if replies[0].text_at("review.status") == "valid" {
+      expect replies[0].int_at("review.revision") == 1
+      expect replies[1].json_at("invalidated_plans") == `["paint","repair"]`
+    }
+
+    expect eve.get("/plans?status=valid").int_at("plans.size") == 0
   })
 }

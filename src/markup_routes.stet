@@ -36,6 +36,7 @@ data Receipt is Json {
   note: Text,
   edits: List<Edit>,
   outcomes: List<Outcome>,
+  invalidated_plans: List<Text>,
 }
 
 fn receipt(revision: Int, markup: Markup) -> Receipt {
@@ -49,6 +50,7 @@ fn receipt(revision: Int, markup: Markup) -> Receipt {
     note: markup.note,
     edits: markup.edits,
     outcomes: markup.outcomes,
+    invalidated_plans: markup.invalidated_plans,
   }
 }
 
@@ -94,6 +96,7 @@ fn submit(edit state: State, tx: Tx, kind: MarkupKind, new: NewMarkup) -> Respon
     note: new.note,
     edits: new.edits,
     outcomes,
+    invalidated_plans: state.recheck_plans(),
   }
 
   state.markups.insert(state.diagram.revision, markup)

@@ -68,6 +68,10 @@ pub fn Network.find(self, area: Area, closed: [Text]) -> Finding {
   :open(path)
 }
 
+pub fn Network.has_open_path(self, area: Area, closed: [Text]) -> Bool {
+  @search(area, closed).source is not none
+}
+
 type Arrival = not_yet | at_start | by(pipe: u32)
 data Search { arrivals: List<Arrival>, reached: List<Int>, source: Int? = none }
 

@@ -8,9 +8,9 @@ import ./area { Area, Stretch }
 import ./diagram { Diagram, Meters, Name }
 import ./edits { Mistake, PipeName }
 import ./network { Network }
-import ./plans { Plan, Review }
+import ./plans { Plan, Review, Status }
 import ./roles { Engineer }
-import ./state { database }
+import ./state { State, database }
 
 pub fn add_routes(edit router: http.Router<Text>) {
   router.read("GET /plans", list_plans)
@@ -27,12 +27,13 @@ data PlanView {
   saved_at: Moment,
   work_area: Area,
   valves: List<Text>,
+  invalidated_by: Int?,  // A markup's revision.
   review: Review,
 }
 
 PlanView is Json { writes_null = true }
 
-fn view(diagram: Diagram, network: Network, name: Str, plan: Plan) -> PlanView {
+fn view(state: State, network: Network, name: Str, plan: Plan) -> PlanView {
   PlanView {
     name,
     version: plan.version,
@@ -41,7 +42,8 @@ fn view(diagram: Diagram, network: Network, name: Str, plan: Plan) -> PlanView {
     saved_at: plan.saved_at,
     work_area: plan.area,
     valves: plan.valves,
-    review: plans.review(diagram, network, plan),
+    invalidated_by: state.blame.get(name)?.markup,
+    review: plans.review(state.diagram, network, plan),
   }
 }
 
@@ -52,12 +54,12 @@ fn show_plan(_: SignedIn<Text>, request: Request, name: Str) -> PlanView {
 fn read_plan(request: Request, name: Str) -> PlanView {
   database.read(request, state => {
     plan = error.found(state.plans.get(name))
-    view(state.diagram, Network(state.diagram), name, plan)
+    view(state, Network(state.diagram), name, plan)
   })
 }
 
 type PageSize = Int where 1 <= it <= 50
-data Wanted is http.Query { from: Text = "", limit: PageSize = 20 }
+data Wanted is http.Query { status: Status? = none, from: Text = "", limit: PageSize = 20 }
 
 data PlanList { plans: List<PlanView>, next: Text? }
 PlanList is Json { writes_null = true }
@@ -65,8 +67,14 @@ PlanList is Json { writes_null = true }
 fn list_plans(_: SignedIn<Text>, request: Request, wanted: Wanted) -> PlanList {
   database.read(request, state => {
     network = Network(state.diagram)
-    page = state.plans.all()
-      .page(wanted.from, wanted.limit, (name, plan) => { view(state.diagram, network, name, plan) })
+    page = state.plans.all().page(wanted.from, wanted.limit, (name, plan) => {
+      if wanted.status is some(status)
+          and plans.quick_status(state.diagram, network, plan) != status {
+        return none
+      }
+
+      view(state, network, name, plan)
+    })
 
     PlanList { plans: page.items, next: page.next }
   })
@@ -105,7 +113,7 @@ fn save_plan(engineer: Engineer, request: Request, name: Name, new: NewPlan) -> 
       saved_at: tx.now,
     }
 
-    state.plans.put(name, plan)
+    state.save_plan(name, plan)
     http.empty(204)
   })
 
@@ -144,7 +152,7 @@ fn checked_valves(diagram: Diagram, names: [Name]) -> List<Text> {
 fn delete_plan(engineer: Engineer, request: Request, name: Str) -> Response {
   database.write(request, engineer.caller, (state, _) => {
     if not state.plans.has(name) { fail error.not_found() }
-    state.plans.remove(name)
+    state.remove_plan(name)
     http.empty(204)
   })
 }

@@ -74,6 +74,17 @@ pub fn review(diagram: Diagram, network: Network, plan: Plan) -> Review {
   }
 }
 
+// The status that `review` gives, but without its check, which reads the whole diagram. It's for
+// going through every plan, and mustn't be shown as a plan's status.
+pub fn quick_status(diagram: Diagram, network: Network, plan: Plan) -> Status {
+  current = plan.area.current(diagram)
+  if not current.removed.is_empty() or network.has_open_path(current.area, plan.valves) {
+    :invalid
+  } else {
+    :valid
+  }
+}
+
 fn fault(diagram: Diagram, name: Str) -> Fault? {
   valve = diagram.valve(name) else return :gone
   if diagram.is_disputed(valve) { :disputed } else { none }

@@ -4,6 +4,7 @@ import server/store
 import ./diagram { Diagram }
 import ./edits { Edit, MarkupKind, Outcome }
 import ./lineage
+import ./network { Network }
 import ./plans { Plan }
 import ./roles
 
@@ -17,6 +18,7 @@ pub data Markup {
   note: Text,
   edits: List<Edit>,
   outcomes: List<Outcome>,
+  invalidated_plans: List<Text>,
 }
 
 pub data MarkupIndexes { sent_as: store.Index<(Text, Text)> }
@@ -27,16 +29,53 @@ pub MarkupIndexes is store.Indexes<Int, Markup> {
   }
 }
 
+// `markup` is the revision that made a plan invalid, or none if it was invalid when it was saved.
+pub data Blame { markup: Int? }
+
 pub type State {
   pub diagram: Diagram = Diagram(),
   // A markup's key is the revision that it made.
   pub markups: store.Table<Int, Markup, store.InMemory, MarkupIndexes> = store.Table(),
   pub plans: store.Table<Text, Plan> = store.Table(),
+  pub blame: store.Table<Text, Blame> = store.Table(),  // It has a row for each invalid plan.
 }
 
 pub State is store.Tables
 
 pub const database = saved_state.Database<State>.new()
+
+pub fn State.save_plan(edit self, name: Str, take plan: Plan) {
+  match plans.quick_status(@diagram, Network(@diagram), plan) {
+    :valid => @blame.remove(name)
+    :invalid => @blame.put(name, Blame { markup: none })
+  }
+
+  @plans.put(name, plan)
+}
+
+pub fn State.remove_plan(edit self, name: Str) {
+  @plans.remove(name)
+  @blame.remove(name)
+}
+
+// Call this after each merge. It returns the plans that were valid until then, and no longer are.
+pub fn State.recheck_plans(edit self) -> List<Text> {
+  network = Network(@diagram)
+  var invalidated = List<Text>()
+  for row in @plans.all() {
+    name = row.key()
+    match (plans.quick_status(@diagram, network, row.value()), @blame.has(name)) {
+      (:valid, true) => @blame.remove(name)
+      (:invalid, false) => {
+        @blame.insert(name, Blame { markup: @diagram.revision })
+        invalidated.push(name)
+      }
+      (:valid, false) | (:invalid, true) => {}
+    }
+  }
+
+  invalidated
+}
 
 pub State is saved_state.Stored {
   keeps_members = true

@@ -25,6 +25,7 @@ fn is_allowed(role: Role, change: fn(edit State)) -> Bool {
     note: "",
     edits: [],
     outcomes: [],
+    invalidated_plans: [],
   })
 
   var after = copy before, tx = saved_state.fake_tx("someone", Moment.epoch(), Int(role))
