@@ -1,9 +1,13 @@
 // These tests run the real server on a simulated network, disk and clock.
 import json
 import tasks
+import server/access_test { Customer }
+import server/request_search
 import server/scenarios { Reply, TestClient, anonymous, as_user }
 import ./edits { Edit }
-import ./sample { confirm_valve, dispute_valve, first_edits, node, pipe, split, valve }
+import ./sample {
+  confirm_pipe, confirm_valve, dispute_valve, first_edits, node, pipe, split, valve,
+}
 
 fn with_server(scenario: fn()) {
   scenarios.run(main, settings: ["ADMIN_NAME=root", "ADMIN_PASSWORD=root password"], scenario)
@@ -273,4 +277,41 @@ test "a plan that's saved while a bypass is reported ends up invalid" with scena
 
     expect eve.get("/plans?status=valid").int_at("plans.size") == 0
   })
+}
+
+// The technician and the engineer share everything. The set-up sends each route a request that
+// works.
+fn set_up_crew(name: Str) -> Customer {
+  (engineer, technician) = (hire("{name}_e", "engineer"), hire("{name}_t", "technician"))
+  revision = technician.get("/diagram").int_at("revision")
+  _ = send(
+    technician,
+    name,
+    revision,
+    first_edits() + [valve("V", "P", 10), valve("X", "P", 20), dispute_valve("V")],
+  )
+  _ = engineer.post("/settlements", markup(name, revision + 1, [
+    confirm_valve("V"),
+    confirm_pipe("P"),
+  ]))
+  _ = engineer.put("/plans/{name}", isolate_separator)
+  revised =
+    `{"replaces_version":1,"description":"x","work_area":{"nodes":["S"]},"valves":["V","X"]}`
+  _ = engineer.put("/plans/{name}", revised)
+  Customer {
+    people: [engineer, technician],
+    staff: [log_in("root")],
+    staff_only: ["/members/*"],
+    refused: [(technician, "POST /settlements"), (technician, "PUT DELETE /plans/*")],
+  }
+}
+
+test "each route refuses strangers and those without its role" with scenarios {
+  set_time_limit(5m)
+  access_test.run(with_server, set_up_crew, [:shared("/*")])
+}
+
+test "no sequence of requests breaks a rule or panics" (seed: request_search.Seed) with scenarios {
+  set_time_limit(5m)
+  request_search.run(with_server, seed, set_up_crew)
 }

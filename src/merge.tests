@@ -229,3 +229,9 @@ test "a settlement can take away a gas source, but not confirm a pipe that's gon
     ..,
   }
 }
+
+test "a pipe keeps an end that one person finds and another reroutes away from" {
+  var diagram = small_field()
+  merge_in_each_order(edit diagram, split("P", 0, "W"), reroute("P", "R", "J", "S", 600))
+  expect diagram.pipes.all().values().any(it => it.route.from == "W" and not it.disputes.is_empty())
+}

@@ -14,7 +14,7 @@ fn report_again(edit diagram: Diagram, name: Str) -> Outcome {
   var outcome = Outcome { effect: :unchanged }
   for each in lineage.family(diagram, name) {
     match diagram.former_pipes.get(each)?.fate {
-      none => _ = diagram.pipes.update(each, pipe => { pipe.reported = diagram.revision })
+      none => note_report(edit diagram, each)
       some(:split(_)) => {}
       some(:rerouted(_)) => {
         dispute_family(edit diagram, name, :rival_routes)
@@ -28,6 +28,12 @@ fn report_again(edit diagram: Diagram, name: Str) -> Outcome {
   }
 
   outcome
+}
+
+// From now on, it's contested if someone who hasn't seen this revision removes or reroutes the
+// pipe.
+fn note_report(edit diagram: Diagram, name: Str) {
+  _ = diagram.pipes.update(name, pipe => { pipe.reported = diagram.revision })
 }
 
 fn draw_pipe(edit diagram: Diagram, name: Str, route: Route) {
@@ -53,6 +59,7 @@ fn split_pipe(edit diagram: Diagram, split: SplitPipe) -> Outcome {
   is_known =
     (spot.at, split.node) == (route.length, route.to) or (spot.at, split.node) == (0, route.from)
   if is_known {
+    note_report(edit diagram, spot.pipe)
     return if doubt is none {
       Outcome { effect: :unchanged }
     } else {

@@ -1,5 +1,7 @@
 // These tests break each rule in `State.rules` on purpose. The routes never do, so nothing else
 // would notice if a rule were weakened or removed.
+import ./area { Area, Stretch }
+import ./diagram { Distance, Meters, Name }
 import ./merge
 import ./roles { Role }
 import ./sample {
@@ -58,4 +60,148 @@ test "a technician may split a disputed pipe" {
 test "nobody removes a node or a markup" {
   expect not is_allowed(:admin, state => state.diagram.nodes.remove("J"))
   expect not is_allowed(:admin, state => state.markups.remove(1))
+}
+
+// Generated edits choose among few names, and among the pipes and points that their author can see.
+type Pick = Int where 0 <= it < 12
+
+type Action =
+  | draw
+  | tee
+  | reroute
+  | remove
+  | doubt
+  | confirm
+  | insert
+  | take_out
+  | doubt_valve
+  | confirm_valve
+
+data Wish { action: Action, a: Pick, b: Pick, c: Pick }
+
+// `number` makes the names of new pipes and tees unique.
+fn Wish.as_edit(self, seen: Diagram, number: Int) -> Edit {
+  (nodes, pipes) = (seen.nodes.all().keys(), seen.pipes.all().keys())
+  (some_node, new_pipe, tag) = (nodes[@b % nodes.size], "N{number}", "V{@b % 3}")
+  if pipes.is_empty() or @action is :draw {
+    return sample.pipe(new_pipe, nodes[@a % nodes.size], some_node, 8)
+  }
+
+  name = pipes[@a % pipes.size]
+  route = seen.pipe(name).route
+  at = Distance.units(route.length.units * (@c % 5) / 4)
+  match @action {
+    :draw | :insert => valve(tag, name, at)
+    :tee => split(name, at, if @b < 3 { copy some_node } else { "T{number}" })
+    :reroute => {
+      (from, to) = if @c % 2 == 0 { (route.from, some_node) } else { (some_node, route.to) }
+      measured: List<(Name, Meters)> = if @c < 6 { [] } else { [(tag, 3)] }
+      sample.reroute(name, new_pipe, from, to, 12, measured)
+    }
+    :remove => remove_pipe(name)
+    :doubt => dispute_pipe(name)
+    :confirm => confirm_pipe(name)
+    :take_out => remove_valve(tag)
+    :doubt_valve => dispute_valve(tag)
+    :confirm_valve => confirm_valve(tag)
+  }
+}
+
+fn has_all_of(diagram: Diagram, pipe: Str) -> Bool {
+  diagram.pipes.has(pipe)
+    or diagram.former_pipes.get(pipe)?.fate is some(:split(pieces))
+      and has_all_of(diagram, pieces.first)
+      and has_all_of(diagram, pieces.second)
+}
+
+// Whether the tee, the valve or the pipe that an edit reports is in the diagram.
+fn shows_finding(diagram: Diagram, change: Edit) -> Bool {
+  routes = diagram.pipes.all().values().map(it => it.route)
+  match change {
+    :add_pipe(new) => has_all_of(diagram, new.name)
+    :reroute_pipe(new) => has_all_of(diagram, new.name)
+    :split_pipe(new) => routes.any(route => route.from == new.node or route.to == new.node)
+    :insert_valve(new) => diagram.valve(new.name) is not none
+    else => true
+  }
+}
+
+// Returns none if the markup is refused.
+fn merged(diagram: Diagram, base_revision: Int, edits: [Edit], kind: MarkupKind) -> Diagram? {
+  var after = copy diagram
+  _ = merge.merge(edit after, base_revision, edits, kind) catch refused {
+    // An edit that made sense to its author is never refused because of what others have done.
+    expect refused.mistake is :needs_engineer | :unknown_valve or kind is :settlement
+    return none
+  }
+
+  after
+}
+
+data Trip { wishes: [Wish; 2], revisions_behind: Pick, is_settlement: Bool }
+
+// Merges the trips in turn, and returns every revision.
+fn revisions(trips: [Trip]) -> List<Diagram> {
+  var first = small_field()
+  _ = merge.merge(edit first, 1, [
+    sample.pipe("Q", "S", "J", 8),
+    valve("V0", "P", 250),
+    valve("V1", "Q", 2),
+  ])
+  var all: List<Diagram> = [first]
+  for number, trip in trips {
+    kind: MarkupKind = if trip.is_settlement { :settlement } else { :correction }
+    seen = all[
+      if trip.is_settlement { all.size - 1 } else { max(all.size - 1 - trip.revisions_behind, 0) }
+    ]
+    edits = [trip.wishes[0].as_edit(seen, 2 * number), trip.wishes[1].as_edit(seen, 2 * number + 1)]
+    after = merged(all[all.size - 1], seen.revision, edits, kind) else continue
+    if kind is :correction { expect keeps_hazards(all[all.size - 1], after) }
+    all.push(after)
+  }
+
+  all
+}
+
+test "whatever is merged, valves stay on their pipes and every plan can be reviewed" (
+  trips: List<Trip>,
+) {
+  areas = [Area { nodes: ["J"] }, Area { stretches: [Stretch { pipe: "P", start: 400, end: 600 }] }]
+  for diagram in revisions(trips) {
+    for found in diagram.valves.all().values() {
+      expect diagram.route_of(found.pipe) is some(route) and found.at <= route.length
+      expect found.is_removed or diagram.former_pipes.get(found.pipe)?.fate is none | some(:removed)
+    }
+
+    network = Network(diagram)
+    for area in areas {
+      plan = Plan {
+        version: 1,
+        description: "",
+        area,
+        valves: ["V0", "V1"],
+        author_name: "",
+        saved_at: Moment.epoch(),
+      }
+
+      expect plans.review(diagram, network, plan).status
+        == plans.quick_status(diagram, network, plan)
+    }
+  }
+}
+
+test "what one technician finds isn't lost to another's offline edit" (
+  trips: List<Trip>,
+  mine: Wish,
+  theirs: Wish,
+) {
+  all = revisions(trips)
+  seen = all[all.size - 1]
+  (finding, other) = (mine.as_edit(seen, 10_000), theirs.as_edit(seen, 10_001))
+  var diagram = copy seen
+  for change in each([finding, other], [other, finding]) {
+    diagram = merged(diagram, seen.revision, [change], :correction) else return
+  }
+
+  expect shows_finding(diagram, finding)
 }

@@ -1,0 +1,140 @@
+// Compares the service with a model of the ground itself, which knows nothing of pieces or merging.
+// Its pipes are rows of points a meter apart, and gas spreads from each point to the next.
+import random
+import ./area { Stretch }
+import ./diagram { Distance, Meters }
+import ./edits { Edit }
+import ./merge
+import ./sample { node, pipe, split, valve }
+
+const length = 4
+const node_count = 5  // The first two are wells.
+const pipe_count = 4
+
+type Node = Int where 0 <= it < node_count
+type Line = Int where 0 <= it < pipe_count
+type Offset = Int where 0 <= it <= length
+
+data Point { line: Line, at: Offset }
+data Tee { point: Point, branch_to: Node }
+
+data Ground {
+  lines: [(Node, Node); pipe_count],
+  valves: [Point; 6],
+  tees: List<Tee>,
+  work: [Point; 2],
+  work_length: Offset,
+} where tees.size <= 3
+
+fn Point.place(self) -> Int { node_count + @line * (length + 1) + @at }
+
+fn Ground.stretches(self) -> List<(Line, Offset, Offset)> {
+  @work.map(point => (point.line, point.at, Offset(min(point.at + @work_length, length))))
+}
+
+// `closed` has a bit for each valve.
+fn Ground.is_safe(self, closed: Int) -> Bool {
+  var joints = @tees.map(tee => (tee.point.place(), Int(tee.branch_to)))
+  for line, (from, to) in @lines {
+    start = Point { line, at: 0 }.place()
+    joints.append([(from, start), (start + length, to)])
+    for at in 0..length { joints.push((start + at, start + at + 1)) }
+  }
+
+  // Nobody can tell which side of a tee a valve at the same point is on, so it isn't trusted.
+  var shut = Set<Int>()
+  for number, point in @valves {
+    if (closed >> number) % 2 == 1 and not @tees.any(tee => tee.point == point) {
+      shut.add(point.place())
+    }
+  }
+
+  // Gas gets as far as a shut valve, and no further.
+  var has_gas = Set.of([0, 1]), size = 0
+  while size < has_gas.size {
+    size = has_gas.size
+    for (one, other) in joints {
+      if has_gas.has(one) and not shut.has(one) { has_gas.add(other) }
+      if has_gas.has(other) and not shut.has(other) { has_gas.add(one) }
+    }
+  }
+
+  not @stretches().any(((line, start, end)) => {
+    has_gas.any(
+      place => Point { line, at: start }.place() <= place <= Point { line, at: end }.place()
+    )
+  })
+}
+
+fn meters(whole: Int) -> Meters { Distance.units(whole * 100) }
+
+// Each valve and tee is found by a different technician, who only knows the first revision.
+fn Ground.survey(self, seed: u64) -> Diagram {
+  var first = List.filled_by(node_count, n => node("N{n}", if n < 2 { :well } else { :junction }))
+  for line, (from, to) in @lines {
+    first.push(pipe("L{line}", "N{from}", "N{to}", meters(length)))
+  }
+
+  var markups = List<List<Edit>>()
+  for n, point in @valves {
+    markups.push([valve("V{n}", "L{point.line}", meters(point.at))])
+  }
+
+  for n, Tee { point, branch_to } in @tees {
+    markups.push([
+      split("L{point.line}", meters(point.at), "T{n}"),
+      pipe("B{n}", "T{n}", "N{branch_to}", 1),
+    ])
+  }
+
+  var diagram = Diagram(), rng = random.new(seed)
+  _ = merge.merge(edit diagram, 0, first)
+  rng.shuffle(edit markups)
+  for edits in markups { _ = merge.merge(edit diagram, 1, edits) }
+  diagram
+}
+
+fn Ground.plan(self, closed: Int) -> Plan {
+  stretches = @stretches().map(((line, start, end)) => {
+    Stretch { pipe: "L{line}", start: meters(start), end: meters(end) }
+  })
+
+  Plan {
+    version: 1,
+    description: "",
+    area: Area { stretches },
+    valves: [0, 1, 2, 3, 4, 5].filter(n => (closed >> n) % 2 == 1).map(n => "V{n}"),
+    author_name: "eve",
+    saved_at: Moment.epoch(),
+  }
+}
+
+fn bits_of(valves: [Text]) -> Int { valves.sum(name => 1 << (name[1] - '0')) }
+
+// Lower is better: the fewest valves, and then the most from the old list.
+fn rank(chosen: Int, before: Int) -> (Int, Int) {
+  (u8(chosen).count_ones(), -Int(u8(chosen & before).count_ones()))
+}
+
+test "a review agrees with the ground, in whatever order the markups arrived" (
+  ground: Ground,
+  seed: u64,
+) {
+  diagram = ground.survey(seed)
+  expect diagram.pipes.all().values().sum(it => it.route.length.units)
+    == meters(pipe_count * length + ground.tees.size).units
+
+  network = Network(diagram)
+  safe_lists = List.filled_by(64, closed => closed).filter(closed => ground.is_safe(closed))
+  for closed in 0..64 {
+    found = review(diagram, network, ground.plan(closed))
+    expect (found.status is :valid) == safe_lists.has(closed)
+    expect quick_status(diagram, network, ground.plan(closed)) == found.status
+    if found.status is :valid { continue }
+
+    expect (found.unstoppable_path is not none) == safe_lists.is_empty()
+    expect found.replacement.map(valves => rank(bits_of(valves), closed))
+      == safe_lists.map(list => rank(list, closed)).min()
+    if found.replacement is some(valves) { expect safe_lists.has(bits_of(valves)) }
+  }
+}
