@@ -77,8 +77,9 @@ pub table Mistake | message: Literal {
   unknown_valve   | "names a valve that the diagram has never had"
   off_the_pipe    | "isn't along the pipe that it names"
   no_shared_end   | "has to keep the pipe's from or its to"
-  not_present     | "confirms something that's no longer in the diagram"
+  not_present     | "names something that's no longer in the diagram"
   needs_engineer  | "is only allowed in a settlement"
+  area_too_large  | "is on too many pieces of pipe"
   name_taken      | "gives a new pipe the name of another"
 }
 

@@ -4,6 +4,7 @@ import tasks
 import server/access_test { Customer }
 import server/request_search
 import server/scenarios { Reply, TestClient, anonymous, as_user }
+import ./diagram { Distance }
 import ./edits { Edit }
 import ./sample {
   confirm_pipe, confirm_valve, dispute_valve, first_edits, node, pipe, split, valve,
@@ -314,4 +315,22 @@ test "each route refuses strangers and those without its role" with scenarios {
 test "no sequence of requests breaks a rule or panics" (seed: request_search.Seed) with scenarios {
   set_time_limit(5m)
   request_search.run(with_server, seed, set_up_crew)
+}
+
+test "a work area is saved by the pipes that it's on now, which can't be too many" with scenarios {
+  with_server(() => {
+    (tom, eve) = field_with_plan()
+    _ = send(
+      tom,
+      "tees",
+      1,
+      List.filled_by(200, n => split("P", Distance.units(50_000 + n), "T{n}")),
+    )
+    weld = eve.put("/plans/weld", `{"work_area":{"stretches":[{"pipe":"P","end":9}]},"valves":[]}`)
+    expect weld.text_at("work_area.stretches.0.pipe") == "P~1"
+    whole = `{"work_area":{"stretches":[{"pipe":"P"}]},"valves":[]}`
+    expect eve.put("/plans/all", whole).text_at("error") == "area_too_large"
+    _ = send(tom, "gone", 2, [sample.remove_pipe("P~1")])
+    expect eve.put("/plans/all", whole).text_at("error") == "not_present"
+  })
 }

@@ -14,7 +14,7 @@ import ./state { database, Markup, State }
 pub fn add_routes(edit router: http.Router<Text>) {
   router.read("GET /markups", list_markups)
   router.read("GET /markups/:revision", show_markup)
-  router.with(http.Options { max_body: 1 << 20 }, group => {
+  router.with(http.Options { max_body: 1 << 20, cpu: 1s }, group => {
     group.write("POST /markups", post_markup)
     group.write("POST /settlements", post_settlement)
   })

@@ -15,8 +15,10 @@ import ./state { State, database }
 pub fn add_routes(edit router: http.Router<Text>) {
   router.read("GET /plans", list_plans)
   router.read("GET /plans/:name", show_plan)
-  router.write("PUT /plans/:name", save_plan)
   router.write("DELETE /plans/:name", delete_plan)
+  router.with(http.Options { max_body: 1 << 20, cpu: 1s }, group => {
+    group.write("PUT /plans/:name", save_plan)
+  })
 }
 
 data PlanView {
@@ -80,11 +82,13 @@ fn list_plans(_: SignedIn<Text>, request: Request, wanted: Wanted) -> PlanList {
   })
 }
 
+const max_area_size = 200
+
 // A stretch runs to the ends of its pipe unless it says otherwise.
 data NewStretch { pipe: PipeName, start: Meters = 0, end: Meters? = none }
 
 data NewArea { nodes: List<Name> = [], stretches: List<NewStretch> = [] }
-  where 1 <= nodes.size + stretches.size <= 100, "must have 1 to 100 nodes and stretches"
+  where 1 <= nodes.size + stretches.size <= max_area_size, "must have 1 to 200 nodes and stretches"
 
 type Description = Text where it.size <= 2_000
 type ValveList = List<Name> where it.size <= 1_000, "must have at most 1,000 valves"
@@ -122,6 +126,7 @@ fn save_plan(engineer: Engineer, request: Request, name: Name, new: NewPlan) -> 
   read_plan(request, name)
 }
 
+// Returns the area by the pipes that it's on now, so that its size says what a recheck will cost.
 fn checked_area(diagram: Diagram, new: NewArea) -> Area {
   if new.nodes.find_where(name => not diagram.nodes.has(name)) is some(position) {
     fail Mistake.unknown_node.at("work_area.nodes[{position}]")
@@ -133,7 +138,11 @@ fn checked_area(diagram: Diagram, new: NewArea) -> Area {
     route = diagram.route_of(stretch.pipe) else fail Mistake.unknown_pipe.at(field)
     end = stretch.end else route.length
     if not stretch.start <= end <= route.length { fail Mistake.off_the_pipe.at(field) }
-    stretches.push(Stretch { pipe: stretch.pipe, start: stretch.start, end })
+    named = Area { stretches: [Stretch { pipe: stretch.pipe, start: stretch.start, end }] }
+    current = named.current(diagram)
+    if not current.removed.is_empty() { fail Mistake.not_present.at(field) }
+    stretches.extend(current.area.stretches)
+    if new.nodes.size + stretches.size > max_area_size { fail Mistake.area_too_large.at(field) }
   }
 
   Area { nodes: new.nodes.map(name => Text(name)), stretches }

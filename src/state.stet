@@ -91,6 +91,22 @@ pub State is saved_state.Stored {
 
     may_settle = roles.is_engineer(tx.role) or keeps_hazards(before.diagram, after.diagram)
     tx.guard_rule("only an engineer ends a dispute or takes away a gas source", may_settle)
+
+    // Every plan is rechecked in each markup's change, and these keep that within its time limit.
+    diagram = after.diagram
+    tx.guard_rule(
+      "the diagram is within its quota",
+      diagram.nodes.size() <= 20_000
+        and diagram.pipes.size() <= 20_000
+        and diagram.valves.size() <= 20_000,
+      message: "A diagram can have at most 20,000 each of nodes, pipes and valves.",
+    )
+
+    tx.guard_rule(
+      "the plans are within their quota",
+      after.plans.size() <= 1_000,
+      message: "There can be at most 1,000 plans.",
+    )
   }
 }
 

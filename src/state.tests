@@ -62,6 +62,32 @@ test "nobody removes a node or a markup" {
   expect not is_allowed(:admin, state => state.markups.remove(1))
 }
 
+test "the diagram and the plans have quotas" {
+  expect is_allowed(:technician, state => add_wells(edit state, 19_997))
+  expect not is_allowed(:technician, state => add_wells(edit state, 19_998))
+  expect is_allowed(:engineer, state => add_plans(edit state, 1_000))
+  expect not is_allowed(:engineer, state => add_plans(edit state, 1_001))
+}
+
+fn add_wells(edit state: State, count: Int) {
+  for n in 0..count { state.diagram.nodes.insert("W{n}", :well) }
+}
+
+fn add_plans(edit state: State, count: Int) {
+  for n in 0..count { state.plans.insert("{n}", plan_for(Area { nodes: ["S"] })) }
+}
+
+fn plan_for(area: Area) -> Plan {
+  Plan {
+    version: 1,
+    description: "",
+    area,
+    valves: ["V0", "V1"],
+    author_name: "eve",
+    saved_at: Moment.epoch(),
+  }
+}
+
 // Generated edits choose among few names, and among the pipes and points that their author can see.
 type Pick = Int where 0 <= it < 12
 
@@ -175,15 +201,7 @@ test "whatever is merged, valves stay on their pipes and every plan can be revie
 
     network = Network(diagram)
     for area in areas {
-      plan = Plan {
-        version: 1,
-        description: "",
-        area,
-        valves: ["V0", "V1"],
-        author_name: "",
-        saved_at: Moment.epoch(),
-      }
-
+      plan = plan_for(area)
       expect plans.review(diagram, network, plan).status
         == plans.quick_status(diagram, network, plan)
     }

@@ -1,0 +1,133 @@
+// Runs the built server with every quota full, and with plans that are as costly as plans can be:
+// each has the most valves, and its work area is open to the whole field.
+import exec
+import json { Json }
+import settings
+import web
+
+const most_parts = 20_000
+const most_plans = 1_000
+const most_edits = 1_000
+const most_valves_in_plan = 1_000
+
+fn start() -> exec.Child {
+  program = settings.program("PROGRAM") else panic("PROGRAM isn't set")
+  options = exec.Start {
+    output: :pipe,
+    error: :inherit,
+    settings: [
+      exec.EnvVar { name: "ADMIN_NAME", value: "root" },
+      exec.EnvVar { name: "ADMIN_PASSWORD", value: "a long password" },
+    ],
+    overrides: exec.any_environment(),
+  }
+
+  :started(server) = exec.start(program, options) else panic("the server didn't start")
+  if Exec.stream(server, :output)?.next() is none { panic("the server didn't start") }
+  server
+}
+
+fn node(name: Str, kind: Str) -> Text {
+  json.object().put("edit", "add_node").put("name", name).put("kind", kind).finish()
+}
+
+fn pipe(name: Str, from: Str, to: Str) -> Text {
+  ends = json.object().put("edit", "add_pipe").put("name", name).put("from", from).put("to", to)
+  ends.put("length", 5_000).finish()
+}
+
+fn valve(name: Str, pipe_name: Str, at: Int) -> Text {
+  json.object()
+    .put("edit", "insert_valve")
+    .put("name", name)
+    .put("pipe", pipe_name)
+    .put("at", at)
+    .finish()
+}
+
+data Session is Json { token: Text }
+data Receipt is Json { revision: Int, invalidated_plans: List<Text> }
+data Review { status: Text, replacement: List<Text>? }
+data Plan is Json { review: Review }
+data Plans is Json { plans: List<Plan>, next: Text? }
+data Named { name: Text }
+data Diagram is Json { nodes: List<Named>, pipes: List<Named>, valves: List<Named> }
+
+// Sends the edits in as few markups as it can, and returns the last receipt.
+fn send(api: web.Client, name: Str, edits: [Text]) -> Receipt {
+  var receipt: Receipt? = none
+  for number, batch in edits.chunks(most_edits).list() {
+    body: Text = "\{\"name\":\"{name}{number}\",\"base_revision\":0,\"edits\":[{batch.join(",")}]}"
+    receipt = timed("markup {name}{number}", () => api.post_json<Receipt>("/markups", body))
+  }
+
+  receipt else panic("there were no edits")
+}
+
+// The reviews of the first 100 plans. Plans this large end a page before its limit.
+fn first_reviews(api: web.Client) -> List<Review> {
+  var reviews = List<Review>(), cursor = ""
+  while reviews.size < 100 {
+    page = timed("a page of plans", () => api.get_json<Plans>("/plans?limit=50&from={cursor}"))
+    reviews.append(page.plans.map(plan => plan.review))
+    cursor = page.next else panic("some plans aren't listed")
+  }
+
+  reviews
+}
+
+fn timed<T: Owned, E>(what: Str, request: fn() -> T fails E) -> T {
+  started = Clock.monotonic()
+  reply = request()
+  Console.print("{what}: {(Clock.monotonic() - started).ms()} ms")
+  reply
+}
+
+fn main() {
+  url = settings.url("URL") else panic("URL isn't set")
+  var api = web.Client { site: web.site(url) }, server = start()
+  session = api.post_json<Session>("/login", `{"name":"root","password":"a long password"}`)
+  api.auth = web.bearer_from_secret(copy session.token, url)
+
+  // The one well feeds J0 through a pipe that has all of the plans' valves.
+  closed = List.filled_by(most_valves_in_plan, n => "V{n}")
+  _ = send(api, "well", [node("W", "well"), node("J0", "junction"), pipe("P0", "W", "J0")])
+  _ = send(api, "header", List.filled_by(closed.size, n => valve(closed[n], "P0", n)))
+  stretches = List.filled_by(199, n => "\{\"pipe\":\"P0\",\"start\":{2_000 + n}}").join(",")
+  plan: Text = "\{\"work_area\":\{\"nodes\":[\"J0\"],\"stretches\":[{stretches}]},\"valves\":{json.encode(closed)}}"
+  save = web.Request { method: "PUT", body: :json(plan) }
+  timed("all the plans", () => for n in 0..most_plans { _ = api.request("/plans/{n}", save) })
+
+  // The rest of the field is one long line, with room left for a bypass.
+  var line = List<Text>()
+  for n in 1..most_parts - 1 {
+    line.append([node("J{n}", "junction"), pipe("P{n}", "J{n - 1}", "J{n}")])
+    if n > closed.size { line.push(valve("V{n}", "P{n}", 1)) }
+  }
+
+  if not send(api, "line", line).invalidated_plans.is_empty() { panic("a plan was invalidated") }
+  if first_reviews(api).any(it => it.status != "valid") { panic("a plan isn't valid") }
+
+  bypass = [
+    pipe("bypass", "W", "J{most_parts - 2}"),
+    valve("X", "bypass", 1),
+    valve("Y", "bypass", 2),
+  ]
+  if send(api, "bypass", bypass).invalidated_plans.size != most_plans {
+    panic("a plan is still valid")
+  }
+
+  // It's all really on the disk.
+  _ = exec.stop(server, :kill, 0s)
+  server = start()
+  diagram = timed("the diagram", () => api.get_json<Diagram>("/diagram"))
+  if [diagram.nodes.size, diagram.pipes.size, diagram.valves.size] != [most_parts; 3] {
+    panic("the diagram isn't full")
+  }
+
+  if first_reviews(api).any(it => it.replacement != ["V1001", "V999"]) {
+    panic("a replacement is wrong")
+  }
+
+  if exec.stop(server, :term, 10s) is not :exited(0) { panic("the server didn't stop cleanly") }
+}
