@@ -14,9 +14,21 @@ pub data CurrentArea { area: Area, removed: List<Text> }
 // Follows an area through the splits and reroutes since it was saved. Nobody knows which part of a
 // new route a stretch of the old one is, so the stretch grows to cover all of it.
 pub fn Area.current(self, diagram: Diagram) -> CurrentArea {
+  // Nothing is left out that still has its name.
+  claim result.area.nodes == @nodes
+  claim every stretch in @stretches {
+    if diagram.former_pipes.row(stretch.pipe) is none { result.area.stretches.has(stretch) }
+  }
+
   var current = CurrentArea { area: Area { nodes: @nodes }, removed: [] }
   var waiting = @stretches.reversed()
   while waiting.pop() is some(stretch) {
+    invariant every saved in @stretches {
+      if diagram.former_pipes.row(saved.pipe) is none {
+        waiting.has(saved) or current.area.stretches.has(saved)
+      }
+    }
+
     Stretch { pipe, start, end } = stretch
     match diagram.former_pipes.get(pipe)?.fate {
       none => current.area.stretches.push(stretch)

@@ -142,6 +142,18 @@ pub fn Diagram.name_after(edit self, parent: Str) -> Text {
 
 // Replaces a pipe with two that meet at `node`. One has no length if `at` is an end of the pipe.
 pub fn Diagram.split(edit self, name: Str, at: Meters, node: Str) -> Pieces {
+  // The pieces run from end to end of the pipe, and add up to its length.
+  claim (old @pipes).row(name) is some(whole)
+    and @pipes.row(result.first) is some(first)
+    and @pipes.row(result.second) is some(second)
+    and first.route == Route { from: whole.route.from, to: node, length: at }
+    and second.route.from == node
+    and second.route.to == whole.route.to
+    and first.route.length + second.route.length == whole.route.length
+
+  // No length is gained or lost anywhere in the diagram.
+  claim @pipes.sum_change(old @pipes, each => each.route.length.units) == 0
+
   pipe = @pipe(name)
   Route { from, to, length } = pipe.route
   pieces = Pieces { at, first: @name_after(name), second: @name_after(name) }

@@ -84,6 +84,9 @@ pub type Proposal = close(valves: List<Text>) | impossible(GasPath)
 // Returns valves that isolate the area, or else a path that's open with every valve closed.
 pub fn propose(diagram: Diagram, network: Network, area: Area, preferred: [Text]) -> Proposal {
   claim if result is :close(valves) { is_isolated(diagram, area, valves) }
+  claim if result is :impossible(path) {
+    every closed: List<Text> { is_open_path(diagram, area, closed, path) }
+  }
 
   if network.cut(area, preferred) is some(valves) {
     if find_open_path(diagram, network, area, valves) is not none { panic("the cut leaks") }

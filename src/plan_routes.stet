@@ -7,6 +7,7 @@ import ./accounts
 import ./area { Area, Stretch }
 import ./diagram { Diagram, Meters, Name }
 import ./edits { Mistake, PipeName }
+import ./isolation
 import ./network { Network }
 import ./plans { Plan, Review, Status }
 import ./roles { Engineer }
@@ -36,6 +37,10 @@ data PlanView {
 PlanView is Json { writes_null = true }
 
 fn view(state: State, network: Network, name: Str, plan: Plan) -> PlanView {
+  claim if result.review.status is :valid {
+    isolation.is_isolated(state.diagram, result.review.current_area, result.valves)
+  }
+
   PlanView {
     name,
     version: plan.version,

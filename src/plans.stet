@@ -44,6 +44,12 @@ pub fn review(diagram: Diagram, network: Network, plan: Plan) -> Review {
 
   claim if result.replacement is some(valves) { is_isolated(diagram, result.current_area, valves) }
 
+  claim if result.unstoppable_path is some(path) {
+    every closed: List<Text> { is_open_path(diagram, result.current_area, closed, path) }
+  }
+
+  claim result.current_area == plan.area.current(diagram).area
+
   // A plan is never called invalid without a reason.
   claim (result.status is :valid) == (result.open_path is none and result.removed_pipes.is_empty())
 
