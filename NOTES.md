@@ -25,3 +25,51 @@ fewer plans as valid.
 5. When two reports conflict, the pipe stays and the valve counts as open, until an engineer
    settles it.
 6. A markup that was acknowledged is never lost, and is merged whole and only once.
+
+## Other rules
+### Merging
+- Another markup is news to an author if it's later than their `base_revision`, even if it's their
+  own. So one trip is best sent as one markup.
+- An edit that makes no sense, such as one past the end of its pipe, refuses its whole markup with
+  422. So does a new pipe with a name that a different pipe has ever had. No other conflict refuses
+  a markup.
+- Reporting a node, a pipe, a tee, a valve or a reroute just as the diagram has it changes nothing,
+  but it contests a removal or a reroute by anyone who hadn't seen that report.
+- Nodes of one name are one node, and a node is never removed. Adding one again changes its kind,
+  but turning a source into anything else is `overruled` outside a settlement.
+- A valve or a tee on a pipe that's been split lands exactly where it was measured. If that's the
+  same point as a tee, the valve is disputed (`at_a_tee`). Two tees there get a pipe of no length
+  between them.
+- A valve on a pipe that's been rerouted goes the same share of the way along the new route, and is
+  disputed (`estimated_place`). So is each valve that a reroute doesn't list. A tee is placed in the
+  same way, and disputes the whole new route.
+- A valve that's reported in a second place stays in the first, disputed (`two_places`). A tee that
+  is leaves a disputed loop between the two, if no other tee is between them.
+- A reroute of a pipe that's disputed, or has been split, rerouted, removed or reported again, leaves
+  every route in the diagram, including the old one, all disputed (`rival_routes`).
+- A removal only disputes its pipe or valve (`contested_removal`) if that's already disputed, or
+  someone has reported on it since. For a pipe, the same goes if that's true of one of its valves,
+  or if it's been split or rerouted.
+- A removed pipe takes its valves with it. It comes back with them, disputed, if someone reports a
+  tee or a valve on it, draws it again, reroutes it or disputes it.
+- A settlement's removals and reroutes go through for anything that's in the diagram. Confirming a
+  pipe doesn't end its valves' own disputes.
+
+### Plans
+- A valve inside a work area, or exactly at the end of a stretch, doesn't isolate it.
+- A stretch of a pipe that's rerouted grows to cover the whole new route.
+- A plan whose area was on a removed pipe gets no replacement list. Its engineer has to say where the
+  work is now.
+- A plan stays valid if it doesn't need the valves that have become unusable.
+- A plan that's invalid as it's saved is kept, with no `invalidated_by`.
+- A replacement list is only proposed. The plan changes when an engineer saves it.
+
+### Quotas
+- The diagram has at most 20,000 each of nodes, pipes and valves, counting valves that were removed.
+  A pipe is at most 1,000 km long.
+- A markup has at most 1,000 edits in 1 MiB, and a reroute lists at most 100 valves.
+- There are at most 1,000 plans. Each has at most 1,000 valves, so a longer replacement list can't be
+  saved, and a work area of at most 200 nodes and pieces of pipe when it's saved.
+- A markup and its recheck of the plans get a second of CPU time, or else it's refused with 422. It
+  takes edits or work areas that cover a million or so pieces of pipe between them to use that up.
+  Send fewer edits at once, or delete the plans that are finished.
