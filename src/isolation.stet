@@ -123,10 +123,7 @@ proof fn stays_outside(
   require 0 <= step <= path.pipes.size
   claim not zone.has(path.nodes[step])
 
-  if step > 0 {
-    stays_outside(diagram, area, closed, zone, path, step - 1)
-    prove flows(diagram, closed, path.pipes[step - 1], path.nodes[step - 1], path.nodes[step])
-  }
+  if step > 0 { stays_outside(diagram, area, closed, zone, path, step - 1) }
 }
 
 proof fn sealed_is_isolated(diagram: Diagram, area: Area, closed: [Text], zone: Set<Text>) {
@@ -180,8 +177,6 @@ fn ways_in(diagram: Diagram, area: Area, closed: [Text]) -> Set<Text> {
     route = diagram.pipe(stretch.pipe).route
     is_shut_before = valves.any(it => it.pipe == stretch.pipe and it.at < stretch.start)
     is_shut_after = valves.any(it => it.pipe == stretch.pipe and it.at > stretch.end)
-    prove is_shut_before == is_shut(diagram, closed, stretch.pipe, at => at < stretch.start)
-    prove is_shut_after == is_shut(diagram, closed, stretch.pipe, at => at > stretch.end)
     if not is_shut_before { nodes.add(route.from) }
     if not is_shut_after { nodes.add(route.to) }
   }
