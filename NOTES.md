@@ -46,7 +46,9 @@ fewer plans as valid.
 - A valve that's reported in a second place stays in the first, disputed (`two_places`). A tee that
   is leaves a disputed loop between the two, if no other tee is between them.
 - A reroute of a pipe that's disputed, or has been split, rerouted, removed or reported again, leaves
-  every route in the diagram, including the old one, all disputed (`rival_routes`).
+  every route in the diagram, including the old one, all disputed (`rival_routes`). So does a
+  technician's reroute to a pipe that's already drawn beside the old one. An engineer settles that by
+  removing one of them, and not by rerouting.
 - A removal only disputes its pipe or valve (`contested_removal`) if that's already disputed, or
   someone has reported on it since. For a pipe, the same goes if that's true of one of its valves,
   or if it's been split or rerouted.

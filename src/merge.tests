@@ -184,6 +184,36 @@ test "two people may make the same reroute" {
   expect pipes_of(diagram) == ["R W-J 600.00"] and place_of(diagram, "V") == "R 10.00"
 }
 
+test "two people may make the same reroute of a pipe that's disputed" {
+  var diagram = small_field()
+  _ = merge(edit diagram, 1, [sample.dispute_pipe("P")])
+  rerouted = reroute("P", "R", "W", "J", 600, [("V", 10)])
+  merge_in_each_order(edit diagram, rerouted, rerouted)
+  expect diagram.pipes.all().keys() == ["P", "R"] and place_of(diagram, "V") == "R 10.00"
+  expect diagram.pipes.all().values().all(it => not it.disputes.is_empty())
+}
+
+test "a reroute to a pipe that someone else drew beside the old one disputes both" {
+  var diagram = small_field()
+  _ = merge(edit diagram, 1, [pipe("R", "W", "J", 600)])
+  _ = merge(edit diagram, 1, [reroute("P", "R", "W", "J", 600)])
+  expect pipes_of(diagram) == ["P W-S 1000.00 rival_routes", "R W-J 600.00 rival_routes"]
+}
+
+test "a reroute agrees with someone who removed the old pipe and drew the new one" {
+  var diagram = small_field()
+  _ = merge(edit diagram, 1, [sample.remove_pipe("P"), pipe("R", "W", "J", 600)])
+  expect merge(edit diagram, 1, [reroute("P", "R", "W", "J", 600)])[0].effect == :unchanged
+  expect pipes_of(diagram) == ["R W-J 600.00"]
+}
+
+test "a new route can't have the name of the old one, or of a different pipe" {
+  var diagram = small_field()
+  _ = merge(edit diagram, 1, [pipe("R", "W", "J", 600)])
+  change = each(reroute("P", "P", "W", "S", 1000), reroute("P", "R", "W", "J", 601))
+  expect merge(edit diagram, 2, [change]) fails Refused { mistake: :name_taken, .. }
+}
+
 test "a new route stays if someone else removed the old one" {
   var diagram = small_field()
   merge_in_each_order(edit diagram, reroute("P", "R", "W", "J", 600), sample.remove_pipe("P"))

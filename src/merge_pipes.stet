@@ -88,12 +88,12 @@ fn reroute_pipe(edit diagram: Diagram, author: Author, reroute: ReroutePipe) -> 
   if route.from != old_route.from and route.to != old_route.to { fail Mistake.no_shared_end }
   if reroute.valves.any(valve => valve.at > route.length) { fail Mistake.off_the_pipe }
 
-  is_repeat = diagram.former_pipes.get(reroute.pipe)?.fate == :rerouted(reroute.name)
-    and diagram.route_of(reroute.name) == route
+  is_drawn = reroute.name != reroute.pipe and diagram.route_of(reroute.name) == route
+  fate = diagram.former_pipes.get(reroute.pipe)?.fate
   var outcome = Outcome { effect: :applied }
-  if is_repeat {
+  if is_drawn and (fate == :rerouted(reroute.name) or fate == :removed) {
     outcome = report_again(edit diagram, reroute.name)
-  } else if is_uncontested(diagram, author, reroute.pipe) {
+  } else if is_uncontested(diagram, author, reroute.pipe) and (author.is_settling or not is_drawn) {
     draw_pipe(edit diagram, reroute.name, route)
     if carry_valves(edit diagram, author, reroute) is some(reason) {
       outcome = Outcome { effect: :disputed, reason }
@@ -101,8 +101,8 @@ fn reroute_pipe(edit diagram: Diagram, author: Author, reroute: ReroutePipe) -> 
 
     diagram.retire(reroute.pipe, :rerouted(reroute.name))
   } else {
-    draw_pipe(edit diagram, reroute.name, route)
-    diagram.dispute_pipe(reroute.name, :rival_routes)
+    if not is_drawn { draw_pipe(edit diagram, reroute.name, route) }
+    dispute_family(edit diagram, reroute.name, :rival_routes)
     dispute_family(edit diagram, reroute.pipe, :rival_routes)
     outcome = Outcome { effect: :disputed, reason: :rival_routes }
   }

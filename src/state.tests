@@ -223,3 +223,12 @@ test "what one technician finds isn't lost to another's offline edit" (
 
   expect shows_finding(diagram, finding)
 }
+
+test "two technicians may always report the same thing" (trips: List<Trip>, wish: Wish) {
+  all = revisions(trips)
+  seen = all[all.size - 1]
+  finding = wish.as_edit(seen, 10_000)
+  once = merged(seen, seen.revision, [finding], :correction) else return
+  twice = merged(once, seen.revision, [finding], :correction) else panic("the repeat was refused")
+  expect twice.pipes.all().keys() == once.pipes.all().keys()
+}
