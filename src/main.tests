@@ -280,6 +280,38 @@ test "a plan that's saved while a bypass is reported ends up invalid" with scena
   })
 }
 
+// Settlements that work in turn on the small field with the valve V. They put `name` in the names
+// of new pipes, so that two crews can send them.
+fn every_kind_of_edit(name: Str) -> List<List<Edit>> {
+  (spur, detour, stub, tag) = ("{name}_spur", "{name}_detour", "{name}_stub", "{name}_valve")
+  [
+    [node("K", :junction)],
+    [pipe(stub, "J", "K", 10)],
+    [split(stub, 5, "T")],
+    [pipe(spur, "S", "K", 10), sample.reroute(spur, detour, "S", "J", 20)],
+    [valve(tag, detour, 1), dispute_valve(tag), sample.remove_valve(tag)],
+    [sample.dispute_pipe(detour), sample.remove_pipe(detour)],
+    [confirm_valve("V"), confirm_pipe("P")],
+  ]
+}
+
+// The access test makes up the ends of a new pipe, which are then refused as unknown nodes. So it
+// notes that one kind of edit never worked, and this test covers each kind instead.
+test "every kind of edit is settled for an engineer, and for nobody else" with scenarios {
+  with_server(() => {
+    (tom, eve) = field_with_plan()
+    for number, change in every_kind_of_edit("x").flat_map(edits => copy edits) {
+      settlement = markup("s{number}", 1 + number, [change])
+      expect anonymous().post("/settlements", settlement).status() == 401
+      expect tom.post("/settlements", settlement).status() == 403
+      reply = eve.post("/settlements", settlement)
+      expect reply.status() == 201 and reply.int_at("revision") == 2 + number
+      is_challenge = change is :dispute_pipe(_) | :dispute_valve(_)
+      expect reply.text_at("outcomes.0.effect") == if is_challenge { "disputed" } else { "applied" }
+    }
+  })
+}
+
 // The technician and the engineer share everything. The set-up sends each route a request that
 // works.
 fn set_up_crew(name: Str) -> Customer {
@@ -291,10 +323,11 @@ fn set_up_crew(name: Str) -> Customer {
     revision,
     first_edits() + [valve("V", "P", 10), valve("X", "P", 20), dispute_valve("V")],
   )
-  _ = engineer.post("/settlements", markup(name, revision + 1, [
-    confirm_valve("V"),
-    confirm_pipe("P"),
-  ]))
+  for number, edits in every_kind_of_edit(name) {
+    settlement = markup("{name}{number}", revision + 1 + number, edits)
+    expect engineer.post("/settlements", settlement).status() == 201
+  }
+
   _ = engineer.put("/plans/{name}", isolate_separator)
   revised =
     `{"replaces_version":1,"description":"x","work_area":{"nodes":["S"]},"valves":["V","X"]}`
