@@ -12,6 +12,9 @@ fewer plans as valid.
   reported at the very same point, so two tapes that disagree can put them in the wrong order.
 - **Is one closed valve enough?** Yes. Double block and bleed isn't asked for, and gas is taken to
   flow both ways in every pipe.
+- **May a markup name a piece that its own split makes?** No. Its author can't know the number that
+  the piece will get, so it's refused with 422 (`unseen_piece`). They measure along the pipe that
+  they saw, or send a second markup once they have the receipt.
 - **Does an invalidated plan need approving again?** No. It's valid again as soon as the diagram
   shows it to be.
 
@@ -33,6 +36,8 @@ fewer plans as valid.
 - An edit that makes no sense, such as one past the end of its pipe, refuses its whole markup with
   422. So does a new pipe with a name that a different pipe has ever had. No other conflict refuses
   a markup.
+- A name with a `~` in it has to have been made by the markup's `base_revision`. That isn't known of
+  names that were made before this rule, so those are taken as seen.
 - Reporting a node, a pipe, a tee, a valve or a reroute just as the diagram has it changes nothing,
   but it contests a removal or a reroute by anyone who hadn't seen that report.
 - Nodes of one name are one node, and a node is never removed. Adding one again changes its kind,

@@ -5,7 +5,7 @@ import ./sample { remove_pipe, reroute, small_field, split }
 // What has become of the part of P from 100 to 500 after these edits.
 fn after(edits: [Edit]) -> CurrentArea {
   var diagram = small_field()
-  _ = merge.merge(edit diagram, 1, edits)
+  for change in edits { _ = merge.merge(edit diagram, diagram.revision, [change]) }
   Area { stretches: [Stretch { pipe: "P", start: 100, end: 500 }] }.current(diagram)
 }
 

@@ -78,6 +78,7 @@ pub type Diagram {
   // These are kept for good, since an offline edit or a saved plan may still name one.
   pub former_pipes: store.Table<Text, FormerPipe> = store.Table(),
   names_made: Int = 0,
+  made_in: store.Table<Text, Int> = store.Table(),  // The revision that made each of those names.
 }
 
 pub Diagram is store.Tables
@@ -137,7 +138,14 @@ pub fn Diagram.retire(edit self, name: Str, take fate: Fate) {
 // Makes a name such as P~7 for a pipe that comes from P. Nobody can choose a name with a ~ in it.
 pub fn Diagram.name_after(edit self, parent: Str) -> Text {
   @names_made += 1
-  "{parent.cut('~').0}~{@names_made}"
+  name = "{parent.cut('~').0}~{@names_made}"
+  @made_in.insert(name, @revision)
+  name
+}
+
+// Whether the service made this name later than that revision.
+pub fn Diagram.is_made_after(self, name: Str, revision: Int) -> Bool {
+  @made_in.get(name) is some(made) and made > revision
 }
 
 // Replaces a pipe with two that meet at `node`. One has no length if `at` is an end of the pipe.

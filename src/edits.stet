@@ -47,6 +47,17 @@ pub type Edit =
 
 pub Edit is Json { tag = :member("edit") }
 
+// The pipe that the edit acts on, unless it draws that pipe itself or names none.
+pub fn Edit.pipe(self) -> Str? {
+  match self {
+    :split_pipe(split) => split.pipe
+    :reroute_pipe(reroute) => reroute.pipe
+    :insert_valve(valve) => valve.pipe
+    :remove_pipe(target) | :dispute_pipe(target) | :confirm_pipe(target) => target.pipe
+    :add_node(_) | :add_pipe(_) | :remove_valve(_) | :dispute_valve(_) | :confirm_valve(_) => none
+  }
+}
+
 // A settlement is an engineer's markup of the latest revision. It can end disputes, and its
 // removals and reroutes go through whatever has been reported.
 pub type MarkupKind = correction | settlement
@@ -74,6 +85,7 @@ pub Outcome is Json
 pub table Mistake | message: Literal {
   unknown_node    | "names a node that isn't in the diagram"
   unknown_pipe    | "names a pipe that the diagram has never had"
+  unseen_piece    | "names a piece of pipe that wasn't in its base_revision"
   unknown_valve   | "names a valve that the diagram has never had"
   off_the_pipe    | "isn't along the pipe that it names"
   no_shared_end   | "has to keep the pipe's from or its to"

@@ -44,6 +44,11 @@ pub fn merge(
 }
 
 fn apply(edit diagram: Diagram, author: Author, change: Edit) -> Outcome {
+  // The author can only have guessed such a name, and it may have gone to quite another piece.
+  if change.pipe() is some(name) and diagram.is_made_after(name, author.base_revision) {
+    fail Mistake.unseen_piece
+  }
+
   match change {
     :add_node(new) => add_node(edit diagram, author, new)
     :add_pipe(new) => add_pipe(edit diagram, new)

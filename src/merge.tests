@@ -47,6 +47,41 @@ test "a split has to be on a pipe, and the pipe's name stays taken" {
   }
 }
 
+test "a valve isn't put on someone else's piece that has the name its author guessed" {
+  var diagram = small_field()
+  _ = merge(edit diagram, 1, [split("P", 100, "T")])
+  var guessed = copy diagram
+  expect merge(edit guessed, 1, [split("P", 400, "U"), valve("V", "P~2", 50)]) fails Refused {
+    edit_index: 1,
+    mistake: :unseen_piece,
+  }
+
+  _ = merge(edit diagram, 1, [split("P", 400, "U"), valve("V", "P", 450)])
+  expect place_of(diagram, "V") == "P~4 50.00" and diagram.pipe("P~4").route.from == "U"
+}
+
+test "an edit may only name a piece that was in its base revision" {
+  change = each(
+    split("P~2", 5, "U"),
+    reroute("P~2", "R", "T", "J", 5),
+    valve("V", "P~2", 5),
+    sample.remove_pipe("P~2"),
+    sample.dispute_pipe("P~2"),
+    sample.confirm_pipe("P~2"),
+  )
+
+  var own = small_field(), stale = small_field()
+  expect merge(edit own, 1, [split("P", 400, "T"), change], :settlement) fails Refused {
+    mistake: :unseen_piece,
+    ..,
+  }
+
+  _ = merge(edit stale, 1, [split("P", 400, "T")])
+  var seen = copy stale
+  expect merge(edit stale, 1, [change]) fails Refused { mistake: :unseen_piece, .. }
+  expect merge(edit seen, 2, [change], :settlement).size == 1
+}
+
 // Two people make these edits offline, on the diagram as it is. The test runs once for each order.
 fn merge_in_each_order(edit diagram: Diagram, one: Edit, other: Edit) {
   base_revision = diagram.revision
