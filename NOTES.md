@@ -28,6 +28,7 @@ fewer plans as valid.
 5. When two reports conflict, the pipe stays and the valve counts as open, until an engineer
    settles it.
 6. A markup that was acknowledged is never lost, and is merged whole and only once.
+7. Merging invents no pipe. No part of a pipe that someone drew is in the diagram twice.
 
 ## Other rules
 ### Merging
@@ -54,6 +55,8 @@ fewer plans as valid.
   every route in the diagram, including the old one, all disputed (`rival_routes`). So does a
   technician's reroute to a pipe that's already drawn beside the old one. An engineer settles that by
   removing one of them, and not by rerouting.
+- The old route of a rerouted pipe comes back, under a name such as `P1~7`, when the pipe is disputed
+  or drawn again. Later disputes go to that same pipe.
 - A removal only disputes its pipe or valve (`contested_removal`) if that's already disputed, or
   someone has reported on it since. For a pipe, the same goes if that's true of one of its valves,
   or if it's been split or rerouted.

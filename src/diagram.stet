@@ -63,7 +63,9 @@ pub ValveIndexes is store.Indexes<Text, Valve> {
 // What became of a pipe that's no longer in the diagram.
 pub type Fate = split(Pieces) | rerouted(Text) | removed
 pub data Pieces { at: Meters, first: Text, second: Text }
-pub data FormerPipe { route: Route, fate: Fate }
+
+// If a pipe was rerouted and then disputed, its old route is back as the pipe `restored_as`.
+pub data FormerPipe { route: Route, fate: Fate, restored_as: Text? = none }
 
 // The piece that has a point of the whole pipe, and how far along that piece it is.
 pub fn Pieces.find(self, point: Meters) -> (Text, Meters) {
@@ -135,8 +137,18 @@ pub fn Diagram.retire(edit self, name: Str, take fate: Fate) {
   @pipes.remove(name)
 }
 
+// Draws the old route of a rerouted pipe again, and returns its name. It can't have the pipe's own
+// name, which has to go on leading to the new route.
+pub fn Diagram.restore_old_route(edit self, name: Str) -> Text {
+  former = @former_pipes.get(name) else panic("the caller has found that it was rerouted")
+  restored_as = @name_after(name)
+  @pipes.insert(restored_as, Pipe { route: former.route, reported: @revision })
+  @former_pipes.put(name, FormerPipe { ..former, restored_as })
+  restored_as
+}
+
 // Makes a name such as P~7 for a pipe that comes from P. Nobody can choose a name with a ~ in it.
-pub fn Diagram.name_after(edit self, parent: Str) -> Text {
+fn Diagram.name_after(edit self, parent: Str) -> Text {
   @names_made += 1
   name = "{parent.cut('~').0}~{@names_made}"
   @made_in.insert(name, @revision)

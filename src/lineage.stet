@@ -34,10 +34,14 @@ pub fn locate(diagram: Diagram, pipe: Str, at: Meters) -> Spot {
 pub fn family(diagram: Diagram, pipe: Str) -> List<Text> {
   var found: List<Text> = [pipe], at = 0
   while at < found.size {
-    match diagram.former_pipes.get(found[at])?.fate {
-      some(:split(pieces)) => found.append([pieces.first, pieces.second])
-      some(:rerouted(successor)) => found.push(successor)
-      some(:removed) | none => {}
+    if diagram.former_pipes.get(found[at]) is some(former) {
+      match former.fate {
+        :split(pieces) => found.append([pieces.first, pieces.second])
+        :rerouted(successor) => found.push(successor)
+        :removed => {}
+      }
+
+      if former.restored_as is some(old_route) { found.push(old_route) }
     }
 
     at += 1

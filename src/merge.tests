@@ -212,6 +212,25 @@ test "two reroutes of one pipe leave both routes and the old one, disputed" {
     == ["P~1 W-S 1000.00 rival_routes", "Q J-S 5.00 rival_routes", "R W-J 6.00 rival_routes"]
 }
 
+test "an old route comes back once, however often it's disputed" {
+  var diagram = small_field()
+  _ = merge(edit diagram, 1, [reroute("P", "R", "W", "J", 600)])
+  doubt = each(sample.dispute_pipe("P"), pipe("P", "W", "S", 1000))
+  for _ in 0..3 { _ = merge(edit diagram, 1, [doubt]) }
+  expect diagram.pipes.all().keys() == ["P~1", "R"]
+  expect diagram.pipes.all().values().all(it => it.disputes.size == 3)
+}
+
+test "an old route that's been split and settled is disputed again in its pieces" {
+  var diagram = small_field()
+  _ = merge(edit diagram, 1, [reroute("P", "R", "W", "J", 600), sample.dispute_pipe("P")])
+  _ = merge(edit diagram, 2, [sample.confirm_pipe("P~1"), split("P~1", 400, "T")], :settlement)
+  _ = merge(edit diagram, 3, [sample.remove_pipe("P~2"), sample.confirm_pipe("R")], :settlement)
+  _ = merge(edit diagram, 1, [sample.dispute_pipe("P")])
+  expect pipes_of(diagram)
+    == ["P~2 W-T 400.00 challenged", "P~3 T-S 600.00 challenged", "R W-J 600.00 challenged"]
+}
+
 test "two people may make the same reroute" {
   var diagram = small_field()
   rerouted = reroute("P", "R", "W", "J", 600, [("V", 10)])

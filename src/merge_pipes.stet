@@ -159,12 +159,13 @@ fn challenge_pipe(edit diagram: Diagram, name: Str) -> Outcome {
 // rerouted. So gas can get between all the nodes that anyone has had on it.
 fn dispute_family(edit diagram: Diagram, name: Str, reason: Reason) {
   for each in lineage.family(diagram, name) {
-    match diagram.former_pipes.get(each)?.fate {
+    former = diagram.former_pipes.get(each)
+    match former?.fate {
       none | some(:removed) => diagram.dispute_pipe(each, reason)
       some(:split(_)) => {}
-      some(:rerouted(_)) => {
-        old_route = diagram.name_after(each)
-        draw_pipe(edit diagram, old_route, known_route(diagram, each))
+      // An old route that's already back is one of the family.
+      some(:rerouted(_)) => if former?.restored_as is none {
+        old_route = diagram.restore_old_route(each)
         diagram.dispute_pipe(old_route, reason)
       }
     }

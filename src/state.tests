@@ -208,6 +208,19 @@ test "whatever is merged, valves stay on their pipes and every plan can be revie
   }
 }
 
+test "whatever is merged, there's no more of a pipe than was drawn" (trips: List<Trip>) {
+  for diagram in revisions(trips) {
+    var lengths = Map<Text, Int>()
+    for (name, found) in diagram.pipes.all().to_list() {
+      lengths.get_or_insert(name.cut('~').0, 0) += found.route.length.units
+    }
+
+    for name, length in lengths {
+      expect diagram.route_of(name) is some(drawn) and length <= drawn.length.units
+    }
+  }
+}
+
 test "what one technician finds isn't lost to another's offline edit" (
   trips: List<Trip>,
   mine: Wish,
