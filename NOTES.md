@@ -50,7 +50,8 @@ fewer plans as valid.
   disputed (`estimated_place`). So is each valve that a reroute doesn't list. A tee is placed in the
   same way, and disputes the whole new route.
 - A valve that's reported in a second place stays in the first, disputed (`two_places`). A tee that
-  is leaves a disputed loop between the two, if no other tee is between them.
+  has two places along one pipe is drawn in both, and what's left of the pipe between them is
+  disputed. A tee on two different pipes just joins them.
 - A reroute of a pipe that's disputed, or has been split, rerouted, removed or reported again, leaves
   every route in the diagram, including the old one, all disputed (`rival_routes`). So does a
   technician's reroute to a pipe that's already drawn beside the old one. An engineer settles that by

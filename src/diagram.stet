@@ -67,6 +67,27 @@ pub data Pieces { at: Meters, first: Text, second: Text }
 // If a pipe was rerouted and then disputed, its old route is back as the pipe `restored_as`.
 pub data FormerPipe { route: Route, fate: Fate, restored_as: Text? = none }
 
+// The name of the pipe that someone drew and that this one is, or is a piece of.
+pub fn line_of(pipe: Str) -> Str { pipe.cut('~').0 }
+
+// These find a pipe by its line and either of its ends.
+pub data PipeIndexes { ends: store.Index<(Text, Text)> }
+pub data FormerIndexes { ends: store.Index<(Text, Text)> }
+
+pub PipeIndexes is store.Indexes<Text, Pipe> {
+  fn add_keys(edit self, name: Text, pipe: Pipe) {
+    @ends.add((line_of(name), pipe.route.from))
+    @ends.add((line_of(name), pipe.route.to))
+  }
+}
+
+pub FormerIndexes is store.Indexes<Text, FormerPipe> {
+  fn add_keys(edit self, name: Text, former: FormerPipe) {
+    @ends.add((line_of(name), former.route.from))
+    @ends.add((line_of(name), former.route.to))
+  }
+}
+
 // The piece that has a point of the whole pipe, and how far along that piece it is.
 pub fn Pieces.find(self, point: Meters) -> (Text, Meters) {
   if point <= @at { (@first, point) } else { (@second, point - @at) }
@@ -75,10 +96,10 @@ pub fn Pieces.find(self, point: Meters) -> (Text, Meters) {
 pub type Diagram {
   pub revision: Int = 0,  // Each markup adds one.
   pub nodes: store.Table<Text, NodeKind> = store.Table(),
-  pub pipes: store.Table<Text, Pipe> = store.Table(),
+  pub pipes: store.Table<Text, Pipe, store.InMemory, PipeIndexes> = store.Table(),
   pub valves: store.Table<Text, Valve, store.InMemory, ValveIndexes> = store.Table(),
   // These are kept for good, since an offline edit or a saved plan may still name one.
-  pub former_pipes: store.Table<Text, FormerPipe> = store.Table(),
+  pub former_pipes: store.Table<Text, FormerPipe, store.InMemory, FormerIndexes> = store.Table(),
   names_made: Int = 0,
   made_in: store.Table<Text, Int> = store.Table(),  // The revision that made each of those names.
 }
@@ -90,6 +111,12 @@ pub fn Diagram.new() -> Diagram { Diagram {} }
 // The route of any pipe that has ever had this name.
 pub fn Diagram.route_of(self, name: Str) -> Route? {
   @pipes.get(name)?.route else @former_pipes.get(name)?.route
+}
+
+// Whether any piece of the line has ever ended at the node.
+pub fn Diagram.is_on_line(self, node: Str, line: Str) -> Bool {
+  @pipes.count_by(it => it.ends, (line, node)) > 0
+    or @former_pipes.count_by(it => it.ends, (line, node)) > 0
 }
 
 pub fn Diagram.pipe(self, name: Str) -> Pipe {
@@ -150,7 +177,7 @@ pub fn Diagram.restore_old_route(edit self, name: Str) -> Text {
 // Makes a name such as P~7 for a pipe that comes from P. Nobody can choose a name with a ~ in it.
 fn Diagram.name_after(edit self, parent: Str) -> Text {
   @names_made += 1
-  name = "{parent.cut('~').0}~{@names_made}"
+  name = "{line_of(parent)}~{@names_made}"
   @made_in.insert(name, @revision)
   name
 }

@@ -1,5 +1,5 @@
 // Follows a pipe that someone named to the pipes that have since replaced it.
-import ./diagram { Diagram, Meters, scale }
+import ./diagram { Diagram, Meters, line_of, scale }
 
 // Where a point is now. Its pipe may have been removed.
 // If the point's pipe was rerouted, it's only known to be somewhere on `estimated_along`, which is
@@ -45,6 +45,46 @@ pub fn family(diagram: Diagram, pipe: Str) -> List<Text> {
     }
 
     at += 1
+  }
+
+  found
+}
+
+// Where a node already is along a piece's line. `before` has the pieces between it and the piece's
+// `from` end, and `after` those between the `to` end and it. Each is none if it isn't on that side.
+pub data Sides { before: List<Text>? = none, after: List<Text>? = none }
+
+// The piece has to be in the diagram. Those between may not be any longer.
+pub fn find_node(diagram: Diagram, piece: Str, node: Str) -> Sides {
+  // This saves walking a long line for each new tee.
+  if not diagram.is_on_line(node, line_of(piece)) { return Sides {} }
+
+  // An old route that came back before `restored_as` was kept can't be reached from its line.
+  var line = pieces_in_order(diagram, line_of(piece))
+  if not line.has(piece) { line = [piece] }
+
+  position = line.find(piece) else panic("the line has it")
+  routes = line.map(name => diagram.route_of(name) else panic("a pipe's name is kept for good"))
+  first = routes[..position + 1].find_last_where(route => route.from == node)
+  count = routes[position..].find_where(route => route.to == node)
+  Sides {
+    before: first.map(at => copy line[at..position]),
+    after: count.map(more => copy line[position + 1..position + 1 + more]),
+  }
+}
+
+// The pieces that make up a pipe's own route, from its `from` end. Some may have left the diagram.
+fn pieces_in_order(diagram: Diagram, pipe: Str) -> List<Text> {
+  var found = List<Text>(), waiting: List<Text> = [pipe]
+  while waiting.pop() is some(name) {
+    former = diagram.former_pipes.get(name)
+    if former?.fate is some(:split(pieces)) {
+      waiting.append([pieces.second, pieces.first])
+    } else if former?.restored_as is some(old_route) {
+      waiting.push(old_route)
+    } else {
+      found.push(name)
+    }
   }
 
   found

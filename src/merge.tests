@@ -1,3 +1,4 @@
+import ./diagram { Distance }
 import ./sample { node, pipe, pipes_of, place_of, reroute, small_field, split, valve }
 
 test "a technician can add a gas source, but not take one away" {
@@ -170,6 +171,68 @@ test "a tee that's measured in two places leaves a disputed loop" {
   var diagram = small_field()
   merge_in_each_order(edit diagram, split("P", 400, "T"), split("P", 405, "T"))
   expect pipes_of(diagram).count(it => it.ends_with("T-T 5.00 two_places")) == 1
+}
+
+test "a tee in two places is disputed even with another tee between them" {
+  var diagram = small_field()
+  both = [split("P", 100, "T"), split("P", 200, "X")]
+  trips: List<List<Edit>> = each([both, [split("P", 300, "T")]], [[split("P", 300, "T")], both])
+  outcomes = trips.flat_map(edits => merge(edit diagram, 1, edits))
+  expect outcomes.count(it => it.reason == :two_places) == 1
+  expect pipes_of(diagram).map(it => Text(it.cut(' ').1 else "")).sorted()
+    == ["T-S 700.00", "T-X 100.00 two_places", "W-T 100.00", "X-T 100.00 two_places"]
+}
+
+test "a tee is in two places whichever piece is named, and if the first is an end of the pipe" {
+  var diagram = small_field()
+  _ = merge(edit diagram, 1, [split("P", 100, "T"), split("P", 200, "X")])
+  change = each(split("P~4", 50, "T"), split("P~4", 50, "W"), split("P~1", 50, "S"))
+  expect merge(edit diagram, 2, [change])[0].reason == :two_places
+}
+
+test "a tee in two places is disputed on an old route, and across a piece that's gone" {
+  var diagram = small_field()
+  _ = merge(edit diagram, 1, [split("P", 100, "T"), split("P", 200, "X")])
+  _ = merge(edit diagram, 2, [sample.remove_pipe("P~3"), reroute("P~4", "R", "X", "J", 5)])
+  _ = merge(edit diagram, 3, [sample.dispute_pipe("P~4")])
+  _ = merge(edit diagram, 4, [sample.confirm_pipe("P~5"), sample.remove_pipe("R")], :settlement)
+  _ = merge(edit diagram, 5, [split("P~5", 100, "T")])
+  expect pipes_of(diagram) == ["P~1 W-T 100.00", "P~6 X-T 100.00 two_places", "P~7 T-S 700.00"]
+}
+
+test "one tee may join two different pipes" {
+  var diagram = small_field()
+  _ = merge(edit diagram, 1, [pipe("Q", "J", "S", 50), split("P", 100, "T")])
+  expect merge(edit diagram, 2, [split("Q", 10, "T")])[0].effect == :applied
+}
+
+test "a tee that shares its point with another can be reported again" {
+  var diagram = small_field()
+  _ = merge(edit diagram, 1, [split("P", 400, "T"), split("P", 400, "U")])
+  again = [split("P", 400, "T"), split("P", 400, "U"), split("P~2", 0, "U")]
+  expect merge(edit diagram, 2, again).all(it => it.effect == :unchanged)
+  expect pipes_of(diagram) == ["P~2 T-S 600.00", "P~3 W-U 400.00", "P~4 U-T 0.00"]
+}
+
+type Tag = Int where 0 <= it < 3
+type Hundreds = Int where 1 <= it <= 9
+
+test "the pipe that's disputed is just what lies between two places of one tee" (
+  reports: List<(Tag, Hundreds)>,
+) {
+  var diagram = small_field()
+  for (tag, hundreds) in reports {
+    _ = merge(edit diagram, 1, [split("P", Distance.units(hundreds * 10_000), "T{tag}")])
+  }
+
+  for gap in 0..10 {
+    is_in_doubt = reports.any(((tag, at)) => {
+      at <= gap and reports.any(((other, later)) => other == tag and later > gap)
+    })
+
+    spot = lineage.locate(diagram, "P", Distance.units(gap * 10_000 + 5_000))
+    expect diagram.pipe(spot.pipe).disputes.is_empty() != is_in_doubt
+  }
 }
 
 test "a reroute puts the valves that it lists where it says, and estimates the others" {

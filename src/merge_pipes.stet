@@ -55,11 +55,9 @@ fn split_pipe(edit diagram: Diagram, split: SplitPipe) -> Outcome {
     dispute_family(edit diagram, new_route, :estimated_place)
   }
 
-  route = diagram.pipe(spot.pipe).route
-  is_known =
-    (spot.at, split.node) == (route.length, route.to) or (spot.at, split.node) == (0, route.from)
-  if is_known {
-    note_report(edit diagram, spot.pipe)
+  sides = lineage.find_node(diagram, spot.pipe, split.node)
+  if joined_to_node(diagram, spot, sides) is some(between) {
+    for each in between + [spot.pipe] { note_report(edit diagram, each) }
     return if doubt is none {
       Outcome { effect: :unchanged }
     } else {
@@ -71,15 +69,29 @@ fn split_pipe(edit diagram: Diagram, split: SplitPipe) -> Outcome {
   pieces = diagram.split(spot.pipe, spot.at, split.node)
 
   // One tee that's measured twice leaves a loop between the two places.
-  if split.node == route.from or split.node == route.to {
+  for (side, piece) in [(sides.before, pieces.first), (sides.after, pieces.second)] {
+    between = side else continue
     doubt = :two_places
-    diagram.dispute_pipe(
-      if split.node == route.from { pieces.first } else { pieces.second },
-      :two_places,
-    )
+    for each in between + [piece] {
+      if diagram.pipes.has(each) { diagram.dispute_pipe(each, :two_places) }
+    }
   }
 
   Outcome { ..landed(split.pipe, spot, doubt), pieces: [pieces.first, pieces.second] }
+}
+
+// If the node is already at that spot, returns the pipes of no length that lead to it, which come
+// from other tees at the same point.
+fn joined_to_node(diagram: Diagram, spot: Spot, sides: lineage.Sides) -> List<Text>? {
+  length = diagram.pipe(spot.pipe).route.length
+  for (side, is_at_end) in [(sides.before, spot.at == 0), (sides.after, spot.at == length)] {
+    between = side else continue
+    if is_at_end and between.all(name => diagram.pipes.get(name)?.route.length == 0) {
+      return between
+    }
+  }
+
+  none
 }
 
 fn reroute_pipe(edit diagram: Diagram, author: Author, reroute: ReroutePipe) -> Outcome {
