@@ -48,7 +48,7 @@ fewer plans as valid.
   between them.
 - A valve on a pipe that's been rerouted goes the same share of the way along the new route, and is
   disputed (`estimated_place`). So is each valve that a reroute doesn't list. A tee is placed in the
-  same way, and disputes the whole new route.
+  same way, and disputes the whole new route, and the old one if that's in the diagram too.
 - A valve that's reported in a second place stays in the first, disputed (`two_places`). A tee that
   has two places along one pipe is drawn in both, and what's left of the pipe between them is
   disputed. A tee on two different pipes just joins them.
@@ -68,7 +68,8 @@ fewer plans as valid.
 
 ### Plans
 - A valve inside a work area, or exactly at the end of a stretch, doesn't isolate it.
-- A stretch of a pipe that's rerouted grows to cover the whole new route.
+- A stretch of a pipe that's rerouted grows to cover the whole new route. If the old route comes
+  back, the stretch is on that as well, for as long as it's in the diagram.
 - A plan whose area was on a removed pipe gets no replacement list. Its engineer has to say where the
   work is now.
 - A plan stays valid if it doesn't need the valves that have become unusable.

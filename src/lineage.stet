@@ -3,8 +3,15 @@ import ./diagram { Diagram, Meters, line_of, scale }
 
 // Where a point is now. Its pipe may have been removed.
 // If the point's pipe was rerouted, it's only known to be somewhere on `estimated_along`, which is
-// the pipe that the first such reroute made.
-pub data Spot { pipe: Text, at: Meters, is_at_tee: Bool = false, estimated_along: Text? = none }
+// the pipe that the first such reroute made, or on that reroute's `old_route` if that has come
+// back.
+pub data Spot {
+  pipe: Text,
+  at: Meters,
+  is_at_tee: Bool = false,
+  estimated_along: Text? = none,
+  old_route: Text? = none,
+}
 
 // The pipe has to be one that the diagram has had, and `at` has to be on it. A point at a split
 // goes to the end of the first piece.
@@ -21,7 +28,10 @@ pub fn locate(diagram: Diagram, pipe: Str, at: Meters) -> Spot {
         route = diagram.route_of(successor) else panic("a pipe's name is kept for good")
         spot.at = scale(spot.at, former.route.length, route.length)
         spot.pipe = successor
-        if spot.estimated_along is none { spot.estimated_along = successor }
+        if spot.estimated_along is none {
+          spot.estimated_along = successor
+          spot.old_route = former.restored_as
+        }
       }
       :removed => break
     }
@@ -48,6 +58,11 @@ pub fn family(diagram: Diagram, pipe: Str) -> List<Text> {
   }
 
   found
+}
+
+// Those of the pipe's family that are in the diagram.
+pub fn remains(diagram: Diagram, pipe: Str) -> List<Text> {
+  family(diagram, pipe).filter(name => diagram.pipes.has(name))
 }
 
 // Where a node already is along a piece's line. `before` has the pieces between it and the piece's

@@ -55,6 +55,11 @@ fn split_pipe(edit diagram: Diagram, split: SplitPipe) -> Outcome {
     dispute_family(edit diagram, new_route, :estimated_place)
   }
 
+  // It may really be on the old route, if that's there as well.
+  if spot.old_route is some(old_route) {
+    for each in lineage.remains(diagram, old_route) { diagram.dispute_pipe(each, :estimated_place) }
+  }
+
   sides = lineage.find_node(diagram, spot.pipe, split.node)
   if joined_to_node(diagram, spot, sides) is some(between) {
     for each in between + [spot.pipe] { note_report(edit diagram, each) }
@@ -138,7 +143,7 @@ fn remove_pipe(edit diagram: Diagram, author: Author, name: Str) -> Outcome {
     return Outcome { effect: :applied }
   }
 
-  remaining = lineage.family(diagram, name).filter(each => diagram.pipes.has(each))
+  remaining = lineage.remains(diagram, name)
   if remaining.is_empty() { return Outcome { effect: :unchanged } }
   for each in remaining { diagram.dispute_pipe(each, :contested_removal) }
   Outcome { effect: :disputed, reason: :contested_removal }

@@ -138,3 +138,40 @@ test "a review agrees with the ground, in whatever order the markups arrived" (
     if found.replacement is some(valves) { expect safe_lists.has(bits_of(valves)) }
   }
 }
+
+// P was rerouted to run from J, but an engineer has found that both routes are really there. V is
+// on the old one.
+fn both_routes_confirmed(valve_at: Meters) -> Diagram {
+  var diagram = sample.small_field()
+  _ = merge.merge(edit diagram, 1, [
+    sample.reroute("P", "R", "J", "S", 70),
+    sample.dispute_pipe("P"),
+  ])
+  settled = [sample.confirm_pipe("R"), sample.confirm_pipe("P~1"), valve("V", "P~1", valve_at)]
+  _ = merge.merge(edit diagram, 2, settled, :settlement)
+  diagram
+}
+
+fn status_of_weld(diagram: Diagram) -> Status {
+  plan = Plan {
+    version: 1,
+    description: "",
+    area: Area { stretches: [Stretch { pipe: "P", start: 100, end: 500 }] },
+    valves: ["V"],
+    author_name: "eve",
+    saved_at: Moment.epoch(),
+  }
+
+  review(diagram, Network(diagram), plan).status
+}
+
+test "a plan isn't valid while gas gets to its stretch of an old route" {
+  expect status_of_weld(both_routes_confirmed(900)) == :invalid
+  expect status_of_weld(both_routes_confirmed(20)) == :valid
+}
+
+test "a plan isn't valid once an offline edit finds a tee on its old route" {
+  var diagram = both_routes_confirmed(20)
+  _ = merge.merge(edit diagram, 1, [split("P", 300, "T")])
+  expect not diagram.pipe("P~1").disputes.is_empty() and status_of_weld(diagram) == :invalid
+}
