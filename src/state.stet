@@ -1,7 +1,7 @@
 // The stored data, and the rules that every change to it has to pass.
 import server/saved_state
 import server/store
-import ./diagram { Diagram }
+import ./diagram { Diagram, line_of, Route }
 import ./edits { Edit, MarkupKind, Outcome }
 import ./lineage
 import ./network { Network }
@@ -89,6 +89,10 @@ pub State is saved_state.Stored {
     history_is_fixed = after.markups.all_old_rows(before.markups, _ => false)
     tx.guard_rule("a markup is never changed or removed", history_is_fixed)
 
+    // Offline edits and saved plans are followed through these records, and the proofs trust them.
+    tx.guard_rule("a pipe's past is never rewritten", keeps_lineage(before.diagram, after.diagram))
+    tx.guard_rule("only drawing a pipe adds length", keeps_length(before.diagram, after.diagram))
+
     may_settle = roles.is_engineer(tx.role) or keeps_hazards(before.diagram, after.diagram)
     tx.guard_rule("only an engineer ends a dispute or takes away a gas source", may_settle)
 
@@ -110,6 +114,55 @@ pub State is saved_state.Stored {
   }
 }
 
+// Whether each pipe's name keeps its route, is either in the diagram or has a fate, and keeps a
+// fate that has given it heirs.
+fn keeps_lineage(before: Diagram, after: Diagram) -> Bool {
+  after.pipes.all_changes(before.pipes, (name, _, _) => keeps_name(before, after, name))
+    and after.former_pipes.all_changes(before.former_pipes, (name, was, now) => {
+      keeps_name(before, after, name)
+        and (was?.fate is none | some(:removed) or now?.fate == was?.fate)
+        and (was?.restored_as is none or now?.restored_as == was?.restored_as)
+    })
+}
+
+fn keeps_name(before: Diagram, after: Diagram, name: Str) -> Bool {
+  route = before.route_of(name)
+  (route is none or after.route_of(name) == route)
+    and after.pipes.has(name) != after.former_pipes.has(name)
+}
+
+// Whether the pipe that's in the diagram, and the pipe that has left it with nothing to stand for
+// its route, add up to what they did before, plus the pipes that someone has just drawn.
+fn keeps_length(before: Diagram, after: Diagram) -> Bool {
+  var drawn = 0
+  _ = after.pipes.all_changes(before.pipes, (name, _, now) => {
+    drawn += newly_drawn(before, name, now?.route)
+    true
+  })
+
+  _ = after.former_pipes.all_changes(before.former_pipes, (name, _, now) => {
+    drawn += newly_drawn(before, name, now?.route)
+    true
+  })
+
+  present = after.pipes.total_change(before.pipes, pipe => pipe.route.length.units)
+  departed = after.former_pipes.total_change(before.former_pipes, former => {
+    if former.fate is :split(_) or former.restored_as is not none {
+      0
+    } else {
+      former.route.length.units
+    }
+  })
+
+  present + departed == i128(drawn)
+}
+
+// The length of a pipe whose name is new and was chosen by a person, or else 0.
+fn newly_drawn(before: Diagram, name: Str, route: Route?) -> Int {
+  if line_of(name) != name or before.route_of(name) is not none { return 0 }
+  route?.length.units else 0
+}
+
 // Whether every gas source is still one, and everything that was disputed is still there and still
 // disputed, if only as two pieces.
 fn keeps_hazards(before: Diagram, after: Diagram) -> Bool {
@@ -126,7 +179,21 @@ fn keeps_hazards(before: Diagram, after: Diagram) -> Bool {
       or now is some(valve) and not valve.is_removed and not valve.disputes.is_empty()
   })
 
-  sources_stay and pipes_stay and valves_stay
+  // A valve also leaves with its pipe, and is also in doubt through its pipe.
+  valves_keep_pipes = after.pipes.all_changes(before.pipes, (name, was, now) => {
+    was is none
+      or now is not none
+      or before.valves_on(name).all(((valve, _)) => stays_disputed(before, after, valve))
+  })
+
+  valves_keep_doubts =
+    after.valves.all_changes(before.valves, (name, _, _) => stays_disputed(before, after, name))
+  sources_stay and pipes_stay and valves_stay and valves_keep_pipes and valves_keep_doubts
+}
+
+fn stays_disputed(before: Diagram, after: Diagram, name: Str) -> Bool {
+  was = before.valve(name) else return true
+  not before.is_disputed(was) or after.valve(name) is some(now) and after.is_disputed(now)
 }
 
 fn is_wholly_disputed(diagram: Diagram, pipe: Str) -> Bool {

@@ -1,7 +1,7 @@
 // These tests break each rule in `State.rules` on purpose. The routes never do, so nothing else
 // would notice if a rule were weakened or removed.
 import ./area { Area, Stretch }
-import ./diagram { Distance, Meters, Name }
+import ./diagram { Distance, Meters, Name, Pipe }
 import ./merge
 import ./roles { Role }
 import ./sample {
@@ -60,6 +60,65 @@ test "a technician may split a disputed pipe" {
 test "nobody removes a node or a markup" {
   expect not is_allowed(:admin, state => state.diagram.nodes.remove("J"))
   expect not is_allowed(:admin, state => state.markups.remove(1))
+}
+
+// The small field, where P is split into P~1 and P~2, and P~2 has been rerouted and is back as P~3.
+fn field_with_past() -> Diagram {
+  var diagram = small_field()
+  _ = merge.merge(edit diagram, 1, [split("P", 400, "T")])
+  _ = merge.merge(edit diagram, 2, [sample.reroute("P~2", "R", "T", "J", 5), dispute_pipe("P~2")])
+  diagram
+}
+
+// The rule that stops an admin from making this change to that field.
+fn rule_against(change: fn(edit Diagram)) -> Text? {
+  before = State { diagram: field_with_past() }
+  var after = copy before, tx = saved_state.fake_tx("someone", Moment.epoch(), Int(Role.admin))
+  change(edit after.diagram)
+  saved_state.run_rules(before, after, edit tx)
+  tx.broken_rule.map(rule => "{rule}")
+}
+
+test "nobody rewrites what became of a pipe" {
+  slip = each(0..6)
+  broken = rule_against(diagram => match slip {
+    0 => diagram.pipes.remove("R")
+    1 => diagram.former_pipes.remove("P")
+    2 => _ = diagram.pipes.update("R", it => { it.route.to = "S" })
+    3 => _ = diagram.former_pipes.update("P", it => { it.fate = :removed })
+    4 => _ = diagram.restore_old_route("P~2")
+    else => diagram.pipes.insert("P", Pipe { ..diagram.pipe("R"), route: whole_of_p })
+  })
+
+  expect broken == "a pipe's past is never rewritten"
+}
+
+const whole_of_p = Route { from: "W", to: "S", length: 1000 }
+
+test "nobody adds a piece that no pipe had, or loses length in a split" {
+  expect rule_against(diagram => diagram.pipes.insert("Q", diagram.pipe("R"))) is none
+  expect rule_against(diagram => diagram.pipes.insert("R~9", diagram.pipe("R")))
+    == "only drawing a pipe adds length"
+  expect rule_against(diagram => {
+    pieces = diagram.split("R", 2, "S")
+    _ = diagram.pipes.update(pieces.second, it => { it.route.length = 2.99 })
+  }) == "only drawing a pipe adds length"
+}
+
+test "a technician can't lose a valve's dispute by way of its pipe" {
+  var before = small_field()
+  _ = merge.merge(edit before, 1, [
+    sample.pipe("Q", "S", "J", 8),
+    valve("V", "P", 5),
+    valve("X", "Q", 5),
+    dispute_valve("V"),
+    dispute_pipe("Q"),
+  ])
+
+  var after = copy before
+  edits: List<Edit> = each([remove_pipe("P")], [remove_valve("X"), valve("X", "P", 9)])
+  _ = merge.merge(edit after, 2, edits, :settlement)
+  expect not keeps_hazards(before, after)
 }
 
 test "the diagram and the plans have quotas" {
@@ -183,6 +242,7 @@ fn revisions(trips: [Trip]) -> List<Diagram> {
     edits = [trip.wishes[0].as_edit(seen, 2 * number), trip.wishes[1].as_edit(seen, 2 * number + 1)]
     after = merged(all[all.size - 1], seen.revision, edits, kind) else continue
     if kind is :correction { expect keeps_hazards(all[all.size - 1], after) }
+    expect keeps_lineage(all[all.size - 1], after) and keeps_length(all[all.size - 1], after)
     all.push(after)
   }
 
