@@ -1,6 +1,7 @@
 // A plan's work area.
 import json { Json }
 import ./diagram { Diagram, FormerPipe, Meters, Pieces }
+import ./trails { fate_of, is_direct, is_rerouted_to, is_restored_to, is_split_to, is_trail, Point }
 
 // Part of a pipe, including both ends. So a valve at either of those is inside the work area.
 pub data Stretch { pipe: Text, start: Meters, end: Meters } where start <= end
@@ -11,14 +12,54 @@ pub Area is Json
 // `area` only names pipes that are in the diagram. `removed` has those that the rest of it was on.
 pub data CurrentArea { area: Area, removed: List<Text> }
 
+pub spec fn Stretch.has(self, point: Point) -> Bool {
+  point.pipe == @pipe and @start <= point.at <= @end
+}
+
+pub spec fn Area.has(self, point: Point) -> Bool {
+  any stretch in @stretches { stretch.has(point) }
+}
+
+// Whether it has the point where a trail ends, or else reports that point's pipe as removed.
+pub spec fn CurrentArea.accounts_for(self, diagram: Diagram, trail: [Point]) -> Bool {
+  last = trail.last() else return true
+  match fate_of(diagram, last.pipe) {
+    none => @area.has(last)
+    some(:removed) => @removed.has(last.pipe) or not is_direct(diagram, trail)
+    some(:split(_) | :rerouted(_)) => true  // The trail goes on.
+  }
+}
+
+// Whether no part of the saved area is left out, wherever it may be now.
+pub spec fn CurrentArea.covers(self, diagram: Diagram, saved: Area) -> Bool {
+  @area.nodes == saved.nodes and every trail: List<Point> {
+    if is_trail(diagram, trail) and saved.has(trail[0]) { @accounts_for(diagram, trail) }
+  }
+}
+
 // A stretch that's still to be followed. If it's on an old route that has come back, the new route
 // stands for it too, so the area doesn't lose it if it's removed.
 data Lead { stretch: Stretch, is_on_old_route: Bool = false }
 
+// Whether the lead has that step of the trail, and would report the trail's end if it's removed.
+spec fn Lead.is_on(self, diagram: Diagram, trail: [Point], step: Int) -> Bool {
+  0 <= step < trail.size
+    and @stretch.has(trail[step])
+    and not (@is_on_old_route and is_direct(diagram, trail))
+}
+
+spec fn is_awaited(diagram: Diagram, waiting: [Lead], trail: [Point]) -> Bool {
+  any lead in waiting {
+    any step in 0..trail.size { lead.is_on(diagram, trail, step) }
+  }
+}
+
 // Follows an area through the splits and reroutes since it was saved.
 pub fn Area.current(self, diagram: Diagram) -> CurrentArea {
-  // Nothing is left out that still has its name.
-  claim result.area.nodes == @nodes
+  claim result.covers(diagram, self)
+  claim every pipe in result.removed { fate_of(diagram, pipe) == :removed }
+
+  // A stretch whose pipe still has its name is kept as it is.
   claim every stretch in @stretches {
     if diagram.former_pipes.row(stretch.pipe) is none { result.area.stretches.has(stretch) }
   }
@@ -29,6 +70,13 @@ pub fn Area.current(self, diagram: Diagram) -> CurrentArea {
     invariant every saved in @stretches {
       if diagram.former_pipes.row(saved.pipe) is none {
         waiting.has(Lead { stretch: saved }) or current.area.stretches.has(saved)
+      }
+    }
+
+    invariant every pipe in current.removed { fate_of(diagram, pipe) == :removed }
+    invariant every trail: List<Point> {
+      if is_trail(diagram, trail) and @has(trail[0]) {
+        current.accounts_for(diagram, trail) or is_awaited(diagram, waiting, trail)
       }
     }
 
@@ -47,6 +95,16 @@ pub fn Area.current(self, diagram: Diagram) -> CurrentArea {
 // Nobody knows which part of a new route a stretch of the old one is, so the stretch grows to cover
 // all of it. What's pushed last is followed first.
 fn Lead.push_heirs(self, diagram: Diagram, former: FormerPipe, edit waiting: List<Lead>) {
+  proved require diagram.former_pipes.row(@stretch.pipe) == former
+  claim every lead in old waiting { waiting.has(lead) }
+  claim every trail: List<Point> {
+    every step in 0..trail.size - 1 {
+      if is_trail(diagram, trail) and @is_on(diagram, trail, step) {
+        any heir in waiting { heir.is_on(diagram, trail, step + 1) }
+      }
+    }
+  }
+
   Stretch { start, end, .. } = @stretch
   match former.fate {
     :removed => {}

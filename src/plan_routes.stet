@@ -12,6 +12,7 @@ import ./network { Network }
 import ./plans { Plan, Review, Status }
 import ./roles { Engineer }
 import ./state { State, database }
+import ./trails { fate_of, is_direct, is_trail, Point }
 
 pub fn add_routes(edit router: http.Router<Text>) {
   router.read("GET /plans", list_plans)
@@ -36,11 +37,25 @@ data PlanView {
 
 PlanView is Json { writes_null = true }
 
-fn view(state: State, network: Network, name: Str, plan: Plan) -> PlanView {
-  claim if result.review.status is :valid {
-    isolation.is_isolated(state.diagram, result.review.current_area, result.valves)
+// Returns none if there's no such plan.
+fn view(state: State, network: Network, name: Str) -> PlanView? {
+  claim (result is none) == (state.plans.row(name) is none)
+
+  // What's shown is the plan that's saved under that name, with its own review.
+  claim if result is some(shown) {
+    state.plans.row(name) is some(saved)
+      and shown.name == name
+      and shown.work_area == saved.area
+      and shown.valves == saved.valves
+      and shown.review == plans.review(state.diagram, network, saved)
   }
 
+  claim if result is some(shown) and shown.review.status is :valid {
+    isolation.is_isolated(state.diagram, shown.review.current_area, shown.valves)
+      and plans.is_safe(state.diagram, shown.work_area, shown.valves)
+  }
+
+  plan = try state.plans.get(name)
   PlanView {
     name,
     version: plan.version,
@@ -60,8 +75,8 @@ fn show_plan(_: SignedIn<Text>, request: Request, name: Str) -> PlanView {
 
 fn read_plan(request: Request, name: Str) -> PlanView {
   database.read(request, state => {
-    plan = error.found(state.plans.get(name))
-    view(state, Network(state.diagram), name, plan)
+    if not state.plans.has(name) { fail error.not_found() }
+    view(state, Network(state.diagram), name) else panic("the plan is there")
   })
 }
 
@@ -80,7 +95,7 @@ fn list_plans(_: SignedIn<Text>, request: Request, wanted: Wanted) -> PlanList {
         return none
       }
 
-      view(state, network, name, plan)
+      view(state, network, name)
     })
 
     PlanList { plans: page.items, next: page.next }
@@ -131,14 +146,41 @@ fn save_plan(engineer: Engineer, request: Request, name: Name, new: NewPlan) -> 
   read_plan(request, name)
 }
 
+spec fn NewStretch.has(self, diagram: Diagram, point: Point) -> Bool {
+  point.pipe == @pipe
+    and diagram.route_of(@pipe) is some(route)
+    and @start <= point.at <= (@end else route.length)
+}
+
+spec fn is_kept(diagram: Diagram, asked: NewStretch, kept: [Stretch]) -> Bool {
+  every trail: List<Point> {
+    if is_trail(diagram, trail) and asked.has(diagram, trail[0]) {
+      last = trail[trail.size - 1]
+      match fate_of(diagram, last.pipe) {
+        none => any stretch in kept { stretch.has(last) }
+        some(:removed) => not is_direct(diagram, trail)
+        some(:split(_) | :rerouted(_)) => true
+      }
+    }
+  }
+}
+
 // Returns the area by the pipes that it's on now, so that its size says what a recheck will cost.
 fn checked_area(diagram: Diagram, new: NewArea) -> Area {
+  // No part of what the engineer asked for is left out.
+  claim if succeeds {
+    (every name in new.nodes { result.nodes.has(name) })
+      and every asked in new.stretches { is_kept(diagram, asked, result.stretches) }
+  }
+
   if new.nodes.find_where(name => not diagram.nodes.has(name)) is some(position) {
     fail Mistake.unknown_node.at("work_area.nodes[{position}]")
   }
 
   var stretches = List<Stretch>()
   for position, stretch in new.stretches {
+    invariant every i in 0..position { is_kept(diagram, new.stretches[i], stretches) }
+
     field = "work_area.stretches[{position}]"
     route = diagram.route_of(stretch.pipe) else fail Mistake.unknown_pipe.at(field)
     end = stretch.end else route.length
@@ -154,6 +196,12 @@ fn checked_area(diagram: Diagram, new: NewArea) -> Area {
 }
 
 fn checked_valves(diagram: Diagram, names: [Name]) -> List<Text> {
+  claim if succeeds {
+    (every name in names { result.has(name) }) and every valve in result {
+      any name in names { name == valve }
+    }
+  }
+
   var valves = Set<Text>()
   for position, name in names {
     if not diagram.valves.has(name) { fail Mistake.unknown_valve.at("valves[{position}]") }

@@ -1,9 +1,10 @@
 // Isolation plans, and what the diagram says about them now.
 import json { Json }
-import ./area { Area }
+import ./area { Area, CurrentArea, Stretch }
 import ./diagram { Diagram }
 import ./isolation { is_isolated, is_open_path }
 import ./network { GasPath, Network }
+import ./trails { fate_of, is_direct, is_trail }
 
 // A plan is saved without a status, so there's none to go stale.
 pub data Plan {
@@ -35,8 +36,52 @@ pub data Review {
 
 pub Review is Json { writes_null = true }
 
+// What a crew relies on when it's told "valid": gas can't get to a node of the area that was saved,
+// or to anywhere that a point of its stretches may be now, and none of those points is lost.
+pub spec fn is_safe(diagram: Diagram, saved: Area, closed: [Text]) -> Bool {
+  is_isolated(diagram, Area { nodes: saved.nodes }, closed) and every trail: List<trails.Point> {
+    if is_trail(diagram, trail) and saved.has(trail[0]) {
+      last = trail[trail.size - 1]
+      match fate_of(diagram, last.pipe) {
+        none => is_isolated(diagram, area_at(last), closed)
+        some(:removed) => not is_direct(diagram, trail)
+        some(:split(_) | :rerouted(_)) => true
+      }
+    }
+  }
+}
+
+spec fn area_at(point: trails.Point) -> Area {
+  Area { stretches: [Stretch { pipe: point.pipe, start: point.at, end: point.at }] }
+}
+
+proof fn covered_is_safe(diagram: Diagram, saved: Area, current: CurrentArea, closed: [Text]) {
+  require current.covers(diagram, saved), current.removed.is_empty()
+  require is_isolated(diagram, current.area, closed)
+  claim is_safe(diagram, saved, closed)
+
+  prove every path: GasPath {
+    if is_open_path(diagram, Area { nodes: saved.nodes }, closed, path) {
+      is_open_path(diagram, current.area, closed, path)
+    }
+  }
+
+  prove every point: trails.Point {
+    if current.area.has(point) { is_isolated(diagram, area_at(point), closed) }
+  } by {
+    prove every path: GasPath {
+      if is_open_path(diagram, area_at(point), closed, path) {
+        is_open_path(diagram, current.area, closed, path)
+      }
+    }
+  }
+}
+
 // This is the only source of a status that's shown. `network` has to be the diagram's.
 pub fn review(diagram: Diagram, network: Network, plan: Plan) -> Review {
+  claim if result.status is :valid { is_safe(diagram, plan.area, plan.valves) }
+  claim if result.replacement is some(valves) { is_safe(diagram, plan.area, valves) }
+
   claim if result.status is :valid { is_isolated(diagram, result.current_area, plan.valves) }
   claim if result.open_path is some(path) {
     is_open_path(diagram, result.current_area, plan.valves, path)
@@ -49,9 +94,13 @@ pub fn review(diagram: Diagram, network: Network, plan: Plan) -> Review {
   }
 
   claim result.current_area == plan.area.current(diagram).area
+  claim CurrentArea { area: result.current_area, removed: result.removed_pipes }.covers(
+    diagram, plan.area,
+  )
 
   // A plan is never called invalid without a reason.
   claim (result.status is :valid) == (result.open_path is none and result.removed_pipes.is_empty())
+  claim every pipe in result.removed_pipes { fate_of(diagram, pipe) == :removed }
 
   current = plan.area.current(diagram)
   open_path = isolation.find_open_path(diagram, network, current.area, plan.valves)
@@ -62,6 +111,16 @@ pub fn review(diagram: Diagram, network: Network, plan: Plan) -> Review {
     match isolation.propose(diagram, network, current.area, plan.valves) {
       :close(valves) => replacement = valves
       :impossible(path) => unstoppable_path = path
+    }
+  }
+
+  if current.removed.is_empty() {
+    if open_path is none {
+      proof covered_is_safe(diagram, plan.area, current, plan.valves)
+    }
+
+    if replacement is some(valves) {
+      proof covered_is_safe(diagram, plan.area, current, valves)
     }
   }
 

@@ -1,0 +1,46 @@
+// Says, for claims, where a point of a pipe goes as the pipe is split and rerouted. It shares no
+// code with lineage.stet or area.stet, which are proved against it.
+import ./diagram { Diagram, Fate, Meters }
+
+pub data Point { pipe: Text, at: Meters }
+
+pub spec fn fate_of(diagram: Diagram, pipe: Str) -> Fate? { diagram.former_pipes.row(pipe)?.fate }
+
+// Whether a split made `next` out of `point`. A point at the tee is on both pieces.
+pub spec fn is_split_to(diagram: Diagram, point: Point, next: Point) -> Bool {
+  fate_of(diagram, point.pipe) is some(:split(pieces))
+    and (next.pipe == pieces.first and next.at == point.at and point.at <= pieces.at
+      or next.pipe == pieces.second and pieces.at.units + next.at.units == point.at.units)
+}
+
+// After a reroute, a point may be anywhere along the new route.
+pub spec fn is_rerouted_to(diagram: Diagram, point: Point, next: Point) -> Bool {
+  fate_of(diagram, point.pipe) == :rerouted(next.pipe)
+    and (diagram.pipes.row(next.pipe)?.route else diagram.former_pipes.row(next.pipe)?.route)
+      is some(route)
+    and next.at <= route.length
+}
+
+// It may also be just where it was, if the old route has come back.
+pub spec fn is_restored_to(diagram: Diagram, point: Point, next: Point) -> Bool {
+  diagram.former_pipes.row(point.pipe) is some(former)
+    and former.fate is :rerouted(_)
+    and former.restored_as == next.pipe
+    and next.at == point.at
+}
+
+// A trail is a point, and then each point that it may have become in turn.
+pub spec fn is_trail(diagram: Diagram, trail: [Point]) -> Bool {
+  trail.size > 0 and every i in 1..trail.size {
+    is_split_to(diagram, trail[i - 1], trail[i])
+      or is_rerouted_to(diagram, trail[i - 1], trail[i])
+      or is_restored_to(diagram, trail[i - 1], trail[i])
+  }
+}
+
+// Whether the trail keeps off the old routes that have come back.
+pub spec fn is_direct(diagram: Diagram, trail: [Point]) -> Bool {
+  every i in 1..trail.size {
+    is_split_to(diagram, trail[i - 1], trail[i]) or is_rerouted_to(diagram, trail[i - 1], trail[i])
+  }
+}
