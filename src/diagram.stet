@@ -130,6 +130,16 @@ pub fn Diagram.valve(self, name: Str) -> Valve? {
 }
 
 pub fn Diagram.valves_on(self, pipe: Str) -> List<(Text, Valve)> {
+  claim every (name, valve) in result {
+    @valves.row(name) == valve and valve.pipe == pipe and not valve.is_removed
+  }
+
+  claim every name: Text {
+    if @valves.row(name) is some(valve) and valve.pipe == pipe and not valve.is_removed {
+      result.has((name, valve))
+    }
+  }
+
   @valves.all_with_key(it => it.pipe, pipe).to_list()
 }
 
@@ -156,7 +166,10 @@ pub fn Diagram.dispute_pipe(edit self, name: Str, reason: Reason) {
   }
 
   dispute = Dispute { reason, revision: @revision }
-  _ = @pipes.update(name, pipe => { _ = pipe.disputes.push_unique(dispute) })
+  is_known = @pipes.update(name, pipe => { _ = pipe.disputes.push_unique(dispute) })
+  if not is_known {
+    panic("the caller has found that the diagram has had this pipe")
+  }
 }
 
 pub fn Diagram.retire(edit self, name: Str, take fate: Fate) {
@@ -187,6 +200,20 @@ pub fn Diagram.is_made_after(self, name: Str, revision: Int) -> Bool {
   @made_in.get(name) is some(made) and made > revision
 }
 
+// Whether a valve has come through a split in the same place and with the same disputes. One that's
+// at the tee gains a dispute.
+pub spec fn is_carried(was: Valve, now: Valve, pieces: Pieces) -> Bool {
+  not now.is_removed
+    and now.reported == was.reported
+    and (now.pipe == pieces.first and now.at == was.at and now.at <= pieces.at
+      or now.pipe == pieces.second and pieces.at.units + now.at.units == was.at.units)
+    and if was.at == pieces.at {
+      not now.disputes.is_empty() and every dispute in was.disputes { now.disputes.has(dispute) }
+    } else {
+      now.disputes == was.disputes
+    }
+}
+
 // Replaces a pipe with two that meet at `node`. One has no length if `at` is an end of the pipe.
 pub fn Diagram.split(edit self, name: Str, at: Meters, node: Str) -> Pieces {
   // The pieces run from end to end of the pipe, and add up to its length.
@@ -197,6 +224,22 @@ pub fn Diagram.split(edit self, name: Str, at: Meters, node: Str) -> Pieces {
     and second.route.from == node
     and second.route.to == whole.route.to
     and first.route.length + second.route.length == whole.route.length
+
+  // Each is disputed if the pipe was, and the pipe's name leads to them.
+  claim (old @pipes).row(name) is some(whole)
+    and @pipes.row(result.first)?.disputes == whole.disputes
+    and @pipes.row(result.second)?.disputes == whole.disputes
+    and @former_pipes.row(name) == FormerPipe { route: whole.route, fate: :split(result) }
+    and result.at == at
+
+  // The pipe's valves are as far along it as they were, and no other valve changes.
+  claim every tag: Text {
+    if (old @valves).row(tag) is some(was) and was.pipe == name and not was.is_removed {
+      @valves.row(tag) is some(now) and is_carried(was, now, result)
+    } else {
+      @valves.row(tag) == (old @valves).row(tag)
+    }
+  }
 
   // No length is gained or lost anywhere in the diagram.
   claim @pipes.sum_change(old @pipes, each => each.route.length.units) == 0
@@ -211,7 +254,16 @@ pub fn Diagram.split(edit self, name: Str, at: Meters, node: Str) -> Pieces {
   })
 
   @retire(name, :split(pieces))
-  for (valve_name, valve) in @valves_on(name) {
+  on_pipe = @valves_on(name)
+  for done, (valve_name, valve) in on_pipe {
+    invariant every i in 0..done {
+      @valves.row(on_pipe[i].0) is some(now) and is_carried(on_pipe[i].1, now, pieces)
+    }
+
+    invariant every tag: Text {
+      @valves.row(tag) == (old @valves).row(tag) or any i in 0..done { on_pipe[i].0 == tag }
+    }
+
     (piece, at_on_piece) = pieces.find(valve.at)
     @valves.put(valve_name, Valve { ..valve, pipe: piece, at: at_on_piece })
     if valve.at == at { @dispute_valve(valve_name, :at_a_tee) }
@@ -223,6 +275,7 @@ pub fn Diagram.split(edit self, name: Str, at: Meters, node: Str) -> Pieces {
 // The point that's the same share of the way along another route.
 pub fn scale(at: Meters, old_length: Meters, new_length: Meters) -> Meters {
   require at <= old_length
+  claim result <= new_length
 
   if old_length == 0 { return 0 }
   Distance.units(at.units * new_length.units / old_length.units)

@@ -1,5 +1,8 @@
 // Follows a pipe that someone named to the pipes that have since replaced it.
 import ./diagram { Diagram, Meters, line_of, scale }
+import ./trails {
+  has_no_heirs, is_all_splits, is_same_point, is_trail, joins, may_be_at, Point, Way,
+}
 
 // Where a point is now. Its pipe may have been removed.
 // If the point's pipe was rerouted, it's only known to be somewhere on `estimated_along`, which is
@@ -13,11 +16,43 @@ pub data Spot {
   old_route: Text? = none,
 }
 
+pub spec fn Spot.point(self) -> Point { Point { pipe: @pipe, at: @at } }
+pub spec fn Spot.is_sure(self) -> Bool { not @is_at_tee and @estimated_along is none }
+
+// Whether the trail starts at that point, and goes on until it can go no further.
+pub spec fn is_whole_trail(diagram: Diagram, trail: [Point], start: Point) -> Bool {
+  is_trail(diagram, trail)
+    and trail[0] == start
+    and has_no_heirs(diagram, trail[trail.size - 1].pipe)
+}
+
 // The pipe has to be one that the diagram has had, and `at` has to be on it. A point at a split
 // goes to the end of the first piece.
 pub fn locate(diagram: Diagram, pipe: Str, at: Meters) -> Spot {
+  claim has_no_heirs(diagram, result.pipe)
+  claim may_be_at(diagram, Point { pipe, at }, result.point())
+  claim if result.estimated_along is none {
+    is_same_point(diagram, Point { pipe, at }, result.point())
+  }
+
+  // Unless it says that it's in doubt, there's nowhere else that the point could be.
+  claim every trail: List<Point> {
+    if result.is_sure() and is_whole_trail(diagram, trail, Point { pipe, at }) {
+      trail[trail.size - 1] == result.point()
+    }
+  }
+
   var spot = Spot { pipe, at }
+  spec var way = Way { points: [spot.point()] }
   while diagram.former_pipes.get(spot.pipe) is some(former) {
+    invariant joins(way.points, Point { pipe, at }, spot.point()) and is_trail(diagram, way.points)
+    invariant if spot.estimated_along is none { is_all_splits(diagram, way.points) }
+    invariant every trail: List<Point> {
+      if spot.is_sure() and is_whole_trail(diagram, trail, Point { pipe, at }) {
+        way.points.size <= trail.size and trail[way.points.size - 1] == spot.point()
+      }
+    }
+
     match former.fate {
       :split(pieces) => {
         (piece, at_on_piece) = pieces.find(spot.at)
@@ -35,6 +70,8 @@ pub fn locate(diagram: Diagram, pipe: Str, at: Meters) -> Spot {
       }
       :removed => break
     }
+
+    spec way = Way { points: way.points + [spot.point()] }
   }
 
   spot

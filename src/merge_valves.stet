@@ -1,7 +1,23 @@
 // The edits to valves.
 part of merge
 
+spec fn place_of_valve(valve: Valve) -> Point { Point { pipe: valve.pipe, at: valve.at } }
+
 fn insert_valve(edit diagram: Diagram, author: Author, new: InsertValve) -> Outcome {
+  // The valve is in the diagram. Unless it's disputed, it's just where it was measured, or it was
+  // there already and that's somewhere the measurement may have been.
+  claim if succeeds {
+    measured = Point { pipe: new.pipe, at: new.at }
+    diagram.valves.row(new.name) is some(valve)
+      and not valve.is_removed
+      and diagram.pipes.row(valve.pipe) is not none
+      and (not valve.disputes.is_empty()
+        or is_same_point(old diagram, measured, place_of_valve(valve))
+        or (old diagram).valves.row(new.name) is some(known)
+          and place_of_valve(known) == place_of_valve(valve)
+          and may_be_at(old diagram, measured, place_of_valve(valve)))
+  }
+
   spot = find_spot(diagram, new.pipe, new.at)
   pipe_doubt = restore_if_removed(edit diagram, spot.pipe)
 

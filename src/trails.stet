@@ -44,3 +44,33 @@ pub spec fn is_direct(diagram: Diagram, trail: [Point]) -> Bool {
     is_split_to(diagram, trail[i - 1], trail[i]) or is_rerouted_to(diagram, trail[i - 1], trail[i])
   }
 }
+
+// A trail of any length.
+pub spec data Way { points: List<Point> }
+
+// Whether `now` is somewhere that `point` may have gone.
+pub spec fn may_be_at(diagram: Diagram, point: Point, now: Point) -> Bool {
+  any way: Way {
+    joins(way.points, point, now) and is_trail(diagram, way.points)
+  }
+}
+
+// Whether `now` is the very same point, because nothing but splits has come between them.
+pub spec fn is_same_point(diagram: Diagram, point: Point, now: Point) -> Bool {
+  any way: Way {
+    joins(way.points, point, now) and is_all_splits(diagram, way.points)
+  }
+}
+
+pub spec fn joins(trail: [Point], first: Point, last: Point) -> Bool {
+  trail.size > 0 and trail[0] == first and trail[trail.size - 1] == last
+}
+
+pub spec fn is_all_splits(diagram: Diagram, trail: [Point]) -> Bool {
+  every i in 1..trail.size { is_split_to(diagram, trail[i - 1], trail[i]) }
+}
+
+// Whether the pipe is still itself, though it may have been removed.
+pub spec fn has_no_heirs(diagram: Diagram, pipe: Str) -> Bool {
+  fate_of(diagram, pipe) is none | some(:removed)
+}
