@@ -154,8 +154,23 @@ pub fn Diagram.dispute_valve(edit self, name: Str, reason: Reason) {
   _ = @valves.update(name, valve => { _ = valve.disputes.push_unique(dispute) })
 }
 
+pub spec fn Diagram.has_disputed_pipe(self, name: Str) -> Bool {
+  @pipes.row(name) is some(pipe) and not pipe.disputes.is_empty()
+}
+
+// Whether each pipe that was in the diagram still is, on the same route, and disputed if it was.
+pub spec fn Diagram.keeps_pipes_of(self, before: Diagram) -> Bool {
+  every name: Text {
+    if before.pipes.row(name) is some(was) {
+      @pipes.row(name)?.route == was.route and (was.disputes.is_empty() or @has_disputed_pipe(name))
+    }
+  }
+}
+
 // A disputed pipe counts as present, so one that was removed comes back, with its valves.
 pub fn Diagram.dispute_pipe(edit self, name: Str, reason: Reason) {
+  claim @has_disputed_pipe(name) and @keeps_pipes_of(old self)
+
   if @former_pipes.get(name) is some(former) {
     if former.fate is not :removed {
       panic("a pipe that was replaced is disputed through its heirs")

@@ -1,7 +1,8 @@
 // Follows a pipe that someone named to the pipes that have since replaced it.
 import ./diagram { Diagram, Meters, line_of, scale }
 import ./trails {
-  has_no_heirs, is_all_splits, is_same_point, is_trail, joins, may_be_at, Point, Way,
+  comes_from, has_heirs_of, has_its_heirs, has_no_heirs, is_all_splits, is_same_point, is_trail,
+  joins, may_be_at, Point, Way,
 }
 
 // Where a point is now. Its pipe may have been removed.
@@ -35,6 +36,8 @@ pub fn locate(diagram: Diagram, pipe: Str, at: Meters) -> Spot {
     is_same_point(diagram, Point { pipe, at }, result.point())
   }
 
+  claim if result.estimated_along is some(route) { comes_from(diagram, result.pipe, route) }
+
   // Unless it says that it's in doubt, there's nowhere else that the point could be.
   claim every trail: List<Point> {
     if result.is_sure() and is_whole_trail(diagram, trail, Point { pipe, at }) {
@@ -47,6 +50,7 @@ pub fn locate(diagram: Diagram, pipe: Str, at: Meters) -> Spot {
   while diagram.former_pipes.get(spot.pipe) is some(former) {
     invariant joins(way.points, Point { pipe, at }, spot.point()) and is_trail(diagram, way.points)
     invariant if spot.estimated_along is none { is_all_splits(diagram, way.points) }
+    invariant if spot.estimated_along is some(route) { comes_from(diagram, spot.pipe, route) }
     invariant every trail: List<Point> {
       if spot.is_sure() and is_whole_trail(diagram, trail, Point { pipe, at }) {
         way.points.size <= trail.size and trail[way.points.size - 1] == spot.point()
@@ -79,8 +83,13 @@ pub fn locate(diagram: Diagram, pipe: Str, at: Meters) -> Spot {
 
 // The pipe and all that have come from it, whether or not they're still in the diagram.
 pub fn family(diagram: Diagram, pipe: Str) -> List<Text> {
+  claim result.has(pipe) and has_its_heirs(diagram, result)
+
   var found: List<Text> = [pipe], at = 0
   while at < found.size {
+    invariant 0 <= at <= found.size and found.has(pipe)
+    invariant every i in 0..at { has_heirs_of(diagram, found, found[i]) }
+
     if diagram.former_pipes.get(found[at]) is some(former) {
       match former.fate {
         :split(pieces) => found.append([pieces.first, pieces.second])
@@ -95,11 +104,6 @@ pub fn family(diagram: Diagram, pipe: Str) -> List<Text> {
   }
 
   found
-}
-
-// Those of the pipe's family that are in the diagram.
-pub fn remains(diagram: Diagram, pipe: Str) -> List<Text> {
-  family(diagram, pipe).filter(name => diagram.pipes.has(name))
 }
 
 // Where a node already is along a piece's line. `before` has the pieces between it and the piece's

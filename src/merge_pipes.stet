@@ -46,8 +46,23 @@ fn draw_pipe(edit diagram: Diagram, name: Str, route: Route) {
 }
 
 fn split_pipe(edit diagram: Diagram, split: SplitPipe) -> Outcome {
+  // A new tee is just where it was measured, or else the pipe on both sides of it is disputed.
+  claim if succeeds and result.pieces is some([first, second]) {
+    result.pipe is some(pipe)
+      and result.at is some(at)
+      and diagram.pipes.row(first) is some(before)
+      and diagram.pipes.row(second) is some(after)
+      and before.route.length == at
+      and before.route.to == split.node
+      and after.route.from == split.node
+      and (is_same_point(old diagram, Point { pipe: split.pipe, at: split.at }, Point { pipe, at })
+        or diagram.has_disputed_pipe(first) and diagram.has_disputed_pipe(second))
+  }
+
   spot = find_spot(diagram, split.pipe, split.at)
   var doubt = restore_if_removed(edit diagram, spot.pipe)
+  prove has_no_heirs(diagram, spot.pipe)
+  prove if spot.estimated_along is some(route) { comes_from(diagram, spot.pipe, route) }
 
   // A tee whose place is estimated may be on either side of any valve along the new route.
   if spot.estimated_along is some(new_route) {
@@ -57,8 +72,10 @@ fn split_pipe(edit diagram: Diagram, split: SplitPipe) -> Outcome {
 
   // It may really be on the old route, if that's there as well.
   if spot.old_route is some(old_route) {
-    for each in lineage.remains(diagram, old_route) { diagram.dispute_pipe(each, :estimated_place) }
+    dispute_present(edit diagram, lineage.family(diagram, old_route), :estimated_place)
   }
+
+  prove if spot.estimated_along is not none { diagram.has_disputed_pipe(spot.pipe) }
 
   sides = lineage.find_node(diagram, spot.pipe, split.node)
   if joined_to_node(diagram, spot, sides) is some(between) {
@@ -74,12 +91,13 @@ fn split_pipe(edit diagram: Diagram, split: SplitPipe) -> Outcome {
   pieces = diagram.split(spot.pipe, spot.at, split.node)
 
   // One tee that's measured twice leaves a loop between the two places.
-  for (side, piece) in [(sides.before, pieces.first), (sides.after, pieces.second)] {
-    between = side else continue
-    doubt = :two_places
-    for each in between + [piece] {
-      if diagram.pipes.has(each) { diagram.dispute_pipe(each, :two_places) }
-    }
+  if sides.before is not none or sides.after is not none { doubt = :two_places }
+  if sides.before is some(between) {
+    dispute_present(edit diagram, between + [pieces.first], :two_places)
+  }
+
+  if sides.after is some(between) {
+    dispute_present(edit diagram, between + [pieces.second], :two_places)
   }
 
   Outcome { ..landed(split.pipe, spot, doubt), pieces: [pieces.first, pieces.second] }
@@ -137,15 +155,25 @@ fn reroute_pipe(edit diagram: Diagram, author: Author, reroute: ReroutePipe) -> 
 }
 
 fn remove_pipe(edit diagram: Diagram, author: Author, name: Str) -> Outcome {
+  // A technician's removal leaves a pipe disputed if it was, or if there's a report that they
+  // missed.
+  claim if not author.is_settling and (old diagram).pipes.row(name) is some(pipe) {
+    if not pipe.disputes.is_empty()
+        or author.before.pipes.row(name) is some(latest)
+          and latest.reported > author.base_revision {
+      succeeds and diagram.has_disputed_pipe(name)
+    }
+  }
+
   _ = known_route(diagram, name)
   if is_uncontested(diagram, author, name) and not has_contested_valve(diagram, author, name) {
     diagram.retire(name, :removed)
     return Outcome { effect: :applied }
   }
 
-  remaining = lineage.remains(diagram, name)
+  remaining = lineage.family(diagram, name).filter(each => diagram.pipes.has(each))
   if remaining.is_empty() { return Outcome { effect: :unchanged } }
-  for each in remaining { diagram.dispute_pipe(each, :contested_removal) }
+  dispute_present(edit diagram, remaining, :contested_removal)
   Outcome { effect: :disputed, reason: :contested_removal }
 }
 
@@ -172,10 +200,44 @@ fn challenge_pipe(edit diagram: Diagram, name: Str) -> Outcome {
   Outcome { effect: :disputed, reason: :challenged }
 }
 
+// Disputes those of the pipes that are in the diagram.
+fn dispute_present(edit diagram: Diagram, names: [Text], reason: Reason) {
+  claim diagram.keeps_pipes_of(old diagram)
+  claim every name in names {
+    if (old diagram).pipes.row(name) is not none { diagram.has_disputed_pipe(name) }
+  }
+
+  for done, name in names {
+    invariant diagram.keeps_pipes_of(old diagram)
+    invariant every i in 0..done {
+      if (old diagram).pipes.row(names[i]) is not none { diagram.has_disputed_pipe(names[i]) }
+    }
+
+    if diagram.pipes.has(name) { diagram.dispute_pipe(name, reason) }
+  }
+}
+
 // Disputes all that has become of a pipe, and brings back any part of it that was removed or
 // rerouted. So gas can get between all the nodes that anyone has had on it.
 fn dispute_family(edit diagram: Diagram, name: Str, reason: Reason) {
-  for each in lineage.family(diagram, name) {
+  claim diagram.keeps_pipes_of(old diagram)
+  claim every pipe: Text {
+    if comes_from(old diagram, pipe, name) and has_no_heirs(old diagram, pipe) {
+      diagram.has_disputed_pipe(pipe)
+    }
+  }
+
+  family = lineage.family(diagram, name)
+  for done, each in family {
+    invariant diagram.keeps_pipes_of(old diagram)
+    invariant every pipe: Text {
+      if has_no_heirs(old diagram, pipe) { has_no_heirs(diagram, pipe) }
+    }
+
+    invariant every i in 0..done {
+      if has_no_heirs(old diagram, family[i]) { diagram.has_disputed_pipe(family[i]) }
+    }
+
     former = diagram.former_pipes.get(each)
     match former?.fate {
       none | some(:removed) => diagram.dispute_pipe(each, reason)

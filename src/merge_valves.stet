@@ -18,6 +18,13 @@ fn insert_valve(edit diagram: Diagram, author: Author, new: InsertValve) -> Outc
           and may_be_at(old diagram, measured, place_of_valve(valve)))
   }
 
+  // It's disputed if someone else has removed it in the meantime.
+  claim if succeeds and (old diagram).valves.row(new.name)?.is_removed == true {
+    if author.has_missed_report_of(new.name) {
+      diagram.valves.row(new.name)?.disputes.is_empty() == false
+    }
+  }
+
   spot = find_spot(diagram, new.pipe, new.at)
   pipe_doubt = restore_if_removed(edit diagram, spot.pipe)
 
@@ -70,7 +77,22 @@ fn carry_valves(edit diagram: Diagram, author: Author, reroute: ReroutePipe) -> 
   doubt
 }
 
+spec fn Author.has_missed_report_of(self, name: Str) -> Bool {
+  @before.valves.row(name) is some(latest) and latest.reported > @base_revision
+}
+
 fn remove_valve(edit diagram: Diagram, author: Author, name: Str) -> Outcome {
+  // The valve stays, disputed, just if a technician removes one that's in doubt or newly reported.
+  claim if (old diagram).valves.row(name) is some(was) and not was.is_removed {
+    is_contested = not was.disputes.is_empty()
+      or (old diagram).has_disputed_pipe(was.pipe)
+      or author.has_missed_report_of(name)
+    succeeds
+      and diagram.valves.row(name) is some(now)
+      and now.is_removed == (author.is_settling or not is_contested)
+      and now.is_removed == now.disputes.is_empty()
+  }
+
   valve = diagram.valves.get(name) else fail Mistake.unknown_valve
   if valve.is_removed { return Outcome { effect: :unchanged } }
   if is_valve_contested(diagram, author, name, valve) {

@@ -70,6 +70,26 @@ pub spec fn is_all_splits(diagram: Diagram, trail: [Point]) -> Bool {
   every i in 1..trail.size { is_split_to(diagram, trail[i - 1], trail[i]) }
 }
 
+// Whether the list has each pipe that has replaced one of its pipes.
+pub spec fn has_its_heirs(diagram: Diagram, pipes: [Text]) -> Bool {
+  every pipe in pipes { has_heirs_of(diagram, pipes, pipe) }
+}
+
+pub spec fn has_heirs_of(diagram: Diagram, pipes: [Text], pipe: Str) -> Bool {
+  match fate_of(diagram, pipe) {
+    some(:split(pieces)) => pipes.has(pieces.first) and pipes.has(pieces.second)
+    some(:rerouted(successor)) => pipes.has(successor)
+    some(:removed) | none => true
+  }
+}
+
+// Whether the pipe is `ancestor`, or has come from it by splits and reroutes.
+pub spec fn comes_from(diagram: Diagram, pipe: Str, ancestor: Str) -> Bool {
+  every pipes: List<Text> {
+    if pipes.has(ancestor) and has_its_heirs(diagram, pipes) { pipes.has(pipe) }
+  }
+}
+
 // Whether the pipe is still itself, though it may have been removed.
 pub spec fn has_no_heirs(diagram: Diagram, pipe: Str) -> Bool {
   fate_of(diagram, pipe) is none | some(:removed)
