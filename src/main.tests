@@ -132,6 +132,15 @@ test "whatever fails, an acknowledged markup is kept, and none is merged in part
   })
 }
 
+test "a markup that's sent several times at once is merged once" with scenarios {
+  with_server(() => {
+    tom = hire("tom", "technician")
+    statuses = simulate(only: [], () => tasks.map_index(3, _ => send_well(tom, 0).status()))
+    expect statuses.sorted() == [200, 200, 201]
+    expect tom.get("/diagram").int_at("revision") == 1
+  })
+}
+
 test "only an engineer who has seen the latest revision settles a dispute" with scenarios {
   with_server(() => {
     (tom, eve) = (hire("tom", "technician"), hire("eve", "engineer"))

@@ -62,7 +62,28 @@ fn post_settlement(engineer: Engineer, request: Request, new: NewMarkup) -> Resp
   database.write(request, engineer.caller, (state, tx) => submit(edit state, tx, :settlement, new))
 }
 
+spec fn is_sent_as(state: State, revision: Int, author_id: Str, name: Str) -> Bool {
+  state.markups.row(revision) is some(markup)
+    and markup.author_id == author_id
+    and markup.name == name
+}
+
 fn submit(edit state: State, tx: Tx, kind: MarkupKind, new: NewMarkup) -> Response {
+  // A markup that its author has sent before changes nothing.
+  claim if any revision: Int { is_sent_as(old state, revision, tx.user_id, new.name) } {
+    identical(state, old state)
+  }
+
+  // Any other is the next revision, and is kept with an outcome for each of its edits.
+  claim if succeeds
+      and every revision: Int { not is_sent_as(old state, revision, tx.user_id, new.name) } {
+    state.diagram.revision == (old state).diagram.revision + 1
+      and is_sent_as(state, state.diagram.revision, tx.user_id, new.name)
+      and state.markups.row(state.diagram.revision) is some(kept)
+      and kept.edits == new.edits
+      and kept.outcomes.size == new.edits.size
+  }
+
   if state.markups.find(it => it.sent_as, (tx.user_id, new.name)) is some((revision, earlier)) {
     if earlier.kind != kind
         or earlier.base_revision != new.base_revision

@@ -30,6 +30,9 @@ pub fn merge(
   edits: [Edit],
   kind: MarkupKind = :correction,
 ) -> List<Outcome> {
+  claim diagram.revision == (old diagram).revision + 1
+  claim if succeeds { result.size == edits.size }
+
   author = Author { base_revision, before: copy diagram, is_settling: kind is :settlement }
   diagram.revision += 1
   var outcomes = List<Outcome>()

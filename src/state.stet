@@ -84,10 +84,12 @@ pub State is saved_state.Stored {
     // Offline edits and saved plans may name a node at any later time.
     nodes_stay =
       after.diagram.nodes.all_changes(before.diagram.nodes, (_, _, kind) => kind is not none)
-    tx.guard_rule("a node is never removed", nodes_stay)
+    kept_nodes = tx.keeps_rule("a node is never removed", nodes_stay)
+    proved require kept_nodes
 
     history_is_fixed = after.markups.all_old_rows(before.markups, _ => false)
-    tx.guard_rule("a markup is never changed or removed", history_is_fixed)
+    kept_history = tx.keeps_rule("a markup is never changed or removed", history_is_fixed)
+    proved require kept_history
 
     // Offline edits and saved plans are followed through these records, and the proofs trust them.
     tx.guard_rule("a pipe's past is never rewritten", keeps_lineage(before.diagram, after.diagram))
