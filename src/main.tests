@@ -157,6 +157,25 @@ test "only an engineer who has seen the latest revision settles a dispute" with 
   })
 }
 
+test "of two offline splits that arrive together, neither's valve lands on the other's piece"
+    with scenarios {
+  with_server(() => {
+    crew = [hire("tom", "technician"), hire("tia", "technician")]
+    _ = send(crew[0], "survey", 0, first_edits())
+    trips: List<List<Edit>> = [
+      [split("P", 100, "T")],
+      [split("P", 400, "U"), valve("V", "P~2", 50)],
+    ]
+    replies = simulate(only: [], () => tasks.map_index(2, i => send(crew[i], "trip", 1, trips[i])))
+    expect replies[0].status() == 201 and replies[1].status() == 422
+    expect replies[1].text_at("error") == "unseen_piece"
+      and replies[1].text_at("field") == "edits[1]"
+
+    resent = send(crew[1], "trip", 1, [split("P", 400, "U"), valve("V", "P", 450)])
+    expect resent.text_at("outcomes.1.pipe") == "P~4" and resent.json_at("outcomes.1.at") == "50.00"
+  })
+}
+
 const isolate_separator = `{"work_area":{"nodes":["S"]},"valves":["V"]}`
 
 // Tom draws the small field with the valve V, and Eve saves the plan "repair", which closes it.

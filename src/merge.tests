@@ -148,6 +148,14 @@ test "a pipe stays if one person removes it and another finds a valve on it" {
   expect diagram.valve("V") is some(found) and diagram.is_disputed(found)
 }
 
+test "a pipe stays if one person removes it and another finds its valve still there" {
+  var diagram = small_field()
+  _ = merge(edit diagram, 1, [valve("V", "P", 700)])
+  merge_in_each_order(edit diagram, sample.remove_pipe("P"), valve("V", "P", 700))
+  expect pipes_of(diagram) == ["P W-S 1000.00 contested_removal"]
+  expect diagram.valve("V") is some(found) and diagram.is_disputed(found)
+}
+
 test "a pipe stays if one person removes it and another finds a tee on it" {
   var diagram = small_field()
   merge_in_each_order(edit diagram, sample.remove_pipe("P"), split("P", 400, "T"))
@@ -198,6 +206,13 @@ test "a tee in two places is disputed on an old route, and across a piece that's
   _ = merge(edit diagram, 4, [sample.confirm_pipe("P~5"), sample.remove_pipe("R")], :settlement)
   _ = merge(edit diagram, 5, [split("P~5", 100, "T")])
   expect pipes_of(diagram) == ["P~1 W-T 100.00", "P~6 X-T 100.00 two_places", "P~7 T-S 700.00"]
+}
+
+test "a tee is in two places on an old route that came back before those were recorded" {
+  var diagram = small_field()
+  _ = merge(edit diagram, 1, [reroute("P", "R", "W", "J", 5), sample.dispute_pipe("P")])
+  _ = diagram.former_pipes.update("P", it => { it.restored_as = none })
+  expect merge(edit diagram, 2, [split("P~1", 100, "W")])[0].reason == :two_places
 }
 
 test "one tee may join two different pipes" {
@@ -381,4 +396,54 @@ test "a pipe keeps an end that one person finds and another reroutes away from" 
   var diagram = small_field()
   merge_in_each_order(edit diagram, split("P", 0, "W"), reroute("P", "R", "J", "S", 600))
   expect diagram.pipes.all().values().any(it => it.route.from == "W" and not it.disputes.is_empty())
+}
+
+// How far each node is from W, going by the pipes' lengths and not by their names.
+fn distances(diagram: Diagram) -> Map<Text, Int> {
+  var found = Map<Text, Int>(), here: Text = "W", total = 0
+  routes = diagram.pipes.all().values().map(it => it.route)
+  found[here] = 0
+  while routes.first_where(route => route.from == here) is some(route) {
+    total += route.length.units
+    here = route.to
+    found[here] = total
+  }
+
+  found
+}
+
+type Choice = Int where 0 <= it <= 8
+data Finding { is_tee: Bool, revisions_behind: Choice, piece: Choice, eighths: Choice }
+
+test "a valve or a tee is where it was measured, along any piece of any revision" (
+  findings: List<Finding>,
+) {
+  var revisions: List<Diagram> = [small_field()], ground = List<(Text, Int)>()
+  for number, finding in findings {
+    seen = revisions[max(revisions.size - 1 - finding.revisions_behind, 0)]
+    piece = seen.pipes.all().keys()[finding.piece % seen.pipes.size()]
+    route = seen.pipe(piece).route
+    at = Distance.units(route.length.units * finding.eighths / 8)
+    name: Text = "N{number}"
+    ground.push((name, distances(seen)[route.from] + at.units))
+
+    var diagram = copy revisions[revisions.size - 1]
+    change = if finding.is_tee { split(piece, at, name) } else { valve(name, piece, at) }
+    _ = merge(edit diagram, seen.revision, [change])
+    revisions.push(diagram)
+  }
+
+  last = revisions[revisions.size - 1]
+  nodes = distances(last)
+  expect nodes["S"] == 100_000
+  for (name, distance) in ground {
+    found = last.valve(name) else {
+      expect nodes[name] == distance
+      continue
+    }
+
+    expect nodes[last.pipe(found.pipe).route.from] + found.at.units == distance
+    is_at_a_tee = ground.any(((other, at)) => nodes.has(other) and at == distance)
+    if not is_at_a_tee { expect not last.is_disputed(found) }
+  }
 }
