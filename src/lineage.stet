@@ -1,5 +1,5 @@
 // Follows a pipe that someone named to the pipes that have since replaced it.
-import ./diagram { Diagram, Meters, line_of, scale }
+import ./diagram { Diagram, Meters, line_of, Route, scale }
 import ./trails {
   comes_from, has_heirs_of, has_its_heirs, has_no_heirs, is_all_splits, is_same_point, is_trail,
   joins, may_be_at, Point, Way,
@@ -110,9 +110,14 @@ pub fn family(diagram: Diagram, pipe: Str) -> List<Text> {
 // `from` end, and `after` those between the `to` end and it. Each is none if it isn't on that side.
 pub data Sides { before: List<Text>? = none, after: List<Text>? = none }
 
-// The piece has to be in the diagram. Those between may not be any longer.
-pub fn find_node(diagram: Diagram, piece: Str, node: Str) -> Sides {
-  // This saves walking a long line for each new tee.
+// The spot's piece has to be in the diagram, though those between may have left it. If the node is
+// right at the spot, only that side is given.
+pub fn find_node(diagram: Diagram, spot: Spot, node: Str) -> Sides {
+  // These save walking a long line for each tee that's new, or that's reported again.
+  piece = spot.pipe
+  Route { from, to, length } = diagram.pipe(piece).route
+  if spot.at == 0 and from == node { return Sides { before: [] } }
+  if spot.at == length and to == node { return Sides { after: [] } }
   if not diagram.is_on_line(node, line_of(piece)) { return Sides {} }
 
   // An old route that came back before `restored_as` was kept can't be reached from its line.

@@ -77,7 +77,7 @@ fn split_pipe(edit diagram: Diagram, split: SplitPipe) -> Outcome {
 
   prove if spot.estimated_along is not none { diagram.has_disputed_pipe(spot.pipe) }
 
-  sides = lineage.find_node(diagram, spot.pipe, split.node)
+  sides = lineage.find_node(diagram, spot, split.node)
   if joined_to_node(diagram, spot, sides) is some(between) {
     for each in between + [spot.pipe] { note_report(edit diagram, each) }
     return if doubt is none {
