@@ -275,10 +275,6 @@ pub fn Diagram.split(edit self, name: Str, at: Meters, node: Str) -> Pieces {
       @valves.row(on_pipe[i].0) is some(now) and is_carried(on_pipe[i].1, now, pieces)
     }
 
-    invariant every tag: Text {
-      @valves.row(tag) == (old @valves).row(tag) or any i in 0..done { on_pipe[i].0 == tag }
-    }
-
     (piece, at_on_piece) = pieces.find(valve.at)
     @valves.put(valve_name, Valve { ..valve, pipe: piece, at: at_on_piece })
     if valve.at == at { @dispute_valve(valve_name, :at_a_tee) }

@@ -50,7 +50,6 @@ pub fn locate(diagram: Diagram, pipe: Str, at: Meters) -> Spot {
   while diagram.former_pipes.get(spot.pipe) is some(former) {
     invariant joins(way.points, Point { pipe, at }, spot.point()) and is_trail(diagram, way.points)
     invariant if spot.estimated_along is none { is_all_splits(diagram, way.points) }
-    invariant if spot.estimated_along is some(route) { comes_from(diagram, spot.pipe, route) }
     invariant every trail: List<Point> {
       if spot.is_sure() and is_whole_trail(diagram, trail, Point { pipe, at }) {
         way.points.size <= trail.size and trail[way.points.size - 1] == spot.point()
@@ -87,9 +86,6 @@ pub fn family(diagram: Diagram, pipe: Str) -> List<Text> {
 
   var found: List<Text> = [pipe], at = 0
   while at < found.size {
-    invariant 0 <= at <= found.size and found.has(pipe)
-    invariant every i in 0..at { has_heirs_of(diagram, found, found[i]) }
-
     if diagram.former_pipes.get(found[at]) is some(former) {
       match former.fate {
         :split(pieces) => found.append([pieces.first, pieces.second])

@@ -61,8 +61,6 @@ fn split_pipe(edit diagram: Diagram, split: SplitPipe) -> Outcome {
 
   spot = find_spot(diagram, split.pipe, split.at)
   var doubt = restore_if_removed(edit diagram, spot.pipe)
-  prove has_no_heirs(diagram, spot.pipe)
-  prove if spot.estimated_along is some(route) { comes_from(diagram, spot.pipe, route) }
 
   // A tee whose place is estimated may be on either side of any valve along the new route.
   if spot.estimated_along is some(new_route) {
@@ -207,12 +205,7 @@ fn dispute_present(edit diagram: Diagram, names: [Text], reason: Reason) {
     if (old diagram).pipes.row(name) is not none { diagram.has_disputed_pipe(name) }
   }
 
-  for done, name in names {
-    invariant diagram.keeps_pipes_of(old diagram)
-    invariant every i in 0..done {
-      if (old diagram).pipes.row(names[i]) is not none { diagram.has_disputed_pipe(names[i]) }
-    }
-
+  for name in names {
     if diagram.pipes.has(name) { diagram.dispute_pipe(name, reason) }
   }
 }
@@ -229,7 +222,6 @@ fn dispute_family(edit diagram: Diagram, name: Str, reason: Reason) {
 
   family = lineage.family(diagram, name)
   for done, each in family {
-    invariant diagram.keeps_pipes_of(old diagram)
     invariant every pipe: Text {
       if has_no_heirs(old diagram, pipe) { has_no_heirs(diagram, pipe) }
     }

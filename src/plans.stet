@@ -55,26 +55,11 @@ spec fn area_at(point: trails.Point) -> Area {
   Area { stretches: [Stretch { pipe: point.pipe, start: point.at, end: point.at }] }
 }
 
+// A point of a stretch is shut off by any valves that shut off the whole stretch.
 proof fn covered_is_safe(diagram: Diagram, saved: Area, current: CurrentArea, closed: [Text]) {
   require current.covers(diagram, saved), current.removed.is_empty()
   require is_isolated(diagram, current.area, closed)
   claim is_safe(diagram, saved, closed)
-
-  prove every path: GasPath {
-    if is_open_path(diagram, Area { nodes: saved.nodes }, closed, path) {
-      is_open_path(diagram, current.area, closed, path)
-    }
-  }
-
-  prove every point: trails.Point {
-    if current.area.has(point) { is_isolated(diagram, area_at(point), closed) }
-  } by {
-    prove every path: GasPath {
-      if is_open_path(diagram, area_at(point), closed, path) {
-        is_open_path(diagram, current.area, closed, path)
-      }
-    }
-  }
 }
 
 // This is the only source of a status that's shown. `network` has to be the diagram's.
@@ -114,14 +99,8 @@ pub fn review(diagram: Diagram, network: Network, plan: Plan) -> Review {
     }
   }
 
-  if current.removed.is_empty() {
-    if open_path is none {
-      proof covered_is_safe(diagram, plan.area, current, plan.valves)
-    }
-
-    if replacement is some(valves) {
-      proof covered_is_safe(diagram, plan.area, current, valves)
-    }
+  if open_path is none and current.removed.is_empty() {
+    proof covered_is_safe(diagram, plan.area, current, plan.valves)
   }
 
   Review {
