@@ -10,6 +10,7 @@ fewer plans as valid.
   reported on it in the meantime. A gas source takes an engineer.
 - **How exact is a measurement?** To the centimeter. A valve and a tee are in doubt only if they're
   reported at the very same point, so two tapes that disagree can put them in the wrong order.
+  A valve that's measured at the very end of a piece is taken to be on that side of the piece's tee.
 - **Is one closed valve enough?** Yes. Double block and bleed isn't asked for, and gas is taken to
   flow both ways in every pipe.
 - **May a markup name a piece that its own split makes?** No. Its author can't know the number that
