@@ -103,6 +103,22 @@ test "a valve at the same point as a tee is disputed, whichever arrives first" {
   expect place_of(diagram, "V") == "P~1 400.00 at_a_tee"
 }
 
+test "a valve beside one tee is disputed by another there that its author hadn't seen" {
+  var diagram = small_field()
+  _ = merge(edit diagram, 1, [split("P", 400, "T"), valve("V", "P", 700)])
+  beside: List<Edit> = each(
+    [sample.remove_valve("V"), valve("V", "P~2", 0)],
+    [reroute("P~2", "R", "T", "J", 5, [("V", 0)])],
+  )
+
+  trips: List<(Int, List<Edit>)> = [(2, beside), (1, [split("P", 400, "U")])]
+  for (base_revision, edits) in each(copy trips, trips.reversed()) {
+    _ = merge(edit diagram, base_revision, edits)
+  }
+
+  expect place_of(diagram, "V").ends_with(" 0.00 at_a_tee")
+}
+
 test "a valve that's reported twice is disputed only if the places differ" {
   var diagram = small_field()
   _ = merge(edit diagram, 1, [valve("V", "P", 700), split("P", 400, "T")])
