@@ -431,35 +431,51 @@ fn distances(diagram: Diagram) -> Map<Text, Int> {
 type Choice = Int where 0 <= it <= 8
 data Finding { is_tee: Bool, revisions_behind: Choice, piece: Choice, eighths: Choice }
 
+// A finding's place on the ground. Its markup was made on `seen` and became the revision `merged`.
+data Mark { name: Text, distance: Int, seen: Int, merged: Int, is_mid_piece: Bool }
+
 test "a valve or a tee is where it was measured, along any piece of any revision" (
   findings: List<Finding>,
 ) {
-  var revisions: List<Diagram> = [small_field()], ground = List<(Text, Int)>()
+  var revisions: List<Diagram> = [small_field()], ground = List<Mark>()
   for number, finding in findings {
     seen = revisions[max(revisions.size - 1 - finding.revisions_behind, 0)]
     piece = seen.pipes.all().keys()[finding.piece % seen.pipes.size()]
     route = seen.pipe(piece).route
     at = Distance.units(route.length.units * finding.eighths / 8)
     name: Text = "N{number}"
-    ground.push((name, distances(seen)[route.from] + at.units))
-
     var diagram = copy revisions[revisions.size - 1]
     change = if finding.is_tee { split(piece, at, name) } else { valve(name, piece, at) }
     _ = merge(edit diagram, seen.revision, [change])
+    ground.push(Mark {
+      name,
+      distance: distances(seen)[route.from] + at.units,
+      seen: seen.revision,
+      merged: diagram.revision,
+      is_mid_piece: 0 < at < route.length,
+    })
+
     revisions.push(diagram)
   }
 
   last = revisions[revisions.size - 1]
   nodes = distances(last)
   expect nodes["S"] == 100_000
-  for (name, distance) in ground {
-    found = last.valve(name) else {
-      expect nodes[name] == distance
+  for mark in ground {
+    found = last.valve(mark.name) else {
+      expect nodes[mark.name] == mark.distance
       continue
     }
 
-    expect nodes[last.pipe(found.pipe).route.from] + found.at.units == distance
-    is_at_a_tee = ground.any(((other, at)) => nodes.has(other) and at == distance)
-    if not is_at_a_tee { expect not last.is_disputed(found) }
+    expect nodes[last.pipe(found.pipe).route.from] + found.at.units == mark.distance
+
+    // Whoever saw a tee can say which side of it their valve is on. If they didn't, nobody can,
+    // unless that tee was measured at the end of a piece, and so on one side of an older tee.
+    unseen = ground.filter(tee => {
+      nodes.has(tee.name) and tee.distance == mark.distance and tee.merged > mark.seen
+    })
+
+    if unseen.is_empty() { expect not last.is_disputed(found) }
+    if unseen.any(tee => tee.is_mid_piece) { expect last.is_disputed(found) }
   }
 }
