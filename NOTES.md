@@ -10,7 +10,8 @@ fewer plans as valid.
   reported on it in the meantime. A gas source takes an engineer.
 - **How exact is a measurement?** To the centimeter. A valve and a tee are in doubt only if they're
   reported at the very same point, so two tapes that disagree can put them in the wrong order.
-  A valve that's measured at the very end of a piece is taken to be on that side of the piece's tee.
+  A valve that's measured at the very end of a piece is taken to be on that side of each tee there
+  that its author had seen.
 - **Is one closed valve enough?** Yes. Double block and bleed isn't asked for, and gas is taken to
   flow both ways in every pipe.
 - **May a markup name a piece that its own split makes?** No. Its author can't know the number that
@@ -45,8 +46,8 @@ fewer plans as valid.
 - Nodes of one name are one node, and a node is never removed. Adding one again changes its kind,
   but turning a source into anything else is `overruled` outside a settlement.
 - A valve or a tee on a pipe that's been split lands exactly where it was measured. If that's the
-  same point as a tee, the valve is disputed (`at_a_tee`). Two tees there get a pipe of no length
-  between them.
+  same point as a tee that its author hadn't seen, the valve is disputed (`at_a_tee`), on whichever
+  piece it is. Two tees there get a pipe of no length between them.
 - A valve on a pipe that's been rerouted goes the same share of the way along the new route, and is
   disputed (`estimated_place`). So is each valve that a reroute doesn't list. A tee is placed in the
   same way, and disputes the whole new route, and the old one if that's in the diagram too.

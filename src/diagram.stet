@@ -70,14 +70,19 @@ pub data FormerPipe { route: Route, fate: Fate, restored_as: Text? = none }
 // The name of the pipe that someone drew and that this one is, or is a piece of.
 pub fn line_of(pipe: Str) -> Str { pipe.cut('~').0 }
 
-// These find a pipe by its line and either of its ends.
-pub data PipeIndexes { ends: store.Index<(Text, Text)> }
+// `ends` finds a pipe by its line and either of its ends. `joints` finds a pipe of no length, which
+// comes from a tee at the same point as another node, by either of its ends.
+pub data PipeIndexes { ends: store.Index<(Text, Text)>, joints: store.Index<Text> }
 pub data FormerIndexes { ends: store.Index<(Text, Text)> }
 
 pub PipeIndexes is store.Indexes<Text, Pipe> {
   fn add_keys(edit self, name: Text, pipe: Pipe) {
     @ends.add((line_of(name), pipe.route.from))
     @ends.add((line_of(name), pipe.route.to))
+    if pipe.route.length == 0 {
+      @joints.add(pipe.route.from)
+      @joints.add(pipe.route.to)
+    }
   }
 }
 
@@ -213,6 +218,21 @@ fn Diagram.name_after(edit self, parent: Str) -> Text {
 // Whether the service made this name later than that revision.
 pub fn Diagram.is_made_after(self, name: Str, revision: Int) -> Bool {
   @made_in.get(name) is some(made) and made > revision
+}
+
+// Whether a tee has been put at the same point as the node, later than that revision.
+pub fn Diagram.has_tee_after(self, node: Str, revision: Int) -> Bool {
+  var reached = Set.of([Text(node)]), waiting: List<Text> = [node]
+  while waiting.pop() is some(here) {
+    for row in @pipes.all_with_key(it => it.joints, here) {
+      if @is_made_after(row.key(), revision) { return true }
+      for end in [row.value().route.from, row.value().route.to] {
+        if reached.add(end) { waiting.push(end) }
+      }
+    }
+  }
+
+  false
 }
 
 // Whether a valve has come through a split in the same place and with the same disputes. One that's

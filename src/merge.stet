@@ -2,6 +2,7 @@
 // through is kept, and what's in doubt is marked as disputed.
 part merge_pipes, merge_valves
 
+import ./area { Area, Stretch }
 import ./diagram { Diagram, Meters, Pipe, Reason, Route, scale, Valve }
 import ./edits {
   AddNode, AddPipe, Edit, Effect, InsertValve, MarkupKind, Mistake, Outcome, Refused, ReroutePipe,
@@ -21,6 +22,13 @@ fn Author.missed_valve(self, name: Str) -> Bool {
 
 fn Author.missed_pipe(self, name: Str) -> Bool {
   @before.pipes.get(name) is some(pipe) and pipe.reported > @base_revision
+}
+
+// Whether someone else has put a tee at that very point of the route. A point that's between its
+// ends is left to `lineage.locate`, which sees the split.
+fn Author.missed_tee(self, route: Route, at: Meters) -> Bool {
+  at == 0 and @before.has_tee_after(route.from, @base_revision)
+    or at == route.length and @before.has_tee_after(route.to, @base_revision)
 }
 
 // Returns an outcome for each edit. If it fails, the diagram is half merged and must be dropped.

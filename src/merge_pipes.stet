@@ -85,6 +85,7 @@ fn split_pipe(edit diagram: Diagram, split: SplitPipe) -> Outcome {
     }
   }
 
+  if spot.is_at_tee { dispute_valves_beside(edit diagram, split) }
   if not diagram.nodes.has(split.node) { diagram.nodes.insert(split.node, :junction) }
   pieces = diagram.split(spot.pipe, spot.at, split.node)
 

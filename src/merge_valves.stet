@@ -49,7 +49,7 @@ fn insert_valve(edit diagram: Diagram, author: Author, new: InsertValve) -> Outc
     :contested_removal
   } else if spot.estimated_along is not none {
     :estimated_place
-  } else if spot.is_at_tee {
+  } else if spot.is_at_tee or author.missed_tee(diagram.pipe(spot.pipe).route, spot.at) {
     :at_a_tee
   } else {
     none
@@ -62,19 +62,38 @@ fn insert_valve(edit diagram: Diagram, author: Author, new: InsertValve) -> Outc
 // Moves a pipe's valves to its new route. If that leaves any of them in doubt, it returns a reason.
 fn carry_valves(edit diagram: Diagram, author: Author, reroute: ReroutePipe) -> Reason? {
   old_length = diagram.pipe(reroute.pipe).route.length
+  new_route = diagram.pipe(reroute.name).route
   var doubt: Reason? = none
   for (name, valve) in diagram.valves_on(reroute.pipe) {
     measured = reroute.valves.first_where(it => it.name == name)?.at
     at = measured else scale(valve.at, old_length, reroute.length)
     diagram.valves.put(name, Valve { ..valve, pipe: reroute.name, at })
-    if measured is none or author.missed_valve(name) {
-      reason: Reason = if measured is none { :estimated_place } else { :two_places }
-      diagram.dispute_valve(name, reason)
-      doubt = reason
+    reason: Reason = if measured is none {
+      :estimated_place
+    } else if author.missed_valve(name) {
+      :two_places
+    } else if author.missed_tee(new_route, at) {
+      :at_a_tee
+    } else {
+      continue
     }
+
+    diagram.dispute_valve(name, reason)
+    doubt = reason
   }
 
   doubt
+}
+
+// A new tee has landed on an older one that its author hadn't seen. It may be on any of the pieces
+// that meet there, and so on either side of a valve at the end of one.
+fn dispute_valves_beside(edit diagram: Diagram, tee: SplitPipe) {
+  point = Area { stretches: [Stretch { pipe: tee.pipe, start: tee.at, end: tee.at }] }
+  for Stretch { pipe, start, end } in point.current(diagram).area.stretches {
+    for (name, valve) in diagram.valves_on(pipe) {
+      if valve.at == start or valve.at == end { diagram.dispute_valve(name, :at_a_tee) }
+    }
+  }
 }
 
 spec fn Author.has_missed_report_of(self, name: Str) -> Bool {
