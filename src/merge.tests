@@ -172,6 +172,21 @@ test "a pipe stays if one person removes it and another finds its valve still th
   expect diagram.valve("V") is some(found) and diagram.is_disputed(found)
 }
 
+test "a pipe stays if one person removes it and another finds a valve on it that's drawn elsewhere" {
+  var diagram = small_field()
+  _ = merge(edit diagram, 1, [pipe("Q", "W", "J", 9), valve("V", "Q", 1)])
+  merge_in_each_order(edit diagram, valve("V", "P", 700), sample.remove_pipe("P"))
+  expect pipes_of(diagram) == ["P W-S 1000.00 contested_removal", "Q W-J 9.00"]
+}
+
+test "a pipe stays if one person removes it and a valve has come and gone on it since" {
+  var diagram = small_field()
+  _ = merge(edit diagram, 1, [valve("V", "P", 700)])
+  _ = merge(edit diagram, 2, [sample.remove_valve("V")])
+  _ = merge(edit diagram, 1, [sample.remove_pipe("P")])
+  expect pipes_of(diagram) == ["P W-S 1000.00 contested_removal"]
+}
+
 test "a pipe stays if one person removes it and another finds a tee on it" {
   var diagram = small_field()
   merge_in_each_order(edit diagram, sample.remove_pipe("P"), split("P", 400, "T"))
