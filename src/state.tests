@@ -305,3 +305,24 @@ test "two technicians may always report the same thing" (trips: List<Trip>, wish
   twice = merged(once, seen.revision, [finding], :correction) else panic("the repeat was refused")
   expect twice.pipes.all().keys() == once.pipes.all().keys()
 }
+
+test "a pipe that someone has found something on isn't removed by anyone who hasn't seen that" (
+  trips: List<Trip>,
+  wish: Wish,
+  later: [Wish; 2],
+) {
+  all = revisions(trips)
+  seen = all[all.size - 1]
+  finding = wish.as_edit(seen, 10_000)
+  if finding is not :insert_valve(_) | :split_pipe(_) | :dispute_pipe(_) { return }
+
+  var diagram = merged(seen, seen.revision, [finding], :correction) else return
+  for number, next in later {
+    change = next.as_edit(diagram, 10_001 + number)
+    diagram = merged(diagram, diagram.revision, [change], :correction) else copy diagram
+  }
+
+  removal = remove_pipe(finding.pipe() else panic("those edits name a pipe"))
+  after = merged(diagram, seen.revision, [removal], :correction) else panic("it was refused")
+  expect after.pipes.all().keys() == diagram.pipes.all().keys()
+}
