@@ -62,7 +62,7 @@ fewer plans as valid.
   or drawn again. Later disputes go to that same pipe.
 - A removal only disputes its pipe or valve (`contested_removal`) if that's already disputed, or
   someone has reported on it since. For a pipe, the same goes if that's true of one of its valves,
-  or if it's been split or rerouted.
+  if it's been split or rerouted, or if a valve has been found on it, wherever that valve is now.
 - A removed pipe takes its valves with it. It comes back with them, disputed, if someone reports a
   tee or a valve on it, draws it again, reroutes it or disputes it.
 - A settlement's removals and reroutes go through for anything that's in the diagram. Confirming a

@@ -39,8 +39,9 @@ pub type Reason =
 pub data Dispute { reason: Reason, revision: Int }
 pub Dispute is Json
 
-// `reported` is the last revision in which someone said that the pipe is there.
-pub data Pipe { route: Route, reported: Int, disputes: List<Dispute> = [] }
+// `reported` is the last revision in which someone said that the pipe is there. `valve_found` is
+// the last in which someone found a valve on it, which contests its removal but not a reroute.
+pub data Pipe { route: Route, reported: Int, valve_found: Int = 0, disputes: List<Dispute> = [] }
 
 // A valve that's been removed keeps its row, so that a later report of it can be seen to conflict.
 // `reported` is the last revision in which someone said where it is, or that it's gone.

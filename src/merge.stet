@@ -24,6 +24,10 @@ fn Author.missed_pipe(self, name: Str) -> Bool {
   @before.pipes.get(name) is some(pipe) and pipe.reported > @base_revision
 }
 
+fn Author.missed_valve_on(self, name: Str) -> Bool {
+  @before.pipes.get(name) is some(pipe) and pipe.valve_found > @base_revision
+}
+
 // Whether someone else has put a tee at that very point of the route. A point that's between its
 // ends is left to `lineage.locate`, which sees the split.
 fn Author.missed_tee(self, route: Route, at: Meters) -> Bool {

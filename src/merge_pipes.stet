@@ -159,7 +159,7 @@ fn remove_pipe(edit diagram: Diagram, author: Author, name: Str) -> Outcome {
   claim if not author.is_settling and (old diagram).pipes.row(name) is some(pipe) {
     if not pipe.disputes.is_empty()
         or author.before.pipes.row(name) is some(latest)
-          and latest.reported > author.base_revision {
+          and max(latest.reported, latest.valve_found) > author.base_revision {
       succeeds and diagram.has_disputed_pipe(name)
     }
   }
@@ -183,7 +183,9 @@ fn is_uncontested(diagram: Diagram, author: Author, name: Str) -> Bool {
 }
 
 fn has_contested_valve(diagram: Diagram, author: Author, pipe: Str) -> Bool {
-  diagram.valves_on(pipe).any(((name, valve)) => is_valve_contested(diagram, author, name, valve))
+  author.missed_valve_on(pipe)
+    or diagram.valves_on(pipe)
+      .any(((name, valve)) => is_valve_contested(diagram, author, name, valve))
 }
 
 fn confirm_pipe(edit diagram: Diagram, name: Str) -> Outcome {

@@ -27,6 +27,7 @@ fn insert_valve(edit diagram: Diagram, author: Author, new: InsertValve) -> Outc
 
   spot = find_spot(diagram, new.pipe, new.at)
   pipe_doubt = restore_if_removed(edit diagram, spot.pipe)
+  _ = diagram.pipes.update(spot.pipe, pipe => { pipe.valve_found = diagram.revision })
 
   // A valve that went with its pipe can be put on another, but stays disputed if it was.
   var valve = Valve { pipe: spot.pipe, at: spot.at, reported: diagram.revision }
