@@ -141,6 +141,37 @@ test "a valve that one person removes and another finds is disputed, whichever a
   expect place_of(diagram, "V") == "P 700.00 contested_removal"
 }
 
+test "a report against a valve that's gone still disputes it for whoever puts it back" {
+  var diagram = small_field()
+  _ = merge(edit diagram, 1, [valve("V", "P", 700)])
+  _ = merge(edit diagram, 2, [sample.remove_valve("V")])
+  _ = merge(edit diagram, 2, [each(sample.remove_valve("V"), sample.dispute_valve("V"))])
+  _ = merge(edit diagram, 3, [valve("V", "P", 700)])
+  expect diagram.valve("V") is some(found) and diagram.is_disputed(found)
+}
+
+test "a valve stays if one person disputes it and another removes it, or its pipe" {
+  var diagram = small_field()
+  _ = merge(edit diagram, 1, [valve("V", "P", 700)])
+  removal = each(sample.remove_valve("V"), sample.remove_pipe("P"))
+  merge_in_each_order(edit diagram, removal, sample.dispute_valve("V"))
+  expect place_of(diagram, "V").starts_with("P 700.00 challenged")
+}
+
+test "a removed valve that's disputed comes back on what its pipe has become" {
+  for (change, place) in [
+    (split("P", 400, "T"), "P~2 300.00 challenged"),
+    (split("P", 700, "T"), "P~1 700.00 challenged at_a_tee"),
+    (reroute("P", "R", "W", "J", 10), "R 7.00 challenged estimated_place"),
+  ] {
+    var diagram = small_field()
+    _ = merge(edit diagram, 1, [valve("V", "P", 700)])
+    _ = merge(edit diagram, 2, [sample.remove_valve("V"), change])
+    _ = merge(edit diagram, 2, [sample.dispute_valve("V")])
+    expect place_of(diagram, "V") == place
+  }
+}
+
 test "a technician can't end a dispute by moving the valve" {
   var diagram = small_field()
   _ = merge(edit diagram, 1, [valve("V", "P", 700), sample.dispute_valve("V")])
