@@ -113,6 +113,12 @@ fn remove_valve(edit diagram: Diagram, author: Author, name: Str) -> Outcome {
       and now.is_removed == now.disputes.is_empty()
   }
 
+  // Whatever had become of the valve, this report is there for a later one to conflict with.
+  claim if succeeds {
+    diagram.valves.row(name) is some(now)
+      and (now.reported == diagram.revision or not now.disputes.is_empty())
+  }
+
   valve = diagram.valves.get(name) else fail Mistake.unknown_valve
   if valve.is_removed { return Outcome { effect: :unchanged } }
   if is_valve_contested(diagram, author, name, valve) {
@@ -142,6 +148,15 @@ fn confirm_valve(edit diagram: Diagram, name: Str) -> Outcome {
 }
 
 fn challenge_valve(edit diagram: Diagram, name: Str) -> Outcome {
+  // Whatever had become of the valve, it's in the diagram and disputed, for an engineer to settle.
+  claim if (old diagram).valves.row(name) is not none {
+    succeeds
+      and diagram.valves.row(name) is some(now)
+      and not now.is_removed
+      and not now.disputes.is_empty()
+      and diagram.pipes.row(now.pipe) is not none
+  }
+
   valve = diagram.valves.get(name) else fail Mistake.unknown_valve
   if valve.is_removed { return Outcome { effect: :unchanged } }
   dispute_valve(edit diagram, name, :challenged)
