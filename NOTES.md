@@ -64,7 +64,9 @@ fewer plans as valid.
   someone has reported on it since. For a pipe, the same goes if that's true of one of its valves,
   if it's been split or rerouted, or if a valve has been found on it, wherever that valve is now.
 - A removed pipe takes its valves with it. It comes back with them, disputed, if someone reports a
-  tee or a valve on it, draws it again, reroutes it or disputes it.
+  tee or a valve on it, draws it again, reroutes it, or disputes it or one of its valves.
+- A removed valve comes back, disputed, if someone disputes it. Removing it again changes nothing,
+  but it's disputed if it's then inserted by anyone who hadn't seen that report.
 - A settlement's removals and reroutes go through for anything that's in the diagram. Confirming a
   pipe doesn't end its valves' own disputes.
 

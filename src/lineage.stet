@@ -1,5 +1,5 @@
 // Follows a pipe that someone named to the pipes that have since replaced it.
-import ./diagram { Diagram, Meters, line_of, Route, scale }
+import ./diagram { Diagram, Meters, line_of, Reason, Route, scale }
 import ./trails {
   comes_from, has_heirs_of, has_its_heirs, has_no_heirs, is_all_splits, is_same_point, is_trail,
   joins, may_be_at, Point, Way,
@@ -15,6 +15,12 @@ pub data Spot {
   is_at_tee: Bool = false,
   estimated_along: Text? = none,
   old_route: Text? = none,
+}
+
+// Why a valve that's put there has to be disputed.
+pub fn Spot.doubt(self) -> Reason? {
+  if @estimated_along is not none { return :estimated_place }
+  if @is_at_tee { :at_a_tee } else { none }
 }
 
 pub spec fn Spot.point(self) -> Point { Point { pipe: @pipe, at: @at } }

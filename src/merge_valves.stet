@@ -48,9 +48,9 @@ fn insert_valve(edit diagram: Diagram, author: Author, new: InsertValve) -> Outc
   diagram.valves.put(new.name, valve)
   doubt: Reason? = if author.missed_valve(new.name) {
     :contested_removal
-  } else if spot.estimated_along is not none {
-    :estimated_place
-  } else if spot.is_at_tee or author.missed_tee(diagram.pipe(spot.pipe).route, spot.at) {
+  } else if spot.doubt() is some(reason) {
+    reason
+  } else if author.missed_tee(diagram.pipe(spot.pipe).route, spot.at) {
     :at_a_tee
   } else {
     none
@@ -120,7 +120,11 @@ fn remove_valve(edit diagram: Diagram, author: Author, name: Str) -> Outcome {
   }
 
   valve = diagram.valves.get(name) else fail Mistake.unknown_valve
-  if valve.is_removed { return Outcome { effect: :unchanged } }
+  if valve.is_removed {
+    diagram.valves.put(name, Valve { ..valve, reported: diagram.revision })
+    return Outcome { effect: :unchanged }
+  }
+
   if is_valve_contested(diagram, author, name, valve) {
     return dispute_valve(edit diagram, name, :contested_removal)
   }
@@ -158,8 +162,14 @@ fn challenge_valve(edit diagram: Diagram, name: Str) -> Outcome {
   }
 
   valve = diagram.valves.get(name) else fail Mistake.unknown_valve
-  if valve.is_removed { return Outcome { effect: :unchanged } }
-  dispute_valve(edit diagram, name, :challenged)
+
+  // A valve that's been removed comes back, though it wasn't carried along as its pipe changed.
+  spot = lineage.locate(diagram, valve.pipe, valve.at)
+  _ = restore_if_removed(edit diagram, spot.pipe)
+  diagram.valves.put(name, Valve { ..valve, pipe: spot.pipe, at: spot.at, is_removed: false })
+  outcome = dispute_valve(edit diagram, name, :challenged)
+  if spot.doubt() is some(reason) { diagram.dispute_valve(name, reason) }
+  outcome
 }
 
 fn dispute_valve(edit diagram: Diagram, name: Str, reason: Reason) -> Outcome {
