@@ -152,8 +152,8 @@ fn both_routes_confirmed(valve_at: Meters) -> Diagram {
   diagram
 }
 
-fn status_of_weld(diagram: Diagram) -> Status {
-  plan = Plan {
+fn weld() -> Plan {
+  Plan {
     version: 1,
     description: "",
     area: Area { stretches: [Stretch { pipe: "P", start: 100, end: 500 }] },
@@ -161,9 +161,9 @@ fn status_of_weld(diagram: Diagram) -> Status {
     author_name: "eve",
     saved_at: Moment.epoch(),
   }
-
-  review(diagram, Network(diagram), plan).status
 }
+
+fn status_of_weld(diagram: Diagram) -> Status { review(diagram, Network(diagram), weld()).status }
 
 test "a plan isn't valid while gas gets to its stretch of an old route" {
   expect status_of_weld(both_routes_confirmed(900)) == :invalid
@@ -174,4 +174,24 @@ test "a plan isn't valid once an offline edit finds a tee on its old route" {
   var diagram = both_routes_confirmed(20)
   _ = merge.merge(edit diagram, 1, [split("P", 300, "T")])
   expect not diagram.pipe("P~1").disputes.is_empty() and status_of_weld(diagram) == :invalid
+}
+
+test "a plan isn't valid once a well is teed into its old route, even if part of that is gone" {
+  var diagram = sample.small_field()
+  _ = merge.merge(edit diagram, 1, [
+    sample.reroute("P", "R", "W", "J", 70),
+    sample.dispute_pipe("P"),
+  ])
+  _ = merge.merge(edit diagram, 2, [split("P~1", 50, "T"), sample.confirm_pipe("R")], :settlement)
+  _ = merge.merge(
+    edit diagram,
+    3,
+    [sample.remove_pipe("P~2"), sample.confirm_pipe("P~3")],
+    :settlement,
+  )
+  plan = Plan { ..weld(), area: Area { nodes: ["S"] } }
+  expect review(diagram, Network(diagram), plan).status == :valid
+
+  _ = merge.merge(edit diagram, 1, [split("P", 300, "W2"), node("W2", :well)])
+  expect review(diagram, Network(diagram), plan).status == :invalid
 }
