@@ -2,6 +2,7 @@
 // would notice if a rule were weakened or removed.
 import ./area { Area, Stretch }
 import ./diagram { Distance, Meters, Name, Pipe }
+import ./isolation
 import ./merge
 import ./roles { Role }
 import ./sample {
@@ -226,9 +227,8 @@ fn merged(diagram: Diagram, base_revision: Int, edits: [Edit], kind: MarkupKind)
 data Trip { wishes: [Wish; 2], revisions_behind: Pick, is_settlement: Bool }
 
 // Merges the trips in turn, and returns every revision.
-fn revisions(trips: [Trip]) -> List<Diagram> {
-  var first = small_field()
-  _ = merge.merge(edit first, 1, [
+fn revisions(trips: [Trip], take first: Diagram = small_field()) -> List<Diagram> {
+  _ = merge.merge(edit first, first.revision, [
     sample.pipe("Q", "S", "J", 8),
     valve("V0", "P", 250),
     valve("V1", "Q", 2),
@@ -325,4 +325,25 @@ test "a pipe that someone has found something on isn't removed by anyone who has
   removal = remove_pipe(finding.pipe() else panic("those edits name a pipe"))
   after = merged(diagram, seen.revision, [removal], :correction) else panic("it was refused")
   expect after.pipes.all().keys() == diagram.pipes.all().keys()
+}
+
+type Along = Int where 0 <= it < 10
+
+test "a well that's teed in offline has an open path to everywhere that its tee may be" (
+  trips: List<Trip>,
+  has_past: Bool,
+  along: Along,
+) {
+  all = if has_past { revisions(trips, field_with_past()) } else { revisions(trips) }
+  at = Distance.units(along * 10_000 + 4_321)  // No generated tee is at the same point.
+  well = [split("P", at, "NEW"), node("NEW", :well)]
+  var diagram = merged(all[all.size - 1], 1, well, :correction) else panic("it was refused")
+  diagram.nodes.put("W", :junction)  // So any gas has to come from the new well.
+
+  (network, closed) = (Network(diagram), diagram.valves.all().keys())
+  point = Area { stretches: [Stretch { pipe: "P", start: at, end: at }] }
+  for stretch in point.current(diagram).area.stretches {
+    path = isolation.find_open_path(diagram, network, Area { stretches: [stretch] }, closed)
+    expect path is not none
+  }
 }
