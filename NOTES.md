@@ -50,7 +50,8 @@ fewer plans as valid.
   piece it is. Two tees there get a pipe of no length between them.
 - A valve on a pipe that's been rerouted goes the same share of the way along the new route, and is
   disputed (`estimated_place`). So is each valve that a reroute doesn't list. A tee is placed in the
-  same way, and disputes the whole new route, and the old one if that's in the diagram too.
+  same way, and disputes the whole new route. If the old one has ever come back, it disputes all of
+  that too, including any part that's been removed since.
 - A valve that's reported in a second place stays in the first, disputed (`two_places`). A tee that
   has two places along one pipe is drawn in both, and what's left of the pipe between them is
   disputed. A tee on two different pipes just joins them.

@@ -68,10 +68,9 @@ fn split_pipe(edit diagram: Diagram, split: SplitPipe) -> Outcome {
     dispute_family(edit diagram, new_route, :estimated_place)
   }
 
-  // It may really be on the old route, if that's there as well.
-  if spot.old_route is some(old_route) {
-    dispute_present(edit diagram, lineage.family(diagram, old_route), :estimated_place)
-  }
+  // It may really be on the old route, if that has come back. It takes all of that route to join
+  // the tee to the place where it was measured.
+  if spot.old_route is some(old_route) { dispute_family(edit diagram, old_route, :estimated_place) }
 
   prove if spot.estimated_along is not none { diagram.has_disputed_pipe(spot.pipe) }
 
