@@ -150,6 +150,22 @@ test "a report against a valve that's gone still disputes it for whoever puts it
   expect diagram.valve("V") is some(found) and diagram.is_disputed(found)
 }
 
+test "a valve is disputed if one person removes its pipe and another finds it elsewhere" {
+  var diagram = small_field()
+  _ = merge(edit diagram, 1, [pipe("Q", "W", "S", 9), valve("V", "P", 700)])
+  merge_in_each_order(edit diagram, sample.remove_pipe("P"), valve("V", "Q", 1))
+  expect diagram.valve("V") is some(found) and diagram.is_disputed(found)
+}
+
+test "a valve that went with its pipe may be removed by anyone, and reused by whoever saw that" {
+  var diagram = small_field()
+  _ = merge(edit diagram, 1, [pipe("Q", "W", "S", 9), valve("V", "P", 700), valve("X", "P", 1)])
+  _ = merge(edit diagram, 2, [sample.remove_pipe("P")])
+  expect merge(edit diagram, 2, [sample.remove_valve("X")])[0].effect == :applied
+  _ = merge(edit diagram, 4, [valve("V", "Q", 1), valve("X", "Q", 2)])
+  expect place_of(diagram, "V") == "Q 1.00" and place_of(diagram, "X") == "Q 2.00"
+}
+
 test "a valve stays if one person disputes it and another removes it, or its pipe" {
   var diagram = small_field()
   _ = merge(edit diagram, 1, [valve("V", "P", 700)])
