@@ -347,3 +347,20 @@ test "a well that's teed in offline has an open path to everywhere that its tee 
     expect path is not none
   }
 }
+
+test "a valve that has left the diagram isn't trusted on the word of anyone who missed that" (
+  trips: List<Trip>,
+  theirs: Wish,
+  pick: Pick,
+) {
+  all = revisions(trips)
+  seen = all[all.size - 1]
+  without = merged(seen, seen.revision, [theirs.as_edit(seen, 10_000)], :correction) else return
+  for name in seen.valves.all().keys() {
+    if seen.valve(name) is none or without.valve(name) is not none { continue }
+    pipes = seen.pipes.all().keys()
+    found_again = valve(name, pipes[pick % pipes.size], 0)
+    after = merged(without, seen.revision, [found_again], :correction) else panic("it was refused")
+    expect after.valve(name) is some(found) and after.is_disputed(found)
+  }
+}
