@@ -65,7 +65,8 @@ fewer plans as valid.
   someone has reported on it since. For a pipe, the same goes if that's true of one of its valves,
   if it's been split or rerouted, or if a valve has been found on it, wherever that valve is now.
 - A removed pipe takes its valves with it. It comes back with them, disputed, if someone reports a
-  tee or a valve on it, draws it again, reroutes it, or disputes it or one of its valves.
+  tee or a valve on it, draws it again, reroutes it, or disputes it or one of its valves. Such
+  a valve is disputed if it's found on another pipe by anyone who hadn't seen the removal.
 - A removed valve comes back, disputed, if someone disputes it. Removing it again changes nothing,
   but it's disputed if it's then inserted by anyone who hadn't seen that report.
 - A settlement's removals and reroutes go through for anything that's in the diagram. Confirming a

@@ -102,11 +102,12 @@ spec fn Author.has_missed_report_of(self, name: Str) -> Bool {
 }
 
 fn remove_valve(edit diagram: Diagram, author: Author, name: Str) -> Outcome {
-  // The valve stays, disputed, just if a technician removes one that's in doubt or newly reported.
+  // The valve stays, disputed, just if a technician removes one that's in doubt, or that's newly
+  // reported and hasn't gone with its pipe.
   claim if (old diagram).valves.row(name) is some(was) and not was.is_removed {
     is_contested = not was.disputes.is_empty()
       or (old diagram).has_disputed_pipe(was.pipe)
-      or author.has_missed_report_of(name)
+      or author.has_missed_report_of(name) and (old diagram).pipes.row(was.pipe) is not none
     succeeds
       and diagram.valves.row(name) is some(now)
       and now.is_removed == (author.is_settling or not is_contested)
@@ -121,7 +122,7 @@ fn remove_valve(edit diagram: Diagram, author: Author, name: Str) -> Outcome {
 
   valve = diagram.valves.get(name) else fail Mistake.unknown_valve
   if valve.is_removed {
-    diagram.valves.put(name, Valve { ..valve, reported: diagram.revision })
+    note_valve_report(edit diagram, name)
     return Outcome { effect: :unchanged }
   }
 
@@ -139,9 +140,16 @@ fn remove_valve(edit diagram: Diagram, author: Author, name: Str) -> Outcome {
   Outcome { effect: :applied }
 }
 
-// Whether it takes more than the author's word to remove the valve.
+// From now on, it's contested if someone who hasn't seen this revision says otherwise.
+fn note_valve_report(edit diagram: Diagram, name: Str) {
+  _ = diagram.valves.update(name, valve => { valve.reported = diagram.revision })
+}
+
+// Whether it takes more than the author's word to remove the valve. If it has gone with its pipe,
+// the report that they missed agrees with theirs.
 fn is_valve_contested(diagram: Diagram, author: Author, name: Str, valve: Valve) -> Bool {
-  not author.is_settling and (diagram.is_disputed(valve) or author.missed_valve(name))
+  not author.is_settling
+    and (diagram.is_disputed(valve) or author.missed_valve(name) and diagram.pipes.has(valve.pipe))
 }
 
 fn confirm_valve(edit diagram: Diagram, name: Str) -> Outcome {
