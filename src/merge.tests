@@ -377,6 +377,19 @@ test "an old route comes back once, however often it's disputed" {
   expect diagram.pipes.all().values().all(it => it.disputes.size == 3)
 }
 
+test "a long list of disputes only takes new reasons" {
+  var diagram = small_field()
+  _ = merge(edit diagram, 1, [valve("V", "P", 700)])
+  for _ in 0..30 {
+    _ = merge(edit diagram, 2, [sample.dispute_pipe("P"), sample.dispute_valve("V")])
+  }
+
+  _ = merge(edit diagram, 2, [sample.remove_pipe("P"), sample.remove_valve("V")])
+  reasons = " challenged".repeat(10) + " contested_removal"
+  expect pipes_of(diagram) == ["P W-S 1000.00" + reasons]
+  expect place_of(diagram, "V") == "P 700.00" + reasons
+}
+
 test "an old route that's been split and settled is disputed again in its pieces" {
   var diagram = small_field()
   _ = merge(edit diagram, 1, [reroute("P", "R", "W", "J", 600), sample.dispute_pipe("P")])
