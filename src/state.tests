@@ -364,3 +364,23 @@ test "a valve that has left the diagram isn't trusted on the word of anyone who 
     expect after.valve(name) is some(found) and after.is_disputed(found)
   }
 }
+
+// How many rows and disputes the diagram has.
+fn bulk(diagram: Diagram) -> Int {
+  diagram.former_pipes.size()
+    + diagram.pipes.all().values().sum(it => 1 + it.disputes.size)
+    + diagram.valves.all().values().sum(it => 1 + it.disputes.size)
+}
+
+test "the diagram stops growing, however often one edit is sent" (trips: List<Trip>, wish: Wish) {
+  all = revisions(trips)
+  seen = all[all.size - 1]
+  change = wish.as_edit(seen, 10_000)
+  var diagram = copy seen, sizes = List<Int>()
+  for _ in 0..15 {
+    diagram = merged(diagram, seen.revision, [change], :correction) else return
+    sizes.push(bulk(diagram))
+  }
+
+  expect sizes[13] == sizes[14]
+}
