@@ -86,6 +86,8 @@ fewer plans as valid.
 - The diagram has at most 20,000 each of nodes, pipes and valves, counting valves that were removed.
   A pipe is at most 1,000 km long.
 - A markup has at most 1,000 edits in 1 MiB, and a reroute lists at most 100 valves.
+- Once a pipe or a valve lists 10 disputes, it only lists another for a new reason. The others are
+  merged as usual, and are in the history.
 - There are at most 1,000 plans. Each has at most 1,000 valves, so a longer replacement list can't be
   saved, and a work area of at most 200 nodes and pieces of pipe when it's saved.
 - A markup and its recheck of the plans get a second of CPU time, or else it's refused with 422. It

@@ -39,6 +39,19 @@ pub type Reason =
 pub data Dispute { reason: Reason, revision: Int }
 pub Dispute is Json
 
+// One edit can dispute thousands of pieces, so their lists can't grow with every markup. Those that
+// are left out are still in the history.
+const full_dispute_list = 10
+
+fn add_dispute(edit disputes: List<Dispute>, dispute: Dispute) {
+  claim any kept in disputes { kept.reason == dispute.reason }
+  claim every earlier in old disputes { disputes.has(earlier) }
+
+  if disputes.size < full_dispute_list or not disputes.any(it => it.reason == dispute.reason) {
+    _ = disputes.push_unique(dispute)
+  }
+}
+
 // `reported` is the last revision in which someone said that the pipe is there. `valve_found` is
 // the last in which someone found a valve on it, which contests its removal but not a reroute.
 pub data Pipe { route: Route, reported: Int, valve_found: Int = 0, disputes: List<Dispute> = [] }
@@ -157,7 +170,7 @@ pub fn Diagram.is_disputed(self, valve: Valve) -> Bool {
 
 pub fn Diagram.dispute_valve(edit self, name: Str, reason: Reason) {
   dispute = Dispute { reason, revision: @revision }
-  _ = @valves.update(name, valve => { _ = valve.disputes.push_unique(dispute) })
+  _ = @valves.update(name, valve => add_dispute(edit valve.disputes, dispute))
 }
 
 pub spec fn Diagram.has_disputed_pipe(self, name: Str) -> Bool {
@@ -187,7 +200,7 @@ pub fn Diagram.dispute_pipe(edit self, name: Str, reason: Reason) {
   }
 
   dispute = Dispute { reason, revision: @revision }
-  is_known = @pipes.update(name, pipe => { _ = pipe.disputes.push_unique(dispute) })
+  is_known = @pipes.update(name, pipe => add_dispute(edit pipe.disputes, dispute))
   if not is_known {
     panic("the caller has found that the diagram has had this pipe")
   }
