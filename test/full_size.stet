@@ -9,6 +9,7 @@ const most_parts = 20_000
 const most_plans = 1_000
 const most_edits = 1_000
 const most_valves_in_plan = 1_000
+const most_in_page = 100
 
 fn start() -> exec.Child {
   program = settings.program("PROGRAM") else panic("PROGRAM isn't set")
@@ -45,8 +46,16 @@ fn valve(name: Str, pipe_name: Str, at: Int) -> Text {
     .finish()
 }
 
+// Reports the first pipe's new route, with enough valves for a full markup of these to near 1 MiB.
+fn long_reroute() -> Text {
+  valves = List.filled_by(40, n => "\{\"name\":\"V{n}\",\"at\":{n}}").join(",")
+  `{"edit":"reroute_pipe","pipe":"old","name":"P0","from":"W","to":"J0","length":5000,`
+    + "\"valves\":[{valves}]}"
+}
+
 data Session is Json { token: Text }
 data Receipt is Json { revision: Int, invalidated_plans: List<Text> }
+data History is Json { markups: List<Receipt>, next: Int? }
 data Review { status: Text, replacement: List<Text>? }
 data Plan is Json { review: Review }
 data Plans is Json { plans: List<Plan>, next: Text? }
@@ -76,6 +85,16 @@ fn first_reviews(api: web.Client) -> List<Review> {
   reviews
 }
 
+// Reads all of the history, in pages of as many markups as may be asked for.
+fn count_markups(api: web.Client) -> Int {
+  var count = 0
+  loop {
+    page = api.get_json<History>("/markups?limit={most_in_page}&after={count}")
+    count += page.markups.size
+    if (page.next else return count) != count { panic("a page skips or repeats a markup") }
+  }
+}
+
 fn timed<T: Owned, E>(what: Str, request: fn() -> T fails E) -> T {
   started = Clock.monotonic()
   reply = request()
@@ -91,7 +110,13 @@ fn main() {
 
   // The one well feeds J0 through a pipe that has all of the plans' valves.
   closed = List.filled_by(most_valves_in_plan, n => "V{n}")
-  _ = send(api, "well", [node("W", "well"), node("J0", "junction"), pipe("P0", "W", "J0")])
+  ends = [node("W", "well"), node("J0", "junction")]
+  _ = send(api, "well", ends + [pipe("old", "W", "J0"), long_reroute()])
+
+  // A page of the largest markups can be read.
+  latest = send(api, "repeat", List.filled(most_in_page * most_edits, long_reroute())).revision
+  if timed("the history", () => count_markups(api)) != latest { panic("a markup isn't listed") }
+
   _ = send(api, "header", List.filled_by(closed.size, n => valve(closed[n], "P0", n)))
   stretches = List.filled_by(199, n => "\{\"pipe\":\"P0\",\"start\":{2_000 + n}}").join(",")
   plan: Text = "\{\"work_area\":\{\"nodes\":[\"J0\"],\"stretches\":[{stretches}]},\"valves\":{json.encode(closed)}}"
