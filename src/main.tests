@@ -82,6 +82,8 @@ test "a markup changes the diagram and joins its history" with scenarios {
     expect tom.get("/diagram").json_at("pipes.1.length") == "12.50"
     expect tom.get("/markups/1").text_at("author") == "tom"
     expect tom.get("/markups?after=1").text_at("markups.0.name") == "spur"
+    expect tom.get("/markups?limit=1").int_at("next") == 1
+    expect tom.get("/markups?limit=2").json_at("next") == "null"
     expect tom.get("/markups/3").status() == 404
   })
 }

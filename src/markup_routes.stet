@@ -130,11 +130,16 @@ fn show_markup(_: SignedIn<Text>, revision: Int) -> Receipt {
 
 type PageSize = Int where 1 <= it <= 100
 data Wanted is http.Query { after: Size = 0, limit: PageSize = 20 }
-data History is Json { markups: List<Receipt> }
+
+// Large markups end a page before its limit. `next` is the `after` of the following page.
+data History { markups: List<Receipt>, next: Int? }
+History is Json { writes_null = true }
 
 fn list_markups(_: SignedIn<Text>, request: Request, wanted: Wanted) -> History {
   database.read(request, state => {
-    rows = state.markups.all().after(wanted.after).limit(wanted.limit)
-    History { markups: rows.map(row => receipt(row.key(), row.value())) }
+    rows = state.markups.all().after(wanted.after)
+    page = rows.page("", wanted.limit, (revision, markup) => receipt(revision, markup))
+    next = if page.next is none { none } else { page.items.last()?.revision }
+    History { markups: page.items, next }
   })
 }
