@@ -325,7 +325,7 @@ fn every_kind_of_edit(name: Str) -> List<List<Edit>> {
   ]
 }
 
-// The access test makes up the ends of a new pipe, which are then refused as unknown nodes. So it
+// The access test splits P and then confirms it, which is rightly refused as `not_present`. So it
 // notes that one kind of edit never worked, and this test covers each kind instead.
 test "every kind of edit is settled for an engineer, and for nobody else" with scenarios {
   with_server(() => {
