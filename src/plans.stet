@@ -87,6 +87,11 @@ pub fn review(diagram: Diagram, network: Network, plan: Plan) -> Review {
   claim (result.status is :valid) == (result.open_path is none and result.removed_pipes.is_empty())
   claim every pipe in result.removed_pipes { fate_of(diagram, pipe) == :removed }
 
+  // An engineer with an open path is told what to close, or that nothing will do.
+  claim if result.open_path is not none and result.removed_pipes.is_empty() {
+    (result.replacement is none) != (result.unstoppable_path is none)
+  }
+
   current = plan.area.current(diagram)
   open_path = isolation.find_open_path(diagram, network, current.area, plan.valves)
   var replacement: List<Text>? = none, unstoppable_path: GasPath? = none
