@@ -2,8 +2,16 @@
 
 ## Open questions
 SPEC.md is a brief, so these were decided here. Where it mattered, the choice is the one that shows
-fewer plans as valid.
+fewer plans as valid, apart from the first two.
 
+- **Is any data from the first release still in use?** An old route that came back under that release
+  isn't linked to its pipe, so a plan for a stretch of that pipe **can be shown as valid with gas in
+  the old route.** That release may have drawn several copies, and nothing links them now. If there's
+  such data, save those plans again with the old route (such as `P1~7`) in their work area.
+- **Does an offline tee contest a reroute?** Only if it arrives first, and then both routes stay,
+  disputed. If it arrives second it's moved to the new route, which is disputed, and the old one stays
+  out. So a plan at the end that the reroute left is valid in one order and invalid in the other. The
+  alternative is to bring the old route back for every such tee.
 - **Is an undisputed valve on a disputed pipe trusted?** No. If a pipe's route or its tees are in
   doubt, so is what its valves separate, and they count as open.
 - **May one technician's word remove a pipe?** Yes, unless it's disputed or someone else has
@@ -19,6 +27,14 @@ fewer plans as valid.
   they saw, or send a second markup once they have the receipt.
 - **Does an invalidated plan need approving again?** No. It's valid again as soon as the diagram
   shows it to be.
+- **Where does an offline valve go if an engineer has rejected the reroute?** Still on the new route,
+  which comes back disputed. The alternative is to put it just where it was measured, on the old one.
+- **May a plan's name be used again?** Yes, and its `version` starts again at 1. So someone who read
+  the deleted plan can replace the new one without being told.
+- **Are members trusted not to fill the store?** Yes. Nodes, valves' names and markups are kept for
+  good, with no quota for each member. Twenty markups can use up the 20,000 nodes, and then nobody can
+  report a new well or tee.
+- **Can an admin be disabled or demoted?** No, even by another admin. So make few of them.
 
 ## Rules that must always hold
 1. My plan is never shown as valid while the diagram has an open path from a gas source to my work
@@ -47,7 +63,8 @@ fewer plans as valid.
   but turning a source into anything else is `overruled` outside a settlement.
 - A valve or a tee on a pipe that's been split lands exactly where it was measured. If that's the
   same point as a tee that its author hadn't seen, the valve is disputed (`at_a_tee`), on whichever
-  piece it is. Two tees there get a pipe of no length between them.
+  piece it is. So is a valve at that end of another pipe, if it arrives after the tee. Two tees there
+  get a pipe of no length between them.
 - A valve on a pipe that's been rerouted goes the same share of the way along the new route, and is
   disputed (`estimated_place`). So is each valve that a reroute doesn't list. A tee is placed in the
   same way, and disputes the whole new route. If the old one has ever come back, it disputes all of
