@@ -119,6 +119,25 @@ test "a valve beside one tee is disputed by another there that its author hadn't
   expect place_of(diagram, "V").ends_with(" 0.00 at_a_tee")
 }
 
+test "a tee at the end of one pipe doesn't dispute a valve at the end of another" {
+  var diagram = small_field()
+  _ = merge(edit diagram, 1, [pipe("Q", "S", "J", 9)])
+  merge_in_each_order(edit diagram, split("Q", 0, "T"), valve("V", "P", 1000))
+  expect place_of(diagram, "V") == "P 1000.00"
+}
+
+test "a valve beside a tee is disputed by an unseen one, though both pieces have been rerouted" {
+  var diagram = small_field()
+  _ = merge(edit diagram, 1, [split("P", 400, "T")])
+  _ = merge(edit diagram, 2, [reroute("P~1", "Q", "W", "T", 5), reroute("P~2", "R", "T", "S", 5)])
+  trips: List<(Int, Edit)> = [(3, valve("V", "R", 0)), (1, split("P", 400, "U"))]
+  for (base_revision, change) in each(copy trips, trips.reversed()) {
+    _ = merge(edit diagram, base_revision, [change])
+  }
+
+  expect place_of(diagram, "V") == "R 0.00 at_a_tee"
+}
+
 test "a valve that's reported twice is disputed only if the places differ" {
   var diagram = small_field()
   _ = merge(edit diagram, 1, [valve("V", "P", 700), split("P", 400, "T")])
