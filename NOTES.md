@@ -63,8 +63,7 @@ fewer plans as valid, apart from the first two.
   but turning a source into anything else is `overruled` outside a settlement.
 - A valve or a tee on a pipe that's been split lands exactly where it was measured. If that's the
   same point as a tee that its author hadn't seen, the valve is disputed (`at_a_tee`), on whichever
-  piece it is. So is a valve at that end of another pipe, if it arrives after the tee. Two tees there
-  get a pipe of no length between them.
+  piece it is. Two tees there get a pipe of no length between them.
 - A valve on a pipe that's been rerouted goes the same share of the way along the new route, and is
   disputed (`estimated_place`). So is each valve that a reroute doesn't list. A tee is placed in the
   same way, and disputes the whole new route. If the old one has ever come back, it disputes all of

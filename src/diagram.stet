@@ -85,9 +85,10 @@ pub data FormerPipe { route: Route, fate: Fate, restored_as: Text? = none }
 pub fn line_of(pipe: Str) -> Str { pipe.cut('~').0 }
 
 // `ends` finds a pipe by its line and either of its ends. `joints` finds a pipe of no length, which
-// comes from a tee at the same point as another node, by either of its ends.
+// comes from a tee at the same point as another node, by either of its ends. `new_route` finds a
+// rerouted pipe by the one that replaced it.
 pub data PipeIndexes { ends: store.Index<(Text, Text)>, joints: store.Index<Text> }
-pub data FormerIndexes { ends: store.Index<(Text, Text)> }
+pub data FormerIndexes { ends: store.Index<(Text, Text)>, new_route: store.Index<Text> }
 
 pub PipeIndexes is store.Indexes<Text, Pipe> {
   fn add_keys(edit self, name: Text, pipe: Pipe) {
@@ -104,6 +105,7 @@ pub FormerIndexes is store.Indexes<Text, FormerPipe> {
   fn add_keys(edit self, name: Text, former: FormerPipe) {
     @ends.add((line_of(name), former.route.from))
     @ends.add((line_of(name), former.route.to))
+    if former.fate is :rerouted(successor) { @new_route.add_unique(successor) }
   }
 }
 
@@ -234,11 +236,23 @@ pub fn Diagram.is_made_after(self, name: Str, revision: Int) -> Bool {
   @made_in.get(name) is some(made) and made > revision
 }
 
-// Whether a tee has been put at the same point as the node, later than that revision.
-pub fn Diagram.has_tee_after(self, node: Str, revision: Int) -> Bool {
+// The pipe that was first drawn, from which this one has come by any splits and reroutes.
+pub fn Diagram.origin_of(self, pipe: Str) -> Text {
+  var line = Text(line_of(pipe))
+  while @former_pipes.find(it => it.new_route, line) is some((earlier, _)) {
+    line = line_of(earlier)
+  }
+
+  line
+}
+
+// Whether a tee has been put at the same point as the node, later than that revision, on a pipe of
+// that origin.
+pub fn Diagram.has_tee_after(self, node: Str, origin: Str, revision: Int) -> Bool {
   var reached = Set.of([Text(node)]), waiting: List<Text> = [node]
   while waiting.pop() is some(here) {
     for row in @pipes.all_with_key(it => it.joints, here) {
+      if @origin_of(row.key()) != origin { continue }
       if @is_made_after(row.key(), revision) { return true }
       for end in [row.value().route.from, row.value().route.to] {
         if reached.add(end) { waiting.push(end) }

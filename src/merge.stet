@@ -28,11 +28,12 @@ fn Author.missed_valve_on(self, name: Str) -> Bool {
   @before.pipes.get(name) is some(pipe) and pipe.valve_found > @base_revision
 }
 
-// Whether someone else has put a tee at that very point of the route. A point that's between its
-// ends is left to `lineage.locate`, which sees the split.
-fn Author.missed_tee(self, route: Route, at: Meters) -> Bool {
-  at == 0 and @before.has_tee_after(route.from, @base_revision)
-    or at == route.length and @before.has_tee_after(route.to, @base_revision)
+// Whether someone else has put a tee at that very point of the route, which is the pipe's own or is
+// replacing it. A point that's between its ends is left to `lineage.locate`, which sees the split.
+fn Author.missed_tee(self, diagram: Diagram, pipe: Str, route: Route, at: Meters) -> Bool {
+  at == 0 and @before.has_tee_after(route.from, diagram.origin_of(pipe), @base_revision)
+    or at == route.length
+      and @before.has_tee_after(route.to, diagram.origin_of(pipe), @base_revision)
 }
 
 // Returns an outcome for each edit. If it fails, the diagram is half merged and must be dropped.

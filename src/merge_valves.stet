@@ -50,7 +50,7 @@ fn insert_valve(edit diagram: Diagram, author: Author, new: InsertValve) -> Outc
     :contested_removal
   } else if spot.doubt() is some(reason) {
     reason
-  } else if author.missed_tee(diagram.pipe(spot.pipe).route, spot.at) {
+  } else if author.missed_tee(diagram, spot.pipe, diagram.pipe(spot.pipe).route, spot.at) {
     :at_a_tee
   } else {
     none
@@ -73,7 +73,7 @@ fn carry_valves(edit diagram: Diagram, author: Author, reroute: ReroutePipe) -> 
       :estimated_place
     } else if author.missed_valve(name) {
       :two_places
-    } else if author.missed_tee(new_route, at) {
+    } else if author.missed_tee(diagram, reroute.pipe, new_route, at) {
       :at_a_tee
     } else {
       continue
