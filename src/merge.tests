@@ -126,6 +126,14 @@ test "a tee at the end of one pipe doesn't dispute a valve at the end of another
   expect place_of(diagram, "V") == "P 1000.00"
 }
 
+test "a tee at one end of a loop doesn't dispute a valve at its other end" {
+  var diagram = small_field()
+  _ = merge(edit diagram, 1, [pipe("Q", "S", "S", 9)])
+  at: Meters = each(0, 9)
+  merge_in_each_order(edit diagram, split("Q", 9 - at, "T"), valve("V", "Q", at))
+  expect diagram.valve("V") is some(found) and not diagram.is_disputed(found)
+}
+
 test "a valve beside a tee is disputed by an unseen one, though both pieces have been rerouted" {
   var diagram = small_field()
   _ = merge(edit diagram, 1, [split("P", 400, "T")])
