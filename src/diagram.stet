@@ -52,9 +52,14 @@ fn add_dispute(edit disputes: List<Dispute>, dispute: Dispute) {
   }
 }
 
-// `reported` is the last revision in which someone said that the pipe is there. `valve_found` is
-// the last in which someone found a valve on it, which contests its removal but not a reroute.
-pub data Pipe { route: Route, reported: Int, valve_found: Int = 0, disputes: List<Dispute> = [] }
+// Each Int is the last revision in which someone said so.
+pub data Pipe {
+  route: Route,
+  reported: Int,          // The pipe is there.
+  valve_found: Int = 0,   // There's a valve on it. That contests its removal, but not a reroute.
+  tee_at_start: Int = 0,  // There's a tee at its `from` end, which is drawn on the piece before.
+  disputes: List<Dispute> = [],
+}
 
 // A valve that's been removed keeps its row, so that a later report of it can be seen to conflict.
 // `reported` is the last revision in which someone said where it is, or that it's gone.
@@ -84,20 +89,14 @@ pub data FormerPipe { route: Route, fate: Fate, restored_as: Text? = none }
 // The name of the pipe that someone drew and that this one is, or is a piece of.
 pub fn line_of(pipe: Str) -> Str { pipe.cut('~').0 }
 
-// `ends` finds a pipe by its line and either of its ends. `joints` finds a pipe of no length, which
-// comes from a tee at the same point as another node, by either of its ends. `new_route` finds a
-// rerouted pipe by the one that replaced it.
-pub data PipeIndexes { ends: store.Index<(Text, Text)>, joints: store.Index<Text> }
-pub data FormerIndexes { ends: store.Index<(Text, Text)>, new_route: store.Index<Text> }
+// These find a pipe by its line and either of its ends.
+pub data PipeIndexes { ends: store.Index<(Text, Text)> }
+pub data FormerIndexes { ends: store.Index<(Text, Text)> }
 
 pub PipeIndexes is store.Indexes<Text, Pipe> {
   fn add_keys(edit self, name: Text, pipe: Pipe) {
     @ends.add((line_of(name), pipe.route.from))
     @ends.add((line_of(name), pipe.route.to))
-    if pipe.route.length == 0 {
-      @joints.add(pipe.route.from)
-      @joints.add(pipe.route.to)
-    }
   }
 }
 
@@ -105,7 +104,6 @@ pub FormerIndexes is store.Indexes<Text, FormerPipe> {
   fn add_keys(edit self, name: Text, former: FormerPipe) {
     @ends.add((line_of(name), former.route.from))
     @ends.add((line_of(name), former.route.to))
-    if former.fate is :rerouted(successor) { @new_route.add_unique(successor) }
   }
 }
 
@@ -236,33 +234,6 @@ pub fn Diagram.is_made_after(self, name: Str, revision: Int) -> Bool {
   @made_in.get(name) is some(made) and made > revision
 }
 
-// The pipe that was first drawn, from which this one has come by any splits and reroutes.
-pub fn Diagram.origin_of(self, pipe: Str) -> Text {
-  var line = Text(line_of(pipe))
-  while @former_pipes.find(it => it.new_route, line) is some((earlier, _)) {
-    line = line_of(earlier)
-  }
-
-  line
-}
-
-// Whether a tee has been put at the same point as the node, later than that revision, on a pipe of
-// that origin.
-pub fn Diagram.has_tee_after(self, node: Str, origin: Str, revision: Int) -> Bool {
-  var reached = Set.of([Text(node)]), waiting: List<Text> = [node]
-  while waiting.pop() is some(here) {
-    for row in @pipes.all_with_key(it => it.joints, here) {
-      if @origin_of(row.key()) != origin { continue }
-      if @is_made_after(row.key(), revision) { return true }
-      for end in [row.value().route.from, row.value().route.to] {
-        if reached.add(end) { waiting.push(end) }
-      }
-    }
-  }
-
-  false
-}
-
 // Whether a valve has come through a split in the same place and with the same disputes. One that's
 // at the tee gains a dispute.
 pub spec fn is_carried(was: Valve, now: Valve, pieces: Pieces) -> Bool {
@@ -314,6 +285,7 @@ pub fn Diagram.split(edit self, name: Str, at: Meters, node: Str) -> Pieces {
   @pipes.insert(pieces.second, Pipe {
     ..pipe,
     route: Route { from: node, to, length: length - at },
+    tee_at_start: 0,
   })
 
   @retire(name, :split(pieces))

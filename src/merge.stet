@@ -28,12 +28,9 @@ fn Author.missed_valve_on(self, name: Str) -> Bool {
   @before.pipes.get(name) is some(pipe) and pipe.valve_found > @base_revision
 }
 
-// Whether someone else has put a tee at that very point of the route, which is the pipe's own or is
-// replacing it. A point that's between its ends is left to `lineage.locate`, which sees the split.
-fn Author.missed_tee(self, diagram: Diagram, pipe: Str, route: Route, at: Meters) -> Bool {
-  at == 0 and @before.has_tee_after(route.from, diagram.origin_of(pipe), @base_revision)
-    or at == route.length
-      and @before.has_tee_after(route.to, diagram.origin_of(pipe), @base_revision)
+// Whether a tee that the author hadn't seen is at that point, though it's drawn on another piece.
+fn Author.missed_tee(self, pipe: Pipe, at: Meters) -> Bool {
+  at == 0 and pipe.tee_at_start > @base_revision
 }
 
 // Returns an outcome for each edit. If it fails, the diagram is half merged and must be dropped.

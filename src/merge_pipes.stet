@@ -128,6 +128,11 @@ fn reroute_pipe(edit diagram: Diagram, author: Author, reroute: ReroutePipe) -> 
     outcome = report_again(edit diagram, reroute.name)
   } else if is_uncontested(diagram, author, reroute.pipe) and (author.is_settling or not is_drawn) {
     draw_pipe(edit diagram, reroute.name, route)
+    if route.from == old_route.from {
+      tee_at_start = diagram.pipe(reroute.pipe).tee_at_start
+      _ = diagram.pipes.update(reroute.name, it => { it.tee_at_start = tee_at_start })
+    }
+
     if carry_valves(edit diagram, author, reroute) is some(reason) {
       outcome = Outcome { effect: :disputed, reason }
     }
@@ -189,9 +194,9 @@ fn has_contested_valve(diagram: Diagram, author: Author, pipe: Str) -> Bool {
 }
 
 fn confirm_pipe(edit diagram: Diagram, name: Str) -> Outcome {
-  route = known_route(diagram, name)
-  if not diagram.pipes.has(name) { fail Mistake.not_present }
-  diagram.pipes.put(name, Pipe { route, reported: diagram.revision, disputes: [] })
+  _ = known_route(diagram, name)
+  pipe = diagram.pipes.get(name) else fail Mistake.not_present
+  diagram.pipes.put(name, Pipe { ..pipe, reported: diagram.revision, disputes: [] })
   Outcome { effect: :applied }
 }
 

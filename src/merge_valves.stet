@@ -50,7 +50,7 @@ fn insert_valve(edit diagram: Diagram, author: Author, new: InsertValve) -> Outc
     :contested_removal
   } else if spot.doubt() is some(reason) {
     reason
-  } else if author.missed_tee(diagram, spot.pipe, diagram.pipe(spot.pipe).route, spot.at) {
+  } else if author.missed_tee(diagram.pipe(spot.pipe), spot.at) {
     :at_a_tee
   } else {
     none
@@ -63,7 +63,6 @@ fn insert_valve(edit diagram: Diagram, author: Author, new: InsertValve) -> Outc
 // Moves a pipe's valves to its new route. If that leaves any of them in doubt, it returns a reason.
 fn carry_valves(edit diagram: Diagram, author: Author, reroute: ReroutePipe) -> Reason? {
   old_length = diagram.pipe(reroute.pipe).route.length
-  new_route = diagram.pipe(reroute.name).route
   var doubt: Reason? = none
   for (name, valve) in diagram.valves_on(reroute.pipe) {
     measured = reroute.valves.first_where(it => it.name == name)?.at
@@ -73,7 +72,7 @@ fn carry_valves(edit diagram: Diagram, author: Author, reroute: ReroutePipe) -> 
       :estimated_place
     } else if author.missed_valve(name) {
       :two_places
-    } else if author.missed_tee(diagram, reroute.pipe, new_route, at) {
+    } else if author.missed_tee(diagram.pipe(reroute.name), at) {
       :at_a_tee
     } else {
       continue
@@ -87,10 +86,17 @@ fn carry_valves(edit diagram: Diagram, author: Author, reroute: ReroutePipe) -> 
 }
 
 // A new tee has landed on an older one that its author hadn't seen. It may be on any of the pieces
-// that meet there, and so on either side of a valve at the end of one.
+// that meet there, and so on either side of a valve at the end of one, or of one that's yet to
+// come.
 fn dispute_valves_beside(edit diagram: Diagram, tee: SplitPipe) {
+  claim diagram.keeps_pipes_of(old diagram)
+
   point = Area { stretches: [Stretch { pipe: tee.pipe, start: tee.at, end: tee.at }] }
   for Stretch { pipe, start, end } in point.current(diagram).area.stretches {
+    if start == 0 {
+      _ = diagram.pipes.update(pipe, it => { it.tee_at_start = diagram.revision })
+    }
+
     for (name, valve) in diagram.valves_on(pipe) {
       if valve.at == start or valve.at == end { diagram.dispute_valve(name, :at_a_tee) }
     }
