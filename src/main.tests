@@ -1,5 +1,5 @@
 // These tests run the real server on a simulated network, disk and clock.
-import json
+import json { Json }
 import tasks
 import server/access_test { Customer }
 import server/request_search
@@ -395,5 +395,93 @@ test "a work area is saved by the pipes that it's on now, which can't be too man
     expect eve.put("/plans/all", whole).text_at("error") == "area_too_large"
     _ = send(tom, "gone", 2, [sample.remove_pipe("P~1")])
     expect eve.put("/plans/all", whole).text_at("error") == "not_present"
+  })
+}
+
+// The well W1 feeds SEP by the pipe P1, which has the valve V1. The plans "sep" and "dig" close it.
+fn separator_field() -> (TestClient, TestClient) {
+  (tom, eve) = (hire("tom", "technician"), hire("eve", "engineer"))
+  nodes: List<Edit> = [node("W1", :well), node("SEP", :equipment), node("S2", :equipment)]
+  _ = send(tom, "survey", 0, nodes + [pipe("P1", "W1", "SEP", 1000), valve("V1", "P1", 20)])
+  expect eve.put("/plans/sep", sep_plan).text_at("review.status") == "valid"
+  expect eve.put("/plans/dig", dig_plan).text_at("review.status") == "valid"
+  (tom, eve)
+}
+
+const sep_plan = `{"work_area":{"nodes":["SEP"]},"valves":["V1"]}`
+const dig_plan = `{"work_area":{"stretches":[{"pipe":"P1","start":500,"end":600}]},"valves":["V1"]}`
+
+fn the_reroute() -> List<Edit> { [sample.reroute("P1", "R", "W1", "S2", 800, [("V1", 20)])] }
+
+fn the_tee() -> List<Edit> {
+  [split("P1", 400, "T"), node("W2", :well), pipe("P2", "W2", "T", 75)]
+}
+
+fn settle(engineer: TestClient, edits: List<Edit>) {
+  revision = engineer.get("/diagram").int_at("revision")
+  expect engineer.post("/settlements", markup("s{revision}", revision, edits)).status() == 201
+}
+
+data ShownPipe { name: Text, from: Text, to: Text, length: Distance, is_disputed: Bool }
+data ShownDiagram is Json { pipes: List<ShownPipe> }
+
+// The diagram's pipes, as in "R W1-S2 800.00 disputed".
+fn shown_pipes(client: TestClient) -> List<Text> {
+  json.decode<ShownDiagram>(client.get("/diagram").body).pipes.map(it => {
+    "{it.name} {it.from}-{it.to} {it.length}" + if it.is_disputed { " disputed" } else { "" }
+  })
+}
+
+const both_routes_with_tee: List<Text> = [
+  "P1~4 W1-T 400.00 disputed",
+  "P1~5 T-SEP 600.00 disputed",
+  "P2 W2-T 75.00",
+  "R~1 W1-T 320.00 disputed",
+  "R~2 T-S2 480.00 disputed",
+]
+
+test "a tee that arrives after a reroute brings the old route back, and is on both" with scenarios {
+  with_server(() => {
+    (tom, eve) = separator_field()
+    rerouted = eve.post(each("/markups", "/settlements"), markup("reroute", 1, the_reroute()))
+    expect rerouted.status() == 201
+    receipt = send(tom, "tee", 1, the_tee())
+    expect receipt.json_at("outcomes.0")
+      == `{"effect":"disputed","reason":"estimated_place","pipe":"R","at":320.00,`
+        + `"pieces":["R~1","R~2"]}`
+    expect receipt.json_at("invalidated_plans") == `["sep"]`
+    expect shown_pipes(tom) == both_routes_with_tee
+
+    expect send(hire("tia", "technician"), "tee", 1, the_tee()).status() == 201
+    expect shown_pipes(tom) == both_routes_with_tee
+  })
+}
+
+test "an engineer who keeps the old route keeps the well that was teed into it" with scenarios {
+  with_server(() => {
+    (tom, eve) = separator_field()
+    _ = send(tom, "reroute", 1, the_reroute())
+    _ = send(tom, "tee", 1, the_tee())
+    settle(eve, [
+      sample.remove_pipe("R~1"),
+      sample.remove_pipe("R~2"),
+      confirm_pipe("P1~4"),
+      confirm_pipe("P1~5"),
+      valve("V1", "P1~4", 20),
+    ])
+
+    plan = eve.get("/plans/sep")
+    expect plan.text_at("review.status") == "invalid"
+    expect plan.json_at("review.open_path.nodes") == `["W2","T","SEP"]`
+  })
+}
+
+test "a tee and a reroute that arrive together leave the separator's plan invalid" with scenarios {
+  with_server(() => {
+    (tom, eve) = separator_field()
+    (crew, trips) = ([tom, eve], [the_reroute(), the_tee()])
+    _ = simulate(only: [], () => tasks.map_index(2, i => send(crew[i], "trip", 1, trips[i])))
+    expect eve.get("/plans/sep").text_at("review.status") == "invalid"
+    expect shown_pipes(tom).filter(it => not it.ends_with("disputed")) == ["P2 W2-T 75.00"]
   })
 }
