@@ -348,6 +348,66 @@ test "a well that's teed in offline has an open path to everywhere that its tee 
   }
 }
 
+// The pieces that a pipe's own route is drawn as, in order. Some may have left the diagram.
+fn own_pieces(diagram: Diagram, pipe: Str) -> List<Text> {
+  former = diagram.former_pipes.get(pipe) else return [pipe]
+  if former.fate is :split(pieces) {
+    return own_pieces(diagram, pieces.first) + own_pieces(diagram, pieces.second)
+  }
+
+  own_pieces(diagram, former.restored_as else return [pipe])
+}
+
+// How far along a pipe's own route the tee is, if the piece that ends there is in the diagram.
+fn distance_to(diagram: Diagram, pipe: Str, tee: Str) -> Distance? {
+  var distance: Distance = 0
+  for name in own_pieces(diagram, pipe) {
+    route = try diagram.route_of(name)
+    distance += route.length
+    if route.to == tee and diagram.pipes.has(name) { return distance }
+  }
+
+  none
+}
+
+test "a tee is drawn where it was measured, whatever has become of its pipe" (
+  trips: List<Trip>,
+  has_past: Bool,
+  revision: Pick,
+  pick: Pick,
+  along: Along,
+) {
+  all = if has_past { revisions(trips, field_with_past()) } else { revisions(trips) }
+  seen = all[revision % all.size]
+  name = seen.pipes.all().keys().get(pick % max(seen.pipes.size(), 1)) else return
+  at = Distance.units(seen.pipe(name).route.length.units * along / 9)
+  after = merged(all[all.size - 1], seen.revision, [split(name, at, "NEW")], :correction)
+  expect after is some(diagram) and distance_to(diagram, name, "NEW") == at
+}
+
+test "when a tee and a reroute of its pipe cross, all of both routes stays, disputed" (
+  trips: List<Trip>,
+  pick: Pick,
+  along: Along,
+  is_settlement: Bool,
+) {
+  all = revisions(trips)
+  seen = all[all.size - 1]
+  name = seen.pipes.all().keys().get(pick % max(seen.pipes.size(), 1)) else return
+  route = seen.pipe(name).route
+  tee = split(name, Distance.units(route.length.units * along / 9), "NEW")
+  reroute = sample.reroute(name, "DETOUR", route.from, "J", 12)
+
+  // A settlement has to be on the latest revision, so it can only come first.
+  first_kind: MarkupKind = if is_settlement { :settlement } else { :correction }
+  (first, second) = each((tee, reroute), (reroute, tee))
+  var diagram = merged(seen, seen.revision, [first], first_kind) else panic("it was refused")
+  diagram = merged(diagram, seen.revision, [second], :correction) else panic("it was refused")
+  for piece in own_pieces(diagram, name) + own_pieces(diagram, "DETOUR") {
+    expect diagram.pipes.get(piece)?.disputes.is_empty() == false
+  }
+}
+
 test "a valve that has left the diagram isn't trusted on the word of anyone who missed that" (
   trips: List<Trip>,
   theirs: Wish,
