@@ -2,16 +2,12 @@
 
 ## Open questions
 SPEC.md is a brief, so these were decided here. Where it mattered, the choice is the one that shows
-fewer plans as valid, apart from the first two.
+fewer plans as valid, apart from the first.
 
 - **Is any data from the first release still in use?** An old route that came back under that release
   isn't linked to its pipe, so a plan for a stretch of that pipe **can be shown as valid with gas in
   the old route.** That release may have drawn several copies, and nothing links them now. If there's
   such data, save those plans again with the old route (such as `P1~7`) in their work area.
-- **Does an offline tee contest a reroute?** Only if it arrives first, and then both routes stay,
-  disputed. If it arrives second it's moved to the new route, which is disputed, and the old one stays
-  out. So a plan at the end that the reroute left is valid in one order and invalid in the other. The
-  alternative is to bring the old route back for every such tee.
 - **Is an undisputed valve on a disputed pipe trusted?** No. If a pipe's route or its tees are in
   doubt, so is what its valves separate, and they count as open.
 - **May one technician's word remove a pipe?** Yes, unless it's disputed or someone else has
@@ -47,6 +43,8 @@ fewer plans as valid, apart from the first two.
    settles it.
 6. A markup that was acknowledged is never lost, and is merged whole and only once.
 7. Merging invents no pipe. No part of a pipe that someone drew is in the diagram twice.
+8. When a tee and a reroute of its pipe cross, both routes stay in the diagram, disputed, whichever
+   arrives first, until an engineer settles it.
 
 ## Other rules
 ### Merging
@@ -65,9 +63,12 @@ fewer plans as valid, apart from the first two.
   same point as a tee that its author hadn't seen, the valve is disputed (`at_a_tee`), on whichever
   piece it is. Two tees there get a pipe of no length between them.
 - A valve on a pipe that's been rerouted goes the same share of the way along the new route, and is
-  disputed (`estimated_place`). So is each valve that a reroute doesn't list. A tee is placed in the
-  same way, and disputes the whole new route. If the old one has ever come back, it disputes all of
-  that too, including any part that's been removed since.
+  disputed (`estimated_place`). So is each valve that a reroute doesn't list. Such a valve doesn't
+  contest the reroute.
+- A tee on a pipe that's been rerouted does, whoever made the reroute. It's placed on the new route as
+  a valve is, which is what its outcome gives, and it's also drawn on the old route, where it was
+  measured. All of both routes comes back, disputed (`estimated_place`), including any part that's
+  been removed since. A tee that arrives before the reroute is only on the old route.
 - A valve that's reported in a second place stays in the first, disputed (`two_places`). A tee that
   has two places along one pipe is drawn in both, and what's left of the pipe between them is
   disputed. A tee on two different pipes just joins them.
@@ -76,7 +77,7 @@ fewer plans as valid, apart from the first two.
   technician's reroute to a pipe that's already drawn beside the old one. An engineer settles that by
   removing one of them, and not by rerouting.
 - The old route of a rerouted pipe comes back, under a name such as `P1~7`, when the pipe is disputed
-  or drawn again. Later disputes go to that same pipe.
+  or drawn again, or a tee is measured on it. Later disputes go to that same pipe.
 - A removal only disputes its pipe or valve (`contested_removal`) if that's already disputed, or
   someone has reported on it since. For a pipe, the same goes if that's true of one of its valves,
   if it's been split or rerouted, or if a valve has been found on it, wherever that valve is now.

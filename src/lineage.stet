@@ -7,14 +7,13 @@ import ./trails {
 
 // Where a point is now. Its pipe may have been removed.
 // If the point's pipe was rerouted, it's only known to be somewhere on `estimated_along`, which is
-// the pipe that the first such reroute made, or on that reroute's `old_route` if that has come
-// back.
+// the pipe that the first such reroute made. `before_reroute` is where it was until then.
 pub data Spot {
   pipe: Text,
   at: Meters,
   is_at_tee: Bool = false,
   estimated_along: Text? = none,
-  old_route: Text? = none,
+  before_reroute: Point? = none,
 }
 
 // Why a valve that's put there has to be disputed.
@@ -69,13 +68,14 @@ pub fn locate(diagram: Diagram, pipe: Str, at: Meters) -> Spot {
         spot = Spot { ..spot, pipe: piece, at: at_on_piece, is_at_tee }
       }
       :rerouted(successor) => {
+        if spot.estimated_along is none {
+          spot.estimated_along = successor
+          spot.before_reroute = Point { pipe: spot.pipe, at: spot.at }
+        }
+
         route = diagram.route_of(successor) else panic("a pipe's name is kept for good")
         spot.at = scale(spot.at, former.route.length, route.length)
         spot.pipe = successor
-        if spot.estimated_along is none {
-          spot.estimated_along = successor
-          spot.old_route = former.restored_as
-        }
       }
       :removed => break
     }

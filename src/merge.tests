@@ -388,6 +388,21 @@ test "a tee on a rerouted pipe puts all of its valves in doubt" {
   expect diagram.valve("V") is some(found) and diagram.is_disputed(found)
 }
 
+test "a tee is drawn on an old route whose own reroute it contests too" {
+  var diagram = small_field()
+  _ = merge(edit diagram, 1, [reroute("P", "R", "W", "J", 10), sample.dispute_pipe("P")])
+  _ = merge(edit diagram, 2, [reroute("P~1", "Q", "J", "S", 100)], :settlement)
+  expect merge(edit diagram, 1, [split("P", 400, "T")])[0].pieces == ["R~2", "R~3"]
+  expect pipes_of(diagram).map(it => Text(it.cut_last(' ').0)) == [
+    "P~7 W-T 400.00",
+    "P~8 T-S 600.00",
+    "Q~5 J-T 40.00",
+    "Q~6 T-S 60.00",
+    "R~2 W-T 4.00 challenged",
+    "R~3 T-J 6.00 challenged",
+  ]
+}
+
 test "two reroutes of one pipe leave both routes and the old one, disputed" {
   var diagram = small_field()
   merge_in_each_order(edit diagram, reroute("P", "Q", "J", "S", 5), reroute("P", "R", "W", "J", 6))

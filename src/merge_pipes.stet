@@ -45,19 +45,41 @@ fn draw_pipe(edit diagram: Diagram, name: Str, route: Route) {
   diagram.pipes.insert(name, Pipe { route, reported: diagram.revision })
 }
 
-fn split_pipe(edit diagram: Diagram, split: SplitPipe) -> Outcome {
-  // A new tee is just where it was measured, or else the pipe on both sides of it is disputed.
-  claim if succeeds and result.pieces is some([first, second]) {
-    result.pipe is some(pipe)
-      and result.at is some(at)
-      and diagram.pipes.row(first) is some(before)
-      and diagram.pipes.row(second) is some(after)
+// A new tee is just where it was measured, or else the pipe on both sides of it is disputed.
+spec fn is_placed(was: Diagram, now: Diagram, split: SplitPipe, outcome: Outcome) -> Bool {
+  if outcome.pieces is some([first, second]) {
+    outcome.pipe is some(pipe)
+      and outcome.at is some(at)
+      and now.pipes.row(first) is some(before)
+      and now.pipes.row(second) is some(after)
       and before.route.length == at
       and before.route.to == split.node
       and after.route.from == split.node
-      and (is_same_point(old diagram, Point { pipe: split.pipe, at: split.at }, Point { pipe, at })
-        or diagram.has_disputed_pipe(first) and diagram.has_disputed_pipe(second))
+      and (is_same_point(was, Point { pipe: split.pipe, at: split.at }, Point { pipe, at })
+        or now.has_disputed_pipe(first) and now.has_disputed_pipe(second))
   }
+}
+
+// A tee that's measured on a rerouted pipe contests the reroute. So it's drawn on the old route
+// too, which may have been rerouted in its turn. The outcome says where it is on the new one.
+fn split_pipe(edit diagram: Diagram, split: SplitPipe) -> Outcome {
+  claim if succeeds { is_placed(old diagram, diagram, split, result) }
+
+  (outcome, spot) = draw_tee(edit diagram, split)
+  var measured = spot.before_reroute
+  while measured is some(Point { pipe, at }) {
+    old_route = diagram.former_pipes.get(pipe)?.restored_as else diagram.restore_old_route(pipe)
+    dispute_family(edit diagram, old_route, :estimated_place)
+    (_, on_old_route) = draw_tee(edit diagram, SplitPipe { pipe: old_route, at, node: split.node })
+    measured = on_old_route.before_reroute
+  }
+
+  outcome
+}
+
+// Puts the tee on the one pipe that its point leads to, and also returns that spot.
+fn draw_tee(edit diagram: Diagram, split: SplitPipe) -> (Outcome, Spot) {
+  claim if succeeds { is_placed(old diagram, diagram, split, result.0) }
 
   spot = find_spot(diagram, split.pipe, split.at)
   var doubt = restore_if_removed(edit diagram, spot.pipe)
@@ -68,20 +90,13 @@ fn split_pipe(edit diagram: Diagram, split: SplitPipe) -> Outcome {
     dispute_family(edit diagram, new_route, :estimated_place)
   }
 
-  // It may really be on the old route, if that has come back. It takes all of that route to join
-  // the tee to the place where it was measured.
-  if spot.old_route is some(old_route) { dispute_family(edit diagram, old_route, :estimated_place) }
-
   prove if spot.estimated_along is not none { diagram.has_disputed_pipe(spot.pipe) }
 
   sides = lineage.find_node(diagram, spot, split.node)
   if joined_to_node(diagram, spot, sides) is some(between) {
     for each in between + [spot.pipe] { note_report(edit diagram, each) }
-    return if doubt is none {
-      Outcome { effect: :unchanged }
-    } else {
-      landed(split.pipe, spot, doubt)
-    }
+    if doubt is none { return (Outcome { effect: :unchanged }, spot) }
+    return (landed(split.pipe, spot, doubt), spot)
   }
 
   if spot.is_at_tee { dispute_valves_beside(edit diagram, split) }
@@ -98,7 +113,7 @@ fn split_pipe(edit diagram: Diagram, split: SplitPipe) -> Outcome {
     dispute_present(edit diagram, between + [pieces.second], :two_places)
   }
 
-  Outcome { ..landed(split.pipe, spot, doubt), pieces: [pieces.first, pieces.second] }
+  (Outcome { ..landed(split.pipe, spot, doubt), pieces: [pieces.first, pieces.second] }, spot)
 }
 
 // If the node is already at that spot, returns the pipes of no length that lead to it, which come

@@ -173,7 +173,9 @@ test "a plan isn't valid while gas gets to its stretch of an old route" {
 test "a plan isn't valid once an offline edit finds a tee on its old route" {
   var diagram = both_routes_confirmed(20)
   _ = merge.merge(edit diagram, 1, [split("P", 300, "T")])
-  expect not diagram.pipe("P~1").disputes.is_empty() and status_of_weld(diagram) == :invalid
+  expect sample.pipes_of(diagram).filter(it => it.starts_with("P~"))
+    == ["P~4 W-T 300.00 estimated_place", "P~5 T-S 700.00 estimated_place"]
+  expect status_of_weld(diagram) == :invalid
 }
 
 test "a plan isn't valid once a well is teed into its old route, even if part of that is gone" {
