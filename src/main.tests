@@ -485,3 +485,61 @@ test "a tee and a reroute that arrive together leave the separator's plan invali
     expect shown_pipes(tom).filter(it => not it.ends_with("disputed")) == ["P2 W2-T 75.00"]
   })
 }
+
+// P1 comes back as P1~1, and Eve keeps that instead of R.
+fn reject_reroute(tom: TestClient, eve: TestClient) {
+  expect send(tom, "doubt", 1, [sample.dispute_pipe("P1")]).status() == 201
+  settle(eve, [sample.remove_pipe("R"), confirm_pipe("P1~1"), valve("V1", "P1~1", 20)])
+}
+
+fn field_with_rejected_reroute() -> (TestClient, TestClient) {
+  (tom, eve) = separator_field()
+  expect send(tom, "reroute", 1, the_reroute()).status() == 201
+  reject_reroute(tom, eve)
+  (tom, eve)
+}
+
+const dig_on_old_route = `{"pipe":"P1~1","start":500.00,"end":600.00}`
+const dig_on_new_route = `{"pipe":"R","start":0.00,"end":800.00}`
+
+test "a plan's stretch is on the old route alone once the reroute is rejected" with scenarios {
+  with_server(() => {
+    (_, eve) = field_with_rejected_reroute()
+    plan = eve.get("/plans/dig")
+    expect plan.text_at("review.status") == "valid" and plan.json_at("invalidated_by") == "null"
+    expect plan.json_at("review.current_area.stretches") == "[{dig_on_old_route}]"
+    expect plan.json_at("review.removed_pipes") == "[]"
+    expect eve.put("/plans/new", dig_plan).json_at("review") == plan.json_at("review")
+  })
+}
+
+test "an offline valve or tee leaves a rejected reroute out" with scenarios {
+  with_server(() => {
+    (tom, eve) = field_with_rejected_reroute()
+    expect send(tom, "valve", 1, [valve("V2", "P1", 950)]).json_at("outcomes.0")
+      == `{"effect":"relocated","pipe":"P1~1","at":950.00}`
+    expect send(tom, "tee", 1, the_tee()).text_at("outcomes.0.effect") == "relocated"
+    expect shown_pipes(tom) == ["P1~2 W1-T 400.00", "P1~3 T-SEP 600.00", "P2 W2-T 75.00"]
+    expect tom.get("/disputes").int_at("valves.size") == 0
+    sep = eve.get("/plans/sep")
+    expect sep.text_at("review.status") == "invalid"
+    expect sep.json_at("review.replacement") == `["V2"]`
+
+    // The stretch is now lost with its piece of the old route.
+    settle(eve, [sample.remove_pipe("P1~3")])
+    dig = eve.get("/plans/dig")
+    expect dig.text_at("review.status") == "invalid"
+    expect dig.json_at("review.removed_pipes") == `["P1~3"]`
+  })
+}
+
+test "a valve that's found on a rejected route itself brings it back" with scenarios {
+  with_server(() => {
+    (tom, eve) = field_with_rejected_reroute()
+    _ = send(tom, "valve", 2, [valve("V3", "R", 100)])
+    expect shown_pipes(tom) == ["P1~1 W1-SEP 1000.00", "R W1-S2 800.00 disputed"]
+    dig = eve.get("/plans/dig")
+    expect dig.text_at("review.status") == "invalid"
+    expect dig.json_at("review.current_area.stretches") == "[{dig_on_new_route},{dig_on_old_route}]"
+  })
+}
