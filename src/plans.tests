@@ -69,7 +69,8 @@ fn Ground.is_safe(self, closed: Int) -> Bool {
 fn meters(whole: Int) -> Meters { Distance.units(whole * 100) }
 
 // Each valve and tee is found by a different technician, who only knows the first revision.
-fn Ground.survey(self, seed: u64) -> Diagram {
+// With `has_detours`, a reroute is reported and rejected before each of their markups.
+fn Ground.survey(self, seed: u64, has_detours: Bool) -> Diagram {
   var first = List.filled_by(node_count, n => node("N{n}", if n < 2 { :well } else { :junction }))
   for line, (from, to) in @lines {
     first.push(pipe("L{line}", "N{from}", "N{to}", meters(length)))
@@ -90,7 +91,15 @@ fn Ground.survey(self, seed: u64) -> Diagram {
   var diagram = Diagram(), rng = random.new(seed)
   _ = merge.merge(edit diagram, 0, first)
   rng.shuffle(edit markups)
-  for edits in markups { _ = merge.merge(edit diagram, 1, edits) }
+  for edits in markups {
+    pipes = diagram.pipes.all().keys()
+    if has_detours {
+      sample.reject_detour(edit diagram, pipes[rng.below(pipes.size)])
+    }
+
+    _ = merge.merge(edit diagram, 1, edits)
+  }
+
   diagram
 }
 
@@ -120,7 +129,7 @@ test "a review agrees with the ground, in whatever order the markups arrived" (
   ground: Ground,
   seed: u64,
 ) {
-  diagram = ground.survey(seed)
+  diagram = ground.survey(seed, has_detours: each(false, true))
   expect diagram.pipes.all().values().sum(it => it.route.length.units)
     == meters(pipe_count * length + ground.tees.size).units
 

@@ -51,6 +51,18 @@ pub fn small_field() -> Diagram {
   diagram
 }
 
+// Has a pipe rerouted and disputed, and an engineer keep just its old route. So on the ground,
+// nothing has changed. It leaves alone a pipe with valves or disputes, which that would end.
+pub fn reject_detour(edit diagram: Diagram, name: PipeName) {
+  if not diagram.valves_on(name).is_empty() or not diagram.pipe(name).disputes.is_empty() { return }
+  (from, detour) = (diagram.pipe(name).route.from, "D{diagram.revision}")
+  proposed = [reroute(name, detour, from, from, 7), dispute_pipe(name)]
+  _ = merge.merge(edit diagram, diagram.revision, proposed)
+  old_route = diagram.former_pipes.get(name)?.restored_as else panic("it didn't come back")
+  settled = [remove_pipe(detour), confirm_pipe(old_route)]
+  _ = merge.merge(edit diagram, diagram.revision, settled, :settlement)
+}
+
 // The pipes in the order of their names, with any disputes, as in "P W-S 1000.00".
 pub fn pipes_of(diagram: Diagram) -> List<Text> {
   diagram.pipes.all().map(row => {

@@ -408,6 +408,59 @@ test "when a tee and a reroute of its pipe cross, all of both routes stays, disp
   }
 }
 
+// A pipe, and all that has been drawn in its place.
+fn descendants(diagram: Diagram, pipe: Str) -> List<Text> {
+  former = diagram.former_pipes.get(pipe) else return [pipe]
+  var heirs: List<Text> = match former.fate {
+    :split(pieces) => [pieces.first, pieces.second]
+    :rerouted(new_route) => [new_route]
+    :removed => []
+  }
+
+  if former.restored_as is some(old_route) { heirs.push(old_route) }
+  [Text(pipe)] + heirs.flat_map(heir => descendants(diagram, heir))
+}
+
+// All that has come from the new route of each rejected reroute.
+fn rejected_pipes(diagram: Diagram) -> List<Text> {
+  var found = List<Text>()
+  for (name, former) in diagram.former_pipes.all().to_list() {
+    :rerouted(new_route) = former.fate else continue
+    new_pipes = descendants(diagram, new_route)
+    has_old_route = own_pieces(diagram, name).any(it => diagram.pipes.has(it))
+    if has_old_route and not new_pipes.any(it => diagram.pipes.has(it)) { found.append(new_pipes) }
+  }
+
+  found
+}
+
+test "nothing that's measured on another pipe gets onto a rejected route" (
+  trips: List<Trip>,
+  has_past: Bool,
+  picks: [Pick; 2],
+  along: Along,
+) {
+  all = if has_past { revisions(trips, field_with_past()) } else { revisions(trips) }
+  var before = copy all[all.size - 1]
+  for pick in picks {
+    pipes = before.pipes.all().keys()
+    if not pipes.is_empty() { sample.reject_detour(edit before, pipes[pick % pipes.size]) }
+  }
+
+  rejected = rejected_pipes(before)
+  for (name, former) in before.former_pipes.all().to_list() {
+    if rejected.has(name) { continue }
+    whole = Area { stretches: [Stretch { pipe: name, start: 0, end: former.route.length }] }
+    expect not whole.current(before).removed.any(it => rejected.has(it))
+
+    at = Distance.units(former.route.length.units * along / 9)
+    for finding in [split(name, at, "NEW"), valve("NEW", name, at)] {
+      after = merged(before, before.revision, [finding], :correction) else panic("it was refused")
+      expect not rejected.any(it => after.pipes.has(it))
+    }
+  }
+}
+
 test "a valve that has left the diagram isn't trusted on the word of anyone who missed that" (
   trips: List<Trip>,
   theirs: Wish,
