@@ -23,8 +23,6 @@ fewer plans as valid, apart from the first.
   they saw, or send a second markup once they have the receipt.
 - **Does an invalidated plan need approving again?** No. It's valid again as soon as the diagram
   shows it to be.
-- **Where does an offline valve go if an engineer has rejected the reroute?** Still on the new route,
-  which comes back disputed. The alternative is to put it just where it was measured, on the old one.
 - **May a plan's name be used again?** Yes, and its `version` starts again at 1. So someone who read
   the deleted plan can replace the new one without being told.
 - **Are members trusted not to fill the store?** Yes. Nodes, valves' names and markups are kept for
@@ -45,6 +43,8 @@ fewer plans as valid, apart from the first.
 7. Merging invents no pipe. No part of a pipe that someone drew is in the diagram twice.
 8. When a tee and a reroute of its pipe cross, both routes stay in the diagram, disputed, whichever
    arrives first, until an engineer settles it.
+9. No part of my work area is quietly dropped. If the pipe that it's on is gone, my plan is invalid
+   and says so.
 
 ## Other rules
 ### Merging
@@ -69,6 +69,11 @@ fewer plans as valid, apart from the first.
   a valve is, which is what its outcome gives, and it's also drawn on the old route, where it was
   measured. All of both routes comes back, disputed (`estimated_place`), including any part that's
   been removed since. A tee that arrives before the reroute is only on the old route.
+- A reroute is *rejected* while some of its old route is in the diagram, and nothing of its new route,
+  or of what that became, is. For that long, a valve, a tee or a plan's stretch that's measured on the
+  rerouted pipe is on the old route alone, by the usual rules for that route and its pieces. That
+  comes before the two rules above, and goes for a removed valve that a dispute brings back. The new
+  route still comes back if an edit names it, or disputes, redraws or reroutes the rerouted pipe.
 - A valve that's reported in a second place stays in the first, disputed (`two_places`). A tee that
   has two places along one pipe is drawn in both, and what's left of the pipe between them is
   disputed. A tee on two different pipes just joins them.
@@ -92,7 +97,8 @@ fewer plans as valid, apart from the first.
 ### Plans
 - A valve inside a work area, or exactly at the end of a stretch, doesn't isolate it.
 - A stretch of a pipe that's rerouted grows to cover the whole new route. If the old route comes
-  back, the stretch is on that as well, for as long as it's in the diagram.
+  back, the stretch is on that as well, for as long as it's in the diagram. While the reroute is
+  rejected, it's only on the old route, and is lost if its piece of that is removed.
 - A plan whose area was on a removed pipe gets no replacement list. Its engineer has to say where the
   work is now.
 - A plan stays valid if it doesn't need the valves that have become unusable.

@@ -1,6 +1,7 @@
 // A plan's work area.
 import json { Json }
 import ./diagram { Diagram, FormerPipe, Meters, Pieces }
+import ./lineage
 import ./trails { fate_of, is_direct, is_rerouted_to, is_restored_to, is_split_to, is_trail, Point }
 
 // Part of a pipe, including both ends. So a valve at either of those is inside the work area.
@@ -37,8 +38,9 @@ pub spec fn CurrentArea.covers(self, diagram: Diagram, saved: Area) -> Bool {
   }
 }
 
-// A stretch that's still to be followed. If it's on an old route that has come back, the new route
-// stands for it too, so the area doesn't lose it if it's removed.
+// A stretch that's still to be followed. If it's on an old route that has come back, and the
+// reroute isn't rejected, the new route stands for it too. So the area doesn't lose it if it's
+// removed.
 data Lead { stretch: Stretch, is_on_old_route: Bool = false }
 
 // Whether the lead has that step of the trail, and would report the trail's end if it's removed.
@@ -109,6 +111,11 @@ fn Lead.push_heirs(self, diagram: Diagram, former: FormerPipe, edit waiting: Lis
   match former.fate {
     :removed => {}
     :rerouted(successor) => {
+      if lineage.kept_route(diagram, @stretch.pipe) is some(pipe) {
+        waiting.push(Lead { ..self, stretch: Stretch { pipe, start, end } })
+        return
+      }
+
       if former.restored_as is some(pipe) {
         waiting.push(Lead { stretch: Stretch { pipe, start, end }, is_on_old_route: true })
       }

@@ -31,12 +31,27 @@ test "a stretch is also on an old route that has come back" {
     == [Stretch { pipe: "R", start: 0, end: 70 }, Stretch { pipe: "P~1", start: 100, end: 500 }]
 }
 
-test "a stretch is lost with its new route, but not with its old one" {
+test "a stretch is on the route that an engineer keeps, and is lost if they keep neither" {
   var diagram = small_field()
   _ = merge.merge(edit diagram, 1, [reroute("P", "R", "W", "J", 70), dispute_pipe("P")])
-  (gone, lost) = each(("R", true), ("P~1", false))
-  _ = merge.merge(edit diagram, 2, [remove_pipe(gone)], :settlement)
+  (gone, kept, lost): (List<Edit>, List<Text>, List<Text>) = each(
+    ([remove_pipe("R")], ["P~1"], []),
+    ([remove_pipe("P~1")], ["R"], []),
+    ([remove_pipe("R"), remove_pipe("P~1")], [], ["R"]),
+    // The reroute isn't rejected while its new route lives on in another, or its old one doesn't.
+    ([reroute("R", "Q", "W", "S", 5)], ["Q", "P~1"], []),
+    ([remove_pipe("R"), reroute("P~1", "Q", "W", "J", 5)], ["Q"], ["R"]),
+  )
+
+  _ = merge.merge(edit diagram, 2, gone, :settlement)
   current = Area { stretches: [Stretch { pipe: "P", start: 100, end: 500 }] }.current(diagram)
-  expect current.removed.size == if lost { 1 } else { 0 }
-  expect current.area.stretches.size == 1
+  expect current.area.stretches.map(it => it.pipe) == kept and current.removed == lost
+}
+
+test "a stretch is lost with a piece of its new route, while another is left" {
+  var diagram = small_field()
+  _ = merge.merge(edit diagram, 1, [reroute("P", "R", "W", "J", 70), split("P", 900, "T")])
+  _ = merge.merge(edit diagram, 2, [remove_pipe("R~1")], :settlement)
+  current = Area { stretches: [Stretch { pipe: "P", start: 100, end: 500 }] }.current(diagram)
+  expect current.removed == ["R~1"]
 }

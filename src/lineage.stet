@@ -1,13 +1,14 @@
 // Follows a pipe that someone named to the pipes that have since replaced it.
 import ./diagram { Diagram, Meters, line_of, Reason, Route, scale }
 import ./trails {
-  comes_from, has_heirs_of, has_its_heirs, has_no_heirs, is_all_splits, is_same_point, is_trail,
-  joins, may_be_at, Point, Way,
+  comes_from, has_heirs_of, has_its_heirs, has_no_heirs, has_standing_heirs, is_any_left, is_exact,
+  is_rejected, is_same_point, is_trail, joins, may_be_at, Point, stands_for, Way,
 }
 
 // Where a point is now. Its pipe may have been removed.
-// If the point's pipe was rerouted, it's only known to be somewhere on `estimated_along`, which is
-// the pipe that the first such reroute made. `before_reroute` is where it was until then.
+// If the point's pipe was rerouted, and that isn't rejected, it's only known to be somewhere on
+// `estimated_along`, which is the pipe that the first such reroute made. `before_reroute` is where
+// it was until then.
 pub data Spot {
   pipe: Text,
   at: Meters,
@@ -41,7 +42,7 @@ pub fn locate(diagram: Diagram, pipe: Str, at: Meters) -> Spot {
     is_same_point(diagram, Point { pipe, at }, result.point())
   }
 
-  claim if result.estimated_along is some(route) { comes_from(diagram, result.pipe, route) }
+  claim if result.estimated_along is some(route) { stands_for(diagram, result.pipe, route) }
 
   // Unless it says that it's in doubt, there's nowhere else that the point could be.
   claim every trail: List<Point> {
@@ -54,7 +55,7 @@ pub fn locate(diagram: Diagram, pipe: Str, at: Meters) -> Spot {
   spec var way = Way { points: [spot.point()] }
   while diagram.former_pipes.get(spot.pipe) is some(former) {
     invariant joins(way.points, Point { pipe, at }, spot.point()) and is_trail(diagram, way.points)
-    invariant if spot.estimated_along is none { is_all_splits(diagram, way.points) }
+    invariant if spot.estimated_along is none { is_exact(diagram, way.points) }
     invariant every trail: List<Point> {
       if spot.is_sure() and is_whole_trail(diagram, trail, Point { pipe, at }) {
         way.points.size <= trail.size and trail[way.points.size - 1] == spot.point()
@@ -67,7 +68,9 @@ pub fn locate(diagram: Diagram, pipe: Str, at: Meters) -> Spot {
         is_at_tee = spot.is_at_tee or spot.at == pieces.at
         spot = Spot { ..spot, pipe: piece, at: at_on_piece, is_at_tee }
       }
-      :rerouted(successor) => {
+      :rerouted(successor) => if kept_route(diagram, spot.pipe) is some(old_route) {
+        spot.pipe = old_route
+      } else {
         if spot.estimated_along is none {
           spot.estimated_along = successor
           spot.before_reroute = Point { pipe: spot.pipe, at: spot.at }
@@ -86,22 +89,62 @@ pub fn locate(diagram: Diagram, pipe: Str, at: Meters) -> Spot {
   spot
 }
 
+// Returns the old route of a pipe whose reroute is rejected, and otherwise none.
+pub fn kept_route(diagram: Diagram, pipe: Str) -> Text? {
+  claim (result is not none) == is_rejected(diagram, pipe)
+  claim if result is not none { result == diagram.former_pipes.row(pipe)?.restored_as }
+
+  former = try diagram.former_pipes.get(pipe)
+  :rerouted(new_route) = former.fate else return none
+  old_route = try former.restored_as
+  is_kept = has_any_left(diagram, old_route, with_new_routes: false)
+    and not has_any_left(diagram, new_route, with_new_routes: true)
+  if is_kept { old_route } else { none }
+}
+
+// Whether the pipe, or any that has come from it, is in the diagram. It stops at the first, since
+// a line may have thousands of pieces.
+fn has_any_left(diagram: Diagram, pipe: Str, with_new_routes: Bool) -> Bool {
+  claim result == is_any_left(diagram, pipe, with_new_routes)
+
+  if diagram.pipes.has(pipe) { return true }
+  var gone: List<Text> = [pipe]
+  while gone.pop() is some(name) {
+    next = heirs(diagram, name, with_new_routes)
+    if next.any(heir => diagram.pipes.has(heir)) { return true }
+    gone.append(next)
+  }
+
+  false
+}
+
+// The pipes that were drawn in this one's place.
+fn heirs(diagram: Diagram, pipe: Str, with_new_route: Bool) -> List<Text> {
+  claim every pipes: List<Text> {
+    has_heirs_of(diagram, pipes, pipe, with_new_route) == every heir in result { pipes.has(heir) }
+  }
+
+  former = diagram.former_pipes.get(pipe) else return []
+  var found = List<Text>()
+  match former.fate {
+    :split(pieces) => found.append([pieces.first, pieces.second])
+    :rerouted(successor) => if with_new_route { found.push(successor) }
+    :removed => {}
+  }
+
+  if former.restored_as is some(old_route) { found.push(old_route) }
+  found
+}
+
 // The pipe and all that have come from it, whether or not they're still in the diagram.
-pub fn family(diagram: Diagram, pipe: Str) -> List<Text> {
-  claim result.has(pipe) and has_its_heirs(diagram, result)
+pub fn family(diagram: Diagram, pipe: Str, with_rejected: Bool = true) -> List<Text> {
+  claim result.has(pipe) and has_standing_heirs(diagram, result)
+  claim if with_rejected { has_its_heirs(diagram, result, with_new_routes: true) }
 
   var found: List<Text> = [pipe], at = 0
   while at < found.size {
-    if diagram.former_pipes.get(found[at]) is some(former) {
-      match former.fate {
-        :split(pieces) => found.append([pieces.first, pieces.second])
-        :rerouted(successor) => found.push(successor)
-        :removed => {}
-      }
-
-      if former.restored_as is some(old_route) { found.push(old_route) }
-    }
-
+    with_new_route = with_rejected or kept_route(diagram, found[at]) is none
+    found.append(heirs(diagram, found[at], with_new_route))
     at += 1
   }
 

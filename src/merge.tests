@@ -403,6 +403,32 @@ test "a tee is drawn on an old route whose own reroute it contests too" {
   ]
 }
 
+test "disputing, redrawing or rerouting a pipe brings back its rejected reroute" {
+  var diagram = small_field()
+  sample.reject_detour(edit diagram, "P")
+  change = each(sample.dispute_pipe("P"), pipe("P", "W", "S", 1000), reroute("P", "Q", "W", "J", 5))
+  _ = merge(edit diagram, 1, [change])
+  expect ["D1", "P~1"].all(name => not diagram.pipe(name).disputes.is_empty())
+}
+
+test "a removed valve that's disputed comes back on the old route of a rejected reroute" {
+  var diagram = small_field()
+  _ = merge(edit diagram, 1, [valve("V", "P", 700), sample.remove_valve("V")])
+  sample.reject_detour(edit diagram, "P")
+  _ = merge(edit diagram, 1, [sample.dispute_valve("V")])
+  expect place_of(diagram, "V") == "P~1 700.00 challenged"
+  expect pipes_of(diagram) == ["P~1 W-S 1000.00"]
+}
+
+test "a valve brings back a removed piece of the route that was kept, and not the rejected one" {
+  var diagram = small_field()
+  sample.reject_detour(edit diagram, "P")
+  _ = merge(edit diagram, 1, [split("P", 400, "T")])
+  _ = merge(edit diagram, 4, [sample.remove_pipe("P~3")])
+  expect merge(edit diagram, 1, [valve("V", "P", 700)])[0].reason == :contested_removal
+  expect pipes_of(diagram) == ["P~2 W-T 400.00", "P~3 T-S 600.00 contested_removal"]
+}
+
 test "two reroutes of one pipe leave both routes and the old one, disputed" {
   var diagram = small_field()
   merge_in_each_order(edit diagram, reroute("P", "Q", "J", "S", 5), reroute("P", "R", "W", "J", 6))

@@ -69,9 +69,10 @@ fn split_pipe(edit diagram: Diagram, split: SplitPipe) -> Outcome {
   var measured = spot.before_reroute
   while measured is some(Point { pipe, at }) {
     old_route = diagram.former_pipes.get(pipe)?.restored_as else diagram.restore_old_route(pipe)
-    dispute_family(edit diagram, old_route, :estimated_place)
-    (_, on_old_route) = draw_tee(edit diagram, SplitPipe { pipe: old_route, at, node: split.node })
-    measured = on_old_route.before_reroute
+    on_old_route = lineage.family(diagram, old_route, with_rejected: false)
+    dispute_all(edit diagram, on_old_route, :estimated_place)
+    (_, drawn) = draw_tee(edit diagram, SplitPipe { pipe: old_route, at, node: split.node })
+    measured = drawn.before_reroute
   }
 
   outcome
@@ -82,12 +83,13 @@ fn draw_tee(edit diagram: Diagram, split: SplitPipe) -> (Outcome, Spot) {
   claim if succeeds { is_placed(old diagram, diagram, split, result.0) }
 
   spot = find_spot(diagram, split.pipe, split.at)
-  var doubt = restore_if_removed(edit diagram, spot.pipe)
 
   // A tee whose place is estimated may be on either side of any valve along the new route.
-  if spot.estimated_along is some(new_route) {
+  new_route = spot.estimated_along.map(it => lineage.family(diagram, it, with_rejected: false))
+  var doubt = restore_if_removed(edit diagram, spot.pipe)
+  if new_route is some(pipes) {
     doubt = :estimated_place
-    dispute_family(edit diagram, new_route, :estimated_place)
+    dispute_all(edit diagram, pipes, :estimated_place)
   }
 
   prove if spot.estimated_along is not none { diagram.has_disputed_pipe(spot.pipe) }
@@ -238,12 +240,22 @@ fn dispute_present(edit diagram: Diagram, names: [Text], reason: Reason) {
 fn dispute_family(edit diagram: Diagram, name: Str, reason: Reason) {
   claim diagram.keeps_pipes_of(old diagram)
   claim every pipe: Text {
-    if comes_from(old diagram, pipe, name) and has_no_heirs(old diagram, pipe) {
+    if comes_from(old diagram, pipe, name, with_new_routes: true)
+        and has_no_heirs(old diagram, pipe) {
       diagram.has_disputed_pipe(pipe)
     }
   }
 
-  family = lineage.family(diagram, name)
+  dispute_all(edit diagram, lineage.family(diagram, name), reason)
+}
+
+// The same, for pipes that `lineage.family` has listed.
+fn dispute_all(edit diagram: Diagram, family: [Text], reason: Reason) {
+  claim diagram.keeps_pipes_of(old diagram)
+  claim every pipe in family {
+    if has_no_heirs(old diagram, pipe) { diagram.has_disputed_pipe(pipe) }
+  }
+
   for done, each in family {
     invariant every pipe: Text {
       if has_no_heirs(old diagram, pipe) { has_no_heirs(diagram, pipe) }

@@ -13,9 +13,10 @@ pub spec fn is_split_to(diagram: Diagram, point: Point, next: Point) -> Bool {
       or next.pipe == pieces.second and pieces.at.units + next.at.units == point.at.units)
 }
 
-// After a reroute, a point may be anywhere along the new route.
+// After a reroute, a point may be anywhere along the new route, unless that's rejected.
 pub spec fn is_rerouted_to(diagram: Diagram, point: Point, next: Point) -> Bool {
   fate_of(diagram, point.pipe) == :rerouted(next.pipe)
+    and not is_rejected(diagram, point.pipe)
     and (diagram.pipes.row(next.pipe)?.route else diagram.former_pipes.row(next.pipe)?.route)
       is some(route)
     and next.at <= route.length
@@ -29,6 +30,12 @@ pub spec fn is_restored_to(diagram: Diagram, point: Point, next: Point) -> Bool 
     and next.at == point.at
 }
 
+// Whether the point can't have gone anywhere else, but for the other side of a tee.
+pub spec fn is_exactly_to(diagram: Diagram, point: Point, next: Point) -> Bool {
+  is_split_to(diagram, point, next)
+    or is_restored_to(diagram, point, next) and is_rejected(diagram, point.pipe)
+}
+
 // A trail is a point, and then each point that it may have become in turn.
 pub spec fn is_trail(diagram: Diagram, trail: [Point]) -> Bool {
   trail.size > 0 and every i in 1..trail.size {
@@ -38,10 +45,12 @@ pub spec fn is_trail(diagram: Diagram, trail: [Point]) -> Bool {
   }
 }
 
-// Whether the trail keeps off the old routes that have come back.
+// Whether the trail keeps off the old routes that have come back, except those of rejected
+// reroutes.
 pub spec fn is_direct(diagram: Diagram, trail: [Point]) -> Bool {
   every i in 1..trail.size {
-    is_split_to(diagram, trail[i - 1], trail[i]) or is_rerouted_to(diagram, trail[i - 1], trail[i])
+    is_exactly_to(diagram, trail[i - 1], trail[i])
+      or is_rerouted_to(diagram, trail[i - 1], trail[i])
   }
 }
 
@@ -55,10 +64,11 @@ pub spec fn may_be_at(diagram: Diagram, point: Point, now: Point) -> Bool {
   }
 }
 
-// Whether `now` is the very same point, because nothing but splits has come between them.
+// Whether `now` is the very same point, because nothing but splits and rejected reroutes has come
+// between them.
 pub spec fn is_same_point(diagram: Diagram, point: Point, now: Point) -> Bool {
   any way: Way {
-    joins(way.points, point, now) and is_all_splits(diagram, way.points)
+    joins(way.points, point, now) and is_exact(diagram, way.points)
   }
 }
 
@@ -66,27 +76,58 @@ pub spec fn joins(trail: [Point], first: Point, last: Point) -> Bool {
   trail.size > 0 and trail[0] == first and trail[trail.size - 1] == last
 }
 
-pub spec fn is_all_splits(diagram: Diagram, trail: [Point]) -> Bool {
-  every i in 1..trail.size { is_split_to(diagram, trail[i - 1], trail[i]) }
+pub spec fn is_exact(diagram: Diagram, trail: [Point]) -> Bool {
+  every i in 1..trail.size { is_exactly_to(diagram, trail[i - 1], trail[i]) }
 }
 
-// Whether the list has each pipe that has replaced one of its pipes.
-pub spec fn has_its_heirs(diagram: Diagram, pipes: [Text]) -> Bool {
-  every pipe in pipes { has_heirs_of(diagram, pipes, pipe) }
-}
-
-pub spec fn has_heirs_of(diagram: Diagram, pipes: [Text], pipe: Str) -> Bool {
-  match fate_of(diagram, pipe) {
-    some(:split(pieces)) => pipes.has(pieces.first) and pipes.has(pieces.second)
-    some(:rerouted(successor)) => pipes.has(successor)
-    some(:removed) | none => true
+// Whether the list has the pipe's pieces, or its old route and, if that's asked for, its new one.
+pub spec fn has_heirs_of(diagram: Diagram, pipes: [Text], pipe: Str, with_new_route: Bool) -> Bool {
+  former = diagram.former_pipes.row(pipe) else return true
+  (if former.restored_as is some(old_route) { pipes.has(old_route) }) and match former.fate {
+    :split(pieces) => pipes.has(pieces.first) and pipes.has(pieces.second)
+    :rerouted(successor) => if with_new_route { pipes.has(successor) }
+    :removed => true
   }
 }
 
-// Whether the pipe is `ancestor`, or has come from it by splits and reroutes.
-pub spec fn comes_from(diagram: Diagram, pipe: Str, ancestor: Str) -> Bool {
+pub spec fn has_its_heirs(diagram: Diagram, pipes: [Text], with_new_routes: Bool) -> Bool {
+  every pipe in pipes { has_heirs_of(diagram, pipes, pipe, with_new_routes) }
+}
+
+// Whether the pipe is `ancestor`, or has come from it. Without new routes, it's then a part of the
+// ancestor's own route.
+pub spec fn comes_from(diagram: Diagram, pipe: Str, ancestor: Str, with_new_routes: Bool) -> Bool {
   every pipes: List<Text> {
-    if pipes.has(ancestor) and has_its_heirs(diagram, pipes) { pipes.has(pipe) }
+    if pipes.has(ancestor) and has_its_heirs(diagram, pipes, with_new_routes) { pipes.has(pipe) }
+  }
+}
+
+pub spec fn is_any_left(diagram: Diagram, ancestor: Str, with_new_routes: Bool) -> Bool {
+  any pipe: Text {
+    diagram.pipes.row(pipe) is not none and comes_from(diagram, pipe, ancestor, with_new_routes)
+  }
+}
+
+// A pipe's reroute is rejected while some of its old route is in the diagram, and nothing of its
+// new route, or of what that became, is.
+pub spec fn is_rejected(diagram: Diagram, pipe: Str) -> Bool {
+  diagram.former_pipes.row(pipe) is some(former)
+    and former.fate is :rerouted(new_route)
+    and former.restored_as is some(old_route)
+    and is_any_left(diagram, old_route, with_new_routes: false)
+    and not is_any_left(diagram, new_route, with_new_routes: true)
+}
+
+pub spec fn has_standing_heirs(diagram: Diagram, pipes: [Text]) -> Bool {
+  every pipe in pipes {
+    has_heirs_of(diagram, pipes, pipe, not is_rejected(diagram, pipe))
+  }
+}
+
+// Whether the pipe is `ancestor`, or has come from it by way of no rejected route.
+pub spec fn stands_for(diagram: Diagram, pipe: Str, ancestor: Str) -> Bool {
+  every pipes: List<Text> {
+    if pipes.has(ancestor) and has_standing_heirs(diagram, pipes) { pipes.has(pipe) }
   }
 }
 
