@@ -179,10 +179,16 @@ pub spec fn Diagram.has_disputed_pipe(self, name: Str) -> Bool {
 
 // Whether each pipe that was in the diagram still is, on the same route, and disputed if it was.
 pub spec fn Diagram.keeps_pipes_of(self, before: Diagram) -> Bool {
-  every name: Text {
-    if before.pipes.row(name) is some(was) {
-      @pipes.row(name)?.route == was.route and (was.disputes.is_empty() or @has_disputed_pipe(name))
-    }
+  every name: Text { @keeps_pipe_of(before, name) }
+}
+
+pub spec fn Diagram.keeps_other_pipes_of(self, before: Diagram, pipe: Str) -> Bool {
+  every name: Text { name == pipe or @keeps_pipe_of(before, name) }
+}
+
+spec fn Diagram.keeps_pipe_of(self, before: Diagram, name: Str) -> Bool {
+  if before.pipes.row(name) is some(was) {
+    @pipes.row(name)?.route == was.route and (was.disputes.is_empty() or @has_disputed_pipe(name))
   }
 }
 
@@ -277,6 +283,7 @@ pub fn Diagram.split(edit self, name: Str, at: Meters, node: Str) -> Pieces {
 
   // No length is gained or lost anywhere in the diagram.
   claim @pipes.sum_change(old @pipes, each => each.route.length.units) == 0
+  claim @keeps_other_pipes_of(old self, name)
 
   pipe = @pipe(name)
   Route { from, to, length } = pipe.route

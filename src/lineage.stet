@@ -2,7 +2,7 @@
 import ./diagram { Diagram, Meters, line_of, Reason, Route, scale }
 import ./trails {
   comes_from, has_heirs_of, has_its_heirs, has_no_heirs, has_standing_heirs, is_any_left, is_exact,
-  is_rejected, is_same_point, is_trail, joins, may_be_at, Point, stands_for, Way,
+  is_rejected, is_same_point, is_trail, joins, may_be_at, Names, Point, stands_for, Way,
 }
 
 // Where a point is now. Its pipe may have been removed.
@@ -109,21 +109,29 @@ fn has_any_left(diagram: Diagram, pipe: Str, with_new_routes: Bool) -> Bool {
 
   if diagram.pipes.has(pipe) { return true }
   var gone: List<Text> = [pipe]
+  spec var seen = Names { pipes: [pipe] }
   while gone.pop() is some(name) {
+    invariant seen.pipes.has(pipe) and every each: Text {
+      if seen.pipes.has(each) {
+        diagram.pipes.row(each) is none
+          and (gone.has(each) or has_heirs_of(diagram, seen.pipes, each, with_new_routes))
+      }
+    }
+
+    invariant every each in gone { comes_from(diagram, each, pipe, with_new_routes) }
+
     next = heirs(diagram, name, with_new_routes)
     if next.any(heir => diagram.pipes.has(heir)) { return true }
+    spec seen = Names { pipes: seen.pipes + next }
     gone.append(next)
   }
 
+  prove has_its_heirs(diagram, seen.pipes, with_new_routes)
   false
 }
 
 // The pipes that were drawn in this one's place.
 fn heirs(diagram: Diagram, pipe: Str, with_new_route: Bool) -> List<Text> {
-  claim every pipes: List<Text> {
-    has_heirs_of(diagram, pipes, pipe, with_new_route) == every heir in result { pipes.has(heir) }
-  }
-
   former = diagram.former_pipes.get(pipe) else return []
   var found = List<Text>()
   match former.fate {
@@ -143,6 +151,10 @@ pub fn family(diagram: Diagram, pipe: Str, with_rejected: Bool = true) -> List<T
 
   var found: List<Text> = [pipe], at = 0
   while at < found.size {
+    invariant every i in 0..at {
+      has_heirs_of(diagram, found, found[i], with_rejected or not is_rejected(diagram, found[i]))
+    }
+
     with_new_route = with_rejected or kept_route(diagram, found[at]) is none
     found.append(heirs(diagram, found[at], with_new_route))
     at += 1

@@ -68,10 +68,13 @@ fn split_pipe(edit diagram: Diagram, split: SplitPipe) -> Outcome {
   (outcome, spot) = draw_tee(edit diagram, split)
   var measured = spot.before_reroute
   while measured is some(Point { pipe, at }) {
+    invariant is_placed(old diagram, diagram, split, outcome)
+
     old_route = diagram.former_pipes.get(pipe)?.restored_as else diagram.restore_old_route(pipe)
     on_old_route = lineage.family(diagram, old_route, with_rejected: false)
     dispute_all(edit diagram, on_old_route, :estimated_place)
     (_, drawn) = draw_tee(edit diagram, SplitPipe { pipe: old_route, at, node: split.node })
+    if outcome.pieces?.has(drawn.pipe) == true { panic("an old route shares no piece with a new") }
     measured = drawn.before_reroute
   }
 
@@ -81,6 +84,7 @@ fn split_pipe(edit diagram: Diagram, split: SplitPipe) -> Outcome {
 // Puts the tee on the one pipe that its point leads to, and also returns that spot.
 fn draw_tee(edit diagram: Diagram, split: SplitPipe) -> (Outcome, Spot) {
   claim if succeeds { is_placed(old diagram, diagram, split, result.0) }
+  claim if succeeds { diagram.keeps_other_pipes_of(old diagram, result.1.pipe) }
 
   spot = find_spot(diagram, split.pipe, split.at)
 

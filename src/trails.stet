@@ -91,13 +91,19 @@ pub spec fn has_heirs_of(diagram: Diagram, pipes: [Text], pipe: Str, with_new_ro
 }
 
 pub spec fn has_its_heirs(diagram: Diagram, pipes: [Text], with_new_routes: Bool) -> Bool {
-  every pipe in pipes { has_heirs_of(diagram, pipes, pipe, with_new_routes) }
+  every pipe: Text {
+    if pipes.has(pipe) { has_heirs_of(diagram, pipes, pipe, with_new_routes) }
+  }
 }
+
+// Any number of pipes.
+pub spec data Names { pipes: List<Text> }
 
 // Whether the pipe is `ancestor`, or has come from it. Without new routes, it's then a part of the
 // ancestor's own route.
 pub spec fn comes_from(diagram: Diagram, pipe: Str, ancestor: Str, with_new_routes: Bool) -> Bool {
-  every pipes: List<Text> {
+  every names: Names {
+    pipes = names.pipes
     if pipes.has(ancestor) and has_its_heirs(diagram, pipes, with_new_routes) { pipes.has(pipe) }
   }
 }
