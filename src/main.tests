@@ -543,3 +543,28 @@ test "a valve that's found on a rejected route itself brings it back" with scena
     expect dig.json_at("review.current_area.stretches") == "[{dig_on_new_route},{dig_on_old_route}]"
   })
 }
+
+test "a stretch that's saved after its pipe was rerouted is still measured on that pipe"
+    with scenarios {
+  with_server(() => {
+    (tom, eve) = separator_field()
+    _ = send(tom, "reroute", 1, the_reroute())
+    expect eve.put("/plans/during", dig_plan).json_at("work_area.stretches")
+      == "[{dig_on_new_route}]"
+    _ = eve.put("/plans/on_r", `{"work_area":{"stretches":[{"pipe":"R"}]},"valves":["V1"]}`)
+    reject_reroute(tom, eve)
+    expect eve.get("/plans/during").json_at("review.current_area.stretches")
+      == "[{dig_on_old_route}]"
+    expect eve.get("/plans/on_r").json_at("review.removed_pipes") == `["R"]`
+  })
+}
+
+test "a stretch that's saved while a reroute is rejected is on it again if it comes back"
+    with scenarios {
+  with_server(() => {
+    (tom, eve) = field_with_rejected_reroute()
+    expect eve.put("/plans/new", dig_plan).json_at("work_area.stretches") == "[{dig_on_old_route}]"
+    receipt = send(tom, "valve", 2, [valve("V3", "R", 100)])
+    expect receipt.json_at("invalidated_plans") == `["dig","new"]`
+  })
+}
