@@ -568,3 +568,35 @@ test "a stretch that's saved while a reroute is rejected is on it again if it co
     expect receipt.json_at("invalidated_plans") == `["dig","new"]`
   })
 }
+
+// Something that happens to P1, or to one of the pipes that are in the diagram.
+type Few = Int where 0 <= it < 4
+type Turn = dispute | tee(Few) | reroute(Few) | remove(Few)
+type Turns = List<Turn> where it.size <= 6
+
+test "a stretch is reviewed the same, whenever its plan was saved" (turns: Turns) with scenarios {
+  with_server(() => {
+    (tom, eve) = separator_field()
+    _ = send(tom, "reroute", 1, the_reroute())
+    var saved = List<Text>()
+    for number, turn in turns {
+      path: Text = "/plans/{number}"
+      is_lost = eve.get("/plans/dig").int_at("review.removed_pipes.size") > 0
+      expect eve.put(path, dig_plan).status() == if is_lost { 422 } else { 200 }
+      if not is_lost { saved.push(path) }
+
+      pipes = json.decode<ShownDiagram>(tom.get("/diagram").body).pipes
+      change: Edit = match turn {
+        :tee(n) => split("P1", Distance.units(45_000 + n * 5_000), "T{number}")
+        :reroute(n) if pipes.get(n) is some(it) =>
+          sample.reroute(it.name, "R{number}", it.from, "S2", 9)
+        :remove(n) if pipes.get(n) is some(it) => sample.remove_pipe(it.name)
+        else => sample.dispute_pipe("P1")
+      }
+
+      settle(eve, [change])
+      review = eve.get("/plans/dig").json_at("review")
+      for each in saved { expect eve.get(each).json_at("review") == review }
+    }
+  })
+}
