@@ -99,6 +99,9 @@ fewer plans as valid, apart from the first.
 - A stretch of a pipe that's rerouted grows to cover the whole new route. If the old route comes
   back, the stretch is on that as well, for as long as it's in the diagram. While the reroute is
   rejected, it's only on the old route, and is lost if its piece of that is removed.
+- That goes for a stretch that's saved after its pipe was rerouted too. Its `work_area` shows the pipes
+  that it was on then, but it's still reviewed as a stretch of the pipe that was named. So to keep
+  that when saving it again, name that pipe again.
 - A plan whose area was on a removed pipe gets no replacement list. Its engineer has to say where the
   work is now.
 - A plan stays valid if it doesn't need the valves that have become unusable.

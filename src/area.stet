@@ -94,6 +94,38 @@ pub fn Area.current(self, diagram: Diagram) -> CurrentArea {
   current
 }
 
+// Whether some point of the trail is on one of the stretches, unless the trail stops at a split.
+pub spec fn is_met(diagram: Diagram, stretches: [Stretch], trail: [Point]) -> Bool {
+  last = trail.last() else return true
+  fate_of(diagram, last.pipe) is some(:split(_)) or any stretch in stretches {
+    any step in 0..trail.size { stretch.has(trail[step]) }
+  }
+}
+
+// Follows a stretch through splits, which are final, but not through a reroute, which may yet be
+// disputed or rejected.
+pub fn Stretch.pieces(self, diagram: Diagram) -> List<Stretch> {
+  claim every trail: List<Point> {
+    if is_trail(diagram, trail) and @has(trail[0]) { is_met(diagram, result, trail) }
+  }
+
+  var found = List<Stretch>(), waiting: List<Lead> = [Lead { stretch: self }]
+  while waiting.pop() is some(lead) {
+    invariant every trail: List<Point> {
+      if is_trail(diagram, trail) and @has(trail[0]) {
+        is_met(diagram, found, trail) or is_awaited(diagram, waiting, trail)
+      }
+    }
+
+    match diagram.former_pipes.get(lead.stretch.pipe) {
+      some(former) if former.fate is :split(_) => lead.push_heirs(diagram, former, edit waiting)
+      else => found.push(lead.stretch)
+    }
+  }
+
+  found
+}
+
 // Nobody knows which part of a new route a stretch of the old one is, so the stretch grows to cover
 // all of it. What's pushed last is followed first.
 fn Lead.push_heirs(self, diagram: Diagram, former: FormerPipe, edit waiting: List<Lead>) {

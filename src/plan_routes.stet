@@ -4,7 +4,7 @@ import json { Json }
 import server/http { Request, Response, SignedIn }
 import server/verbs { Verbs }
 import ./accounts
-import ./area { Area, Stretch }
+import ./area { Area, is_met, Stretch }
 import ./diagram { Diagram, Meters, Name }
 import ./edits { Mistake, PipeName }
 import ./isolation
@@ -45,14 +45,15 @@ fn view(state: State, network: Network, name: Str) -> PlanView? {
   claim if result is some(shown) {
     state.plans.row(name) is some(saved)
       and shown.name == name
-      and shown.work_area == saved.area
+      and shown.work_area == (saved.rerouted_area else saved.area)
       and shown.valves == saved.valves
       and shown.review == plans.review(state.diagram, network, saved)
   }
 
   claim if result is some(shown) and shown.review.status is :valid {
     isolation.is_isolated(state.diagram, shown.review.current_area, shown.valves)
-      and plans.is_safe(state.diagram, shown.work_area, shown.valves)
+      and state.plans.row(name) is some(saved)
+      and plans.is_safe(state.diagram, saved.area, shown.valves)
   }
 
   plan = try state.plans.get(name)
@@ -62,7 +63,7 @@ fn view(state: State, network: Network, name: Str) -> PlanView? {
     description: plan.description,
     author: plan.author_name,
     saved_at: plan.saved_at,
-    work_area: plan.area,
+    work_area: plan.rerouted_area else plan.area,
     valves: plan.valves,
     invalidated_by: state.blame.get(name)?.markup,
     review: plans.review(state.diagram, network, plan),
@@ -128,10 +129,12 @@ fn save_plan(engineer: Engineer, request: Request, name: Name, new: NewPlan) -> 
       fail error.conflict("that isn't the plan's latest version", code: "stale_version")
     }
 
+    CheckedArea { measured, current } = checked_area(state.diagram, new.work_area)
     plan = Plan {
       version: new.replaces_version + 1,
       description: new.description,
-      area: checked_area(state.diagram, new.work_area),
+      area: measured,
+      rerouted_area: if current == measured { none } else { current },
       valves: checked_valves(state.diagram, new.valves),
       author_name: accounts.name_of_caller(tx),
       saved_at: tx.now,
@@ -165,34 +168,53 @@ spec fn is_kept(diagram: Diagram, asked: NewStretch, kept: [Stretch]) -> Bool {
   }
 }
 
-// Returns the area by the pipes that it's on now, so that its size says what a recheck will cost.
-fn checked_area(diagram: Diagram, new: NewArea) -> Area {
+spec fn is_followed(diagram: Diagram, asked: NewStretch, measured: [Stretch]) -> Bool {
+  every trail: List<Point> {
+    if is_trail(diagram, trail) and asked.has(diagram, trail[0]) {
+      is_met(diagram, measured, trail)
+    }
+  }
+}
+
+// `measured` is what each review starts from. `current` is by the pipes that it's on now, so its
+// size says what a recheck will cost.
+data CheckedArea { measured: Area, current: Area }
+
+fn checked_area(diagram: Diagram, new: NewArea) -> CheckedArea {
   // No part of what the engineer asked for is left out.
   claim if succeeds {
-    (every name in new.nodes { result.nodes.has(name) })
-      and every asked in new.stretches { is_kept(diagram, asked, result.stretches) }
+    (every name in new.nodes {
+      result.measured.nodes.has(name) and result.current.nodes.has(name)
+    })
+      and every asked in new.stretches {
+        is_followed(diagram, asked, result.measured.stretches)
+          and is_kept(diagram, asked, result.current.stretches)
+      }
   }
 
   if new.nodes.find_where(name => not diagram.nodes.has(name)) is some(position) {
     fail Mistake.unknown_node.at("work_area.nodes[{position}]")
   }
 
-  var stretches = List<Stretch>()
+  var measured = List<Stretch>(), stretches = List<Stretch>()
   for position, stretch in new.stretches {
     invariant every i in 0..position { is_kept(diagram, new.stretches[i], stretches) }
+    invariant every i in 0..position { is_followed(diagram, new.stretches[i], measured) }
 
     field = "work_area.stretches[{position}]"
     route = diagram.route_of(stretch.pipe) else fail Mistake.unknown_pipe.at(field)
     end = stretch.end else route.length
     if not stretch.start <= end <= route.length { fail Mistake.off_the_pipe.at(field) }
-    named = Area { stretches: [Stretch { pipe: stretch.pipe, start: stretch.start, end }] }
-    current = named.current(diagram)
+    named = Stretch { pipe: stretch.pipe, start: stretch.start, end }
+    current = Area { stretches: [named] }.current(diagram)
     if not current.removed.is_empty() { fail Mistake.not_present.at(field) }
     stretches.extend(current.area.stretches)
     if new.nodes.size + stretches.size > max_area_size { fail Mistake.area_too_large.at(field) }
+    measured.extend(named.pieces(diagram))
   }
 
-  Area { nodes: new.nodes.map(name => Text(name)), stretches }
+  nodes = new.nodes.map(name => Text(name))
+  CheckedArea { measured: Area { nodes, stretches: measured }, current: Area { nodes, stretches } }
 }
 
 fn checked_valves(diagram: Diagram, names: [Name]) -> List<Text> {

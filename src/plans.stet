@@ -10,7 +10,8 @@ import ./trails { fate_of, is_direct, is_trail }
 pub data Plan {
   version: Int,
   description: Text,
-  area: Area,
+  area: Area,  // Its stretches are on the pipes that they were measured on, or on pieces of those.
+  rerouted_area: Area? = none,  // Where they were when it was saved, if a reroute had moved them.
   valves: List<Text>,
   author_name: Text,
   saved_at: Moment,
