@@ -146,6 +146,21 @@ test "a valve beside a tee is disputed by an unseen one, though both pieces have
   expect place_of(diagram, "V") == "R 0.00 at_a_tee"
 }
 
+test "a valve beside a tee is disputed by an unseen one, on a route that's been away" {
+  var diagram = small_field()
+  _ = merge(edit diagram, 1, [split("P", 400, "T")])
+  trips: List<(Int, Edit)> = [(2, reroute("P~2", "R", "T", "J", 5)), (1, split("P", 400, "U"))]
+  for (base_revision, change) in each(copy trips, trips.reversed()) {
+    _ = merge(edit diagram, base_revision, [change])
+  }
+
+  _ = merge(edit diagram, 4, [sample.dispute_pipe("P~2")])
+  _ = merge(edit diagram, 5, [sample.remove_pipe("R"), sample.confirm_pipe("P~5")], :settlement)
+  _ = merge(edit diagram, 2, [valve("V", "P~2", 0)])
+  _ = merge(edit diagram, 4, [valve("SEEN", "P~2", 0)])
+  expect place_of(diagram, "V") == "P~5 0.00 at_a_tee" and place_of(diagram, "SEEN") == "P~5 0.00"
+}
+
 test "a valve that's reported twice is disputed only if the places differ" {
   var diagram = small_field()
   _ = merge(edit diagram, 1, [valve("V", "P", 700), split("P", 400, "T")])
