@@ -587,7 +587,14 @@ fn distances(diagram: Diagram) -> Map<Text, Int> {
 }
 
 type Choice = Int where 0 <= it <= 8
-data Finding { is_tee: Bool, revisions_behind: Choice, piece: Choice, eighths: Choice }
+
+data Finding {
+  is_tee: Bool,
+  revisions_behind: Choice,
+  piece: Choice,
+  eighths: Choice,
+  detour: Choice?,
+}
 
 // A finding's place on the ground. Its markup was made on `seen` and became the revision `merged`.
 data Mark { name: Text, distance: Int, seen: Int, merged: Int, is_mid_piece: Bool }
@@ -604,6 +611,10 @@ test "a valve or a tee is where it was measured, along any piece of any revision
     name: Text = "N{number}"
     var diagram = copy revisions[revisions.size - 1]
     change = if finding.is_tee { split(piece, at, name) } else { valve(name, piece, at) }
+    if finding.detour is some(choice) {
+      sample.reject_detour(edit diagram, diagram.pipes.all().keys()[choice % diagram.pipes.size()])
+    }
+
     _ = merge(edit diagram, seen.revision, [change])
     ground.push(Mark {
       name,
