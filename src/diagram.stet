@@ -84,7 +84,16 @@ pub type Fate = split(Pieces) | rerouted(Text) | removed
 pub data Pieces { at: Meters, first: Text, second: Text }
 
 // If a pipe was rerouted and then disputed, its old route is back as the pipe `restored_as`.
-pub data FormerPipe { route: Route, fate: Fate, restored_as: Text? = none }
+pub data FormerPipe {
+  route: Route,
+  fate: Fate,
+  restored_as: Text? = none,
+  tee_at_start: Int = 0,  // As a Pipe's, for when it comes back.
+}
+
+fn FormerPipe.drawn_again(self, revision: Int) -> Pipe {
+  Pipe { route: @route, reported: revision, tee_at_start: @tee_at_start }
+}
 
 // The name of the pipe that someone drew and that this one is, or is a piece of.
 pub fn line_of(pipe: Str) -> Str { pipe.cut('~').0 }
@@ -201,7 +210,7 @@ pub fn Diagram.dispute_pipe(edit self, name: Str, reason: Reason) {
       panic("a pipe that was replaced is disputed through its heirs")
     }
 
-    @pipes.insert(name, Pipe { route: former.route, reported: @revision })
+    @pipes.insert(name, former.drawn_again(@revision))
     @former_pipes.remove(name)
   }
 
@@ -213,7 +222,8 @@ pub fn Diagram.dispute_pipe(edit self, name: Str, reason: Reason) {
 }
 
 pub fn Diagram.retire(edit self, name: Str, take fate: Fate) {
-  @former_pipes.insert(name, FormerPipe { route: @pipe(name).route, fate })
+  Pipe { route, tee_at_start, .. } = @pipe(name)
+  @former_pipes.insert(name, FormerPipe { route, fate, tee_at_start })
   @pipes.remove(name)
 }
 
@@ -222,7 +232,7 @@ pub fn Diagram.retire(edit self, name: Str, take fate: Fate) {
 pub fn Diagram.restore_old_route(edit self, name: Str) -> Text {
   former = @former_pipes.get(name) else panic("the caller has found that it was rerouted")
   restored_as = @name_after(name)
-  @pipes.insert(restored_as, Pipe { route: former.route, reported: @revision })
+  @pipes.insert(restored_as, former.drawn_again(@revision))
   @former_pipes.put(name, FormerPipe { ..former, restored_as })
   restored_as
 }
@@ -269,7 +279,8 @@ pub fn Diagram.split(edit self, name: Str, at: Meters, node: Str) -> Pieces {
   claim (old @pipes).row(name) is some(whole)
     and @pipes.row(result.first)?.disputes == whole.disputes
     and @pipes.row(result.second)?.disputes == whole.disputes
-    and @former_pipes.row(name) == FormerPipe { route: whole.route, fate: :split(result) }
+    and @former_pipes.row(name)
+      == FormerPipe { route: whole.route, fate: :split(result), tee_at_start: whole.tee_at_start }
     and result.at == at
 
   // The pipe's valves are as far along it as they were, and no other valve changes.

@@ -91,8 +91,12 @@ fn carry_valves(edit diagram: Diagram, author: Author, reroute: ReroutePipe) -> 
 fn dispute_valves_beside(edit diagram: Diagram, tee: SplitPipe) {
   claim diagram.keeps_pipes_of(old diagram)
 
-  point = Area { stretches: [Stretch { pipe: tee.pipe, start: tee.at, end: tee.at }] }
-  for Stretch { pipe, start, end } in point.current(diagram).area.stretches {
+  places = Stretch { pipe: tee.pipe, start: tee.at, end: tee.at }.pieces(diagram)
+  for place in places {
+    if place.start == 0 { note_tee_for_later(edit diagram, place.pipe) }
+  }
+
+  for Stretch { pipe, start, end } in Area { stretches: places }.current(diagram).area.stretches {
     if start == 0 {
       _ = diagram.pipes.update(pipe, it => { it.tee_at_start = diagram.revision })
     }
@@ -100,6 +104,16 @@ fn dispute_valves_beside(edit diagram: Diagram, tee: SplitPipe) {
     for (name, valve) in diagram.valves_on(pipe) {
       if valve.at == start or valve.at == end { diagram.dispute_valve(name, :at_a_tee) }
     }
+  }
+}
+
+// A piece that has left the diagram may come back, and so may any that has started there since.
+fn note_tee_for_later(edit diagram: Diagram, piece: Str) {
+  start = (diagram.former_pipes.get(piece) else return).route.from
+  for name in lineage.family(diagram, piece) {
+    _ = diagram.former_pipes.update(name, former => {
+      if former.route.from == start { former.tee_at_start = diagram.revision }
+    })
   }
 }
 
