@@ -14,7 +14,7 @@ import ./diagram_routes
 import ./markup_routes
 import ./plan_routes
 import ./roles { Role }
-import ./state { database }
+import ./state { clear_stale_blame, database }
 
 fn add_routes(edit router: http.Router<Text>) {
   accounts.add_routes(edit router)
@@ -38,6 +38,7 @@ fn main() {
   http_config.validate(host)
   with saved_state.Store = database.open() {
     members.add_admin_from_env("ADMIN_NAME", "ADMIN_PASSWORD", database, Int(Role.admin))
+    clear_stale_blame()
     cores.each(config.core_count(port), _ => {
       http.serve(
         host,

@@ -1,4 +1,5 @@
 // The stored data, and the rules that every change to it has to pass.
+import server/rules
 import server/saved_state
 import server/store
 import ./diagram { Diagram, line_of, Route }
@@ -75,6 +76,21 @@ pub fn State.recheck_plans(edit self) -> List<Text> {
   }
 
   invalidated
+}
+
+// Data from a release that didn't know of rejected reroutes may blame a plan that's valid. The next
+// markup to invalidate it wouldn't then say so. Call this before serving.
+pub fn clear_stale_blame() {
+  names = database.state().wrongly_blamed()
+  if names.is_empty() { return }
+  database.change(rules.no_caller(), (state, _) => for name in names { state.blame.remove(name) })
+}
+
+fn State.wrongly_blamed(self) -> List<Text> {
+  network = Network(@diagram)
+  @blame.all().keys().filter(name => {
+    @plans.get(name) is some(plan) and plans.quick_status(@diagram, network, plan) is :valid
+  })
 }
 
 pub State is saved_state.Stored {

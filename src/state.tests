@@ -148,6 +148,16 @@ fn plan_for(area: Area) -> Plan {
   }
 }
 
+test "an earlier release's blame is only cleared from the plans that are now valid" {
+  var state = State { diagram: small_field() }
+  sample.reject_detour(edit state.diagram, "P")
+  _ = merge.merge(edit state.diagram, 1, [valve("V0", "P", 20)])
+  state.plans.put("dig", plan_for(Area { stretches: [Stretch { pipe: "P", start: 50, end: 60 }] }))
+  state.plans.put("well", plan_for(Area { nodes: ["W"] }))
+  for name in ["dig", "well"] { state.blame.put(name, Blame { markup: 2 }) }
+  expect state.wrongly_blamed() == ["dig"]
+}
+
 // Generated edits choose among few names, and among the pipes and points that their author can see.
 type Pick = Int where 0 <= it < 12
 
