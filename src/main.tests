@@ -600,3 +600,27 @@ test "a stretch is reviewed the same, whenever its plan was saved" (turns: Turns
     }
   })
 }
+
+fn sep_plan_replacing(version: Int, description: Str = "") -> Text {
+  `{"work_area":{"nodes":["SEP"]},"valves":["V1"],`
+    + "\"replaces_version\":{version},\"description\":\"{description}\"}"
+}
+
+test "a save of a deleted plan doesn't replace a new one of the same name" with scenarios {
+  with_server(() => {
+    (_, eve) = separator_field()
+    expect eve.put("/plans/sep", sep_plan_replacing(1)).int_at("version") == 2
+    expect eve.delete("/plans/sep").status() == 204
+    scenarios.kill()
+    scenarios.start([])
+
+    new = eve.put("/plans/sep", sep_plan_replacing(0, "new"))
+    for stale in [1, 2] {
+      reply = eve.put("/plans/sep", sep_plan_replacing(stale))
+      expect reply.status() == 409 and reply.text_at("error") == "stale_version"
+    }
+
+    expect new.int_at("version") == 3 and eve.get("/plans/sep").body == new.body
+    expect eve.put("/plans/sep", sep_plan_replacing(3)).int_at("version") == 4
+  })
+}
