@@ -624,3 +624,47 @@ test "a save of a deleted plan doesn't replace a new one of the same name" with 
     expect eve.put("/plans/sep", sep_plan_replacing(3)).int_at("version") == 4
   })
 }
+
+// `revise` starts from one of the saves so far, counting back from the last.
+type PlanStep = create | revise(Few) | delete | restart
+type PlanSteps = List<PlanStep> where it.size <= 10
+
+test "a save only ever replaces the plan that its author read" (steps: PlanSteps) with scenarios {
+  with_server(() => {
+    (_, eve) = separator_field()
+    var versions: List<Int> = [1], is_there = true
+    for step in steps {
+      match step {
+        :create | :revise(_) => {
+          read: Int? = if step is :revise(back) { max(versions.size - 1 - back, 0) } else { none }
+          reply = eve.put("/plans/sep", sep_plan_replacing(read.map(at => versions[at]) else 0))
+          is_fresh = if is_there { read == versions.size - 1 } else { read is none }
+          expect reply.status() == if is_fresh { 200 } else { 409 }
+          if is_fresh { versions.push(reply.int_at("version")) }
+          is_there = is_there or is_fresh
+        }
+        :delete => {
+          expect eve.delete("/plans/sep").status() == if is_there { 204 } else { 404 }
+          is_there = false
+        }
+        :restart => scenarios.start([])
+      }
+    }
+  })
+}
+
+test "a save that races a delete and a new plan never replaces that plan" with scenarios {
+  with_server(() => {
+    (eve, ed) = (separator_field().1, hire("ed", "engineer"))
+    statuses = simulate(only: [], () => tasks.map_index(2, i => {
+      if i == 0 {
+        return eve.put("/plans/sep", sep_plan_replacing(1, "stale")).status()
+      }
+
+      _ = ed.delete("/plans/sep")
+      ed.put("/plans/sep", sep_plan_replacing(0, "new")).status()
+    }))
+
+    expect statuses[1] == 200 and eve.get("/plans/sep").text_at("description") == "new"
+  })
+}
