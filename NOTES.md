@@ -23,8 +23,6 @@ fewer plans as valid, apart from the first.
   they saw, or send a second markup once they have the receipt.
 - **Does an invalidated plan need approving again?** No. It's valid again as soon as the diagram
   shows it to be.
-- **May a plan's name be used again?** Yes, and its `version` starts again at 1. So someone who read
-  the deleted plan can replace the new one without being told.
 - **Are members trusted not to fill the store?** Yes. Nodes, valves' names and markups are kept for
   good, with no quota for each member. Twenty markups can use up the 20,000 nodes, and then nobody can
   report a new well or tee.
@@ -45,6 +43,7 @@ fewer plans as valid, apart from the first.
    arrives first, until an engineer settles it.
 9. No part of my work area is quietly dropped. If the pipe that it's on is gone, my plan is invalid
    and says so.
+10. A save never replaces a plan other than the one that its author read.
 
 ## Other rules
 ### Merging
@@ -106,6 +105,9 @@ fewer plans as valid, apart from the first.
   work is now.
 - A plan stays valid if it doesn't need the valves that have become unusable.
 - A plan that's invalid as it's saved is kept, with no `invalidated_by`.
+- A deleted plan's name may be used again, with `replaces_version` 0. The new plan's `version` is one
+  more than the deleted one's, and each later save adds one. Plans that were deleted before this rule
+  don't count.
 - A replacement list is only proposed. The plan changes when an engineer saves it.
 
 ### Quotas

@@ -131,7 +131,7 @@ fn save_plan(engineer: Engineer, request: Request, name: Name, new: NewPlan) -> 
 
     CheckedArea { measured, current } = checked_area(state.diagram, new.work_area)
     plan = Plan {
-      version: new.replaces_version + 1,
+      version: state.last_version(name) + 1,
       description: new.description,
       area: measured,
       rerouted_area: if current == measured { none } else { current },

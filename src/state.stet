@@ -38,12 +38,18 @@ pub type State {
   // A markup's key is the revision that it made.
   pub markups: store.Table<Int, Markup, store.InMemory, MarkupIndexes> = store.Table(),
   pub plans: store.Table<Text, Plan> = store.Table(),
-  pub blame: store.Table<Text, Blame> = store.Table(),  // It has a row for each invalid plan.
+  pub blame: store.Table<Text, Blame> = store.Table(),    // It has a row for each invalid plan.
+  deleted_plans: store.Table<Text, Int> = store.Table(),  // The version that each had when deleted.
 }
 
 pub State is store.Tables
 
 pub const database = saved_state.Database<State>.new()
+
+// The last version that any plan of that name has had, or else 0.
+pub fn State.last_version(self, name: Str) -> Int {
+  @plans.get(name)?.version else @deleted_plans.get(name) else 0
+}
 
 pub fn State.save_plan(edit self, name: Str, take plan: Plan) {
   match plans.quick_status(@diagram, Network(@diagram), plan) {
@@ -55,6 +61,7 @@ pub fn State.save_plan(edit self, name: Str, take plan: Plan) {
 }
 
 pub fn State.remove_plan(edit self, name: Str) {
+  @deleted_plans.put(name, @last_version(name))
   @plans.remove(name)
   @blame.remove(name)
 }
@@ -106,6 +113,17 @@ pub State is saved_state.Stored {
     history_is_fixed = after.markups.all_old_rows(before.markups, _ => false)
     kept_history = tx.keeps_rule("a markup is never changed or removed", history_is_fixed)
     proved require kept_history
+
+    // So a version stands for one save of one plan, and is enough to tell that a save is stale.
+    versions_rise = after.plans.all_changes(before.plans, (name, _, now) => {
+      after.last_version(name) == before.last_version(name) + if now is none { 0 } else { 1 }
+    })
+      and after.deleted_plans.all_changes(before.deleted_plans, (name, _, _) => {
+        after.last_version(name) >= before.last_version(name)
+      })
+
+    kept_versions = tx.keeps_rule("a plan's name never has a version twice", versions_rise)
+    proved require kept_versions
 
     // Offline edits and saved plans are followed through these records, and the proofs trust them.
     tx.guard_rule("a pipe's past is never rewritten", keeps_lineage(before.diagram, after.diagram))

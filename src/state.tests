@@ -148,6 +148,22 @@ fn plan_for(area: Area) -> Plan {
   }
 }
 
+test "nobody gives a plan a version that its name has had, or forgets one" {
+  var before = State {}
+  for name in ["kept", "deleted"] { before.plans.put(name, plan_for(Area {})) }
+  before.remove_plan("deleted")
+  var after = copy before, tx = saved_state.fake_tx("someone", Moment.epoch(), Int(Role.admin))
+  match each(0..4) {
+    0 => after.plans.put("deleted", plan_for(Area {}))
+    1 => after.plans.put("kept", plan_for(Area { nodes: ["S"] }))
+    2 => after.plans.remove("kept")
+    else => after.deleted_plans.remove("deleted")
+  }
+
+  saved_state.run_rules(before, after, edit tx)
+  expect tx.broken_rule.map(rule => "{rule}") == "a plan's name never has a version twice"
+}
+
 test "an earlier release's blame is only cleared from the plans that are now valid" {
   var state = State { diagram: small_field() }
   sample.reject_detour(edit state.diagram, "P")
