@@ -214,7 +214,10 @@ pub fn Diagram.dispute_pipe(edit self, name: Str, reason: Reason) {
     @former_pipes.remove(name)
   }
 
+  // Each tee on a rerouted pipe disputes every piece of it, and writing a row costs more than this.
   dispute = Dispute { reason, revision: @revision }
+  if @pipes.read(name, pipe => pipe.disputes.has(dispute)) == true { return }
+
   is_known = @pipes.update(name, pipe => add_dispute(edit pipe.disputes, dispute))
   if not is_known {
     panic("the caller has found that the diagram has had this pipe")
