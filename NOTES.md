@@ -1,32 +1,12 @@
 # Notes
 
 ## Open questions
-SPEC.md is a brief, so these were decided here. Where it mattered, the choice is the one that shows
-fewer plans as valid, apart from the first.
-
-- **Is any data from the first release still in use?** An old route that came back under that release
-  isn't linked to its pipe, so a plan for a stretch of that pipe **can be shown as valid with gas in
-  the old route.** That release may have drawn several copies, and nothing links them now. If there's
-  such data, save those plans again with the old route (such as `P1~7`) in their work area.
-- **Is an undisputed valve on a disputed pipe trusted?** No. If a pipe's route or its tees are in
-  doubt, so is what its valves separate, and they count as open.
-- **May one technician's word remove a pipe?** Yes, unless it's disputed or someone else has
-  reported on it in the meantime. A gas source takes an engineer.
-- **How exact is a measurement?** To the centimeter. A valve and a tee are in doubt only if they're
-  reported at the very same point, so two tapes that disagree can put them in the wrong order.
-  A valve that's measured at the very end of a piece is taken to be on that side of each tee there
-  that its author had seen.
-- **Is one closed valve enough?** Yes. Double block and bleed isn't asked for, and gas is taken to
-  flow both ways in every pipe.
-- **May a markup name a piece that its own split makes?** No. Its author can't know the number that
-  the piece will get, so it's refused with 422 (`unseen_piece`). They measure along the pipe that
-  they saw, or send a second markup once they have the receipt.
-- **Does an invalidated plan need approving again?** No. It's valid again as soon as the diagram
-  shows it to be.
-- **Are members trusted not to fill the store?** Yes. Nodes, valves' names and markups are kept for
-  good, with no quota for each member. Twenty markups can use up the 20,000 nodes, and then nobody can
-  report a new well or tee.
-- **Can an admin be disabled or demoted?** No, even by another admin. So make few of them.
+- **Is a reroute still rejected once all of its old route has been rerouted in turn?** No, since none
+  of the old route is then in the diagram. So a plan for a stretch of the first pipe is invalid again,
+  with the rejected route in `removed_pipes`, and an offline valve or tee brings that route back.
+- **If a pipe was rerouted twice, is a late tee drawn on the route in between?** No. That route comes
+  back, disputed, but the tee is only on the first and the last. An engineer who keeps the one in
+  between has to draw the tee on it.
 
 ## Rules that must always hold
 1. My plan is never shown as valid while the diagram has an open path from a gas source to my work
@@ -47,6 +27,9 @@ fewer plans as valid, apart from the first.
 
 ## Other rules
 ### Merging
+- Measurements are to the centimeter. A valve and a tee are in doubt only if they're reported at the
+  very same point, so two tapes that disagree can put them in the wrong order.
+- A valve at the very end of a piece is on that side of each tee there that its author had seen.
 - Another markup is news to an author if it's later than their `base_revision`, even if it's their
   own. So one trip is best sent as one markup.
 - An edit that makes no sense, such as one past the end of its pipe, refuses its whole markup with
@@ -54,6 +37,8 @@ fewer plans as valid, apart from the first.
   a markup.
 - A name with a `~` in it has to have been made by the markup's `base_revision`. That isn't known of
   names that were made before this rule, so those are taken as seen.
+- So a markup can't name the pieces that its own split makes, and gets 422 (`unseen_piece`). Its
+  author measures along the pipe that they saw, or sends a second markup once they have the receipt.
 - Reporting a node, a pipe, a tee, a valve or a reroute just as the diagram has it changes nothing,
   but it contests a removal or a reroute by anyone who hadn't seen that report.
 - Nodes of one name are one node, and a node is never removed. Adding one again changes its kind,
@@ -82,6 +67,7 @@ fewer plans as valid, apart from the first.
   removing one of them, and not by rerouting.
 - The old route of a rerouted pipe comes back, under a name such as `P1~7`, when the pipe is disputed
   or drawn again, or a tee is measured on it. Later disputes go to that same pipe.
+- One technician's word can remove a pipe, but a gas source takes an engineer.
 - A removal only disputes its pipe or valve (`contested_removal`) if that's already disputed, or
   someone has reported on it since. For a pipe, the same goes if that's true of one of its valves,
   if it's been split or rerouted, or if a valve has been found on it, wherever that valve is now.
@@ -94,13 +80,17 @@ fewer plans as valid, apart from the first.
   pipe doesn't end its valves' own disputes.
 
 ### Plans
+- One closed valve is enough, with no double block and bleed. Gas flows both ways in every pipe.
+- A valve on a disputed pipe counts as open, even if it has no dispute of its own.
+- An invalidated plan needs no approving again. It's valid as soon as the diagram shows it to be.
 - A valve inside a work area, or exactly at the end of a stretch, doesn't isolate it.
 - A stretch of a pipe that's rerouted grows to cover the whole new route. If the old route comes
   back, the stretch is on that as well, for as long as it's in the diagram. While the reroute is
   rejected, it's only on the old route, and is lost if its piece of that is removed.
-- That goes for a stretch that's saved after its pipe was rerouted too. Its `work_area` shows the pipes
-  that it was on then, but it's still reviewed as a stretch of the pipe that was named. So to keep
-  that when saving it again, name that pipe again.
+- That goes for a stretch that's saved after its pipe was rerouted too. Its `work_area` shows the
+  pipes that it was on then, but it's still reviewed as a stretch of the pipe that was named. So to
+  keep that when saving it again, name that pipe again. A plan that was saved before this rule only
+  has the pipes in its `work_area`.
 - A plan whose area was on a removed pipe gets no replacement list. Its engineer has to say where the
   work is now.
 - A plan stays valid if it doesn't need the valves that have become unusable.
@@ -110,7 +100,13 @@ fewer plans as valid, apart from the first.
   don't count.
 - A replacement list is only proposed. The plan changes when an engineer saves it.
 
+### Members and old data
+- An admin can't be disabled or demoted, even by another admin.
+- No data from the first release is in use. Data from any later one has to open.
+
 ### Quotas
+- Members are trusted not to fill the store. Nodes, valves' names, deleted plans' names and markups
+  are kept for good, with no quota for each member.
 - The diagram has at most 20,000 each of nodes, pipes and valves, counting valves that were removed.
   A pipe is at most 1,000 km long.
 - A markup has at most 1,000 edits in 1 MiB, and a reroute lists at most 100 valves.
@@ -119,5 +115,6 @@ fewer plans as valid, apart from the first.
 - There are at most 1,000 plans. Each has at most 1,000 valves, so a longer replacement list can't be
   saved, and a work area of at most 200 nodes and pieces of pipe when it's saved.
 - A markup and its recheck of the plans get a second of CPU time, or else it's refused with 422. It
-  takes edits or work areas that cover a million or so pieces of pipe between them to use that up.
-  Send fewer edits at once, or delete the plans that are finished.
+  takes edits or work areas that cover a million or so pieces of pipe between them to use that up,
+  counting the pieces of rejected routes. Send fewer edits at once, or delete the plans that are
+  finished.
