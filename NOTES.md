@@ -1,12 +1,13 @@
 # Notes
 
 ## Open questions
-- **Is a reroute still rejected once all of its old route has been rerouted in turn?** No, since none
-  of the old route is then in the diagram. So a plan for a stretch of the first pipe is invalid again,
-  with the rejected route in `removed_pipes`, and an offline valve or tee brings that route back.
-- **If a pipe was rerouted twice, is a late tee drawn on the route in between?** No. That route comes
-  back, disputed, but the tee is only on the first and the last. An engineer who keeps the one in
-  between has to draw the tee on it.
+- **Does a block with the same cavity on both sides bound it?** No. It's in a loop that's all one
+  space, so it isn't in that cavity's `valves`.
+- **Is a disputed valve in a cavity if it's at the very same point as a block that bounds it?** Yes,
+  since it may be on either side. So that cavity has no `vents`.
+- **Are valves on either side of a tee, and no distance from it, one block?** No, since they're on
+  two pieces of pipe with the tee between them. One whose author hadn't seen the tee is disputed, so
+  it's no block until an engineer confirms it.
 
 ## Rules that must always hold
 1. My plan is never shown as valid while the diagram has an open path from a gas source to my work
@@ -24,6 +25,11 @@
 9. No part of my work area is quietly dropped. If the pipe that it's on is gone, my plan is invalid
    and says so.
 10. A save never replaces a plan other than the one that its author read.
+11. My double block plan is never shown as valid if the failure of one valve would let gas into my
+    work area.
+12. A weak path that I'm shown really has just one block, and a replacement for a double block plan
+    really has two on every path.
+13. My plan never drops from two blocks to one unless a save says so.
 
 ## Other rules
 ### Merging
@@ -80,7 +86,7 @@
   pipe doesn't end its valves' own disputes.
 
 ### Plans
-- One closed valve is enough, with no double block and bleed. Gas flows both ways in every pipe.
+- Gas flows both ways in every pipe. One closed valve is enough, unless the plan's `blocks` is 2.
 - A valve on a disputed pipe counts as open, even if it has no dispute of its own.
 - An invalidated plan needs no approving again. It's valid as soon as the diagram shows it to be.
 - A valve inside a work area, or exactly at the end of a stretch, doesn't isolate it.
@@ -99,6 +105,26 @@
   more than the deleted one's, and each later save adds one. Plans that were deleted before this rule
   don't count.
 - A replacement list is only proposed. The plan changes when an engineer saves it.
+
+### Double block and bleed
+- `blocks` is 1 or 2, and anything else gets 400, even null. A save that leaves it out keeps that of
+  the plan that it replaces. A new plan gets 1, even under a deleted one's name, as do plans that
+  were saved before this rule.
+- A block is one of the plan's valves that holds gas, or all of those at one point of one pipe. A plan
+  with 2 is valid just when it would be with 1, and would still be with any one block left open.
+- A plan with `removed_pipes` gets no `replacement`, `unstoppable_path` or `undoubled_path`. It's
+  still shown an open or a weak path to what's left of its area.
+- A cavity is any connected space that has no gas, but would get it if one block failed, even one
+  that doesn't lead to the work area. It has no `vents` if a pipe or a valve in it is disputed.
+- A vent isn't a source, stops no gas, and doesn't affect a plan's status or its replacement.
+
+### Limits
+- A reroute is no longer rejected once all of its old route has been rerouted in turn, since none of
+  the old route is then in the diagram. So a plan for a stretch of the first pipe is invalid again,
+  with the rejected route in `removed_pipes`, and an offline valve or tee brings that route back.
+- If a pipe was rerouted twice, a late tee isn't drawn on the route in between. That route comes back,
+  disputed, but the tee is only on the first and the last. An engineer who keeps the one in between
+  has to draw the tee on it.
 
 ### Members and old data
 - An admin can't be disabled or demoted, even by another admin.
