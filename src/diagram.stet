@@ -14,13 +14,14 @@ pub type Distance = Decimal(2)
 // A pipe's length, or a point on a pipe, measured from its `from` end.
 pub type Meters = Distance where 0 <= it <= 1_000_000
 
-// A supply is any source of gas other than a well, such as a tie-in that can flow back.
-pub type NodeKind = well | supply | junction | equipment
+// A supply is any source of gas other than a well, such as a tie-in that can flow back. A vent
+// is where a crew can let gas out.
+pub type NodeKind = well | supply | junction | equipment | vent
 pub NodeKind is Json
 
 pub table NodeKind.is_source(self) -> Bool {
-  :well or :supply        => true
-  :junction or :equipment => false
+  :well or :supply                 => true
+  :junction or :equipment or :vent => false
 }
 
 // A pipe's ends and length never change, so its name says what a technician was looking at.

@@ -47,6 +47,12 @@ test "a stretch needs a valve beyond each end that gas can come from" {
   expect leak([node("S", :supply)], stretch(200, 899.99), ["A", "B"]) == "isolated"
 }
 
+test "a vent isn't a source, and stops no gas" {
+  vent: List<Edit> = [node("B", :vent), sample.split("P", 500, "B")]
+  expect leak(vent, separator, []) == "W B S"
+  expect leak(vent, separator, ["A"]) == "isolated"
+}
+
 test "no valve isolates a well from itself" {
   expect leak([], Area { nodes: ["W"] }, ["A", "B"]) == "W"
 }

@@ -9,6 +9,14 @@ test "a technician can add a gas source, but not take one away" {
   expect diagram.nodes.get("W") == :well and diagram.nodes.get("J") == :supply
 }
 
+test "a vent is merged like any other node" {
+  var diagram = small_field()
+  outcomes = merge(edit diagram, 1, [node("W", :vent), node("J", :vent), node("J", :vent)])
+  expect outcomes.map(it => it.effect) == [:overruled, :applied, :unchanged]
+  _ = merge(edit diagram, 1, [split("P", 500, "J")])
+  expect diagram.nodes.get("J") == :vent
+}
+
 test "two people may report the same pipe, but not give two pipes one name" {
   var diagram = small_field()
   expect merge(edit diagram, 1, [pipe("P", "W", "S", 1000)])[0].effect == :unchanged
