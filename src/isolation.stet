@@ -1,8 +1,10 @@
 // Decides whether closing some valves isolates a work area. The spec functions say what an open
 // path is, and whatever the search finds is checked against the stored diagram.
+part isolation_double
+
 import ./area { Area, Stretch }
 import ./diagram { Diagram, Meters, Valve }
-import ./network { GasPath, Network }
+import ./network { Block, GasPath, Network }
 
 // A valve only holds gas if it's there, and neither it nor its pipe is disputed.
 pub spec fn holds_gas(diagram: Diagram, valve: Valve) -> Bool {

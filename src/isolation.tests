@@ -101,3 +101,42 @@ test "a proposal for a stretch only has valves outside it" {
 test "a bypass with no valve can't be shut" {
   expect proposed([pipe("Q", "S", "W", 50)], separator, ["A"]) == "open by Q"
 }
+
+// The weak path's nodes and then its valves, as in "W S: A", or "double".
+fn weakness(edits: [Edit], area: Area, closed: [Text]) -> Text {
+  diagram = field(edits)
+  network = Network(diagram)
+  found = find_weak_path(diagram, network, area, closed)
+  expect network.lacks_double_block(area, closed) == (found is not none)
+  found.map(weak => "{weak.nodes.join(" ")}: {weak.valves.join(" ")}") else "double"
+}
+
+test "two valves are two blocks, along one pipe or on either side of a tee" {
+  expect weakness([], separator, ["A"]) == "W S: A"
+  expect weakness([], separator, ["A", "B"]) == "double"
+  expect weakness([sample.split("P", 500, "T")], separator, ["A", "B"]) == "double"
+}
+
+test "a source between two blocks has a weak path" {
+  well: List<Edit> = [sample.split("P", 500, "T"), node("T", :well)]
+  expect weakness(well, separator, ["A", "B"]) == "T S: B"
+}
+
+test "valves at the very same point are one block" {
+  expect weakness([valve("C", "P", 100)], separator, ["C", "A"]) == "W S: A C"
+  expect weakness([valve("C", "P", 100.01)], separator, ["C", "A"]) == "double"
+}
+
+test "a valve that's disputed or gone isn't a block, or part of one" {
+  change = each(dispute_valve("A"), remove_valve("A"))
+  expect weakness([change], separator, ["A", "B"]) == "W S: B"
+  expect weakness([valve("C", "P", 100), change], separator, ["A", "C"]) == "W S: C"
+}
+
+test "a stretch needs two blocks beyond each end that gas can come from" {
+  expect weakness([], stretch(900.01, 950), ["A", "B"]) == "double"
+  expect weakness([], stretch(900, 950), ["A", "B"]) == "W: A"
+  fed_back: List<Edit> = [node("S", :supply), valve("C", "P", 50), valve("D", "P", 950)]
+  expect weakness(fed_back, stretch(200, 899.99), ["A", "B", "C", "D"]) == "double"
+  expect weakness(fed_back, stretch(200, 900), ["A", "B", "C", "D"]) == "S: D"
+}

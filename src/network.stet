@@ -1,6 +1,6 @@
 // The diagram as a numbered graph, which is built once and then searched for many plans. Nothing
 // here is proved, so isolation.stet checks what it finds before that's shown to anyone.
-part network_cut
+part network_blocks, network_cut
 
 import graph
 import ./area { Area }
@@ -56,8 +56,13 @@ pub type Finding = open(GasPath) | sealed(zone: Set<Text>)
 // Returns a path with the fewest pipes, or else the zone. The area has to be a current one.
 pub fn Network.find(self, area: Area, closed: [Text]) -> Finding {
   search = @search(area, closed)
-  var node = search.source else return :sealed(Set.of(search.reached.map(each => @nodes[each])))
-  var path = GasPath { nodes: [@nodes[node]], pipes: [] }
+  source = search.source else return :sealed(Set.of(search.reached.map(each => @nodes[each])))
+  :open(@path_from(source, search))
+}
+
+// Retraces the search, from a source that it reached back to the work area.
+fn Network.path_from(self, source: Int, search: Search) -> GasPath {
+  var node = source, path = GasPath { nodes: [@nodes[source]], pipes: [] }
   while search.arrivals[node] is :by(pipe) {
     (from, to) = @ends[pipe]
     node = if node == from { to } else { from }
@@ -65,7 +70,7 @@ pub fn Network.find(self, area: Area, closed: [Text]) -> Finding {
     path.nodes.push(@nodes[node])
   }
 
-  :open(path)
+  path
 }
 
 pub fn Network.has_open_path(self, area: Area, closed: [Text]) -> Bool {
@@ -75,8 +80,10 @@ pub fn Network.has_open_path(self, area: Area, closed: [Text]) -> Bool {
 type Arrival = not_yet | at_start | by(pipe: u32)
 data Search { arrivals: List<Arrival>, reached: List<Int>, source: Int? = none }
 
+fn Search.has_reached(self, node: Int) -> Bool { @arrivals[node] is not :not_yet }
+
 fn Search.arrive(edit self, node: Int, arrival: Arrival) {
-  if @arrivals[node] is not :not_yet { return }
+  if @has_reached(node) { return }
   @arrivals[node] = arrival
   @reached.push(node)
 }
@@ -92,8 +99,7 @@ fn Network.search(self, area: Area, closed: [Text]) -> Search {
     is_shut[pipe] = true
   }
 
-  var search = Search { arrivals: List.filled(@nodes.size, Arrival.not_yet), reached: [] }
-  for name in area.nodes { search.arrive(@node_numbers[name], :at_start) }
+  var search = @start_search(area)
   for stretch in area.stretches {
     pipe = @pipe_numbers[stretch.pipe]
     (from, to) = @ends[pipe]
@@ -101,10 +107,26 @@ fn Network.search(self, area: Area, closed: [Text]) -> Search {
     if not is_shut[pipe] or spans[pipe].1 <= stretch.end { search.arrive(to, :at_start) }
   }
 
-  var done = 0
+  @spread(edit search, is_shut)
+  search
+}
+
+fn Network.start_search(self, area: Area) -> Search {
+  var search = Search { arrivals: List.filled(@nodes.size, Arrival.not_yet), reached: [] }
+  for name in area.nodes { search.arrive(@node_numbers[name], :at_start) }
+  search
+}
+
+// Follows the open pipes from all but the first `skip` nodes that were reached, as far as a source.
+fn Network.spread(self, edit search: Search, is_shut: [Bool], skip: Size = 0) {
+  var done = skip
   while done < search.reached.size {
     node = search.reached[done]
-    if @is_source[node] { return Search { ..search, source: node } }
+    if @is_source[node] {
+      search.source = node
+      return
+    }
+
     neighbors = @links.successors(node)
     for position, pipe in @links.out_edges(node) {
       if not is_shut[pipe] { search.arrive(neighbors[position], :by(pipe)) }
@@ -112,6 +134,4 @@ fn Network.search(self, area: Area, closed: [Text]) -> Search {
 
     done += 1
   }
-
-  search
 }

@@ -1,0 +1,73 @@
+// Decides whether closed valves put two blocks between a work area and the gas.
+part of isolation
+
+pub spec fn is_in_block(diagram: Diagram, name: Str, block: Block) -> Bool {
+  diagram.valves.row(name) is some(valve)
+    and holds_gas(diagram, valve)
+    and valve.pipe == block.pipe
+    and valve.at == block.at
+}
+
+// The valves that are still closed if that block is left open.
+pub spec fn without(diagram: Diagram, closed: [Text], block: Block) -> [Text] {
+  closed.filter(name => not is_in_block(diagram, name, block))
+}
+
+pub spec fn is_doubly_blocked(diagram: Diagram, area: Area, closed: [Text]) -> Bool {
+  is_isolated(diagram, area, closed)
+    and every block: Block { is_isolated(diagram, area, without(diagram, closed, block)) }
+}
+
+// A path that has one block, and that block's valves.
+pub data WeakPath { nodes: List<Text>, pipes: List<Text>, valves: List<Text> }
+
+pub spec fn WeakPath.course(self) -> GasPath { GasPath { nodes: @nodes, pipes: @pipes } }
+
+// Whether the path is shut, but is open without one block, whose valves are just those it lists.
+pub spec fn is_weak_path(diagram: Diagram, area: Area, closed: [Text], weak: WeakPath) -> Bool {
+  not is_open_path(diagram, area, closed, weak.course()) and any block: Block {
+    is_open_path(diagram, area, without(diagram, closed, block), weak.course())
+      and every name: Text {
+        weak.valves.has(name) == (closed.has(name) and is_in_block(diagram, name, block))
+      }
+  }
+}
+
+// Returns none only if every path has two blocks. It's for valves that leave no open path.
+pub fn find_weak_path(diagram: Diagram, network: Network, area: Area, closed: [Text]) -> WeakPath? {
+  claim if result is none { is_doubly_blocked(diagram, area, closed) }
+  claim if result is some(weak) and is_isolated(diagram, area, closed) {
+    is_weak_path(diagram, area, closed, weak)
+  }
+
+  match network.find_layers(area, closed) {
+    :single(path, block) => {
+      (valves, rest) = divide(diagram, closed, Set.of([block]))
+      if not is_open(diagram, area, rest, path) { panic("the search's path has another block") }
+      WeakPath { nodes: path.nodes, pipes: path.pipes, valves: valves.sorted() }
+    }
+    // No block is in both layers, so whichever fails, one layer is left whole.
+    :double(blocks) => {
+      (outer, inner) = divide(diagram, closed, blocks)
+      if find_open_path(diagram, network, area, outer) is not none
+          or find_open_path(diagram, network, area, inner) is not none {
+        panic("the search missed a weak path")
+      }
+
+      none
+    }
+  }
+}
+
+// Returns the closed valves that are in those blocks, and then the rest.
+fn divide(diagram: Diagram, closed: [Text], blocks: Set<Block>) -> (List<Text>, List<Text>) {
+  (
+    closed.filter(name => is_in_any(diagram, name, blocks)),
+    closed.filter(name => not is_in_any(diagram, name, blocks)),
+  )
+}
+
+fn is_in_any(diagram: Diagram, name: Str, blocks: Set<Block>) -> Bool {
+  valve = diagram.valve(name) else return false
+  not diagram.is_disputed(valve) and blocks.has(Block { pipe: valve.pipe, at: valve.at })
+}
