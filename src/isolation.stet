@@ -81,7 +81,7 @@ pub fn find_open_path(diagram: Diagram, network: Network, area: Area, closed: [T
   }
 }
 
-pub type Proposal = close(valves: List<Text>) | impossible(GasPath)
+pub type Proposal = close(valves: List<Text>) | impossible(GasPath) | undoubled(WeakPath)
 
 // Returns valves that isolate the area, or else a path that's open with every valve closed.
 pub fn propose(diagram: Diagram, network: Network, area: Area, preferred: [Text]) -> Proposal {
@@ -89,6 +89,8 @@ pub fn propose(diagram: Diagram, network: Network, area: Area, preferred: [Text]
   claim if result is :impossible(path) {
     every closed: List<Text> { is_open_path(diagram, area, closed, path) }
   }
+
+  claim result is not :undoubled(_)
 
   if network.cut(area, preferred) is some(valves) {
     if find_open_path(diagram, network, area, valves) is not none { panic("the cut leaks") }

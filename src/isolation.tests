@@ -68,9 +68,14 @@ test "a wrong finding doesn't pass the check" {
 // The valves that are proposed, as in "A B", or else the path that none can shut.
 fn proposed(edits: [Edit], area: Area, preferred: [Text] = []) -> Text {
   diagram = field(edits)
-  match propose(diagram, Network(diagram), area, preferred) {
+  describe(propose(diagram, Network(diagram), area, preferred))
+}
+
+fn describe(proposal: Proposal) -> Text {
+  match proposal {
     :close(valves) => valves.join(" ")
     :impossible(path) => "open by {path.pipes.join(" ")}"
+    :undoubled(path) => "only {path.valves.join(" ")} by {path.pipes.join(" ")}"
   }
 }
 
@@ -139,4 +144,29 @@ test "a stretch needs two blocks beyond each end that gas can come from" {
   fed_back: List<Edit> = [node("S", :supply), valve("C", "P", 50), valve("D", "P", 950)]
   expect weakness(fed_back, stretch(200, 899.99), ["A", "B", "C", "D"]) == "double"
   expect weakness(fed_back, stretch(200, 900), ["A", "B", "C", "D"]) == "S: D"
+}
+
+fn proposed_double(edits: [Edit], area: Area, preferred: [Text] = []) -> Text {
+  diagram = field(edits)
+  describe(propose_double(diagram, Network(diagram), area, preferred))
+}
+
+test "a double proposal keeps the plan's valves where it can, and otherwise takes the nearest" {
+  more = [valve("C", "P", 500), valve("D", "P", 900)]
+  expect proposed_double(more, separator) == "C D"
+  expect proposed_double(more, separator, ["A"]) == "A D"
+  expect proposed_double(more, separator, ["B", "D"]) == "C D"
+  expect proposed_double(more + [sample.split("P", 300, "T")], separator, ["A", "B"]) == "A B"
+}
+
+test "a double proposal for a stretch only has valves outside it" {
+  expect proposed_double([], stretch(900.01, 950)) == "A B"
+  expect proposed_double([], stretch(900, 950)) == "only A by "
+}
+
+test "a bypass can't be doubly blocked until it has valves at two points" {
+  bypass = [pipe("Q", "S", "W", 50), valve("C", "Q", 9), valve("D", "Q", 9), valve("E", "Q", 8)]
+  expect proposed_double(bypass[..1], separator) == "open by Q"
+  expect proposed_double(bypass[..3], separator) == "only C D by Q"
+  expect proposed_double(bypass, separator) == "A B C E"
 }

@@ -59,6 +59,42 @@ pub fn find_weak_path(diagram: Diagram, network: Network, area: Area, closed: [T
   }
 }
 
+// Whether valves can isolate the area, but the path has only one block with every valve closed.
+pub spec fn is_undoubled_path(diagram: Diagram, area: Area, weak: WeakPath) -> Bool {
+  any all: List<Text> {
+    (every name: Text {
+      if diagram.valves.row(name) is not none { all.has(name) }
+    })
+      and is_isolated(diagram, area, all)
+      and is_weak_path(diagram, area, all, weak)
+  }
+}
+
+// Returns valves that doubly block the area, or else a path that shows why none can.
+pub fn propose_double(
+  diagram: Diagram,
+  network: Network,
+  area: Area,
+  preferred: [Text],
+) -> Proposal {
+  claim if result is :close(valves) { is_doubly_blocked(diagram, area, valves) }
+  claim if result is :impossible(path) {
+    every closed: List<Text> { is_open_path(diagram, area, closed, path) }
+  }
+
+  claim if result is :undoubled(weak) { is_undoubled_path(diagram, area, weak) }
+
+  if network.double_cut(area, preferred) is some(valves) {
+    if find_weak_path(diagram, network, area, valves) is not none { panic("the cut is single") }
+    return :close(valves)
+  }
+
+  all = diagram.valves.all().keys()
+  if find_open_path(diagram, network, area, all) is some(path) { return :impossible(path) }
+  weak = find_weak_path(diagram, network, area, all)
+  :undoubled(weak else panic("closing every valve would have been a double cut"))
+}
+
 // Returns the closed valves that are in those blocks, and then the rest.
 fn divide(diagram: Diagram, closed: [Text], blocks: Set<Block>) -> (List<Text>, List<Text>) {
   (

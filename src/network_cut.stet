@@ -2,7 +2,7 @@
 part of network
 
 // An edge of the graph that's cut, with the valves that could shut it, from `ends.0` to `ends.1`.
-data Gate { ends: (Int, Int), valves: List<Text> = [] }
+data Gate { ends: (Int, Int), valves: List<(Meters, Text)> = [] }
 
 // Returns the fewest valves that isolate a current area, or none if no valves can. Among those it
 // keeps as many of `preferred` as it can, and then stays as close to the area as it can.
@@ -15,7 +15,7 @@ pub fn Network.cut(self, area: Area, preferred: [Text]) -> List<Text>? {
   full_cost = u32(is_preferred.size + 2)
   costs = gates.map(gate => if gate.valves.is_empty() {
     u32.max_value()
-  } else if gate.valves.any(name => is_preferred.has(name)) {
+  } else if gate.valves.any(((_, name)) => is_preferred.has(name)) {
     full_cost - 1
   } else {
     full_cost
@@ -28,10 +28,66 @@ pub fn Network.cut(self, area: Area, preferred: [Text]) -> List<Text>? {
   for Gate { ends, valves } in gates {
     if is_inside[ends.0] == is_inside[ends.1] { continue }
     outward = if is_inside[ends.0] { copy valves } else { valves.reversed() }
-    chosen.push(outward.first_where(name => is_preferred.has(name)) else try outward.first())
+    kept = outward.first_where(((_, name)) => is_preferred.has(name))
+    chosen.push((kept else try outward.first()).1)
   }
 
   chosen.sorted()
+}
+
+// As `cut`, but with two blocks on every path. Taking a cut and then another beyond it may need
+// more valves, or find none, so this chooses both together. Each node gets a level, from 0 at the
+// work area to 2 at the gas, and a gate needs a block for each level between its ends. The graph
+// that's cut has every node twice: the first is inside the cut at level 0, and the second at 0
+// or 1.
+pub fn Network.double_cut(self, area: Area, preferred: [Text]) -> List<Text>? {
+  if @lacks_double_block(area, @valves.keys()) { return none }
+
+  (work, gas, size) = (@nodes.size, @nodes.size + 1, @nodes.size + 2)
+  gates = @gates(area, work, gas)
+  is_preferred = Set.of(preferred)
+  full_cost = u32(is_preferred.size + 2)  // As in `cut`.
+  never_cut = u32.max_value()
+
+  // Whatever is inside the cut in the first copy is also inside it in the second.
+  var edges = List.filled_by(size, node => ((node, size + node), never_cut))
+  for Gate { ends, valves } in gates {
+    costs = best_blocks(valves, is_preferred).map(name => {
+      if is_preferred.has(name) { full_cost - 1 } else { full_cost }
+    })
+
+    // A step of one level cuts the gate in one copy. A step of two cuts it in both, and also cuts
+    // an edge between the copies, for what the second block costs more than the first.
+    first = costs.first() else never_cut
+    extra = costs.get(1).map(second => second - first) else never_cut
+    for (one, other) in [ends, (ends.1, ends.0)] {
+      edges.push(((one, other), first))
+      edges.push(((size + one, size + other), first))
+      if extra > 0 { edges.push(((one, size + other), extra)) }
+    }
+  }
+
+  links = graph.Network.from_edges(2 * size, edges.map(edge => edge.0))
+    else panic("every gate ends at nodes")
+  is_inside = links.max_flow(work, size + gas, edges.map(edge => edge.1)).is_source_side
+  levels = List.filled_by(size, node => [node, size + node].count(each => not is_inside[each]))
+  var chosen = List<Text>()
+  for Gate { ends, valves } in gates {
+    rise = levels[ends.1] - levels[ends.0]
+    if rise == 0 { continue }
+    outward = if rise > 0 { copy valves } else { valves.reversed() }
+    chosen.extend(best_blocks(outward, is_preferred)[..rise.abs()])
+  }
+
+  chosen.sorted()
+}
+
+// Up to two valves that are at different points. Preferred ones come first, and then the earliest.
+fn best_blocks(valves: [(Meters, Text)], is_preferred: Set<Text>) -> List<Text> {
+  ranked = valves.sorted_by(((_, name)) => not is_preferred.has(name))
+  (point, best) = ranked.first() else return []
+  (_, second) = ranked.first_where(((at, _)) => at != point) else return [best]
+  [best, second]
 }
 
 // `work` and `gas` are two more nodes, which stand for the whole area and for all the sources.
@@ -54,16 +110,12 @@ fn Network.gates(self, area: Area, work: Int, gas: Int) -> List<Gate> {
   for pipe, (from, to) in @ends {
     valves = valves_on[pipe].sorted()
     if worked_on.get(pipe) is some((start, end)) {
-      gates.push(Gate { ends: (from, work), valves: names_where(valves, at => at < start) })
-      gates.push(Gate { ends: (work, to), valves: names_where(valves, at => at > end) })
+      gates.push(Gate { ends: (from, work), valves: valves.filter(((at, _)) => at < start) })
+      gates.push(Gate { ends: (work, to), valves: valves.filter(((at, _)) => at > end) })
     } else {
-      gates.push(Gate { ends: (from, to), valves: names_where(valves, _ => true) })
+      gates.push(Gate { ends: (from, to), valves })
     }
   }
 
   gates
-}
-
-fn names_where(valves: [(Meters, Text)], is_wanted: fn(Meters) -> Bool) -> List<Text> {
-  valves.filter(((at, _)) => is_wanted(at)).map(((_, name)) => copy name)
 }

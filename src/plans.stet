@@ -102,6 +102,7 @@ pub fn review(diagram: Diagram, network: Network, plan: Plan) -> Review {
     match isolation.propose(diagram, network, current.area, plan.valves) {
       :close(valves) => replacement = valves
       :impossible(path) => unstoppable_path = path
+      :undoubled(_) => {}
     }
   }
 
