@@ -360,7 +360,8 @@ fn set_up_crew(name: Str) -> Customer {
 
   _ = engineer.put("/plans/{name}", isolate_separator)
   revised =
-    `{"replaces_version":1,"description":"x","work_area":{"nodes":["S"]},"valves":["V","X"]}`
+    `{"replaces_version":1,"description":"x","work_area":{"nodes":["S"]},"valves":["V","X"],`
+      + `"blocks":2}`
   _ = engineer.put("/plans/{name}", revised)
   Customer {
     people: [engineer, technician],
@@ -666,5 +667,183 @@ test "a save that races a delete and a new plan never replaces that plan" with s
     }))
 
     expect statuses[1] == 200 and eve.get("/plans/sep").text_at("description") == "new"
+  })
+}
+
+// W1 feeds SEP by P1, and SALES can feed it back by P2. The plans "one" and "two" close the same
+// valves, but "two" needs two blocks.
+fn sales_field() -> (TestClient, TestClient) {
+  (tom, eve) = (hire("tom", "technician"), hire("eve", "engineer"))
+  _ = send(tom, "survey", 0, [
+    node("W1", :well),
+    node("SEP", :equipment),
+    node("SALES", :supply),
+    pipe("P1", "W1", "SEP", 1000),
+    pipe("P2", "SEP", "SALES", 500),
+    valve("V1", "P1", 20),
+    valve("V2", "P1", 900),
+    valve("V3", "P1", 950),
+    valve("V4", "P2", 10),
+    valve("V5", "P2", 490),
+  ])
+
+  expect eve.put("/plans/one", closing(usual_valves)).text_at("review.status") == "valid"
+  expect eve.put("/plans/two", closing(usual_valves, "2")).text_at("review.status") == "valid"
+  (tom, eve)
+}
+
+const usual_valves = "V1 V2 V4 V5"
+
+// The body of a save. `blocks` is JSON, and is left out if it's empty.
+fn closing(
+  valves: Str,
+  blocks: Str = "",
+  version: Int = 0,
+  area: Str = `{"nodes":["SEP"]}`,
+) -> Text {
+  names = json.encode(valves.words().map(name => Text(name)))
+  asked = if blocks.is_empty() { "" } else { ",\"blocks\":{blocks}" }
+  "\{\"work_area\":{area},\"valves\":{names},\"replaces_version\":{version}{asked}}"
+}
+
+fn are_null(plan: Reply, fields: Str) -> Bool {
+  fields.words().all(field => plan.json_at("review.{field}") == "null")
+}
+
+test "a plan keeps its blocks until a save says otherwise, or it's deleted" with scenarios {
+  with_server(() => {
+    (_, eve) = sales_field()
+    expect eve.get("/plans/one").int_at("blocks") == 1
+    for wrong in ["0", "3", "null", "1.5", `"2"`] {
+      expect eve.put("/plans/two", closing(usual_valves, wrong, 1)).status() == 400
+    }
+
+    expect eve.put("/plans/two", closing(usual_valves, version: 1)).int_at("blocks") == 2
+    scenarios.kill()
+    scenarios.start([])
+    expect eve.get("/plans/two").int_at("blocks") == 2
+    expect eve.put("/plans/two", closing(usual_valves, "1", 2)).int_at("blocks") == 1
+    expect eve.put("/plans/two", closing(usual_valves, "2", 3)).int_at("blocks") == 2
+    expect eve.delete("/plans/two").status() == 204
+    expect eve.put("/plans/two", closing(usual_valves)).int_at("blocks") == 1
+  })
+}
+
+test "a stretch's end may be null, though blocks may not" with scenarios {
+  with_server(() => {
+    (_, eve) = sales_field()
+    whole = `{"stretches":[{"pipe":"P2","end":null}]}`
+    expect eve.put("/plans/x", closing("", area: whole)).status() == 200
+  })
+}
+
+test "a save that leaves out blocks doesn't undo one that races it" with scenarios {
+  with_server(() => {
+    engineers = [sales_field().1, hire("ed", "engineer")]
+    bodies = [closing(usual_valves, "2", 1), closing(usual_valves, version: 2)]
+    _ = simulate(only: [], () => tasks.map_index(2, i => engineers[i].put("/plans/one", bodies[i])))
+    expect engineers[0].get("/plans/one").int_at("blocks") == 2
+  })
+}
+
+fn well_between() -> List<Edit> {
+  [split("P1", 400, "T"), node("W2", :well), pipe("P3", "W2", "T", 75)]
+}
+
+const path_from_w2 = `{"nodes":["W2","T","SEP"],"pipes":["P3","P1~2"],"valves":["V2"]}`
+
+test "a well between two valves only invalidates the plan that needs both" with scenarios {
+  with_server(() => {
+    (tom, eve) = sales_field()
+    expect send(tom, "well", 1, well_between()).json_at("invalidated_plans") == `["two"]`
+    (one, two) = (eve.get("/plans/one"), eve.get("/plans/two"))
+    expect one.text_at("review.status") == "valid" and are_null(one, "weak_path undoubled_path")
+    expect two.text_at("review.status") == "invalid" and two.int_at("invalidated_by") == 2
+    expect are_null(two, "open_path unstoppable_path undoubled_path")
+    expect two.json_at("review.weak_path") == path_from_w2
+    expect two.json_at("review.replacement") == `["V2","V3","V4","V5"]`
+    expect eve.get("/plans?status=invalid").json_at("plans") == "[{two.body}]"
+    expect eve.get("/plans?status=valid").json_at("plans") == "[{one.body}]"
+
+    revised = eve.put("/plans/two", closing("V2 V3 V4 V5", version: 1))
+    expect revised.text_at("review.status") == "valid"
+    expect revised.json_at("invalidated_by") == "null"
+  })
+}
+
+test "a plan that no list can doubly block is shown where a valve is needed" with scenarios {
+  with_server(() => {
+    (tom, eve) = sales_field()
+    _ = send(tom, "well", 1, well_between())
+    _ = send(tom, "stuck", 2, [dispute_valve("V3")])
+    weak = eve.get("/plans/two")
+    expect are_null(weak, "replacement unstoppable_path")
+    expect weak.json_at("review.undoubled_path") == path_from_w2
+
+    expect send(tom, "also", 3, [dispute_valve("V2")]).json_at("invalidated_plans") == `["one"]`
+    open = eve.get("/plans/two")
+    expect open.json_at("review.open_path.pipes") == `["P3","P1~2"]`
+    expect open.json_at("review.unstoppable_path.pipes") == `["P3","P1~2"]`
+    expect are_null(open, "replacement weak_path undoubled_path")
+  })
+}
+
+test "a plan with a removed pipe is shown its weak path, but no replacement" with scenarios {
+  with_server(() => {
+    (tom, eve) = sales_field()
+    _ = send(tom, "stub", 1, [node("J", :junction), pipe("P5", "SEP", "J", 5)])
+    area = `{"nodes":["SEP"],"stretches":[{"pipe":"P5"}]}`
+    _ = eve.put("/plans/stub", closing(usual_valves, "2", area: area))
+    _ = send(tom, "gone", 2, well_between() + [sample.remove_pipe("P5")])
+    plan = eve.get("/plans/stub")
+    expect plan.json_at("review.weak_path") == path_from_w2
+    expect are_null(plan, "replacement unstoppable_path undoubled_path")
+  })
+}
+
+test "two tags at one point aren't a double block" with scenarios {
+  with_server(() => {
+    (tom, eve) = sales_field()
+    _ = send(tom, "tag", 1, [valve("V6", "P2", 10)])
+    plan = eve.put("/plans/x", closing("V1 V2 V4 V6", "2"))
+    expect plan.text_at("review.status") == "invalid"
+    expect plan.json_at("review.weak_path")
+      == `{"nodes":["SALES","SEP"],"pipes":["P2"],"valves":["V4","V6"]}`
+    expect plan.json_at("review.replacement") == `["V1","V2","V4","V5"]`
+  })
+}
+
+test "a valve inside the work area isn't one of its two blocks" with scenarios {
+  with_server(() => {
+    (tom, eve) = sales_field()
+    _ = send(tom, "found", 1, [valve("V6", "P1", 100)])
+    area = `{"stretches":[{"pipe":"P1","start":500,"end":900}]}`
+    plan = eve.put("/plans/x", closing("V1 V2 V3 V6", "2", area: area))
+    expect plan.text_at("review.status") == "invalid"
+    expect plan.json_at("review.weak_path")
+      == `{"nodes":["SALES","SEP"],"pipes":["P2"],"valves":["V3"]}`
+    expect plan.json_at("review.replacement") == `["V1","V3","V4","V6"]`
+  })
+}
+
+test "the fewest valves for two blocks needn't include the fewest for one" with scenarios {
+  with_server(() => {
+    eve = hire("eve", "engineer")
+    var edits: List<Edit> = [
+      node("W", :well),
+      node("A", :junction),
+      node("B", :junction),
+      node("SEP", :equipment),
+    ]
+    for name in "W-B-1 W-B-2 W-B-3 A-SEP-1 A-SEP-2 A-SEP-3 W-A A-B B-SEP".words() {
+      ends = name.split('-').list()
+      edits.append([pipe(name, ends[0], ends[1], 10), valve(name, name, 5)])
+    }
+
+    _ = send(eve, "survey", 0, edits)
+    expect eve.put("/plans/one", closing("", "1")).json_at("review.replacement")
+      == `["A-B","B-SEP","W-A"]`
+    expect eve.put("/plans/two", closing("", "2")).json_at("review.replacement")
+      == `["A-SEP-1","A-SEP-2","A-SEP-3","B-SEP","W-A","W-B-1","W-B-2","W-B-3"]`
   })
 }

@@ -2,6 +2,7 @@
 import error
 import json { Json }
 import server/http { Request, Response, SignedIn }
+import server/saved_state { Tx }
 import server/verbs { Verbs }
 import ./accounts
 import ./area { Area, is_met, Stretch }
@@ -9,7 +10,7 @@ import ./diagram { Diagram, Meters, Name }
 import ./edits { Mistake, PipeName }
 import ./isolation
 import ./network { Network }
-import ./plans { Plan, Review, Status }
+import ./plans { BlockCount, Plan, Review, Status }
 import ./roles { Engineer }
 import ./state { State, database }
 import ./trails { fate_of, is_direct, is_trail, Point }
@@ -31,6 +32,7 @@ data PlanView {
   saved_at: Moment,
   work_area: Area,
   valves: List<Text>,
+  blocks: BlockCount,
   invalidated_by: Int?,  // A markup's revision.
   review: Review,
 }
@@ -47,6 +49,7 @@ fn view(state: State, network: Network, name: Str) -> PlanView? {
       and shown.name == name
       and shown.work_area == (saved.rerouted_area else saved.area)
       and shown.valves == saved.valves
+      and shown.blocks == saved.blocks
       and shown.review == plans.review(state.diagram, network, saved)
   }
 
@@ -65,6 +68,7 @@ fn view(state: State, network: Network, name: Str) -> PlanView? {
     saved_at: plan.saved_at,
     work_area: plan.rerouted_area else plan.area,
     valves: plan.valves,
+    blocks: plan.blocks,
     invalidated_by: state.blame.get(name)?.markup,
     review: plans.review(state.diagram, network, plan),
   }
@@ -115,38 +119,51 @@ type Description = Text where it.size <= 2_000
 type ValveList = List<Name> where it.size <= 1_000, "must have at most 1,000 valves"
 
 // `replaces_version` is 0 for a new plan.
-data NewPlan is Json {
+data NewPlan {
   replaces_version: Size = 0,
   description: Description = "",
   work_area: NewArea,
   valves: ValveList,
+  blocks: BlockCount? = none,
 }
+
+NewPlan is Json { null_is_none = false }
 
 // A plan that doesn't isolate its area is saved too, and is shown as invalid.
 fn save_plan(engineer: Engineer, request: Request, name: Name, new: NewPlan) -> PlanView {
   _ = database.write(request, engineer.caller, (state, tx) => {
-    if new.replaces_version != (state.plans.get(name)?.version else 0) {
-      fail error.conflict("that isn't the plan's latest version", code: "stale_version")
-    }
-
-    CheckedArea { measured, current } = checked_area(state.diagram, new.work_area)
-    plan = Plan {
-      version: state.last_version(name) + 1,
-      description: new.description,
-      area: measured,
-      rerouted_area: if current == measured { none } else { current },
-      valves: checked_valves(state.diagram, new.valves),
-      author_name: accounts.name_of_caller(tx),
-      saved_at: tx.now,
-    }
-
-    state.save_plan(name, plan)
+    store_plan(edit state, tx, name, new)
     http.empty(204)
   })
 
   // The review stays out of the write's response. That's stored, and a retry under the same
   // idempotency key would be shown an old "valid".
   read_plan(request, name)
+}
+
+fn store_plan(edit state: State, tx: Tx, name: Name, new: NewPlan) {
+  // A save that leaves out `blocks` keeps that of the plan that it replaces, or else gets 1.
+  claim if succeeds {
+    state.plans.row(name)?.blocks == (new.blocks else (old state).plans.row(name)?.blocks else 1)
+  }
+
+  if new.replaces_version != (state.plans.get(name)?.version else 0) {
+    fail error.conflict("that isn't the plan's latest version", code: "stale_version")
+  }
+
+  CheckedArea { measured, current } = checked_area(state.diagram, new.work_area)
+  plan = Plan {
+    version: state.last_version(name) + 1,
+    description: new.description,
+    area: measured,
+    rerouted_area: if current == measured { none } else { current },
+    valves: checked_valves(state.diagram, new.valves),
+    blocks: new.blocks else state.plans.get(name)?.blocks else 1,
+    author_name: accounts.name_of_caller(tx),
+    saved_at: tx.now,
+  }
+
+  state.save_plan(name, plan)
 }
 
 spec fn NewStretch.has(self, diagram: Diagram, point: Point) -> Bool {

@@ -2,9 +2,12 @@
 import json { Json }
 import ./area { Area, CurrentArea, Stretch }
 import ./diagram { Diagram }
-import ./isolation { is_isolated, is_open_path }
+import ./isolation { is_doubly_blocked, is_isolated, is_open_path, WeakPath }
 import ./network { GasPath, Network }
 import ./trails { fate_of, is_direct, is_trail }
+
+// How many blocks a plan needs on every path from the gas.
+pub type BlockCount = Int where 1 <= it <= 2
 
 // A plan is saved without a status, so there's none to go stale.
 pub data Plan {
@@ -13,6 +16,7 @@ pub data Plan {
   area: Area,  // Its stretches are on the pipes that they were measured on, or on pieces of those.
   rerouted_area: Area? = none,  // Where they were when it was saved, if a reroute had moved them.
   valves: List<Text>,
+  blocks: BlockCount = 1,
   author_name: Text,
   saved_at: Moment,
 }
@@ -29,8 +33,10 @@ pub data Review {
   status: Status,
   current_area: Area,
   open_path: GasPath?,
-  replacement: List<Text>?,    // Valves that would close off the open path, and every other.
-  unstoppable_path: GasPath?,  // If there's no such list, a path that no valve can shut.
+  weak_path: WeakPath?,        // If there's none, a path with one block where the plan needs two.
+  replacement: List<Text>?,    // Valves that would give that path, and every other, enough blocks.
+  unstoppable_path: GasPath?,  // If there's no such list, a path that no valve can shut,
+  undoubled_path: WeakPath?,   // or else one that only one block can.
   removed_pipes: List<Text>,   // The work area was on these, so it can no longer be found.
   unusable_valves: List<UnusableValve>,
 }
@@ -63,6 +69,12 @@ proof fn covered_is_safe(diagram: Diagram, saved: Area, current: CurrentArea, cl
   claim is_safe(diagram, saved, closed)
 }
 
+spec fn Review.answer_count(self) -> Int {
+  (if @replacement is none { 0 } else { 1 })
+    + (if @unstoppable_path is none { 0 } else { 1 })
+    + (if @undoubled_path is none { 0 } else { 1 })
+}
+
 // This is the only source of a status that's shown. `network` has to be the diagram's.
 pub fn review(diagram: Diagram, network: Network, plan: Plan) -> Review {
   claim if result.status is :valid { is_safe(diagram, plan.area, plan.valves) }
@@ -84,39 +96,75 @@ pub fn review(diagram: Diagram, network: Network, plan: Plan) -> Review {
     diagram, plan.area,
   )
 
+  // If the plan needs two blocks, "valid" and a replacement list both have two on every path.
+  claim if plan.blocks == 2 and result.status is :valid {
+    is_doubly_blocked(diagram, result.current_area, plan.valves)
+  }
+
+  claim if plan.blocks == 2 and result.replacement is some(valves) {
+    is_doubly_blocked(diagram, result.current_area, valves)
+  }
+
+  claim if result.weak_path is some(weak) {
+    plan.blocks == 2
+      and is_isolated(diagram, result.current_area, plan.valves)
+      and isolation.is_weak_path(diagram, result.current_area, plan.valves, weak)
+  }
+
+  claim if result.undoubled_path is some(weak) {
+    plan.blocks == 2 and isolation.is_undoubled_path(diagram, result.current_area, weak)
+  }
+
   // A plan is never called invalid without a reason.
-  claim (result.status is :valid) == (result.open_path is none and result.removed_pipes.is_empty())
+  claim (result.status is :valid)
+    == (result.open_path is none and result.weak_path is none and result.removed_pipes.is_empty())
   claim every pipe in result.removed_pipes { fate_of(diagram, pipe) == :removed }
 
-  // An engineer with an open path is told what to close, or that nothing will do.
-  claim if result.open_path is not none and result.removed_pipes.is_empty() {
-    (result.replacement is none) != (result.unstoppable_path is none)
-  }
+  // An engineer with an open or a weak path is told what to close, or why nothing will do.
+  claim result.answer_count()
+    == if result.status is :invalid and result.removed_pipes.is_empty() { 1 } else { 0 }
 
   current = plan.area.current(diagram)
   open_path = isolation.find_open_path(diagram, network, current.area, plan.valves)
-  var replacement: List<Text>? = none, unstoppable_path: GasPath? = none
+  weak_path = if plan.blocks == 2 and open_path is none {
+    isolation.find_weak_path(diagram, network, current.area, plan.valves)
+  } else {
+    none
+  }
+
+  is_blocked = open_path is none and weak_path is none
+  var replacement: List<Text>? = none
+  var unstoppable_path: GasPath? = none, undoubled_path: WeakPath? = none
 
   // A list for what's left of an area would look as if it covered the rest.
-  if open_path is not none and current.removed.is_empty() {
-    match isolation.propose(diagram, network, current.area, plan.valves) {
+  if not is_blocked and current.removed.is_empty() {
+    proposal = if plan.blocks == 2 {
+      isolation.propose_double(diagram, network, current.area, plan.valves)
+    } else {
+      isolation.propose(diagram, network, current.area, plan.valves)
+    }
+
+    match proposal {
       :close(valves) => replacement = valves
       :impossible(path) => unstoppable_path = path
-      :undoubled(_) => {}
+      :undoubled(path) => undoubled_path = path
     }
   }
 
-  if open_path is none and current.removed.is_empty() {
+  is_valid = is_blocked and current.removed.is_empty()
+  if is_valid {
     proof covered_is_safe(diagram, plan.area, current, plan.valves)
   }
 
   Review {
     revision: diagram.revision,
-    status: if open_path is none and current.removed.is_empty() { :valid } else { :invalid },
+    status: if is_valid { :valid } else { :invalid },
     current_area: current.area,
     open_path,
+    weak_path,
     replacement,
     unstoppable_path,
+    undoubled_path,
     removed_pipes: current.removed,
     unusable_valves: plan.valves.filter_map(name => UnusableValve {
       name,
@@ -129,11 +177,14 @@ pub fn review(diagram: Diagram, network: Network, plan: Plan) -> Review {
 // going through every plan, and mustn't be shown as a plan's status.
 pub fn quick_status(diagram: Diagram, network: Network, plan: Plan) -> Status {
   current = plan.area.current(diagram)
-  if not current.removed.is_empty() or network.has_open_path(current.area, plan.valves) {
-    :invalid
+  if not current.removed.is_empty() { return :invalid }
+  falls_short = if plan.blocks == 2 {
+    network.lacks_double_block(current.area, plan.valves)
   } else {
-    :valid
+    network.has_open_path(current.area, plan.valves)
   }
+
+  if falls_short { :invalid } else { :valid }
 }
 
 fn fault(diagram: Diagram, name: Str) -> Fault? {
