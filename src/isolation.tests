@@ -1,3 +1,4 @@
+import random
 import ./edits { Edit }
 import ./merge
 import ./sample { dispute_pipe, dispute_valve, node, pipe, remove_valve, small_field, valve }
@@ -169,4 +170,42 @@ test "a bypass can't be doubly blocked until it has valves at two points" {
   expect proposed_double(bypass[..1], separator) == "open by Q"
   expect proposed_double(bypass[..3], separator) == "only C D by Q"
   expect proposed_double(bypass, separator) == "A B C E"
+}
+
+// The model of the ground has too few valves to give a double cut much choice. This field has two
+// ways from W to S, with cross pipes, and ten valves that often share a point.
+fn meshed_field(edit rng: random.Rng) -> Diagram {
+  names = ["W", "S", "J", "K"]
+  var edits: List<Edit> = [node("K", :junction)]
+  ends = [(0, 2), (2, 1), (0, 3), (3, 1), (2, 3), (rng.below(4), 2 + rng.below(2))]
+  for n, (from, to) in ends { edits.push(pipe("L{n}", names[from], names[to], 9)) }
+  for n in 0..10 {
+    line = if n < 4 { n } else { rng.below(ends.size) }
+    edits.push(valve("V{n}", "L{line}", [Meters(1), 5, 8][rng.below(3)]))
+  }
+
+  field(edits + [sample.remove_pipe("P")])
+}
+
+test "a double proposal is as good as the best of all lists" (seed: u64) {
+  var rng = random.new(seed)
+  diagram = meshed_field(edit rng)
+  network = Network(diagram)
+  area = each(separator, Area { stretches: [Stretch { pipe: "L1", start: 5, end: 6 }] })
+  lists = List.filled_by(1 << 10, bits => {
+    List.filled_by(10, n => n).filter(n => (bits >> n) % 2 == 1).map(n => "V{n}")
+  })
+
+  doubled = lists.filter(list => not network.lacks_double_block(area, list))
+  preferred = lists[rng.below(lists.size)]
+  best = doubled.map(list => rank(list, preferred)).min()
+  match propose_double(diagram, network, area, preferred) {
+    :close(valves) => expect rank(valves, preferred) == best
+    :impossible(_) | :undoubled(_) => expect best is none
+  }
+}
+
+// Lower is better: the fewest valves, and then the most that are preferred.
+fn rank(valves: [Text], preferred: [Text]) -> (Int, Int) {
+  (valves.size, -valves.count(name => preferred.has(name)))
 }

@@ -10,6 +10,7 @@ import ./sample { node, pipe, split, valve }
 const length = 4
 const node_count = 5  // The first two are wells.
 const pipe_count = 4
+const every_valve = [0, 1, 2, 3, 4, 5]
 
 type Node = Int where 0 <= it < node_count
 type Line = Int where 0 <= it < pipe_count
@@ -66,6 +67,19 @@ fn Ground.is_safe(self, closed: Int) -> Bool {
   })
 }
 
+// The closed valves that are at the same point as that one.
+fn Ground.block_of(self, valve_number: Int, closed: Int) -> Int {
+  every_valve.filter(n => @valves[n] == @valves[valve_number]).sum(n => 1 << n) & closed
+}
+
+// The lists that are safe, and for two blocks, would still be with any one left open.
+fn Ground.safe_lists(self, blocks: BlockCount) -> List<Int> {
+  safe = List.filled_by(64, closed => closed).filter(closed => @is_safe(closed))
+  safe.filter(closed => {
+    blocks == 1 or every_valve.all(n => safe.has(closed - @block_of(n, closed)))
+  })
+}
+
 fn meters(whole: Int) -> Meters { Distance.units(whole * 100) }
 
 // Each valve and tee is found by a different technician, who only knows the first revision.
@@ -103,7 +117,7 @@ fn Ground.survey(self, seed: u64, has_detours: Bool) -> Diagram {
   diagram
 }
 
-fn Ground.plan(self, closed: Int) -> Plan {
+fn Ground.plan(self, closed: Int, blocks: BlockCount) -> Plan {
   stretches = @stretches().map(((line, start, end)) => {
     Stretch { pipe: "L{line}", start: meters(start), end: meters(end) }
   })
@@ -112,7 +126,8 @@ fn Ground.plan(self, closed: Int) -> Plan {
     version: 1,
     description: "",
     area: Area { stretches },
-    valves: [0, 1, 2, 3, 4, 5].filter(n => (closed >> n) % 2 == 1).map(n => "V{n}"),
+    valves: every_valve.filter(n => (closed >> n) % 2 == 1).map(n => "V{n}"),
+    blocks,
     author_name: "eve",
     saved_at: Moment.epoch(),
   }
@@ -134,18 +149,33 @@ test "a review agrees with the ground, in whatever order the markups arrived" (
     == meters(pipe_count * length + ground.tees.size).units
 
   network = Network(diagram)
-  safe_lists = List.filled_by(64, closed => closed).filter(closed => ground.is_safe(closed))
+  blocks: BlockCount = each(1, 2)
+  (isolating, safe_lists) = (ground.safe_lists(1), ground.safe_lists(blocks))
   for closed in 0..64 {
-    found = review(diagram, network, ground.plan(closed))
+    plan = ground.plan(closed, blocks)
+    found = review(diagram, network, plan)
     expect (found.status is :valid) == safe_lists.has(closed)
-    expect quick_status(diagram, network, ground.plan(closed)) == found.status
+    expect quick_status(diagram, network, plan) == found.status
+    expect (found.open_path is none) == isolating.has(closed)
+    expect (found.weak_path is not none) == (isolating.has(closed) and not safe_lists.has(closed))
+    if found.weak_path is some(path) { expect ground.is_lone_block(path.valves, closed) }
     if found.status is :valid { continue }
 
-    expect (found.unstoppable_path is not none) == safe_lists.is_empty()
+    expect (found.unstoppable_path is not none) == isolating.is_empty()
+    expect (found.undoubled_path is not none)
+      == (safe_lists.is_empty() and not isolating.is_empty())
+    if found.undoubled_path is some(path) { expect ground.is_lone_block(path.valves, 63) }
     expect found.replacement.map(valves => rank(bits_of(valves), closed))
       == safe_lists.map(list => rank(list, closed)).min()
     if found.replacement is some(valves) { expect safe_lists.has(bits_of(valves)) }
   }
+}
+
+// Whether those valves are one whole block, and gas gets in without it.
+fn Ground.is_lone_block(self, valves: [Text], closed: Int) -> Bool {
+  valves.is_sorted()
+    and every_valve.any(n => @block_of(n, closed) == bits_of(valves))
+    and not @is_safe(closed - bits_of(valves))
 }
 
 // P was rerouted to run from J, but an engineer has found that both routes are really there. V is

@@ -287,9 +287,10 @@ test "whatever is merged, valves stay on their pipes and every plan can be revie
 
     network = Network(diagram)
     for area in areas {
-      plan = plan_for(area)
-      expect plans.review(diagram, network, plan).status
-        == plans.quick_status(diagram, network, plan)
+      for plan in [plan_for(area), Plan { ..plan_for(area), blocks: 2 }] {
+        expect plans.review(diagram, network, plan).status
+          == plans.quick_status(diagram, network, plan)
+      }
     }
   }
 }
