@@ -706,6 +706,8 @@ fn closing(
   "\{\"work_area\":{area},\"valves\":{names},\"replaces_version\":{version}{asked}}"
 }
 
+const double_block_fields = "weak_path undoubled_path cavities"
+
 fn are_null(plan: Reply, fields: Str) -> Bool {
   fields.words().all(field => plan.json_at("review.{field}") == "null")
 }
@@ -757,9 +759,9 @@ test "a well between two valves only invalidates the plan that needs both" with 
     (tom, eve) = sales_field()
     expect send(tom, "well", 1, well_between()).json_at("invalidated_plans") == `["two"]`
     (one, two) = (eve.get("/plans/one"), eve.get("/plans/two"))
-    expect one.text_at("review.status") == "valid" and are_null(one, "weak_path undoubled_path")
+    expect one.text_at("review.status") == "valid" and are_null(one, double_block_fields)
     expect two.text_at("review.status") == "invalid" and two.int_at("invalidated_by") == 2
-    expect are_null(two, "open_path unstoppable_path undoubled_path")
+    expect are_null(two, "open_path unstoppable_path undoubled_path cavities")
     expect two.json_at("review.weak_path") == path_from_w2
     expect two.json_at("review.replacement") == `["V2","V3","V4","V5"]`
     expect eve.get("/plans?status=invalid").json_at("plans") == "[{two.body}]"
@@ -784,7 +786,7 @@ test "a plan that no list can doubly block is shown where a valve is needed" wit
     open = eve.get("/plans/two")
     expect open.json_at("review.open_path.pipes") == `["P3","P1~2"]`
     expect open.json_at("review.unstoppable_path.pipes") == `["P3","P1~2"]`
-    expect are_null(open, "replacement weak_path undoubled_path")
+    expect are_null(open, "replacement") and are_null(open, double_block_fields)
   })
 }
 
@@ -845,5 +847,24 @@ test "the fewest valves for two blocks needn't include the fewest for one" with 
       == `["A-B","B-SEP","W-A"]`
     expect eve.put("/plans/two", closing("", "2")).json_at("review.replacement")
       == `["A-SEP-1","A-SEP-2","A-SEP-3","B-SEP","W-A","W-B-1","W-B-2","W-B-3"]`
+  })
+}
+
+test "a valid double block plan lists its cavities, with the vents that can be counted on"
+    with scenarios {
+  with_server(() => {
+    (tom, eve) = sales_field()
+    expect are_null(eve.get("/plans/one"), double_block_fields)
+    unvented = `[{"valves":["V1","V2"],"vents":[]},{"valves":["V4","V5"],"vents":[]}]`
+    expect eve.get("/plans/two").json_at("review.cavities") == unvented
+
+    _ = send(tom, "vent", 1, [node("B1", :vent), split("P1", 500, "B1")])
+    expect eve.get("/plans/two").json_at("review.cavities")
+      == `[{"valves":["V1","V2"],"vents":["B1"]},{"valves":["V4","V5"],"vents":[]}]`
+
+    spur: List<Edit> = [node("J", :junction), pipe("P4", "B1", "J", 30), sample.dispute_pipe("P4")]
+    expect send(tom, "spur", 2, spur).json_at("invalidated_plans") == "[]"
+    plan = eve.get("/plans/two")
+    expect plan.text_at("review.status") == "valid" and plan.json_at("review.cavities") == unvented
   })
 }

@@ -1,10 +1,10 @@
 // The diagram as a numbered graph, which is built once and then searched for many plans. Nothing
-// here is proved, so isolation.stet checks what it finds before that's shown to anyone.
-part network_blocks, network_cut
+// here is proved, so isolation.stet checks the paths and cuts that it finds before they're shown.
+part network_blocks, network_cavities, network_cut
 
 import graph
 import ./area { Area }
-import ./diagram { Diagram, Meters }
+import ./diagram { Diagram, Meters, Pipe }
 
 // Where a valve is, by its pipe's number.
 data Seat { pipe: Size, at: Meters }
@@ -13,32 +13,49 @@ pub type Network {
   nodes: List<Text>,
   node_numbers: Map<Text, Size>,
   is_source: List<Bool>,
+  is_vent: List<Bool>,
   pipes: List<Text>,
   pipe_numbers: Map<Text, Size>,
   ends: List<(Int, Int)>,
   links: graph.Network,
   valves: Map<Text, Seat>,  // Only those that hold gas when they're closed.
+  doubts: List<Seat>,       // The disputed valves, and the start of each disputed pipe.
 }
 
 pub fn Network.new(diagram: Diagram) -> Network {
   nodes = diagram.nodes.all().keys()
   pipes = diagram.pipes.all().keys()
   (node_numbers, pipe_numbers) = (number(nodes), number(pipes))
-  ends = diagram.pipes.all().map(row => {
-    route = row.value().route
-    (Int(node_numbers[route.from]), Int(node_numbers[route.to]))
-  })
+  var ends = List<(Int, Int)>(), doubts = List<Seat>()
+  for row in diagram.pipes.all() {
+    Pipe { route, disputes, .. } = row.value()
+    if not disputes.is_empty() { doubts.push(Seat { pipe: ends.size, at: 0 }) }
+    ends.push((node_numbers[route.from], node_numbers[route.to]))
+  }
 
   var valves = Map<Text, Seat>()
   for name in diagram.valves.all().keys() {
-    if diagram.valve(name) is some(valve) and not diagram.is_disputed(valve) {
-      valves[name] = Seat { pipe: pipe_numbers[valve.pipe], at: valve.at }
-    }
+    valve = diagram.valve(name) else continue
+    seat = Seat { pipe: pipe_numbers[valve.pipe], at: valve.at }
+    if diagram.is_disputed(valve) { doubts.push(seat) } else { valves[name] = seat }
   }
 
   links = graph.Network.undirected(nodes.size, ends) else panic("every pipe ends at nodes")
-  is_source = diagram.nodes.all().map(row => row.value().is_source())
-  Network { nodes, node_numbers, is_source, pipes, pipe_numbers, ends, links, valves }
+  kinds = diagram.nodes.all().values()
+  is_source = kinds.map(kind => kind.is_source())
+  is_vent = kinds.map(kind => kind is :vent)
+  Network {
+    nodes,
+    node_numbers,
+    is_source,
+    is_vent,
+    pipes,
+    pipe_numbers,
+    ends,
+    links,
+    valves,
+    doubts,
+  }
 }
 
 fn number(names: [Text]) -> Map<Text, Size> {

@@ -24,6 +24,10 @@ fn Network.blocks(self, closed: [Text]) -> Blocks {
   blocks
 }
 
+fn Blocks.along(self, pipe: Size) -> [Meters] {
+  if @is_shut[pipe] { @on[pipe] } else { [] }
+}
+
 // `outer` is some blocks that isolate the area by themselves, as do the rest without them.
 pub type Layers = single(GasPath, Block) | double(outer: Set<Block>)
 
@@ -65,7 +69,7 @@ fn Network.search_past_one(self, area: Area, blocks: Blocks) -> (Search, List<Cr
   for stretch in area.stretches {
     pipe = @pipe_numbers[stretch.pipe]
     (from, to) = @ends[pipe]
-    points: [Meters] = if blocks.is_shut[pipe] { blocks.on[pipe] } else { [] }
+    points = blocks.along(pipe)
     before = points[..points.partition_point(at => at < stretch.start)]
     after = points[points.partition_point(at => at <= stretch.end)..]
     for (node, between) in [(from, before), (to, after)] {

@@ -3,7 +3,7 @@ import json { Json }
 import ./area { Area, CurrentArea, Stretch }
 import ./diagram { Diagram }
 import ./isolation { is_doubly_blocked, is_isolated, is_open_path, WeakPath }
-import ./network { GasPath, Network }
+import ./network { Cavity, GasPath, Network }
 import ./trails { fate_of, is_direct, is_trail }
 
 // How many blocks a plan needs on every path from the gas.
@@ -37,6 +37,7 @@ pub data Review {
   replacement: List<Text>?,    // Valves that would give that path, and every other, enough blocks.
   unstoppable_path: GasPath?,  // If there's no such list, a path that no valve can shut,
   undoubled_path: WeakPath?,   // or else one that only one block can.
+  cavities: List<Cavity>?,     // Where to bleed, if the plan is valid with two blocks.
   removed_pipes: List<Text>,   // The work area was on these, so it can no longer be found.
   unusable_valves: List<UnusableValve>,
 }
@@ -115,6 +116,8 @@ pub fn review(diagram: Diagram, network: Network, plan: Plan) -> Review {
     plan.blocks == 2 and isolation.is_undoubled_path(diagram, result.current_area, weak)
   }
 
+  claim (result.cavities is not none) == (plan.blocks == 2 and result.status is :valid)
+
   // A plan is never called invalid without a reason.
   claim (result.status is :valid)
     == (result.open_path is none and result.weak_path is none and result.removed_pipes.is_empty())
@@ -165,6 +168,7 @@ pub fn review(diagram: Diagram, network: Network, plan: Plan) -> Review {
     replacement,
     unstoppable_path,
     undoubled_path,
+    cavities: if is_valid and plan.blocks == 2 { network.cavities(plan.valves) } else { none },
     removed_pipes: current.removed,
     unusable_valves: plan.valves.filter_map(name => UnusableValve {
       name,

@@ -8,7 +8,7 @@ import ./merge
 import ./sample { node, pipe, split, valve }
 
 const length = 4
-const node_count = 5  // The first two are wells.
+const node_count = 5  // The first two are wells, and the rest are vents.
 const pipe_count = 4
 const every_valve = [0, 1, 2, 3, 4, 5]
 
@@ -27,31 +27,47 @@ data Ground {
   work_length: Offset,
 } where tees.size <= 3
 
-fn Point.place(self) -> Int { node_count + @line * (length + 1) + @at }
+// There's a place for each point, and one between each point and the next.
+fn Point.place(self) -> Int { node_count + 2 * (@line * (length + 1) + @at) }
 
 fn Ground.stretches(self) -> List<(Line, Offset, Offset)> {
   @work.map(point => (point.line, point.at, Offset(min(point.at + @work_length, length))))
 }
 
-// `closed` has a bit for each valve.
-fn Ground.is_safe(self, closed: Int) -> Bool {
+fn Ground.joints(self) -> List<(Int, Int)> {
   var joints = @tees.map(tee => (tee.point.place(), Int(tee.branch_to)))
   for line, (from, to) in @lines {
-    start = Point { line, at: 0 }.place()
-    joints.append([(from, start), (start + length, to)])
-    for at in 0..length { joints.push((start + at, start + at + 1)) }
+    (start, end) = (Point { line, at: 0 }.place(), Point { line, at: length }.place())
+    joints.append([(from, start), (end, to)])
+    for place in start..end { joints.push((place, place + 1)) }
   }
 
-  // Nobody can tell which side of a tee a valve at the same point is on, so it isn't trusted.
+  joints
+}
+
+fn Ground.beside(self, place: Int) -> List<Int> {
+  @joints().filter_map(((one, other)) => {
+    if one == place { other } else if other == place { one } else { none }
+  })
+}
+
+fn Ground.is_at_tee(self, point: Point) -> Bool { @tees.any(tee => tee.point == point) }
+
+// `closed` has a bit for each valve. Nobody can tell which side of a tee a valve at the same point
+// is on, so it isn't trusted.
+fn Ground.shut_places(self, closed: Int) -> Set<Int> {
   var shut = Set<Int>()
   for number, point in @valves {
-    if (closed >> number) % 2 == 1 and not @tees.any(tee => tee.point == point) {
-      shut.add(point.place())
-    }
+    if (closed >> number) % 2 == 1 and not @is_at_tee(point) { shut.add(point.place()) }
   }
 
-  // Gas gets as far as a shut valve, and no further.
-  var has_gas = Set.of([0, 1]), size = 0
+  shut
+}
+
+// Gas gets as far as a shut valve, and no further.
+fn Ground.reached_from(self, starts: [Int], shut: Set<Int>) -> Set<Int> {
+  joints = @joints()
+  var has_gas = Set.of(starts), size = 0
   while size < has_gas.size {
     size = has_gas.size
     for (one, other) in joints {
@@ -60,6 +76,11 @@ fn Ground.is_safe(self, closed: Int) -> Bool {
     }
   }
 
+  has_gas
+}
+
+fn Ground.is_safe(self, closed: Int) -> Bool {
+  has_gas = @reached_from([0, 1], @shut_places(closed))
   not @stretches().any(((line, start, end)) => {
     has_gas.any(
       place => Point { line, at: start }.place() <= place <= Point { line, at: end }.place()
@@ -85,7 +106,7 @@ fn meters(whole: Int) -> Meters { Distance.units(whole * 100) }
 // Each valve and tee is found by a different technician, who only knows the first revision.
 // With `has_detours`, a reroute is reported and rejected before each of their markups.
 fn Ground.survey(self, seed: u64, has_detours: Bool) -> Diagram {
-  var first = List.filled_by(node_count, n => node("N{n}", if n < 2 { :well } else { :junction }))
+  var first = List.filled_by(node_count, n => node("N{n}", if n < 2 { :well } else { :vent }))
   for line, (from, to) in @lines {
     first.push(pipe("L{line}", "N{from}", "N{to}", meters(length)))
   }
@@ -176,6 +197,42 @@ fn Ground.is_lone_block(self, valves: [Text], closed: Int) -> Bool {
   valves.is_sorted()
     and every_valve.any(n => @block_of(n, closed) == bits_of(valves))
     and not @is_safe(closed - bits_of(valves))
+}
+
+// The ground's cavities, found a meter at a time.
+fn Ground.cavities(self, closed: Int) -> List<Cavity> {
+  shut = @shut_places(closed)
+  has_gas = @reached_from([0, 1], shut)
+  var found = List<Cavity>()
+  for failed in shut {
+    if not has_gas.has(failed) { continue }
+
+    for side in @beside(failed).filter(it => not has_gas.has(it)) {
+      space = @reached_from([side], shut)
+      valves = every_valve.filter(n => {
+        place = @valves[n].place()
+        (closed >> n) % 2 == 1
+          and shut.has(place)
+          and @beside(place).count(it => space.has(it)) == 1
+      })
+
+      is_in_doubt = @valves.any(point => @is_at_tee(point) and space.has(point.place()))
+      vents = [2, 3, 4].filter(n => space.has(n) and not is_in_doubt)
+      _ = found.push_unique(Cavity {
+        valves: valves.map(n => "V{n}"),
+        vents: vents.map(n => "N{n}"),
+      })
+    }
+  }
+
+  found.sorted_by(it => it.valves.join(" "))
+}
+
+test "cavities agree with the ground" (ground: Ground, seed: u64) {
+  network = Network(ground.survey(seed, has_detours: false))
+  for closed in 0..64 {
+    expect network.cavities(ground.plan(closed, 2).valves) == ground.cavities(closed)
+  }
 }
 
 // P was rerouted to run from J, but an engineer has found that both routes are really there. V is
