@@ -43,8 +43,9 @@ pub fn Network.cut(self, area: Area, preferred: [Text]) -> List<Text>? {
 pub fn Network.double_cut(self, area: Area, preferred: [Text]) -> List<Text>? {
   if @lacks_double_block(area, @valves.keys()) { return none }
 
-  (work, gas, size) = (@nodes.size, @nodes.size + 1, @nodes.size + 2)
-  gates = @gates(area, work, gas)
+  size = @nodes.size + 2
+  (gates, groups) = contract(@gates(area, size - 2, size - 1), size)
+  (work, gas) = (groups[size - 2], groups[size - 1])
   is_preferred = Set.of(preferred)
   full_cost = u32(is_preferred.size + 2)  // As in `cut`.
   never_cut = u32.max_value()
@@ -58,7 +59,7 @@ pub fn Network.double_cut(self, area: Area, preferred: [Text]) -> List<Text>? {
 
     // A step of one level cuts the gate in one copy. A step of two cuts it in both, and also cuts
     // an edge between the copies, for what the second block costs more than the first.
-    first = costs.first() else never_cut
+    first = costs[0]
     extra = costs.get(1).map(second => second - first) else never_cut
     for (one, other) in [ends, (ends.1, ends.0)] {
       edges.push(((one, other), first))
@@ -82,10 +83,27 @@ pub fn Network.double_cut(self, area: Area, preferred: [Text]) -> List<Text>? {
   chosen.sorted()
 }
 
-// Up to two valves that are at different points. Preferred ones come first, and then the earliest.
+// Makes one node of those that no valve can part, and returns the gates between such groups, and
+// each node's group. Otherwise a long header takes the flow a search for each well along it.
+fn contract(gates: [Gate], size: Size) -> (List<Gate>, List<Size>) {
+  var joined = graph.UnionFind()
+  for Gate { ends, valves } in gates {
+    if valves.is_empty() { _ = joined.union(ends.0, ends.1) }
+  }
+
+  groups = joined.labels(size)
+  between = gates.filter_map(gate => {
+    (one, other) = (groups[gate.ends.0], groups[gate.ends.1])
+    if one == other { none } else { Gate { ..gate, ends: (one, other) } }
+  })
+
+  (between, groups)
+}
+
+// One or two of a gate's valves, at different points. Preferred ones come first, then the earliest.
 fn best_blocks(valves: [(Meters, Text)], is_preferred: Set<Text>) -> List<Text> {
   ranked = valves.sorted_by(((_, name)) => not is_preferred.has(name))
-  (point, best) = ranked.first() else return []
+  (point, best) = ranked[0]
   (_, second) = ranked.first_where(((at, _)) => at != point) else return [best]
   [best, second]
 }
