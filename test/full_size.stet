@@ -2,49 +2,13 @@
 // each has the most valves, and its work area is open to the whole field.
 import exec
 import json { Json }
-import settings
 import web
+import ./client { log_in, most_edits, node, pipe, Receipt, send, start, timed, valve }
 
 const most_parts = 20_000
 const most_plans = 1_000
-const most_edits = 1_000
 const most_valves_in_plan = 1_000
 const most_in_page = 100
-
-fn start() -> exec.Child {
-  program = settings.program("PROGRAM") else panic("PROGRAM isn't set")
-  options = exec.Start {
-    output: :pipe,
-    error: :inherit,
-    settings: [
-      exec.EnvVar { name: "ADMIN_NAME", value: "root" },
-      exec.EnvVar { name: "ADMIN_PASSWORD", value: "a long password" },
-    ],
-    overrides: exec.any_environment(),
-  }
-
-  :started(server) = exec.start(program, options) else panic("the server didn't start")
-  if Exec.stream(server, :output)?.next() is none { panic("the server didn't start") }
-  server
-}
-
-fn node(name: Str, kind: Str) -> Text {
-  json.object().put("edit", "add_node").put("name", name).put("kind", kind).finish()
-}
-
-fn pipe(name: Str, from: Str, to: Str) -> Text {
-  ends = json.object().put("edit", "add_pipe").put("name", name).put("from", from).put("to", to)
-  ends.put("length", 5_000).finish()
-}
-
-fn valve(name: Str, pipe_name: Str, at: Int) -> Text {
-  json.object()
-    .put("edit", "insert_valve")
-    .put("name", name)
-    .put("pipe", pipe_name)
-    .put("at", at)
-    .finish()
-}
 
 // Reports the first pipe's new route, with enough valves for a full markup of these to near 1 MiB.
 fn long_reroute() -> Text {
@@ -53,25 +17,12 @@ fn long_reroute() -> Text {
     + "\"valves\":[{valves}]}"
 }
 
-data Session is Json { token: Text }
-data Receipt is Json { revision: Int, invalidated_plans: List<Text> }
 data History is Json { markups: List<Receipt>, next: Int? }
 data Review { status: Text, replacement: List<Text>? }
 data Plan is Json { review: Review }
 data Plans is Json { plans: List<Plan>, next: Text? }
 data Named { name: Text }
 data Diagram is Json { nodes: List<Named>, pipes: List<Named>, valves: List<Named> }
-
-// Sends the edits in as few markups as it can, and returns the last receipt.
-fn send(api: web.Client, name: Str, edits: [Text]) -> Receipt {
-  var receipt: Receipt? = none
-  for number, batch in edits.chunks(most_edits).list() {
-    body: Text = "\{\"name\":\"{name}{number}\",\"base_revision\":0,\"edits\":[{batch.join(",")}]}"
-    receipt = timed("markup {name}{number}", () => api.post_json<Receipt>("/markups", body))
-  }
-
-  receipt else panic("there were no edits")
-}
 
 // The reviews of the first 100 plans. Plans this large end a page before its limit.
 fn first_reviews(api: web.Client) -> List<Review> {
@@ -95,18 +46,9 @@ fn count_markups(api: web.Client) -> Int {
   }
 }
 
-fn timed<T: Owned, E>(what: Str, request: fn() -> T fails E) -> T {
-  started = Clock.monotonic()
-  reply = request()
-  Console.print("{what}: {(Clock.monotonic() - started).ms()} ms")
-  reply
-}
-
 fn main() {
-  url = settings.url("URL") else panic("URL isn't set")
-  var api = web.Client { site: web.site(url) }, server = start()
-  session = api.post_json<Session>("/login", `{"name":"root","password":"a long password"}`)
-  api.auth = web.bearer_from_secret(copy session.token, url)
+  var server = start()
+  api = log_in()
 
   // The one well feeds J0 through a pipe that has all of the plans' valves.
   closed = List.filled_by(most_valves_in_plan, n => "V{n}")

@@ -1,0 +1,71 @@
+// Starts the built server and sends it markups, for the scripts beside this.
+import exec
+import json { Json }
+import settings
+import web
+
+pub const most_edits = 1_000
+
+pub fn start() -> exec.Child {
+  program = settings.program("PROGRAM") else panic("PROGRAM isn't set")
+  options = exec.Start {
+    output: :pipe,
+    error: :inherit,
+    settings: [
+      exec.EnvVar { name: "ADMIN_NAME", value: "root" },
+      exec.EnvVar { name: "ADMIN_PASSWORD", value: "a long password" },
+    ],
+    overrides: exec.any_environment(),
+  }
+
+  :started(server) = exec.start(program, options) else panic("the server didn't start")
+  if Exec.stream(server, :output)?.next() is none { panic("the server didn't start") }
+  server
+}
+
+pub fn node(name: Str, kind: Str) -> Text {
+  json.object().put("edit", "add_node").put("name", name).put("kind", kind).finish()
+}
+
+pub fn pipe(name: Str, from: Str, to: Str) -> Text {
+  ends = json.object().put("edit", "add_pipe").put("name", name).put("from", from).put("to", to)
+  ends.put("length", 5_000).finish()
+}
+
+pub fn valve(name: Str, pipe_name: Str, at: Int) -> Text {
+  json.object()
+    .put("edit", "insert_valve")
+    .put("name", name)
+    .put("pipe", pipe_name)
+    .put("at", at)
+    .finish()
+}
+
+data Session is Json { token: Text }
+pub data Receipt is Json { revision: Int, invalidated_plans: List<Text> }
+
+pub fn log_in() -> web.Client {
+  url = settings.url("URL") else panic("URL isn't set")
+  var api = web.Client { site: web.site(url) }
+  session = api.post_json<Session>("/login", `{"name":"root","password":"a long password"}`)
+  api.auth = web.bearer_from_secret(copy session.token, url)
+  api
+}
+
+// Sends the edits in as few markups as it can, and returns the last receipt.
+pub fn send(api: web.Client, name: Str, edits: [Text]) -> Receipt {
+  var receipt: Receipt? = none
+  for number, batch in edits.chunks(most_edits).list() {
+    body: Text = "\{\"name\":\"{name}{number}\",\"base_revision\":0,\"edits\":[{batch.join(",")}]}"
+    receipt = timed("markup {name}{number}", () => api.post_json<Receipt>("/markups", body))
+  }
+
+  receipt else panic("there were no edits")
+}
+
+pub fn timed<T: Owned, E>(what: Str, request: fn() -> T fails E) -> T {
+  started = Clock.monotonic()
+  reply = request()
+  Console.print("{what}: {(Clock.monotonic() - started).ms()} ms")
+  reply
+}

@@ -1,0 +1,2 @@
+
+3621141867 7973 12 2 6117
