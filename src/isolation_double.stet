@@ -41,11 +41,7 @@ pub fn find_weak_path(diagram: Diagram, network: Network, area: Area, closed: [T
   }
 
   match network.find_layers(area, closed) {
-    :single(path, block) => {
-      (valves, rest) = divide(diagram, closed, Set.of([block]))
-      if not is_open(diagram, area, rest, path) { panic("the search's path has another block") }
-      WeakPath { nodes: path.nodes, pipes: path.pipes, valves: valves.sorted() }
-    }
+    :single(path, block) => checked_weak_path(diagram, area, closed, path, block)
     // No block is in both layers, so whichever fails, one layer is left whole.
     :double(blocks) => {
       (outer, inner) = divide(diagram, closed, blocks)
@@ -54,9 +50,77 @@ pub fn find_weak_path(diagram: Diagram, network: Network, area: Area, closed: [T
         panic("the search missed a weak path")
       }
 
+      proof stays_isolated(diagram, area, outer, closed)
+      prove every failed: Block {
+        is_isolated(diagram, area, without(diagram, closed, failed))
+      } by {
+        if blocks.has(failed) {
+          stays_isolated(diagram, area, inner, without(diagram, closed, failed))
+        } else {
+          stays_isolated(diagram, area, outer, without(diagram, closed, failed))
+        }
+      }
+
       none
     }
   }
+}
+
+fn checked_weak_path(
+  diagram: Diagram,
+  area: Area,
+  closed: [Text],
+  path: GasPath,
+  block: Block,
+) -> WeakPath {
+  claim is_open_path(diagram, area, without(diagram, closed, block), result.course())
+  claim every name: Text {
+    result.valves.has(name) == (closed.has(name) and is_in_block(diagram, name, block))
+  }
+
+  (valves, rest) = divide(diagram, closed, Set.of([block]))
+  if not is_open(diagram, area, rest, path) { panic("the search's path has another block") }
+  proof stays_open(diagram, area, rest, without(diagram, closed, block), path)
+  WeakPath { nodes: path.nodes, pipes: path.pipes, valves: valves.sorted() }
+}
+
+// Whether `more` has each of those in `fewer` that holds gas.
+spec fn closes_all_of(diagram: Diagram, more: [Text], fewer: [Text]) -> Bool {
+  every name in fewer {
+    if diagram.valves.row(name) is some(valve) and holds_gas(diagram, valve) { more.has(name) }
+  }
+}
+
+// Opening valves shuts no path.
+proof fn stays_open(diagram: Diagram, area: Area, more: [Text], fewer: [Text], path: GasPath) {
+  require is_open_path(diagram, area, more, path), closes_all_of(diagram, more, fewer)
+  claim is_open_path(diagram, area, fewer, path)
+}
+
+proof fn stays_isolated(diagram: Diagram, area: Area, fewer: [Text], more: [Text]) {
+  require is_isolated(diagram, area, fewer), closes_all_of(diagram, more, fewer)
+  claim is_isolated(diagram, area, more)
+
+  prove every path: GasPath { not is_open_path(diagram, area, more, path) } by {
+    if is_open_path(diagram, area, more, path) { stays_open(diagram, area, more, fewer, path) }
+  }
+}
+
+// The valves that are still closed if that one fails.
+pub spec fn all_but(closed: [Text], failed: Text) -> [Text] {
+  closed.filter(name => name != failed)
+}
+
+pub proof fn outlasts_any_valve(diagram: Diagram, area: Area, closed: [Text], failed: Text) {
+  require is_doubly_blocked(diagram, area, closed)
+  claim is_isolated(diagram, area, all_but(closed, failed))
+
+  block = match diagram.valves.row(failed) {
+    some(valve) => Block { pipe: valve.pipe, at: valve.at }
+    none => Block { pipe: "", at: 0 }
+  }
+
+  stays_isolated(diagram, area, without(diagram, closed, block), all_but(closed, failed))
 }
 
 // Whether valves can isolate the area, but the path has only one block with every valve closed.
@@ -97,6 +161,11 @@ pub fn propose_double(
 
 // Returns the closed valves that are in those blocks, and then the rest.
 fn divide(diagram: Diagram, closed: [Text], blocks: Set<Block>) -> (List<Text>, List<Text>) {
+  claim every name: Text {
+    result.0.has(name) == (closed.has(name) and is_in_any(diagram, name, blocks))
+      and result.1.has(name) == (closed.has(name) and not is_in_any(diagram, name, blocks))
+  }
+
   (
     closed.filter(name => is_in_any(diagram, name, blocks)),
     closed.filter(name => not is_in_any(diagram, name, blocks)),

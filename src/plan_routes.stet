@@ -59,6 +59,11 @@ fn view(state: State, network: Network, name: Str) -> PlanView? {
       and plans.is_safe(state.diagram, saved.area, shown.valves)
   }
 
+  claim if result is some(shown) and shown.review.status is :valid and shown.blocks == 2 {
+    state.plans.row(name) is some(saved)
+      and plans.is_safe_despite_one(state.diagram, saved.area, shown.valves)
+  }
+
   plan = try state.plans.get(name)
   PlanView {
     name,

@@ -2,7 +2,7 @@
 import json { Json }
 import ./area { Area, CurrentArea, Stretch }
 import ./diagram { Diagram }
-import ./isolation { is_doubly_blocked, is_isolated, is_open_path, WeakPath }
+import ./isolation { all_but, is_doubly_blocked, is_isolated, is_open_path, WeakPath }
 import ./network { Cavity, GasPath, Network }
 import ./trails { fate_of, is_direct, is_trail }
 
@@ -63,11 +63,27 @@ spec fn area_at(point: trails.Point) -> Area {
   Area { stretches: [Stretch { pipe: point.pipe, start: point.at, end: point.at }] }
 }
 
+// What a crew relies on with two blocks: it's still safe whichever one valve fails.
+pub spec fn is_safe_despite_one(diagram: Diagram, saved: Area, closed: [Text]) -> Bool {
+  every failed: Text { is_safe(diagram, saved, all_but(closed, failed)) }
+}
+
 // A point of a stretch is shut off by any valves that shut off the whole stretch.
 proof fn covered_is_safe(diagram: Diagram, saved: Area, current: CurrentArea, closed: [Text]) {
   require current.covers(diagram, saved), current.removed.is_empty()
   require is_isolated(diagram, current.area, closed)
   claim is_safe(diagram, saved, closed)
+}
+
+proof fn doubled_is_safe(diagram: Diagram, saved: Area, current: CurrentArea, closed: [Text]) {
+  require current.covers(diagram, saved), current.removed.is_empty()
+  require is_doubly_blocked(diagram, current.area, closed)
+  claim is_safe_despite_one(diagram, saved, closed)
+
+  prove every failed: Text { is_safe(diagram, saved, all_but(closed, failed)) } by {
+    isolation.outlasts_any_valve(diagram, current.area, closed, failed)
+    covered_is_safe(diagram, saved, current, all_but(closed, failed))
+  }
 }
 
 spec fn Review.answer_count(self) -> Int {
@@ -100,10 +116,12 @@ pub fn review(diagram: Diagram, network: Network, plan: Plan) -> Review {
   // If the plan needs two blocks, "valid" and a replacement list both have two on every path.
   claim if plan.blocks == 2 and result.status is :valid {
     is_doubly_blocked(diagram, result.current_area, plan.valves)
+      and is_safe_despite_one(diagram, plan.area, plan.valves)
   }
 
   claim if plan.blocks == 2 and result.replacement is some(valves) {
     is_doubly_blocked(diagram, result.current_area, valves)
+      and is_safe_despite_one(diagram, plan.area, valves)
   }
 
   claim if result.weak_path is some(weak) {
@@ -157,6 +175,14 @@ pub fn review(diagram: Diagram, network: Network, plan: Plan) -> Review {
   is_valid = is_blocked and current.removed.is_empty()
   if is_valid {
     proof covered_is_safe(diagram, plan.area, current, plan.valves)
+  }
+
+  if plan.blocks == 2 and is_valid {
+    proof doubled_is_safe(diagram, plan.area, current, plan.valves)
+  }
+
+  if plan.blocks == 2 and replacement is some(valves) {
+    proof doubled_is_safe(diagram, plan.area, current, valves)
   }
 
   Review {
