@@ -100,10 +100,6 @@ proof fn stays_open(diagram: Diagram, area: Area, more: [Text], fewer: [Text], p
 proof fn stays_isolated(diagram: Diagram, area: Area, fewer: [Text], more: [Text]) {
   require is_isolated(diagram, area, fewer), closes_all_of(diagram, more, fewer)
   claim is_isolated(diagram, area, more)
-
-  prove every path: GasPath { not is_open_path(diagram, area, more, path) } by {
-    if is_open_path(diagram, area, more, path) { stays_open(diagram, area, more, fewer, path) }
-  }
 }
 
 // The valves that are still closed if that one fails.
