@@ -135,7 +135,8 @@ fn Network.start_search(self, area: Area) -> Search {
 }
 
 // Follows the open pipes from all but the first `skip` nodes that were reached, as far as a source.
-fn Network.spread(self, edit search: Search, is_shut: [Bool], skip: Size = 0) {
+// Rechecking the plans takes a tenth longer if this isn't inline.
+inline fn Network.spread(self, edit search: Search, is_shut: [Bool], skip: Size = 0) {
   var done = skip
   while done < search.reached.size {
     node = search.reached[done]
