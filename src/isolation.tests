@@ -187,15 +187,37 @@ fn meshed_field(edit rng: random.Rng) -> Diagram {
   field(edits + [sample.remove_pipe("P")])
 }
 
+fn each_meshed_area() -> Area {
+  on_pipe = Area { stretches: [Stretch { pipe: "L1", start: 5, end: 5 }] }
+  each(separator, on_pipe, Area { stretches: [Stretch { pipe: "L4", start: 4, end: 5 }] })
+}
+
+fn every_list() -> List<List<Text>> {
+  List.filled_by(1 << 10, bits => {
+    List.filled_by(10, n => n).filter(n => (bits >> n) % 2 == 1).map(n => "V{n}")
+  })
+}
+
+test "a weak path is found just when leaving some block open would make an open one" (seed: u64) {
+  var rng = random.new(seed)
+  diagram = meshed_field(edit rng)
+  (network, area) = (Network(diagram), each_meshed_area())
+  places = Map.of(diagram.valves.all().keys(), name => (copy name, sample.place_of(diagram, name)))
+  for closed in every_list().filter(list => not network.has_open_path(area, list)) {
+    is_weak = closed.any(failed => {
+      network.has_open_path(area, closed.filter(name => places[name] != places[failed]))
+    })
+
+    expect network.lacks_double_block(area, closed) == is_weak
+    expect (find_weak_path(diagram, network, area, closed) is not none) == is_weak
+  }
+}
+
 test "a double proposal is as good as the best of all lists" (seed: u64) {
   var rng = random.new(seed)
   diagram = meshed_field(edit rng)
   network = Network(diagram)
-  area = each(separator, Area { stretches: [Stretch { pipe: "L1", start: 5, end: 6 }] })
-  lists = List.filled_by(1 << 10, bits => {
-    List.filled_by(10, n => n).filter(n => (bits >> n) % 2 == 1).map(n => "V{n}")
-  })
-
+  (area, lists) = (each_meshed_area(), every_list())
   doubled = lists.filter(list => not network.lacks_double_block(area, list))
   preferred = lists[rng.below(lists.size)]
   best = doubled.map(list => rank(list, preferred)).min()
