@@ -1,13 +1,11 @@
 # Notes
 
 ## Open questions
-- **Does a block with the same cavity on both sides bound it?** No. It's in a loop that's all one
-  space, so it isn't in that cavity's `valves`.
-- **Is a disputed valve in a cavity if it's at the very same point as a block that bounds it?** Yes,
-  since it may be on either side. So that cavity has no `vents`.
-- **Are valves on either side of a tee, and no distance from it, one block?** No, since they're on
-  two pieces of pipe with the tee between them. One whose author hadn't seen the tee is disputed, so
-  it's no block until an engineer confirms it.
+- **Is a retag a report that the valve is there?** No, since only the tag changes. So it doesn't
+  contest an offline removal or reroute of the valve or its pipe. A removed valve can be retagged,
+  and stays removed.
+- **Do two offline retags of one valve conflict?** No. The one that arrives last gives the valve its
+  tag, the other becomes an old tag, and nothing is disputed.
 
 ## Rules that must always hold
 1. My plan is never shown as valid while the diagram has an open path from a gas source to my work
@@ -30,6 +28,8 @@
 12. A weak path that I'm shown really has just one block, and a replacement for a double block plan
     really has two on every path.
 13. My plan never drops from two blocks to one unless a save says so.
+14. A retagged valve is still one valve, whichever of its tags I use.
+15. A retag never drops a valve from my plan, or puts a different valve in it.
 
 ## Other rules
 ### Merging
@@ -39,8 +39,8 @@
 - Another markup is news to an author if it's later than their `base_revision`, even if it's their
   own. So one trip is best sent as one markup.
 - An edit that makes no sense, such as one past the end of its pipe, refuses its whole markup with
-  422. So does a new pipe with a name that a different pipe has ever had. No other conflict refuses
-  a markup.
+  422. So does a new pipe with a name that a different pipe has ever had, and a retag to a tag
+  that a different valve has ever had. No other conflict refuses a markup.
 - A name with a `~` in it has to have been made by the markup's `base_revision`. That isn't known of
   names that were made before this rule, so those are taken as seen.
 - So a markup can't name the pieces that its own split makes, and gets 422 (`unseen_piece`). Its
@@ -85,6 +85,14 @@
 - A settlement's removals and reroutes go through for anything that's in the diagram. Confirming a
   pipe doesn't end its valves' own disputes.
 
+### Valves' tags
+- A retag changes only the tag. The valve keeps its place and its disputes, and plans keep their
+  status and `version`. A valve may go back to one of its own old tags.
+- A valve is shown under its latest tag everywhere but in past receipts, and sorted lists go by that.
+- An old tag means that valve for good, in any edit or save. So it can't be used for a new valve, and
+  two valves can't swap tags. A plan that's saved with two tags of one valve lists it once, where it
+  first came.
+
 ### Plans
 - Gas flows both ways in every pipe. One closed valve is enough, unless the plan's `blocks` is 2.
 - A valve on a disputed pipe counts as open, even if it has no dispute of its own.
@@ -112,10 +120,14 @@
   were saved before this rule.
 - A block is one of the plan's valves that holds gas, or all of those at one point of one pipe. A plan
   with 2 is valid just when it would be with 1, and would still be with any one block left open.
+- Valves on either side of a tee are two blocks, even if they're no distance from it. One whose author
+  hadn't seen the tee is disputed, so it's no block until an engineer confirms it.
 - A plan with `removed_pipes` gets no `replacement`, `unstoppable_path` or `undoubled_path`. It's
   still shown an open or a weak path to what's left of its area.
 - A cavity is any connected space that has no gas, but would get it if one block failed, even one
   that doesn't lead to the work area. It has no `vents` if a pipe or a valve in it is disputed.
+- A disputed valve at the very same point as a block that bounds a cavity counts as in that cavity.
+- A block with the same cavity on both sides doesn't bound it, so it isn't in its `valves`.
 - A vent isn't a source, stops no gas, and doesn't affect a plan's status or its replacement.
 
 ### Limits
@@ -133,8 +145,8 @@
 ### Quotas
 - Members are trusted not to fill the store. Nodes, valves' names, deleted plans' names and markups
   are kept for good, with no quota for each member.
-- The diagram has at most 20,000 each of nodes, pipes and valves, counting valves that were removed.
-  A pipe is at most 1,000 km long.
+- The diagram has at most 20,000 each of nodes, pipes and valves, counting valves that were removed
+  and each old tag. A pipe is at most 1,000 km long.
 - A markup has at most 1,000 edits in 1 MiB, and a reroute lists at most 100 valves.
 - Once a pipe or a valve lists 10 disputes, it only lists another for a new reason. The others are
   merged as usual, and are in the history.
