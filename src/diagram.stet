@@ -1,6 +1,7 @@
 // The gas field's diagram: nodes, the pipes between them, and the valves along those pipes.
 import json { Json }
 import server/store
+import ./tags { Tags }
 
 const name_bytes = ascii_set_where(c => c is 'a'..='z' | 'A'..='Z' | '0'..='9' | '-' | '_' | '.')
 
@@ -126,7 +127,9 @@ pub type Diagram {
   pub revision: Int = 0,  // Each markup adds one.
   pub nodes: store.Table<Text, NodeKind> = store.Table(),
   pub pipes: store.Table<Text, Pipe, store.InMemory, PipeIndexes> = store.Table(),
+  // A valve's name here is its id, which stays the same when it's retagged.
   pub valves: store.Table<Text, Valve, store.InMemory, ValveIndexes> = store.Table(),
+  pub tags: Tags = Tags(),
   // These are kept for good, since an offline edit or a saved plan may still name one.
   pub former_pipes: store.Table<Text, FormerPipe, store.InMemory, FormerIndexes> = store.Table(),
   names_made: Int = 0,

@@ -21,7 +21,14 @@ data PipeView {
   disputes: List<Dispute>,
 }
 
-data ValveView { name: Text, pipe: Text, at: Meters, is_disputed: Bool, disputes: List<Dispute> }
+data ValveView {
+  name: Text,
+  old_tags: List<Text>,
+  pipe: Text,
+  at: Meters,
+  is_disputed: Bool,
+  disputes: List<Dispute>,
+}
 
 data DiagramView is Json {
   revision: Int,
@@ -69,14 +76,17 @@ fn pipe_view(name: Str, pipe: Pipe) -> PipeView {
 }
 
 fn valve_views(diagram: Diagram) -> List<ValveView> {
-  diagram.valves.all().keys().filter_map(name => {
-    valve = try diagram.valve(name)
+  views = diagram.valves.all().keys().filter_map(id => {
+    valve = try diagram.valve(id)
     ValveView {
-      name,
+      name: diagram.tags.latest_of(id),
+      old_tags: diagram.tags.old_of(id),
       pipe: valve.pipe,
       at: valve.at,
       is_disputed: diagram.is_disputed(valve),
       disputes: valve.disputes,
     }
   })
+
+  views.sorted_by(view => view.name[..])
 }

@@ -2,6 +2,7 @@
 import error
 import json { Json }
 import ./diagram { Meters, Name, NodeKind, Reason }
+import ./tags { Tags }
 
 pub type Length = Meters where it > 0
 
@@ -31,6 +32,7 @@ pub type Measurements = List<Measurement> where it.size <= 100, "must have at mo
 pub data InsertValve { name: Name, pipe: PipeName, at: Meters }
 pub data OnPipe { pipe: PipeName }
 pub data OnValve { valve: Name }
+pub data RetagValve { valve: Name, name: Name }
 
 pub type Edit =
   | add_node(AddNode)
@@ -44,8 +46,26 @@ pub type Edit =
   | dispute_valve(OnValve)
   | confirm_pipe(OnPipe)
   | confirm_valve(OnValve)
+  | retag_valve(RetagValve)
 
 pub Edit is Json { tag = :member("edit") }
+
+// The same edit, with each valve that it acts on named by its id.
+pub fn Edit.by_ids(self, tags: Tags) -> Edit {
+  match self {
+    :reroute_pipe(reroute) => :reroute_pipe(ReroutePipe {
+      ..reroute,
+      valves: reroute.valves.map(it => Measurement { ..it, name: tags.id_of(it.name) }),
+    })
+    :insert_valve(new) => :insert_valve(InsertValve { ..new, name: tags.id_of(new.name) })
+    :remove_valve(target) => :remove_valve(OnValve { valve: tags.id_of(target.valve) })
+    :dispute_valve(target) => :dispute_valve(OnValve { valve: tags.id_of(target.valve) })
+    :confirm_valve(target) => :confirm_valve(OnValve { valve: tags.id_of(target.valve) })
+    :retag_valve(retag) => :retag_valve(RetagValve { ..retag, valve: tags.id_of(retag.valve) })
+    :add_node(_) | :add_pipe(_) | :split_pipe(_) => self
+    :remove_pipe(_) | :dispute_pipe(_) | :confirm_pipe(_) => self
+  }
+}
 
 // The pipe that the edit acts on, unless it draws that pipe itself or names none.
 pub fn Edit.pipe(self) -> Str? {
@@ -54,7 +74,8 @@ pub fn Edit.pipe(self) -> Str? {
     :reroute_pipe(reroute) => reroute.pipe
     :insert_valve(valve) => valve.pipe
     :remove_pipe(target) | :dispute_pipe(target) | :confirm_pipe(target) => target.pipe
-    :add_node(_) | :add_pipe(_) | :remove_valve(_) | :dispute_valve(_) | :confirm_valve(_) => none
+    :add_node(_) | :add_pipe(_) => none
+    :remove_valve(_) | :dispute_valve(_) | :confirm_valve(_) | :retag_valve(_) => none
   }
 }
 
@@ -92,7 +113,7 @@ pub table Mistake | message: Literal {
   not_present     | "names something that's no longer in the diagram"
   needs_engineer  | "is only allowed in a settlement"
   area_too_large  | "is on too many pieces of pipe"
-  name_taken      | "gives a new pipe the name of another"
+  name_taken      | "gives a new pipe or a valve the name of another"
 }
 
 pub fn Mistake.at(self, field: Str) -> error.Error {

@@ -7,7 +7,7 @@ import server/scenarios { Reply, TestClient, anonymous, as_user }
 import ./diagram { Distance }
 import ./edits { Edit }
 import ./sample {
-  confirm_pipe, confirm_valve, dispute_valve, first_edits, node, pipe, split, valve,
+  confirm_pipe, confirm_valve, dispute_valve, first_edits, node, pipe, retag, split, valve,
 }
 
 fn with_server(scenario: fn()) {
@@ -319,7 +319,7 @@ fn every_kind_of_edit(name: Str) -> List<List<Edit>> {
     [pipe(stub, "J", "K", 10)],
     [split(stub, 5, "T")],
     [pipe(spur, "S", "K", 10), sample.reroute(spur, detour, "S", "J", 20)],
-    [valve(tag, detour, 1), dispute_valve(tag), sample.remove_valve(tag)],
+    [valve(tag, detour, 1), retag(tag, "{tag}2"), dispute_valve(tag), sample.remove_valve(tag)],
     [sample.dispute_pipe(detour), sample.remove_pipe(detour)],
     [confirm_valve("V"), confirm_pipe("P")],
   ]
@@ -866,5 +866,94 @@ test "a valid double block plan lists its cavities, with the vents that can be c
     expect send(tom, "spur", 2, spur).json_at("invalidated_plans") == "[]"
     plan = eve.get("/plans/two")
     expect plan.text_at("review.status") == "valid" and plan.json_at("review.cavities") == unvented
+  })
+}
+
+data ShownValve { name: Text, old_tags: List<Text> }
+data ShownValves is Json { valves: List<ShownValve> }
+
+// Each valve's tag and then its old ones, as in "HV-102 V2".
+fn shown_tags(client: TestClient, path: Str = "/diagram") -> List<Text> {
+  shown = json.decode<ShownValves>(client.get(path).body)
+  shown.valves.map(it => ([it.name] + it.old_tags).join(" "))
+}
+
+// The sales field, where V2 has become HV-102 in revision 2.
+fn retagged_field() -> (TestClient, TestClient) {
+  (tom, eve) = sales_field()
+  edits = `[{"edit":"retag_valve","valve":"V2","name":"HV-102"}]`
+  receipt = tom.post("/markups", "\{\"name\":\"retag\",\"base_revision\":1,\"edits\":{edits}}")
+  expect receipt.json_at("edits") == edits
+  expect receipt.json_at("outcomes") == `[{"effect":"applied"}]`
+  expect receipt.json_at("invalidated_plans") == "[]"
+  (tom, eve)
+}
+
+test "a retagged valve is shown under its new tag, but not in past receipts" with scenarios {
+  with_server(() => {
+    (tom, _) = retagged_field()
+    for _ in 0..2 {
+      expect shown_tags(tom) == ["HV-102 V2", "V1", "V3", "V4", "V5"]
+      expect tom.get("/diagram").json_at("valves.0")
+        == `{"name":"HV-102","old_tags":["V2"],"pipe":"P1","at":900.00,`
+          + `"is_disputed":false,"disputes":[]}`
+      expect tom.get("/markups/1").text_at("edits.6.name") == "V2"
+      scenarios.kill()
+      scenarios.start([])
+    }
+  })
+}
+
+test "a receipt has the tags that its markup was sent with, and it can be sent again"
+    with scenarios {
+  with_server(() => {
+    (tom, _) = retagged_field()
+    edits = [retag("HV-102", "HV-202")]
+    receipt = send(tom, "again", 2, edits)
+    expect receipt.text_at("edits.0.valve") == "HV-102"
+    _ = send(tom, "back", 3, [retag("HV-202", "V2")])
+    expect send(tom, "again", 2, edits).body == receipt.body
+    expect shown_tags(tom)[1] == "V2 HV-102 HV-202"
+  })
+}
+
+test "a retag needs a valve, and a tag that no other has had" with scenarios {
+  with_server(() => {
+    (tom, _) = sales_field()
+    expect send(tom, "same", 1, [retag("V2", "V2")]).text_at("outcomes.0.effect") == "unchanged"
+    unknown = send(tom, "unknown", 2, [retag("V99", "V100")])
+    expect unknown.status() == 422 and unknown.text_at("error") == "unknown_valve"
+    taken = send(tom, "taken", 2, [retag("V2", "V3")])
+    expect taken.status() == 422 and taken.text_at("error") == "name_taken"
+
+    _ = send(tom, "gone", 2, [sample.remove_valve("V3")])
+    still_taken = send(tom, "taken", 3, [retag("V1", "HV-101"), retag("V2", "V3")])
+    expect still_taken.status() == 422 and still_taken.text_at("error") == "name_taken"
+    expect shown_tags(tom) == ["V1", "V2", "V4", "V5"]
+  })
+}
+
+test "a retagged valve keeps its disputes" with scenarios {
+  with_server(() => {
+    (tom, _) = sales_field()
+    _ = send(tom, "stuck", 1, [dispute_valve("V3")])
+    expect send(tom, "retag", 2, [retag("V3", "HV-103")]).text_at("outcomes.0.effect") == "applied"
+    expect shown_tags(tom, "/disputes") == ["HV-103 V3"]
+    expect tom.get("/disputes").json_at("valves.0.disputes")
+      == `[{"reason":"challenged","revision":2}]`
+  })
+}
+
+test "of two valves that are given one tag at once, only one gets it" with scenarios {
+  with_server(() => {
+    (tom, eve) = sales_field()
+    (crew, trips) = ([tom, eve], [retag("V1", "HV"), retag("V2", "HV")])
+    statuses = simulate(only: [], () => tasks.map_index(2, i => {
+      send(crew[i], "trip", 1, [trips[i]]).status()
+    }))
+
+    expect statuses.sorted() == [201, 422]
+    expect shown_tags(tom)[..2]
+      == if statuses[0] == 201 { ["HV V1", "V2"] } else { ["HV V2", "V1"] }
   })
 }

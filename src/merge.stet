@@ -3,7 +3,7 @@
 part merge_pipes, merge_valves
 
 import ./area { Area, Stretch }
-import ./diagram { Diagram, Meters, Pipe, Reason, Route, scale, Valve }
+import ./diagram { Diagram, Meters, Name, Pipe, Reason, Route, scale, Valve }
 import ./edits {
   AddNode, AddPipe, Edit, Effect, InsertValve, MarkupKind, Mistake, Outcome, Refused, ReroutePipe,
   SplitPipe,
@@ -63,7 +63,7 @@ fn apply(edit diagram: Diagram, author: Author, change: Edit) -> Outcome {
     fail Mistake.unseen_piece
   }
 
-  match change {
+  match change.by_ids(diagram.tags) {
     :add_node(new) => add_node(edit diagram, author, new)
     :add_pipe(new) => add_pipe(edit diagram, new)
     :split_pipe(split) => split_pipe(edit diagram, split)
@@ -73,6 +73,7 @@ fn apply(edit diagram: Diagram, author: Author, change: Edit) -> Outcome {
     :insert_valve(new) => insert_valve(edit diagram, author, new)
     :remove_valve(target) => remove_valve(edit diagram, author, target.valve)
     :dispute_valve(target) => challenge_valve(edit diagram, target.valve)
+    :retag_valve(retag) => retag_valve(edit diagram, retag.valve, retag.name)
     :confirm_pipe(_) | :confirm_valve(_) if not author.is_settling => fail Mistake.needs_engineer
     :confirm_pipe(target) => confirm_pipe(edit diagram, target.pipe)
     :confirm_valve(target) => confirm_valve(edit diagram, target.valve)

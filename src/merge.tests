@@ -1,5 +1,5 @@
 import ./diagram { Distance }
-import ./sample { node, pipe, pipes_of, place_of, reroute, small_field, split, valve }
+import ./sample { node, pipe, pipes_of, place_of, reroute, retag, small_field, split, valve }
 
 test "a technician can add a gas source, but not take one away" {
   var diagram = small_field()
@@ -578,6 +578,61 @@ test "a pipe keeps an end that one person finds and another reroutes away from" 
   var diagram = small_field()
   merge_in_each_order(edit diagram, split("P", 0, "W"), reroute("P", "R", "J", "S", 600))
   expect diagram.pipes.all().values().any(it => it.route.from == "W" and not it.disputes.is_empty())
+}
+
+// The small field, with V and X on P. In revision 3, V is retagged as A.
+fn retagged_field() -> Diagram {
+  var diagram = small_field()
+  _ = merge(edit diagram, 1, [valve("V", "P", 700), valve("X", "P", 5)])
+  _ = merge(edit diagram, 2, [retag("V", "A")])
+  diagram
+}
+
+test "a retag can be repeated or undone, by any of the valve's tags" {
+  var diagram = retagged_field()
+  edits = [retag("V", "A"), retag("V", "Z"), retag("Z", "B"), retag("V", "A")]
+  expect merge(edit diagram, 2, edits).map(it => it.effect)
+    == [:unchanged, :applied, :applied, :applied]
+  expect diagram.tags.latest_of("V") == "A" and diagram.tags.old_of("V") == ["B", "V", "Z"]
+}
+
+test "a valve can't have any tag of another, even one that's gone" {
+  var diagram = retagged_field()
+  gone: List<Edit> = each([], [sample.remove_valve("A")], [sample.remove_pipe("P")])
+  _ = merge(edit diagram, 3, [retag("A", "B")] + gone)
+  expect merge(edit diagram, 4, [retag("X", each("V", "A", "B"))]) fails Refused {
+    mistake: :name_taken,
+    ..,
+  }
+}
+
+test "a retag neither contests a removal nor brings the valve back" {
+  var diagram = retagged_field()
+  removal = each(sample.remove_valve("A"), sample.remove_pipe("P"))
+  merge_in_each_order(edit diagram, retag("A", "B"), removal)
+  expect place_of(diagram, "B") == "gone"
+  _ = merge(edit diagram, 5, [sample.dispute_valve("A")])
+  expect place_of(diagram, "B") == "P 700.00 challenged" and diagram.tags.latest_of("V") == "B"
+}
+
+test "a reroute carries a valve that it lists by any tag, whether or not it missed a retag" {
+  var diagram = retagged_field()
+  rerouted = reroute("P", "R", "W", "J", 600, [(each("V", "A"), 10)])
+  merge_in_each_order(edit diagram, retag("A", "B"), rerouted)
+  expect place_of(diagram, "B") == "R 10.00" and diagram.valves.size() == 2
+}
+
+test "a valve that's reported in two places is disputed, though it's under two tags" {
+  var diagram = retagged_field()
+  change = each(valve("A", "P", 1), reroute("P", "R", "W", "J", 600, [("V", 10), ("A", 20)]))
+  _ = merge(edit diagram, 3, [change])
+  expect place_of(diagram, "V").ends_with(" two_places") and diagram.valves.size() == 2
+}
+
+test "a valve that's moved keeps its tags" {
+  var diagram = retagged_field()
+  _ = merge(edit diagram, 3, [sample.remove_valve("A"), valve("V", "P", 20)])
+  expect place_of(diagram, "A") == "P 20.00" and diagram.tags.latest_of("V") == "A"
 }
 
 // How far each node is from W, going by the pipes' lengths and not by their names.

@@ -1,4 +1,4 @@
-// The edits to valves.
+// The edits to valves, which are named here by their ids.
 part of merge
 
 spec fn place_of_valve(valve: Valve) -> Point { Point { pipe: valve.pipe, at: valve.at } }
@@ -176,6 +176,16 @@ fn confirm_valve(edit diagram: Diagram, name: Str) -> Outcome {
   if not diagram.valves.has(name) { fail Mistake.unknown_valve }
   valve = diagram.valve(name) else fail Mistake.not_present
   diagram.valves.put(name, Valve { ..valve, disputes: [], reported: diagram.revision })
+  Outcome { effect: :applied }
+}
+
+// This isn't a report of where the valve is, so it contests nothing, and brings nothing back.
+fn retag_valve(edit diagram: Diagram, id: Name, tag: Name) -> Outcome {
+  if not diagram.valves.has(id) { fail Mistake.unknown_valve }
+  owner = diagram.tags.id_of(tag)
+  if owner != id and diagram.valves.has(owner) { fail Mistake.name_taken }
+  if diagram.tags.latest_of(id) == tag { return Outcome { effect: :unchanged } }
+  diagram.tags.give(id, tag)
   Outcome { effect: :applied }
 }
 

@@ -2,7 +2,7 @@
 import ./diagram { Diagram, Dispute, Meters, Name, NodeKind }
 import ./edits {
   AddNode, AddPipe, Edit, InsertValve, Length, Measurement, OnPipe, OnValve, PipeName, ReroutePipe,
-  SplitPipe,
+  RetagValve, SplitPipe,
 }
 import ./merge
 
@@ -38,6 +38,7 @@ pub fn confirm_pipe(name: PipeName) -> Edit { :confirm_pipe(OnPipe { pipe: name 
 pub fn confirm_valve(name: Name) -> Edit { :confirm_valve(OnValve { valve: name }) }
 pub fn remove_valve(name: Name) -> Edit { :remove_valve(OnValve { valve: name }) }
 pub fn dispute_valve(name: Name) -> Edit { :dispute_valve(OnValve { valve: name }) }
+pub fn retag(tag: Name, name: Name) -> Edit { :retag_valve(RetagValve { valve: tag, name }) }
 
 // The well W feeds the separator S by the pipe P. The junction J has no pipes yet.
 pub fn first_edits() -> List<Edit> {
@@ -72,8 +73,8 @@ pub fn pipes_of(diagram: Diagram) -> List<Text> {
 }
 
 // Where a valve is, and why it's disputed if it is, as in "P 10.00 at_a_tee".
-pub fn place_of(diagram: Diagram, name: Str) -> Text {
-  found = diagram.valve(name) else return "gone"
+pub fn place_of(diagram: Diagram, tag: Name) -> Text {
+  found = diagram.valve(diagram.tags.id_of(tag)) else return "gone"
   "{found.pipe} {found.at}" + reasons(found.disputes)
 }
 
