@@ -893,6 +893,11 @@ test "a retagged valve is shown under its new tag, but not in past receipts" wit
   with_server(() => {
     (tom, _) = retagged_field()
     for _ in 0..2 {
+      two = tom.get("/plans/two")
+      expect two.text_at("review.status") == "valid" and two.int_at("version") == 1
+      expect two.json_at("valves") == `["V1","HV-102","V4","V5"]`
+      expect two.json_at("review.cavities")
+        == `[{"valves":["HV-102","V1"],"vents":[]},{"valves":["V4","V5"],"vents":[]}]`
       expect shown_tags(tom) == ["HV-102 V2", "V1", "V3", "V4", "V5"]
       expect tom.get("/diagram").json_at("valves.0")
         == `{"name":"HV-102","old_tags":["V2"],"pipe":"P1","at":900.00,`
@@ -955,5 +960,89 @@ test "of two valves that are given one tag at once, only one gets it" with scena
     expect statuses.sorted() == [201, 422]
     expect shown_tags(tom)[..2]
       == if statuses[0] == 201 { ["HV V1", "V2"] } else { ["HV V2", "V1"] }
+  })
+}
+
+test "a weak path, a replacement and an undoubled path have the latest tags" with scenarios {
+  with_server(() => {
+    (tom, eve) = retagged_field()
+    expect send(tom, "well", 2, well_between()).json_at("invalidated_plans") == `["two"]`
+    two = eve.get("/plans/two")
+    expect two.json_at("review.weak_path.valves") == `["HV-102"]`
+    expect two.json_at("review.replacement") == `["HV-102","V3","V4","V5"]`
+
+    _ = send(tom, "retag2", 3, [retag("V5", "A5")])
+    expect eve.get("/plans?status=invalid").json_at("plans.0.review.replacement")
+      == `["A5","HV-102","V3","V4"]`
+    _ = send(tom, "stuck", 4, [dispute_valve("V3"), valve("V0", "P1", 900)])
+    expect eve.get("/plans/two").json_at("review.undoubled_path.valves") == `["HV-102","V0"]`
+    expect eve.get("/plans/two").int_at("invalidated_by") == 3
+  })
+}
+
+test "an old tag still means its valve in an edit" with scenarios {
+  with_server(() => {
+    (tom, eve) = retagged_field()
+    again = send(tom, "found", 2, [valve("V2", "P1", 900)])
+    expect again.text_at("outcomes.0.effect") == "unchanged" and shown_tags(tom).size == 5
+
+    _ = send(tom, "stuck", 3, [dispute_valve("V2")])
+    expect shown_tags(tom, "/disputes") == ["HV-102 V2"]
+    two = eve.get("/plans/two")
+    expect two.text_at("review.status") == "invalid"
+    expect two.json_at("review.unusable_valves") == `[{"name":"HV-102","fault":"disputed"}]`
+
+    settle(eve, [confirm_valve("V2")])
+    expect eve.get("/plans/two").text_at("review.status") == "valid"
+  })
+}
+
+test "a plan that's saved with two tags of one valve lists it once" with scenarios {
+  with_server(() => {
+    (_, eve) = retagged_field()
+    plan = eve.put("/plans/new", closing(each("V2 V4 HV-102", "HV-102 V4 V2")))
+    expect plan.text_at("review.status") == "valid" and plan.json_at("valves") == `["HV-102","V4"]`
+
+    // So they can't pass for two blocks.
+    double = eve.put("/plans/double", closing("V2 HV-102 V4 V5", "2"))
+    expect double.json_at("review.weak_path.valves") == `["HV-102"]`
+  })
+}
+
+test "a valve may go back to its old tag, which no other may have" with scenarios {
+  with_server(() => {
+    (tom, eve) = retagged_field()
+    taken = send(tom, "taken", 2, [retag("V1", "V2")])
+    expect taken.status() == 422 and taken.text_at("error") == "name_taken"
+    expect send(tom, "back", 2, [retag("HV-102", "V2")]).text_at("outcomes.0.effect") == "applied"
+    expect shown_tags(tom) == ["V1", "V2 HV-102", "V3", "V4", "V5"]
+    two = eve.get("/plans/two")
+    expect two.text_at("review.status") == "valid"
+    expect two.json_at("valves") == `["V1","V2","V4","V5"]`
+  })
+}
+
+test "a plan keeps a removed valve that's retagged, in its place" with scenarios {
+  with_server(() => {
+    (tom, eve) = sales_field()
+    _ = send(tom, "gone", 1, [sample.remove_valve("V1"), sample.remove_valve("V5")])
+    _ = send(tom, "retag", 2, [retag("V5", "A5")])
+    one = eve.get("/plans/one")
+    expect one.json_at("valves") == `["V1","V2","V4","A5"]`
+    expect one.json_at("review.unusable_valves")
+      == `[{"name":"V1","fault":"gone"},{"name":"A5","fault":"gone"}]`
+  })
+}
+
+test "a plan that's saved during a retag has the valve under its new tag" with scenarios {
+  with_server(() => {
+    (tom, eve) = sales_field()
+    _ = simulate(only: [], () => tasks.map_index(2, i => match i {
+      0 => eve.put("/plans/new", closing("V2 V4"))
+      else => send(tom, "retag", 1, [retag("V2", "HV-102")])
+    }))
+
+    plan = eve.get("/plans/new")
+    expect plan.text_at("review.status") == "valid" and plan.json_at("valves") == `["HV-102","V4"]`
   })
 }

@@ -48,23 +48,29 @@ fn view(state: State, network: Network, name: Str) -> PlanView? {
     state.plans.row(name) is some(saved)
       and shown.name == name
       and shown.work_area == (saved.rerouted_area else saved.area)
-      and shown.valves == saved.valves
+      and shown.valves == saved.valves.map(id => state.diagram.tags.latest_of(id))
       and shown.blocks == saved.blocks
-      and shown.review == plans.review(state.diagram, network, saved)
+      and shown.review == plans.review(state.diagram, network, saved).by_tags(state.diagram.tags)
   }
 
   claim if result is some(shown) and shown.review.status is :valid {
-    isolation.is_isolated(state.diagram, shown.review.current_area, shown.valves)
+    closed = state.diagram.tags.ids_of(shown.valves)
+    isolation.is_isolated(state.diagram, shown.review.current_area, closed)
       and state.plans.row(name) is some(saved)
-      and plans.is_safe(state.diagram, saved.area, shown.valves)
+      and plans.is_safe(state.diagram, saved.area, closed)
   }
 
   claim if result is some(shown) and shown.review.status is :valid and shown.blocks == 2 {
     state.plans.row(name) is some(saved)
-      and plans.is_safe_despite_one(state.diagram, saved.area, shown.valves)
+      and plans.is_safe_despite_one(
+        state.diagram,
+        saved.area,
+        state.diagram.tags.ids_of(shown.valves),
+      )
   }
 
   plan = try state.plans.get(name)
+  tags = state.diagram.tags
   PlanView {
     name,
     version: plan.version,
@@ -72,10 +78,10 @@ fn view(state: State, network: Network, name: Str) -> PlanView? {
     author: plan.author_name,
     saved_at: plan.saved_at,
     work_area: plan.rerouted_area else plan.area,
-    valves: plan.valves,
+    valves: plan.valves.map(id => tags.latest_of(id)),
     blocks: plan.blocks,
     invalidated_by: state.blame.get(name)?.markup,
-    review: plans.review(state.diagram, network, plan),
+    review: plans.review(state.diagram, network, plan).by_tags(tags),
   }
 }
 
@@ -239,17 +245,19 @@ fn checked_area(diagram: Diagram, new: NewArea) -> CheckedArea {
   CheckedArea { measured: Area { nodes, stretches: measured }, current: Area { nodes, stretches } }
 }
 
+// Returns their ids, each where it first came.
 fn checked_valves(diagram: Diagram, names: [Name]) -> List<Text> {
   claim if succeeds {
-    (every name in names { result.has(name) }) and every valve in result {
-      any name in names { name == valve }
+    (every name in names { result.has(diagram.tags.id_of(name)) }) and every valve in result {
+      any name in names { diagram.tags.id_of(name) == valve }
     }
   }
 
   var valves = Set<Text>()
   for position, name in names {
-    if not diagram.valves.has(name) { fail Mistake.unknown_valve.at("valves[{position}]") }
-    valves.add(name)
+    id = diagram.tags.id_of(name)
+    if not diagram.valves.has(id) { fail Mistake.unknown_valve.at("valves[{position}]") }
+    valves.add(id)
   }
 
   valves.keys()

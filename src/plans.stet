@@ -4,6 +4,7 @@ import ./area { Area, CurrentArea, Stretch }
 import ./diagram { Diagram }
 import ./isolation { all_but, is_doubly_blocked, is_isolated, is_open_path, WeakPath }
 import ./network { Cavity, GasPath, Network }
+import ./tags { Tags }
 import ./trails { fate_of, is_direct, is_trail }
 
 // How many blocks a plan needs on every path from the gas.
@@ -15,7 +16,7 @@ pub data Plan {
   description: Text,
   area: Area,  // Its stretches are on the pipes that they were measured on, or on pieces of those.
   rerouted_area: Area? = none,  // Where they were when it was saved, if a reroute had moved them.
-  valves: List<Text>,
+  valves: List<Text>,  // By their ids.
   blocks: BlockCount = 1,
   author_name: Text,
   saved_at: Moment,
@@ -92,7 +93,8 @@ spec fn Review.answer_count(self) -> Int {
     + (if @undoubled_path is none { 0 } else { 1 })
 }
 
-// This is the only source of a status that's shown. `network` has to be the diagram's.
+// This is the only source of a status that's shown. `network` has to be the diagram's. The
+// review names valves by their ids, so show it `by_tags`.
 pub fn review(diagram: Diagram, network: Network, plan: Plan) -> Review {
   claim if result.status is :valid { is_safe(diagram, plan.area, plan.valves) }
   claim if result.replacement is some(valves) { is_safe(diagram, plan.area, valves) }
@@ -201,6 +203,31 @@ pub fn review(diagram: Diagram, network: Network, plan: Plan) -> Review {
       fault: try fault(diagram, name),
     }),
   }
+}
+
+// The same review, with each valve under its latest tag.
+pub fn Review.by_tags(self, tags: Tags) -> Review {
+  Review {
+    ..self,
+    weak_path: @weak_path.map(path => path_by_tags(path, tags)),
+    replacement: @replacement.map(valves => tags.sorted_latest(valves)),
+    undoubled_path: @undoubled_path.map(path => path_by_tags(path, tags)),
+    cavities: @cavities.map(cavities => cavities_by_tags(cavities, tags)),
+    unusable_valves: @unusable_valves.map(it => UnusableValve {
+      ..it,
+      name: tags.latest_of(it.name),
+    }),
+  }
+}
+
+fn path_by_tags(path: WeakPath, tags: Tags) -> WeakPath {
+  WeakPath { ..path, valves: tags.sorted_latest(path.valves) }
+}
+
+fn cavities_by_tags(cavities: [Cavity], tags: Tags) -> List<Cavity> {
+  cavities
+    .map(cavity => Cavity { ..cavity, valves: tags.sorted_latest(cavity.valves) })
+    .sorted_by(cavity => cavity.valves[..])
 }
 
 // The status that `review` gives, but without its check, which reads the whole diagram. It's for

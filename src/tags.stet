@@ -24,7 +24,16 @@ pub fn Tags.new() -> Tags { Tags {} }
 // A tag that no valve has had is the id that a new one would get.
 pub fn Tags.id_of(self, tag: Name) -> Name { @later.get(tag) else tag }
 
+// The valves that a crew closes, if it's given those tags.
+pub spec fn Tags.ids_of(self, tags: [Text]) -> [Text] {
+  tags.map(tag => if @later.row(tag) is some(id) { id } else { tag })
+}
+
 pub fn Tags.latest_of(self, id: Str) -> Text { @latest.get(id) else id }
+
+pub fn Tags.sorted_latest(self, ids: [Text]) -> List<Text> {
+  ids.map(id => @latest_of(id)).sorted()
+}
 
 // The valve's other tags, sorted.
 pub fn Tags.old_of(self, id: Str) -> List<Text> {
