@@ -129,6 +129,9 @@ pub State is saved_state.Stored {
     tx.guard_rule("a pipe's past is never rewritten", keeps_lineage(before.diagram, after.diagram))
     tx.guard_rule("only drawing a pipe adds length", keeps_length(before.diagram, after.diagram))
 
+    // Saved plans and old drawings rely on this.
+    tx.guard_rule("a tag always means the same valve", keeps_tags(before.diagram, after.diagram))
+
     may_settle = roles.is_engineer(tx.role) or keeps_hazards(before.diagram, after.diagram)
     tx.guard_rule("only an engineer ends a dispute or takes away a gas source", may_settle)
 
@@ -138,7 +141,7 @@ pub State is saved_state.Stored {
       "the diagram is within its quota",
       diagram.nodes.size() <= 20_000
         and diagram.pipes.size() <= 20_000
-        and diagram.valves.size() <= 20_000,
+        and diagram.valves.size() + diagram.tags.later.size() <= 20_000,
       message: "A diagram can have at most 20,000 each of nodes, pipes and valves.",
     )
 
@@ -197,6 +200,19 @@ fn keeps_length(before: Diagram, after: Diagram) -> Bool {
 fn newly_drawn(before: Diagram, name: Str, route: Route?) -> Int {
   if line_of(name) != name or before.route_of(name) is not none { return 0 }
   route?.length.units else 0
+}
+
+// Whether each valve keeps its id and all of its tags, and no tag is shared by two of them.
+fn keeps_tags(before: Diagram, after: Diagram) -> Bool {
+  after.valves.all_changes(before.valves, (id, _, now) => {
+    now is not none and not after.tags.later.has(id)
+  })
+    and after.tags.later.all_changes(before.tags.later, (tag, was, now) => {
+      was is none and now is some(id) and after.valves.has(id) and not after.valves.has(tag)
+    })
+    and after.tags.latest.all_changes(before.tags.latest, (id, _, now) => {
+      now is some(tag) and after.tags.id_of(tag) == id
+    })
 }
 
 // Whether every gas source is still one, and everything that was disputed is still there and still

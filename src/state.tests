@@ -1,12 +1,12 @@
 // These tests break each rule in `State.rules` on purpose. The routes never do, so nothing else
 // would notice if a rule were weakened or removed.
 import ./area { Area, Stretch }
-import ./diagram { Distance, Meters, Name, Pipe }
+import ./diagram { Distance, Meters, Name, Pipe, Valve }
 import ./isolation
 import ./merge
 import ./roles { Role }
 import ./sample {
-  confirm_pipe, confirm_valve, dispute_pipe, dispute_valve, node, remove_pipe, remove_valve,
+  confirm_pipe, confirm_valve, dispute_pipe, dispute_valve, node, remove_pipe, remove_valve, retag,
   small_field, split, valve,
 }
 
@@ -72,8 +72,8 @@ fn field_with_past() -> Diagram {
 }
 
 // The rule that stops an admin from making this change to that field.
-fn rule_against(change: fn(edit Diagram)) -> Text? {
-  before = State { diagram: field_with_past() }
+fn rule_against(change: fn(edit Diagram), diagram: Diagram = field_with_past()) -> Text? {
+  before = State { diagram: copy diagram }
   var after = copy before, tx = saved_state.fake_tx("someone", Moment.epoch(), Int(Role.admin))
   change(edit after.diagram)
   saved_state.run_rules(before, after, edit tx)
@@ -127,6 +127,44 @@ test "the diagram and the plans have quotas" {
   expect not is_allowed(:technician, state => add_wells(edit state, 19_998))
   expect is_allowed(:engineer, state => add_plans(edit state, 1_000))
   expect not is_allowed(:engineer, state => add_plans(edit state, 1_001))
+}
+
+// The small field, with V and X on P. V has been retagged as A, and then as B.
+fn retagged_field() -> Diagram {
+  var diagram = small_field()
+  edits = [valve("V", "P", 5), valve("X", "P", 9), retag("V", "A"), retag("V", "B")]
+  _ = merge.merge(edit diagram, 1, edits)
+  diagram
+}
+
+test "nobody makes a tag mean another valve, or none" {
+  slip = each(0..6)
+  broken = rule_against(diagram: retagged_field(), change: diagram => match slip {
+    0 => diagram.tags.give("X", "A")
+    1 => diagram.tags.give("V", "X")
+    2 => diagram.tags.give("NEVER", "C")
+    3 => diagram.tags = Diagram().tags
+    4 => diagram.valves.remove("V")
+    else => diagram.valves.insert("A", Valve { pipe: "P", at: 7, reported: 2 })
+  })
+
+  expect broken == "a tag always means the same valve"
+}
+
+const over_quota = "A diagram can have at most 20,000 each of nodes, pipes and valves."
+
+test "each old tag counts toward the quota on valves, but only once" {
+  var full = retagged_field()
+  for n in 4..20_000 { full.tags.give("X", "X{n}") }
+  for (change, is_over) in [
+    (retag("X", "X4"), false),
+    (retag("B", "V"), false),
+    (retag("B", "C"), true),
+    (valve("C", "P", 1), true),
+  ] {
+    broken = rule_against(diagram => { _ = merge.merge(edit diagram, 2, [change]) }, full)
+    expect broken == if is_over { over_quota } else { none }
+  }
 }
 
 fn add_wells(edit state: State, count: Int) {

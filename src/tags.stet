@@ -13,8 +13,8 @@ pub LaterIndexes is store.Indexes<Text, Name> {
 // A valve that has never been retagged has no row in either table.
 pub type Tags {
   // The valve's id, for each tag but its first.
-  later: store.Table<Text, Name, store.InMemory, LaterIndexes> = store.Table(),
-  latest: store.Table<Text, Text> = store.Table(),  // By the valve's id.
+  pub readonly later: store.Table<Text, Name, store.InMemory, LaterIndexes> = store.Table(),
+  pub readonly latest: store.Table<Text, Name> = store.Table(),  // By the valve's id.
 }
 
 pub Tags is store.Tables
@@ -29,7 +29,7 @@ pub spec fn Tags.ids_of(self, tags: [Text]) -> [Text] {
   tags.map(tag => if @later.row(tag) is some(id) { id } else { tag })
 }
 
-pub fn Tags.latest_of(self, id: Str) -> Text { @latest.get(id) else id }
+pub fn Tags.latest_of(self, id: Str) -> Text { Text(@latest.get(id) else return id) }
 
 pub fn Tags.sorted_latest(self, ids: [Text]) -> List<Text> {
   ids.map(id => @latest_of(id)).sorted()
