@@ -5,7 +5,7 @@ import ./area { Stretch }
 import ./diagram { Distance, Meters }
 import ./edits { Edit }
 import ./merge
-import ./sample { node, pipe, split, valve }
+import ./sample { node, pipe, retag, split, valve }
 
 const length = 4
 const node_count = 5  // The first two are wells, and the rest are vents.
@@ -15,6 +15,7 @@ const every_valve = [0, 1, 2, 3, 4, 5]
 type Node = Int where 0 <= it < node_count
 type Line = Int where 0 <= it < pipe_count
 type Offset = Int where 0 <= it <= length
+type Letter = Int where 0 <= it < 3
 
 data Point { line: Line, at: Offset }
 data Tee { point: Point, branch_to: Node }
@@ -22,6 +23,7 @@ data Tee { point: Point, branch_to: Node }
 data Ground {
   lines: [(Node, Node); pipe_count],
   valves: [Point; 6],
+  letters: [Letter; 6],  // The valve that was found as V3 may since have been retagged A3 or Z3.
   tees: List<Tee>,
   work: [Point; 2],
   work_length: Offset,
@@ -29,6 +31,10 @@ data Ground {
 
 // There's a place for each point, and one between each point and the next.
 fn Point.place(self) -> Int { node_count + 2 * (@line * (length + 1) + @at) }
+
+fn Ground.tag(self, valve_number: Int) -> Text {
+  ["V", "A", "Z"][@letters[valve_number]] + "{valve_number}"
+}
 
 fn Ground.stretches(self) -> List<(Line, Offset, Offset)> {
   @work.map(point => (point.line, point.at, Offset(min(point.at + @work_length, length))))
@@ -113,7 +119,7 @@ fn Ground.survey(self, seed: u64, has_detours: Bool) -> Diagram {
 
   var markups = List<List<Edit>>()
   for n, point in @valves {
-    markups.push([valve("V{n}", "L{point.line}", meters(point.at))])
+    markups.push([valve("V{n}", "L{point.line}", meters(point.at)), retag("V{n}", @tag(n))])
   }
 
   for n, Tee { point, branch_to } in @tees {
@@ -156,6 +162,10 @@ fn Ground.plan(self, closed: Int, blocks: BlockCount) -> Plan {
 
 fn bits_of(valves: [Text]) -> Int { valves.sum(name => 1 << (name[1] - '0')) }
 
+fn Ground.sorted_tags(self, chosen: Int) -> List<Text> {
+  every_valve.filter(n => (chosen >> n) % 2 == 1).map(n => @tag(n)).sorted()
+}
+
 // Lower is better: the fewest valves, and then the most from the old list.
 fn rank(chosen: Int, before: Int) -> (Int, Int) {
   (u8(chosen).count_ones(), -Int(u8(chosen & before).count_ones()))
@@ -174,7 +184,7 @@ test "a review agrees with the ground, in whatever order the markups arrived" (
   (isolating, safe_lists) = (ground.safe_lists(1), ground.safe_lists(blocks))
   for closed in 0..64 {
     plan = ground.plan(closed, blocks)
-    found = review(diagram, network, plan)
+    found = review(diagram, network, plan).by_tags(diagram.tags)
     expect (found.status is :valid) == safe_lists.has(closed)
     expect quick_status(diagram, network, plan) == found.status
     expect (found.open_path is none) == isolating.has(closed)
@@ -188,13 +198,15 @@ test "a review agrees with the ground, in whatever order the markups arrived" (
     if found.undoubled_path is some(path) { expect ground.is_lone_block(path.valves, 63) }
     expect found.replacement.map(valves => rank(bits_of(valves), closed))
       == safe_lists.map(list => rank(list, closed)).min()
-    if found.replacement is some(valves) { expect safe_lists.has(bits_of(valves)) }
+    if found.replacement is some(valves) {
+      expect safe_lists.has(bits_of(valves)) and valves == ground.sorted_tags(bits_of(valves))
+    }
   }
 }
 
 // Whether those valves are one whole block, and gas gets in without it.
 fn Ground.is_lone_block(self, valves: [Text], closed: Int) -> Bool {
-  valves.is_sorted()
+  valves == @sorted_tags(bits_of(valves))
     and every_valve.any(n => @block_of(n, closed) == bits_of(valves))
     and not @is_safe(closed - bits_of(valves))
 }
@@ -219,7 +231,7 @@ fn Ground.cavities(self, closed: Int) -> List<Cavity> {
       is_in_doubt = @valves.any(point => @is_at_tee(point) and space.has(point.place()))
       vents = [2, 3, 4].filter(n => space.has(n) and not is_in_doubt)
       _ = found.push_unique(Cavity {
-        valves: valves.map(n => "V{n}"),
+        valves: valves.map(n => @tag(n)).sorted(),
         vents: vents.map(n => "N{n}"),
       })
     }
@@ -229,9 +241,11 @@ fn Ground.cavities(self, closed: Int) -> List<Cavity> {
 }
 
 test "cavities agree with the ground" (ground: Ground, seed: u64) {
-  network = Network(ground.survey(seed, has_detours: false))
+  diagram = ground.survey(seed, has_detours: false)
+  network = Network(diagram)
   for closed in 0..64 {
-    expect network.cavities(ground.plan(closed, 2).valves) == ground.cavities(closed)
+    found = network.cavities(ground.plan(closed, 2).valves)
+    expect cavities_by_tags(found, diagram.tags) == ground.cavities(closed)
   }
 }
 

@@ -229,10 +229,12 @@ type Action =
 
 data Wish { action: Action, a: Pick, b: Pick, c: Pick }
 
+const first_tags: List<Name> = ["V0", "V1", "V2"]
+
 // `number` makes the names of new pipes and tees unique.
-fn Wish.as_edit(self, seen: Diagram, number: Int) -> Edit {
+fn Wish.as_edit(self, seen: Diagram, number: Int, tags: [Name] = first_tags) -> Edit {
   (nodes, pipes) = (seen.nodes.all().keys(), seen.pipes.all().keys())
-  (some_node, new_pipe, tag) = (nodes[@b % nodes.size], "N{number}", "V{@b % 3}")
+  (some_node, new_pipe, tag) = (nodes[@b % nodes.size], "N{number}", tags[@b % 3])
   if pipes.is_empty() or @action is :draw {
     return sample.pipe(new_pipe, nodes[@a % nodes.size], some_node, 8)
   }
@@ -561,4 +563,68 @@ test "the diagram stops growing, however often one edit is sent" (trips: List<Tr
   }
 
   expect sizes[13] == sizes[14]
+}
+
+// Before a trip, someone tries to give a valve one of a few tags, which the valves compete for.
+data Retag { valve: Pick, name: Pick, revisions_behind: Pick }
+
+// What's painted in the field: each valve's tags, in the order that it was given them.
+type Paint { tags: List<List<Name>> }
+
+// Returns what should come of the retag.
+fn Paint.retag(edit self, number: Int, name: Name) -> Text {
+  if @tags[number].last() == name { return "unchanged" }
+  if @tags.find_where(tags => tags.has(name)) is some(owner) and owner != number {
+    return "name_taken"
+  }
+
+  @tags[number].push(name)
+  "applied"
+}
+
+fn Paint.any_tags(self, pick: Pick) -> List<Name> { @tags.map(tags => tags[pick % tags.size]) }
+
+// Returns the outcomes, or else the mistake that the markup is refused for.
+fn try_merge(edit diagram: Diagram, base_revision: Int, edits: [Edit], kind: MarkupKind) -> Text {
+  var after = copy diagram
+  outcomes = merge.merge(edit after, base_revision, edits, kind) catch refused {
+    return "{refused.mistake}"
+  }
+
+  diagram = after
+  outcomes.map(it => "{it.effect}" + (it.reason.map(reason => " {reason}") else "")).join(", ")
+}
+
+test "a history with retags, and any of the tags in its edits, goes just as one without" (
+  steps: List<(Retag, Trip, Pick)>,
+) {
+  var plain = small_field(), paint = Paint { tags: first_tags.map(tag => [copy tag]) }
+  _ = merge.merge(edit plain, 1, first_tags.map(tag => valve(tag, "P", 250)))
+  var retagged = copy plain, history: List<Diagram> = [copy plain]
+  for number, (change, trip, pick) in steps {
+    name: Name = ["V0", "V1", "A", "B", "C", "Z"][change.name % 6]
+    renaming = retag(paint.any_tags(pick)[change.valve % 3], name)
+    stale = max(retagged.revision - change.revisions_behind, 0)
+    expect try_merge(edit retagged, stale, [renaming], :correction)
+      == paint.retag(change.valve % 3, name)
+    plain.revision = retagged.revision
+
+    kind: MarkupKind = if trip.is_settlement { :settlement } else { :correction }
+    seen = history[max(history.size - 1 - trip.revisions_behind, 0)]
+    by_first = List.filled_by(2, i => trip.wishes[i].as_edit(seen, 2 * number + i))
+    tags = paint.any_tags(pick)
+    by_any = List.filled_by(2, i => trip.wishes[i].as_edit(seen, 2 * number + i, tags))
+    expect try_merge(edit retagged, seen.revision, by_any, kind)
+      == try_merge(edit plain, seen.revision, by_first, kind)
+    expect retagged.valves.all().to_list() == plain.valves.all().to_list()
+    expect retagged.pipes.all().to_list() == plain.pipes.all().to_list()
+    history.push(copy plain)
+
+    for painted in paint.tags {
+      latest = painted[painted.size - 1]
+      expect retagged.tags.latest_of(painted[0]) == latest
+      expect retagged.tags.old_of(painted[0])
+        == Set.of(painted.filter(tag => tag != latest).map(tag => Text(tag))).keys().sorted()
+    }
+  }
 }
