@@ -41,6 +41,10 @@ pub fn valve(name: Str, pipe_name: Str, at: Int) -> Text {
     .finish()
 }
 
+pub fn retag(tag: Str, name: Str) -> Text {
+  json.object().put("edit", "retag_valve").put("valve", tag).put("name", name).finish()
+}
+
 data Session is Json { token: Text }
 pub data Receipt is Json { revision: Int, invalidated_plans: List<Text> }
 
