@@ -1,0 +1,67 @@
+// Runs the built server with the quota on valves filled by tags of the greatest length. The plans
+// are as many as there can be, and each has the most valves, all of which are retagged.
+import exec
+import json { Json }
+import web
+import ./client { log_in, node, pipe, retag, send, start, timed, valve }
+
+const most_valves = 20_000
+const most_plans = 1_000
+const most_valves_in_plan = 1_000
+
+// Those that are left over go to one valve.
+const spare_tags = most_valves - 2 * most_valves_in_plan
+
+data Cavity { valves: List<Text> }
+data Review { cavities: List<Cavity>? }
+data Plan { version: Int, valves: List<Text>, review: Review }
+data Plans is Json { plans: List<Plan> }
+data Valve { name: Text, old_tags: List<Text> }
+data Diagram is Json { valves: List<Valve> }
+
+// These sort the other way from their numbers.
+fn tag(number: Int) -> Text { (most_valves - number).zero_pad(40) }
+
+fn main() {
+  server = start()
+  api = log_in()
+
+  // Each valve is on a pipe of its own, which leads to the vent H.
+  first = List.filled_by(most_valves_in_plan, n => "V{n}")
+  var field: List<Text> = [node("W", "well"), node("H", "vent"), node("S", "equipment")]
+  for n, name in first {
+    field.append([pipe(name, if n % 2 == 0 { "W" } else { "S" }, "H"), valve(name, name, 1)])
+  }
+
+  _ = send(api, "field", field)
+  _ = send(api, "retag", List.filled_by(first.size, n => retag(first[n], tag(n))))
+  closed = List.filled_by(first.size, n => tag(n))
+  plan: Text = "\{\"work_area\":\{\"nodes\":[\"S\"]},\"valves\":{json.encode(closed)},\"blocks\":2}"
+  save = web.Request { method: "PUT", body: :json(plan) }
+  timed("all the plans", () => for n in 0..most_plans { _ = api.request("/plans/{n}", save) })
+
+  again = List.filled_by(spare_tags, n => retag("V0", tag(first.size + n)))
+  _ = send(api, "again", again)
+  latest = [tag(first.size + spare_tags - 1)] + closed[1..]
+  valves = timed("the diagram", () => api.get_json<Diagram>("/diagram")).valves
+  if valves.map(it => it.name) != latest.sorted() or valves[0].old_tags.size != spare_tags + 1 {
+    panic("the tags are wrong")
+  }
+
+  plans = timed("a page of plans", () => api.get_json<Plans>("/plans?limit=50&status=valid")).plans
+  if plans.is_empty() { panic("no plan is valid") }
+  for Plan { version, valves: listed, review } in plans {
+    if version != 1 or listed != latest or review.cavities != [Cavity { valves: latest.sorted() }] {
+      panic("a plan is wrong")
+    }
+  }
+
+  _ = send(api, "back", [retag("V0", "V0")])
+  if not is_over_quota(api, retag("V0", "one-more")) { panic("the quota doesn't count old tags") }
+  if exec.stop(server, :term, 10s) is not :exited(0) { panic("the server didn't stop cleanly") }
+}
+
+fn is_over_quota(api: web.Client, change: Str) -> Bool {
+  _ = send(api, "over", [change]) catch refusal { return refusal.code == "409" }
+  false
+}
