@@ -85,7 +85,7 @@ fn checked_weak_path(
 }
 
 // Whether `more` has each of those in `fewer` that holds gas.
-spec fn closes_all_of(diagram: Diagram, more: [Text], fewer: [Text]) -> Bool {
+pub spec fn closes_all_of(diagram: Diagram, more: [Text], fewer: [Text]) -> Bool {
   every name in fewer {
     if diagram.valves.row(name) is some(valve) and holds_gas(diagram, valve) { more.has(name) }
   }
@@ -97,13 +97,15 @@ proof fn stays_open(diagram: Diagram, area: Area, more: [Text], fewer: [Text], p
   claim is_open_path(diagram, area, fewer, path)
 }
 
-proof fn stays_isolated(diagram: Diagram, area: Area, fewer: [Text], more: [Text]) {
+pub proof fn stays_isolated(diagram: Diagram, area: Area, fewer: [Text], more: [Text]) {
   require is_isolated(diagram, area, fewer), closes_all_of(diagram, more, fewer)
   claim is_isolated(diagram, area, more)
 }
 
 // The valves that are still closed if that one fails.
 pub spec fn all_but(closed: [Text], failed: Text) -> [Text] {
+  claim every name in result { closed.has(name) }
+
   closed.filter(name => name != failed)
 }
 

@@ -181,6 +181,34 @@ fn confirm_valve(edit diagram: Diagram, name: Str) -> Outcome {
 
 // This isn't a report of where the valve is, so it contests nothing, and brings nothing back.
 fn retag_valve(edit diagram: Diagram, id: Name, tag: Name) -> Outcome {
+  require diagram.tags.id_of(id) == id
+
+  // It's refused just if there's no such valve, or a different one has had the tag.
+  claim succeeds
+    == ((old diagram).valves.row(id) is not none
+      and ((old diagram).tags.meant_by(tag) == id
+        or (old diagram).valves.row((old diagram).tags.meant_by(tag)) is none))
+
+  claim if succeeds {
+    diagram.tags.meant_by(tag) == id and diagram.tags.latest_of(id) == tag
+  }
+
+  // No tag that a crew may be carrying comes to mean a different valve.
+  claim every known: Text {
+    meant = (old diagram).tags.meant_by(known)
+    if (old diagram).valves.row(meant) is not none { diagram.tags.meant_by(known) == meant }
+  }
+
+  claim every other: Text {
+    other == id or diagram.tags.latest.row(other) == (old diagram).tags.latest.row(other)
+  }
+
+  // Nothing moves, and no dispute begins or ends.
+  claim identical(diagram.nodes, (old diagram).nodes)
+    and identical(diagram.pipes, (old diagram).pipes)
+    and identical(diagram.former_pipes, (old diagram).former_pipes)
+    and identical(diagram.valves, (old diagram).valves)
+
   if not diagram.valves.has(id) { fail Mistake.unknown_valve }
   owner = diagram.tags.id_of(tag)
   if owner != id and diagram.valves.has(owner) { fail Mistake.name_taken }

@@ -69,8 +69,26 @@ fn view(state: State, network: Network, name: Str) -> PlanView? {
       )
   }
 
+  // However they've been retagged, the valves that a crew is sent to are those that were saved.
+  claim if result is some(shown) {
+    state.diagram.tags.ids_of(shown.valves) == state.plans.row(name)?.valves
+  }
+
+  claim if result is some(shown) and shown.review.replacement is some(valves) {
+    closed = state.diagram.tags.ids_of(valves)
+    state.plans.row(name) is some(saved)
+      and plans.is_safe(state.diagram, saved.area, closed)
+      and (shown.blocks == 1 or plans.is_safe_despite_one(state.diagram, saved.area, closed))
+  }
+
   plan = try state.plans.get(name)
   tags = state.diagram.tags
+  by_ids = plans.review(state.diagram, network, plan)
+  review = by_ids.by_tags(tags)
+  if review.replacement is some(shown) and by_ids.replacement is some(ids) {
+    proof plans.is_safe_by_tags(state.diagram, plan.area, shown, ids)
+  }
+
   PlanView {
     name,
     version: plan.version,
@@ -81,7 +99,7 @@ fn view(state: State, network: Network, name: Str) -> PlanView? {
     valves: plan.valves.map(id => tags.latest_of(id)),
     blocks: plan.blocks,
     invalidated_by: state.blame.get(name)?.markup,
-    review: plans.review(state.diagram, network, plan).by_tags(tags),
+    review,
   }
 }
 
@@ -250,6 +268,13 @@ fn checked_valves(diagram: Diagram, names: [Name]) -> List<Text> {
   claim if succeeds {
     (every name in names { result.has(diagram.tags.id_of(name)) }) and every valve in result {
       any name in names { diagram.tags.id_of(name) == valve }
+    }
+  }
+
+  // So two tags of one valve don't list it twice.
+  claim if succeeds {
+    every i in 0..result.size {
+      every j in 0..i { result[i] != result[j] }
     }
   }
 

@@ -87,6 +87,35 @@ proof fn doubled_is_safe(diagram: Diagram, saved: Area, current: CurrentArea, cl
   }
 }
 
+proof fn stays_safe(diagram: Diagram, saved: Area, fewer: [Text], more: [Text]) {
+  require is_safe(diagram, saved, fewer), every name in fewer { more.has(name) }
+  claim is_safe(diagram, saved, more)
+
+  prove every part: Area {
+    if is_isolated(diagram, part, fewer) { is_isolated(diagram, part, more) }
+  } by {
+    if is_isolated(diagram, part, fewer) { isolation.stays_isolated(diagram, part, fewer, more) }
+  }
+}
+
+// A list is as safe under its valves' tags, in any order, as it is by their ids.
+pub proof fn is_safe_by_tags(diagram: Diagram, saved: Area, tags: [Text], ids: [Text]) {
+  require diagram.tags.are_tags_of(tags, ids), is_safe(diagram, saved, ids)
+  claim is_safe(diagram, saved, diagram.tags.ids_of(tags))
+  claim if is_safe_despite_one(diagram, saved, ids) {
+    is_safe_despite_one(diagram, saved, diagram.tags.ids_of(tags))
+  }
+
+  closed = diagram.tags.ids_of(tags)
+  prove every id in ids { closed.has(id) }
+  stays_safe(diagram, saved, ids, closed)
+  if is_safe_despite_one(diagram, saved, ids) {
+    prove every failed: Text { is_safe(diagram, saved, all_but(closed, failed)) } by {
+      stays_safe(diagram, saved, all_but(ids, failed), all_but(closed, failed))
+    }
+  }
+}
+
 spec fn Review.answer_count(self) -> Int {
   (if @replacement is none { 0 } else { 1 })
     + (if @unstoppable_path is none { 0 } else { 1 })
@@ -207,6 +236,20 @@ pub fn review(diagram: Diagram, network: Network, plan: Plan) -> Review {
 
 // The same review, with each valve under its latest tag.
 pub fn Review.by_tags(self, tags: Tags) -> Review {
+  claim result.status == @status
+    and result.current_area == @current_area
+    and result.open_path == @open_path
+    and result.unstoppable_path == @unstoppable_path
+    and result.removed_pipes == @removed_pipes
+
+  claim match (result.replacement, @replacement) {
+    (some(shown), some(valves)) => tags.are_tags_of(shown, valves)
+    (shown, valves) => shown is none and valves is none
+  }
+
+  claim is_same_path(tags, result.weak_path, @weak_path)
+  claim is_same_path(tags, result.undoubled_path, @undoubled_path)
+
   Review {
     ..self,
     weak_path: @weak_path.map(path => path_by_tags(path, tags)),
@@ -217,6 +260,14 @@ pub fn Review.by_tags(self, tags: Tags) -> Review {
       ..it,
       name: tags.latest_of(it.name),
     }),
+  }
+}
+
+spec fn is_same_path(tags: Tags, by_tags: WeakPath?, by_ids: WeakPath?) -> Bool {
+  match (by_tags, by_ids) {
+    (some(shown), some(path)) =>
+      shown.course() == path.course() and tags.are_tags_of(shown.valves, path.valves)
+    else => by_tags is none and by_ids is none
   }
 }
 

@@ -21,17 +21,43 @@ pub Tags is store.Tables
 
 pub fn Tags.new() -> Tags { Tags {} }
 
-// A tag that no valve has had is the id that a new one would get.
-pub fn Tags.id_of(self, tag: Name) -> Name { @later.get(tag) else tag }
-
-// The valves that a crew closes, if it's given those tags.
-pub spec fn Tags.ids_of(self, tags: [Text]) -> [Text] {
-  tags.map(tag => if @later.row(tag) is some(id) { id } else { tag })
+// The valve that a crew goes to, if it's given that tag.
+pub spec fn Tags.meant_by(self, tag: Text) -> Text {
+  if @later.row(tag) is some(id) { id } else { tag }
 }
 
-pub fn Tags.latest_of(self, id: Str) -> Text { Text(@latest.get(id) else return id) }
+pub spec fn Tags.ids_of(self, tags: [Text]) -> [Text] {
+  claim every id in result { id.size <= Size.max_items() }
+
+  tags.map(tag => @meant_by(tag))
+}
+
+// Whether the tags mean all of those valves, and no others.
+pub spec fn Tags.are_tags_of(self, tags: [Text], ids: [Text]) -> Bool {
+  (every tag in tags { ids.has(@meant_by(tag)) }) and every id in ids {
+    any tag in tags { @meant_by(tag) == id }
+  }
+}
+
+// A tag that no valve has had is the id that a new one would get.
+pub fn Tags.id_of(self, tag: Name) -> Name {
+  claim result == @meant_by(tag)
+
+  @later.get(tag) else tag
+}
+
+pub fn Tags.latest_of(self, id: Str) -> Text {
+  claim @meant_by(result) == id
+
+  tag = if @latest.get(id) is some(latest) { Text(latest) } else { Text(id) }
+  leads_back = if @later.get(tag) is some(owner) { owner == id } else { tag == id }
+  if not leads_back { panic("a valve's tag means another valve") }
+  tag
+}
 
 pub fn Tags.sorted_latest(self, ids: [Text]) -> List<Text> {
+  claim @are_tags_of(result, ids)
+
   ids.map(id => @latest_of(id)).sorted()
 }
 
