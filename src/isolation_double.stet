@@ -85,7 +85,7 @@ fn checked_weak_path(
 }
 
 // Whether `more` has each of those in `fewer` that holds gas.
-pub spec fn closes_all_of(diagram: Diagram, more: [Text], fewer: [Text]) -> Bool {
+spec fn closes_all_of(diagram: Diagram, more: [Text], fewer: [Text]) -> Bool {
   every name in fewer {
     if diagram.valves.row(name) is some(valve) and holds_gas(diagram, valve) { more.has(name) }
   }
@@ -97,7 +97,7 @@ proof fn stays_open(diagram: Diagram, area: Area, more: [Text], fewer: [Text], p
   claim is_open_path(diagram, area, fewer, path)
 }
 
-pub proof fn stays_isolated(diagram: Diagram, area: Area, fewer: [Text], more: [Text]) {
+proof fn stays_isolated(diagram: Diagram, area: Area, fewer: [Text], more: [Text]) {
   require is_isolated(diagram, area, fewer), closes_all_of(diagram, more, fewer)
   claim is_isolated(diagram, area, more)
 }

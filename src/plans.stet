@@ -93,8 +93,6 @@ proof fn stays_safe(diagram: Diagram, saved: Area, fewer: [Text], more: [Text]) 
 
   prove every part: Area {
     if is_isolated(diagram, part, fewer) { is_isolated(diagram, part, more) }
-  } by {
-    if is_isolated(diagram, part, fewer) { isolation.stays_isolated(diagram, part, fewer, more) }
   }
 }
 
