@@ -56,6 +56,26 @@ test "a disabled member is shut out until they're enabled" with scenarios {
   })
 }
 
+test "a member can't be made a disabled admin" with scenarios {
+  with_server(() => {
+    (eve, root) = (hire("eve", "engineer"), log_in("root"))
+    members = root.get("/members")
+    path = "/members/{members.text_at("members.1.id")}"
+    disabled_admin = `{"role":"admin","disabled":true}`
+    refusal = root.put(path, disabled_admin)
+    expect refusal.status() == 422 and refusal.text_at("error") == "disabled_admin"
+    expect root.get("/members").body == members.body
+    expect eve.get("/diagram").status() == 200 and log_in("eve").get("/diagram").status() == 200
+
+    expect root.put(path, `{"role":"engineer","disabled":true}`).status() == 200
+    expect root.put(path, disabled_admin).text_at("error") == "disabled_admin"
+    expect root.put(path, `{"role":"admin","disabled":false}`).status() == 200
+    expect log_in("eve").get("/members").status() == 200
+    expect root.put(path, disabled_admin).text_at("error") == "outranked"
+    expect root.put("/members/nobody", disabled_admin).status() == 404
+  })
+}
+
 test "a member changes the password that they were given" with scenarios {
   with_server(() => {
     tom = hire("tom", "technician")
