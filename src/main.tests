@@ -76,6 +76,22 @@ test "a member can't be made a disabled admin" with scenarios {
   })
 }
 
+test "no two changes to a member's access leave an admin disabled, even at once" with scenarios {
+  with_server(() => {
+    (_, root) = (hire("eve", "engineer"), log_in("root"))
+    path = "/members/{root.get("/members").text_at("members.1.id")}"
+    bodies = [
+      json.object().put("role", "admin").put("disabled", each(false, true)).finish(),
+      json.object().put("role", each("technician", "admin")).put("disabled", true).finish(),
+    ]
+
+    _ = simulate(only: [], () => tasks.map_index(2, i => root.put(path, bodies[i])))
+    member = root.get("/members")
+    is_admin = member.text_at("members.1.role") == "admin"
+    expect not is_admin or member.json_at("members.1.disabled") == "false"
+  })
+}
+
 test "a member changes the password that they were given" with scenarios {
   with_server(() => {
     tom = hire("tom", "technician")

@@ -7,7 +7,7 @@ import ./edits { Edit, MarkupKind, Outcome }
 import ./lineage
 import ./network { Network }
 import ./plans { Plan }
-import ./roles
+import ./roles { Role }
 
 pub data Markup {
   name: Text,
@@ -134,6 +134,13 @@ pub State is saved_state.Stored {
 
     may_settle = roles.is_engineer(tx.role) or keeps_hazards(before.diagram, after.diagram)
     tx.guard_rule("only an engineer ends a dispute or takes away a gas source", may_settle)
+
+    // Nobody outranks an admin. So nobody can disable one, or could enable one again.
+    admins_are_enabled = tx.members.new_roles().all(given => {
+      given.role != Int(Role.admin) or tx.members.get(given.id)?.disabled == false
+    })
+
+    tx.guard_rule("nobody becomes a disabled admin", admins_are_enabled)
 
     // Every plan is rechecked in each markup's change, and these keep that within its time limit.
     diagram = after.diagram
