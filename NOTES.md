@@ -30,6 +30,7 @@
 13. My plan never drops from two blocks to one unless a save says so.
 14. A retagged valve is still one valve, whichever of its tags I use.
 15. A retag never drops a valve from my plan, or puts a different valve in it.
+16. No request leaves an admin disabled.
 
 ## Other rules
 ### Merging

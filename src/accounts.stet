@@ -77,7 +77,11 @@ data Access is Json { role: Role, disabled: Bool }
 fn set_access(admin: Staff<Text>, request: Request, id: Str, access: Access) -> Response {
   database.write(request, admin, (_, tx) => {
     if access.disabled {
+      // This comes first, since it refuses a member who's unknown or is already an admin.
       members.disable(edit tx, id, members.as_staff(admin), database)
+      if access.role is :admin {
+        fail error.new(422, "an admin can't be disabled", code: "disabled_admin")
+      }
     } else {
       members.enable(edit tx, id, members.as_staff(admin), database)
     }

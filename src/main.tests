@@ -399,9 +399,14 @@ fn set_up_crew(name: Str) -> Customer {
     `{"replaces_version":1,"description":"x","work_area":{"nodes":["S"]},"valves":["V","X"],`
       + `"blocks":2}`
   _ = engineer.put("/plans/{name}", revised)
+  (_, root) = (hire("{name}_a", "engineer"), log_in("root"))
+  members = root.get("/members")
+  newest = members.text_at("members.{members.int_at("members.size") - 1}.id")
+  expect root.put("/members/{newest}", `{"role":"admin","disabled":false}`).text_at("name")
+    == "{name}_a"
   Customer {
     people: [engineer, technician],
-    staff: [log_in("root")],
+    staff: [root],
     staff_only: ["/members/*"],
     refused: [(technician, "POST /settlements"), (technician, "PUT DELETE /plans/*")],
   }
