@@ -711,9 +711,9 @@ test "a save that races a delete and a new plan never replaces that plan" with s
   })
 }
 
-// W1 feeds SEP by P1, and SALES can feed it back by P2. The plans "one" and "two" close the same
-// valves, but "two" needs two blocks.
-fn sales_field() -> (TestClient, TestClient) {
+// W1 feeds SEP by P1, and SALES can feed it back by P2. By default, the plans "one" and "two" close
+// the same valves, but "two" needs two blocks.
+fn sales_field(valves_of_one: Str = usual_valves) -> (TestClient, TestClient) {
   (tom, eve) = (hire("tom", "technician"), hire("eve", "engineer"))
   _ = send(tom, "survey", 0, [
     node("W1", :well),
@@ -728,7 +728,7 @@ fn sales_field() -> (TestClient, TestClient) {
     valve("V5", "P2", 490),
   ])
 
-  expect eve.put("/plans/one", closing(usual_valves)).text_at("review.status") == "valid"
+  expect eve.put("/plans/one", closing(valves_of_one)).text_at("review.status") == "valid"
   expect eve.put("/plans/two", closing(usual_valves, "2")).text_at("review.status") == "valid"
   (tom, eve)
 }
@@ -1085,5 +1085,36 @@ test "a plan that's saved during a retag has the valve under its new tag" with s
 
     plan = eve.get("/plans/new")
     expect plan.text_at("review.status") == "valid" and plan.json_at("valves") == `["HV-102","V4"]`
+  })
+}
+
+// The sales field, where the plan "one" has just V2 and V4. "half" has only V4, and is invalid.
+fn field_with_three_plans() -> (TestClient, TestClient) {
+  (tom, eve) = sales_field(valves_of_one: "V2 V4")
+  expect eve.put("/plans/half", closing("V4")).text_at("review.status") == "invalid"
+  (tom, eve)
+}
+
+fn second_tee_with_well() -> List<Edit> {
+  [split("P1", 400, "T2"), node("W2", :well), pipe("P3", "W2", "T2", 75)]
+}
+
+test "a valve is disputed by an unseen tee that arrives while its piece is out" with scenarios {
+  with_server(() => {
+    (tom, eve) = field_with_three_plans()
+    _ = send(tom, "tee", 1, [split("P1", 400, "T")])
+    _ = send(tom, "valve", 2, [valve("X", "P1~2", 0)])
+    _ = eve.put("/plans/ex", closing("X V4"))
+    _ = send(tom, "gone", 3, [sample.remove_pipe("P1~2")])
+    _ = send(tom, "well", 1, second_tee_with_well())
+    _ = send(tom, "doubt", 5, [sample.dispute_pipe("P1~2")])
+    disputed = json.decode<ShownDiagram>(eve.get("/disputes").body).pipes
+    settle(eve, disputed.map(it => confirm_pipe(it.name)))
+    expect eve.get("/plans/ex").text_at("review.status") == "invalid"
+    expect shown_tags(eve, "/disputes") == ["X"]
+    expect eve.get("/disputes").text_at("valves.0.disputes.0.reason") == "at_a_tee"
+
+    settle(eve, [confirm_valve("X")])
+    expect eve.get("/plans/ex").text_at("review.status") == "valid"
   })
 }
