@@ -169,6 +169,48 @@ test "a valve beside a tee is disputed by an unseen one, on a route that's been 
   expect place_of(diagram, "V") == "P~5 0.00 at_a_tee" and place_of(diagram, "SEEN") == "P~5 0.00"
 }
 
+// The small field, with the tee T at 400 of P, and the pieces before and past it. P may have had a
+// reroute rejected first.
+fn teed_field(is_on_old_route: Bool) -> (Diagram, List<Text>) {
+  var diagram = small_field()
+  if is_on_old_route { sample.reject_detour(edit diagram, "P") }
+  pieces = merge(edit diagram, 1, [split("P", 400, "T")])[0].pieces else panic("it wasn't split")
+  (diagram, pieces)
+}
+
+fn settle(edit diagram: Diagram, edits: [Edit]) {
+  _ = merge(edit diagram, diagram.revision, edits, :settlement)
+}
+
+// What happens to the pipe that a valve is on. Removing it after `both_routes` rejects the reroute.
+type Upset = removal | reroute | both_routes
+
+test "a valve beside a tee is disputed by an unseen one, whatever had become of its piece" (
+  is_on_old_route: Bool,
+  is_past: Bool,
+  upsets: List<Upset>,
+) {
+  (first, pieces) = teed_field(is_on_old_route)
+  var diagram = first
+  at: Meters = if is_past { 0 } else { 400 }
+  (piece, from, to) = if is_past { (pieces[1], "T", "J") } else { (pieces[0], "J", "T") }
+  settle(edit diagram, [valve("V", piece, at)])
+  for number, upset in upsets {
+    name = diagram.valves.get("V")?.pipe else panic("a valve keeps its row")
+    rerouted = reroute(name, "R{number}", from, to, 400, [("V", at)])
+    settle(edit diagram, match upset {
+      :removal => [sample.remove_pipe(name)]
+      :reroute => [rerouted]
+      :both_routes => [rerouted, sample.dispute_pipe(name)]
+    })
+  }
+
+  _ = merge(edit diagram, 1, [split("P", 400, "U")])
+  _ = merge(edit diagram, 1, [sample.dispute_pipe("P")])
+  settle(edit diagram, diagram.pipes.all().keys().map(name => sample.confirm_pipe(name)))
+  expect place_of(diagram, "V").contains("at_a_tee")
+}
+
 test "a valve that's reported twice is disputed only if the places differ" {
   var diagram = small_field()
   _ = merge(edit diagram, 1, [valve("V", "P", 700), split("P", 400, "T")])
