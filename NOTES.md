@@ -52,7 +52,8 @@
   but turning a source into anything else is `overruled` outside a settlement.
 - A valve or a tee on a pipe that's been split lands exactly where it was measured. If that's the
   same point as a tee that its author hadn't seen, the valve is disputed (`at_a_tee`), on whichever
-  piece it is. Two tees there get a pipe of no length between them.
+  piece it is, even one that's out of the diagram when the tee arrives. Two tees there get a pipe of
+  no length between them.
 - A valve on a pipe that's been rerouted goes the same share of the way along the new route, and is
   disputed (`estimated_place`). So is each valve that a reroute doesn't list. Such a valve doesn't
   contest the reroute.

@@ -122,6 +122,22 @@ fn draw_tee(edit diagram: Diagram, split: SplitPipe) -> (Outcome, Spot) {
   (Outcome { ..landed(split.pipe, spot, doubt), pieces: [pieces.first, pieces.second] }, spot)
 }
 
+// The tee's point on each piece of its pipe that has it, in order along the pipe. A piece whose
+// reroute is rejected is followed by those of its old route.
+fn pieces_at(diagram: Diagram, tee: SplitPipe) -> List<Stretch> {
+  var found = List<Stretch>()
+  var waiting = Stretch { pipe: tee.pipe, start: tee.at, end: tee.at }.pieces(diagram).reversed()
+  while waiting.pop() is some(place) {
+    if lineage.kept_route(diagram, place.pipe) is some(pipe) {
+      waiting.append(Stretch { ..place, pipe }.pieces(diagram).reversed())
+    }
+
+    found.push(place)
+  }
+
+  found
+}
+
 // If the node is already at that spot, returns the pipes of no length that lead to it, which come
 // from other tees at the same point.
 fn joined_to_node(diagram: Diagram, spot: Spot, sides: lineage.Sides) -> List<Text>? {

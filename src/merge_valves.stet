@@ -91,29 +91,38 @@ fn carry_valves(edit diagram: Diagram, author: Author, reroute: ReroutePipe) -> 
 fn dispute_valves_beside(edit diagram: Diagram, tee: SplitPipe) {
   claim diagram.keeps_pipes_of(old diagram)
 
-  places = Stretch { pipe: tee.pipe, start: tee.at, end: tee.at }.pieces(diagram)
-  for place in places {
-    if place.start == 0 { note_tee_for_later(edit diagram, place.pipe) }
-  }
-
-  for Stretch { pipe, start, end } in Area { stretches: places }.current(diagram).area.stretches {
+  point = Stretch { pipe: tee.pipe, start: tee.at, end: tee.at }
+  for place in pieces_at(diagram, tee) { note_tee_for_later(edit diagram, place) }
+  for Stretch { pipe, start, end } in Area { stretches: [point] }.current(diagram).area.stretches {
     if start == 0 {
       _ = diagram.pipes.update(pipe, it => { it.tee_at_start = diagram.revision })
     }
 
-    for (name, valve) in diagram.valves_on(pipe) {
-      if valve.at == start or valve.at == end { diagram.dispute_valve(name, :at_a_tee) }
+    dispute_valves_at(edit diagram, pipe, [start, end])
+  }
+}
+
+// A piece that has left the diagram may come back with its valves, and so may any that has had that
+// end since.
+fn note_tee_for_later(edit diagram: Diagram, place: Stretch) {
+  piece = (diagram.former_pipes.get(place.pipe) else return).route
+  if 0 < place.start < piece.length { return }
+  for name in lineage.family(diagram, place.pipe) {
+    route = (diagram.former_pipes.get(name) else continue).route
+    if place.start == 0 and route.from == piece.from {
+      _ = diagram.former_pipes.update(name, it => { it.tee_at_start = diagram.revision })
+      dispute_valves_at(edit diagram, name, [0])
+    }
+
+    if place.end == piece.length and route.to == piece.to {
+      dispute_valves_at(edit diagram, name, [route.length])
     }
   }
 }
 
-// A piece that has left the diagram may come back, and so may any that has started there since.
-fn note_tee_for_later(edit diagram: Diagram, piece: Str) {
-  start = (diagram.former_pipes.get(piece) else return).route.from
-  for name in lineage.family(diagram, piece) {
-    _ = diagram.former_pipes.update(name, former => {
-      if former.route.from == start { former.tee_at_start = diagram.revision }
-    })
+fn dispute_valves_at(edit diagram: Diagram, pipe: Str, points: [Meters]) {
+  for (name, valve) in diagram.valves_on(pipe) {
+    if points.has(valve.at) { diagram.dispute_valve(name, :at_a_tee) }
   }
 }
 
