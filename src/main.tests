@@ -1118,3 +1118,48 @@ test "a valve is disputed by an unseen tee that arrives while its piece is out" 
     expect eve.get("/plans/ex").text_at("review.status") == "valid"
   })
 }
+
+// Sends two markups, each with its base revision. The test runs once for each order. This returns
+// the second receipt.
+fn send_in_each_order(
+  client: TestClient,
+  one: (Int, List<Edit>),
+  other: (Int, List<Edit>),
+) -> Reply {
+  (first, second) = each((one, other), (other, one))
+  expect send(client, "first", first.0, first.1).status() == 201
+  receipt = send(client, "second", second.0, second.1)
+  expect receipt.status() == 201
+  receipt
+}
+
+data ShownPlan { name: Text }
+data ShownPlans is Json { plans: List<ShownPlan> }
+
+fn valid_plans(client: TestClient) -> List<Text> {
+  json.decode<ShownPlans>(client.get("/plans?status=valid").body).plans.map(it => it.name)
+}
+
+test "a second report of a tee contests the removal of the piece past it" with scenarios {
+  with_server(() => {
+    (tom, _) = field_with_three_plans()
+    tee: List<Edit> = [split("P1", 400, "T")]
+    _ = send(tom, "tee", 1, tee)
+    again = each(copy tee, second_tee_with_well())
+    _ = send_in_each_order(tom, (1, again), (2, [sample.remove_pipe("P1~2")]))
+    expect shown_pipes(tom).has("P1~2 T-SEP 600.00 disputed") and valid_plans(tom) == []
+  })
+}
+
+test "a second report of a tee contests a reroute of the piece past it" with scenarios {
+  with_server(() => {
+    (tom, _) = field_with_three_plans()
+    _ = send(tom, "tee", 1, [split("P1", 400, "T")])
+    rerouted = sample.reroute("P1~2", "R1", "T", "J", 600, [("V2", 500), ("V3", 550)])
+    _ = send_in_each_order(tom, (1, second_tee_with_well()), (2, [node("J", :junction), rerouted]))
+    disputed = shown_pipes(tom).filter(it => it.ends_with("disputed"))
+    expect disputed.map(it => Text(it.cut(' ').1 else ""))
+      == ["T-SEP 600.00 disputed", "T-J 600.00 disputed"]
+    expect valid_plans(tom) == []
+  })
+}
