@@ -475,6 +475,40 @@ test "when a tee and a reroute of its pipe cross, all of both routes stays, disp
   }
 }
 
+test "a tee contests a removal or a reroute of each piece of its pipe that it touches" (
+  trips: List<Trip>,
+  picks: [Pick; 2],
+  is_at_start: Bool,
+  is_new_name: Bool,
+  is_reroute: Bool,
+) {
+  all = revisions(trips, field_with_past())
+  seen = all[all.size - 1]
+  name = seen.former_pipes.all().keys()[picks[0] % seen.former_pipes.size()]
+  pieces = own_pieces(seen, name)
+  position = picks[1] % pieces.size
+  piece = pieces[position]
+  route = seen.pipes.get(piece)?.route else return
+  start = pieces[..position].filter_map(it => seen.route_of(it)).sum(it => it.length.units)
+  (at, end) = if is_at_start { (start, route.from) } else { (start + route.length.units, route.to) }
+  tee = split(name, Distance.units(at), if is_new_name { "NEW" } else { copy end })
+  other = if is_reroute {
+    sample.reroute(piece, "DETOUR", route.from, "J", 12)
+  } else {
+    remove_pipe(piece)
+  }
+
+  var diagram = copy seen
+  for change in each([tee, other], [other, tee]) {
+    diagram = merged(diagram, seen.revision, [change], :correction) else panic("it was refused")
+  }
+
+  for kept in own_pieces(diagram, piece)
+      + if is_reroute { own_pieces(diagram, "DETOUR") } else { [] } {
+    expect diagram.pipes.get(kept)?.disputes.is_empty() == false
+  }
+}
+
 // A pipe, and all that has been drawn in its place.
 fn descendants(diagram: Diagram, pipe: Str) -> List<Text> {
   former = diagram.former_pipes.get(pipe) else return [pipe]
