@@ -15,7 +15,7 @@
 4. My offline valve or tee ends up where I measured it, however the pipe has been split since. If
    its place has to be estimated, it's disputed.
 5. When two reports conflict, the pipe stays and the valve counts as open, until an engineer
-   settles it.
+   settles it. If one is a retag or a tee, that holds whichever arrives first.
 6. A markup that was acknowledged is never lost, and is merged whole and only once.
 7. Merging invents no pipe. No part of a pipe that someone drew is in the diagram twice.
 8. When a tee and a reroute of its pipe cross, both routes stay in the diagram, disputed, whichever
@@ -48,6 +48,9 @@
   author measures along the pipe that they saw, or sends a second markup once they have the receipt.
 - Reporting a node, a pipe, a tee, a valve or a reroute just as the diagram has it changes nothing,
   but it contests a removal or a reroute by anyone who hadn't seen that report.
+- A tee at a point that already has one, under either name, is a report on the pipe that it names, on
+  both sides of that point. It's drawn on the piece before, but a piece past it is kept or brought
+  back in the same way, and the outcome is `disputed` if either comes back.
 - Nodes of one name are one node, and a node is never removed. Adding one again changes its kind,
   but turning a source into anything else is `overruled` outside a settlement.
 - A valve or a tee on a pipe that's been split lands exactly where it was measured. If that's the

@@ -114,17 +114,30 @@ test "a valve at the same point as a tee is disputed, whichever arrives first" {
 test "a valve beside one tee is disputed by another there that its author hadn't seen" {
   var diagram = small_field()
   _ = merge(edit diagram, 1, [split("P", 400, "T"), valve("V", "P", 700)])
-  beside: List<Edit> = each(
-    [sample.remove_valve("V"), valve("V", "P~2", 0)],
-    [reroute("P~2", "R", "T", "J", 5, [("V", 0)])],
-  )
+  (is_reroute, is_tee_first) = (each(false, true), each(false, true))
+  beside: List<Edit> = if is_reroute {
+    [reroute("P~2", "R", "T", "J", 5, [("V", 0)])]
+  } else {
+    [sample.remove_valve("V"), valve("V", "P~2", 0)]
+  }
 
   trips: List<(Int, List<Edit>)> = [(2, beside), (1, [split("P", 400, "U")])]
-  for (base_revision, edits) in each(copy trips, trips.reversed()) {
+  for (base_revision, edits) in if is_tee_first { trips.reversed() } else { trips } {
     _ = merge(edit diagram, base_revision, edits)
   }
 
-  expect place_of(diagram, "V").ends_with(" 0.00 at_a_tee")
+  // A reroute that the tee has contested doesn't move the valve.
+  place = if is_reroute and is_tee_first { "P~2 300.00 two_places" } else { " 0.00 at_a_tee" }
+  expect place_of(diagram, "V").ends_with(place)
+}
+
+test "a reroute disputes its valve at an unseen tee that an earlier release drew" {
+  var diagram = small_field()
+  _ = merge(edit diagram, 1, [split("P", 400, "T"), valve("V", "P", 700)])
+  _ = merge(edit diagram, 1, [split("P", 400, "U")])
+  _ = diagram.pipes.update("P~2", it => { it.reported = 2 })  // That release didn't report this.
+  _ = merge(edit diagram, 2, [reroute("P~2", "R", "T", "J", 5, [("V", 0)])])
+  expect place_of(diagram, "V") == "R 0.00 at_a_tee"
 }
 
 test "a tee at the end of one pipe doesn't dispute a valve at the end of another" {
@@ -158,15 +171,18 @@ test "a valve beside a tee is disputed by an unseen one, on a route that's been 
   var diagram = small_field()
   _ = merge(edit diagram, 1, [split("P", 400, "T")])
   trips: List<(Int, Edit)> = [(2, reroute("P~2", "R", "T", "J", 5)), (1, split("P", 400, "U"))]
-  for (base_revision, change) in each(copy trips, trips.reversed()) {
-    _ = merge(edit diagram, base_revision, [change])
-  }
+
+  // A tee that comes first contests the reroute, unless its author had seen that tee.
+  informed: List<(Int, Edit)> = [trips[1], (3, trips[0].1)]
+  (arrivals, kept) = each((copy trips, "P~5"), (trips.reversed(), "P~2"), (informed, "P~5"))
+  for (base_revision, change) in arrivals { _ = merge(edit diagram, base_revision, [change]) }
 
   _ = merge(edit diagram, 4, [sample.dispute_pipe("P~2")])
-  _ = merge(edit diagram, 5, [sample.remove_pipe("R"), sample.confirm_pipe("P~5")], :settlement)
+  _ = merge(edit diagram, 5, [sample.remove_pipe("R"), sample.confirm_pipe(kept)], :settlement)
   _ = merge(edit diagram, 2, [valve("V", "P~2", 0)])
   _ = merge(edit diagram, 4, [valve("SEEN", "P~2", 0)])
-  expect place_of(diagram, "V") == "P~5 0.00 at_a_tee" and place_of(diagram, "SEEN") == "P~5 0.00"
+  expect place_of(diagram, "V") == "{kept} 0.00 at_a_tee"
+  expect place_of(diagram, "SEEN") == "{kept} 0.00"
 }
 
 // The small field, with the tee T at 400 of P, and the pieces before and past it. P may have had a
@@ -397,6 +413,23 @@ test "a tee that shares its point with another can be reported again" {
   again = [split("P", 400, "T"), split("P", 400, "U"), split("P~2", 0, "U")]
   expect merge(edit diagram, 2, again).all(it => it.effect == :unchanged)
   expect pipes_of(diagram) == ["P~2 T-S 600.00", "P~3 W-U 400.00", "P~4 U-T 0.00"]
+}
+
+test "a tee that's reported again brings back each piece at its point, and draws no more" {
+  var diagram = small_field()
+  _ = merge(edit diagram, 1, [split("P", 400, "T"), split("P", 400, "U")])
+  _ = merge(edit diagram, 2, [sample.remove_pipe("P~4"), sample.remove_pipe("P~2")])
+  expect merge(edit diagram, 1, [split("P", 400, each("T", "U"))])
+    == [Outcome { effect: :disputed, reason: :contested_removal, pipe: "P~3", at: 400 }]
+  expect pipes_of(diagram)
+    == ["P~2 T-S 600.00 contested_removal", "P~3 W-U 400.00", "P~4 U-T 0.00 contested_removal"]
+}
+
+test "a tee at the end of a piece says nothing of the next piece" {
+  var diagram = small_field()
+  _ = merge(edit diagram, 1, [split("P", 400, "T")])
+  merge_in_each_order(edit diagram, split("P~1", 400, "T"), sample.remove_pipe("P~2"))
+  expect pipes_of(diagram) == ["P~1 W-T 400.00"]
 }
 
 type Tag = Int where 0 <= it < 3

@@ -87,6 +87,7 @@ fn draw_tee(edit diagram: Diagram, split: SplitPipe) -> (Outcome, Spot) {
   claim if succeeds { diagram.keeps_other_pipes_of(old diagram, result.1.pipe) }
 
   spot = find_spot(diagram, split.pipe, split.at)
+  past: List<Text> = if spot.is_at_tee { pieces_past(diagram, split) } else { [] }
 
   // A tee whose place is estimated may be on either side of any valve along the new route.
   new_route = spot.estimated_along.map(it => lineage.family(diagram, it, with_rejected: false))
@@ -99,7 +100,8 @@ fn draw_tee(edit diagram: Diagram, split: SplitPipe) -> (Outcome, Spot) {
   prove if spot.estimated_along is not none { diagram.has_disputed_pipe(spot.pipe) }
 
   sides = lineage.find_node(diagram, spot, split.node)
-  if joined_to_node(diagram, spot, sides) is some(between) {
+  if joined_to_node(diagram, spot, sides, past) is some(between) {
+    report_tee_on(edit diagram, past, edit doubt)
     for each in between + [spot.pipe] { note_report(edit diagram, each) }
     if doubt is none { return (Outcome { effect: :unchanged }, spot) }
     return (landed(split.pipe, spot, doubt), spot)
@@ -108,6 +110,7 @@ fn draw_tee(edit diagram: Diagram, split: SplitPipe) -> (Outcome, Spot) {
   if spot.is_at_tee { dispute_valves_beside(edit diagram, split) }
   if not diagram.nodes.has(split.node) { diagram.nodes.insert(split.node, :junction) }
   pieces = diagram.split(spot.pipe, spot.at, split.node)
+  report_tee_on(edit diagram, past, edit doubt)
 
   // One tee that's measured twice leaves a loop between the two places.
   if sides.before is not none or sides.after is not none { doubt = :two_places }
@@ -138,15 +141,41 @@ fn pieces_at(diagram: Diagram, tee: SplitPipe) -> List<Stretch> {
   found
 }
 
+// Where several pieces meet at a tee's point, it's drawn on the first. These are the others.
+fn pieces_past(diagram: Diagram, tee: SplitPipe) -> List<Text> {
+  pieces = pieces_at(diagram, tee).map(place => place.pipe)
+  copy pieces.filter(piece => lineage.kept_route(diagram, piece) is none)[1..]
+}
+
+// Keeps the pieces, or brings them back, as if the tee had been drawn on each. If one comes back,
+// that gives the tee a doubt, unless it has one.
+fn report_tee_on(edit diagram: Diagram, pieces: [Text], edit doubt: Reason?) {
+  claim diagram.keeps_pipes_of(old diagram)
+
+  for piece in pieces {
+    if diagram.former_pipes.get(piece)?.fate is some(:rerouted(_)) {
+      both_routes = lineage.family(diagram, piece, with_rejected: false)
+      dispute_all(edit diagram, both_routes, :estimated_place)
+      doubt = doubt else :estimated_place
+    } else {
+      reason = restore_if_removed(edit diagram, piece)
+      doubt = doubt else reason
+      note_report(edit diagram, piece)
+    }
+  }
+}
+
 // If the node is already at that spot, returns the pipes of no length that lead to it, which come
-// from other tees at the same point.
-fn joined_to_node(diagram: Diagram, spot: Spot, sides: lineage.Sides) -> List<Text>? {
+// from other tees at the same point. Those in `past` count as present, since they're brought back.
+fn joined_to_node(diagram: Diagram, spot: Spot, sides: lineage.Sides, past: [Text]) -> List<Text>? {
   length = diagram.pipe(spot.pipe).route.length
   for (side, is_at_end) in [(sides.before, spot.at == 0), (sides.after, spot.at == length)] {
     between = side else continue
-    if is_at_end and between.all(name => diagram.pipes.get(name)?.route.length == 0) {
-      return between
-    }
+    is_joined = is_at_end and between.all(name => {
+      diagram.route_of(name)?.length == 0 and (diagram.pipes.has(name) or past.has(name))
+    })
+
+    if is_joined { return between }
   }
 
   none
