@@ -4,7 +4,7 @@ import tasks
 import server/access_test { Customer }
 import server/request_search
 import server/scenarios { Reply, TestClient, anonymous, as_user }
-import ./diagram { Distance }
+import ./diagram { Dispute, Distance }
 import ./edits { Edit }
 import ./sample {
   confirm_pipe, confirm_valve, dispute_valve, first_edits, node, pipe, retag, split, valve,
@@ -910,7 +910,14 @@ test "a valid double block plan lists its cavities, with the vents that can be c
   })
 }
 
-data ShownValve { name: Text, old_tags: List<Text> }
+data ShownValve {
+  name: Text,
+  old_tags: List<Text>,
+  pipe: Text,
+  at: Distance,
+  disputes: List<Dispute>,
+}
+
 data ShownValves is Json { valves: List<ShownValve> }
 
 // Each valve's tag and then its old ones, as in "HV-102 V2".
@@ -1161,5 +1168,60 @@ test "a second report of a tee contests a reroute of the piece past it" with sce
     expect disputed.map(it => Text(it.cut(' ').1 else ""))
       == ["T-SEP 600.00 disputed", "T-J 600.00 disputed"]
     expect valid_plans(tom) == []
+  })
+}
+
+fn the_retag() -> List<Edit> { [retag("V2", "HV-102")] }
+
+// The valves that count as open, with any disputes of their own, as in "V2 P1 900.00 challenged".
+fn disputed_valves(client: TestClient) -> List<Text> {
+  json.decode<ShownValves>(client.get("/disputes").body).valves.map(it => {
+    "{it.name} {it.pipe} {it.at}" + it.disputes.map(dispute => " {dispute.reason}").join("")
+  })
+}
+
+const contested = `[{"effect":"disputed","reason":"contested_removal"}]`
+
+test "a retag contests the removal of its valve's pipe" with scenarios {
+  with_server(() => {
+    (tom, _) = field_with_three_plans()
+    receipt = send_in_each_order(tom, (1, the_retag()), (1, [sample.remove_pipe("P1")]))
+    expect receipt.json_at("outcomes") == contested
+    expect shown_pipes(tom).has("P1 W1-SEP 1000.00 disputed") and valid_plans(tom) == []
+    expect disputed_valves(tom) == ["HV-102 P1 900.00", "V1 P1 20.00", "V3 P1 950.00"]
+  })
+}
+
+test "a retag contests the removal of its valve" with scenarios {
+  with_server(() => {
+    (tom, _) = field_with_three_plans()
+    receipt = send_in_each_order(tom, (1, the_retag()), (1, [sample.remove_valve("V2")]))
+    expect receipt.json_at("outcomes") == contested
+    expect disputed_valves(tom) == ["HV-102 P1 900.00 contested_removal"]
+    expect tom.get("/disputes").int_at("pipes.size") == 0 and valid_plans(tom) == []
+  })
+}
+
+test "a retag leaves its valve removed if its author had seen that" with scenarios {
+  with_server(() => {
+    (tom, _) = field_with_three_plans()
+    _ = send(tom, "gone", 1, [sample.remove_valve("V2")])
+    expect send(tom, "retag", 2, the_retag()).json_at("outcomes") == `[{"effect":"applied"}]`
+    expect shown_tags(tom) == ["V1", "V3", "V4", "V5"]
+  })
+}
+
+test "a retag contests no tee, reroute or retag that agrees with it" with scenarios {
+  with_server(() => {
+    (tom, _) = field_with_three_plans()
+    other = each(
+      retag("V2", "HV-102"),
+      split("P1", 400, "T"),
+      sample.reroute("P1", "R1", "W1", "SEP", 1200, [("V1", 20), ("V2", 1100), ("V3", 1150)]),
+    )
+
+    _ = send_in_each_order(tom, (1, the_retag()), (1, [other]))
+    expect disputed_valves(tom) == [] and tom.get("/disputes").int_at("pipes.size") == 0
+    expect valid_plans(tom) == ["one", "two"]
   })
 }
