@@ -599,6 +599,42 @@ test "the diagram stops growing, however often one edit is sent" (trips: List<Tr
   expect sizes[13] == sizes[14]
 }
 
+test "what's removed stays, disputed, if a retag crosses that, whatever else its remover does" (
+  trips: List<Trip>,
+  pick: Pick,
+  is_unchanged: Bool,
+  removes_pipe: Bool,
+  more: List<Wish>,
+) {
+  all = revisions(trips)
+  seen = all[all.size - 1]
+  id = first_tags[pick % 3]
+  pipe = seen.valve(id)?.pipe else return
+  tag: Name = if is_unchanged { id } else { "A" }
+  var theirs: List<Edit> = [if removes_pipe { remove_pipe(pipe) } else { remove_valve(id) }]
+  for number, wish in more {
+    if wish.action is :confirm | :confirm_valve { continue }
+    theirs.push(wish.as_edit(seen, 10_000 + number, [id, id, id]))
+  }
+
+  // Their edits are one markup or several, and the retag comes before or after them.
+  var markups: List<List<Edit>> = each([copy theirs], theirs.map(change => [copy change]))
+  markups.insert(each(0, markups.size), [retag(id, tag)])
+  var diagram = copy seen
+  for edits in markups {
+    after = merged(diagram, seen.revision, edits, :correction) else panic("it was refused")
+    expect keeps_hazards(diagram, after) and keeps_tags(diagram, after)
+    expect keeps_lineage(diagram, after) and keeps_length(diagram, after)
+    diagram = after
+  }
+
+  expect diagram.valve(id) is some(found) and diagram.is_disputed(found)
+  expect diagram.tags.latest_of(id) == tag
+  if removes_pipe {
+    expect own_pieces(diagram, pipe).all(it => diagram.pipes.get(it)?.disputes.is_empty() == false)
+  }
+}
+
 // Before a trip, someone tries to give a valve one of a few tags, which the valves compete for.
 data Retag { valve: Pick, name: Pick, revisions_behind: Pick }
 
