@@ -1,9 +1,6 @@
 # Notes
 
 ## Open questions
-- **Is a retag a report that the valve is there?** No, since only the tag changes. So it doesn't
-  contest an offline removal or reroute of the valve or its pipe. A removed valve can be retagged,
-  and stays removed.
 - **Do two offline retags of one valve conflict?** No. The one that arrives last gives the valve its
   tag, the other becomes an old tag, and nothing is disputed.
 
@@ -91,8 +88,16 @@
   pipe doesn't end its valves' own disputes.
 
 ### Valves' tags
-- A retag changes only the tag. The valve keeps its place and its disputes, and plans keep their
-  status and `version`. A valve may go back to one of its own old tags.
+- A retag that conflicts with nothing changes only the tag. The valve keeps its place and its
+  disputes, and plans keep their status and `version`. A valve may go back to one of its own old tags.
+- A retag, even an `unchanged` one, reports that the valve is there and has that tag. It says nothing
+  of where the valve is, so it contests no tee or reroute.
+- If it crosses a removal of the valve or its pipe, in either order, what was removed stays or comes
+  back, disputed (`contested_removal`), even a rejected route. The valve gets its new tag. A retag
+  whose author had seen the valve leave the diagram leaves it out, even if others have since said
+  that it's gone too.
+- Moving a valve removes it. So a retag that missed a move disputes the valve where it is now, and
+  brings back the pipe that it was on, unless a settlement has put the valve back or confirmed it.
 - A valve is shown under its latest tag everywhere but in past receipts, and sorted lists go by that.
 - An old tag means that valve for good, in any edit or save. So it can't be used for a new valve, and
   two valves can't swap tags. A plan that's saved with two tags of one valve lists it once, where it

@@ -70,8 +70,16 @@ pub data Valve {
   at: Meters,
   reported: Int,
   is_removed: Bool = false,
+  left_in: Int? = none,  // The last revision that took it out of the diagram, even with its pipe.
   disputes: List<Dispute> = [],
 }
+
+// When a valve that's out of the diagram left it. Older data only has the last report of that.
+pub fn Valve.gone_since(self) -> Int { @left_in else @reported }
+
+pub data Place { pipe: Text, at: Meters }
+
+pub fn Valve.place(self) -> Place { Place { pipe: @pipe, at: @at } }
 
 pub data ValveIndexes { pipe: store.Index<Text> }
 
@@ -130,6 +138,9 @@ pub type Diagram {
   // A valve's name here is its id, which stays the same when it's retagged.
   pub valves: store.Table<Text, Valve, store.InMemory, ValveIndexes> = store.Table(),
   pub tags: Tags = Tags(),
+  // Where a valve was before it was removed and inserted again, by its id and the revision that
+  // removed it. They're kept for a late retag to contest, until an engineer vouches for the valve.
+  pub moved_from: store.Table<(Text, Int), Place> = store.Table(),
   // These are kept for good, since an offline edit or a saved plan may still name one.
   pub former_pipes: store.Table<Text, FormerPipe, store.InMemory, FormerIndexes> = store.Table(),
   names_made: Int = 0,

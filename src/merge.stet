@@ -3,7 +3,7 @@
 part merge_pipes, merge_valves
 
 import ./area { Area, Stretch }
-import ./diagram { Diagram, Meters, Name, Pipe, Reason, Route, scale, Valve }
+import ./diagram { Diagram, Meters, Name, Pipe, Place, Reason, Route, scale, Valve }
 import ./edits {
   AddNode, AddPipe, Edit, Effect, InsertValve, MarkupKind, Mistake, Outcome, Refused, ReroutePipe,
   SplitPipe,
@@ -18,6 +18,22 @@ type Author { base_revision: Int, before: Diagram, is_settling: Bool }
 // Whether someone else has reported on this valve since the author's copy of the diagram.
 fn Author.missed_valve(self, name: Str) -> Bool {
   @before.valves.get(name) is some(valve) and valve.reported > @base_revision
+}
+
+fn Author.missed_retag(self, name: Str) -> Bool {
+  @before.tags.retagged_in.get(name) is some(revision) and revision > @base_revision
+}
+
+// If the valve has left the diagram since the author's copy, returns where it was until then.
+fn Author.missed_removal(self, name: Str) -> Place? {
+  moves = @before.moved_from.all().under(name).after((name, @base_revision))
+  if moves.limit(1).values() is [place] { return place }
+  valve = try @before.valves.get(name)
+  if @before.valve(name) is none and valve.gone_since() > @base_revision {
+    valve.place()
+  } else {
+    none
+  }
 }
 
 fn Author.missed_pipe(self, name: Str) -> Bool {
@@ -73,7 +89,7 @@ fn apply(edit diagram: Diagram, author: Author, change: Edit) -> Outcome {
     :insert_valve(new) => insert_valve(edit diagram, author, new)
     :remove_valve(target) => remove_valve(edit diagram, author, target.valve)
     :dispute_valve(target) => challenge_valve(edit diagram, target.valve)
-    :retag_valve(retag) => retag_valve(edit diagram, retag.valve, retag.name)
+    :retag_valve(retag) => retag_valve(edit diagram, author, retag.valve, retag.name)
     :confirm_pipe(_) | :confirm_valve(_) if not author.is_settling => fail Mistake.needs_engineer
     :confirm_pipe(target) => confirm_pipe(edit diagram, target.pipe)
     :confirm_valve(target) => confirm_valve(edit diagram, target.valve)

@@ -681,13 +681,57 @@ test "a valve can't have any tag of another, even one that's gone" {
   }
 }
 
-test "a retag neither contests a removal nor brings the valve back" {
+test "a retag doesn't bring back a valve that its author knew was gone, though others say so too" {
   var diagram = retagged_field()
-  removal = each(sample.remove_valve("A"), sample.remove_pipe("P"))
-  merge_in_each_order(edit diagram, retag("A", "B"), removal)
+  _ = merge(edit diagram, 3, [each(sample.remove_valve("A"), sample.remove_pipe("P"))])
+  merge_in_each_order(
+    edit diagram,
+    retag("A", "B"),
+    each(sample.remove_valve("A"), sample.remove_pipe("P")),
+  )
   expect place_of(diagram, "B") == "gone"
-  _ = merge(edit diagram, 5, [sample.dispute_valve("A")])
+  _ = merge(edit diagram, 6, [sample.dispute_valve("A")])
   expect place_of(diagram, "B") == "P 700.00 challenged" and diagram.tags.latest_of("V") == "B"
+}
+
+test "a retag doesn't contest a removal in its own markup" {
+  var diagram = retagged_field()
+  edits: List<Edit> = [retag("A", "B"), each(sample.remove_valve("A"), sample.remove_pipe("P"))]
+  expect merge(edit diagram, 3, each(copy edits, edits.reversed())).all(it => it.effect == :applied)
+  expect place_of(diagram, "B") == "gone"
+}
+
+test "a retag keeps its pipe, though the valve has been removed by someone who saw it" {
+  var diagram = retagged_field()
+  _ = merge(edit diagram, 3, [sample.remove_valve("A")])
+  _ = merge(edit diagram, 2, [sample.remove_pipe("P")])
+  expect pipes_of(diagram) == ["P W-S 1000.00 contested_removal"]
+}
+
+test "retags that bring back a pipe give its valves no disputes of their own" {
+  var diagram = retagged_field()
+  _ = merge(edit diagram, 3, [sample.remove_pipe("P")])
+  outcomes = merge(edit diagram, 3, [retag("A", "B"), retag("X", "Y")])
+  expect outcomes.all(it => it.reason == :contested_removal)
+  expect place_of(diagram, "B") == "P 700.00" and place_of(diagram, "Y") == "P 5.00"
+}
+
+test "a retag disputes a valve that was moved without its author knowing, until that's settled" {
+  var moved = retagged_field()
+  move = [sample.remove_valve("A"), valve("A", "P", 20)]
+  var by_engineer = copy moved
+  _ = merge(edit moved, 3, move)
+  var seen = copy moved
+  _ = merge(edit seen, 4, [retag("A", "B")])
+  expect place_of(seen, "B") == "P 20.00"
+
+  _ = merge(edit moved, 3, [retag("A", "B")])
+  expect place_of(moved, "B") == "P 20.00 contested_removal"
+  settle(edit moved, [sample.confirm_valve("B")])
+  expect merge(edit moved, 3, [retag("A", "B")])[0].effect == :unchanged
+
+  settle(edit by_engineer, move)
+  expect merge(edit by_engineer, 3, [retag("A", "B")])[0].effect == :applied
 }
 
 test "a reroute carries a valve that it lists by any tag, whether or not it missed a retag" {

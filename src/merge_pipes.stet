@@ -236,7 +236,7 @@ fn remove_pipe(edit diagram: Diagram, author: Author, name: Str) -> Outcome {
 
   _ = known_route(diagram, name)
   if is_uncontested(diagram, author, name) and not has_contested_valve(diagram, author, name) {
-    for (tag, _) in diagram.valves_on(name) { note_valve_report(edit diagram, tag) }
+    for (tag, _) in diagram.valves_on(name) { note_removal(edit diagram, tag, diagram.revision) }
     diagram.retire(name, :removed)
     return Outcome { effect: :applied }
   }

@@ -27,7 +27,7 @@ fn insert_valve(edit diagram: Diagram, author: Author, new: InsertValve) -> Outc
 
   spot = find_spot(diagram, new.pipe, new.at)
   pipe_doubt = restore_if_removed(edit diagram, spot.pipe)
-  _ = diagram.pipes.update(spot.pipe, pipe => { pipe.valve_found = diagram.revision })
+  note_valve_found(edit diagram, spot.pipe)
 
   // A valve that went with its pipe can be put on another, but stays disputed if it was.
   var valve = Valve { pipe: spot.pipe, at: spot.at, reported: diagram.revision }
@@ -45,6 +45,7 @@ fn insert_valve(edit diagram: Diagram, author: Author, new: InsertValve) -> Outc
     }
   }
 
+  note_move(edit diagram, author, new.name)
   diagram.valves.put(new.name, valve)
   doubt: Reason? = if author.missed_valve(new.name) {
     :contested_removal
@@ -58,6 +59,18 @@ fn insert_valve(edit diagram: Diagram, author: Author, new: InsertValve) -> Outc
 
   if doubt is some(reason) { diagram.dispute_valve(new.name, reason) }
   landed(new.pipe, spot, doubt else pipe_doubt)
+}
+
+// Call this before inserting a valve that isn't in the diagram, which overwrites its removal.
+fn note_move(edit diagram: Diagram, author: Author, name: Str) {
+  if author.is_settling { return forget_moves(edit diagram, name) }
+  gone = diagram.valves.get(name) else return
+  key = (Text(name), gone.gone_since())
+  if not diagram.moved_from.has(key) { diagram.moved_from.insert(key, gone.place()) }
+}
+
+fn forget_moves(edit diagram: Diagram, name: Str) {
+  _ = diagram.moved_from.remove_range(:under(name))
 }
 
 // Moves a pipe's valves to its new route. If that leaves any of them in doubt, it returns a reason.
@@ -130,13 +143,18 @@ spec fn Author.has_missed_report_of(self, name: Str) -> Bool {
   @before.valves.row(name) is some(latest) and latest.reported > @base_revision
 }
 
+spec fn Author.has_missed_retag_of(self, name: Str) -> Bool {
+  @before.tags.retagged_in.row(name) is some(latest) and latest > @base_revision
+}
+
 fn remove_valve(edit diagram: Diagram, author: Author, name: Str) -> Outcome {
   // The valve stays, disputed, just if a technician removes one that's in doubt, or that's newly
-  // reported and hasn't gone with its pipe.
+  // reported or retagged and hasn't gone with its pipe.
   claim if (old diagram).valves.row(name) is some(was) and not was.is_removed {
     is_contested = not was.disputes.is_empty()
       or (old diagram).has_disputed_pipe(was.pipe)
-      or author.has_missed_report_of(name) and (old diagram).pipes.row(was.pipe) is not none
+      or (author.has_missed_report_of(name) or author.has_missed_retag_of(name))
+        and (old diagram).pipes.row(was.pipe) is not none
     succeeds
       and diagram.valves.row(name) is some(now)
       and now.is_removed == (author.is_settling or not is_contested)
@@ -150,8 +168,9 @@ fn remove_valve(edit diagram: Diagram, author: Author, name: Str) -> Outcome {
   }
 
   valve = diagram.valves.get(name) else fail Mistake.unknown_valve
+  left_in = if diagram.valve(name) is none { valve.gone_since() } else { diagram.revision }
   if valve.is_removed {
-    note_valve_report(edit diagram, name)
+    note_removal(edit diagram, name, left_in)
     return Outcome { effect: :unchanged }
   }
 
@@ -159,37 +178,47 @@ fn remove_valve(edit diagram: Diagram, author: Author, name: Str) -> Outcome {
     return dispute_valve(edit diagram, name, :contested_removal)
   }
 
-  diagram.valves.put(name, Valve {
-    ..valve,
-    is_removed: true,
-    disputes: [],
-    reported: diagram.revision,
-  })
-
+  diagram.valves.put(name, Valve { ..valve, is_removed: true, disputes: [] })
+  note_removal(edit diagram, name, left_in)
   Outcome { effect: :applied }
 }
 
-// From now on, it's contested if someone who hasn't seen this revision says otherwise.
-fn note_valve_report(edit diagram: Diagram, name: Str) {
-  _ = diagram.valves.update(name, valve => { valve.reported = diagram.revision })
+// From now on, it's contested if someone who hasn't seen this revision inserts the valve, or
+// someone who hasn't seen `left_in` retags it.
+fn note_removal(edit diagram: Diagram, name: Str, left_in: Int) {
+  _ = diagram.valves.update(name, valve => {
+    valve.reported = diagram.revision
+    valve.left_in = left_in
+  })
 }
 
 // Whether it takes more than the author's word to remove the valve. If it has gone with its pipe,
 // the report that they missed agrees with theirs.
 fn is_valve_contested(diagram: Diagram, author: Author, name: Str, valve: Valve) -> Bool {
+  has_news = author.missed_valve(name) or author.missed_retag(name)
   not author.is_settling
-    and (diagram.is_disputed(valve) or author.missed_valve(name) and diagram.pipes.has(valve.pipe))
+    and (diagram.is_disputed(valve) or has_news and diagram.pipes.has(valve.pipe))
 }
 
 fn confirm_valve(edit diagram: Diagram, name: Str) -> Outcome {
   if not diagram.valves.has(name) { fail Mistake.unknown_valve }
   valve = diagram.valve(name) else fail Mistake.not_present
   diagram.valves.put(name, Valve { ..valve, disputes: [], reported: diagram.revision })
+  forget_moves(edit diagram, name)
   Outcome { effect: :applied }
 }
 
-// This isn't a report of where the valve is, so it contests nothing, and brings nothing back.
-fn retag_valve(edit diagram: Diagram, id: Name, tag: Name) -> Outcome {
+// Whether the valve was out of the diagram when the markup arrived, and had left since its author's
+// copy.
+spec fn Author.has_missed_removal_of(self, name: Str) -> Bool {
+  @before.valves.row(name) is some(valve)
+    and (valve.is_removed or @before.pipes.row(valve.pipe) is none)
+    and (valve.left_in else valve.reported) > @base_revision
+}
+
+// This reports that the valve is there, but not where. So it contests a removal, but no tee or
+// reroute.
+fn retag_valve(edit diagram: Diagram, author: Author, id: Name, tag: Name) -> Outcome {
   require diagram.tags.id_of(id) == id
 
   // It's refused just if there's no such valve, or a different one has had the tag.
@@ -212,18 +241,58 @@ fn retag_valve(edit diagram: Diagram, id: Name, tag: Name) -> Outcome {
     other == id or diagram.tags.latest.row(other) == (old diagram).tags.latest.row(other)
   }
 
-  // Nothing moves, and no dispute begins or ends.
+  // Unless its outcome is `disputed`, nothing moves or comes back, and no dispute begins or ends.
   claim identical(diagram.nodes, (old diagram).nodes)
-    and identical(diagram.pipes, (old diagram).pipes)
-    and identical(diagram.former_pipes, (old diagram).former_pipes)
-    and identical(diagram.valves, (old diagram).valves)
+  claim if fails or result.effect is not :disputed {
+    identical(diagram.former_pipes, (old diagram).former_pipes)
+      and identical(diagram.valves, (old diagram).valves)
+      and every name: Text {
+        diagram.pipes.row(name).map(pipe => Pipe { ..pipe, valve_found: 0 })
+          == (old diagram).pipes.row(name).map(pipe => Pipe { ..pipe, valve_found: 0 })
+      }
+  }
+
+  // If it crosses a removal that has gone through, the valve comes back and counts as open.
+  claim if succeeds and author.has_missed_removal_of(id) and (old diagram).valve(id) is none {
+    diagram.valves.row(id) is some(now)
+      and not now.is_removed
+      and diagram.pipes.row(now.pipe) is not none
+      and (not now.disputes.is_empty() or diagram.has_disputed_pipe(now.pipe))
+  }
+
+  // It's there for a later edit to conflict with.
+  claim if succeeds { diagram.tags.retagged_in.row(id) == diagram.revision }
 
   if not diagram.valves.has(id) { fail Mistake.unknown_valve }
   owner = diagram.tags.id_of(tag)
   if owner != id and diagram.valves.has(owner) { fail Mistake.name_taken }
-  if diagram.tags.latest_of(id) == tag { return Outcome { effect: :unchanged } }
-  diagram.tags.give(id, tag)
-  Outcome { effect: :applied }
+
+  doubt = contest_removal(edit diagram, author, id)
+  if diagram.valve(id) is some(valve) { note_valve_found(edit diagram, valve.pipe) }
+  is_present_tag = diagram.tags.latest_of(id) == tag
+  diagram.tags.give(id, tag, diagram.revision)
+  if doubt is not none { return Outcome { effect: :disputed, reason: doubt } }
+  Outcome { effect: if is_present_tag { :unchanged } else { :applied } }
+}
+
+// If the author missed a removal of the valve or its pipe, this brings back what was removed, and
+// returns why that's disputed. A valve that has since been put somewhere else is disputed there.
+fn contest_removal(edit diagram: Diagram, author: Author, name: Str) -> Reason? {
+  place = try author.missed_removal(name)
+  valve = diagram.valves.get(name) else panic("a valve keeps its row")
+  if valve.place() == place and not valve.is_removed and author.before.valve(name) is none {
+    _ = restore_if_removed(edit diagram, valve.pipe)  // It only went with its pipe.
+  } else {
+    bring_back(edit diagram, name, valve, :contested_removal)
+    _ = restore_if_removed(edit diagram, lineage.locate(diagram, place.pipe, place.at).pipe)
+  }
+
+  :contested_removal
+}
+
+// From now on, it's contested if someone who hasn't seen this revision removes the pipe.
+fn note_valve_found(edit diagram: Diagram, pipe: Str) {
+  _ = diagram.pipes.update(pipe, it => { it.valve_found = diagram.revision })
 }
 
 fn challenge_valve(edit diagram: Diagram, name: Str) -> Outcome {
@@ -237,14 +306,18 @@ fn challenge_valve(edit diagram: Diagram, name: Str) -> Outcome {
   }
 
   valve = diagram.valves.get(name) else fail Mistake.unknown_valve
+  bring_back(edit diagram, name, valve, :challenged)
+  Outcome { effect: :disputed, reason: :challenged }
+}
 
-  // A valve that's been removed comes back, though it wasn't carried along as its pipe changed.
+// Disputes the valve. If it's been removed, it comes back, though it wasn't carried along as its
+// pipe changed.
+fn bring_back(edit diagram: Diagram, name: Str, valve: Valve, reason: Reason) {
   spot = lineage.locate(diagram, valve.pipe, valve.at)
   _ = restore_if_removed(edit diagram, spot.pipe)
   diagram.valves.put(name, Valve { ..valve, pipe: spot.pipe, at: spot.at, is_removed: false })
-  outcome = dispute_valve(edit diagram, name, :challenged)
-  if spot.doubt() is some(reason) { diagram.dispute_valve(name, reason) }
-  outcome
+  diagram.dispute_valve(name, reason)
+  if spot.doubt() is some(doubt) { diagram.dispute_valve(name, doubt) }
 }
 
 fn dispute_valve(edit diagram: Diagram, name: Str, reason: Reason) -> Outcome {

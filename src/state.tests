@@ -140,9 +140,9 @@ fn retagged_field() -> Diagram {
 test "nobody makes a tag mean another valve, or none" {
   slip = each(0..6)
   broken = rule_against(diagram: retagged_field(), change: diagram => match slip {
-    0 => diagram.tags.give("X", "A")
-    1 => diagram.tags.give("V", "X")
-    2 => diagram.tags.give("NEVER", "C")
+    0 => diagram.tags.give("X", "A", 3)
+    1 => diagram.tags.give("V", "X", 3)
+    2 => diagram.tags.give("NEVER", "C", 3)
     3 => diagram.tags = Diagram().tags
     4 => diagram.valves.remove("V")
     else => diagram.valves.insert("A", Valve { pipe: "P", at: 7, reported: 2 })
@@ -155,7 +155,7 @@ const over_quota = "A diagram can have at most 20,000 each of nodes, pipes and v
 
 test "each old tag counts toward the quota on valves, but only once" {
   var full = retagged_field()
-  for n in 4..20_000 { full.tags.give("X", "X{n}") }
+  for n in 4..20_000 { full.tags.give("X", "X{n}", 2) }
   for (change, is_over) in [
     (retag("X", "X4"), false),
     (retag("B", "V"), false),
@@ -665,30 +665,39 @@ fn try_merge(edit diagram: Diagram, base_revision: Int, edits: [Edit], kind: Mar
   outcomes.map(it => "{it.effect}" + (it.reason.map(reason => " {reason}") else "")).join(", ")
 }
 
-test "a history with retags, and any of the tags in its edits, goes just as one without" (
+fn Trip.has_removal(self) -> Bool { @wishes.any(wish => wish.action is :remove | :take_out) }
+
+// The pipes, but for when a valve was last found on each.
+fn pipes_apart_from_valves(diagram: Diagram) -> List<(Text, Pipe)> {
+  diagram.pipes.all().map(row => (row.key(), Pipe { ..row.value(), valve_found: 0 }))
+}
+
+test "a history with retags that cross no removal, and any tags in its edits, goes as one without" (
   steps: List<(Retag, Trip, Pick)>,
 ) {
   var plain = small_field(), paint = Paint { tags: first_tags.map(tag => [copy tag]) }
   _ = merge.merge(edit plain, 1, first_tags.map(tag => valve(tag, "P", 250)))
-  var retagged = copy plain, history: List<Diagram> = [copy plain]
+  var retagged = copy plain, history: List<Diagram> = [copy plain], last_removal = 0
   for number, (change, trip, pick) in steps {
     name: Name = ["V0", "V1", "A", "B", "C", "Z"][change.name % 6]
     renaming = retag(paint.any_tags(pick)[change.valve % 3], name)
-    stale = max(retagged.revision - change.revisions_behind, 0)
+    stale = max(retagged.revision - change.revisions_behind, last_removal)
     expect try_merge(edit retagged, stale, [renaming], :correction)
       == paint.retag(change.valve % 3, name)
     plain.revision = retagged.revision
 
     kind: MarkupKind = if trip.is_settlement { :settlement } else { :correction }
-    seen = history[max(history.size - 1 - trip.revisions_behind, 0)]
+    offline = history[max(history.size - 1 - trip.revisions_behind, 0)]
+    seen = if trip.has_removal() { copy plain } else { copy offline }
     by_first = List.filled_by(2, i => trip.wishes[i].as_edit(seen, 2 * number + i))
     tags = paint.any_tags(pick)
     by_any = List.filled_by(2, i => trip.wishes[i].as_edit(seen, 2 * number + i, tags))
     expect try_merge(edit retagged, seen.revision, by_any, kind)
       == try_merge(edit plain, seen.revision, by_first, kind)
     expect retagged.valves.all().to_list() == plain.valves.all().to_list()
-    expect retagged.pipes.all().to_list() == plain.pipes.all().to_list()
+    expect pipes_apart_from_valves(retagged) == pipes_apart_from_valves(plain)
     history.push(copy plain)
+    if trip.has_removal() { last_removal = plain.revision }
 
     for painted in paint.tags {
       latest = painted[painted.size - 1]

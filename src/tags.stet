@@ -1,5 +1,5 @@
 // The tags that valves have been given. A valve's id is the tag that it was first inserted under.
-// The diagram, the plans and the searches know it by that alone, so a retag changes none of them.
+// The diagram, the plans and the searches know it by that alone, so a new tag changes none of them.
 // Tags become ids as edits and saves come in, and ids become tags as they're shown.
 import server/store
 import ./diagram { Name }
@@ -10,11 +10,13 @@ pub LaterIndexes is store.Indexes<Text, Name> {
   fn add_keys(edit self, _tag: Text, id: Name) { @id.add(id) }
 }
 
-// A valve that has never been retagged has no row in either table.
+// A valve that has never been retagged has no row in any of these.
 pub type Tags {
   // The valve's id, for each tag but its first.
   pub readonly later: store.Table<Text, Name, store.InMemory, LaterIndexes> = store.Table(),
   pub readonly latest: store.Table<Text, Name> = store.Table(),  // By the valve's id.
+  // The revision of each valve's last retag. One from before these were kept counts as seen.
+  pub readonly retagged_in: store.Table<Text, Int> = store.Table(),
 }
 
 pub Tags is store.Tables
@@ -68,7 +70,8 @@ pub fn Tags.old_of(self, id: Str) -> List<Text> {
 }
 
 // No other valve may have had the tag.
-pub fn Tags.give(edit self, id: Name, tag: Name) {
+pub fn Tags.give(edit self, id: Name, tag: Name, revision: Int) {
   if tag != id { @later.put(tag, id) }
   @latest.put(id, tag)
+  @retagged_in.put(id, revision)
 }
