@@ -4,7 +4,7 @@ import tasks
 import server/access_test { Customer }
 import server/request_search
 import server/scenarios { Reply, TestClient, anonymous, as_user }
-import ./diagram { Dispute, Distance }
+import ./diagram { Dispute, Distance, Name }
 import ./edits { Edit }
 import ./sample {
   confirm_pipe, confirm_valve, dispute_valve, first_edits, node, pipe, retag, split, valve,
@@ -1223,5 +1223,53 @@ test "a retag contests no tee, reroute or retag that agrees with it" with scenar
     _ = send_in_each_order(tom, (1, the_retag()), (1, [other]))
     expect disputed_valves(tom) == [] and tom.get("/disputes").int_at("pipes.size") == 0
     expect valid_plans(tom) == ["one", "two"]
+  })
+}
+
+test "a rival tag leaves the valve its tag, disputed, until an engineer settles it" with scenarios {
+  with_server(() => {
+    (tom, eve) = field_with_three_plans()
+    _ = send(tom, "retag", 1, the_retag())
+    receipt = send(tom, "rival", 1, [retag("V2", "HV-201")])
+    expect receipt.json_at("outcomes") == `[{"effect":"disputed","reason":"rival_tags"}]`
+    expect receipt.json_at("invalidated_plans") == `["one","two"]`
+    expect shown_tags(tom, "/disputes") == ["HV-102 HV-201 V2"]
+
+    settle(eve, [retag("HV-102", "HV-201"), confirm_valve("HV-201")])
+    one = eve.get("/plans/one")
+    expect one.text_at("review.status") == "valid" and one.int_at("version") == 1
+    expect one.json_at("valves") == `["HV-201","V4"]`
+  })
+}
+
+test "an offline retag doesn't undo another, or an engineer's correction" with scenarios {
+  with_server(() => {
+    (tom, eve) = field_with_three_plans()
+    stale_tag: Name = each("V2", "HV-120")
+    if stale_tag == "V2" {
+      _ = send(tom, "retag", 1, the_retag())
+    } else {
+      _ = send(tom, "typo", 1, [retag("V2", stale_tag)])
+      settle(eve, [retag(stale_tag, "HV-102")])
+    }
+
+    if each(false, true) {
+      scenarios.kill()
+      scenarios.start([])
+    }
+
+    _ = send(tom, "late", 1, [retag("V2", stale_tag)])
+    expect disputed_valves(tom) == ["HV-102 P1 900.00 rival_tags"]
+  })
+}
+
+test "a valve that's given two tags at once has both, and is disputed" with scenarios {
+  with_server(() => {
+    (tom, eve) = field_with_three_plans()
+    (crew, trips) = ([tom, eve], [retag("V2", "HV-102"), retag("V2", "V2")])
+    replies =
+      simulate(only: [], () => tasks.map_index(2, i => send(crew[i], "trip", 1, [trips[i]])))
+    tags = if replies[0].int_at("revision") == 2 { "HV-102 V2" } else { "V2 HV-102" }
+    expect shown_tags(tom, "/disputes") == [tags] and valid_plans(tom) == []
   })
 }
