@@ -635,21 +635,43 @@ test "what's removed stays, disputed, if a retag crosses that, whatever else its
   }
 }
 
-// Before a trip, someone tries to give a valve one of a few tags, which the valves compete for.
+// Someone tries to give a valve one of a few tags, which the valves compete for.
 data Retag { valve: Pick, name: Pick, revisions_behind: Pick }
 
-// What's painted in the field: each valve's tags, in the order that it was given them.
-type Paint { tags: List<List<Name>> }
+fn Retag.tag(self) -> Name { ["V0", "V1", "A", "B", "C", "Z"][@name % 6] }
 
-// Returns what should come of the retag.
-fn Paint.retag(edit self, number: Int, name: Name) -> Text {
-  if @tags[number].last() == name { return "unchanged" }
+// What's painted in the field: all the tags that each valve has been said to have, from its first
+// to its present one, and the last revision that said any of them.
+type Paint { tags: List<List<Name>>, retagged_in: List<Int> = [0, 0, 0] }
+
+// Returns what should come of the retag, which was made on `seen` and would be that revision.
+fn Paint.retag(edit self, number: Int, name: Name, seen: Int, revision: Int) -> Text {
   if @tags.find_where(tags => tags.has(name)) is some(owner) and owner != number {
     return "name_taken"
   }
 
+  present = @tags[number][@tags[number].size - 1]
+  previous = replace(edit @retagged_in[number], revision)
+  if name == present { return "unchanged" }
   @tags[number].push(name)
-  "applied"
+  if previous <= seen { return "applied" }
+  @tags[number].push(present)
+  "disputed rival_tags"
+}
+
+fn Paint.expect_in(self, diagram: Diagram) {
+  for painted in @tags {
+    latest = painted[painted.size - 1]
+    expect diagram.tags.latest_of(painted[0]) == latest
+    expect diagram.tags.old_of(painted[0])
+      == Set.of(painted.filter(tag => tag != latest).map(tag => Text(tag))).keys().sorted()
+  }
+}
+
+fn painted_field() -> (Diagram, Paint) {
+  var diagram = small_field()
+  _ = merge.merge(edit diagram, 1, first_tags.map(tag => valve(tag, "P", 250)))
+  (diagram, Paint { tags: first_tags.map(tag => [copy tag]) })
 }
 
 fn Paint.any_tags(self, pick: Pick) -> List<Name> { @tags.map(tags => tags[pick % tags.size]) }
@@ -665,6 +687,24 @@ fn try_merge(edit diagram: Diagram, base_revision: Int, edits: [Edit], kind: Mar
   outcomes.map(it => "{it.effect}" + (it.reason.map(reason => " {reason}") else "")).join(", ")
 }
 
+test "a valve's tag only changes on the word of someone who had seen its last retag" (
+  changes: List<(Retag, Pick)>,
+) {
+  var (diagram, paint) = painted_field()
+  var in_doubt = Set<Int>()
+  for (change, pick) in changes {
+    (number, seen) = (change.valve % 3, max(diagram.revision - change.revisions_behind, 2))
+    renaming = retag(paint.any_tags(pick)[number], change.tag())
+    expected = paint.retag(number, change.tag(), seen, diagram.revision + 1)
+    expect try_merge(edit diagram, seen, [renaming], :correction) == expected
+    paint.expect_in(diagram)
+    if expected == "disputed rival_tags" { in_doubt.add(number) }
+    for each, id in first_tags {
+      expect sample.place_of(diagram, id).ends_with("rival_tags") == in_doubt.has(each)
+    }
+  }
+}
+
 fn Trip.has_removal(self) -> Bool { @wishes.any(wish => wish.action is :remove | :take_out) }
 
 // The pipes, but for when a valve was last found on each.
@@ -672,18 +712,18 @@ fn pipes_apart_from_valves(diagram: Diagram) -> List<(Text, Pipe)> {
   diagram.pipes.all().map(row => (row.key(), Pipe { ..row.value(), valve_found: 0 }))
 }
 
-test "a history with retags that cross no removal, and any tags in its edits, goes as one without" (
+test "a history with retags that cross no removal or other retag goes just as one without" (
   steps: List<(Retag, Trip, Pick)>,
 ) {
-  var plain = small_field(), paint = Paint { tags: first_tags.map(tag => [copy tag]) }
-  _ = merge.merge(edit plain, 1, first_tags.map(tag => valve(tag, "P", 250)))
+  var (plain, paint) = painted_field()
   var retagged = copy plain, history: List<Diagram> = [copy plain], last_removal = 0
   for number, (change, trip, pick) in steps {
-    name: Name = ["V0", "V1", "A", "B", "C", "Z"][change.name % 6]
-    renaming = retag(paint.any_tags(pick)[change.valve % 3], name)
-    stale = max(retagged.revision - change.revisions_behind, last_removal)
-    expect try_merge(edit retagged, stale, [renaming], :correction)
-      == paint.retag(change.valve % 3, name)
+    chosen = change.valve % 3
+    renaming = retag(paint.any_tags(pick)[chosen], change.tag())
+    last_rival = max(last_removal, paint.retagged_in[chosen])
+    stale = max(retagged.revision - change.revisions_behind, last_rival)
+    expected = paint.retag(chosen, change.tag(), stale, retagged.revision + 1)
+    expect try_merge(edit retagged, stale, [renaming], :correction) == expected
     plain.revision = retagged.revision
 
     kind: MarkupKind = if trip.is_settlement { :settlement } else { :correction }
@@ -698,12 +738,6 @@ test "a history with retags that cross no removal, and any tags in its edits, go
     expect pipes_apart_from_valves(retagged) == pipes_apart_from_valves(plain)
     history.push(copy plain)
     if trip.has_removal() { last_removal = plain.revision }
-
-    for painted in paint.tags {
-      latest = painted[painted.size - 1]
-      expect retagged.tags.latest_of(painted[0]) == latest
-      expect retagged.tags.old_of(painted[0])
-        == Set.of(painted.filter(tag => tag != latest).map(tag => Text(tag))).keys().sorted()
-    }
+    paint.expect_in(retagged)
   }
 }
