@@ -1,8 +1,7 @@
 # Notes
 
 ## Open questions
-- **Do two offline retags of one valve conflict?** No. The one that arrives last gives the valve its
-  tag, the other becomes an old tag, and nothing is disputed.
+None.
 
 ## Rules that must always hold
 1. My plan is never shown as valid while the diagram has an open path from a gas source to my work
@@ -98,6 +97,10 @@
   that it's gone too.
 - Moving a valve removes it. So a retag that missed a move disputes the valve where it is now, and
   brings back the pipe that it was on, unless a settlement has put the valve back or confirmed it.
+- If a retag's author hadn't seen the valve's latest retag, and gives a tag other than its present
+  one, the valve keeps its tag and is disputed (`rival_tags`). The rival becomes an old tag, and counts
+  as the latest retag. That's the outcome even if it crosses a removal too. A valve that stays removed
+  has that dispute when it's put back.
 - A valve is shown under its latest tag everywhere but in past receipts, and sorted lists go by that.
 - An old tag means that valve for good, in any edit or save. So it can't be used for a new valve, and
   two valves can't swap tags. A plan that's saved with two tags of one valve lists it once, where it
@@ -151,6 +154,7 @@
 ### Members and old data
 - An admin can't be disabled or demoted, even by another admin.
 - No data from the first release is in use. Data from any later one has to open.
+- Retags from before they could conflict count as seen by everyone.
 
 ### Quotas
 - Members are trusted not to fill the store. Nodes, valves' names, deleted plans' names and markups

@@ -36,6 +36,7 @@ pub type Reason =
   | rival_routes       // The reports of where the pipe goes don't agree.
   | estimated_place    // The valve, or a tee on the pipe, was measured along an earlier route.
   | at_a_tee           // The valve is at the same point as a tee, and may be on either side.
+  | rival_tags         // The reports don't agree on the valve's tag, or on which valve has a tag.
 
 // The markup of that revision says who raised it.
 pub data Dispute { reason: Reason, revision: Int }

@@ -666,9 +666,24 @@ fn retagged_field() -> Diagram {
 test "a retag can be repeated or undone, by any of the valve's tags" {
   var diagram = retagged_field()
   edits = [retag("V", "A"), retag("V", "Z"), retag("Z", "B"), retag("V", "A")]
-  expect merge(edit diagram, 2, edits).map(it => it.effect)
+  expect merge(edit diagram, 3, edits).map(it => it.effect)
     == [:unchanged, :applied, :applied, :applied]
   expect diagram.tags.latest_of("V") == "A" and diagram.tags.old_of("V") == ["B", "V", "Z"]
+}
+
+test "a markup can't get past a retag that it missed by agreeing with it first" {
+  var diagram = retagged_field()
+  outcomes = merge(edit diagram, 2, [retag("V", "A"), retag("A", "B")])
+  expect outcomes.map(it => it.effect) == [:unchanged, :disputed]
+  expect diagram.tags.latest_of("V") == "A"
+}
+
+test "a rival retag contests a removal too" {
+  var diagram = retagged_field()
+  _ = merge(edit diagram, 3, [sample.remove_valve("A")])
+  expect merge(edit diagram, 2, [retag("V", "B")])[0].reason == :rival_tags
+  expect place_of(diagram, "B") == "P 700.00 contested_removal rival_tags"
+  expect diagram.tags.latest_of("V") == "A"
 }
 
 test "a valve can't have any tag of another, even one that's gone" {

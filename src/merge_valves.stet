@@ -227,8 +227,18 @@ fn retag_valve(edit diagram: Diagram, author: Author, id: Name, tag: Name) -> Ou
       and ((old diagram).tags.meant_by(tag) == id
         or (old diagram).valves.row((old diagram).tags.meant_by(tag)) is none))
 
+  // The tag means the valve. It's the valve's present tag, unless it rivals a retag that its author
+  // hadn't seen, and then the valve is disputed.
+  claim if succeeds { diagram.tags.meant_by(tag) == id }
   claim if succeeds {
-    diagram.tags.meant_by(tag) == id and diagram.tags.latest_of(id) == tag
+    present = (old diagram).tags.latest_of(id)
+    if author.has_missed_retag_of(id) and tag != present {
+      diagram.tags.latest_of(id) == present
+        and diagram.valves.row(id)?.disputes.is_empty() == false
+        and result.effect is :disputed
+    } else {
+      diagram.tags.latest_of(id) == tag
+    }
   }
 
   // No tag that a crew may be carrying comes to mean a different valve.
@@ -270,6 +280,11 @@ fn retag_valve(edit diagram: Diagram, author: Author, id: Name, tag: Name) -> Ou
   doubt = contest_removal(edit diagram, author, id)
   if diagram.valve(id) is some(valve) { note_valve_found(edit diagram, valve.pipe) }
   is_present_tag = diagram.tags.latest_of(id) == tag
+  if author.missed_retag(id) and not is_present_tag {
+    diagram.tags.note(id, tag, diagram.revision)
+    return dispute_valve(edit diagram, id, :rival_tags)
+  }
+
   diagram.tags.give(id, tag, diagram.revision)
   if doubt is not none { return Outcome { effect: :disputed, reason: doubt } }
   Outcome { effect: if is_present_tag { :unchanged } else { :applied } }

@@ -233,9 +233,12 @@ fn keeps_hazards(before: Diagram, after: Diagram) -> Bool {
     was?.disputes.is_empty() != false or is_wholly_disputed(after, name)
   })
 
+  // Rival retags can dispute a valve that's already removed.
   valves_stay = after.valves.all_changes(before.valves, (_, was, now) => {
     was?.disputes.is_empty() != false
-      or now is some(valve) and not valve.is_removed and not valve.disputes.is_empty()
+      or now is some(valve)
+        and not valve.disputes.is_empty()
+        and (not valve.is_removed or was?.is_removed == true)
   })
 
   // A valve also leaves with its pipe, and is also in doubt through its pipe.

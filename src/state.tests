@@ -151,6 +151,27 @@ test "nobody makes a tag mean another valve, or none" {
   expect broken == "a tag always means the same valve"
 }
 
+test "rival tags leave a valve removed, and it's still disputed when a technician puts it back" {
+  var diagram = retagged_field()
+  for (base_revision, change) in [
+    (2, each(remove_valve("V"), remove_pipe("P"))),
+    (3, retag("V", "C")),
+    (3, retag("V", "D")),
+    (3, retag("V", "E")),
+    (6, remove_valve("V")),
+  ] {
+    after = merged(diagram, base_revision, [change], :correction) else panic("it was refused")
+    expect keeps_hazards(diagram, after) and after.valve("V") is none
+    diagram = after
+  }
+
+  var back = merged(diagram, 7, [valve("V", "P", 5)], :correction) else panic("it was refused")
+  expect keeps_hazards(diagram, back)
+    and sample.place_of(back, "C").starts_with("P 5.00 rival_tags")
+  _ = back.valves.update("V", it => { it.disputes = [] })
+  expect not keeps_hazards(diagram, back)
+}
+
 const over_quota = "A diagram can have at most 20,000 each of nodes, pipes and valves."
 
 test "each old tag counts toward the quota on valves, but only once" {

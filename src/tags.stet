@@ -69,9 +69,14 @@ pub fn Tags.old_of(self, id: Str) -> List<Text> {
   (@later.all_with_key(it => it.id, id).keys() + [id]).filter(tag => tag != latest).sorted()
 }
 
-// No other valve may have had the tag.
-pub fn Tags.give(edit self, id: Name, tag: Name, revision: Int) {
+// Records a retag, but leaves the valve its present tag. No other valve may have had this one.
+pub fn Tags.note(edit self, id: Name, tag: Name, revision: Int) {
   if tag != id { @later.put(tag, id) }
-  @latest.put(id, tag)
   @retagged_in.put(id, revision)
+}
+
+// The same, and makes it the valve's present tag.
+pub fn Tags.give(edit self, id: Name, tag: Name, revision: Int) {
+  @note(id, tag, revision)
+  @latest.put(id, tag)
 }

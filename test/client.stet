@@ -56,11 +56,14 @@ pub fn log_in() -> web.Client {
   api
 }
 
-// Sends the edits in as few markups as it can, and returns the last receipt.
-pub fn send(api: web.Client, name: Str, edits: [Text]) -> Receipt {
-  var receipt: Receipt? = none
+// Sends the edits in as few markups as it can, and returns the last receipt. They're all based on
+// revision 0, unless `after` gives the latest receipt, and then each is on the one before.
+pub fn send(api: web.Client, name: Str, edits: [Text], after: Receipt? = none) -> Receipt {
+  var receipt = copy after
   for number, batch in edits.chunks(most_edits).list() {
-    body: Text = "\{\"name\":\"{name}{number}\",\"base_revision\":0,\"edits\":[{batch.join(",")}]}"
+    base = if after is not none and receipt is some(last) { last.revision } else { 0 }
+    body: Text =
+      "\{\"name\":\"{name}{number}\",\"base_revision\":{base},\"edits\":[{batch.join(",")}]}"
     receipt = timed("markup {name}{number}", () => api.post_json<Receipt>("/markups", body))
   }
 

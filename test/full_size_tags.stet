@@ -34,14 +34,14 @@ fn main() {
   }
 
   _ = send(api, "field", field)
-  _ = send(api, "retag", List.filled_by(first.size, n => retag(first[n], tag(n))))
+  var last = send(api, "retag", List.filled_by(first.size, n => retag(first[n], tag(n))))
   closed = List.filled_by(first.size, n => tag(n))
   plan: Text = "\{\"work_area\":\{\"nodes\":[\"S\"]},\"valves\":{json.encode(closed)},\"blocks\":2}"
   save = web.Request { method: "PUT", body: :json(plan) }
   timed("all the plans", () => for n in 0..most_plans { _ = api.request("/plans/{n}", save) })
 
   again = List.filled_by(spare_tags, n => retag("V0", tag(first.size + n)))
-  _ = send(api, "again", again)
+  last = send(api, "again", again, after: last)
   latest = [tag(first.size + spare_tags - 1)] + closed[1..]
   valves = timed("the diagram", () => api.get_json<Diagram>("/diagram")).valves
   if valves.map(it => it.name) != latest.sorted() or valves[0].old_tags.size != spare_tags + 1 {
@@ -56,7 +56,9 @@ fn main() {
     }
   }
 
-  _ = send(api, "back", [retag("V0", "V0")])
+  _ = send(api, "back", [retag("V0", "V0")], after: last)
+  rivals = send(api, "rival", first.map(name => retag(name, name)))
+  if rivals.invalidated_plans.size != most_plans { panic("a plan is still valid") }
   if not is_over_quota(api, retag("V0", "one-more")) { panic("the quota doesn't count old tags") }
   if exec.stop(server, :term, 10s) is not :exited(0) { panic("the server didn't stop cleanly") }
 }
