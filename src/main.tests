@@ -1273,3 +1273,45 @@ test "a valve that's given two tags at once has both, and is disputed" with scen
     expect shown_tags(tom, "/disputes") == [tags] and valid_plans(tom) == []
   })
 }
+
+test "an offline markup can't move a retagged valve by giving its tag to another" with scenarios {
+  with_server(() => {
+    (tom, _) = field_with_three_plans()
+    _ = send(tom, "retag", 1, the_retag())
+    _ = send(tom, "offline", 1, [
+      sample.remove_valve("V2"),
+      valve("HV-101", "P1", 900),
+      sample.remove_valve("V3"),
+      valve("HV-102", "P1", 950),
+    ])
+
+    expect disputed_valves(tom) == ["HV-102 P1 900.00 contested_removal two_places"]
+    expect valid_plans(tom) == []
+  })
+}
+
+test "a valve is disputed if a reroute lists it by a tag that its author didn't know"
+    with scenarios {
+  with_server(() => {
+    (tom, _) = field_with_three_plans()
+    _ = send(tom, "retag", 1, the_retag())
+    rerouted = sample.reroute("P1", "R1", "W1", "SEP", 1200, [("V1", 20), ("HV-102", 1150)])
+    _ = send(tom, "offline", 1, [rerouted])
+    expect valid_plans(tom) == []
+    expect disputed_valves(tom) == ["HV-102 R1 1150.00 rival_tags", "V3 R1 1140.00 estimated_place"]
+  })
+}
+
+test "a removed valve is disputed if it's inserted by a tag that its author didn't know"
+    with scenarios {
+  with_server(() => {
+    (tom, _) = field_with_three_plans()
+    _ = send(tom, "gone", 1, [sample.remove_valve("V2")])
+    _ = send(tom, "retag", 2, the_retag())
+    receipt = send(tom, "offline", 2, [valve("HV-102", "P1", 950)])
+    expect valid_plans(tom) == []
+    expect disputed_valves(tom) == ["HV-102 P1 950.00 rival_tags"]
+    expect receipt.json_at("outcomes")
+      == `[{"effect":"disputed","reason":"rival_tags","pipe":"P1","at":950.00}]`
+  })
+}
