@@ -656,6 +656,35 @@ test "what's removed stays, disputed, if a retag crosses that, whatever else its
   }
 }
 
+test "a retagged valve isn't trusted in the place of another that was given its tag offline" (
+  trips: List<Trip>,
+  is_removed: Bool,
+  wishes: [Wish; 2],
+) {
+  all = revisions(trips)
+  var seen = copy all[all.size - 1]
+  if is_removed {
+    _ = merge.merge(edit seen, seen.revision, [remove_valve("V0")], :settlement)
+  }
+
+  var retagged = copy seen
+  _ = merge.merge(edit retagged, seen.revision, [retag("V0", "A")])
+
+  // The same markup, where the other valve has that tag, and where it has one of its own.
+  finding = Wish { ..wishes[0], action: each(Action.insert, Action.reroute) }
+  markup: List<Wish> = each([finding], [finding, wishes[1]], [wishes[1], finding])
+  [clashing, apart] = ["A", "B"].filter_map(other => {
+    tags: List<Name> = [other, other, "V0"]
+    edits = List.filled_by(markup.size, i => markup[i].as_edit(seen, 10_000 + i, tags))
+    merged(retagged, seen.revision, edits, :correction)
+  }) else return
+
+  // Confirming a pipe doesn't ask which valve is on it, so this needs a dispute of its own.
+  if clashing.valve("V0")?.disputes.is_empty() == true {
+    expect sample.place_of(clashing, "V0") == sample.place_of(apart, "V0")
+  }
+}
+
 // Someone tries to give a valve one of a few tags, which the valves compete for.
 data Retag { valve: Pick, name: Pick, revisions_behind: Pick }
 
