@@ -25,7 +25,8 @@ None.
     really has two on every path.
 13. My plan never drops from two blocks to one unless a save says so.
 14. A retagged valve is still one valve, whichever of its tags I use.
-15. A retag never drops a valve from my plan, or puts a different valve in it.
+15. A retag never drops a valve from my plan, or puts a different valve in it. My plan never relies
+    on a different valve because a retag crossed someone's markup.
 16. No request leaves an admin disabled.
 
 ## Other rules
@@ -101,6 +102,10 @@ None.
   one, the valve keeps its tag and is disputed (`rival_tags`). The rival becomes an old tag, and counts
   as the latest retag. That's the outcome even if it crosses a removal too. A valve that stays removed
   has that dispute when it's put back.
+- A valve that's inserted, or listed in a reroute, under a tag that its author didn't know it had, is
+  disputed, unless it's already in the diagram at that very place. If their markup hasn't disputed the
+  valve itself for another reason, it's `rival_tags`. They know the tags that it had been given by
+  their `base_revision`, and those that earlier edits of their markup give it.
 - A valve is shown under its latest tag everywhere but in past receipts, and sorted lists go by that.
 - An old tag means that valve for good, in any edit or save. So it can't be used for a new valve, and
   two valves can't swap tags. A plan that's saved with two tags of one valve lists it once, where it

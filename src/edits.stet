@@ -26,6 +26,10 @@ pub data ReroutePipe {
   valves: Measurements = [],
 }
 
+pub fn ReroutePipe.listed_valves(self) -> List<InsertValve> {
+  @valves.map(valve => InsertValve { name: valve.name, pipe: @name, at: valve.at })
+}
+
 pub data Measurement { name: Name, at: Meters }
 pub type Measurements = List<Measurement> where it.size <= 100, "must have at most 100 valves"
 
@@ -76,6 +80,15 @@ pub fn Edit.pipe(self) -> Str? {
     :remove_pipe(target) | :dispute_pipe(target) | :confirm_pipe(target) => target.pipe
     :add_node(_) | :add_pipe(_) => none
     :remove_valve(_) | :dispute_valve(_) | :confirm_valve(_) | :retag_valve(_) => none
+  }
+}
+
+// The valves that the edit inserts, or lists along its new route.
+pub fn Edit.placed_valves(self) -> List<InsertValve> {
+  match self {
+    :insert_valve(new) => [new]
+    :reroute_pipe(reroute) => reroute.listed_valves()
+    else => []
   }
 }
 

@@ -12,8 +12,8 @@ import ./lineage { Spot }
 import ./trails { comes_from, has_no_heirs, is_same_point, may_be_at, Point }
 
 // What a markup's author knew. They had seen `base_revision`, and the diagram had reached `before`
-// by the time that their markup arrived.
-type Author { base_revision: Int, before: Diagram, is_settling: Bool }
+// by the time that their markup arrived. `own_tags` are those that its retags have given so far.
+type Author { base_revision: Int, before: Diagram, is_settling: Bool, own_tags: Set<Text> = Set() }
 
 // Whether someone else has reported on this valve since the author's copy of the diagram.
 fn Author.missed_valve(self, name: Str) -> Bool {
@@ -22,6 +22,13 @@ fn Author.missed_valve(self, name: Str) -> Bool {
 
 fn Author.missed_retag(self, name: Str) -> Bool {
   @before.tags.retagged_in.get(name) is some(revision) and revision > @base_revision
+}
+
+// Whether a valve has been given this tag without the author knowing.
+fn Author.missed_tag(self, tag: Str) -> Bool {
+  @before.tags.given_in.get(tag) is some(revision)
+    and revision > @base_revision
+    and not @own_tags.has(tag)
 }
 
 // If the valve has left the diagram since the author's copy, returns where it was until then.
@@ -59,7 +66,7 @@ pub fn merge(
   claim diagram.revision == (old diagram).revision + 1
   claim if succeeds { result.size == edits.size }
 
-  author = Author { base_revision, before: copy diagram, is_settling: kind is :settlement }
+  var author = Author { base_revision, before: copy diagram, is_settling: kind is :settlement }
   diagram.revision += 1
   var outcomes = List<Outcome>()
   for edit_index, each in edits {
@@ -68,6 +75,7 @@ pub fn merge(
     }
 
     outcomes.push(outcome)
+    if each is :retag_valve(retag) { author.own_tags.add(retag.name) }
   }
 
   outcomes
@@ -79,6 +87,14 @@ fn apply(edit diagram: Diagram, author: Author, change: Edit) -> Outcome {
     fail Mistake.unseen_piece
   }
 
+  mistaken = mistaken_valves(diagram, author, change)
+  outcome = carry_out(edit diagram, author, change)
+  if mistaken.is_empty() { return outcome }
+  for id in mistaken { dispute_identity(edit diagram, id) }
+  Outcome { ..outcome, effect: :disputed, reason: outcome.reason else :rival_tags }
+}
+
+fn carry_out(edit diagram: Diagram, author: Author, change: Edit) -> Outcome {
   match change.by_ids(diagram.tags) {
     :add_node(new) => add_node(edit diagram, author, new)
     :add_pipe(new) => add_pipe(edit diagram, new)

@@ -763,6 +763,32 @@ test "a valve that's reported in two places is disputed, though it's under two t
   expect place_of(diagram, "V").ends_with(" two_places") and diagram.valves.size() == 2
 }
 
+test "a tag that its author didn't know is no conflict where its valve already is" {
+  var diagram = retagged_field()
+  rerouted = reroute("P", "R", "W", "J", 600, [("A", 10), ("X", 5)])
+  expect merge(edit diagram, 2, [valve("A", "P", 700)])[0].effect == :unchanged
+  _ = merge(edit diagram, 4, [rerouted])
+  expect merge(edit diagram, 2, [rerouted])[0].effect == :unchanged
+  expect place_of(diagram, "A") == "R 10.00"
+}
+
+test "an author knows a tag that they saw, or that their own markup has given the valve" {
+  var diagram = retagged_field()
+  _ = merge(edit diagram, 3, [retag("A", "B"), retag("B", "A")])
+  rerouted = reroute("P", "R", "W", "J", 600, [("A", 10), ("X", 5)])
+  trips: List<(Int, List<Edit>, Reason?)> = [
+    (3, [rerouted], none),
+    (2, [retag("V", "A"), rerouted], none),
+    (2, [rerouted], :rival_tags),
+  ]
+
+  for (base_revision, edits, reason) in trips {
+    var after = copy diagram
+    expect merge(edit after, base_revision, edits)[edits.size - 1].reason == reason
+    expect place_of(after, "A") == if reason is none { "R 10.00" } else { "R 10.00 rival_tags" }
+  }
+}
+
 test "a valve that's moved keeps its tags" {
   var diagram = retagged_field()
   _ = merge(edit diagram, 3, [sample.remove_valve("A"), valve("V", "P", 20)])

@@ -212,8 +212,7 @@ fn reroute_pipe(edit diagram: Diagram, author: Author, reroute: ReroutePipe) -> 
   }
 
   // The list may have valves that are new, or that the diagram has somewhere else.
-  for valve in reroute.valves {
-    new = InsertValve { name: valve.name, pipe: reroute.name, at: valve.at }
+  for new in reroute.listed_valves() {
     inserted = insert_valve(edit diagram, author, new)
     if inserted.effect is not :unchanged and outcome.effect is not :disputed {
       outcome = Outcome { effect: inserted.effect, reason: inserted.reason }

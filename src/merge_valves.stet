@@ -73,6 +73,30 @@ fn forget_moves(edit diagram: Diagram, name: Str) {
   _ = diagram.moved_from.remove_range(:under(name))
 }
 
+// The valves that the edit puts somewhere by a tag that its author didn't know they had, and so may
+// have meant for another. That leaves out any that's already in the diagram at that very place.
+fn mistaken_valves(diagram: Diagram, author: Author, change: Edit) -> List<Name> {
+  change.placed_valves().filter_map(new => {
+    if not author.missed_tag(new.name) { return none }
+    id = diagram.tags.id_of(new.name)
+    if is_valve_at(diagram, id, new.pipe, new.at) { none } else { id }
+  })
+}
+
+fn is_valve_at(diagram: Diagram, name: Str, pipe: Str, at: Meters) -> Bool {
+  valve = diagram.valve(name) else return false
+  spot = find_spot(diagram, pipe, at) catch _ { return false }  // A new route isn't drawn yet.
+  (valve.pipe, valve.at) == (spot.pipe, spot.at)
+}
+
+// Disputes a valve that may be mistaken for another, unless the markup has already disputed it.
+fn dispute_identity(edit diagram: Diagram, name: Str) {
+  valve = diagram.valves.get(name) else panic("a valve keeps its row")
+  if not valve.disputes.any(it => it.revision == diagram.revision) {
+    diagram.dispute_valve(name, :rival_tags)
+  }
+}
+
 // Moves a pipe's valves to its new route. If that leaves any of them in doubt, it returns a reason.
 fn carry_valves(edit diagram: Diagram, author: Author, reroute: ReroutePipe) -> Reason? {
   old_length = diagram.pipe(reroute.pipe).route.length

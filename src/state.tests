@@ -762,12 +762,15 @@ fn pipes_apart_from_valves(diagram: Diagram) -> List<(Text, Pipe)> {
   diagram.pipes.all().map(row => (row.key(), Pipe { ..row.value(), valve_found: 0 }))
 }
 
-test "a history with retags that cross no removal or other retag goes just as one without" (
+// No retag crosses a removal or another of its valve, and an edit may use any tag that its author
+// saw.
+test "a history with retags that conflict with nothing goes just as one without" (
   steps: List<(Retag, Trip, Pick)>,
 ) {
   var (plain, paint) = painted_field()
-  var retagged = copy plain, history: List<Diagram> = [copy plain], last_removal = 0
+  var retagged = copy plain, history = List<(Diagram, Paint)>(), last_removal = 0
   for number, (change, trip, pick) in steps {
+    history.push((copy plain, copy paint))
     chosen = change.valve % 3
     renaming = retag(paint.any_tags(pick)[chosen], change.tag())
     last_rival = max(last_removal, paint.retagged_in[chosen])
@@ -778,15 +781,14 @@ test "a history with retags that cross no removal or other retag goes just as on
 
     kind: MarkupKind = if trip.is_settlement { :settlement } else { :correction }
     offline = history[max(history.size - 1 - trip.revisions_behind, 0)]
-    seen = if trip.has_removal() { copy plain } else { copy offline }
+    (seen, known) = if trip.has_removal() { (copy plain, copy paint) } else { copy offline }
     by_first = List.filled_by(2, i => trip.wishes[i].as_edit(seen, 2 * number + i))
-    tags = paint.any_tags(pick)
+    tags = known.any_tags(pick)
     by_any = List.filled_by(2, i => trip.wishes[i].as_edit(seen, 2 * number + i, tags))
     expect try_merge(edit retagged, seen.revision, by_any, kind)
       == try_merge(edit plain, seen.revision, by_first, kind)
     expect retagged.valves.all().to_list() == plain.valves.all().to_list()
     expect pipes_apart_from_valves(retagged) == pipes_apart_from_valves(plain)
-    history.push(copy plain)
     if trip.has_removal() { last_removal = plain.revision }
     paint.expect_in(retagged)
   }

@@ -15,8 +15,10 @@ pub type Tags {
   // The valve's id, for each tag but its first.
   pub readonly later: store.Table<Text, Name, store.InMemory, LaterIndexes> = store.Table(),
   pub readonly latest: store.Table<Text, Name> = store.Table(),  // By the valve's id.
-  // The revision of each valve's last retag. One from before these were kept counts as seen.
+  // The revision of each valve's last retag, and of the first that gave each tag in `later`. Retags
+  // from before these were kept count as seen by everyone.
   pub readonly retagged_in: store.Table<Text, Int> = store.Table(),
+  pub readonly given_in: store.Table<Text, Int> = store.Table(),
 }
 
 pub Tags is store.Tables
@@ -71,7 +73,11 @@ pub fn Tags.old_of(self, id: Str) -> List<Text> {
 
 // Records a retag, but leaves the valve its present tag. No other valve may have had this one.
 pub fn Tags.note(edit self, id: Name, tag: Name, revision: Int) {
-  if tag != id { @later.put(tag, id) }
+  if @id_of(tag) != id {
+    @later.put(tag, id)
+    @given_in.put(tag, revision)
+  }
+
   @retagged_in.put(id, revision)
 }
 
