@@ -82,6 +82,13 @@ pub fn merge(
 }
 
 fn apply(edit diagram: Diagram, author: Author, change: Edit) -> Outcome {
+  // No plan relies on a valve that the author may have put in another's place.
+  claim every new in change.placed_valves() {
+    if succeeds and may_be_mistaken(old diagram, author, new) {
+      diagram.valves.row((old diagram).tags.id_of(new.name))?.disputes.is_empty() == false
+    }
+  }
+
   // The author can only have guessed such a name, and it may have gone to quite another piece.
   if change.pipe() is some(name) and diagram.is_made_after(name, author.base_revision) {
     fail Mistake.unseen_piece
@@ -90,7 +97,7 @@ fn apply(edit diagram: Diagram, author: Author, change: Edit) -> Outcome {
   mistaken = mistaken_valves(diagram, author, change)
   outcome = carry_out(edit diagram, author, change)
   if mistaken.is_empty() { return outcome }
-  for id in mistaken { dispute_identity(edit diagram, id) }
+  dispute_mistaken(edit diagram, mistaken)
   Outcome { ..outcome, effect: :disputed, reason: outcome.reason else :rival_tags }
 }
 

@@ -73,9 +73,25 @@ fn forget_moves(edit diagram: Diagram, name: Str) {
   _ = diagram.moved_from.remove_range(:under(name))
 }
 
+// Whether the tag is news to the author, and its valve isn't anywhere that they may have measured.
+spec fn may_be_mistaken(diagram: Diagram, author: Author, new: InsertValve) -> Bool {
+  is_there = diagram.valves.row(diagram.tags.meant_by(new.name)) is some(valve)
+    and not valve.is_removed
+    and diagram.pipes.row(valve.pipe) is not none
+    and may_be_at(diagram, Point { pipe: new.pipe, at: new.at }, place_of_valve(valve))
+  author.before.tags.given_in.row(new.name) is some(given)
+    and given > author.base_revision
+    and not author.own_tags.has(new.name)
+    and not is_there
+}
+
 // The valves that the edit puts somewhere by a tag that its author didn't know they had, and so may
 // have meant for another. That leaves out any that's already in the diagram at that very place.
 fn mistaken_valves(diagram: Diagram, author: Author, change: Edit) -> List<Name> {
+  claim every new in change.placed_valves() {
+    if may_be_mistaken(diagram, author, new) { result.has(diagram.tags.id_of(new.name)) }
+  }
+
   change.placed_valves().filter_map(new => {
     if not author.missed_tag(new.name) { return none }
     id = diagram.tags.id_of(new.name)
@@ -89,11 +105,15 @@ fn is_valve_at(diagram: Diagram, name: Str, pipe: Str, at: Meters) -> Bool {
   (valve.pipe, valve.at) == (spot.pipe, spot.at)
 }
 
-// Disputes a valve that may be mistaken for another, unless the markup has already disputed it.
-fn dispute_identity(edit diagram: Diagram, name: Str) {
-  valve = diagram.valves.get(name) else panic("a valve keeps its row")
-  if not valve.disputes.any(it => it.revision == diagram.revision) {
-    diagram.dispute_valve(name, :rival_tags)
+// Disputes each of those valves, unless the markup has already disputed it.
+fn dispute_mistaken(edit diagram: Diagram, names: [Name]) {
+  claim every name in names { diagram.valves.row(name)?.disputes.is_empty() == false }
+
+  for name in names {
+    valve = diagram.valves.get(name) else panic("a valve keeps its row")
+    if not valve.disputes.any(it => it.revision == diagram.revision) {
+      diagram.dispute_valve(name, :rival_tags)
+    }
   }
 }
 
@@ -296,6 +316,13 @@ fn retag_valve(edit diagram: Diagram, author: Author, id: Name, tag: Name) -> Ou
 
   // It's there for a later edit to conflict with.
   claim if succeeds { diagram.tags.retagged_in.row(id) == diagram.revision }
+  claim if succeeds and (old diagram).tags.meant_by(tag) != id {
+    diagram.tags.given_in.row(tag) == diagram.revision
+  }
+
+  claim if succeeds and diagram.valve(id) is some(now) {
+    diagram.pipes.row(now.pipe)?.valve_found == diagram.revision
+  }
 
   if not diagram.valves.has(id) { fail Mistake.unknown_valve }
   owner = diagram.tags.id_of(tag)
