@@ -8,13 +8,14 @@ import ./trails {
 // Where a point is now. Its pipe may have been removed.
 // If the point's pipe was rerouted, and that isn't rejected, it's only known to be somewhere on
 // `estimated_along`, which is the pipe that the first such reroute made. `before_reroute` is where
-// it was until then.
+// it was until then. `past` has the piece that starts at each tee that the point met before that.
 pub data Spot {
   pipe: Text,
   at: Meters,
   is_at_tee: Bool = false,
   estimated_along: Text? = none,
   before_reroute: Point? = none,
+  past: List<Text> = [],
 }
 
 // Why a valve that's put there has to be disputed.
@@ -51,7 +52,7 @@ pub fn locate(diagram: Diagram, pipe: Str, at: Meters) -> Spot {
     }
   }
 
-  var spot = Spot { pipe, at }
+  var spot = Spot { pipe, at }, past = List<Text>()
   spec var way = Way { points: [spot.point()] }
   while diagram.former_pipes.get(spot.pipe) is some(former) {
     invariant joins(way.points, Point { pipe, at }, spot.point()) and is_trail(diagram, way.points)
@@ -66,6 +67,7 @@ pub fn locate(diagram: Diagram, pipe: Str, at: Meters) -> Spot {
       :split(pieces) => {
         (piece, at_on_piece) = pieces.find(spot.at)
         is_at_tee = spot.is_at_tee or spot.at == pieces.at
+        if spot.at == pieces.at and spot.estimated_along is none { past.push(pieces.second) }
         spot = Spot { ..spot, pipe: piece, at: at_on_piece, is_at_tee }
       }
       :rerouted(successor) => if kept_route(diagram, spot.pipe) is some(old_route) {
@@ -86,7 +88,7 @@ pub fn locate(diagram: Diagram, pipe: Str, at: Meters) -> Spot {
     spec way = Way { points: way.points + [spot.point()] }
   }
 
-  spot
+  Spot { ..spot, past }
 }
 
 // Returns the old route of a pipe whose reroute is rejected, and otherwise none.

@@ -87,7 +87,7 @@ fn draw_tee(edit diagram: Diagram, split: SplitPipe) -> (Outcome, Spot) {
   claim if succeeds { diagram.keeps_other_pipes_of(old diagram, result.1.pipe) }
 
   spot = find_spot(diagram, split.pipe, split.at)
-  past: List<Text> = if spot.is_at_tee { pieces_past(diagram, split) } else { [] }
+  past = pieces_past(diagram, spot)
 
   // A tee whose place is estimated may be on either side of any valve along the new route.
   new_route = spot.estimated_along.map(it => lineage.family(diagram, it, with_rejected: false))
@@ -125,26 +125,23 @@ fn draw_tee(edit diagram: Diagram, split: SplitPipe) -> (Outcome, Spot) {
   (Outcome { ..landed(split.pipe, spot, doubt), pieces: [pieces.first, pieces.second] }, spot)
 }
 
-// The tee's point on each piece of its pipe that has it, in order along the pipe. A piece whose
-// reroute is rejected is followed by those of its old route.
-fn pieces_at(diagram: Diagram, tee: SplitPipe) -> List<Stretch> {
-  var found = List<Stretch>()
-  var waiting = Stretch { pipe: tee.pipe, start: tee.at, end: tee.at }.pieces(diagram).reversed()
-  while waiting.pop() is some(place) {
-    if lineage.kept_route(diagram, place.pipe) is some(pipe) {
-      waiting.append(Stretch { ..place, pipe }.pieces(diagram).reversed())
+// A tee is drawn on the first of the pieces that meet at its point. These are the others, apart
+// from rejected routes.
+fn pieces_past(diagram: Diagram, spot: Spot) -> List<Text> {
+  var found = List<Text>(), waiting = copy spot.past
+  while waiting.pop() is some(name) {
+    match diagram.former_pipes.get(name)?.fate {
+      some(:split(pieces)) => {
+        if pieces.at == 0 { waiting.push(pieces.second) }
+        waiting.push(pieces.first)
+      }
+      some(:rerouted(_)) if lineage.kept_route(diagram, name) is some(old_route) =>
+        waiting.push(old_route)
+      else => found.push(name)
     }
-
-    found.push(place)
   }
 
   found
-}
-
-// Where several pieces meet at a tee's point, it's drawn on the first. These are the others.
-fn pieces_past(diagram: Diagram, tee: SplitPipe) -> List<Text> {
-  pieces = pieces_at(diagram, tee).map(place => place.pipe)
-  copy pieces.filter(piece => lineage.kept_route(diagram, piece) is none)[1..]
 }
 
 // Keeps the pieces, or brings them back, as if the tee had been drawn on each. If one comes back,
@@ -153,6 +150,9 @@ fn report_tee_on(edit diagram: Diagram, pieces: [Text], edit doubt: Reason?) {
   claim diagram.keeps_pipes_of(old diagram)
 
   for piece in pieces {
+    // Each tee at one point reports all the pieces there, and writing a row costs more than this.
+    if diagram.pipes.read(piece, pipe => pipe.reported) == diagram.revision { continue }
+
     if diagram.former_pipes.get(piece)?.fate is some(:rerouted(_)) {
       both_routes = lineage.family(diagram, piece, with_rejected: false)
       dispute_all(edit diagram, both_routes, :estimated_place)

@@ -148,9 +148,17 @@ fn carry_valves(edit diagram: Diagram, author: Author, reroute: ReroutePipe) -> 
 fn dispute_valves_beside(edit diagram: Diagram, tee: SplitPipe) {
   claim diagram.keeps_pipes_of(old diagram)
 
-  point = Stretch { pipe: tee.pipe, start: tee.at, end: tee.at }
-  for place in pieces_at(diagram, tee) { note_tee_for_later(edit diagram, place) }
-  for Stretch { pipe, start, end } in Area { stretches: [point] }.current(diagram).area.stretches {
+  var places = List<Stretch>()
+  var waiting = Stretch { pipe: tee.pipe, start: tee.at, end: tee.at }.pieces(diagram)
+  while waiting.pop() is some(place) {
+    note_tee_for_later(edit diagram, place)
+    match lineage.kept_route(diagram, place.pipe) {
+      some(pipe) => waiting.append(Stretch { ..place, pipe }.pieces(diagram))
+      none => places.push(place)
+    }
+  }
+
+  for Stretch { pipe, start, end } in Area { stretches: places }.current(diagram).area.stretches {
     if start == 0 {
       _ = diagram.pipes.update(pipe, it => { it.tee_at_start = diagram.revision })
     }
