@@ -1,7 +1,13 @@
 # Notes
 
 ## Open questions
-None.
+- **Does a tee at the very end of a piece report on the next piece too?** No. "Its pipe" is taken as
+  the one that the edit names. So a tee at 400 of P1 protects both pieces there, but one at the end of
+  `P1~1` doesn't protect `P1~2`.
+- **Does a retag conflict with a move of its valve?** Yes, in either order, since a move is a removal
+  and an insertion. "Valves' tags" has the rule.
+- **What of an admin who's already disabled?** Old data opens as it was, so they stay disabled, and no
+  route can enable them. They need a new account.
 
 ## Rules that must always hold
 1. My plan is never shown as valid while the diagram has an open path from a gas source to my work
@@ -65,7 +71,8 @@ None.
   or of what that became, is. For that long, a valve, a tee or a plan's stretch that's measured on the
   rerouted pipe is on the old route alone, by the usual rules for that route and its pieces. That
   comes before the two rules above, and goes for a removed valve that a dispute brings back. The new
-  route still comes back if an edit names it, or disputes, redraws or reroutes the rerouted pipe.
+  route still comes back if an edit names it, brings back a valve that went with it, or disputes,
+  redraws or reroutes the rerouted pipe.
 - A valve that's reported in a second place stays in the first, disputed (`two_places`). A tee that
   has two places along one pipe is drawn in both, and what's left of the pipe between them is
   disputed. A tee on two different pipes just joins them.
@@ -78,7 +85,8 @@ None.
 - One technician's word can remove a pipe, but a gas source takes an engineer.
 - A removal only disputes its pipe or valve (`contested_removal`) if that's already disputed, or
   someone has reported on it since. For a pipe, the same goes if that's true of one of its valves,
-  if it's been split or rerouted, or if a valve has been found on it, wherever that valve is now.
+  if it's been split or rerouted, or if a valve has been found or retagged on it, wherever that valve
+  is now.
 - A removed pipe takes its valves with it. It comes back with them, disputed, if someone reports a
   tee or a valve on it, draws it again, reroutes it, or disputes it or one of its valves. Such
   a valve is disputed if it's found on another pipe by anyone who hadn't seen the removal.
@@ -93,15 +101,14 @@ None.
 - A retag, even an `unchanged` one, reports that the valve is there and has that tag. It says nothing
   of where the valve is, so it contests no tee or reroute.
 - If it crosses a removal of the valve or its pipe, in either order, what was removed stays or comes
-  back, disputed (`contested_removal`), even a rejected route. The valve gets its new tag. A retag
-  whose author had seen the valve leave the diagram leaves it out, even if others have since said
-  that it's gone too.
+  back, disputed (`contested_removal`). The valve gets its new tag. A retag whose author had seen the
+  valve leave the diagram leaves it out, even if others have since said that it's gone too.
 - Moving a valve removes it. So a retag that missed a move disputes the valve where it is now, and
   brings back the pipe that it was on, unless a settlement has put the valve back or confirmed it.
 - If a retag's author hadn't seen the valve's latest retag, and gives a tag other than its present
   one, the valve keeps its tag and is disputed (`rival_tags`). The rival becomes an old tag, and counts
-  as the latest retag. That's the outcome even if it crosses a removal too. A valve that stays removed
-  has that dispute when it's put back.
+  as the latest retag. Its outcome has that reason even if it crosses a removal too. A valve that stays
+  removed has that dispute when it's put back.
 - A valve that's inserted, or listed in a reroute, under a tag that its author didn't know it had, is
   disputed, unless it's already in the diagram at that very place. If their markup hasn't disputed the
   valve itself for another reason, it's `rival_tags`. They know the tags that it had been given by
