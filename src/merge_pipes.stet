@@ -304,13 +304,9 @@ fn dispute_all(edit diagram: Diagram, family: [Text], reason: Reason) {
     if has_no_heirs(old diagram, pipe) { diagram.has_disputed_pipe(pipe) }
   }
 
-  for done, each in family {
+  for each in family {
     invariant every pipe: Text {
       if has_no_heirs(old diagram, pipe) { has_no_heirs(diagram, pipe) }
-    }
-
-    invariant every i in 0..done {
-      if has_no_heirs(old diagram, family[i]) { diagram.has_disputed_pipe(family[i]) }
     }
 
     former = diagram.former_pipes.get(each)
