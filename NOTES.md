@@ -1,14 +1,5 @@
 # Notes
 
-## Open questions
-- **Does a tee at the very end of a piece report on the next piece too?** No. "Its pipe" is taken as
-  the one that the edit names. So a tee at 400 of P1 protects both pieces there, but one at the end of
-  `P1~1` doesn't protect `P1~2`.
-- **Does a retag conflict with a move of its valve?** Yes, in either order, since a move is a removal
-  and an insertion. "Valves' tags" has the rule.
-- **What of an admin who's already disabled?** Old data opens as it was, so they stay disabled, and no
-  route can enable them. They need a new account.
-
 ## Rules that must always hold
 1. My plan is never shown as valid while the diagram has an open path from a gas source to my work
    area. Disputed pipes count as present, and disputed valves count as open.
@@ -53,7 +44,8 @@
   but it contests a removal or a reroute by anyone who hadn't seen that report.
 - A tee at a point that already has one, under either name, is a report on the pipe that it names, on
   both sides of that point. It's drawn on the piece before, but a piece past it is kept or brought
-  back in the same way, and the outcome is `disputed` if either comes back.
+  back in the same way, and the outcome is `disputed` if either comes back. So a tee at 400 of P1
+  protects both pieces there, but one at the very end of `P1~1` doesn't protect `P1~2`.
 - Nodes of one name are one node, and a node is never removed. Adding one again changes its kind,
   but turning a source into anything else is `overruled` outside a settlement.
 - A valve or a tee on a pipe that's been split lands exactly where it was measured. If that's the
@@ -103,8 +95,9 @@
 - If it crosses a removal of the valve or its pipe, in either order, what was removed stays or comes
   back, disputed (`contested_removal`). The valve gets its new tag. A retag whose author had seen the
   valve leave the diagram leaves it out, even if others have since said that it's gone too.
-- Moving a valve removes it. So a retag that missed a move disputes the valve where it is now, and
-  brings back the pipe that it was on, unless a settlement has put the valve back or confirmed it.
+- Moving a valve removes it, so a retag conflicts with a move, in either order. One that missed a move
+  disputes the valve where it is now, and brings back the pipe that it was on, unless a settlement has
+  put the valve back or confirmed it.
 - If a retag's author hadn't seen the valve's latest retag, and gives a tag other than its present
   one, the valve keeps its tag and is disputed (`rival_tags`). The rival becomes an old tag, and counts
   as the latest retag. Its outcome has that reason even if it crosses a removal too. A valve that stays
@@ -164,7 +157,8 @@
   has to draw the tee on it.
 
 ### Members and old data
-- An admin can't be disabled or demoted, even by another admin.
+- An admin can't be disabled or demoted, even by another admin. One who's already disabled in old data
+  stays so, and needs a new account.
 - No data from the first release is in use. Data from any later one has to open.
 - Retags from before they could conflict count as seen by everyone.
 
