@@ -464,7 +464,15 @@ fn settle(engineer: TestClient, edits: List<Edit>) {
   expect engineer.post("/settlements", markup("s{revision}", revision, edits)).status() == 201
 }
 
-data ShownPipe { name: Text, from: Text, to: Text, length: Distance, is_disputed: Bool }
+data ShownPipe {
+  name: Text,
+  from: Text,
+  to: Text,
+  length: Distance,
+  is_disputed: Bool,
+  disputes: List<Dispute>,
+}
+
 data ShownDiagram is Json { pipes: List<ShownPipe> }
 
 // The diagram's pipes, as in "R W1-S2 800.00 disputed".
@@ -1175,9 +1183,8 @@ fn the_retag() -> List<Edit> { [retag("V2", "HV-102")] }
 
 // The valves that count as open, with any disputes of their own, as in "V2 P1 900.00 challenged".
 fn disputed_valves(client: TestClient) -> List<Text> {
-  json.decode<ShownValves>(client.get("/disputes").body).valves.map(it => {
-    "{it.name} {it.pipe} {it.at}" + it.disputes.map(dispute => " {dispute.reason}").join("")
-  })
+  json.decode<ShownValves>(client.get("/disputes").body).valves
+    .map(it => { "{it.name} {it.pipe} {it.at}" + sample.reasons(it.disputes) })
 }
 
 const contested = `[{"effect":"disputed","reason":"contested_removal"}]`
@@ -1313,5 +1320,127 @@ test "a removed valve is disputed if it's inserted by a tag that its author didn
     expect disputed_valves(tom) == ["HV-102 P1 950.00 rival_tags"]
     expect receipt.json_at("outcomes")
       == `[{"effect":"disputed","reason":"rival_tags","pipe":"P1","at":950.00}]`
+  })
+}
+
+// The pipes that are disputed, and why, as in "R W1-S2 800.00 challenged".
+fn disputed_pipes(client: TestClient) -> List<Text> {
+  json.decode<ShownDiagram>(client.get("/disputes").body).pipes.map(it => {
+    "{it.name} {it.from}-{it.to} {it.length}" + sample.reasons(it.disputes)
+  })
+}
+
+test "a tee in two places gives that reason, though it also brings its piece back" with scenarios {
+  with_server(() => {
+    (tom, _) = field_with_three_plans()
+    _ = send(tom, "tee", 1, [split("P1", 400, "T")])
+    _ = send(tom, "gone", 2, [sample.remove_pipe("P1~2")])
+    expect send(tom, "again", 1, [split("P1", 700, "T")]).json_at("outcomes.0")
+      == `{"effect":"disputed","reason":"two_places","pipe":"P1~2","at":300.00,`
+        + `"pieces":["P1~3","P1~4"]}`
+    expect disputed_pipes(tom)
+      == ["P1~3 T-T 300.00 contested_removal two_places", "P1~4 T-SEP 300.00 contested_removal"]
+  })
+}
+
+test "a tee that contests both of its pieces gives the reason of the one that it's on"
+    with scenarios {
+  with_server(() => {
+    (tom, _) = field_with_three_plans()
+    _ = send(tom, "tee", 1, [split("P1", 400, "T")])
+    rerouted = sample.reroute("P1~2", "R1", "T", "SEP", 800, [("V2", 700), ("V3", 750)])
+    _ = send(tom, "both", 2, [sample.remove_pipe("P1~1"), rerouted])
+    receipt = send(tom, "again", 1, [split("P1", 400, "T")])
+    expect receipt.json_at("outcomes.0")
+      == `{"effect":"disputed","reason":"contested_removal","pipe":"P1~1","at":400.00}`
+    expect receipt.json_at("invalidated_plans") == `["half","one","two"]`
+    expect disputed_pipes(tom) == [
+      "P1~1 W1-T 400.00 contested_removal",
+      "P1~3 T-SEP 600.00 estimated_place",
+      "R1 T-SEP 800.00 estimated_place",
+    ]
+  })
+}
+
+test "a retag that brings its valve back at a new tee disputes it for both" with scenarios {
+  with_server(() => {
+    (tom, _) = field_with_three_plans()
+    _ = send(tom, "gone", 1, [sample.remove_valve("V2")])
+    _ = send(tom, "tee", 2, [split("P1", 900, "T")])
+    expect send(tom, "retag", 1, the_retag()).json_at("outcomes") == contested
+    expect disputed_valves(tom) == ["HV-102 P1~1 900.00 contested_removal at_a_tee"]
+    expect disputed_pipes(tom) == []
+  })
+}
+
+test "a retag that missed a move brings back the pipe that its valve was on" with scenarios {
+  with_server(() => {
+    (tom, _) = field_with_three_plans()
+    _ = send(tom, "move", 1, [sample.remove_pipe("P1"), valve("V2", "P2", 100)])
+    receipt = send(tom, "retag", 1, the_retag())
+    expect receipt.json_at("outcomes") == contested
+    expect receipt.json_at("invalidated_plans") == `["half","one","two"]`
+    expect disputed_valves(tom)
+      == ["HV-102 P2 100.00 contested_removal", "V1 P1 20.00", "V3 P1 950.00"]
+    expect disputed_pipes(tom) == ["P1 W1-SEP 1000.00 contested_removal"]
+  })
+}
+
+test "a valve that's put at an unseen tee by an unknown tag is only disputed for the tee"
+    with scenarios {
+  with_server(() => {
+    (tom, _) = field_with_three_plans()
+    _ = send(tom, "gone", 1, [sample.remove_valve("V2")])
+    _ = send(tom, "both", 2, the_retag() + [split("P1", 400, "T")])
+    expect send(tom, "offline", 2, [valve("HV-102", "P1", 400)]).json_at("outcomes")
+      == `[{"effect":"disputed","reason":"at_a_tee","pipe":"P1~1","at":400.00}]`
+    expect disputed_valves(tom) == ["HV-102 P1~1 400.00 at_a_tee"]
+  })
+}
+
+// The names on each page of plans, from the first until one's `next` is null.
+fn pages_of_plans(client: TestClient, query: Str) -> List<List<Text>> {
+  var reply = client.get("/plans?{query}"), pages = List<List<Text>>()
+  loop {
+    pages.push(json.decode<ShownPlans>(reply.body).plans.map(it => it.name))
+    if reply.json_at("next") == "null" { return pages }
+    reply = client.get("/plans?{query}&from={reply.text_at("next")}")
+  }
+}
+
+test "plans are listed a page at a time, with or without a status" with scenarios {
+  with_server(() => {
+    (tom, _) = field_with_three_plans()
+    expect pages_of_plans(tom, "limit=1") == [["half"], ["one"], ["two"]]
+    expect pages_of_plans(tom, "limit=1&status=valid") == [["one"], ["two"]]
+  })
+}
+
+test "a markup that's sent again keeps its first note, and can't become a settlement"
+    with scenarios {
+  with_server(() => {
+    (_, eve) = field_with_three_plans()
+    trip = `{"name":"trip","base_revision":1,"note":"first",`
+      + `"edits":[{"edit":"add_node","name":"J","kind":"junction"}]}`
+    first = eve.post("/markups", trip)
+    again = eve.post("/markups", trip.replace("first", "second"))
+    expect again.status() == 200 and again.body == first.body and again.text_at("note") == "first"
+
+    settlement = eve.post("/settlements", trip)
+    expect settlement.status() == 409 and settlement.text_at("error") == "name_reused"
+    expect eve.get("/diagram").int_at("revision") == 2
+  })
+}
+
+// README.md gives this as a limit.
+test "two tees with one name are one node, so a cavity is shown another's vent" with scenarios {
+  with_server(() => {
+    (tom, _) = field_with_three_plans()
+    _ = send(tom, "vent", 1, [split("P1", 400, "T1"), node("B", :vent), pipe("P3", "T1", "B", 2)])
+    _ = send(tom, "tee", 1, [split("P2", 200, "T1")])
+    expect disputed_pipes(tom) == [] and disputed_valves(tom) == []
+    two = tom.get("/plans/two")
+    expect two.text_at("review.status") == "valid"
+    expect two.json_at("review.cavities") == `[{"valves":["V1","V2","V4","V5"],"vents":["B"]}]`
   })
 }

@@ -78,4 +78,4 @@ pub fn place_of(diagram: Diagram, tag: Name) -> Text {
   "{found.pipe} {found.at}" + reasons(found.disputes)
 }
 
-fn reasons(disputes: [Dispute]) -> Text { disputes.map(it => " {it.reason}").join("") }
+pub fn reasons(disputes: [Dispute]) -> Text { disputes.map(it => " {it.reason}").join("") }
