@@ -5,27 +5,27 @@ import ./trails {
   is_rejected, is_same_point, is_trail, joins, may_be_at, Names, Point, stands_for, Way,
 }
 
+// A point was at `measured` until that pipe was rerouted, and the reroute isn't rejected. So it's
+// only known to be somewhere on `new_route`, which is the pipe that the reroute made.
+pub data Estimate { measured: Point, new_route: Text }
+
 // Where a point is now. Its pipe may have been removed.
-// If the point's pipe was rerouted, and that isn't rejected, it's only known to be somewhere on
-// `estimated_along`, which is the pipe that the first such reroute made. `before_reroute` is where
-// it was until then. `past` has the piece that starts at each tee that the point met before that.
 pub data Spot {
   pipe: Text,
   at: Meters,
   is_at_tee: Bool = false,
-  estimated_along: Text? = none,
-  before_reroute: Point? = none,
-  past: List<Text> = [],
+  estimate: Estimate? = none,  // From the first reroute that moved it.
+  past: List<Text> = [],       // The piece that starts at each tee that it met before that.
 }
 
 // Why a valve that's put there has to be disputed.
 pub fn Spot.doubt(self) -> Reason? {
-  if @estimated_along is not none { return :estimated_place }
+  if @estimate is not none { return :estimated_place }
   if @is_at_tee { :at_a_tee } else { none }
 }
 
 pub spec fn Spot.point(self) -> Point { Point { pipe: @pipe, at: @at } }
-pub spec fn Spot.is_sure(self) -> Bool { not @is_at_tee and @estimated_along is none }
+pub spec fn Spot.is_sure(self) -> Bool { not @is_at_tee and @estimate is none }
 
 // Whether the trail starts at that point, and goes on until it can go no further.
 pub spec fn is_whole_trail(diagram: Diagram, trail: [Point], start: Point) -> Bool {
@@ -39,11 +39,11 @@ pub spec fn is_whole_trail(diagram: Diagram, trail: [Point], start: Point) -> Bo
 pub fn locate(diagram: Diagram, pipe: Str, at: Meters) -> Spot {
   claim has_no_heirs(diagram, result.pipe)
   claim may_be_at(diagram, Point { pipe, at }, result.point())
-  claim if result.estimated_along is none {
-    is_same_point(diagram, Point { pipe, at }, result.point())
-  }
+  claim if result.estimate is none { is_same_point(diagram, Point { pipe, at }, result.point()) }
 
-  claim if result.estimated_along is some(route) { stands_for(diagram, result.pipe, route) }
+  claim if result.estimate is some(estimate) {
+    stands_for(diagram, result.pipe, estimate.new_route)
+  }
 
   // Unless it says that it's in doubt, there's nowhere else that the point could be.
   claim every trail: List<Point> {
@@ -56,7 +56,7 @@ pub fn locate(diagram: Diagram, pipe: Str, at: Meters) -> Spot {
   spec var way = Way { points: [spot.point()] }
   while diagram.former_pipes.get(spot.pipe) is some(former) {
     invariant joins(way.points, Point { pipe, at }, spot.point()) and is_trail(diagram, way.points)
-    invariant if spot.estimated_along is none { is_exact(diagram, way.points) }
+    invariant if spot.estimate is none { is_exact(diagram, way.points) }
     invariant every trail: List<Point> {
       if spot.is_sure() and is_whole_trail(diagram, trail, Point { pipe, at }) {
         way.points.size <= trail.size and trail[way.points.size - 1] == spot.point()
@@ -67,15 +67,15 @@ pub fn locate(diagram: Diagram, pipe: Str, at: Meters) -> Spot {
       :split(pieces) => {
         (piece, at_on_piece) = pieces.find(spot.at)
         is_at_tee = spot.is_at_tee or spot.at == pieces.at
-        if spot.at == pieces.at and spot.estimated_along is none { past.push(pieces.second) }
+        if spot.at == pieces.at and spot.estimate is none { past.push(pieces.second) }
         spot = Spot { ..spot, pipe: piece, at: at_on_piece, is_at_tee }
       }
       :rerouted(successor) => if kept_route(diagram, spot.pipe) is some(old_route) {
         spot.pipe = old_route
       } else {
-        if spot.estimated_along is none {
-          spot.estimated_along = successor
-          spot.before_reroute = Point { pipe: spot.pipe, at: spot.at }
+        if spot.estimate is none {
+          measured = Point { pipe: spot.pipe, at: spot.at }
+          spot.estimate = Estimate { measured, new_route: successor }
         }
 
         route = diagram.route_of(successor) else panic("a pipe's name is kept for good")

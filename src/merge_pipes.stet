@@ -66,7 +66,7 @@ fn split_pipe(edit diagram: Diagram, split: SplitPipe) -> Outcome {
   claim if succeeds { is_placed(old diagram, diagram, split, result) }
 
   (outcome, spot) = draw_tee(edit diagram, split)
-  var measured = spot.before_reroute
+  var measured = spot.estimate?.measured
   while measured is some(Point { pipe, at }) {
     invariant is_placed(old diagram, diagram, split, outcome)
 
@@ -75,7 +75,7 @@ fn split_pipe(edit diagram: Diagram, split: SplitPipe) -> Outcome {
     dispute_all(edit diagram, on_old_route, :estimated_place)
     (_, drawn) = draw_tee(edit diagram, SplitPipe { pipe: old_route, at, node: split.node })
     if outcome.pieces?.has(drawn.pipe) == true { panic("an old route shares no piece with a new") }
-    measured = drawn.before_reroute
+    measured = drawn.estimate?.measured
   }
 
   outcome
@@ -90,14 +90,14 @@ fn draw_tee(edit diagram: Diagram, split: SplitPipe) -> (Outcome, Spot) {
   past = pieces_past(diagram, spot)
 
   // A tee whose place is estimated may be on either side of any valve along the new route.
-  new_route = spot.estimated_along.map(it => lineage.family(diagram, it, with_rejected: false))
+  new_route = spot.estimate.map(it => lineage.family(diagram, it.new_route, with_rejected: false))
   var doubt = restore_if_removed(edit diagram, spot.pipe)
   if new_route is some(pipes) {
     doubt = :estimated_place
     dispute_all(edit diagram, pipes, :estimated_place)
   }
 
-  prove if spot.estimated_along is not none { diagram.has_disputed_pipe(spot.pipe) }
+  prove if spot.estimate is not none { diagram.has_disputed_pipe(spot.pipe) }
 
   sides = lineage.find_node(diagram, spot, split.node)
   if joined_to_node(diagram, spot, sides, past) is some(between) {
