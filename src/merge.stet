@@ -1,6 +1,6 @@
 // Merges a markup's edits into the diagram. Where two reports conflict, the one that lets gas
 // through is kept, and what's in doubt is marked as disputed.
-part merge_pipes, merge_valves
+part merge_pipes, merge_tees, merge_valves
 
 import ./area { Area, Stretch }
 import ./diagram { Diagram, Meters, Name, Pipe, Place, Reason, Route, scale, Valve }

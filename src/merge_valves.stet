@@ -142,55 +142,6 @@ fn carry_valves(edit diagram: Diagram, author: Author, reroute: ReroutePipe) -> 
   doubt
 }
 
-// A new tee has landed on an older one that its author hadn't seen. It may be on any of the pieces
-// that meet there, and so on either side of a valve at the end of one, or of one that's yet to
-// come.
-fn dispute_valves_beside(edit diagram: Diagram, tee: SplitPipe) {
-  claim diagram.keeps_pipes_of(old diagram)
-
-  var places = List<Stretch>()
-  var waiting = Stretch { pipe: tee.pipe, start: tee.at, end: tee.at }.pieces(diagram)
-  while waiting.pop() is some(place) {
-    note_tee_for_later(edit diagram, place)
-    match lineage.kept_route(diagram, place.pipe) {
-      some(pipe) => waiting.append(Stretch { ..place, pipe }.pieces(diagram))
-      none => places.push(place)
-    }
-  }
-
-  for Stretch { pipe, start, end } in Area { stretches: places }.current(diagram).area.stretches {
-    if start == 0 {
-      _ = diagram.pipes.update(pipe, it => { it.tee_at_start = diagram.revision })
-    }
-
-    dispute_valves_at(edit diagram, pipe, [start, end])
-  }
-}
-
-// A piece that has left the diagram may come back with its valves, and so may any that has had that
-// end since.
-fn note_tee_for_later(edit diagram: Diagram, place: Stretch) {
-  piece = (diagram.former_pipes.get(place.pipe) else return).route
-  if 0 < place.start < piece.length { return }
-  for name in lineage.family(diagram, place.pipe) {
-    route = (diagram.former_pipes.get(name) else continue).route
-    if place.start == 0 and route.from == piece.from {
-      _ = diagram.former_pipes.update(name, it => { it.tee_at_start = diagram.revision })
-      dispute_valves_at(edit diagram, name, [0])
-    }
-
-    if place.end == piece.length and route.to == piece.to {
-      dispute_valves_at(edit diagram, name, [route.length])
-    }
-  }
-}
-
-fn dispute_valves_at(edit diagram: Diagram, pipe: Str, points: [Meters]) {
-  for (name, valve) in diagram.valves_on(pipe) {
-    if points.has(valve.at) { diagram.dispute_valve(name, :at_a_tee) }
-  }
-}
-
 spec fn Author.has_missed_report_of(self, name: Str) -> Bool {
   @before.valves.row(name) is some(latest) and latest.reported > @base_revision
 }

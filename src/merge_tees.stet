@@ -1,0 +1,187 @@
+// The edit that puts a tee on a pipe.
+part of merge
+
+// A new tee is just where it was measured, or else the pipe on both sides of it is disputed.
+spec fn is_placed(was: Diagram, now: Diagram, split: SplitPipe, outcome: Outcome) -> Bool {
+  if outcome.pieces is some([first, second]) {
+    outcome.pipe is some(pipe)
+      and outcome.at is some(at)
+      and now.pipes.row(first) is some(before)
+      and now.pipes.row(second) is some(after)
+      and before.route.length == at
+      and before.route.to == split.node
+      and after.route.from == split.node
+      and (is_same_point(was, Point { pipe: split.pipe, at: split.at }, Point { pipe, at })
+        or now.has_disputed_pipe(first) and now.has_disputed_pipe(second))
+  }
+}
+
+// A tee that's measured on a rerouted pipe contests the reroute. So it's drawn on the old route
+// too, which may have been rerouted in its turn. The outcome says where it is on the new one.
+fn split_pipe(edit diagram: Diagram, split: SplitPipe) -> Outcome {
+  claim if succeeds { is_placed(old diagram, diagram, split, result) }
+
+  (outcome, spot) = draw_tee(edit diagram, split)
+  var measured = spot.estimate?.measured
+  while measured is some(Point { pipe, at }) {
+    invariant is_placed(old diagram, diagram, split, outcome)
+
+    old_route = diagram.former_pipes.get(pipe)?.restored_as else diagram.restore_old_route(pipe)
+    on_old_route = lineage.family(diagram, old_route, with_rejected: false)
+    dispute_all(edit diagram, on_old_route, :estimated_place)
+    (_, drawn) = draw_tee(edit diagram, SplitPipe { pipe: old_route, at, node: split.node })
+    if outcome.pieces?.has(drawn.pipe) == true { panic("an old route shares no piece with a new") }
+    measured = drawn.estimate?.measured
+  }
+
+  outcome
+}
+
+// Puts the tee on the one pipe that its point leads to, and also returns that spot.
+fn draw_tee(edit diagram: Diagram, split: SplitPipe) -> (Outcome, Spot) {
+  claim if succeeds { is_placed(old diagram, diagram, split, result.0) }
+  claim if succeeds { diagram.keeps_other_pipes_of(old diagram, result.1.pipe) }
+
+  spot = find_spot(diagram, split.pipe, split.at)
+  past = pieces_past(diagram, spot)
+
+  // A tee whose place is estimated may be on either side of any valve along the new route.
+  new_route = spot.estimate.map(it => lineage.family(diagram, it.new_route, with_rejected: false))
+  var doubt = restore_if_removed(edit diagram, spot.pipe)
+  if new_route is some(pipes) {
+    doubt = :estimated_place
+    dispute_all(edit diagram, pipes, :estimated_place)
+  }
+
+  prove if spot.estimate is not none { diagram.has_disputed_pipe(spot.pipe) }
+
+  sides = lineage.find_node(diagram, spot, split.node)
+  if joined_to_node(diagram, spot, sides, past) is some(between) {
+    report_tee_on(edit diagram, past, edit doubt)
+    for each in between + [spot.pipe] { note_report(edit diagram, each) }
+    if doubt is none { return (Outcome { effect: :unchanged }, spot) }
+    return (landed(split.pipe, spot, doubt), spot)
+  }
+
+  if spot.is_at_tee { dispute_valves_beside(edit diagram, split) }
+  if not diagram.nodes.has(split.node) { diagram.nodes.insert(split.node, :junction) }
+  pieces = diagram.split(spot.pipe, spot.at, split.node)
+  report_tee_on(edit diagram, past, edit doubt)
+
+  // One tee that's measured twice leaves a loop between the two places.
+  if sides.before is not none or sides.after is not none { doubt = :two_places }
+  if sides.before is some(between) {
+    dispute_present(edit diagram, between + [pieces.first], :two_places)
+  }
+
+  if sides.after is some(between) {
+    dispute_present(edit diagram, between + [pieces.second], :two_places)
+  }
+
+  (Outcome { ..landed(split.pipe, spot, doubt), pieces: [pieces.first, pieces.second] }, spot)
+}
+
+// A tee is drawn on the first of the pieces that meet at its point. These are the others, apart
+// from rejected routes.
+fn pieces_past(diagram: Diagram, spot: Spot) -> List<Text> {
+  var found = List<Text>(), waiting = copy spot.past
+  while waiting.pop() is some(name) {
+    match diagram.former_pipes.get(name)?.fate {
+      some(:split(pieces)) => {
+        if pieces.at == 0 { waiting.push(pieces.second) }
+        waiting.push(pieces.first)
+      }
+      some(:rerouted(_)) if lineage.kept_route(diagram, name) is some(old_route) =>
+        waiting.push(old_route)
+      else => found.push(name)
+    }
+  }
+
+  found
+}
+
+// Keeps the pieces, or brings them back, as if the tee had been drawn on each. If one comes back,
+// that gives the tee a doubt, unless it has one.
+fn report_tee_on(edit diagram: Diagram, pieces: [Text], edit doubt: Reason?) {
+  claim diagram.keeps_pipes_of(old diagram)
+
+  for piece in pieces {
+    // Each tee at one point reports all the pieces there, and writing a row costs more than this.
+    if diagram.pipes.read(piece, pipe => pipe.reported) == diagram.revision { continue }
+
+    if diagram.former_pipes.get(piece)?.fate is some(:rerouted(_)) {
+      both_routes = lineage.family(diagram, piece, with_rejected: false)
+      dispute_all(edit diagram, both_routes, :estimated_place)
+      doubt = doubt else :estimated_place
+    } else {
+      reason = restore_if_removed(edit diagram, piece)
+      doubt = doubt else reason
+      note_report(edit diagram, piece)
+    }
+  }
+}
+
+// If the node is already at that spot, returns the pipes of no length that lead to it, which come
+// from other tees at the same point. Those in `past` count as present, since they're brought back.
+fn joined_to_node(diagram: Diagram, spot: Spot, sides: lineage.Sides, past: [Text]) -> List<Text>? {
+  length = diagram.pipe(spot.pipe).route.length
+  for (side, is_at_end) in [(sides.before, spot.at == 0), (sides.after, spot.at == length)] {
+    between = side else continue
+    is_joined = is_at_end and between.all(name => {
+      diagram.route_of(name)?.length == 0 and (diagram.pipes.has(name) or past.has(name))
+    })
+
+    if is_joined { return between }
+  }
+
+  none
+}
+
+// A new tee has landed on an older one that its author hadn't seen. It may be on any of the pieces
+// that meet there, and so on either side of a valve at the end of one, or of one that's yet to
+// come.
+fn dispute_valves_beside(edit diagram: Diagram, tee: SplitPipe) {
+  claim diagram.keeps_pipes_of(old diagram)
+
+  var places = List<Stretch>()
+  var waiting = Stretch { pipe: tee.pipe, start: tee.at, end: tee.at }.pieces(diagram)
+  while waiting.pop() is some(place) {
+    note_tee_for_later(edit diagram, place)
+    match lineage.kept_route(diagram, place.pipe) {
+      some(pipe) => waiting.append(Stretch { ..place, pipe }.pieces(diagram))
+      none => places.push(place)
+    }
+  }
+
+  for Stretch { pipe, start, end } in Area { stretches: places }.current(diagram).area.stretches {
+    if start == 0 {
+      _ = diagram.pipes.update(pipe, it => { it.tee_at_start = diagram.revision })
+    }
+
+    dispute_valves_at(edit diagram, pipe, [start, end])
+  }
+}
+
+// A piece that has left the diagram may come back with its valves, and so may any that has had that
+// end since.
+fn note_tee_for_later(edit diagram: Diagram, place: Stretch) {
+  piece = (diagram.former_pipes.get(place.pipe) else return).route
+  if 0 < place.start < piece.length { return }
+  for name in lineage.family(diagram, place.pipe) {
+    route = (diagram.former_pipes.get(name) else continue).route
+    if place.start == 0 and route.from == piece.from {
+      _ = diagram.former_pipes.update(name, it => { it.tee_at_start = diagram.revision })
+      dispute_valves_at(edit diagram, name, [0])
+    }
+
+    if place.end == piece.length and route.to == piece.to {
+      dispute_valves_at(edit diagram, name, [route.length])
+    }
+  }
+}
+
+fn dispute_valves_at(edit diagram: Diagram, pipe: Str, points: [Meters]) {
+  for (name, valve) in diagram.valves_on(pipe) {
+    if points.has(valve.at) { diagram.dispute_valve(name, :at_a_tee) }
+  }
+}
