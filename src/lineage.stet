@@ -15,7 +15,14 @@ pub data Spot {
   at: Meters,
   is_at_tee: Bool = false,
   estimate: Estimate? = none,  // From the first reroute that moved it.
-  past: List<Text> = [],       // The piece that starts at each tee that it met before that.
+  forks: Forks = Forks {},
+}
+
+// What a point's way went by, up to any estimate. With these, `meeting_at` needn't follow the
+// pipe's splits again, which would double the cost of a tee.
+pub data Forks {
+  past_tees: List<Text> = [],  // The piece that starts at each tee that was right at the point.
+  rejected: List<Point> = [],  // Where it was on each pipe whose reroute is rejected.
 }
 
 // Why a valve that's put there has to be disputed.
@@ -52,7 +59,7 @@ pub fn locate(diagram: Diagram, pipe: Str, at: Meters) -> Spot {
     }
   }
 
-  var spot = Spot { pipe, at }, past = List<Text>()
+  var spot = Spot { pipe, at }, forks = Forks {}
   spec var way = Way { points: [spot.point()] }
   while diagram.former_pipes.get(spot.pipe) is some(former) {
     invariant joins(way.points, Point { pipe, at }, spot.point()) and is_trail(diagram, way.points)
@@ -67,10 +74,11 @@ pub fn locate(diagram: Diagram, pipe: Str, at: Meters) -> Spot {
       :split(pieces) => {
         (piece, at_on_piece) = pieces.find(spot.at)
         is_at_tee = spot.is_at_tee or spot.at == pieces.at
-        if spot.at == pieces.at and spot.estimate is none { past.push(pieces.second) }
+        if spot.at == pieces.at and spot.estimate is none { forks.past_tees.push(pieces.second) }
         spot = Spot { ..spot, pipe: piece, at: at_on_piece, is_at_tee }
       }
       :rerouted(successor) => if kept_route(diagram, spot.pipe) is some(old_route) {
+        if spot.estimate is none { forks.rejected.push(Point { pipe: spot.pipe, at: spot.at }) }
         spot.pipe = old_route
       } else {
         if spot.estimate is none {
@@ -88,7 +96,37 @@ pub fn locate(diagram: Diagram, pipe: Str, at: Meters) -> Spot {
     spec way = Way { points: way.points + [spot.point()] }
   }
 
-  Spot { ..spot, past }
+  Spot { ..spot, forks }
+}
+
+// The pieces that meet at the point where something was measured. Any of them may have been removed
+// or rerouted since.
+pub data Meeting {
+  first: Point,      // Where the point is on the first of them.
+  past: List<Text>,  // The others, which start there.
+  // Where it is on each pipe that they stand for, as its reroute is rejected.
+  rejected: List<Point>,
+}
+
+pub fn meeting_at(diagram: Diagram, spot: Spot) -> Meeting {
+  first = spot.estimate?.measured else Point { pipe: spot.pipe, at: spot.at }
+  var meeting = Meeting { first, past: [], rejected: spot.forks.rejected }
+  var waiting = copy spot.forks.past_tees
+  while waiting.pop() is some(name) {
+    match diagram.former_pipes.get(name)?.fate {
+      some(:split(pieces)) => {
+        if pieces.at == 0 { waiting.push(pieces.second) }
+        waiting.push(pieces.first)
+      }
+      some(:rerouted(_)) if kept_route(diagram, name) is some(old_route) => {
+        meeting.rejected.push(Point { pipe: name, at: 0 })
+        waiting.push(old_route)
+      }
+      else => meeting.past.push(name)
+    }
+  }
+
+  meeting
 }
 
 // Returns the old route of a pipe whose reroute is rejected, and otherwise none.

@@ -8,7 +8,7 @@ import ./edits {
   AddNode, AddPipe, Edit, Effect, InsertValve, MarkupKind, Mistake, Outcome, Refused, ReroutePipe,
   SplitPipe,
 }
-import ./lineage { Spot }
+import ./lineage { Meeting, Spot }
 import ./trails { comes_from, has_no_heirs, is_same_point, may_be_at, Point }
 
 // What a markup's author knew. They had seen `base_revision`, and the diagram had reached `before`

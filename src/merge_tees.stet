@@ -43,7 +43,7 @@ fn draw_tee(edit diagram: Diagram, split: SplitPipe) -> (Outcome, Spot) {
   claim if succeeds { diagram.keeps_other_pipes_of(old diagram, result.1.pipe) }
 
   spot = find_spot(diagram, split.pipe, split.at)
-  past = pieces_past(diagram, spot)
+  meeting = lineage.meeting_at(diagram, spot)
 
   // A tee whose place is estimated may be on either side of any valve along the new route.
   new_route = spot.estimate.map(it => lineage.family(diagram, it.new_route, with_rejected: false))
@@ -56,17 +56,17 @@ fn draw_tee(edit diagram: Diagram, split: SplitPipe) -> (Outcome, Spot) {
   prove if spot.estimate is not none { diagram.has_disputed_pipe(spot.pipe) }
 
   sides = lineage.find_node(diagram, spot, split.node)
-  if joined_to_node(diagram, spot, sides, past) is some(between) {
-    report_tee_on(edit diagram, past, edit doubt)
+  if joined_to_node(diagram, spot, sides, meeting.past) is some(between) {
+    report_tee_on(edit diagram, meeting.past, edit doubt)
     for each in between + [spot.pipe] { note_report(edit diagram, each) }
     if doubt is none { return (Outcome { effect: :unchanged }, spot) }
     return (landed(split.pipe, spot, doubt), spot)
   }
 
-  if spot.is_at_tee { dispute_valves_beside(edit diagram, split) }
+  if spot.is_at_tee { dispute_valves_beside(edit diagram, meeting) }
   if not diagram.nodes.has(split.node) { diagram.nodes.insert(split.node, :junction) }
   pieces = diagram.split(spot.pipe, spot.at, split.node)
-  report_tee_on(edit diagram, past, edit doubt)
+  report_tee_on(edit diagram, meeting.past, edit doubt)
 
   // One tee that's measured twice leaves a loop between the two places.
   if sides.before is not none or sides.after is not none { doubt = :two_places }
@@ -79,25 +79,6 @@ fn draw_tee(edit diagram: Diagram, split: SplitPipe) -> (Outcome, Spot) {
   }
 
   (Outcome { ..landed(split.pipe, spot, doubt), pieces: [pieces.first, pieces.second] }, spot)
-}
-
-// A tee is drawn on the first of the pieces that meet at its point. These are the others, apart
-// from rejected routes.
-fn pieces_past(diagram: Diagram, spot: Spot) -> List<Text> {
-  var found = List<Text>(), waiting = copy spot.past
-  while waiting.pop() is some(name) {
-    match diagram.former_pipes.get(name)?.fate {
-      some(:split(pieces)) => {
-        if pieces.at == 0 { waiting.push(pieces.second) }
-        waiting.push(pieces.first)
-      }
-      some(:rerouted(_)) if lineage.kept_route(diagram, name) is some(old_route) =>
-        waiting.push(old_route)
-      else => found.push(name)
-    }
-  }
-
-  found
 }
 
 // Keeps the pieces, or brings them back, as if the tee had been drawn on each. If one comes back,
@@ -140,20 +121,14 @@ fn joined_to_node(diagram: Diagram, spot: Spot, sides: lineage.Sides, past: [Tex
 // A new tee has landed on an older one that its author hadn't seen. It may be on any of the pieces
 // that meet there, and so on either side of a valve at the end of one, or of one that's yet to
 // come.
-fn dispute_valves_beside(edit diagram: Diagram, tee: SplitPipe) {
+fn dispute_valves_beside(edit diagram: Diagram, meeting: Meeting) {
   claim diagram.keeps_pipes_of(old diagram)
 
-  var places = List<Stretch>()
-  var waiting = Stretch { pipe: tee.pipe, start: tee.at, end: tee.at }.pieces(diagram)
-  while waiting.pop() is some(place) {
-    note_tee_for_later(edit diagram, place)
-    match lineage.kept_route(diagram, place.pipe) {
-      some(pipe) => waiting.append(Stretch { ..place, pipe }.pieces(diagram))
-      none => places.push(place)
-    }
-  }
+  points = [meeting.first] + meeting.past.map(pipe => Point { pipe, at: 0 })
+  for point in points + meeting.rejected { dispute_former_valves_beside(edit diagram, point) }
 
-  for Stretch { pipe, start, end } in Area { stretches: places }.current(diagram).area.stretches {
+  stretches = points.map(it => Stretch { pipe: it.pipe, start: it.at, end: it.at })
+  for Stretch { pipe, start, end } in Area { stretches }.current(diagram).area.stretches {
     if start == 0 {
       _ = diagram.pipes.update(pipe, it => { it.tee_at_start = diagram.revision })
     }
@@ -162,19 +137,19 @@ fn dispute_valves_beside(edit diagram: Diagram, tee: SplitPipe) {
   }
 }
 
-// A piece that has left the diagram may come back with its valves, and so may any that has had that
-// end since.
-fn note_tee_for_later(edit diagram: Diagram, place: Stretch) {
-  piece = (diagram.former_pipes.get(place.pipe) else return).route
-  if 0 < place.start < piece.length { return }
-  for name in lineage.family(diagram, place.pipe) {
+// The same, for a piece that has left the diagram. It may come back with its valves, and so may any
+// that has had that end since.
+fn dispute_former_valves_beside(edit diagram: Diagram, point: Point) {
+  piece = (diagram.former_pipes.get(point.pipe) else return).route
+  if 0 < point.at < piece.length { return }
+  for name in lineage.family(diagram, point.pipe) {
     route = (diagram.former_pipes.get(name) else continue).route
-    if place.start == 0 and route.from == piece.from {
+    if point.at == 0 and route.from == piece.from {
       _ = diagram.former_pipes.update(name, it => { it.tee_at_start = diagram.revision })
       dispute_valves_at(edit diagram, name, [0])
     }
 
-    if place.end == piece.length and route.to == piece.to {
+    if point.at == piece.length and route.to == piece.to {
       dispute_valves_at(edit diagram, name, [route.length])
     }
   }
