@@ -3,7 +3,7 @@
 part merge_pipes, merge_tees, merge_valves
 
 import ./area { Area, Stretch }
-import ./diagram { Diagram, Meters, Name, Pipe, Place, Reason, Route, scale, Valve }
+import ./diagram { Diagram, Meters, Name, Pieces, Pipe, Place, Reason, Route, scale, Valve }
 import ./edits {
   AddNode, AddPipe, Edit, Effect, InsertValve, MarkupKind, Mistake, Outcome, Refused, ReroutePipe,
   SplitPipe,

@@ -44,32 +44,49 @@ fn draw_tee(edit diagram: Diagram, split: SplitPipe) -> (Outcome, Spot) {
 
   spot = find_spot(diagram, split.pipe, split.at)
   meeting = lineage.meeting_at(diagram, spot)
-
-  // A tee whose place is estimated may be on either side of any valve along the new route.
-  new_route = spot.estimate.map(it => lineage.family(diagram, it.new_route, with_rejected: false))
-  var doubt = restore_if_removed(edit diagram, spot.pipe)
-  if new_route is some(pipes) {
-    doubt = :estimated_place
-    dispute_all(edit diagram, pipes, :estimated_place)
-  }
-
+  place_doubt = restore_place(edit diagram, spot)
   prove if spot.estimate is not none { diagram.has_disputed_pipe(spot.pipe) }
 
   sides = lineage.find_node(diagram, spot, split.node)
-  if joined_to_node(diagram, spot, sides, meeting.past) is some(between) {
-    report_tee_on(edit diagram, meeting.past, edit doubt)
+  pieces: Pieces? = if joined_to_node(diagram, spot, sides, meeting.past) is some(between) {
     for each in between + [spot.pipe] { note_report(edit diagram, each) }
-    if doubt is none { return (Outcome { effect: :unchanged }, spot) }
-    return (landed(split.pipe, spot, doubt), spot)
+    none
+  } else {
+    cut_in(edit diagram, spot, meeting, split.node)
   }
 
-  if spot.is_at_tee { dispute_valves_beside(edit diagram, meeting) }
-  if not diagram.nodes.has(split.node) { diagram.nodes.insert(split.node, :junction) }
-  pieces = diagram.split(spot.pipe, spot.at, split.node)
-  report_tee_on(edit diagram, meeting.past, edit doubt)
+  past_doubt = report_tee_on(edit diagram, meeting.past)
+  loop_doubt = if pieces is some(new) { dispute_loops(edit diagram, sides, new) } else { none }
 
-  // One tee that's measured twice leaves a loop between the two places.
-  if sides.before is not none or sides.after is not none { doubt = :two_places }
+  // An outcome has only one reason, which is the first of these.
+  doubt = loop_doubt else place_doubt else past_doubt
+  if pieces is none and doubt is none { return (Outcome { effect: :unchanged }, spot) }
+  names: List<Text>? = pieces.map(it => [it.first, it.second])
+  (Outcome { ..landed(split.pipe, spot, doubt), pieces: names }, spot)
+}
+
+// Brings back the pipe that a tee is on, or all of the new route if its place there is estimated.
+// Returns why that's disputed, if it is.
+fn restore_place(edit diagram: Diagram, spot: Spot) -> Reason? {
+  estimate = spot.estimate else return restore_if_removed(edit diagram, spot.pipe)
+
+  // The tee may be on either side of any valve along the new route.
+  new_route = lineage.family(diagram, estimate.new_route, with_rejected: false)
+  _ = restore_if_removed(edit diagram, spot.pipe)
+  dispute_all(edit diagram, new_route, :estimated_place)
+  :estimated_place
+}
+
+// Splits the spot's pipe at the node.
+fn cut_in(edit diagram: Diagram, spot: Spot, meeting: Meeting, node: Str) -> Pieces {
+  if spot.is_at_tee { dispute_valves_beside(edit diagram, meeting) }
+  if not diagram.nodes.has(node) { diagram.nodes.insert(node, :junction) }
+  diagram.split(spot.pipe, spot.at, node)
+}
+
+// One tee that's measured twice leaves a loop between the two places. If there's one on either side
+// of the new pieces, this disputes it and returns why.
+fn dispute_loops(edit diagram: Diagram, sides: lineage.Sides, pieces: Pieces) -> Reason? {
   if sides.before is some(between) {
     dispute_present(edit diagram, between + [pieces.first], :two_places)
   }
@@ -78,28 +95,36 @@ fn draw_tee(edit diagram: Diagram, split: SplitPipe) -> (Outcome, Spot) {
     dispute_present(edit diagram, between + [pieces.second], :two_places)
   }
 
-  (Outcome { ..landed(split.pipe, spot, doubt), pieces: [pieces.first, pieces.second] }, spot)
+  if sides.before is none and sides.after is none { none } else { :two_places }
 }
 
-// Keeps the pieces, or brings them back, as if the tee had been drawn on each. If one comes back,
-// that gives the tee a doubt, unless it has one.
-fn report_tee_on(edit diagram: Diagram, pieces: [Text], edit doubt: Reason?) {
+// Keeps the pieces, or brings them back, as if the tee had been drawn on each. Returns why the
+// first that comes back is disputed.
+fn report_tee_on(edit diagram: Diagram, pieces: [Text]) -> Reason? {
   claim diagram.keeps_pipes_of(old diagram)
 
+  var first_doubt: Reason? = none
   for piece in pieces {
     // Each tee at one point reports all the pieces there, and writing a row costs more than this.
     if diagram.pipes.read(piece, pipe => pipe.reported) == diagram.revision { continue }
 
-    if diagram.former_pipes.get(piece)?.fate is some(:rerouted(_)) {
-      both_routes = lineage.family(diagram, piece, with_rejected: false)
-      dispute_all(edit diagram, both_routes, :estimated_place)
-      doubt = doubt else :estimated_place
-    } else {
-      reason = restore_if_removed(edit diagram, piece)
-      doubt = doubt else reason
-      note_report(edit diagram, piece)
-    }
+    doubt = report_tee_on_piece(edit diagram, piece)
+    first_doubt = first_doubt else doubt
   }
+
+  first_doubt
+}
+
+fn report_tee_on_piece(edit diagram: Diagram, piece: Str) -> Reason? {
+  if diagram.former_pipes.get(piece)?.fate is some(:rerouted(_)) {
+    both_routes = lineage.family(diagram, piece, with_rejected: false)
+    dispute_all(edit diagram, both_routes, :estimated_place)
+    return :estimated_place
+  }
+
+  doubt = restore_if_removed(edit diagram, piece)
+  note_report(edit diagram, piece)
+  doubt
 }
 
 // If the node is already at that spot, returns the pipes of no length that lead to it, which come
