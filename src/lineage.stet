@@ -217,11 +217,8 @@ pub fn find_node(diagram: Diagram, spot: Spot, node: Str) -> Sides {
   if spot.at == length and to == node { return Sides { after: [] } }
   if not diagram.is_on_line(node, line_of(piece)) { return Sides {} }
 
-  // An old route that came back before `restored_as` was kept can't be reached from its line.
-  var line = pieces_in_order(diagram, line_of(piece))
-  if not line.has(piece) { line = [piece] }
-
-  position = line.find(piece) else panic("the line has it")
+  line = pieces_in_order(diagram, line_of(piece))
+  position = line.find(piece) else panic("each pipe in the diagram is a piece of its line")
   routes = line.map(name => diagram.route_of(name) else panic("a pipe's name is kept for good"))
   first = routes[..position + 1].find_last_where(route => route.from == node)
   count = routes[position..].find_where(route => route.to == node)

@@ -394,13 +394,6 @@ test "a tee in two places is disputed on an old route, and across a piece that's
   expect pipes_of(diagram) == ["P~1 W-T 100.00", "P~6 X-T 100.00 two_places", "P~7 T-S 700.00"]
 }
 
-test "a tee is in two places on an old route that came back before those were recorded" {
-  var diagram = small_field()
-  _ = merge(edit diagram, 1, [reroute("P", "R", "W", "J", 5), sample.dispute_pipe("P")])
-  _ = diagram.former_pipes.update("P", it => { it.restored_as = none })
-  expect merge(edit diagram, 2, [split("P~1", 100, "W")])[0].reason == :two_places
-}
-
 test "one tee may join two different pipes" {
   var diagram = small_field()
   _ = merge(edit diagram, 1, [pipe("Q", "J", "S", 50), split("P", 100, "T")])
