@@ -1,6 +1,6 @@
 // Merges a markup's edits into the diagram. Where two reports conflict, the one that lets gas
 // through is kept, and what's in doubt is marked as disputed.
-part merge_pipes, merge_tees, merge_valves
+part merge_author, merge_pipes, merge_tags, merge_tees, merge_valves
 
 import ./area { Area, Stretch }
 import ./diagram { Diagram, Meters, Name, Pieces, Pipe, Place, Reason, Route, scale, Valve }
@@ -10,51 +10,6 @@ import ./edits {
 }
 import ./lineage { Meeting, Spot }
 import ./trails { comes_from, has_no_heirs, is_same_point, may_be_at, Point }
-
-// What a markup's author knew. They had seen `base_revision`, and the diagram had reached `before`
-// by the time that their markup arrived. `own_tags` are those that its retags have given so far.
-type Author { base_revision: Int, before: Diagram, is_settling: Bool, own_tags: Set<Text> = Set() }
-
-// Whether someone else has reported on this valve since the author's copy of the diagram.
-fn Author.missed_valve(self, name: Str) -> Bool {
-  @before.valves.get(name) is some(valve) and valve.reported > @base_revision
-}
-
-fn Author.missed_retag(self, name: Str) -> Bool {
-  @before.tags.retagged_in.get(name) is some(revision) and revision > @base_revision
-}
-
-// Whether a valve has been given this tag without the author knowing.
-fn Author.missed_tag(self, tag: Str) -> Bool {
-  @before.tags.given_in.get(tag) is some(revision)
-    and revision > @base_revision
-    and not @own_tags.has(tag)
-}
-
-// If the valve has left the diagram since the author's copy, returns where it was until then.
-fn Author.missed_removal(self, name: Str) -> Place? {
-  moves = @before.moved_from.all().under(name).after((name, @base_revision))
-  if moves.limit(1).values() is [place] { return place }
-  valve = try @before.valves.get(name)
-  if @before.valve(name) is none and valve.gone_since() > @base_revision {
-    valve.place()
-  } else {
-    none
-  }
-}
-
-fn Author.missed_pipe(self, name: Str) -> Bool {
-  @before.pipes.get(name) is some(pipe) and pipe.reported > @base_revision
-}
-
-fn Author.missed_valve_on(self, name: Str) -> Bool {
-  @before.pipes.get(name) is some(pipe) and pipe.valve_found > @base_revision
-}
-
-// Whether a tee that the author hadn't seen is at that point, though it's drawn on another piece.
-fn Author.missed_tee(self, pipe: Pipe, at: Meters) -> Bool {
-  at == 0 and pipe.tee_at_start > @base_revision
-}
 
 // Returns an outcome for each edit. If it fails, the diagram is half merged and must be dropped.
 pub fn merge(

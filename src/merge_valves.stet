@@ -61,6 +61,11 @@ fn insert_valve(edit diagram: Diagram, author: Author, new: InsertValve) -> Outc
   landed(new.pipe, spot, doubt else pipe_doubt)
 }
 
+// From now on, it's contested if someone who hasn't seen this revision removes the pipe.
+fn note_valve_found(edit diagram: Diagram, pipe: Str) {
+  _ = diagram.pipes.update(pipe, it => { it.valve_found = diagram.revision })
+}
+
 // Call this before inserting a valve that isn't in the diagram, which overwrites its removal.
 fn note_move(edit diagram: Diagram, author: Author, name: Str) {
   if author.is_settling { return forget_moves(edit diagram, name) }
@@ -71,50 +76,6 @@ fn note_move(edit diagram: Diagram, author: Author, name: Str) {
 
 fn forget_moves(edit diagram: Diagram, name: Str) {
   _ = diagram.moved_from.remove_range(:under(name))
-}
-
-// Whether the tag is news to the author, and its valve isn't anywhere that they may have measured.
-spec fn may_be_mistaken(diagram: Diagram, author: Author, new: InsertValve) -> Bool {
-  is_there = diagram.valves.row(diagram.tags.meant_by(new.name)) is some(valve)
-    and not valve.is_removed
-    and diagram.pipes.row(valve.pipe) is not none
-    and may_be_at(diagram, Point { pipe: new.pipe, at: new.at }, place_of_valve(valve))
-  author.before.tags.given_in.row(new.name) is some(given)
-    and given > author.base_revision
-    and not author.own_tags.has(new.name)
-    and not is_there
-}
-
-// The valves that the edit puts somewhere by a tag that its author didn't know they had, and so may
-// have meant for another. That leaves out any that's already in the diagram at that very place.
-fn mistaken_valves(diagram: Diagram, author: Author, change: Edit) -> List<Name> {
-  claim every new in change.placed_valves() {
-    if may_be_mistaken(diagram, author, new) { result.has(diagram.tags.id_of(new.name)) }
-  }
-
-  change.placed_valves().filter_map(new => {
-    if not author.missed_tag(new.name) { return none }
-    id = diagram.tags.id_of(new.name)
-    if is_valve_at(diagram, id, new.pipe, new.at) { none } else { id }
-  })
-}
-
-fn is_valve_at(diagram: Diagram, name: Str, pipe: Str, at: Meters) -> Bool {
-  valve = diagram.valve(name) else return false
-  spot = find_spot(diagram, pipe, at) catch _ { return false }  // A new route isn't drawn yet.
-  (valve.pipe, valve.at) == (spot.pipe, spot.at)
-}
-
-// Disputes each of those valves, unless the markup has already disputed it.
-fn dispute_mistaken(edit diagram: Diagram, names: [Name]) {
-  claim every name in names { diagram.valves.row(name)?.disputes.is_empty() == false }
-
-  for name in names {
-    valve = diagram.valves.get(name) else panic("a valve keeps its row")
-    if not valve.disputes.any(it => it.revision == diagram.revision) {
-      diagram.dispute_valve(name, :rival_tags)
-    }
-  }
 }
 
 // Moves a pipe's valves to its new route. If that leaves any of them in doubt, it returns a reason.
@@ -140,14 +101,6 @@ fn carry_valves(edit diagram: Diagram, author: Author, reroute: ReroutePipe) -> 
   }
 
   doubt
-}
-
-spec fn Author.has_missed_report_of(self, name: Str) -> Bool {
-  @before.valves.row(name) is some(latest) and latest.reported > @base_revision
-}
-
-spec fn Author.has_missed_retag_of(self, name: Str) -> Bool {
-  @before.tags.retagged_in.row(name) is some(latest) and latest > @base_revision
 }
 
 fn remove_valve(edit diagram: Diagram, author: Author, name: Str) -> Outcome {
@@ -209,115 +162,6 @@ fn confirm_valve(edit diagram: Diagram, name: Str) -> Outcome {
   diagram.valves.put(name, Valve { ..valve, disputes: [], reported: diagram.revision })
   forget_moves(edit diagram, name)
   Outcome { effect: :applied }
-}
-
-// Whether the valve was out of the diagram when the markup arrived, and had left since its author's
-// copy.
-spec fn Author.has_missed_removal_of(self, name: Str) -> Bool {
-  @before.valves.row(name) is some(valve)
-    and (valve.is_removed or @before.pipes.row(valve.pipe) is none)
-    and (valve.left_in else valve.reported) > @base_revision
-}
-
-// This reports that the valve is there, but not where. So it contests a removal, but no tee or
-// reroute.
-fn retag_valve(edit diagram: Diagram, author: Author, id: Name, tag: Name) -> Outcome {
-  require diagram.tags.id_of(id) == id
-
-  // It's refused just if there's no such valve, or a different one has had the tag.
-  claim succeeds
-    == ((old diagram).valves.row(id) is not none
-      and ((old diagram).tags.meant_by(tag) == id
-        or (old diagram).valves.row((old diagram).tags.meant_by(tag)) is none))
-
-  // The tag means the valve. It's the valve's present tag, unless it rivals a retag that its author
-  // hadn't seen, and then the valve is disputed.
-  claim if succeeds { diagram.tags.meant_by(tag) == id }
-  claim if succeeds {
-    present = (old diagram).tags.latest_of(id)
-    if author.has_missed_retag_of(id) and tag != present {
-      diagram.tags.latest_of(id) == present
-        and diagram.valves.row(id)?.disputes.is_empty() == false
-        and result.effect is :disputed
-    } else {
-      diagram.tags.latest_of(id) == tag
-    }
-  }
-
-  // No tag that a crew may be carrying comes to mean a different valve.
-  claim every known: Text {
-    meant = (old diagram).tags.meant_by(known)
-    if (old diagram).valves.row(meant) is not none { diagram.tags.meant_by(known) == meant }
-  }
-
-  claim every other: Text {
-    other == id or diagram.tags.latest.row(other) == (old diagram).tags.latest.row(other)
-  }
-
-  // Unless its outcome is `disputed`, nothing moves or comes back, and no dispute begins or ends.
-  claim identical(diagram.nodes, (old diagram).nodes)
-  claim if fails or result.effect is not :disputed {
-    identical(diagram.former_pipes, (old diagram).former_pipes)
-      and identical(diagram.valves, (old diagram).valves)
-      and every name: Text {
-        diagram.pipes.row(name).map(pipe => Pipe { ..pipe, valve_found: 0 })
-          == (old diagram).pipes.row(name).map(pipe => Pipe { ..pipe, valve_found: 0 })
-      }
-  }
-
-  // If it crosses a removal that has gone through, the valve comes back and counts as open.
-  claim if succeeds and author.has_missed_removal_of(id) and (old diagram).valve(id) is none {
-    diagram.valves.row(id) is some(now)
-      and not now.is_removed
-      and diagram.pipes.row(now.pipe) is not none
-      and (not now.disputes.is_empty() or diagram.has_disputed_pipe(now.pipe))
-  }
-
-  // It's there for a later edit to conflict with.
-  claim if succeeds { diagram.tags.retagged_in.row(id) == diagram.revision }
-  claim if succeeds and (old diagram).tags.meant_by(tag) != id {
-    diagram.tags.given_in.row(tag) == diagram.revision
-  }
-
-  claim if succeeds and diagram.valve(id) is some(now) {
-    diagram.pipes.row(now.pipe)?.valve_found == diagram.revision
-  }
-
-  if not diagram.valves.has(id) { fail Mistake.unknown_valve }
-  owner = diagram.tags.id_of(tag)
-  if owner != id and diagram.valves.has(owner) { fail Mistake.name_taken }
-
-  doubt = contest_removal(edit diagram, author, id)
-  if diagram.valve(id) is some(valve) { note_valve_found(edit diagram, valve.pipe) }
-  is_present_tag = diagram.tags.latest_of(id) == tag
-  if author.missed_retag(id) and not is_present_tag {
-    diagram.tags.note(id, tag, diagram.revision)
-    return dispute_valve(edit diagram, id, :rival_tags)
-  }
-
-  diagram.tags.give(id, tag, diagram.revision)
-  if doubt is not none { return Outcome { effect: :disputed, reason: doubt } }
-  Outcome { effect: if is_present_tag { :unchanged } else { :applied } }
-}
-
-// If the author missed a removal of the valve or its pipe, this brings back what was removed, and
-// returns why that's disputed. A valve that has since been put somewhere else is disputed there.
-fn contest_removal(edit diagram: Diagram, author: Author, name: Str) -> Reason? {
-  place = try author.missed_removal(name)
-  valve = diagram.valves.get(name) else panic("a valve keeps its row")
-  if valve.place() == place and not valve.is_removed and author.before.valve(name) is none {
-    _ = restore_if_removed(edit diagram, valve.pipe)  // It only went with its pipe.
-  } else {
-    bring_back(edit diagram, name, valve, :contested_removal)
-    _ = restore_if_removed(edit diagram, lineage.locate(diagram, place.pipe, place.at).pipe)
-  }
-
-  :contested_removal
-}
-
-// From now on, it's contested if someone who hasn't seen this revision removes the pipe.
-fn note_valve_found(edit diagram: Diagram, pipe: Str) {
-  _ = diagram.pipes.update(pipe, it => { it.valve_found = diagram.revision })
 }
 
 fn challenge_valve(edit diagram: Diagram, name: Str) -> Outcome {
