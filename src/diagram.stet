@@ -193,7 +193,7 @@ pub fn Diagram.is_disputed(self, valve: Valve) -> Bool {
     or @pipes.get(valve.pipe) is some(pipe) and not pipe.disputes.is_empty()
 }
 
-pub fn Diagram.dispute_valve(edit self, name: Str, reason: Reason) {
+pub fn Diagram.add_valve_dispute(edit self, name: Str, reason: Reason) {
   dispute = Dispute { reason, revision: @revision }
   _ = @valves.update(name, valve => add_dispute(edit valve.disputes, dispute))
 }
@@ -218,7 +218,7 @@ spec fn Diagram.keeps_pipe_of(self, before: Diagram, name: Str) -> Bool {
 }
 
 // A disputed pipe counts as present, so one that was removed comes back, with its valves.
-pub fn Diagram.dispute_pipe(edit self, name: Str, reason: Reason) {
+pub fn Diagram.add_pipe_dispute(edit self, name: Str, reason: Reason) {
   claim @has_disputed_pipe(name) and @keeps_pipes_of(old self)
 
   if @former_pipes.get(name) is some(former) {
@@ -334,7 +334,7 @@ pub fn Diagram.split(edit self, name: Str, at: Meters, node: Str) -> Pieces {
 
     (piece, at_on_piece) = pieces.find(valve.at)
     @valves.put(valve_name, Valve { ..valve, pipe: piece, at: at_on_piece })
-    if valve.at == at { @dispute_valve(valve_name, :at_a_tee) }
+    if valve.at == at { @add_valve_dispute(valve_name, :at_a_tee) }
   }
 
   pieces

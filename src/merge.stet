@@ -63,10 +63,10 @@ fn carry_out(edit diagram: Diagram, author: Author, change: Edit) -> Outcome {
     :split_pipe(split) => split_pipe(edit diagram, split)
     :reroute_pipe(reroute) => reroute_pipe(edit diagram, author, reroute)
     :remove_pipe(target) => remove_pipe(edit diagram, author, target.pipe)
-    :dispute_pipe(target) => challenge_pipe(edit diagram, target.pipe)
+    :dispute_pipe(target) => dispute_pipe(edit diagram, target.pipe)
     :insert_valve(new) => insert_valve(edit diagram, author, new)
     :remove_valve(target) => remove_valve(edit diagram, author, target.valve)
-    :dispute_valve(target) => challenge_valve(edit diagram, target.valve)
+    :dispute_valve(target) => dispute_valve(edit diagram, target.valve)
     :retag_valve(retag) => retag_valve(edit diagram, author, retag.valve, retag.name)
     :confirm_pipe(_) | :confirm_valve(_) if not author.is_settling => fail Mistake.needs_engineer
     :confirm_pipe(target) => confirm_pipe(edit diagram, target.pipe)
@@ -94,6 +94,8 @@ fn find_spot(diagram: Diagram, pipe: Str, at: Meters) -> Spot {
   if at > known_route(diagram, pipe).length { fail Mistake.off_the_pipe }
   lineage.locate(diagram, pipe, at)
 }
+
+fn disputed(reason: Reason) -> Outcome { Outcome { effect: :disputed, reason } }
 
 fn landed(named_pipe: Str, spot: Spot, doubt: Reason?) -> Outcome {
   effect: Effect = if doubt is not none {

@@ -18,7 +18,7 @@ fn report_again(edit diagram: Diagram, name: Str) -> Outcome {
       some(:split(_)) => {}
       some(:rerouted(_)) => {
         dispute_family(edit diagram, name, :rival_routes)
-        return Outcome { effect: :disputed, reason: :rival_routes }
+        return disputed(:rival_routes)
       }
       some(:removed) => outcome = Outcome {
         effect: :disputed,
@@ -63,16 +63,14 @@ fn reroute_pipe(edit diagram: Diagram, author: Author, reroute: ReroutePipe) -> 
       _ = diagram.pipes.update(reroute.name, it => { it.tee_at_start = tee_at_start })
     }
 
-    if carry_valves(edit diagram, author, reroute) is some(reason) {
-      outcome = Outcome { effect: :disputed, reason }
-    }
+    if carry_valves(edit diagram, author, reroute) is some(reason) { outcome = disputed(reason) }
 
     diagram.retire(reroute.pipe, :rerouted(reroute.name))
   } else {
     if not is_drawn { draw_pipe(edit diagram, reroute.name, route) }
     dispute_family(edit diagram, reroute.name, :rival_routes)
     dispute_family(edit diagram, reroute.pipe, :rival_routes)
-    outcome = Outcome { effect: :disputed, reason: :rival_routes }
+    outcome = disputed(:rival_routes)
   }
 
   // The list may have valves that are new, or that the diagram has somewhere else.
@@ -107,7 +105,7 @@ fn remove_pipe(edit diagram: Diagram, author: Author, name: Str) -> Outcome {
   remaining = lineage.family(diagram, name).filter(each => diagram.pipes.has(each))
   if remaining.is_empty() { return Outcome { effect: :unchanged } }
   dispute_present(edit diagram, remaining, :contested_removal)
-  Outcome { effect: :disputed, reason: :contested_removal }
+  disputed(:contested_removal)
 }
 
 // Whether the author's word is enough to remove or reroute the pipe.
@@ -129,10 +127,10 @@ fn confirm_pipe(edit diagram: Diagram, name: Str) -> Outcome {
   Outcome { effect: :applied }
 }
 
-fn challenge_pipe(edit diagram: Diagram, name: Str) -> Outcome {
+fn dispute_pipe(edit diagram: Diagram, name: Str) -> Outcome {
   _ = known_route(diagram, name)
   dispute_family(edit diagram, name, :challenged)
-  Outcome { effect: :disputed, reason: :challenged }
+  disputed(:challenged)
 }
 
 // Disputes those of the pipes that are in the diagram.
@@ -143,7 +141,7 @@ fn dispute_present(edit diagram: Diagram, names: [Text], reason: Reason) {
   }
 
   for name in names {
-    if diagram.pipes.has(name) { diagram.dispute_pipe(name, reason) }
+    if diagram.pipes.has(name) { diagram.add_pipe_dispute(name, reason) }
   }
 }
 
@@ -175,12 +173,12 @@ fn dispute_all(edit diagram: Diagram, family: [Text], reason: Reason) {
 
     former = diagram.former_pipes.get(each)
     match former?.fate {
-      none | some(:removed) => diagram.dispute_pipe(each, reason)
+      none | some(:removed) => diagram.add_pipe_dispute(each, reason)
       some(:split(_)) => {}
       // An old route that's already back is one of the family.
       some(:rerouted(_)) => if former?.restored_as is none {
         old_route = diagram.restore_old_route(each)
-        diagram.dispute_pipe(old_route, reason)
+        diagram.add_pipe_dispute(old_route, reason)
       }
     }
   }
@@ -190,6 +188,6 @@ fn dispute_all(edit diagram: Diagram, family: [Text], reason: Reason) {
 // brings it back, and returns why it's disputed.
 fn restore_if_removed(edit diagram: Diagram, pipe: Str) -> Reason? {
   if diagram.pipes.has(pipe) { return none }
-  diagram.dispute_pipe(pipe, :contested_removal)
+  diagram.add_pipe_dispute(pipe, :contested_removal)
   :contested_removal
 }

@@ -74,11 +74,12 @@ fn retag_valve(edit diagram: Diagram, author: Author, id: Name, tag: Name) -> Ou
   is_present_tag = diagram.tags.latest_of(id) == tag
   if author.missed_retag(id) and not is_present_tag {
     diagram.tags.note(id, tag, diagram.revision)
-    return dispute_valve(edit diagram, id, :rival_tags)
+    diagram.add_valve_dispute(id, :rival_tags)
+    return disputed(:rival_tags)
   }
 
   diagram.tags.give(id, tag, diagram.revision)
-  if doubt is not none { return Outcome { effect: :disputed, reason: doubt } }
+  if doubt is some(reason) { return disputed(reason) }
   Outcome { effect: if is_present_tag { :unchanged } else { :applied } }
 }
 
@@ -136,7 +137,7 @@ fn dispute_mistaken(edit diagram: Diagram, names: [Name]) {
   for name in names {
     valve = diagram.valves.get(name) else panic("a valve keeps its row")
     if not valve.disputes.any(it => it.revision == diagram.revision) {
-      diagram.dispute_valve(name, :rival_tags)
+      diagram.add_valve_dispute(name, :rival_tags)
     }
   }
 }

@@ -182,6 +182,6 @@ fn dispute_former_valves_beside(edit diagram: Diagram, point: Point) {
 
 fn dispute_valves_at(edit diagram: Diagram, pipe: Str, points: [Meters]) {
   for (name, valve) in diagram.valves_on(pipe) {
-    if points.has(valve.at) { diagram.dispute_valve(name, :at_a_tee) }
+    if points.has(valve.at) { diagram.add_valve_dispute(name, :at_a_tee) }
   }
 }

@@ -35,7 +35,8 @@ fn insert_valve(edit diagram: Diagram, author: Author, new: InsertValve) -> Outc
   if diagram.valve(new.name) is some(known) {
     diagram.valves.put(new.name, Valve { ..known, reported: diagram.revision })
     if (known.pipe, known.at) != (spot.pipe, spot.at) {
-      return dispute_valve(edit diagram, new.name, :two_places)
+      diagram.add_valve_dispute(new.name, :two_places)
+      return disputed(:two_places)
     }
 
     return if pipe_doubt is none {
@@ -57,7 +58,7 @@ fn insert_valve(edit diagram: Diagram, author: Author, new: InsertValve) -> Outc
     none
   }
 
-  if doubt is some(reason) { diagram.dispute_valve(new.name, reason) }
+  if doubt is some(reason) { diagram.add_valve_dispute(new.name, reason) }
   landed(new.pipe, spot, doubt else pipe_doubt)
 }
 
@@ -96,7 +97,7 @@ fn carry_valves(edit diagram: Diagram, author: Author, reroute: ReroutePipe) -> 
       continue
     }
 
-    diagram.dispute_valve(name, reason)
+    diagram.add_valve_dispute(name, reason)
     doubt = reason
   }
 
@@ -131,7 +132,8 @@ fn remove_valve(edit diagram: Diagram, author: Author, name: Str) -> Outcome {
   }
 
   if is_valve_contested(diagram, author, name, valve) {
-    return dispute_valve(edit diagram, name, :contested_removal)
+    diagram.add_valve_dispute(name, :contested_removal)
+    return disputed(:contested_removal)
   }
 
   diagram.valves.put(name, Valve { ..valve, is_removed: true, disputes: [] })
@@ -164,7 +166,7 @@ fn confirm_valve(edit diagram: Diagram, name: Str) -> Outcome {
   Outcome { effect: :applied }
 }
 
-fn challenge_valve(edit diagram: Diagram, name: Str) -> Outcome {
+fn dispute_valve(edit diagram: Diagram, name: Str) -> Outcome {
   // Whatever had become of the valve, it's in the diagram and disputed, for an engineer to settle.
   claim if (old diagram).valves.row(name) is not none {
     succeeds
@@ -176,7 +178,7 @@ fn challenge_valve(edit diagram: Diagram, name: Str) -> Outcome {
 
   valve = diagram.valves.get(name) else fail Mistake.unknown_valve
   bring_back(edit diagram, name, valve, :challenged)
-  Outcome { effect: :disputed, reason: :challenged }
+  disputed(:challenged)
 }
 
 // Disputes the valve. If it's been removed, it comes back, though it wasn't carried along as its
@@ -185,11 +187,6 @@ fn bring_back(edit diagram: Diagram, name: Str, valve: Valve, reason: Reason) {
   spot = lineage.locate(diagram, valve.pipe, valve.at)
   _ = restore_if_removed(edit diagram, spot.pipe)
   diagram.valves.put(name, Valve { ..valve, pipe: spot.pipe, at: spot.at, is_removed: false })
-  diagram.dispute_valve(name, reason)
-  if spot.doubt() is some(doubt) { diagram.dispute_valve(name, doubt) }
-}
-
-fn dispute_valve(edit diagram: Diagram, name: Str, reason: Reason) -> Outcome {
-  diagram.dispute_valve(name, reason)
-  Outcome { effect: :disputed, reason }
+  diagram.add_valve_dispute(name, reason)
+  if spot.doubt() is some(doubt) { diagram.add_valve_dispute(name, doubt) }
 }
