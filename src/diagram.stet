@@ -85,7 +85,7 @@ pub fn Valve.place(self) -> Place { Place { pipe: @pipe, at: @at } }
 pub data ValveIndexes { pipe: store.Index<Text> }
 
 pub ValveIndexes is store.Indexes<Text, Valve> {
-  fn add_keys(edit self, _name: Text, valve: Valve) {
+  fn add_keys(edit self, _id: Text, valve: Valve) {
     if not valve.is_removed { @pipe.add(valve.pipe) }
   }
 }
@@ -136,7 +136,7 @@ pub type Diagram {
   pub revision: Int = 0,  // Each markup adds one.
   pub nodes: store.Table<Text, NodeKind> = store.Table(),
   pub pipes: store.Table<Text, Pipe, store.InMemory, PipeIndexes> = store.Table(),
-  // A valve's name here is its id, which stays the same when it's retagged.
+  // A valve's key is its id, which stays the same when it's retagged.
   pub valves: store.Table<Text, Valve, store.InMemory, ValveIndexes> = store.Table(),
   pub tags: Tags = Tags(),
   // Where a valve was before it was removed and inserted again, by its id and the revision that
@@ -168,19 +168,19 @@ pub fn Diagram.pipe(self, name: Str) -> Pipe {
 }
 
 // Returns none unless the valve is in the diagram now.
-pub fn Diagram.valve(self, name: Str) -> Valve? {
-  valve = try @valves.get(name)
+pub fn Diagram.valve(self, id: Str) -> Valve? {
+  valve = try @valves.get(id)
   if valve.is_removed or not @pipes.has(valve.pipe) { none } else { valve }
 }
 
 pub fn Diagram.valves_on(self, pipe: Str) -> List<(Text, Valve)> {
-  claim every (name, valve) in result {
-    @valves.row(name) == valve and valve.pipe == pipe and not valve.is_removed
+  claim every (id, valve) in result {
+    @valves.row(id) == valve and valve.pipe == pipe and not valve.is_removed
   }
 
-  claim every name: Text {
-    if @valves.row(name) is some(valve) and valve.pipe == pipe and not valve.is_removed {
-      result.has((name, valve))
+  claim every id: Text {
+    if @valves.row(id) is some(valve) and valve.pipe == pipe and not valve.is_removed {
+      result.has((id, valve))
     }
   }
 
@@ -193,9 +193,9 @@ pub fn Diagram.is_disputed(self, valve: Valve) -> Bool {
     or @pipes.get(valve.pipe) is some(pipe) and not pipe.disputes.is_empty()
 }
 
-pub fn Diagram.add_valve_dispute(edit self, name: Str, reason: Reason) {
+pub fn Diagram.add_valve_dispute(edit self, id: Str, reason: Reason) {
   dispute = Dispute { reason, revision: @revision }
-  _ = @valves.update(name, valve => add_dispute(edit valve.disputes, dispute))
+  _ = @valves.update(id, valve => add_dispute(edit valve.disputes, dispute))
 }
 
 pub spec fn Diagram.has_disputed_pipe(self, name: Str) -> Bool {
@@ -303,11 +303,11 @@ pub fn Diagram.split(edit self, name: Str, at: Meters, node: Str) -> Pieces {
     and result.at == at
 
   // The pipe's valves are as far along it as they were, and no other valve changes.
-  claim every tag: Text {
-    if (old @valves).row(tag) is some(was) and was.pipe == name and not was.is_removed {
-      @valves.row(tag) is some(now) and is_carried(was, now, result)
+  claim every id: Text {
+    if (old @valves).row(id) is some(was) and was.pipe == name and not was.is_removed {
+      @valves.row(id) is some(now) and is_carried(was, now, result)
     } else {
-      @valves.row(tag) == (old @valves).row(tag)
+      @valves.row(id) == (old @valves).row(id)
     }
   }
 
@@ -327,14 +327,14 @@ pub fn Diagram.split(edit self, name: Str, at: Meters, node: Str) -> Pieces {
 
   @retire(name, :split(pieces))
   on_pipe = @valves_on(name)
-  for done, (valve_name, valve) in on_pipe {
+  for done, (id, valve) in on_pipe {
     invariant every i in 0..done {
       @valves.row(on_pipe[i].0) is some(now) and is_carried(on_pipe[i].1, now, pieces)
     }
 
     (piece, at_on_piece) = pieces.find(valve.at)
-    @valves.put(valve_name, Valve { ..valve, pipe: piece, at: at_on_piece })
-    if valve.at == at { @add_valve_dispute(valve_name, :at_a_tee) }
+    @valves.put(id, Valve { ..valve, pipe: piece, at: at_on_piece })
+    if valve.at == at { @add_valve_dispute(id, :at_a_tee) }
   }
 
   pieces

@@ -1,4 +1,5 @@
-// The edits that a markup is made of, and what can become of each.
+// The edits that a markup is made of, and what can become of each. An edit names a valve by
+// whichever tag its author used, and never by its id.
 import error
 import json { Json }
 import ./diagram { Meters, Name, NodeKind, Reason }
@@ -54,23 +55,6 @@ pub type Edit =
 
 pub Edit is Json { tag = :member("edit") }
 
-// The same edit, with each valve that it acts on named by its id.
-pub fn Edit.by_ids(self, tags: Tags) -> Edit {
-  match self {
-    :reroute_pipe(reroute) => :reroute_pipe(ReroutePipe {
-      ..reroute,
-      valves: reroute.valves.map(it => Measurement { ..it, name: tags.id_of(it.name) }),
-    })
-    :insert_valve(new) => :insert_valve(InsertValve { ..new, name: tags.id_of(new.name) })
-    :remove_valve(target) => :remove_valve(OnValve { valve: tags.id_of(target.valve) })
-    :dispute_valve(target) => :dispute_valve(OnValve { valve: tags.id_of(target.valve) })
-    :confirm_valve(target) => :confirm_valve(OnValve { valve: tags.id_of(target.valve) })
-    :retag_valve(retag) => :retag_valve(RetagValve { ..retag, valve: tags.id_of(retag.valve) })
-    :add_node(_) | :add_pipe(_) | :split_pipe(_) => self
-    :remove_pipe(_) | :dispute_pipe(_) | :confirm_pipe(_) => self
-  }
-}
-
 // The pipe that the edit acts on, unless it draws that pipe itself or names none.
 pub fn Edit.pipe(self) -> Str? {
   match self {
@@ -90,6 +74,13 @@ pub fn Edit.placed_valves(self) -> List<InsertValve> {
     :reroute_pipe(reroute) => reroute.listed_valves()
     else => []
   }
+}
+
+// Where an edit puts a valve, once its tag has been looked up.
+pub data Placement { id: Name, pipe: PipeName, at: Meters }
+
+pub fn InsertValve.by_id(self, tags: Tags) -> Placement {
+  Placement { id: tags.id_of(@name), pipe: @pipe, at: @at }
 }
 
 // A settlement is an engineer's markup of the latest revision. It can end disputes, and its

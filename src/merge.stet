@@ -5,8 +5,8 @@ part merge_author, merge_pipes, merge_tags, merge_tees, merge_valves
 import ./area { Area, Stretch }
 import ./diagram { Diagram, Meters, Name, Pieces, Pipe, Place, Reason, Route, scale, Valve }
 import ./edits {
-  AddNode, AddPipe, Edit, Effect, InsertValve, MarkupKind, Mistake, Outcome, Refused, ReroutePipe,
-  SplitPipe,
+  AddNode, AddPipe, Edit, Effect, InsertValve, MarkupKind, Mistake, Outcome, Placement, Refused,
+  ReroutePipe, SplitPipe,
 }
 import ./lineage { Meeting, Spot }
 import ./trails { comes_from, has_no_heirs, is_same_point, may_be_at, Point }
@@ -56,21 +56,24 @@ fn apply(edit diagram: Diagram, author: Author, change: Edit) -> Outcome {
   Outcome { ..outcome, effect: :disputed, reason: outcome.reason else :rival_tags }
 }
 
+// A valve's tag is looked up here, or in `reroute_pipe` if that lists it. From then on it has its
+// id.
 fn carry_out(edit diagram: Diagram, author: Author, change: Edit) -> Outcome {
-  match change.by_ids(diagram.tags) {
+  match change {
     :add_node(new) => add_node(edit diagram, author, new)
     :add_pipe(new) => add_pipe(edit diagram, new)
     :split_pipe(split) => split_pipe(edit diagram, split)
     :reroute_pipe(reroute) => reroute_pipe(edit diagram, author, reroute)
     :remove_pipe(target) => remove_pipe(edit diagram, author, target.pipe)
     :dispute_pipe(target) => dispute_pipe(edit diagram, target.pipe)
-    :insert_valve(new) => insert_valve(edit diagram, author, new)
-    :remove_valve(target) => remove_valve(edit diagram, author, target.valve)
-    :dispute_valve(target) => dispute_valve(edit diagram, target.valve)
-    :retag_valve(retag) => retag_valve(edit diagram, author, retag.valve, retag.name)
+    :insert_valve(new) => insert_valve(edit diagram, author, new.by_id(diagram.tags))
+    :remove_valve(target) => remove_valve(edit diagram, author, diagram.tags.id_of(target.valve))
+    :dispute_valve(target) => dispute_valve(edit diagram, diagram.tags.id_of(target.valve))
+    :retag_valve(retag) =>
+      retag_valve(edit diagram, author, diagram.tags.id_of(retag.valve), retag.name)
     :confirm_pipe(_) | :confirm_valve(_) if not author.is_settling => fail Mistake.needs_engineer
     :confirm_pipe(target) => confirm_pipe(edit diagram, target.pipe)
-    :confirm_valve(target) => confirm_valve(edit diagram, target.valve)
+    :confirm_valve(target) => confirm_valve(edit diagram, diagram.tags.id_of(target.valve))
   }
 }
 

@@ -20,24 +20,24 @@ fn Author.missed_tee(self, pipe: Pipe, at: Meters) -> Bool {
 }
 
 // Whether someone else has reported on this valve since the author's copy of the diagram.
-fn Author.missed_valve(self, name: Str) -> Bool {
-  @before.valves.get(name) is some(valve) and valve.reported > @base_revision
+fn Author.missed_valve(self, id: Str) -> Bool {
+  @before.valves.get(id) is some(valve) and valve.reported > @base_revision
 }
 
 // If the valve has left the diagram since the author's copy, returns where it was until then.
-fn Author.missed_removal(self, name: Str) -> Place? {
-  moves = @before.moved_from.all().under(name).after((name, @base_revision))
+fn Author.missed_removal(self, id: Str) -> Place? {
+  moves = @before.moved_from.all().under(id).after((id, @base_revision))
   if moves.limit(1).values() is [place] { return place }
-  valve = try @before.valves.get(name)
-  if @before.valve(name) is none and valve.gone_since() > @base_revision {
+  valve = try @before.valves.get(id)
+  if @before.valve(id) is none and valve.gone_since() > @base_revision {
     valve.place()
   } else {
     none
   }
 }
 
-fn Author.missed_retag(self, name: Str) -> Bool {
-  @before.tags.retagged_in.get(name) is some(revision) and revision > @base_revision
+fn Author.missed_retag(self, id: Str) -> Bool {
+  @before.tags.retagged_in.get(id) is some(revision) and revision > @base_revision
 }
 
 // Whether a valve has been given this tag without the author knowing.
@@ -49,18 +49,18 @@ fn Author.missed_tag(self, tag: Str) -> Bool {
 
 // The rest are for claims, and share no code with the questions above.
 
-spec fn Author.has_missed_report_of(self, name: Str) -> Bool {
-  @before.valves.row(name) is some(latest) and latest.reported > @base_revision
+spec fn Author.has_missed_report_of(self, id: Str) -> Bool {
+  @before.valves.row(id) is some(latest) and latest.reported > @base_revision
 }
 
 // Whether the valve was out of the diagram when the markup arrived, and had left since its author's
 // copy.
-spec fn Author.has_missed_removal_of(self, name: Str) -> Bool {
-  @before.valves.row(name) is some(valve)
+spec fn Author.has_missed_removal_of(self, id: Str) -> Bool {
+  @before.valves.row(id) is some(valve)
     and (valve.is_removed or @before.pipes.row(valve.pipe) is none)
     and (valve.left_in else valve.reported) > @base_revision
 }
 
-spec fn Author.has_missed_retag_of(self, name: Str) -> Bool {
-  @before.tags.retagged_in.row(name) is some(latest) and latest > @base_revision
+spec fn Author.has_missed_retag_of(self, id: Str) -> Bool {
+  @before.tags.retagged_in.row(id) is some(latest) and latest > @base_revision
 }

@@ -51,6 +51,7 @@ fn reroute_pipe(edit diagram: Diagram, author: Author, reroute: ReroutePipe) -> 
   if route.from != old_route.from and route.to != old_route.to { fail Mistake.no_shared_end }
   if reroute.valves.any(valve => valve.at > route.length) { fail Mistake.off_the_pipe }
 
+  listed = reroute.listed_valves().map(new => new.by_id(diagram.tags))
   is_drawn = reroute.name != reroute.pipe and diagram.route_of(reroute.name) == route
   fate = diagram.former_pipes.get(reroute.pipe)?.fate
   var outcome = Outcome { effect: :applied }
@@ -63,7 +64,9 @@ fn reroute_pipe(edit diagram: Diagram, author: Author, reroute: ReroutePipe) -> 
       _ = diagram.pipes.update(reroute.name, it => { it.tee_at_start = tee_at_start })
     }
 
-    if carry_valves(edit diagram, author, reroute) is some(reason) { outcome = disputed(reason) }
+    if carry_valves(edit diagram, author, reroute, listed) is some(reason) {
+      outcome = disputed(reason)
+    }
 
     diagram.retire(reroute.pipe, :rerouted(reroute.name))
   } else {
@@ -74,7 +77,7 @@ fn reroute_pipe(edit diagram: Diagram, author: Author, reroute: ReroutePipe) -> 
   }
 
   // The list may have valves that are new, or that the diagram has somewhere else.
-  for new in reroute.listed_valves() {
+  for new in listed {
     inserted = insert_valve(edit diagram, author, new)
     if inserted.effect is not :unchanged and outcome.effect is not :disputed {
       outcome = Outcome { effect: inserted.effect, reason: inserted.reason }
@@ -97,7 +100,7 @@ fn remove_pipe(edit diagram: Diagram, author: Author, name: Str) -> Outcome {
 
   _ = known_route(diagram, name)
   if is_uncontested(diagram, author, name) and not has_contested_valve(diagram, author, name) {
-    for (tag, _) in diagram.valves_on(name) { note_removal(edit diagram, tag, diagram.revision) }
+    for (id, _) in diagram.valves_on(name) { note_removal(edit diagram, id, diagram.revision) }
     diagram.retire(name, :removed)
     return Outcome { effect: :applied }
   }
@@ -116,8 +119,7 @@ fn is_uncontested(diagram: Diagram, author: Author, name: Str) -> Bool {
 
 fn has_contested_valve(diagram: Diagram, author: Author, pipe: Str) -> Bool {
   author.missed_valve_on(pipe)
-    or diagram.valves_on(pipe)
-      .any(((name, valve)) => is_valve_contested(diagram, author, name, valve))
+    or diagram.valves_on(pipe).any(((id, valve)) => is_valve_contested(diagram, author, id, valve))
 }
 
 fn confirm_pipe(edit diagram: Diagram, name: Str) -> Outcome {

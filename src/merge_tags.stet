@@ -85,13 +85,13 @@ fn retag_valve(edit diagram: Diagram, author: Author, id: Name, tag: Name) -> Ou
 
 // If the author missed a removal of the valve or its pipe, this brings back what was removed, and
 // returns why that's disputed. A valve that has since been put somewhere else is disputed there.
-fn contest_removal(edit diagram: Diagram, author: Author, name: Str) -> Reason? {
-  place = try author.missed_removal(name)
-  valve = diagram.valves.get(name) else panic("a valve keeps its row")
-  if valve.place() == place and not valve.is_removed and author.before.valve(name) is none {
+fn contest_removal(edit diagram: Diagram, author: Author, id: Str) -> Reason? {
+  place = try author.missed_removal(id)
+  valve = diagram.valves.get(id) else panic("a valve keeps its row")
+  if valve.place() == place and not valve.is_removed and author.before.valve(id) is none {
     _ = restore_if_removed(edit diagram, valve.pipe)  // It only went with its pipe.
   } else {
-    bring_back(edit diagram, name, valve, :contested_removal)
+    bring_back(edit diagram, id, valve, :contested_removal)
     _ = restore_if_removed(edit diagram, lineage.locate(diagram, place.pipe, place.at).pipe)
   }
 
@@ -110,8 +110,9 @@ spec fn may_be_mistaken(diagram: Diagram, author: Author, new: InsertValve) -> B
     and not is_there
 }
 
-// The valves that the edit puts somewhere by a tag that its author didn't know they had, and so may
-// have meant for another. That leaves out any that's already in the diagram at that very place.
+// The ids of the valves that the edit puts somewhere by a tag that its author didn't know they had,
+// and so may have meant for another. That leaves out any that's already in the diagram at that very
+// place.
 fn mistaken_valves(diagram: Diagram, author: Author, change: Edit) -> List<Name> {
   claim every new in change.placed_valves() {
     if may_be_mistaken(diagram, author, new) { result.has(diagram.tags.id_of(new.name)) }
@@ -119,25 +120,27 @@ fn mistaken_valves(diagram: Diagram, author: Author, change: Edit) -> List<Name>
 
   change.placed_valves().filter_map(new => {
     if not author.missed_tag(new.name) { return none }
-    id = diagram.tags.id_of(new.name)
-    if is_valve_at(diagram, id, new.pipe, new.at) { none } else { id }
+    placement = new.by_id(diagram.tags)
+    if is_already_there(diagram, placement) { none } else { placement.id }
   })
 }
 
-fn is_valve_at(diagram: Diagram, name: Str, pipe: Str, at: Meters) -> Bool {
-  valve = diagram.valve(name) else return false
-  spot = find_spot(diagram, pipe, at) catch _ { return false }  // A new route isn't drawn yet.
+fn is_already_there(diagram: Diagram, new: Placement) -> Bool {
+  valve = diagram.valve(new.id) else return false
+
+  // A new route isn't drawn yet.
+  spot = find_spot(diagram, new.pipe, new.at) catch _ { return false }
   (valve.pipe, valve.at) == (spot.pipe, spot.at)
 }
 
 // Disputes each of those valves, unless the markup has already disputed it.
-fn dispute_mistaken(edit diagram: Diagram, names: [Name]) {
-  claim every name in names { diagram.valves.row(name)?.disputes.is_empty() == false }
+fn dispute_mistaken(edit diagram: Diagram, ids: [Name]) {
+  claim every id in ids { diagram.valves.row(id)?.disputes.is_empty() == false }
 
-  for name in names {
-    valve = diagram.valves.get(name) else panic("a valve keeps its row")
+  for id in ids {
+    valve = diagram.valves.get(id) else panic("a valve keeps its row")
     if not valve.disputes.any(it => it.revision == diagram.revision) {
-      diagram.add_valve_dispute(name, :rival_tags)
+      diagram.add_valve_dispute(id, :rival_tags)
     }
   }
 }

@@ -181,7 +181,7 @@ fn dispute_former_valves_beside(edit diagram: Diagram, point: Point) {
 }
 
 fn dispute_valves_at(edit diagram: Diagram, pipe: Str, points: [Meters]) {
-  for (name, valve) in diagram.valves_on(pipe) {
-    if points.has(valve.at) { diagram.add_valve_dispute(name, :at_a_tee) }
+  for (id, valve) in diagram.valves_on(pipe) {
+    if points.has(valve.at) { diagram.add_valve_dispute(id, :at_a_tee) }
   }
 }
