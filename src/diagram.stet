@@ -65,13 +65,22 @@ pub data Pipe {
 }
 
 // A valve that's been removed keeps its row, so that a later report of it can be seen to conflict.
-// `reported` is the last revision in which someone said where it is, or that it's gone.
+// Three records say what an offline author may have missed:
+// - `reported` is the last revision in which someone said where it is, or that it's gone. An
+//   insertion or a removal conflicts with that.
+// - `left_in` is the revision that last took it out of the diagram, even with its pipe. A retag
+//   conflicts with that, and not with `reported`, which rises if someone else says that it's gone.
+// - `Diagram.moved_from` keeps that revision, and where the valve was, once an insertion has
+//   overwritten the row. So a retag conflicts with a move too.
+//
+// Say that V is removed in revision 3, removed again in 4, and inserted elsewhere in 5. After 4,
+// `reported` is 4 and `left_in` is 3. After 5, they're 5 and none, and `moved_from` has (V, 3).
 pub data Valve {
   pipe: Text,
   at: Meters,
   reported: Int,
   is_removed: Bool = false,
-  left_in: Int? = none,  // The last revision that took it out of the diagram, even with its pipe.
+  left_in: Int? = none,
   disputes: List<Dispute> = [],
 }
 
@@ -139,8 +148,8 @@ pub type Diagram {
   // A valve's key is its id, which stays the same when it's retagged.
   pub valves: store.Table<Text, Valve, store.InMemory, ValveIndexes> = store.Table(),
   pub tags: Tags = Tags(),
-  // Where a valve was before it was removed and inserted again, by its id and the revision that
-  // removed it. They're kept for a late retag to contest, until an engineer vouches for the valve.
+  // By a valve's id and the revision that removed it (see `Valve`). Its rows are kept until an
+  // engineer inserts or confirms the valve.
   pub moved_from: store.Table<(Text, Int), Place> = store.Table(),
   // These are kept for good, since an offline edit or a saved plan may still name one.
   pub former_pipes: store.Table<Text, FormerPipe, store.InMemory, FormerIndexes> = store.Table(),

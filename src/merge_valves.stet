@@ -1,4 +1,5 @@
 // The edits that insert, remove, dispute and confirm valves, and how a reroute carries them.
+// The comment on `Valve` explains what they record for later edits to conflict with.
 part of merge
 
 spec fn place_of_valve(valve: Valve) -> Point { Point { pipe: valve.pipe, at: valve.at } }
