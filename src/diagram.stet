@@ -94,7 +94,7 @@ pub fn Valve.place(self) -> Place { Place { pipe: @pipe, at: @at } }
 pub data ValveIndexes { pipe: store.Index<Text> }
 
 pub ValveIndexes is store.Indexes<Text, Valve> {
-  fn add_keys(edit self, _id: Text, valve: Valve) {
+  fn add_keys(edit self, _name: Text, valve: Valve) {
     if not valve.is_removed { @pipe.add(valve.pipe) }
   }
 }

@@ -68,6 +68,8 @@ fn draw_tee(edit diagram: Diagram, split: SplitPipe) -> (Outcome, Spot) {
 // Brings back the pipe that a tee is on, or all of the new route if its place there is estimated.
 // Returns why that's disputed, if it is.
 fn restore_place(edit diagram: Diagram, spot: Spot) -> Reason? {
+  claim diagram.keeps_pipes_of(old diagram)
+
   estimate = spot.estimate else return restore_if_removed(edit diagram, spot.pipe)
 
   // The tee may be on either side of any valve along the new route.
@@ -79,6 +81,8 @@ fn restore_place(edit diagram: Diagram, spot: Spot) -> Reason? {
 
 // Splits the spot's pipe at the node.
 fn cut_in(edit diagram: Diagram, spot: Spot, meeting: Meeting, node: Str) -> Pieces {
+  claim diagram.keeps_other_pipes_of(old diagram, spot.pipe)
+
   if spot.is_at_tee { dispute_valves_beside(edit diagram, meeting) }
   if not diagram.nodes.has(node) { diagram.nodes.insert(node, :junction) }
   diagram.split(spot.pipe, spot.at, node)
@@ -87,6 +91,8 @@ fn cut_in(edit diagram: Diagram, spot: Spot, meeting: Meeting, node: Str) -> Pie
 // One tee that's measured twice leaves a loop between the two places. If there's one on either side
 // of the new pieces, this disputes it and returns why.
 fn dispute_loops(edit diagram: Diagram, sides: lineage.Sides, pieces: Pieces) -> Reason? {
+  claim diagram.keeps_pipes_of(old diagram)
+
   if sides.before is some(between) {
     dispute_present(edit diagram, between + [pieces.first], :two_places)
   }
@@ -116,6 +122,8 @@ fn report_tee_on(edit diagram: Diagram, pieces: [Text]) -> Reason? {
 }
 
 fn report_tee_on_piece(edit diagram: Diagram, piece: Str) -> Reason? {
+  claim diagram.keeps_pipes_of(old diagram)
+
   if diagram.former_pipes.get(piece)?.fate is some(:rerouted(_)) {
     both_routes = lineage.family(diagram, piece, with_rejected: false)
     dispute_all(edit diagram, both_routes, :estimated_place)
