@@ -26,8 +26,17 @@ fn Author.missed_valve(self, id: Str) -> Bool {
 
 // If the valve has left the diagram since the author's copy, returns where it was until then.
 fn Author.missed_removal(self, id: Str) -> Place? {
+  claim if result is not none { @has_missed_move_of(id) or @has_missed_removal_of(id) }
+
   moves = @before.moved_from.all().under(id).after((id, @base_revision))
-  if moves.limit(1).values() is [place] { return place }
+  if moves.limit(1).to_list() is [(key, place)] {
+    prove @before.moved_from.row(key) is not none
+    prove key.0 == id
+    prove key.1 > @base_revision
+    prove @before.moved_from.row((id, key.1)) is not none
+    return place
+  }
+
   valve = try @before.valves.get(id)
   if @before.valve(id) is none and valve.gone_since() > @base_revision {
     valve.place()
@@ -59,6 +68,12 @@ spec fn Author.has_missed_removal_of(self, id: Str) -> Bool {
   @before.valves.row(id) is some(valve)
     and (valve.is_removed or @before.pipes.row(valve.pipe) is none)
     and (valve.left_in else valve.reported) > @base_revision
+}
+
+spec fn Author.has_missed_move_of(self, id: Str) -> Bool {
+  any revision: Int {
+    revision > @base_revision and @before.moved_from.row((id, revision)) is not none
+  }
 }
 
 spec fn Author.has_missed_retag_of(self, id: Str) -> Bool {

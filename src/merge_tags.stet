@@ -4,7 +4,7 @@ part of merge
 // This reports that the valve is there, but not where. So it contests a removal, but no tee or
 // reroute.
 fn retag_valve(edit diagram: Diagram, author: Author, id: Name, tag: Name) -> Outcome {
-  require diagram.tags.id_of(id) == id
+  require not diagram.tags.later.has(id)  // It's an id, and not a later tag.
 
   // It's refused just if there's no such valve, or a different one has had the tag.
   claim succeeds
@@ -34,6 +34,13 @@ fn retag_valve(edit diagram: Diagram, author: Author, id: Name, tag: Name) -> Ou
 
   claim every other: Text {
     other == id or diagram.tags.latest.row(other) == (old diagram).tags.latest.row(other)
+  }
+
+  // It's only disputed if its author missed a removal, a move or a retag of the valve.
+  claim if succeeds and result.effect is :disputed {
+    author.has_missed_removal_of(id)
+      or author.has_missed_move_of(id)
+      or author.has_missed_retag_of(id)
   }
 
   // Unless its outcome is `disputed`, nothing moves or comes back, and no dispute begins or ends.
