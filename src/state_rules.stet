@@ -124,39 +124,25 @@ fn keeps_tags(before: Diagram, after: Diagram) -> Bool {
 }
 
 // Whether every gas source is still one, and everything that was disputed is still there and still
-// disputed, if only as two pieces.
+// disputed.
 fn keeps_hazards(before: Diagram, after: Diagram) -> Bool {
-  sources_stay = after.nodes.all_changes(before.nodes, (_, was, now) => {
-    was?.is_source() != true or now?.is_source() == true
-  })
-
-  pipes_stay = after.pipes.all_changes(before.pipes, (name, was, _) => {
-    was?.disputes.is_empty() != false or is_wholly_disputed(after, name)
-  })
-
-  // Rival retags can dispute a valve that's already removed.
-  valves_stay = after.valves.all_changes(before.valves, (_, was, now) => {
-    was?.disputes.is_empty() != false
-      or now is some(valve)
-        and not valve.disputes.is_empty()
-        and (not valve.is_removed or was?.is_removed == true)
-  })
-
-  // A valve also leaves with its pipe, and is also in doubt through its pipe.
-  valves_keep_pipes = after.pipes.all_changes(before.pipes, (name, was, now) => {
-    was is none
-      or now is not none
-      or before.valves_on(name).all(((valve, _)) => stays_disputed(before, after, valve))
-  })
-
-  valves_keep_doubts =
-    after.valves.all_changes(before.valves, (name, _, _) => stays_disputed(before, after, name))
-  sources_stay and pipes_stay and valves_stay and valves_keep_pipes and valves_keep_doubts
+  keeps_sources(before, after)
+    and keeps_pipes_disputed(before, after)
+    and keeps_own_disputes(before, after)
+    and keeps_valves_open(before, after)
 }
 
-fn stays_disputed(before: Diagram, after: Diagram, name: Str) -> Bool {
-  was = before.valve(name) else return true
-  not before.is_disputed(was) or after.valve(name) is some(now) and after.is_disputed(now)
+fn keeps_sources(before: Diagram, after: Diagram) -> Bool {
+  after.nodes.all_changes(before.nodes, (_, was, now) => {
+    was?.is_source() != true or now?.is_source() == true
+  })
+}
+
+// A disputed pipe may be split, so long as its pieces are disputed.
+fn keeps_pipes_disputed(before: Diagram, after: Diagram) -> Bool {
+  after.pipes.all_changes(before.pipes, (name, was, _) => {
+    was?.disputes.is_empty() != false or is_wholly_disputed(after, name)
+  })
 }
 
 fn is_wholly_disputed(diagram: Diagram, pipe: Str) -> Bool {
@@ -164,4 +150,30 @@ fn is_wholly_disputed(diagram: Diagram, pipe: Str) -> Bool {
     diagram.pipes.get(name)?.disputes.is_empty() == false
       or diagram.former_pipes.get(name)?.fate is some(:split(_))
   })
+}
+
+// Whether each valve that had a dispute of its own still has one, and hasn't just been removed.
+// That goes for one that's out of the diagram too, which rival retags can dispute.
+fn keeps_own_disputes(before: Diagram, after: Diagram) -> Bool {
+  after.valves.all_changes(before.valves, (_, was, now) => {
+    was?.disputes.is_empty() != false
+      or now is some(valve)
+        and not valve.disputes.is_empty()
+        and (not valve.is_removed or was?.is_removed == true)
+  })
+}
+
+// Whether each valve in the diagram that counted as open, if only through its pipe, is still there
+// and still does. It could get out of that by a change to its own row, or by leaving with its pipe.
+fn keeps_valves_open(before: Diagram, after: Diagram) -> Bool {
+  after.valves.all_changes(before.valves, (id, _, _) => stays_open(before, after, id))
+    and after.pipes.all_changes(before.pipes, (name, was, now) => {
+      has_left = was is not none and now is none
+      not has_left or before.valves_on(name).all(((id, _)) => stays_open(before, after, id))
+    })
+}
+
+fn stays_open(before: Diagram, after: Diagram, id: Str) -> Bool {
+  was = before.valve(id) else return true
+  not before.is_disputed(was) or after.valve(id) is some(now) and after.is_disputed(now)
 }
