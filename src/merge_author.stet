@@ -27,6 +27,7 @@ fn Author.missed_valve(self, id: Str) -> Bool {
 // If the valve has left the diagram since the author's copy, returns where it was until then.
 fn Author.missed_removal(self, id: Str) -> Place? {
   claim if result is not none { @has_missed_move_of(id) or @has_missed_removal_of(id) }
+  claim if @has_missed_removal_of(id) { result is not none }
 
   moves = @before.moved_from.all().under(id).after((id, @base_revision))
   if moves.limit(1).to_list() is [(key, place)] {

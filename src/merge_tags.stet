@@ -1,6 +1,14 @@
 // The edit that retags a valve, and what comes of using a tag that someone else has given.
 part of merge
 
+// Whether the valve is in the diagram, and it or its pipe is disputed.
+spec fn is_present_and_open(diagram: Diagram, id: Str) -> Bool {
+  diagram.valves.row(id) is some(now)
+    and not now.is_removed
+    and diagram.pipes.row(now.pipe) is not none
+    and (not now.disputes.is_empty() or diagram.has_disputed_pipe(now.pipe))
+}
+
 // This reports that the valve is there, but not where. So it contests a removal, but no tee or
 // reroute.
 fn retag_valve(edit diagram: Diagram, author: Author, id: Name, tag: Name) -> Outcome {
@@ -56,10 +64,7 @@ fn retag_valve(edit diagram: Diagram, author: Author, id: Name, tag: Name) -> Ou
 
   // If it crosses a removal that has gone through, the valve comes back and counts as open.
   claim if succeeds and author.has_missed_removal_of(id) and (old diagram).valve(id) is none {
-    diagram.valves.row(id) is some(now)
-      and not now.is_removed
-      and diagram.pipes.row(now.pipe) is not none
-      and (not now.disputes.is_empty() or diagram.has_disputed_pipe(now.pipe))
+    is_present_and_open(diagram, id)
   }
 
   // It's there for a later edit to conflict with.
@@ -93,6 +98,10 @@ fn retag_valve(edit diagram: Diagram, author: Author, id: Name, tag: Name) -> Ou
 // If the author missed a removal of the valve or its pipe, this brings back what was removed, and
 // returns why that's disputed. A valve that has since been put somewhere else is disputed there.
 fn contest_removal(edit diagram: Diagram, author: Author, id: Str) -> Reason? {
+  claim if author.has_missed_removal_of(id) and (old diagram).valve(id) is none {
+    is_present_and_open(diagram, id)
+  }
+
   place = try author.missed_removal(id)
   valve = diagram.valves.get(id) else panic("a valve keeps its row")
   if valve.place() == place and not valve.is_removed and author.before.valve(id) is none {
