@@ -10,15 +10,26 @@ import ./sample {
   small_field, split, valve,
 }
 
-// Whether the rules let someone make this change to a field whose pipe and valve are disputed.
-fn is_allowed(role: Role, change: fn(edit State)) -> Bool {
-  var before = State { diagram: small_field() }
-  _ = merge.merge(edit before.diagram, 1, [
+// The rule that stops someone with that role from making the change, if one does.
+pub fn rule_against(role: Role, before: State, change: fn(edit State)) -> Text? {
+  var after = copy before, tx = saved_state.fake_tx("someone", Moment.epoch(), Int(role))
+  change(edit after)
+  saved_state.run_rules(before, after, edit tx)
+  tx.broken_rule.map(rule => "{rule}")
+}
+
+const only_engineers = "only an engineer ends a dispute or takes away a gas source"
+const over_quota = "A diagram can have at most 20,000 each of nodes, pipes and valves."
+
+// The small field, with one markup on record. Its pipe P and the valve V are disputed.
+fn disputed_state() -> State {
+  var state = State { diagram: small_field() }
+  _ = merge.merge(edit state.diagram, 1, [
     valve("V", "P", 5),
     dispute_valve("V"),
     dispute_pipe("P"),
   ])
-  before.markups.insert(1, Markup {
+  state.markups.insert(1, Markup {
     name: "survey",
     kind: :correction,
     author_id: "tom",
@@ -31,16 +42,12 @@ fn is_allowed(role: Role, change: fn(edit State)) -> Bool {
     invalidated_plans: [],
   })
 
-  var after = copy before, tx = saved_state.fake_tx("someone", Moment.epoch(), Int(role))
-  change(edit after)
-  saved_state.run_rules(before, after, edit tx)
-  tx.broken_rule is none
+  state
 }
 
-fn may_settle(role: Role, change: Edit) -> Bool {
-  is_allowed(role, state => {
-    _ = merge.merge(edit state.diagram, 2, [change], :settlement)
-  })
+// Merges the edits as a settlement, so that only the rules can stop them.
+fn settle(edit state: State, edits: [Edit]) {
+  _ = merge.merge(edit state.diagram, state.diagram.revision, edits, :settlement)
 }
 
 test "only an engineer ends a dispute or takes away a gas source" {
@@ -51,16 +58,22 @@ test "only an engineer ends a dispute or takes away a gas source" {
     remove_valve("V"),
     node("W", :junction),
   )
-  expect may_settle(:engineer, change) and not may_settle(:technician, change)
+
+  before = disputed_state()
+  expect rule_against(:engineer, before, state => settle(edit state, [change])) is none
+  expect rule_against(:technician, before, state => settle(edit state, [change])) == only_engineers
 }
 
 test "a technician may split a disputed pipe" {
-  expect may_settle(:technician, split("P", 100, "T"))
+  tee = split("P", 100, "T")
+  expect rule_against(:technician, disputed_state(), state => settle(edit state, [tee])) is none
 }
 
 test "nobody removes a node or a markup" {
-  expect not is_allowed(:admin, state => state.diagram.nodes.remove("J"))
-  expect not is_allowed(:admin, state => state.markups.remove(1))
+  expect rule_against(:admin, disputed_state(), state => state.diagram.nodes.remove("J"))
+    == "a node is never removed"
+  expect rule_against(:admin, disputed_state(), state => state.markups.remove(1))
+    == "a markup is never changed or removed"
 }
 
 // The small field, where P is split into P~1 and P~2, and P~2 has been rerouted and is back as P~3.
@@ -71,24 +84,18 @@ fn field_with_past() -> Diagram {
   diagram
 }
 
-// The rule that stops an admin from making this change to that field.
-fn rule_against(change: fn(edit Diagram), diagram: Diagram = field_with_past()) -> Text? {
-  before = State { diagram: copy diagram }
-  var after = copy before, tx = saved_state.fake_tx("someone", Moment.epoch(), Int(Role.admin))
-  change(edit after.diagram)
-  saved_state.run_rules(before, after, edit tx)
-  tx.broken_rule.map(rule => "{rule}")
-}
-
 test "nobody rewrites what became of a pipe" {
-  slip = each(0..6)
-  broken = rule_against(diagram => match slip {
-    0 => diagram.pipes.remove("R")
-    1 => diagram.former_pipes.remove("P")
-    2 => _ = diagram.pipes.update("R", it => { it.route.to = "S" })
-    3 => _ = diagram.former_pipes.update("P", it => { it.fate = :removed })
-    4 => _ = diagram.restore_old_route("P~2")
-    else => diagram.pipes.insert("P", Pipe { ..diagram.pipe("R"), route: whole_of_p })
+  (before, slip) = (State { diagram: field_with_past() }, each(0..6))
+  broken = rule_against(:admin, before, state => {
+    edit diagram = state.diagram
+    match slip {
+      0 => diagram.pipes.remove("R")
+      1 => diagram.former_pipes.remove("P")
+      2 => _ = diagram.pipes.update("R", it => { it.route.to = "S" })
+      3 => _ = diagram.former_pipes.update("P", it => { it.fate = :removed })
+      4 => _ = diagram.restore_old_route("P~2")
+      else => diagram.pipes.insert("P", Pipe { ..diagram.pipe("R"), route: whole_of_p })
+    }
   })
 
   expect broken == "a pipe's past is never rewritten"
@@ -97,18 +104,20 @@ test "nobody rewrites what became of a pipe" {
 const whole_of_p = Route { from: "W", to: "S", length: 1000 }
 
 test "nobody adds a piece that no pipe had, or loses length in a split" {
-  expect rule_against(diagram => diagram.pipes.insert("Q", diagram.pipe("R"))) is none
-  expect rule_against(diagram => diagram.pipes.insert("R~9", diagram.pipe("R")))
+  before = State { diagram: field_with_past() }
+  twin = before.diagram.pipe("R")
+  expect rule_against(:admin, before, state => state.diagram.pipes.insert("Q", twin)) is none
+  expect rule_against(:admin, before, state => state.diagram.pipes.insert("R~9", twin))
     == "only drawing a pipe adds length"
-  expect rule_against(diagram => {
-    pieces = diagram.split("R", 2, "S")
-    _ = diagram.pipes.update(pieces.second, it => { it.route.length = 2.99 })
+  expect rule_against(:admin, before, state => {
+    pieces = state.diagram.split("R", 2, "S")
+    _ = state.diagram.pipes.update(pieces.second, it => { it.route.length = 2.99 })
   }) == "only drawing a pipe adds length"
 }
 
 test "a technician can't lose a valve's dispute by way of its pipe" {
-  var before = small_field()
-  _ = merge.merge(edit before, 1, [
+  var before = State { diagram: small_field() }
+  _ = merge.merge(edit before.diagram, 1, [
     sample.pipe("Q", "S", "J", 8),
     valve("V", "P", 5),
     valve("X", "Q", 5),
@@ -116,17 +125,25 @@ test "a technician can't lose a valve's dispute by way of its pipe" {
     dispute_pipe("Q"),
   ])
 
-  var after = copy before
   edits: List<Edit> = each([remove_pipe("P")], [remove_valve("X"), valve("X", "P", 9)])
-  _ = merge.merge(edit after, 2, edits, :settlement)
-  expect not keeps_hazards(before, after)
+  expect rule_against(:technician, before, state => settle(edit state, edits)) == only_engineers
 }
 
 test "the diagram and the plans have quotas" {
-  expect is_allowed(:technician, state => add_wells(edit state, 19_997))
-  expect not is_allowed(:technician, state => add_wells(edit state, 19_998))
-  expect is_allowed(:engineer, state => add_plans(edit state, 1_000))
-  expect not is_allowed(:engineer, state => add_plans(edit state, 1_001))
+  before = disputed_state()
+  expect rule_against(:technician, before, state => add_wells(edit state, 19_997)) is none
+  expect rule_against(:technician, before, state => add_wells(edit state, 19_998)) == over_quota
+  expect rule_against(:engineer, before, state => add_plans(edit state, 1_000)) is none
+  expect rule_against(:engineer, before, state => add_plans(edit state, 1_001))
+    == "There can be at most 1,000 plans."
+}
+
+fn add_wells(edit state: State, count: Int) {
+  for n in 0..count { state.diagram.nodes.insert("W{n}", :well) }
+}
+
+fn add_plans(edit state: State, count: Int) {
+  for n in 0..count { state.plans.insert("{n}", plan_for(Area { nodes: ["S"] })) }
 }
 
 // The small field, with V and X on P. V has been retagged as A, and then as B.
@@ -138,14 +155,14 @@ fn retagged_field() -> Diagram {
 }
 
 test "nobody makes a tag mean another valve, or none" {
-  slip = each(0..6)
-  broken = rule_against(diagram: retagged_field(), change: diagram => match slip {
-    0 => diagram.tags.give("X", "A", 3)
-    1 => diagram.tags.give("V", "X", 3)
-    2 => diagram.tags.give("NEVER", "C", 3)
-    3 => diagram.tags = Diagram().tags
-    4 => diagram.valves.remove("V")
-    else => diagram.valves.insert("A", Valve { pipe: "P", at: 7, reported: 2 })
+  (before, slip) = (State { diagram: retagged_field() }, each(0..6))
+  broken = rule_against(:admin, before, state => match slip {
+    0 => state.diagram.tags.give("X", "A", 3)
+    1 => state.diagram.tags.give("V", "X", 3)
+    2 => state.diagram.tags.give("NEVER", "C", 3)
+    3 => state.diagram.tags = Diagram().tags
+    4 => state.diagram.valves.remove("V")
+    else => state.diagram.valves.insert("A", Valve { pipe: "P", at: 7, reported: 2 })
   })
 
   expect broken == "a tag always means the same valve"
@@ -172,28 +189,18 @@ test "rival tags leave a valve removed, and it's still disputed when a technicia
   expect not keeps_hazards(diagram, back)
 }
 
-const over_quota = "A diagram can have at most 20,000 each of nodes, pipes and valves."
-
 test "each old tag counts toward the quota on valves, but only once" {
-  var full = retagged_field()
-  for n in 4..20_000 { full.tags.give("X", "X{n}", 2) }
+  var full = State { diagram: retagged_field() }
+  for n in 4..20_000 { full.diagram.tags.give("X", "X{n}", 2) }
   for (change, is_over) in [
     (retag("X", "X4"), false),
     (retag("B", "V"), false),
     (retag("B", "C"), true),
     (valve("C", "P", 1), true),
   ] {
-    broken = rule_against(diagram => { _ = merge.merge(edit diagram, 2, [change]) }, full)
+    broken = rule_against(:admin, full, state => settle(edit state, [change]))
     expect broken == if is_over { over_quota } else { none }
   }
-}
-
-fn add_wells(edit state: State, count: Int) {
-  for n in 0..count { state.diagram.nodes.insert("W{n}", :well) }
-}
-
-fn add_plans(edit state: State, count: Int) {
-  for n in 0..count { state.plans.insert("{n}", plan_for(Area { nodes: ["S"] })) }
 }
 
 fn plan_for(area: Area) -> Plan {
@@ -211,16 +218,15 @@ test "nobody gives a plan a version that its name has had, or forgets one" {
   var before = State {}
   for name in ["kept", "deleted"] { before.plans.put(name, plan_for(Area {})) }
   before.remove_plan("deleted")
-  var after = copy before, tx = saved_state.fake_tx("someone", Moment.epoch(), Int(Role.admin))
-  match each(0..4) {
-    0 => after.plans.put("deleted", plan_for(Area {}))
-    1 => after.plans.put("kept", plan_for(Area { nodes: ["S"] }))
-    2 => after.plans.remove("kept")
-    else => after.deleted_plans.remove("deleted")
-  }
+  slip = each(0..4)
+  broken = rule_against(:admin, before, state => match slip {
+    0 => state.plans.put("deleted", plan_for(Area {}))
+    1 => state.plans.put("kept", plan_for(Area { nodes: ["S"] }))
+    2 => state.plans.remove("kept")
+    else => state.deleted_plans.remove("deleted")
+  })
 
-  saved_state.run_rules(before, after, edit tx)
-  expect tx.broken_rule.map(rule => "{rule}") == "a plan's name never has a version twice"
+  expect broken == "a plan's name never has a version twice"
 }
 
 test "an earlier release's blame is only cleared from the plans that are now valid" {
