@@ -2,6 +2,7 @@
 // would notice if a rule were weakened or removed.
 import ./area { Area, Stretch }
 import ./diagram { Distance, Meters, Name, Pipe, Valve }
+import ./edits { Mistake }
 import ./isolation
 import ./merge
 import ./roles { Role }
@@ -177,16 +178,16 @@ test "rival tags leave a valve removed, and it's still disputed when a technicia
     (3, retag("V", "E")),
     (6, remove_valve("V")),
   ] {
-    after = merged(diagram, base_revision, [change], :correction) else panic("it was refused")
-    expect keeps_hazards(diagram, after) and after.valve("V") is none
-    diagram = after
+    expect try_merge(edit diagram, base_revision, [change]) is :taken(_)
+    expect diagram.valve("V") is none
   }
 
-  var back = merged(diagram, 7, [valve("V", "P", 5)], :correction) else panic("it was refused")
-  expect keeps_hazards(diagram, back)
-    and sample.place_of(back, "C").starts_with("P 5.00 rival_tags")
-  _ = back.valves.update("V", it => { it.disputes = [] })
-  expect not keeps_hazards(diagram, back)
+  before = State { diagram: copy diagram }
+  expect try_merge(edit diagram, 7, [valve("V", "P", 5)]) is :taken(_)
+  expect sample.place_of(diagram, "C").starts_with("P 5.00 rival_tags")
+  _ = diagram.valves.update("V", it => { it.disputes = [] })
+  expect rule_against(:technician, before, state => { state.diagram = copy diagram })
+    == only_engineers
 }
 
 test "each old tag counts toward the quota on valves, but only once" {
@@ -305,16 +306,29 @@ fn shows_finding(diagram: Diagram, change: Edit) -> Bool {
   }
 }
 
-// Returns none if the markup is refused.
-fn merged(diagram: Diagram, base_revision: Int, edits: [Edit], kind: MarkupKind) -> Diagram? {
+type Answer = taken(List<Outcome>) | refused(Mistake)
+
+// Merges a markup as the server does, whole or not at all, and expects it to pass the write rules.
+fn try_merge(
+  edit diagram: Diagram,
+  base_revision: Int,
+  edits: [Edit],
+  kind: MarkupKind = :correction,
+) -> Answer {
   var after = copy diagram
-  _ = merge.merge(edit after, base_revision, edits, kind) catch refused {
-    // An edit that made sense to its author is never refused because of what others have done.
-    expect refused.mistake is :needs_engineer | :unknown_valve or kind is :settlement
-    return none
+  outcomes = merge.merge(edit after, base_revision, edits, kind) catch refused {
+    // An edit that made sense to its author is never refused because of what others have done,
+    // unless they've taken a tag that it gives.
+    expect refused.mistake is :needs_engineer | :unknown_valve
+      or refused.mistake is :name_taken and edits[refused.edit_index] is :retag_valve(_)
+      or kind is :settlement
+    return :refused(refused.mistake)
   }
 
-  after
+  role: Role = if kind is :settlement { :engineer } else { :technician }
+  before = State { diagram: replace(edit diagram, after) }
+  expect rule_against(role, before, state => { state.diagram = copy diagram }) is none
+  :taken(outcomes)
 }
 
 data Trip { wishes: [Wish; 2], revisions_behind: Pick, is_settlement: Bool }
@@ -333,10 +347,8 @@ fn revisions(trips: [Trip], take first: Diagram = small_field()) -> List<Diagram
       if trip.is_settlement { all.size - 1 } else { max(all.size - 1 - trip.revisions_behind, 0) }
     ]
     edits = [trip.wishes[0].as_edit(seen, 2 * number), trip.wishes[1].as_edit(seen, 2 * number + 1)]
-    after = merged(all[all.size - 1], seen.revision, edits, kind) else continue
-    if kind is :correction { expect keeps_hazards(all[all.size - 1], after) }
-    expect keeps_lineage(all[all.size - 1], after) and keeps_length(all[all.size - 1], after)
-    all.push(after)
+    var next = copy all[all.size - 1]
+    if try_merge(edit next, seen.revision, edits, kind) is :taken(_) { all.push(next) }
   }
 
   all
@@ -385,7 +397,7 @@ test "what one technician finds isn't lost to another's offline edit" (
   (finding, other) = (mine.as_edit(seen, 10_000), theirs.as_edit(seen, 10_001))
   var diagram = copy seen
   for change in each([finding, other], [other, finding]) {
-    diagram = merged(diagram, seen.revision, [change], :correction) else return
+    if try_merge(edit diagram, seen.revision, [change]) is :refused(_) { return }
   }
 
   expect shows_finding(diagram, finding)
@@ -395,9 +407,11 @@ test "two technicians may always report the same thing" (trips: List<Trip>, wish
   all = revisions(trips)
   seen = all[all.size - 1]
   finding = wish.as_edit(seen, 10_000)
-  once = merged(seen, seen.revision, [finding], :correction) else return
-  twice = merged(once, seen.revision, [finding], :correction) else panic("the repeat was refused")
-  expect twice.pipes.all().keys() == once.pipes.all().keys()
+  var diagram = copy seen
+  if try_merge(edit diagram, seen.revision, [finding]) is :refused(_) { return }
+  pipes = diagram.pipes.all().keys()
+  expect try_merge(edit diagram, seen.revision, [finding]) is :taken(_)
+  expect diagram.pipes.all().keys() == pipes
 }
 
 test "a pipe that someone has found something on isn't removed by anyone who hasn't seen that" (
@@ -410,15 +424,17 @@ test "a pipe that someone has found something on isn't removed by anyone who has
   finding = wish.as_edit(seen, 10_000)
   if finding is not :insert_valve(_) | :split_pipe(_) | :dispute_pipe(_) { return }
 
-  var diagram = merged(seen, seen.revision, [finding], :correction) else return
+  var diagram = copy seen
+  if try_merge(edit diagram, seen.revision, [finding]) is :refused(_) { return }
   for number, next in later {
     change = next.as_edit(diagram, 10_001 + number)
-    diagram = merged(diagram, diagram.revision, [change], :correction) else copy diagram
+    _ = try_merge(edit diagram, diagram.revision, [change])
   }
 
   removal = remove_pipe(finding.pipe() else panic("those edits name a pipe"))
-  after = merged(diagram, seen.revision, [removal], :correction) else panic("it was refused")
-  expect after.pipes.all().keys() == diagram.pipes.all().keys()
+  pipes = diagram.pipes.all().keys()
+  expect try_merge(edit diagram, seen.revision, [removal]) is :taken(_)
+  expect diagram.pipes.all().keys() == pipes
 }
 
 type Along = Int where 0 <= it < 10
@@ -431,7 +447,8 @@ test "a well that's teed in offline has an open path to everywhere that its tee 
   all = if has_past { revisions(trips, field_with_past()) } else { revisions(trips) }
   at = Distance.units(along * 10_000 + 4_321)  // No generated tee is at the same point.
   well = [split("P", at, "NEW"), node("NEW", :well)]
-  var diagram = merged(all[all.size - 1], 1, well, :correction) else panic("it was refused")
+  var diagram = copy all[all.size - 1]
+  expect try_merge(edit diagram, 1, well) is :taken(_)
   diagram.nodes.put("W", :junction)  // So any gas has to come from the new well.
 
   (network, closed) = (Network(diagram), diagram.valves.all().keys())
@@ -475,8 +492,9 @@ test "a tee is drawn where it was measured, whatever has become of its pipe" (
   seen = all[revision % all.size]
   name = seen.pipes.all().keys().get(pick % max(seen.pipes.size(), 1)) else return
   at = Distance.units(seen.pipe(name).route.length.units * along / 9)
-  after = merged(all[all.size - 1], seen.revision, [split(name, at, "NEW")], :correction)
-  expect after is some(diagram) and distance_to(diagram, name, "NEW") == at
+  var diagram = copy all[all.size - 1]
+  expect try_merge(edit diagram, seen.revision, [split(name, at, "NEW")]) is :taken(_)
+  expect distance_to(diagram, name, "NEW") == at
 }
 
 test "when a tee and a reroute of its pipe cross, all of both routes stays, disputed" (
@@ -495,8 +513,9 @@ test "when a tee and a reroute of its pipe cross, all of both routes stays, disp
   // A settlement has to be on the latest revision, so it can only come first.
   first_kind: MarkupKind = if is_settlement { :settlement } else { :correction }
   (first, second) = each((tee, reroute), (reroute, tee))
-  var diagram = merged(seen, seen.revision, [first], first_kind) else panic("it was refused")
-  diagram = merged(diagram, seen.revision, [second], :correction) else panic("it was refused")
+  var diagram = copy seen
+  expect try_merge(edit diagram, seen.revision, [first], first_kind) is :taken(_)
+  expect try_merge(edit diagram, seen.revision, [second]) is :taken(_)
   for piece in own_pieces(diagram, name) + own_pieces(diagram, "DETOUR") {
     expect diagram.pipes.get(piece)?.disputes.is_empty() == false
   }
@@ -527,7 +546,7 @@ test "a tee contests a removal or a reroute of each piece of its pipe that it to
 
   var diagram = copy seen
   for change in each([tee, other], [other, tee]) {
-    diagram = merged(diagram, seen.revision, [change], :correction) else panic("it was refused")
+    expect try_merge(edit diagram, seen.revision, [change]) is :taken(_)
   }
 
   for kept in own_pieces(diagram, piece)
@@ -583,7 +602,8 @@ test "nothing that's measured on another pipe gets onto a rejected route" (
 
     at = Distance.units(former.route.length.units * along / 9)
     for finding in [split(name, at, "NEW"), valve("NEW", name, at)] {
-      after = merged(before, before.revision, [finding], :correction) else panic("it was refused")
+      var after = copy before
+      expect try_merge(edit after, before.revision, [finding]) is :taken(_)
       expect not rejected.any(it => after.pipes.has(it))
     }
   }
@@ -596,12 +616,17 @@ test "a valve that has left the diagram isn't trusted on the word of anyone who 
 ) {
   all = revisions(trips)
   seen = all[all.size - 1]
-  without = merged(seen, seen.revision, [theirs.as_edit(seen, 10_000)], :correction) else return
+  var without = copy seen
+  if try_merge(edit without, seen.revision, [theirs.as_edit(seen, 10_000)]) is :refused(_) {
+    return
+  }
+
   for name in seen.valves.all().keys() {
     if seen.valve(name) is none or without.valve(name) is not none { continue }
     pipes = seen.pipes.all().keys()
     found_again = valve(name, pipes[pick % pipes.size], 0)
-    after = merged(without, seen.revision, [found_again], :correction) else panic("it was refused")
+    var after = copy without
+    expect try_merge(edit after, seen.revision, [found_again]) is :taken(_)
     expect after.valve(name) is some(found) and after.is_disputed(found)
   }
 }
@@ -619,7 +644,7 @@ test "the diagram stops growing, however often one edit is sent" (trips: List<Tr
   change = wish.as_edit(seen, 10_000)
   var diagram = copy seen, sizes = List<Int>()
   for _ in 0..15 {
-    diagram = merged(diagram, seen.revision, [change], :correction) else return
+    if try_merge(edit diagram, seen.revision, [change]) is :refused(_) { return }
     sizes.push(bulk(diagram))
   }
 
@@ -649,10 +674,7 @@ test "what's removed stays, disputed, if a retag crosses that, whatever else its
   markups.insert(each(0, markups.size), [retag(id, tag)])
   var diagram = copy seen
   for edits in markups {
-    after = merged(diagram, seen.revision, edits, :correction) else panic("it was refused")
-    expect keeps_hazards(diagram, after) and keeps_tags(diagram, after)
-    expect keeps_lineage(diagram, after) and keeps_length(diagram, after)
-    diagram = after
+    expect try_merge(edit diagram, seen.revision, edits) is :taken(_)
   }
 
   expect diagram.valve(id) is some(found) and diagram.is_disputed(found)
@@ -682,7 +704,8 @@ test "a retagged valve isn't trusted in the place of another that was given its 
   [clashing, apart] = ["A", "B"].filter_map(other => {
     tags: List<Name> = [other, other, "V0"]
     edits = List.filled_by(markup.size, i => markup[i].as_edit(seen, 10_000 + i, tags))
-    merged(retagged, seen.revision, edits, :correction)
+    var after = copy retagged
+    if try_merge(edit after, seen.revision, edits) is :taken(_) { after } else { none }
   }) else return
 
   // Confirming a pipe doesn't ask which valve is on it, so this needs a dispute of its own.
@@ -701,18 +724,18 @@ fn Retag.tag(self) -> Name { ["V0", "V1", "A", "B", "C", "Z"][@name % 6] }
 type Paint { tags: List<List<Name>>, retagged_in: List<Int> = [0, 0, 0] }
 
 // Returns what should come of the retag, which was made on `seen` and would be that revision.
-fn Paint.retag(edit self, number: Int, name: Name, seen: Int, revision: Int) -> Text {
+fn Paint.retag(edit self, number: Int, name: Name, seen: Int, revision: Int) -> Answer {
   if @tags.find_where(tags => tags.has(name)) is some(owner) and owner != number {
-    return "name_taken"
+    return :refused(:name_taken)
   }
 
   present = @tags[number][@tags[number].size - 1]
   previous = replace(edit @retagged_in[number], revision)
-  if name == present { return "unchanged" }
+  if name == present { return :taken([Outcome { effect: :unchanged }]) }
   @tags[number].push(name)
-  if previous <= seen { return "applied" }
+  if previous <= seen { return :taken([Outcome { effect: :applied }]) }
   @tags[number].push(present)
-  "disputed rival_tags"
+  :taken([Outcome { effect: :disputed, reason: :rival_tags }])
 }
 
 fn Paint.expect_in(self, diagram: Diagram) {
@@ -732,17 +755,6 @@ fn painted_field() -> (Diagram, Paint) {
 
 fn Paint.any_tags(self, pick: Pick) -> List<Name> { @tags.map(tags => tags[pick % tags.size]) }
 
-// Returns the outcomes, or else the mistake that the markup is refused for.
-fn try_merge(edit diagram: Diagram, base_revision: Int, edits: [Edit], kind: MarkupKind) -> Text {
-  var after = copy diagram
-  outcomes = merge.merge(edit after, base_revision, edits, kind) catch refused {
-    return "{refused.mistake}"
-  }
-
-  diagram = after
-  outcomes.map(it => "{it.effect}" + (it.reason.map(reason => " {reason}") else "")).join(", ")
-}
-
 test "a valve's tag only changes on the word of someone who had seen its last retag" (
   changes: List<(Retag, Pick)>,
 ) {
@@ -752,9 +764,9 @@ test "a valve's tag only changes on the word of someone who had seen its last re
     (number, seen) = (change.valve % 3, max(diagram.revision - change.revisions_behind, 2))
     renaming = retag(paint.any_tags(pick)[number], change.tag())
     expected = paint.retag(number, change.tag(), seen, diagram.revision + 1)
-    expect try_merge(edit diagram, seen, [renaming], :correction) == expected
+    expect try_merge(edit diagram, seen, [renaming]) == expected
     paint.expect_in(diagram)
-    if expected == "disputed rival_tags" { in_doubt.add(number) }
+    if expected is :taken([outcome]) and outcome.effect is :disputed { in_doubt.add(number) }
     for each, id in first_tags {
       expect sample.place_of(diagram, id).ends_with("rival_tags") == in_doubt.has(each)
     }
@@ -782,7 +794,7 @@ test "a history with retags that conflict with nothing goes just as one without"
     last_rival = max(last_removal, paint.retagged_in[chosen])
     stale = max(retagged.revision - change.revisions_behind, last_rival)
     expected = paint.retag(chosen, change.tag(), stale, retagged.revision + 1)
-    expect try_merge(edit retagged, stale, [renaming], :correction) == expected
+    expect try_merge(edit retagged, stale, [renaming]) == expected
     plain.revision = retagged.revision
 
     kind: MarkupKind = if trip.is_settlement { :settlement } else { :correction }
