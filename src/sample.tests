@@ -1,10 +1,12 @@
-// Short ways to write edits, for the other tests.
+// Short ways to write edits, and a few fields to start from, for the other tests.
+import ./area { Area }
 import ./diagram { Diagram, Dispute, Meters, Name, NodeKind }
 import ./edits {
   AddNode, AddPipe, Edit, InsertValve, Length, Measurement, OnPipe, OnValve, PipeName, ReroutePipe,
   RetagValve, SplitPipe,
 }
 import ./merge
+import ./plans { Plan }
 
 pub fn node(name: Name, kind: NodeKind) -> Edit { :add_node(AddNode { name, kind }) }
 
@@ -52,6 +54,14 @@ pub fn small_field() -> Diagram {
   diagram
 }
 
+// The small field, where P is split into P~1 and P~2, and P~2 has been rerouted and is back as P~3.
+pub fn field_with_past() -> Diagram {
+  var diagram = small_field()
+  _ = merge.merge(edit diagram, 1, [split("P", 400, "T")])
+  _ = merge.merge(edit diagram, 2, [reroute("P~2", "R", "T", "J", 5), dispute_pipe("P~2")])
+  diagram
+}
+
 // Has a pipe rerouted and disputed, and an engineer keep just its old route. So on the ground,
 // nothing has changed. It leaves alone a pipe with valves or disputes, which that would end.
 pub fn reject_detour(edit diagram: Diagram, name: PipeName) {
@@ -62,6 +72,18 @@ pub fn reject_detour(edit diagram: Diagram, name: PipeName) {
   old_route = diagram.former_pipes.get(name)?.restored_as else panic("it didn't come back")
   settled = [remove_pipe(detour), confirm_pipe(old_route)]
   _ = merge.merge(edit diagram, diagram.revision, settled, :settlement)
+}
+
+// A plan that closes V0 and V1.
+pub fn plan_for(area: Area) -> Plan {
+  Plan {
+    version: 1,
+    description: "",
+    area,
+    valves: ["V0", "V1"],
+    author_name: "eve",
+    saved_at: Moment.epoch(),
+  }
 }
 
 // The pipes in the order of their names, with any disputes, as in "P W-S 1000.00".
