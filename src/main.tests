@@ -455,8 +455,9 @@ const dig_plan = `{"work_area":{"stretches":[{"pipe":"P1","start":500,"end":600}
 
 fn the_reroute() -> List<Edit> { [sample.reroute("P1", "R", "W1", "S2", 800, [("V1", 20)])] }
 
-fn the_tee() -> List<Edit> {
-  [split("P1", 400, "T"), node("W2", :well), pipe("P2", "W2", "T", 75)]
+// A second well, which is teed into P1 at 400.
+fn teed_well(tee: Name = "T") -> List<Edit> {
+  [split("P1", 400, tee), node("W2", :well), pipe("P3", "W2", tee, 75)]
 }
 
 fn settle(engineer: TestClient, edits: List<Edit>) {
@@ -485,7 +486,7 @@ fn shown_pipes(client: TestClient) -> List<Text> {
 const both_routes_with_tee: List<Text> = [
   "P1~4 W1-T 400.00 disputed",
   "P1~5 T-SEP 600.00 disputed",
-  "P2 W2-T 75.00",
+  "P3 W2-T 75.00",
   "R~1 W1-T 320.00 disputed",
   "R~2 T-S2 480.00 disputed",
 ]
@@ -495,14 +496,14 @@ test "a tee that arrives after a reroute brings the old route back, and is on bo
     (tom, eve) = separator_field()
     rerouted = eve.post(each("/markups", "/settlements"), markup("reroute", 1, the_reroute()))
     expect rerouted.status() == 201
-    receipt = send(tom, "tee", 1, the_tee())
+    receipt = send(tom, "tee", 1, teed_well())
     expect receipt.json_at("outcomes.0")
       == `{"effect":"disputed","reason":"estimated_place","pipe":"R","at":320.00,`
         + `"pieces":["R~1","R~2"]}`
     expect receipt.json_at("invalidated_plans") == `["sep"]`
     expect shown_pipes(tom) == both_routes_with_tee
 
-    expect send(hire("tia", "technician"), "tee", 1, the_tee()).status() == 201
+    expect send(hire("tia", "technician"), "tee", 1, teed_well()).status() == 201
     expect shown_pipes(tom) == both_routes_with_tee
   })
 }
@@ -511,7 +512,7 @@ test "an engineer who keeps the old route keeps the well that was teed into it" 
   with_server(() => {
     (tom, eve) = separator_field()
     _ = send(tom, "reroute", 1, the_reroute())
-    _ = send(tom, "tee", 1, the_tee())
+    _ = send(tom, "tee", 1, teed_well())
     settle(eve, [
       sample.remove_pipe("R~1"),
       sample.remove_pipe("R~2"),
@@ -529,10 +530,10 @@ test "an engineer who keeps the old route keeps the well that was teed into it" 
 test "a tee and a reroute that arrive together leave the separator's plan invalid" with scenarios {
   with_server(() => {
     (tom, eve) = separator_field()
-    (crew, trips) = ([tom, eve], [the_reroute(), the_tee()])
+    (crew, trips) = ([tom, eve], [the_reroute(), teed_well()])
     _ = simulate(only: [], () => tasks.map_index(2, i => send(crew[i], "trip", 1, trips[i])))
     expect eve.get("/plans/sep").text_at("review.status") == "invalid"
-    expect shown_pipes(tom).filter(it => not it.ends_with("disputed")) == ["P2 W2-T 75.00"]
+    expect shown_pipes(tom).filter(it => not it.ends_with("disputed")) == ["P3 W2-T 75.00"]
   })
 }
 
@@ -568,8 +569,8 @@ test "an offline valve or tee leaves a rejected reroute out" with scenarios {
     (tom, eve) = field_with_rejected_reroute()
     expect send(tom, "valve", 1, [valve("V2", "P1", 950)]).json_at("outcomes.0")
       == `{"effect":"relocated","pipe":"P1~1","at":950.00}`
-    expect send(tom, "tee", 1, the_tee()).text_at("outcomes.0.effect") == "relocated"
-    expect shown_pipes(tom) == ["P1~2 W1-T 400.00", "P1~3 T-SEP 600.00", "P2 W2-T 75.00"]
+    expect send(tom, "tee", 1, teed_well()).text_at("outcomes.0.effect") == "relocated"
+    expect shown_pipes(tom) == ["P1~2 W1-T 400.00", "P1~3 T-SEP 600.00", "P3 W2-T 75.00"]
     expect tom.get("/disputes").int_at("valves.size") == 0
     sep = eve.get("/plans/sep")
     expect sep.text_at("review.status") == "invalid"
@@ -797,16 +798,12 @@ test "a save that leaves out blocks doesn't undo one that races it" with scenari
   })
 }
 
-fn well_between() -> List<Edit> {
-  [split("P1", 400, "T"), node("W2", :well), pipe("P3", "W2", "T", 75)]
-}
-
 const path_from_w2 = `{"nodes":["W2","T","SEP"],"pipes":["P3","P1~2"],"valves":["V2"]}`
 
 test "a well between two valves only invalidates the plan that needs both" with scenarios {
   with_server(() => {
     (tom, eve) = sales_field()
-    expect send(tom, "well", 1, well_between()).json_at("invalidated_plans") == `["two"]`
+    expect send(tom, "well", 1, teed_well()).json_at("invalidated_plans") == `["two"]`
     (one, two) = (eve.get("/plans/one"), eve.get("/plans/two"))
     expect one.text_at("review.status") == "valid" and are_null(one, double_block_fields)
     expect two.text_at("review.status") == "invalid" and two.int_at("invalidated_by") == 2
@@ -825,7 +822,7 @@ test "a well between two valves only invalidates the plan that needs both" with 
 test "a plan that no list can doubly block is shown where a valve is needed" with scenarios {
   with_server(() => {
     (tom, eve) = sales_field()
-    _ = send(tom, "well", 1, well_between())
+    _ = send(tom, "well", 1, teed_well())
     _ = send(tom, "stuck", 2, [dispute_valve("V3")])
     weak = eve.get("/plans/two")
     expect are_null(weak, "replacement unstoppable_path")
@@ -845,7 +842,7 @@ test "a plan with a removed pipe is shown its weak path, but no replacement" wit
     _ = send(tom, "stub", 1, [node("J", :junction), pipe("P5", "SEP", "J", 5)])
     area = `{"nodes":["SEP"],"stretches":[{"pipe":"P5"}]}`
     _ = eve.put("/plans/stub", closing(usual_valves, "2", area: area))
-    _ = send(tom, "gone", 2, well_between() + [sample.remove_pipe("P5")])
+    _ = send(tom, "gone", 2, teed_well() + [sample.remove_pipe("P5")])
     plan = eve.get("/plans/stub")
     expect plan.json_at("review.weak_path") == path_from_w2
     expect are_null(plan, "replacement unstoppable_path undoubled_path")
@@ -934,20 +931,18 @@ fn shown_tags(client: TestClient, path: Str = "/diagram") -> List<Text> {
   shown.valves.map(it => ([it.name] + it.old_tags).join(" "))
 }
 
-// The sales field, where V2 has become HV-102 in revision 2.
-fn retagged_field() -> (TestClient, TestClient) {
-  (tom, eve) = sales_field()
-  edits = `[{"edit":"retag_valve","valve":"V2","name":"HV-102"}]`
-  receipt = tom.post("/markups", "\{\"name\":\"retag\",\"base_revision\":1,\"edits\":{edits}}")
-  expect receipt.json_at("edits") == edits
+// Retags V2 of the sales field as HV-102, in revision 2.
+fn send_the_retag(client: TestClient) {
+  receipt = send(client, "retag", 1, the_retag())
+  expect receipt.json_at("edits") == `[{"edit":"retag_valve","valve":"V2","name":"HV-102"}]`
   expect receipt.json_at("outcomes") == `[{"effect":"applied"}]`
   expect receipt.json_at("invalidated_plans") == "[]"
-  (tom, eve)
 }
 
 test "a retagged valve is shown under its new tag, but not in past receipts" with scenarios {
   with_server(() => {
-    (tom, _) = retagged_field()
+    (tom, _) = sales_field()
+    send_the_retag(tom)
     for _ in 0..2 {
       two = tom.get("/plans/two")
       expect two.text_at("review.status") == "valid" and two.int_at("version") == 1
@@ -968,7 +963,8 @@ test "a retagged valve is shown under its new tag, but not in past receipts" wit
 test "a receipt has the tags that its markup was sent with, and it can be sent again"
     with scenarios {
   with_server(() => {
-    (tom, _) = retagged_field()
+    (tom, _) = sales_field()
+    send_the_retag(tom)
     edits = [retag("HV-102", "HV-202")]
     receipt = send(tom, "again", 2, edits)
     expect receipt.text_at("edits.0.valve") == "HV-102"
@@ -1021,8 +1017,9 @@ test "of two valves that are given one tag at once, only one gets it" with scena
 
 test "a weak path, a replacement and an undoubled path have the latest tags" with scenarios {
   with_server(() => {
-    (tom, eve) = retagged_field()
-    expect send(tom, "well", 2, well_between()).json_at("invalidated_plans") == `["two"]`
+    (tom, eve) = sales_field()
+    send_the_retag(tom)
+    expect send(tom, "well", 2, teed_well()).json_at("invalidated_plans") == `["two"]`
     two = eve.get("/plans/two")
     expect two.json_at("review.weak_path.valves") == `["HV-102"]`
     expect two.json_at("review.replacement") == `["HV-102","V3","V4","V5"]`
@@ -1038,7 +1035,8 @@ test "a weak path, a replacement and an undoubled path have the latest tags" wit
 
 test "an old tag still means its valve in an edit" with scenarios {
   with_server(() => {
-    (tom, eve) = retagged_field()
+    (tom, eve) = sales_field()
+    send_the_retag(tom)
     again = send(tom, "found", 2, [valve("V2", "P1", 900)])
     expect again.text_at("outcomes.0.effect") == "unchanged" and shown_tags(tom).size == 5
 
@@ -1055,7 +1053,8 @@ test "an old tag still means its valve in an edit" with scenarios {
 
 test "a plan that's saved with two tags of one valve lists it once" with scenarios {
   with_server(() => {
-    (_, eve) = retagged_field()
+    (tom, eve) = sales_field()
+    send_the_retag(tom)
     plan = eve.put("/plans/new", closing(each("V2 V4 HV-102", "HV-102 V4 V2")))
     expect plan.text_at("review.status") == "valid" and plan.json_at("valves") == `["HV-102","V4"]`
 
@@ -1067,7 +1066,8 @@ test "a plan that's saved with two tags of one valve lists it once" with scenari
 
 test "a valve may go back to its old tag, which no other may have" with scenarios {
   with_server(() => {
-    (tom, eve) = retagged_field()
+    (tom, eve) = sales_field()
+    send_the_retag(tom)
     taken = send(tom, "taken", 2, [retag("V1", "V2")])
     expect taken.status() == 422 and taken.text_at("error") == "name_taken"
     expect send(tom, "back", 2, [retag("HV-102", "V2")]).text_at("outcomes.0.effect") == "applied"
@@ -1110,10 +1110,6 @@ fn field_with_three_plans() -> (TestClient, TestClient) {
   (tom, eve)
 }
 
-fn second_tee_with_well() -> List<Edit> {
-  [split("P1", 400, "T2"), node("W2", :well), pipe("P3", "W2", "T2", 75)]
-}
-
 test "a valve is disputed by an unseen tee that arrives while its piece is out" with scenarios {
   with_server(() => {
     (tom, eve) = field_with_three_plans()
@@ -1121,7 +1117,7 @@ test "a valve is disputed by an unseen tee that arrives while its piece is out" 
     _ = send(tom, "valve", 2, [valve("X", "P1~2", 0)])
     _ = eve.put("/plans/ex", closing("X V4"))
     _ = send(tom, "gone", 3, [sample.remove_pipe("P1~2")])
-    _ = send(tom, "well", 1, second_tee_with_well())
+    _ = send(tom, "well", 1, teed_well("T2"))
     _ = send(tom, "doubt", 5, [sample.dispute_pipe("P1~2")])
     disputed = json.decode<ShownDiagram>(eve.get("/disputes").body).pipes
     settle(eve, disputed.map(it => confirm_pipe(it.name)))
@@ -1160,7 +1156,7 @@ test "a second report of a tee contests the removal of the piece past it" with s
     (tom, _) = field_with_three_plans()
     tee: List<Edit> = [split("P1", 400, "T")]
     _ = send(tom, "tee", 1, tee)
-    again = each(copy tee, second_tee_with_well())
+    again = each(copy tee, teed_well("T2"))
     _ = send_in_each_order(tom, (1, again), (2, [sample.remove_pipe("P1~2")]))
     expect shown_pipes(tom).has("P1~2 T-SEP 600.00 disputed") and valid_plans(tom) == []
   })
@@ -1171,7 +1167,7 @@ test "a second report of a tee contests a reroute of the piece past it" with sce
     (tom, _) = field_with_three_plans()
     _ = send(tom, "tee", 1, [split("P1", 400, "T")])
     rerouted = sample.reroute("P1~2", "R1", "T", "J", 600, [("V2", 500), ("V3", 550)])
-    _ = send_in_each_order(tom, (1, second_tee_with_well()), (2, [node("J", :junction), rerouted]))
+    _ = send_in_each_order(tom, (1, teed_well("T2")), (2, [node("J", :junction), rerouted]))
     disputed = shown_pipes(tom).filter(it => it.ends_with("disputed"))
     expect disputed.map(it => Text(it.cut(' ').1 else ""))
       == ["T-SEP 600.00 disputed", "T-J 600.00 disputed"]

@@ -1,5 +1,7 @@
 import ./diagram { Distance }
-import ./sample { node, pipe, pipes_of, place_of, reroute, retag, small_field, split, valve }
+import ./sample {
+  node, pipe, pipes_of, place_of, reroute, retag, retagged_field, small_field, split, valve,
+}
 
 test "a technician can add a gas source, but not take one away" {
   var diagram = small_field()
@@ -646,14 +648,6 @@ test "a pipe keeps an end that one person finds and another reroutes away from" 
   var diagram = small_field()
   merge_in_each_order(edit diagram, split("P", 0, "W"), reroute("P", "R", "J", "S", 600))
   expect diagram.pipes.all().values().any(it => it.route.from == "W" and not it.disputes.is_empty())
-}
-
-// The small field, with V and X on P. In revision 3, V is retagged as A.
-fn retagged_field() -> Diagram {
-  var diagram = small_field()
-  _ = merge(edit diagram, 1, [valve("V", "P", 700), valve("X", "P", 5)])
-  _ = merge(edit diagram, 2, [retag("V", "A")])
-  diagram
 }
 
 test "a retag can be repeated or undone, by any of the valve's tags" {

@@ -62,6 +62,14 @@ pub fn field_with_past() -> Diagram {
   diagram
 }
 
+// The small field, with V and X on P. In revision 3, V is retagged as A.
+pub fn retagged_field() -> Diagram {
+  var diagram = small_field()
+  _ = merge.merge(edit diagram, 1, [valve("V", "P", 700), valve("X", "P", 5)])
+  _ = merge.merge(edit diagram, 2, [retag("V", "A")])
+  diagram
+}
+
 // Has a pipe rerouted and disputed, and an engineer keep just its old route. So on the ground,
 // nothing has changed. It leaves alone a pipe with valves or disputes, which that would end.
 pub fn reject_detour(edit diagram: Diagram, name: PipeName) {

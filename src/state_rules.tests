@@ -6,7 +6,7 @@ import ./histories { try_merge }
 import ./merge
 import ./sample {
   confirm_pipe, confirm_valve, dispute_pipe, dispute_valve, field_with_past, node, plan_for,
-  remove_pipe, remove_valve, retag, small_field, split, valve,
+  remove_pipe, remove_valve, retag, retagged_field, small_field, split, valve,
 }
 
 const only_engineers = "only an engineer ends a dispute or takes away a gas source"
@@ -129,23 +129,17 @@ fn add_plans(edit state: State, count: Int) {
   for n in 0..count { state.plans.insert("{n}", plan_for(Area { nodes: ["S"] })) }
 }
 
-// The small field, with V and X on P. V has been retagged as A, and then as B.
-fn retagged_field() -> Diagram {
-  var diagram = small_field()
-  edits = [valve("V", "P", 5), valve("X", "P", 9), retag("V", "A"), retag("V", "B")]
-  _ = merge.merge(edit diagram, 1, edits)
-  diagram
-}
-
 test "nobody makes a tag mean another valve, or none" {
-  (before, slip) = (State { diagram: retagged_field() }, each(0..6))
+  var before = State { diagram: retagged_field() }
+  settle(edit before, [retag("A", "B")])  // So A is neither V's first tag nor its latest.
+  slip = each(0..6)
   broken = rule_against(:admin, before, state => match slip {
-    0 => state.diagram.tags.give("X", "A", 3)
-    1 => state.diagram.tags.give("V", "X", 3)
-    2 => state.diagram.tags.give("NEVER", "C", 3)
+    0 => state.diagram.tags.give("X", "A", 5)
+    1 => state.diagram.tags.give("V", "X", 5)
+    2 => state.diagram.tags.give("NEVER", "C", 5)
     3 => state.diagram.tags = Diagram().tags
     4 => state.diagram.valves.remove("V")
-    else => state.diagram.valves.insert("A", Valve { pipe: "P", at: 7, reported: 2 })
+    else => state.diagram.valves.insert("A", Valve { pipe: "P", at: 7, reported: 5 })
   })
 
   expect broken == "a tag always means the same valve"
@@ -154,19 +148,19 @@ test "nobody makes a tag mean another valve, or none" {
 test "rival tags leave a valve removed, and it's still disputed when a technician puts it back" {
   var diagram = retagged_field()
   for (base_revision, change) in [
-    (2, each(remove_valve("V"), remove_pipe("P"))),
-    (3, retag("V", "C")),
-    (3, retag("V", "D")),
-    (3, retag("V", "E")),
-    (6, remove_valve("V")),
+    (3, each(remove_valve("V"), remove_pipe("P"))),
+    (4, retag("V", "C")),
+    (4, retag("V", "D")),
+    (4, retag("V", "E")),
+    (7, remove_valve("V")),
   ] {
     expect try_merge(edit diagram, base_revision, [change]) is :taken(_)
     expect diagram.valve("V") is none
   }
 
   before = State { diagram: copy diagram }
-  expect try_merge(edit diagram, 7, [valve("V", "P", 5)]) is :taken(_)
-  expect sample.place_of(diagram, "C").starts_with("P 5.00 rival_tags")
+  expect try_merge(edit diagram, 8, [valve("V", "P", 700)]) is :taken(_)
+  expect sample.place_of(diagram, "C").starts_with("P 700.00 rival_tags")
   _ = diagram.valves.update("V", it => { it.disputes = [] })
   expect rule_against(:technician, before, state => { state.diagram = copy diagram })
     == only_engineers
@@ -174,11 +168,11 @@ test "rival tags leave a valve removed, and it's still disputed when a technicia
 
 test "each old tag counts toward the quota on valves, but only once" {
   var full = State { diagram: retagged_field() }
-  for n in 4..20_000 { full.diagram.tags.give("X", "X{n}", 2) }
+  for n in 3..20_000 { full.diagram.tags.give("X", "X{n}", 3) }
   for (change, is_over) in [
     (retag("X", "X4"), false),
-    (retag("B", "V"), false),
-    (retag("B", "C"), true),
+    (retag("A", "V"), false),
+    (retag("A", "C"), true),
     (valve("C", "P", 1), true),
   ] {
     broken = rule_against(:admin, full, state => settle(edit state, [change]))
