@@ -214,13 +214,11 @@ test "of two offline splits that arrive together, neither's valve lands on the o
   })
 }
 
-const isolate_separator = `{"work_area":{"nodes":["S"]},"valves":["V"]}`
-
 // Tom draws the small field with the valve V, and Eve saves the plan "repair", which closes it.
 fn field_with_plan() -> (TestClient, TestClient) {
   (tom, eve) = (hire("tom", "technician"), hire("eve", "engineer"))
   expect send(tom, "survey", 0, first_edits() + [valve("V", "P", 10)]).status() == 201
-  expect eve.put("/plans/repair", isolate_separator).text_at("review.status") == "valid"
+  expect eve.put("/plans/repair", closing("V", at_s)).text_at("review.status") == "valid"
   (tom, eve)
 }
 
@@ -239,7 +237,7 @@ test "a plan is shown as invalid, with its open path, once a bypass is reported"
     // Once the bypass has a valve, there's a list to propose, and it makes the plan valid.
     _ = send(tom, "found", 2, [valve("X", "Q", 1)])
     expect eve.get("/plans/repair").json_at("review.replacement") == `["V","X"]`
-    revised = `{"replaces_version":1,"work_area":{"nodes":["S"]},"valves":["V","X"]}`
+    revised = closing("V X", at_s, replaces: 1)
     expect eve.put("/plans/repair", revised).text_at("review.status") == "valid"
   })
 }
@@ -248,9 +246,9 @@ test "a retried save isn't shown the status that it first got" with scenarios {
   with_server(() => {
     (tom, eve) = field_with_plan()
     keyed = eve.with_header("idempotency-key", "k")
-    expect keyed.put("/plans/paint", isolate_separator).text_at("review.status") == "valid"
+    expect keyed.put("/plans/paint", closing("V", at_s)).text_at("review.status") == "valid"
     _ = send(tom, "stuck", 1, [dispute_valve("V")])
-    retry = keyed.put("/plans/paint", isolate_separator)
+    retry = keyed.put("/plans/paint", closing("V", at_s))
     expect retry.text_at("review.status") == "invalid" and retry.int_at("version") == 1
     expect retry.json_at("review.unusable_valves") == `[{"name":"V","fault":"disputed"}]`
   })
@@ -259,7 +257,7 @@ test "a retried save isn't shown the status that it first got" with scenarios {
 test "a plan isn't valid just because its work area has left the diagram" with scenarios {
   with_server(() => {
     (tom, eve) = field_with_plan()
-    weld = `{"work_area":{"stretches":[{"pipe":"P","start":500}]},"valves":["V"]}`
+    weld = closing("V", `{"stretches":[{"pipe":"P","start":500}]}`)
     expect eve.put("/plans/weld", weld).text_at("review.status") == "valid"
     _ = send(tom, "gone", 1, [sample.remove_pipe("P")])
     plan = eve.get("/plans/weld")
@@ -271,13 +269,13 @@ test "a plan isn't valid just because its work area has left the diagram" with s
 test "a plan has to have a work area, and to name things that the diagram has had" with scenarios {
   with_server(() => {
     (_, eve) = field_with_plan()
-    expect eve.put("/plans/x", `{"work_area":{},"valves":[]}`).status() == 400
+    expect eve.put("/plans/x", closing("", `{}`)).status() == 400
     for (body, code) in [
-      (`{"work_area":{"nodes":["X"]},"valves":[]}`, "unknown_node"),
-      (`{"work_area":{"nodes":["S"]},"valves":["X"]}`, "unknown_valve"),
-      (`{"work_area":{"stretches":[{"pipe":"X"}]},"valves":[]}`, "unknown_pipe"),
-      (`{"work_area":{"stretches":[{"pipe":"P","end":1001}]},"valves":[]}`, "off_the_pipe"),
-      (`{"work_area":{"stretches":[{"pipe":"P","start":9,"end":8}]},"valves":[]}`, "off_the_pipe"),
+      (closing("", `{"nodes":["X"]}`), "unknown_node"),
+      (closing("X", at_s), "unknown_valve"),
+      (closing("", `{"stretches":[{"pipe":"X"}]}`), "unknown_pipe"),
+      (closing("", `{"stretches":[{"pipe":"P","end":1001}]}`), "off_the_pipe"),
+      (closing("", `{"stretches":[{"pipe":"P","start":9,"end":8}]}`), "off_the_pipe"),
     ] {
       expect eve.put("/plans/x", body).text_at("error") == code
     }
@@ -287,7 +285,7 @@ test "a plan has to have a work area, and to name things that the diagram has ha
 test "only an engineer saves or deletes a plan" with scenarios {
   with_server(() => {
     (tom, eve) = field_with_plan()
-    expect tom.put("/plans/mine", isolate_separator).status() == 403
+    expect tom.put("/plans/mine", closing("V", at_s)).status() == 403
     expect tom.delete("/plans/repair").status() == 403
     expect eve.delete("/plans/repair").status() == 204
     expect eve.delete("/plans/repair").status() == 404 and tom.get("/plans/repair").status() == 404
@@ -297,7 +295,7 @@ test "only an engineer saves or deletes a plan" with scenarios {
 test "when two engineers replace the same version of a plan, only one succeeds" with scenarios {
   with_server(() => {
     engineers = [field_with_plan().1, hire("ed", "engineer")]
-    body = `{"replaces_version":1,"work_area":{"nodes":["J"]},"valves":[]}`
+    body = closing("", `{"nodes":["J"]}`, replaces: 1)
     statuses = simulate(
       only: [],
       () => tasks.map_index(2, i => engineers[i].put("/plans/repair", body).status()),
@@ -309,8 +307,8 @@ test "when two engineers replace the same version of a plan, only one succeeds" 
 test "a plan names the markup that invalidated it, and that markup names the plan" with scenarios {
   with_server(() => {
     (tom, eve) = field_with_plan()
-    _ = eve.put("/plans/draft", `{"work_area":{"nodes":["S"]},"valves":[]}`)
-    _ = eve.put("/plans/spare", `{"work_area":{"nodes":["J"]},"valves":[]}`)
+    _ = eve.put("/plans/draft", closing("", at_s))
+    _ = eve.put("/plans/spare", closing("", `{"nodes":["J"]}`))
 
     // The tee is behind the valve, so it takes another well to reach the separator.
     expect send(tom, "tee", 1, [split("P", 500, "T")]).json_at("invalidated_plans") == "[]"
@@ -333,7 +331,7 @@ test "a plan that's saved while a bypass is reported ends up invalid" with scena
   with_server(() => {
     (tom, eve) = field_with_plan()
     replies = simulate(only: [], () => tasks.map_index(2, i => match i {
-      0 => eve.put("/plans/paint", isolate_separator)
+      0 => eve.put("/plans/paint", closing("V", at_s))
       else => send(tom, "bypass", 1, [pipe("Q", "W", "S", 5)])
     }))
 
@@ -394,10 +392,8 @@ fn set_up_crew(name: Str) -> Customer {
     expect engineer.post("/settlements", settlement).status() == 201
   }
 
-  _ = engineer.put("/plans/{name}", isolate_separator)
-  revised =
-    `{"replaces_version":1,"description":"x","work_area":{"nodes":["S"]},"valves":["V","X"],`
-      + `"blocks":2}`
+  _ = engineer.put("/plans/{name}", closing("V", at_s))
+  revised = closing("V X", at_s, blocks: 2, replaces: 1, description: "x")
   _ = engineer.put("/plans/{name}", revised)
   (_, root) = (hire("{name}_a", "engineer"), log_in("root"))
   members = root.get("/members")
@@ -431,9 +427,9 @@ test "a work area is saved by the pipes that it's on now, which can't be too man
       1,
       List.filled_by(200, n => split("P", Distance.units(50_000 + n), "T{n}")),
     )
-    weld = eve.put("/plans/weld", `{"work_area":{"stretches":[{"pipe":"P","end":9}]},"valves":[]}`)
+    weld = eve.put("/plans/weld", closing("", `{"stretches":[{"pipe":"P","end":9}]}`))
     expect weld.text_at("work_area.stretches.0.pipe") == "P~1"
-    whole = `{"work_area":{"stretches":[{"pipe":"P"}]},"valves":[]}`
+    whole = closing("", `{"stretches":[{"pipe":"P"}]}`)
     expect eve.put("/plans/all", whole).text_at("error") == "area_too_large"
     _ = send(tom, "gone", 2, [sample.remove_pipe("P~1")])
     expect eve.put("/plans/all", whole).text_at("error") == "not_present"
@@ -445,13 +441,10 @@ fn separator_field() -> (TestClient, TestClient) {
   (tom, eve) = (hire("tom", "technician"), hire("eve", "engineer"))
   nodes: List<Edit> = [node("W1", :well), node("SEP", :equipment), node("S2", :equipment)]
   _ = send(tom, "survey", 0, nodes + [pipe("P1", "W1", "SEP", 1000), valve("V1", "P1", 20)])
-  expect eve.put("/plans/sep", sep_plan).text_at("review.status") == "valid"
-  expect eve.put("/plans/dig", dig_plan).text_at("review.status") == "valid"
+  expect eve.put("/plans/sep", closing("V1")).text_at("review.status") == "valid"
+  expect eve.put("/plans/dig", closing("V1", at_dig)).text_at("review.status") == "valid"
   (tom, eve)
 }
-
-const sep_plan = `{"work_area":{"nodes":["SEP"]},"valves":["V1"]}`
-const dig_plan = `{"work_area":{"stretches":[{"pipe":"P1","start":500,"end":600}]},"valves":["V1"]}`
 
 fn the_reroute() -> List<Edit> { [sample.reroute("P1", "R", "W1", "S2", 800, [("V1", 20)])] }
 
@@ -560,7 +553,7 @@ test "a plan's stretch is on the old route alone once the reroute is rejected" w
     expect plan.text_at("review.status") == "valid" and plan.json_at("invalidated_by") == "null"
     expect plan.json_at("review.current_area.stretches") == "[{dig_on_old_route}]"
     expect plan.json_at("review.removed_pipes") == "[]"
-    expect eve.put("/plans/new", dig_plan).json_at("review") == plan.json_at("review")
+    expect eve.put("/plans/new", closing("V1", at_dig)).json_at("review") == plan.json_at("review")
   })
 }
 
@@ -600,9 +593,9 @@ test "a stretch that's saved after its pipe was rerouted is still measured on th
   with_server(() => {
     (tom, eve) = separator_field()
     _ = send(tom, "reroute", 1, the_reroute())
-    expect eve.put("/plans/during", dig_plan).json_at("work_area.stretches")
+    expect eve.put("/plans/during", closing("V1", at_dig)).json_at("work_area.stretches")
       == "[{dig_on_new_route}]"
-    _ = eve.put("/plans/on_r", `{"work_area":{"stretches":[{"pipe":"R"}]},"valves":["V1"]}`)
+    _ = eve.put("/plans/on_r", closing("V1", `{"stretches":[{"pipe":"R"}]}`))
     reject_reroute(tom, eve)
     expect eve.get("/plans/during").json_at("review.current_area.stretches")
       == "[{dig_on_old_route}]"
@@ -614,7 +607,8 @@ test "a stretch that's saved while a reroute is rejected is on it again if it co
     with scenarios {
   with_server(() => {
     (tom, eve) = field_with_rejected_reroute()
-    expect eve.put("/plans/new", dig_plan).json_at("work_area.stretches") == "[{dig_on_old_route}]"
+    expect eve.put("/plans/new", closing("V1", at_dig)).json_at("work_area.stretches")
+      == "[{dig_on_old_route}]"
     receipt = send(tom, "valve", 2, [valve("V3", "R", 100)])
     expect receipt.json_at("invalidated_plans") == `["dig","new"]`
   })
@@ -633,7 +627,7 @@ test "a stretch is reviewed the same, whenever its plan was saved" (turns: Turns
     for number, turn in turns {
       path: Text = "/plans/{number}"
       is_lost = eve.get("/plans/dig").int_at("review.removed_pipes.size") > 0
-      expect eve.put(path, dig_plan).status() == if is_lost { 422 } else { 200 }
+      expect eve.put(path, closing("V1", at_dig)).status() == if is_lost { 422 } else { 200 }
       if not is_lost { saved.push(path) }
 
       pipes = json.decode<ShownDiagram>(tom.get("/diagram").body).pipes
@@ -652,27 +646,22 @@ test "a stretch is reviewed the same, whenever its plan was saved" (turns: Turns
   })
 }
 
-fn sep_plan_replacing(version: Int, description: Str = "") -> Text {
-  `{"work_area":{"nodes":["SEP"]},"valves":["V1"],`
-    + "\"replaces_version\":{version},\"description\":\"{description}\"}"
-}
-
 test "a save of a deleted plan doesn't replace a new one of the same name" with scenarios {
   with_server(() => {
     (_, eve) = separator_field()
-    expect eve.put("/plans/sep", sep_plan_replacing(1)).int_at("version") == 2
+    expect eve.put("/plans/sep", closing("V1", replaces: 1)).int_at("version") == 2
     expect eve.delete("/plans/sep").status() == 204
     scenarios.kill()
     scenarios.start([])
 
-    new = eve.put("/plans/sep", sep_plan_replacing(0, "new"))
+    new = eve.put("/plans/sep", closing("V1", replaces: 0, description: "new"))
     for stale in [1, 2] {
-      reply = eve.put("/plans/sep", sep_plan_replacing(stale))
+      reply = eve.put("/plans/sep", closing("V1", replaces: stale))
       expect reply.status() == 409 and reply.text_at("error") == "stale_version"
     }
 
     expect new.int_at("version") == 3 and eve.get("/plans/sep").body == new.body
-    expect eve.put("/plans/sep", sep_plan_replacing(3)).int_at("version") == 4
+    expect eve.put("/plans/sep", closing("V1", replaces: 3)).int_at("version") == 4
   })
 }
 
@@ -688,7 +677,8 @@ test "a save only ever replaces the plan that its author read" (steps: PlanSteps
       match step {
         :create | :revise(_) => {
           read: Int? = if step is :revise(back) { max(versions.size - 1 - back, 0) } else { none }
-          reply = eve.put("/plans/sep", sep_plan_replacing(read.map(at => versions[at]) else 0))
+          version = read.map(at => versions[at]) else 0
+          reply = eve.put("/plans/sep", closing("V1", replaces: version))
           is_fresh = if is_there { read == versions.size - 1 } else { read is none }
           expect reply.status() == if is_fresh { 200 } else { 409 }
           if is_fresh { versions.push(reply.int_at("version")) }
@@ -709,11 +699,11 @@ test "a save that races a delete and a new plan never replaces that plan" with s
     (eve, ed) = (separator_field().1, hire("ed", "engineer"))
     statuses = simulate(only: [], () => tasks.map_index(2, i => {
       if i == 0 {
-        return eve.put("/plans/sep", sep_plan_replacing(1, "stale")).status()
+        return eve.put("/plans/sep", closing("V1", replaces: 1, description: "stale")).status()
       }
 
       _ = ed.delete("/plans/sep")
-      ed.put("/plans/sep", sep_plan_replacing(0, "new")).status()
+      ed.put("/plans/sep", closing("V1", replaces: 0, description: "new")).status()
     }))
 
     expect statuses[1] == 200 and eve.get("/plans/sep").text_at("description") == "new"
@@ -738,23 +728,30 @@ fn sales_field(valves_of_one: Str = usual_valves) -> (TestClient, TestClient) {
   ])
 
   expect eve.put("/plans/one", closing(valves_of_one)).text_at("review.status") == "valid"
-  expect eve.put("/plans/two", closing(usual_valves, "2")).text_at("review.status") == "valid"
+  expect eve.put("/plans/two", closing(usual_valves, blocks: 2)).text_at("review.status") == "valid"
   (tom, eve)
 }
 
 const usual_valves = "V1 V2 V4 V5"
 
-// The body of a save. `blocks` is JSON, and is left out if it's empty.
+// The body of a save, for a plan that closes those valves. A field that's none is left out.
 fn closing(
   valves: Str,
-  blocks: Str = "",
-  version: Int = 0,
-  area: Str = `{"nodes":["SEP"]}`,
+  area: Str = at_sep,
+  blocks: Int? = none,
+  replaces: Int? = none,
+  description: Str? = none,
 ) -> Text {
-  names = json.encode(valves.words().map(name => Text(name)))
-  asked = if blocks.is_empty() { "" } else { ",\"blocks\":{blocks}" }
-  "\{\"work_area\":{area},\"valves\":{names},\"replaces_version\":{version}{asked}}"
+  var body = json.object().raw("work_area", area).put("valves", valves.words().map(it => Text(it)))
+  if blocks is some(count) { body = body.put("blocks", count) }
+  if replaces is some(version) { body = body.put("replaces_version", version) }
+  if description is some(text) { body = body.text("description", text) }
+  body.finish()
 }
+
+const at_s = `{"nodes":["S"]}`
+const at_sep = `{"nodes":["SEP"]}`
+const at_dig = `{"stretches":[{"pipe":"P1","start":500,"end":600}]}`
 
 const double_block_fields = "weak_path undoubled_path cavities"
 
@@ -767,15 +764,19 @@ test "a plan keeps its blocks until a save says otherwise, or it's deleted" with
     (_, eve) = sales_field()
     expect eve.get("/plans/one").int_at("blocks") == 1
     for wrong in ["0", "3", "null", "1.5", `"2"`] {
-      expect eve.put("/plans/two", closing(usual_valves, wrong, 1)).status() == 400
+      body =
+        closing(usual_valves, blocks: 2, replaces: 1).replace(`"blocks":2`, `"blocks":` + wrong)
+      expect eve.put("/plans/two", body).status() == 400
     }
 
-    expect eve.put("/plans/two", closing(usual_valves, version: 1)).int_at("blocks") == 2
+    expect eve.put("/plans/two", closing(usual_valves, replaces: 1)).int_at("blocks") == 2
     scenarios.kill()
     scenarios.start([])
     expect eve.get("/plans/two").int_at("blocks") == 2
-    expect eve.put("/plans/two", closing(usual_valves, "1", 2)).int_at("blocks") == 1
-    expect eve.put("/plans/two", closing(usual_valves, "2", 3)).int_at("blocks") == 2
+    expect eve.put("/plans/two", closing(usual_valves, blocks: 1, replaces: 2)).int_at("blocks")
+      == 1
+    expect eve.put("/plans/two", closing(usual_valves, blocks: 2, replaces: 3)).int_at("blocks")
+      == 2
     expect eve.delete("/plans/two").status() == 204
     expect eve.put("/plans/two", closing(usual_valves)).int_at("blocks") == 1
   })
@@ -785,14 +786,14 @@ test "a stretch's end may be null, though blocks may not" with scenarios {
   with_server(() => {
     (_, eve) = sales_field()
     whole = `{"stretches":[{"pipe":"P2","end":null}]}`
-    expect eve.put("/plans/x", closing("", area: whole)).status() == 200
+    expect eve.put("/plans/x", closing("", whole)).status() == 200
   })
 }
 
 test "a save that leaves out blocks doesn't undo one that races it" with scenarios {
   with_server(() => {
     engineers = [sales_field().1, hire("ed", "engineer")]
-    bodies = [closing(usual_valves, "2", 1), closing(usual_valves, version: 2)]
+    bodies = [closing(usual_valves, blocks: 2, replaces: 1), closing(usual_valves, replaces: 2)]
     _ = simulate(only: [], () => tasks.map_index(2, i => engineers[i].put("/plans/one", bodies[i])))
     expect engineers[0].get("/plans/one").int_at("blocks") == 2
   })
@@ -813,7 +814,7 @@ test "a well between two valves only invalidates the plan that needs both" with 
     expect eve.get("/plans?status=invalid").json_at("plans") == "[{two.body}]"
     expect eve.get("/plans?status=valid").json_at("plans") == "[{one.body}]"
 
-    revised = eve.put("/plans/two", closing("V2 V3 V4 V5", version: 1))
+    revised = eve.put("/plans/two", closing("V2 V3 V4 V5", replaces: 1))
     expect revised.text_at("review.status") == "valid"
     expect revised.json_at("invalidated_by") == "null"
   })
@@ -841,7 +842,7 @@ test "a plan with a removed pipe is shown its weak path, but no replacement" wit
     (tom, eve) = sales_field()
     _ = send(tom, "stub", 1, [node("J", :junction), pipe("P5", "SEP", "J", 5)])
     area = `{"nodes":["SEP"],"stretches":[{"pipe":"P5"}]}`
-    _ = eve.put("/plans/stub", closing(usual_valves, "2", area: area))
+    _ = eve.put("/plans/stub", closing(usual_valves, area, blocks: 2))
     _ = send(tom, "gone", 2, teed_well() + [sample.remove_pipe("P5")])
     plan = eve.get("/plans/stub")
     expect plan.json_at("review.weak_path") == path_from_w2
@@ -853,7 +854,7 @@ test "two tags at one point aren't a double block" with scenarios {
   with_server(() => {
     (tom, eve) = sales_field()
     _ = send(tom, "tag", 1, [valve("V6", "P2", 10)])
-    plan = eve.put("/plans/x", closing("V1 V2 V4 V6", "2"))
+    plan = eve.put("/plans/x", closing("V1 V2 V4 V6", blocks: 2))
     expect plan.text_at("review.status") == "invalid"
     expect plan.json_at("review.weak_path")
       == `{"nodes":["SALES","SEP"],"pipes":["P2"],"valves":["V4","V6"]}`
@@ -866,7 +867,7 @@ test "a valve inside the work area isn't one of its two blocks" with scenarios {
     (tom, eve) = sales_field()
     _ = send(tom, "found", 1, [valve("V6", "P1", 100)])
     area = `{"stretches":[{"pipe":"P1","start":500,"end":900}]}`
-    plan = eve.put("/plans/x", closing("V1 V2 V3 V6", "2", area: area))
+    plan = eve.put("/plans/x", closing("V1 V2 V3 V6", area, blocks: 2))
     expect plan.text_at("review.status") == "invalid"
     expect plan.json_at("review.weak_path")
       == `{"nodes":["SALES","SEP"],"pipes":["P2"],"valves":["V3"]}`
@@ -889,9 +890,9 @@ test "the fewest valves for two blocks needn't include the fewest for one" with 
     }
 
     _ = send(eve, "survey", 0, edits)
-    expect eve.put("/plans/one", closing("", "1")).json_at("review.replacement")
+    expect eve.put("/plans/one", closing("", blocks: 1)).json_at("review.replacement")
       == `["A-B","B-SEP","W-A"]`
-    expect eve.put("/plans/two", closing("", "2")).json_at("review.replacement")
+    expect eve.put("/plans/two", closing("", blocks: 2)).json_at("review.replacement")
       == `["A-SEP-1","A-SEP-2","A-SEP-3","B-SEP","W-A","W-B-1","W-B-2","W-B-3"]`
   })
 }
@@ -1059,7 +1060,7 @@ test "a plan that's saved with two tags of one valve lists it once" with scenari
     expect plan.text_at("review.status") == "valid" and plan.json_at("valves") == `["HV-102","V4"]`
 
     // So they can't pass for two blocks.
-    double = eve.put("/plans/double", closing("V2 HV-102 V4 V5", "2"))
+    double = eve.put("/plans/double", closing("V2 HV-102 V4 V5", blocks: 2))
     expect double.json_at("review.weak_path.valves") == `["HV-102"]`
   })
 }
