@@ -1,22 +1,27 @@
 // These tests run the real server on a simulated network, disk and clock.
-import json { Json }
+import json
 import tasks
 import server/access_test { Customer }
 import server/request_search
-import server/scenarios { Reply, TestClient, anonymous, as_user }
-import ./diagram { Dispute, Distance, Name }
+import server/scenarios { anonymous, Reply, TestClient }
+import ./diagram { Distance, Name }
 import ./edits { Edit }
 import ./sample {
-  confirm_pipe, confirm_valve, dispute_valve, first_edits, node, pipe, retag, split, valve,
+  confirm_pipe, confirm_valve, dispute_valve, first_edits, node, pipe, reroute, retag, split, valve,
+}
+import ./scenes/reading {
+  disputed_pipes, disputed_valves, shown_pipes, shown_tags, ShownDiagram, ShownPlans, valid_plans,
+}
+import ./scenes/sending {
+  at_dig, at_s, closing, hire, log_in, markup, send, send_in_each_order, settle,
+}
+import ./scenes/setups {
+  field_with_plan, field_with_three_plans, sales_field, separator_field, teed_well, the_reroute,
+  the_retag, usual_valves,
 }
 
-fn with_server(scenario: fn()) {
+pub fn with_server(scenario: fn()) {
   scenarios.run(main, settings: ["ADMIN_NAME=root", "ADMIN_PASSWORD=root password"], scenario)
-}
-
-fn log_in(name: Str) -> TestClient {
-  as_user(name)
-    .with_login(anonymous().post("/login", "name={name}&password={name}+password", :form))
 }
 
 test "the diagram starts empty, and is only for members" with scenarios {
@@ -24,13 +29,6 @@ test "the diagram starts empty, and is only for members" with scenarios {
     expect log_in("root").get("/diagram").int_at("nodes.size") == 0
     expect anonymous().get("/diagram").status() == 401
   })
-}
-
-// Has the admin add a member, and logs them in.
-fn hire(name: Str, role: Str) -> TestClient {
-  member = json.object().put("name", name).put("password", "{name} password").put("role", role)
-  expect log_in("root").post("/members", member.finish()).status() == 201
-  log_in(name)
 }
 
 test "only an admin manages members" with scenarios {
@@ -100,14 +98,6 @@ test "a member changes the password that they were given" with scenarios {
     expect anonymous().post("/login", `{"name":"tom","password":"tom password"}`).status() == 401
     expect anonymous().post("/login", `{"name":"tom","password":"only tom knows"}`).status() == 200
   })
-}
-
-fn markup(name: Str, base_revision: Int, edits: List<Edit>) -> Text {
-  json.object().put("name", name).put("base_revision", base_revision).put("edits", edits).finish()
-}
-
-fn send(client: TestClient, name: Str, base_revision: Int, edits: List<Edit>) -> Reply {
-  client.post("/markups", markup(name, base_revision, edits))
 }
 
 test "a markup changes the diagram and joins its history" with scenarios {
@@ -212,14 +202,6 @@ test "of two offline splits that arrive together, neither's valve lands on the o
     resent = send(crew[1], "trip", 1, [split("P", 400, "U"), valve("V", "P", 450)])
     expect resent.text_at("outcomes.1.pipe") == "P~4" and resent.json_at("outcomes.1.at") == "50.00"
   })
-}
-
-// Tom draws the small field with the valve V, and Eve saves the plan "repair", which closes it.
-fn field_with_plan() -> (TestClient, TestClient) {
-  (tom, eve) = (hire("tom", "technician"), hire("eve", "engineer"))
-  expect send(tom, "survey", 0, first_edits() + [valve("V", "P", 10)]).status() == 201
-  expect eve.put("/plans/repair", closing("V", at_s)).text_at("review.status") == "valid"
-  (tom, eve)
 }
 
 test "a plan is shown as invalid, with its open path, once a bypass is reported" with scenarios {
@@ -433,46 +415,6 @@ test "a work area is saved by the pipes that it's on now, which can't be too man
     expect eve.put("/plans/all", whole).text_at("error") == "area_too_large"
     _ = send(tom, "gone", 2, [sample.remove_pipe("P~1")])
     expect eve.put("/plans/all", whole).text_at("error") == "not_present"
-  })
-}
-
-// The well W1 feeds SEP by the pipe P1, which has the valve V1. The plans "sep" and "dig" close it.
-fn separator_field() -> (TestClient, TestClient) {
-  (tom, eve) = (hire("tom", "technician"), hire("eve", "engineer"))
-  nodes: List<Edit> = [node("W1", :well), node("SEP", :equipment), node("S2", :equipment)]
-  _ = send(tom, "survey", 0, nodes + [pipe("P1", "W1", "SEP", 1000), valve("V1", "P1", 20)])
-  expect eve.put("/plans/sep", closing("V1")).text_at("review.status") == "valid"
-  expect eve.put("/plans/dig", closing("V1", at_dig)).text_at("review.status") == "valid"
-  (tom, eve)
-}
-
-fn the_reroute() -> List<Edit> { [sample.reroute("P1", "R", "W1", "S2", 800, [("V1", 20)])] }
-
-// A second well, which is teed into P1 at 400.
-fn teed_well(tee: Name = "T") -> List<Edit> {
-  [split("P1", 400, tee), node("W2", :well), pipe("P3", "W2", tee, 75)]
-}
-
-fn settle(engineer: TestClient, edits: List<Edit>) {
-  revision = engineer.get("/diagram").int_at("revision")
-  expect engineer.post("/settlements", markup("s{revision}", revision, edits)).status() == 201
-}
-
-data ShownPipe {
-  name: Text,
-  from: Text,
-  to: Text,
-  length: Distance,
-  is_disputed: Bool,
-  disputes: List<Dispute>,
-}
-
-data ShownDiagram is Json { pipes: List<ShownPipe> }
-
-// The diagram's pipes, as in "R W1-S2 800.00 disputed".
-fn shown_pipes(client: TestClient) -> List<Text> {
-  json.decode<ShownDiagram>(client.get("/diagram").body).pipes.map(it => {
-    "{it.name} {it.from}-{it.to} {it.length}" + if it.is_disputed { " disputed" } else { "" }
   })
 }
 
@@ -710,49 +652,6 @@ test "a save that races a delete and a new plan never replaces that plan" with s
   })
 }
 
-// W1 feeds SEP by P1, and SALES can feed it back by P2. By default, the plans "one" and "two" close
-// the same valves, but "two" needs two blocks.
-fn sales_field(valves_of_one: Str = usual_valves) -> (TestClient, TestClient) {
-  (tom, eve) = (hire("tom", "technician"), hire("eve", "engineer"))
-  _ = send(tom, "survey", 0, [
-    node("W1", :well),
-    node("SEP", :equipment),
-    node("SALES", :supply),
-    pipe("P1", "W1", "SEP", 1000),
-    pipe("P2", "SEP", "SALES", 500),
-    valve("V1", "P1", 20),
-    valve("V2", "P1", 900),
-    valve("V3", "P1", 950),
-    valve("V4", "P2", 10),
-    valve("V5", "P2", 490),
-  ])
-
-  expect eve.put("/plans/one", closing(valves_of_one)).text_at("review.status") == "valid"
-  expect eve.put("/plans/two", closing(usual_valves, blocks: 2)).text_at("review.status") == "valid"
-  (tom, eve)
-}
-
-const usual_valves = "V1 V2 V4 V5"
-
-// The body of a save, for a plan that closes those valves. A field that's none is left out.
-fn closing(
-  valves: Str,
-  area: Str = at_sep,
-  blocks: Int? = none,
-  replaces: Int? = none,
-  description: Str? = none,
-) -> Text {
-  var body = json.object().raw("work_area", area).put("valves", valves.words().map(it => Text(it)))
-  if blocks is some(count) { body = body.put("blocks", count) }
-  if replaces is some(version) { body = body.put("replaces_version", version) }
-  if description is some(text) { body = body.text("description", text) }
-  body.finish()
-}
-
-const at_s = `{"nodes":["S"]}`
-const at_sep = `{"nodes":["SEP"]}`
-const at_dig = `{"stretches":[{"pipe":"P1","start":500,"end":600}]}`
-
 const double_block_fields = "weak_path undoubled_path cavities"
 
 fn are_null(plan: Reply, fields: Str) -> Bool {
@@ -914,22 +813,6 @@ test "a valid double block plan lists its cavities, with the vents that can be c
     plan = eve.get("/plans/two")
     expect plan.text_at("review.status") == "valid" and plan.json_at("review.cavities") == unvented
   })
-}
-
-data ShownValve {
-  name: Text,
-  old_tags: List<Text>,
-  pipe: Text,
-  at: Distance,
-  disputes: List<Dispute>,
-}
-
-data ShownValves is Json { valves: List<ShownValve> }
-
-// Each valve's tag and then its old ones, as in "HV-102 V2".
-fn shown_tags(client: TestClient, path: Str = "/diagram") -> List<Text> {
-  shown = json.decode<ShownValves>(client.get(path).body)
-  shown.valves.map(it => ([it.name] + it.old_tags).join(" "))
 }
 
 // Retags V2 of the sales field as HV-102, in revision 2.
@@ -1104,13 +987,6 @@ test "a plan that's saved during a retag has the valve under its new tag" with s
   })
 }
 
-// The sales field, where the plan "one" has just V2 and V4. "half" has only V4, and is invalid.
-fn field_with_three_plans() -> (TestClient, TestClient) {
-  (tom, eve) = sales_field(valves_of_one: "V2 V4")
-  expect eve.put("/plans/half", closing("V4")).text_at("review.status") == "invalid"
-  (tom, eve)
-}
-
 test "a valve is disputed by an unseen tee that arrives while its piece is out" with scenarios {
   with_server(() => {
     (tom, eve) = field_with_three_plans()
@@ -1129,27 +1005,6 @@ test "a valve is disputed by an unseen tee that arrives while its piece is out" 
     settle(eve, [confirm_valve("X")])
     expect eve.get("/plans/ex").text_at("review.status") == "valid"
   })
-}
-
-// Sends two markups, each with its base revision. The test runs once for each order. This returns
-// the second receipt.
-fn send_in_each_order(
-  client: TestClient,
-  one: (Int, List<Edit>),
-  other: (Int, List<Edit>),
-) -> Reply {
-  (first, second) = each((one, other), (other, one))
-  expect send(client, "first", first.0, first.1).status() == 201
-  receipt = send(client, "second", second.0, second.1)
-  expect receipt.status() == 201
-  receipt
-}
-
-data ShownPlan { name: Text }
-data ShownPlans is Json { plans: List<ShownPlan> }
-
-fn valid_plans(client: TestClient) -> List<Text> {
-  json.decode<ShownPlans>(client.get("/plans?status=valid").body).plans.map(it => it.name)
 }
 
 test "a second report of a tee contests the removal of the piece past it" with scenarios {
@@ -1174,14 +1029,6 @@ test "a second report of a tee contests a reroute of the piece past it" with sce
       == ["T-SEP 600.00 disputed", "T-J 600.00 disputed"]
     expect valid_plans(tom) == []
   })
-}
-
-fn the_retag() -> List<Edit> { [retag("V2", "HV-102")] }
-
-// The valves that count as open, with any disputes of their own, as in "V2 P1 900.00 challenged".
-fn disputed_valves(client: TestClient) -> List<Text> {
-  json.decode<ShownValves>(client.get("/disputes").body).valves
-    .map(it => { "{it.name} {it.pipe} {it.at}" + sample.reasons(it.disputes) })
 }
 
 const contested = `[{"effect":"disputed","reason":"contested_removal"}]`
@@ -1317,13 +1164,6 @@ test "a removed valve is disputed if it's inserted by a tag that its author didn
     expect disputed_valves(tom) == ["HV-102 P1 950.00 rival_tags"]
     expect receipt.json_at("outcomes")
       == `[{"effect":"disputed","reason":"rival_tags","pipe":"P1","at":950.00}]`
-  })
-}
-
-// The pipes that are disputed, and why, as in "R W1-S2 800.00 challenged".
-fn disputed_pipes(client: TestClient) -> List<Text> {
-  json.decode<ShownDiagram>(client.get("/disputes").body).pipes.map(it => {
-    "{it.name} {it.from}-{it.to} {it.length}" + sample.reasons(it.disputes)
   })
 }
 
