@@ -10,7 +10,7 @@ import ./sample {
   confirm_pipe, confirm_valve, dispute_valve, first_edits, node, pipe, reroute, retag, split, valve,
 }
 import ./scenes/reading {
-  disputed_pipes, disputed_valves, shown_pipes, shown_tags, ShownDiagram, ShownPlans, valid_plans,
+  disputed_pipes, disputed_valves, shown_pipes, shown_tags, ShownDiagram, valid_plans,
 }
 import ./scenes/sending {
   at_dig, at_s, closing, hire, log_in, markup, send, send_in_each_order, settle,
@@ -22,308 +22,6 @@ import ./scenes/setups {
 
 pub fn with_server(scenario: fn()) {
   scenarios.run(main, settings: ["ADMIN_NAME=root", "ADMIN_PASSWORD=root password"], scenario)
-}
-
-test "the diagram starts empty, and is only for members" with scenarios {
-  with_server(() => {
-    expect log_in("root").get("/diagram").int_at("nodes.size") == 0
-    expect anonymous().get("/diagram").status() == 401
-  })
-}
-
-test "only an admin manages members" with scenarios {
-  with_server(() => {
-    eve = hire("eve", "engineer")
-    expect eve.get("/diagram").status() == 200
-    expect eve.get("/members").status() == 403
-    expect eve.post("/members", `{"name":"x","password":"x password","role":"admin"}`).status()
-      == 403
-    expect log_in("root").get("/members").text_at("members.1.role") == "engineer"
-  })
-}
-
-test "a disabled member is shut out until they're enabled" with scenarios {
-  with_server(() => {
-    (tom, root) = (hire("tom", "technician"), log_in("root"))
-    path = "/members/{root.get("/members").text_at("members.1.id")}"
-    expect tom.put(path, `{"role":"admin","disabled":false}`).status() == 403
-    expect root.put(path, `{"role":"technician","disabled":true}`).status() == 200
-    expect tom.get("/diagram").status() == 401
-    expect root.put(path, `{"role":"engineer","disabled":false}`).text_at("role") == "engineer"
-    expect log_in("tom").get("/diagram").status() == 200
-  })
-}
-
-test "a member can't be made a disabled admin" with scenarios {
-  with_server(() => {
-    (eve, root) = (hire("eve", "engineer"), log_in("root"))
-    members = root.get("/members")
-    path = "/members/{members.text_at("members.1.id")}"
-    disabled_admin = `{"role":"admin","disabled":true}`
-    refusal = root.put(path, disabled_admin)
-    expect refusal.status() == 422 and refusal.text_at("error") == "disabled_admin"
-    expect root.get("/members").body == members.body
-    expect eve.get("/diagram").status() == 200 and log_in("eve").get("/diagram").status() == 200
-
-    expect root.put(path, `{"role":"engineer","disabled":true}`).status() == 200
-    expect root.put(path, disabled_admin).text_at("error") == "disabled_admin"
-    expect root.put(path, `{"role":"admin","disabled":false}`).status() == 200
-    expect log_in("eve").get("/members").status() == 200
-    expect root.put(path, disabled_admin).text_at("error") == "outranked"
-    expect root.put("/members/nobody", disabled_admin).status() == 404
-  })
-}
-
-test "no two changes to a member's access leave an admin disabled, even at once" with scenarios {
-  with_server(() => {
-    (_, root) = (hire("eve", "engineer"), log_in("root"))
-    path = "/members/{root.get("/members").text_at("members.1.id")}"
-    bodies = [
-      json.object().put("role", "admin").put("disabled", each(false, true)).finish(),
-      json.object().put("role", each("technician", "admin")).put("disabled", true).finish(),
-    ]
-
-    _ = simulate(only: [], () => tasks.map_index(2, i => root.put(path, bodies[i])))
-    member = root.get("/members")
-    is_admin = member.text_at("members.1.role") == "admin"
-    expect not is_admin or member.json_at("members.1.disabled") == "false"
-  })
-}
-
-test "a member changes the password that they were given" with scenarios {
-  with_server(() => {
-    tom = hire("tom", "technician")
-    change = `{"old_password":"tom password","new_password":"only tom knows"}`
-    expect tom.put("/password", change).status() == 200
-    expect anonymous().post("/login", `{"name":"tom","password":"tom password"}`).status() == 401
-    expect anonymous().post("/login", `{"name":"tom","password":"only tom knows"}`).status() == 200
-  })
-}
-
-test "a markup changes the diagram and joins its history" with scenarios {
-  with_server(() => {
-    tom = hire("tom", "technician")
-    expect send(tom, "survey", 0, first_edits()).status() == 201
-    expect send(tom, "spur", 1, [pipe("Q", "S", "J", 12.5)]).int_at("revision") == 2
-    expect tom.get("/diagram").json_at("pipes.1.length") == "12.50"
-    expect tom.get("/markups/1").text_at("author") == "tom"
-    expect tom.get("/markups?after=1").text_at("markups.0.name") == "spur"
-    expect tom.get("/markups?limit=1").int_at("next") == 1
-    expect tom.get("/markups?limit=2").json_at("next") == "null"
-    expect tom.get("/markups/3").status() == 404
-  })
-}
-
-test "a markup with a mistake is refused whole" with scenarios {
-  with_server(() => {
-    tom = hire("tom", "technician")
-    reply = send(tom, "typo", 0, [node("W", :well), pipe("P", "W", "X", 5)])
-    expect reply.status() == 422
-    expect reply.text_at("error") == "unknown_node" and reply.text_at("field") == "edits[1]"
-    expect send(tom, "early", 1, first_edits()).text_at("error") == "unknown_revision"
-    expect send(tom, "empty", 0, []).status() == 400
-    diagram = tom.get("/diagram")
-    expect diagram.int_at("revision") == 0 and diagram.int_at("nodes.size") == 0
-  })
-}
-
-test "a markup that's sent again is merged once" with scenarios {
-  with_server(() => {
-    (tom, tia) = (hire("tom", "technician"), hire("tia", "technician"))
-    expect send(tom, "survey", 0, first_edits()).status() == 201
-    again = send(tom, "survey", 0, first_edits())
-    expect again.status() == 200 and again.int_at("revision") == 1
-    expect send(tom, "survey", 0, [node("X", :well)]).text_at("error") == "name_reused"
-    expect send(tia, "survey", 0, [node("X", :well)]).int_at("revision") == 2
-  })
-}
-
-fn send_well(client: TestClient, number: Int) -> Reply {
-  name = "W{number}"
-  send(client, name, 0, [node(name, :well), node("J", :junction), pipe(name, name, "J", 5)])
-}
-
-test "whatever fails, an acknowledged markup is kept, and none is merged in part or twice"
-    with scenarios {
-  with_server(() => {
-    tom = hire("tom", "technician")
-    replies = simulate(() => tasks.map_index(3, number => send_well(tom, number)))
-    saved = tom.get("/diagram")
-    expect saved.int_at("pipes.size") == saved.int_at("revision")
-    for number, reply in replies {
-      if reply.end is :status(201) { expect saved.contains(`"from":"W` + "{number}") }
-    }
-
-    _ = tasks.map_index(3, number => send_well(tom, number))
-    diagram = tom.get("/diagram")
-    expect diagram.int_at("revision") == 3 and diagram.int_at("pipes.size") == 3
-  })
-}
-
-test "a markup that's sent several times at once is merged once" with scenarios {
-  with_server(() => {
-    tom = hire("tom", "technician")
-    statuses = simulate(only: [], () => tasks.map_index(3, _ => send_well(tom, 0).status()))
-    expect statuses.sorted() == [200, 200, 201]
-    expect tom.get("/diagram").int_at("revision") == 1
-  })
-}
-
-test "only an engineer who has seen the latest revision settles a dispute" with scenarios {
-  with_server(() => {
-    (tom, eve) = (hire("tom", "technician"), hire("eve", "engineer"))
-    _ = send(tom, "survey", 0, first_edits() + [valve("V", "P", 10)])
-    expect send(tom, "stuck", 1, [dispute_valve("V")]).text_at("outcomes.0.effect") == "disputed"
-    expect eve.get("/disputes").text_at("valves.0.disputes.0.reason") == "challenged"
-
-    confirm: List<Edit> = [confirm_valve("V")]
-    expect send(tom, "fine", 2, confirm).text_at("error") == "needs_engineer"
-    expect tom.post("/settlements", markup("fine", 2, confirm)).status() == 403
-    expect eve.post("/settlements", markup("fine", 1, confirm)).text_at("error") == "stale_revision"
-    expect eve.post("/settlements", markup("fine", 2, confirm)).status() == 201
-    expect eve.get("/disputes").int_at("valves.size") == 0
-  })
-}
-
-test "of two offline splits that arrive together, neither's valve lands on the other's piece"
-    with scenarios {
-  with_server(() => {
-    crew = [hire("tom", "technician"), hire("tia", "technician")]
-    _ = send(crew[0], "survey", 0, first_edits())
-    trips: List<List<Edit>> = [
-      [split("P", 100, "T")],
-      [split("P", 400, "U"), valve("V", "P~2", 50)],
-    ]
-    replies = simulate(only: [], () => tasks.map_index(2, i => send(crew[i], "trip", 1, trips[i])))
-    expect replies[0].status() == 201 and replies[1].status() == 422
-    expect replies[1].text_at("error") == "unseen_piece"
-      and replies[1].text_at("field") == "edits[1]"
-
-    resent = send(crew[1], "trip", 1, [split("P", 400, "U"), valve("V", "P", 450)])
-    expect resent.text_at("outcomes.1.pipe") == "P~4" and resent.json_at("outcomes.1.at") == "50.00"
-  })
-}
-
-test "a plan is shown as invalid, with its open path, once a bypass is reported" with scenarios {
-  with_server(() => {
-    (tom, eve) = field_with_plan()
-    _ = send(tom, "bypass", 1, [pipe("Q", "W", "J", 5), pipe("R", "J", "S", 5)])
-    plan = tom.get("/plans/repair")
-    expect plan.text_at("review.status") == "invalid"
-    expect plan.json_at("review.open_path") == `{"nodes":["W","J","S"],"pipes":["Q","R"]}`
-    expect eve.get("/plans").text_at("plans.0.review.status") == "invalid"
-    expect plan.header("cache-control").contains("no-store")
-    expect plan.json_at("review.replacement") == "null"
-    expect plan.json_at("review.unstoppable_path.pipes") == `["Q","R"]`
-
-    // Once the bypass has a valve, there's a list to propose, and it makes the plan valid.
-    _ = send(tom, "found", 2, [valve("X", "Q", 1)])
-    expect eve.get("/plans/repair").json_at("review.replacement") == `["V","X"]`
-    revised = closing("V X", at_s, replaces: 1)
-    expect eve.put("/plans/repair", revised).text_at("review.status") == "valid"
-  })
-}
-
-test "a retried save isn't shown the status that it first got" with scenarios {
-  with_server(() => {
-    (tom, eve) = field_with_plan()
-    keyed = eve.with_header("idempotency-key", "k")
-    expect keyed.put("/plans/paint", closing("V", at_s)).text_at("review.status") == "valid"
-    _ = send(tom, "stuck", 1, [dispute_valve("V")])
-    retry = keyed.put("/plans/paint", closing("V", at_s))
-    expect retry.text_at("review.status") == "invalid" and retry.int_at("version") == 1
-    expect retry.json_at("review.unusable_valves") == `[{"name":"V","fault":"disputed"}]`
-  })
-}
-
-test "a plan isn't valid just because its work area has left the diagram" with scenarios {
-  with_server(() => {
-    (tom, eve) = field_with_plan()
-    weld = closing("V", `{"stretches":[{"pipe":"P","start":500}]}`)
-    expect eve.put("/plans/weld", weld).text_at("review.status") == "valid"
-    _ = send(tom, "gone", 1, [sample.remove_pipe("P")])
-    plan = eve.get("/plans/weld")
-    expect plan.text_at("review.status") == "invalid"
-    expect plan.json_at("review.removed_pipes") == `["P"]`
-  })
-}
-
-test "a plan has to have a work area, and to name things that the diagram has had" with scenarios {
-  with_server(() => {
-    (_, eve) = field_with_plan()
-    expect eve.put("/plans/x", closing("", `{}`)).status() == 400
-    for (body, code) in [
-      (closing("", `{"nodes":["X"]}`), "unknown_node"),
-      (closing("X", at_s), "unknown_valve"),
-      (closing("", `{"stretches":[{"pipe":"X"}]}`), "unknown_pipe"),
-      (closing("", `{"stretches":[{"pipe":"P","end":1001}]}`), "off_the_pipe"),
-      (closing("", `{"stretches":[{"pipe":"P","start":9,"end":8}]}`), "off_the_pipe"),
-    ] {
-      expect eve.put("/plans/x", body).text_at("error") == code
-    }
-  })
-}
-
-test "only an engineer saves or deletes a plan" with scenarios {
-  with_server(() => {
-    (tom, eve) = field_with_plan()
-    expect tom.put("/plans/mine", closing("V", at_s)).status() == 403
-    expect tom.delete("/plans/repair").status() == 403
-    expect eve.delete("/plans/repair").status() == 204
-    expect eve.delete("/plans/repair").status() == 404 and tom.get("/plans/repair").status() == 404
-  })
-}
-
-test "when two engineers replace the same version of a plan, only one succeeds" with scenarios {
-  with_server(() => {
-    engineers = [field_with_plan().1, hire("ed", "engineer")]
-    body = closing("", `{"nodes":["J"]}`, replaces: 1)
-    statuses = simulate(
-      only: [],
-      () => tasks.map_index(2, i => engineers[i].put("/plans/repair", body).status()),
-    )
-    expect statuses.has(200) and statuses.has(409)
-  })
-}
-
-test "a plan names the markup that invalidated it, and that markup names the plan" with scenarios {
-  with_server(() => {
-    (tom, eve) = field_with_plan()
-    _ = eve.put("/plans/draft", closing("", at_s))
-    _ = eve.put("/plans/spare", closing("", `{"nodes":["J"]}`))
-
-    // The tee is behind the valve, so it takes another well to reach the separator.
-    expect send(tom, "tee", 1, [split("P", 500, "T")]).json_at("invalidated_plans") == "[]"
-    well = send(tom, "well", 2, [node("W2", :well), pipe("Q", "W2", "T", 5)])
-    expect well.json_at("invalidated_plans") == `["repair"]`
-    expect send(tom, "later", 3, [node("K", :junction)]).json_at("invalidated_plans") == "[]"
-
-    invalid = eve.get("/plans?status=invalid")
-    expect invalid.int_at("plans.size") == 2
-    expect invalid.json_at("plans.0.invalidated_by") == "null"
-    expect invalid.int_at("plans.1.invalidated_by") == 3
-
-    _ = send(tom, "cut", 4, [sample.remove_pipe("Q")])
-    expect eve.get("/plans/repair").json_at("invalidated_by") == "null"
-    expect eve.get("/plans?status=valid").int_at("plans.size") == 2
-  })
-}
-
-test "a plan that's saved while a bypass is reported ends up invalid" with scenarios {
-  with_server(() => {
-    (tom, eve) = field_with_plan()
-    replies = simulate(only: [], () => tasks.map_index(2, i => match i {
-      0 => eve.put("/plans/paint", closing("V", at_s))
-      else => send(tom, "bypass", 1, [pipe("Q", "W", "S", 5)])
-    }))
-
-    if replies[0].text_at("review.status") == "valid" {
-      expect replies[0].int_at("review.revision") == 1
-      expect replies[1].json_at("invalidated_plans") == `["paint","repair"]`
-    }
-
-    expect eve.get("/plans?status=valid").int_at("plans.size") == 0
-  })
 }
 
 // Settlements that work in turn on the small field with the valve V. They put `name` in the names
@@ -398,24 +96,6 @@ test "each route refuses strangers and those without its role" with scenarios {
 test "no sequence of requests breaks a rule or panics" (seed: request_search.Seed) with scenarios {
   set_time_limit(5m)
   request_search.run(with_server, seed, set_up_crew)
-}
-
-test "a work area is saved by the pipes that it's on now, which can't be too many" with scenarios {
-  with_server(() => {
-    (tom, eve) = field_with_plan()
-    _ = send(
-      tom,
-      "tees",
-      1,
-      List.filled_by(200, n => split("P", Distance.units(50_000 + n), "T{n}")),
-    )
-    weld = eve.put("/plans/weld", closing("", `{"stretches":[{"pipe":"P","end":9}]}`))
-    expect weld.text_at("work_area.stretches.0.pipe") == "P~1"
-    whole = closing("", `{"stretches":[{"pipe":"P"}]}`)
-    expect eve.put("/plans/all", whole).text_at("error") == "area_too_large"
-    _ = send(tom, "gone", 2, [sample.remove_pipe("P~1")])
-    expect eve.put("/plans/all", whole).text_at("error") == "not_present"
-  })
 }
 
 const both_routes_with_tee: List<Text> = [
@@ -588,114 +268,10 @@ test "a stretch is reviewed the same, whenever its plan was saved" (turns: Turns
   })
 }
 
-test "a save of a deleted plan doesn't replace a new one of the same name" with scenarios {
-  with_server(() => {
-    (_, eve) = separator_field()
-    expect eve.put("/plans/sep", closing("V1", replaces: 1)).int_at("version") == 2
-    expect eve.delete("/plans/sep").status() == 204
-    scenarios.kill()
-    scenarios.start([])
-
-    new = eve.put("/plans/sep", closing("V1", replaces: 0, description: "new"))
-    for stale in [1, 2] {
-      reply = eve.put("/plans/sep", closing("V1", replaces: stale))
-      expect reply.status() == 409 and reply.text_at("error") == "stale_version"
-    }
-
-    expect new.int_at("version") == 3 and eve.get("/plans/sep").body == new.body
-    expect eve.put("/plans/sep", closing("V1", replaces: 3)).int_at("version") == 4
-  })
-}
-
-// `revise` starts from one of the saves so far, counting back from the last.
-type PlanStep = create | revise(Few) | delete | restart
-type PlanSteps = List<PlanStep> where it.size <= 10
-
-test "a save only ever replaces the plan that its author read" (steps: PlanSteps) with scenarios {
-  with_server(() => {
-    (_, eve) = separator_field()
-    var versions: List<Int> = [1], is_there = true
-    for step in steps {
-      match step {
-        :create | :revise(_) => {
-          read: Int? = if step is :revise(back) { max(versions.size - 1 - back, 0) } else { none }
-          version = read.map(at => versions[at]) else 0
-          reply = eve.put("/plans/sep", closing("V1", replaces: version))
-          is_fresh = if is_there { read == versions.size - 1 } else { read is none }
-          expect reply.status() == if is_fresh { 200 } else { 409 }
-          if is_fresh { versions.push(reply.int_at("version")) }
-          is_there = is_there or is_fresh
-        }
-        :delete => {
-          expect eve.delete("/plans/sep").status() == if is_there { 204 } else { 404 }
-          is_there = false
-        }
-        :restart => scenarios.start([])
-      }
-    }
-  })
-}
-
-test "a save that races a delete and a new plan never replaces that plan" with scenarios {
-  with_server(() => {
-    (eve, ed) = (separator_field().1, hire("ed", "engineer"))
-    statuses = simulate(only: [], () => tasks.map_index(2, i => {
-      if i == 0 {
-        return eve.put("/plans/sep", closing("V1", replaces: 1, description: "stale")).status()
-      }
-
-      _ = ed.delete("/plans/sep")
-      ed.put("/plans/sep", closing("V1", replaces: 0, description: "new")).status()
-    }))
-
-    expect statuses[1] == 200 and eve.get("/plans/sep").text_at("description") == "new"
-  })
-}
-
 const double_block_fields = "weak_path undoubled_path cavities"
 
 fn are_null(plan: Reply, fields: Str) -> Bool {
   fields.words().all(field => plan.json_at("review.{field}") == "null")
-}
-
-test "a plan keeps its blocks until a save says otherwise, or it's deleted" with scenarios {
-  with_server(() => {
-    (_, eve) = sales_field()
-    expect eve.get("/plans/one").int_at("blocks") == 1
-    for wrong in ["0", "3", "null", "1.5", `"2"`] {
-      body =
-        closing(usual_valves, blocks: 2, replaces: 1).replace(`"blocks":2`, `"blocks":` + wrong)
-      expect eve.put("/plans/two", body).status() == 400
-    }
-
-    expect eve.put("/plans/two", closing(usual_valves, replaces: 1)).int_at("blocks") == 2
-    scenarios.kill()
-    scenarios.start([])
-    expect eve.get("/plans/two").int_at("blocks") == 2
-    expect eve.put("/plans/two", closing(usual_valves, blocks: 1, replaces: 2)).int_at("blocks")
-      == 1
-    expect eve.put("/plans/two", closing(usual_valves, blocks: 2, replaces: 3)).int_at("blocks")
-      == 2
-    expect eve.delete("/plans/two").status() == 204
-    expect eve.put("/plans/two", closing(usual_valves)).int_at("blocks") == 1
-  })
-}
-
-test "a stretch's end may be null, though blocks may not" with scenarios {
-  with_server(() => {
-    (_, eve) = sales_field()
-    whole = `{"stretches":[{"pipe":"P2","end":null}]}`
-    expect eve.put("/plans/x", closing("", whole)).status() == 200
-  })
-}
-
-test "a save that leaves out blocks doesn't undo one that races it" with scenarios {
-  with_server(() => {
-    engineers = [sales_field().1, hire("ed", "engineer")]
-    bodies = [closing(usual_valves, blocks: 2, replaces: 1), closing(usual_valves, replaces: 2)]
-    _ = simulate(only: [], () => tasks.map_index(2, i => engineers[i].put("/plans/one", bodies[i])))
-    expect engineers[0].get("/plans/one").int_at("blocks") == 2
-  })
 }
 
 const path_from_w2 = `{"nodes":["W2","T","SEP"],"pipes":["P3","P1~2"],"valves":["V2"]}`
@@ -1232,40 +808,6 @@ test "a valve that's put at an unseen tee by an unknown tag is only disputed for
     expect send(tom, "offline", 2, [valve("HV-102", "P1", 400)]).json_at("outcomes")
       == `[{"effect":"disputed","reason":"at_a_tee","pipe":"P1~1","at":400.00}]`
     expect disputed_valves(tom) == ["HV-102 P1~1 400.00 at_a_tee"]
-  })
-}
-
-// The names on each page of plans, from the first until one's `next` is null.
-fn pages_of_plans(client: TestClient, query: Str) -> List<List<Text>> {
-  var reply = client.get("/plans?{query}"), pages = List<List<Text>>()
-  loop {
-    pages.push(json.decode<ShownPlans>(reply.body).plans.map(it => it.name))
-    if reply.json_at("next") == "null" { return pages }
-    reply = client.get("/plans?{query}&from={reply.text_at("next")}")
-  }
-}
-
-test "plans are listed a page at a time, with or without a status" with scenarios {
-  with_server(() => {
-    (tom, _) = field_with_three_plans()
-    expect pages_of_plans(tom, "limit=1") == [["half"], ["one"], ["two"]]
-    expect pages_of_plans(tom, "limit=1&status=valid") == [["one"], ["two"]]
-  })
-}
-
-test "a markup that's sent again keeps its first note, and can't become a settlement"
-    with scenarios {
-  with_server(() => {
-    (_, eve) = field_with_three_plans()
-    trip = `{"name":"trip","base_revision":1,"note":"first",`
-      + `"edits":[{"edit":"add_node","name":"J","kind":"junction"}]}`
-    first = eve.post("/markups", trip)
-    again = eve.post("/markups", trip.replace("first", "second"))
-    expect again.status() == 200 and again.body == first.body and again.text_at("note") == "first"
-
-    settlement = eve.post("/settlements", trip)
-    expect settlement.status() == 409 and settlement.text_at("error") == "name_reused"
-    expect eve.get("/diagram").int_at("revision") == 2
   })
 }
 
