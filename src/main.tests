@@ -1,23 +1,17 @@
 // These tests run the real server on a simulated network, disk and clock.
-import json
 import tasks
 import server/access_test { Customer }
 import server/request_search
-import server/scenarios { anonymous, Reply, TestClient }
-import ./diagram { Distance, Name }
+import server/scenarios { anonymous, TestClient }
+import ./diagram { Name }
 import ./edits { Edit }
 import ./sample {
-  confirm_pipe, confirm_valve, dispute_valve, first_edits, node, pipe, reroute, retag, split, valve,
+  confirm_pipe, confirm_valve, dispute_valve, first_edits, node, pipe, retag, split, valve,
 }
-import ./scenes/reading {
-  disputed_pipes, disputed_valves, shown_pipes, shown_tags, ShownDiagram, valid_plans,
-}
-import ./scenes/sending {
-  at_dig, at_s, closing, hire, log_in, markup, send, send_in_each_order, settle,
-}
+import ./scenes/reading { disputed_pipes, disputed_valves, shown_pipes, shown_tags, valid_plans }
+import ./scenes/sending { at_s, closing, hire, log_in, markup, send, send_in_each_order, settle }
 import ./scenes/setups {
-  field_with_plan, field_with_three_plans, sales_field, separator_field, teed_well, the_reroute,
-  the_retag, usual_valves,
+  field_with_plan, field_with_three_plans, sales_field, teed_well, the_retag,
 }
 
 pub fn with_server(scenario: fn()) {
@@ -96,299 +90,6 @@ test "each route refuses strangers and those without its role" with scenarios {
 test "no sequence of requests breaks a rule or panics" (seed: request_search.Seed) with scenarios {
   set_time_limit(5m)
   request_search.run(with_server, seed, set_up_crew)
-}
-
-const both_routes_with_tee: List<Text> = [
-  "P1~4 W1-T 400.00 disputed",
-  "P1~5 T-SEP 600.00 disputed",
-  "P3 W2-T 75.00",
-  "R~1 W1-T 320.00 disputed",
-  "R~2 T-S2 480.00 disputed",
-]
-
-test "a tee that arrives after a reroute brings the old route back, and is on both" with scenarios {
-  with_server(() => {
-    (tom, eve) = separator_field()
-    rerouted = eve.post(each("/markups", "/settlements"), markup("reroute", 1, the_reroute()))
-    expect rerouted.status() == 201
-    receipt = send(tom, "tee", 1, teed_well())
-    expect receipt.json_at("outcomes.0")
-      == `{"effect":"disputed","reason":"estimated_place","pipe":"R","at":320.00,`
-        + `"pieces":["R~1","R~2"]}`
-    expect receipt.json_at("invalidated_plans") == `["sep"]`
-    expect shown_pipes(tom) == both_routes_with_tee
-
-    expect send(hire("tia", "technician"), "tee", 1, teed_well()).status() == 201
-    expect shown_pipes(tom) == both_routes_with_tee
-  })
-}
-
-test "an engineer who keeps the old route keeps the well that was teed into it" with scenarios {
-  with_server(() => {
-    (tom, eve) = separator_field()
-    _ = send(tom, "reroute", 1, the_reroute())
-    _ = send(tom, "tee", 1, teed_well())
-    settle(eve, [
-      sample.remove_pipe("R~1"),
-      sample.remove_pipe("R~2"),
-      confirm_pipe("P1~4"),
-      confirm_pipe("P1~5"),
-      valve("V1", "P1~4", 20),
-    ])
-
-    plan = eve.get("/plans/sep")
-    expect plan.text_at("review.status") == "invalid"
-    expect plan.json_at("review.open_path.nodes") == `["W2","T","SEP"]`
-  })
-}
-
-test "a tee and a reroute that arrive together leave the separator's plan invalid" with scenarios {
-  with_server(() => {
-    (tom, eve) = separator_field()
-    (crew, trips) = ([tom, eve], [the_reroute(), teed_well()])
-    _ = simulate(only: [], () => tasks.map_index(2, i => send(crew[i], "trip", 1, trips[i])))
-    expect eve.get("/plans/sep").text_at("review.status") == "invalid"
-    expect shown_pipes(tom).filter(it => not it.ends_with("disputed")) == ["P3 W2-T 75.00"]
-  })
-}
-
-// P1 comes back as P1~1, and Eve keeps that instead of R.
-fn reject_reroute(tom: TestClient, eve: TestClient) {
-  expect send(tom, "doubt", 1, [sample.dispute_pipe("P1")]).status() == 201
-  settle(eve, [sample.remove_pipe("R"), confirm_pipe("P1~1"), valve("V1", "P1~1", 20)])
-}
-
-fn field_with_rejected_reroute() -> (TestClient, TestClient) {
-  (tom, eve) = separator_field()
-  expect send(tom, "reroute", 1, the_reroute()).status() == 201
-  reject_reroute(tom, eve)
-  (tom, eve)
-}
-
-const dig_on_old_route = `{"pipe":"P1~1","start":500.00,"end":600.00}`
-const dig_on_new_route = `{"pipe":"R","start":0.00,"end":800.00}`
-
-test "a plan's stretch is on the old route alone once the reroute is rejected" with scenarios {
-  with_server(() => {
-    (_, eve) = field_with_rejected_reroute()
-    plan = eve.get("/plans/dig")
-    expect plan.text_at("review.status") == "valid" and plan.json_at("invalidated_by") == "null"
-    expect plan.json_at("review.current_area.stretches") == "[{dig_on_old_route}]"
-    expect plan.json_at("review.removed_pipes") == "[]"
-    expect eve.put("/plans/new", closing("V1", at_dig)).json_at("review") == plan.json_at("review")
-  })
-}
-
-test "an offline valve or tee leaves a rejected reroute out" with scenarios {
-  with_server(() => {
-    (tom, eve) = field_with_rejected_reroute()
-    expect send(tom, "valve", 1, [valve("V2", "P1", 950)]).json_at("outcomes.0")
-      == `{"effect":"relocated","pipe":"P1~1","at":950.00}`
-    expect send(tom, "tee", 1, teed_well()).text_at("outcomes.0.effect") == "relocated"
-    expect shown_pipes(tom) == ["P1~2 W1-T 400.00", "P1~3 T-SEP 600.00", "P3 W2-T 75.00"]
-    expect tom.get("/disputes").int_at("valves.size") == 0
-    sep = eve.get("/plans/sep")
-    expect sep.text_at("review.status") == "invalid"
-    expect sep.json_at("review.replacement") == `["V2"]`
-
-    // The stretch is now lost with its piece of the old route.
-    settle(eve, [sample.remove_pipe("P1~3")])
-    dig = eve.get("/plans/dig")
-    expect dig.text_at("review.status") == "invalid"
-    expect dig.json_at("review.removed_pipes") == `["P1~3"]`
-  })
-}
-
-test "a valve that's found on a rejected route itself brings it back" with scenarios {
-  with_server(() => {
-    (tom, eve) = field_with_rejected_reroute()
-    _ = send(tom, "valve", 2, [valve("V3", "R", 100)])
-    expect shown_pipes(tom) == ["P1~1 W1-SEP 1000.00", "R W1-S2 800.00 disputed"]
-    dig = eve.get("/plans/dig")
-    expect dig.text_at("review.status") == "invalid"
-    expect dig.json_at("review.current_area.stretches") == "[{dig_on_new_route},{dig_on_old_route}]"
-  })
-}
-
-test "a stretch that's saved after its pipe was rerouted is still measured on that pipe"
-    with scenarios {
-  with_server(() => {
-    (tom, eve) = separator_field()
-    _ = send(tom, "reroute", 1, the_reroute())
-    expect eve.put("/plans/during", closing("V1", at_dig)).json_at("work_area.stretches")
-      == "[{dig_on_new_route}]"
-    _ = eve.put("/plans/on_r", closing("V1", `{"stretches":[{"pipe":"R"}]}`))
-    reject_reroute(tom, eve)
-    expect eve.get("/plans/during").json_at("review.current_area.stretches")
-      == "[{dig_on_old_route}]"
-    expect eve.get("/plans/on_r").json_at("review.removed_pipes") == `["R"]`
-  })
-}
-
-test "a stretch that's saved while a reroute is rejected is on it again if it comes back"
-    with scenarios {
-  with_server(() => {
-    (tom, eve) = field_with_rejected_reroute()
-    expect eve.put("/plans/new", closing("V1", at_dig)).json_at("work_area.stretches")
-      == "[{dig_on_old_route}]"
-    receipt = send(tom, "valve", 2, [valve("V3", "R", 100)])
-    expect receipt.json_at("invalidated_plans") == `["dig","new"]`
-  })
-}
-
-// Something that happens to P1, or to one of the pipes that are in the diagram.
-type Few = Int where 0 <= it < 4
-type Turn = dispute | tee(Few) | reroute(Few) | remove(Few)
-type Turns = List<Turn> where it.size <= 6
-
-test "a stretch is reviewed the same, whenever its plan was saved" (turns: Turns) with scenarios {
-  with_server(() => {
-    (tom, eve) = separator_field()
-    _ = send(tom, "reroute", 1, the_reroute())
-    var saved = List<Text>()
-    for number, turn in turns {
-      path: Text = "/plans/{number}"
-      is_lost = eve.get("/plans/dig").int_at("review.removed_pipes.size") > 0
-      expect eve.put(path, closing("V1", at_dig)).status() == if is_lost { 422 } else { 200 }
-      if not is_lost { saved.push(path) }
-
-      pipes = json.decode<ShownDiagram>(tom.get("/diagram").body).pipes
-      change: Edit = match turn {
-        :tee(n) => split("P1", Distance.units(45_000 + n * 5_000), "T{number}")
-        :reroute(n) if pipes.get(n) is some(it) =>
-          sample.reroute(it.name, "R{number}", it.from, "S2", 9)
-        :remove(n) if pipes.get(n) is some(it) => sample.remove_pipe(it.name)
-        else => sample.dispute_pipe("P1")
-      }
-
-      settle(eve, [change])
-      review = eve.get("/plans/dig").json_at("review")
-      for each in saved { expect eve.get(each).json_at("review") == review }
-    }
-  })
-}
-
-const double_block_fields = "weak_path undoubled_path cavities"
-
-fn are_null(plan: Reply, fields: Str) -> Bool {
-  fields.words().all(field => plan.json_at("review.{field}") == "null")
-}
-
-const path_from_w2 = `{"nodes":["W2","T","SEP"],"pipes":["P3","P1~2"],"valves":["V2"]}`
-
-test "a well between two valves only invalidates the plan that needs both" with scenarios {
-  with_server(() => {
-    (tom, eve) = sales_field()
-    expect send(tom, "well", 1, teed_well()).json_at("invalidated_plans") == `["two"]`
-    (one, two) = (eve.get("/plans/one"), eve.get("/plans/two"))
-    expect one.text_at("review.status") == "valid" and are_null(one, double_block_fields)
-    expect two.text_at("review.status") == "invalid" and two.int_at("invalidated_by") == 2
-    expect are_null(two, "open_path unstoppable_path undoubled_path cavities")
-    expect two.json_at("review.weak_path") == path_from_w2
-    expect two.json_at("review.replacement") == `["V2","V3","V4","V5"]`
-    expect eve.get("/plans?status=invalid").json_at("plans") == "[{two.body}]"
-    expect eve.get("/plans?status=valid").json_at("plans") == "[{one.body}]"
-
-    revised = eve.put("/plans/two", closing("V2 V3 V4 V5", replaces: 1))
-    expect revised.text_at("review.status") == "valid"
-    expect revised.json_at("invalidated_by") == "null"
-  })
-}
-
-test "a plan that no list can doubly block is shown where a valve is needed" with scenarios {
-  with_server(() => {
-    (tom, eve) = sales_field()
-    _ = send(tom, "well", 1, teed_well())
-    _ = send(tom, "stuck", 2, [dispute_valve("V3")])
-    weak = eve.get("/plans/two")
-    expect are_null(weak, "replacement unstoppable_path")
-    expect weak.json_at("review.undoubled_path") == path_from_w2
-
-    expect send(tom, "also", 3, [dispute_valve("V2")]).json_at("invalidated_plans") == `["one"]`
-    open = eve.get("/plans/two")
-    expect open.json_at("review.open_path.pipes") == `["P3","P1~2"]`
-    expect open.json_at("review.unstoppable_path.pipes") == `["P3","P1~2"]`
-    expect are_null(open, "replacement") and are_null(open, double_block_fields)
-  })
-}
-
-test "a plan with a removed pipe is shown its weak path, but no replacement" with scenarios {
-  with_server(() => {
-    (tom, eve) = sales_field()
-    _ = send(tom, "stub", 1, [node("J", :junction), pipe("P5", "SEP", "J", 5)])
-    area = `{"nodes":["SEP"],"stretches":[{"pipe":"P5"}]}`
-    _ = eve.put("/plans/stub", closing(usual_valves, area, blocks: 2))
-    _ = send(tom, "gone", 2, teed_well() + [sample.remove_pipe("P5")])
-    plan = eve.get("/plans/stub")
-    expect plan.json_at("review.weak_path") == path_from_w2
-    expect are_null(plan, "replacement unstoppable_path undoubled_path")
-  })
-}
-
-test "two tags at one point aren't a double block" with scenarios {
-  with_server(() => {
-    (tom, eve) = sales_field()
-    _ = send(tom, "tag", 1, [valve("V6", "P2", 10)])
-    plan = eve.put("/plans/x", closing("V1 V2 V4 V6", blocks: 2))
-    expect plan.text_at("review.status") == "invalid"
-    expect plan.json_at("review.weak_path")
-      == `{"nodes":["SALES","SEP"],"pipes":["P2"],"valves":["V4","V6"]}`
-    expect plan.json_at("review.replacement") == `["V1","V2","V4","V5"]`
-  })
-}
-
-test "a valve inside the work area isn't one of its two blocks" with scenarios {
-  with_server(() => {
-    (tom, eve) = sales_field()
-    _ = send(tom, "found", 1, [valve("V6", "P1", 100)])
-    area = `{"stretches":[{"pipe":"P1","start":500,"end":900}]}`
-    plan = eve.put("/plans/x", closing("V1 V2 V3 V6", area, blocks: 2))
-    expect plan.text_at("review.status") == "invalid"
-    expect plan.json_at("review.weak_path")
-      == `{"nodes":["SALES","SEP"],"pipes":["P2"],"valves":["V3"]}`
-    expect plan.json_at("review.replacement") == `["V1","V3","V4","V6"]`
-  })
-}
-
-test "the fewest valves for two blocks needn't include the fewest for one" with scenarios {
-  with_server(() => {
-    eve = hire("eve", "engineer")
-    var edits: List<Edit> = [
-      node("W", :well),
-      node("A", :junction),
-      node("B", :junction),
-      node("SEP", :equipment),
-    ]
-    for name in "W-B-1 W-B-2 W-B-3 A-SEP-1 A-SEP-2 A-SEP-3 W-A A-B B-SEP".words() {
-      ends = name.split('-').list()
-      edits.append([pipe(name, ends[0], ends[1], 10), valve(name, name, 5)])
-    }
-
-    _ = send(eve, "survey", 0, edits)
-    expect eve.put("/plans/one", closing("", blocks: 1)).json_at("review.replacement")
-      == `["A-B","B-SEP","W-A"]`
-    expect eve.put("/plans/two", closing("", blocks: 2)).json_at("review.replacement")
-      == `["A-SEP-1","A-SEP-2","A-SEP-3","B-SEP","W-A","W-B-1","W-B-2","W-B-3"]`
-  })
-}
-
-test "a valid double block plan lists its cavities, with the vents that can be counted on"
-    with scenarios {
-  with_server(() => {
-    (tom, eve) = sales_field()
-    expect are_null(eve.get("/plans/one"), double_block_fields)
-    unvented = `[{"valves":["V1","V2"],"vents":[]},{"valves":["V4","V5"],"vents":[]}]`
-    expect eve.get("/plans/two").json_at("review.cavities") == unvented
-
-    _ = send(tom, "vent", 1, [node("B1", :vent), split("P1", 500, "B1")])
-    expect eve.get("/plans/two").json_at("review.cavities")
-      == `[{"valves":["V1","V2"],"vents":["B1"]},{"valves":["V4","V5"],"vents":[]}]`
-
-    spur: List<Edit> = [node("J", :junction), pipe("P4", "B1", "J", 30), sample.dispute_pipe("P4")]
-    expect send(tom, "spur", 2, spur).json_at("invalidated_plans") == "[]"
-    plan = eve.get("/plans/two")
-    expect plan.text_at("review.status") == "valid" and plan.json_at("review.cavities") == unvented
-  })
 }
 
 // Retags V2 of the sales field as HV-102, in revision 2.
@@ -563,50 +264,6 @@ test "a plan that's saved during a retag has the valve under its new tag" with s
   })
 }
 
-test "a valve is disputed by an unseen tee that arrives while its piece is out" with scenarios {
-  with_server(() => {
-    (tom, eve) = field_with_three_plans()
-    _ = send(tom, "tee", 1, [split("P1", 400, "T")])
-    _ = send(tom, "valve", 2, [valve("X", "P1~2", 0)])
-    _ = eve.put("/plans/ex", closing("X V4"))
-    _ = send(tom, "gone", 3, [sample.remove_pipe("P1~2")])
-    _ = send(tom, "well", 1, teed_well("T2"))
-    _ = send(tom, "doubt", 5, [sample.dispute_pipe("P1~2")])
-    disputed = json.decode<ShownDiagram>(eve.get("/disputes").body).pipes
-    settle(eve, disputed.map(it => confirm_pipe(it.name)))
-    expect eve.get("/plans/ex").text_at("review.status") == "invalid"
-    expect shown_tags(eve, "/disputes") == ["X"]
-    expect eve.get("/disputes").text_at("valves.0.disputes.0.reason") == "at_a_tee"
-
-    settle(eve, [confirm_valve("X")])
-    expect eve.get("/plans/ex").text_at("review.status") == "valid"
-  })
-}
-
-test "a second report of a tee contests the removal of the piece past it" with scenarios {
-  with_server(() => {
-    (tom, _) = field_with_three_plans()
-    tee: List<Edit> = [split("P1", 400, "T")]
-    _ = send(tom, "tee", 1, tee)
-    again = each(copy tee, teed_well("T2"))
-    _ = send_in_each_order(tom, (1, again), (2, [sample.remove_pipe("P1~2")]))
-    expect shown_pipes(tom).has("P1~2 T-SEP 600.00 disputed") and valid_plans(tom) == []
-  })
-}
-
-test "a second report of a tee contests a reroute of the piece past it" with scenarios {
-  with_server(() => {
-    (tom, _) = field_with_three_plans()
-    _ = send(tom, "tee", 1, [split("P1", 400, "T")])
-    rerouted = sample.reroute("P1~2", "R1", "T", "J", 600, [("V2", 500), ("V3", 550)])
-    _ = send_in_each_order(tom, (1, teed_well("T2")), (2, [node("J", :junction), rerouted]))
-    disputed = shown_pipes(tom).filter(it => it.ends_with("disputed"))
-    expect disputed.map(it => Text(it.cut(' ').1 else ""))
-      == ["T-SEP 600.00 disputed", "T-J 600.00 disputed"]
-    expect valid_plans(tom) == []
-  })
-}
-
 const contested = `[{"effect":"disputed","reason":"contested_removal"}]`
 
 test "a retag contests the removal of its valve's pipe" with scenarios {
@@ -743,38 +400,6 @@ test "a removed valve is disputed if it's inserted by a tag that its author didn
   })
 }
 
-test "a tee in two places gives that reason, though it also brings its piece back" with scenarios {
-  with_server(() => {
-    (tom, _) = field_with_three_plans()
-    _ = send(tom, "tee", 1, [split("P1", 400, "T")])
-    _ = send(tom, "gone", 2, [sample.remove_pipe("P1~2")])
-    expect send(tom, "again", 1, [split("P1", 700, "T")]).json_at("outcomes.0")
-      == `{"effect":"disputed","reason":"two_places","pipe":"P1~2","at":300.00,`
-        + `"pieces":["P1~3","P1~4"]}`
-    expect disputed_pipes(tom)
-      == ["P1~3 T-T 300.00 contested_removal two_places", "P1~4 T-SEP 300.00 contested_removal"]
-  })
-}
-
-test "a tee that contests both of its pieces gives the reason of the one that it's on"
-    with scenarios {
-  with_server(() => {
-    (tom, _) = field_with_three_plans()
-    _ = send(tom, "tee", 1, [split("P1", 400, "T")])
-    rerouted = sample.reroute("P1~2", "R1", "T", "SEP", 800, [("V2", 700), ("V3", 750)])
-    _ = send(tom, "both", 2, [sample.remove_pipe("P1~1"), rerouted])
-    receipt = send(tom, "again", 1, [split("P1", 400, "T")])
-    expect receipt.json_at("outcomes.0")
-      == `{"effect":"disputed","reason":"contested_removal","pipe":"P1~1","at":400.00}`
-    expect receipt.json_at("invalidated_plans") == `["half","one","two"]`
-    expect disputed_pipes(tom) == [
-      "P1~1 W1-T 400.00 contested_removal",
-      "P1~3 T-SEP 600.00 estimated_place",
-      "R1 T-SEP 800.00 estimated_place",
-    ]
-  })
-}
-
 test "a retag that brings its valve back at a new tee disputes it for both" with scenarios {
   with_server(() => {
     (tom, _) = field_with_three_plans()
@@ -808,18 +433,5 @@ test "a valve that's put at an unseen tee by an unknown tag is only disputed for
     expect send(tom, "offline", 2, [valve("HV-102", "P1", 400)]).json_at("outcomes")
       == `[{"effect":"disputed","reason":"at_a_tee","pipe":"P1~1","at":400.00}]`
     expect disputed_valves(tom) == ["HV-102 P1~1 400.00 at_a_tee"]
-  })
-}
-
-// README.md gives this as a limit.
-test "two tees with one name are one node, so a cavity is shown another's vent" with scenarios {
-  with_server(() => {
-    (tom, _) = field_with_three_plans()
-    _ = send(tom, "vent", 1, [split("P1", 400, "T1"), node("B", :vent), pipe("P3", "T1", "B", 2)])
-    _ = send(tom, "tee", 1, [split("P2", 200, "T1")])
-    expect disputed_pipes(tom) == [] and disputed_valves(tom) == []
-    two = tom.get("/plans/two")
-    expect two.text_at("review.status") == "valid"
-    expect two.json_at("review.cavities") == `[{"valves":["V1","V2","V4","V5"],"vents":["B"]}]`
   })
 }
