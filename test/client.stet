@@ -1,5 +1,6 @@
-// Starts the built server and sends it markups, for the scripts beside this.
+// Starts, stops and calls the built server, for the scripts beside this.
 import exec
+import io
 import json { Json }
 import settings
 import web
@@ -21,6 +22,23 @@ pub fn start() -> exec.Child {
   :started(server) = exec.start(program, options) else panic("the server didn't start")
   if Exec.stream(server, :output)?.next() is none { panic("the server didn't start") }
   server
+}
+
+// Starts it on the data folder that an earlier release wrote.
+pub fn start_on(old_files: [(Str, [u8])]) -> exec.Child {
+  io.make_folders("data")
+  for (name, contents) in old_files { io.save("data/{name}", contents) }
+  start()
+}
+
+// Kills it, so the next one only has what was on the disk.
+pub fn restart(take server: exec.Child) -> exec.Child {
+  _ = exec.stop(server, :kill, 0s)
+  start()
+}
+
+pub fn stop(take server: exec.Child) {
+  if exec.stop(server, :term, 10s) is not :exited(0) { panic("the server didn't stop cleanly") }
 }
 
 pub fn node(name: Str, kind: Str) -> Text {

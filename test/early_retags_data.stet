@@ -1,10 +1,8 @@
 // Starts the built server on data that was written by the last release whose retags conflicted with
 // nothing.
-import exec
-import io
 import json { Json }
 import web
-import ./client { log_in, Receipt, retag, send, start, valve }
+import ./client { log_in, Receipt, restart, retag, send, start_on, stop, valve }
 
 // V2 was retagged twice and V3 once. V5 was removed in revision 4, and V1 in revision 5. V1 was
 // then retagged as HV-101. The plan "one" closes V2 and V4.
@@ -30,10 +28,7 @@ fn valves(api: web.Client) -> List<Text> {
 }
 
 fn main() {
-  io.make_folders("data")
-  for (name, contents) in old_files { io.save("data/{name}", contents) }
-
-  var server = start()
+  var server = start_on(old_files)
   api = log_in()
   if api.get_json<json.RawJson>("/diagram").text() != old_diagram {
     panic("the diagram has changed")
@@ -44,13 +39,12 @@ fn main() {
   _ = send(api, "found", [valve("HV-101", "P1", 30)], after: fifth)
   if valves(api) != ["HV-101", "HV-103", "HV-300", "V4"] { panic("an old retag was news") }
 
-  _ = exec.stop(server, :kill, 0s)
-  server = start()
+  server = restart(server)
   receipt = send(api, "late", [retag("V2", "HV-400"), retag("V5", "V6")])
   if valves(api) != ["HV-101", "HV-103", "HV-300 disputed", "V4", "V6 disputed"]
       or receipt.invalidated_plans != ["one"] {
     panic("a new retag or an old removal wasn't contested")
   }
 
-  if exec.stop(server, :term, 10s) is not :exited(0) { panic("the server didn't stop cleanly") }
+  stop(server)
 }

@@ -1,9 +1,7 @@
 // Starts the built server on data that was written by the last release without `retag_valve`.
-import exec
-import io
 import json { Json }
 import web
-import ./client { log_in, retag, send, start }
+import ./client { log_in, restart, retag, send, start_on, stop }
 
 // W1 feeds SEP by P1, through V1, V2 and V3, and SALES feeds it by P2, through V5 and V4. The plans
 // "two" and "weak" both need two blocks.
@@ -45,10 +43,7 @@ fn after_retag(plan: Str) -> Text {
 }
 
 fn main() {
-  io.make_folders("data")
-  for (name, contents) in old_files { io.save("data/{name}", contents) }
-
-  var server = start()
+  var server = start_on(old_files)
   api = log_in()
   if tags(api) != ["V1", "V2", "V3", "V4", "V5"] { panic("a valve has changed") }
   if get(api, "/plans/two") != old_two or get(api, "/plans/weak") != old_weak {
@@ -59,8 +54,7 @@ fn main() {
   receipt = send(api, "retag", [retag("V2", "HV-102")])
   if not receipt.invalidated_plans.is_empty() { panic("a plan was invalidated") }
 
-  _ = exec.stop(server, :kill, 0s)
-  server = start()
+  server = restart(server)
   if tags(api) != ["HV-102 V2", "V1", "V3", "V4", "V5"] { panic("the valve wasn't retagged") }
   if get(api, "/plans/two") != after_retag(old_two)
       or get(api, "/plans/weak") != after_retag(old_weak) {
@@ -71,5 +65,5 @@ fn main() {
     panic("a receipt has changed")
   }
 
-  if exec.stop(server, :term, 10s) is not :exited(0) { panic("the server didn't stop cleanly") }
+  stop(server)
 }

@@ -1,9 +1,10 @@
 // Runs the built server with every quota full, and with plans that are as costly as plans can be:
 // each has the most valves, and its work area is open to the whole field.
-import exec
 import json { Json }
 import web
-import ./client { log_in, most_edits, node, pipe, Receipt, send, start, timed, valve }
+import ./client {
+  log_in, most_edits, node, pipe, Receipt, restart, send, start, stop, timed, valve,
+}
 
 const most_parts = 20_000
 const most_plans = 1_000
@@ -85,8 +86,7 @@ fn main() {
   }
 
   // It's all really on the disk.
-  _ = exec.stop(server, :kill, 0s)
-  server = start()
+  server = restart(server)
   diagram = timed("the diagram", () => api.get_json<Diagram>("/diagram"))
   if [diagram.nodes.size, diagram.pipes.size, diagram.valves.size] != [most_parts; 3] {
     panic("the diagram isn't full")
@@ -96,5 +96,5 @@ fn main() {
     panic("a replacement is wrong")
   }
 
-  if exec.stop(server, :term, 10s) is not :exited(0) { panic("the server didn't stop cleanly") }
+  stop(server)
 }

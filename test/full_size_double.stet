@@ -1,9 +1,8 @@
 // Runs the built server with every quota full, and with every plan needing two blocks. Each has the
 // most valves, each of those is a block on its own pipe, and its cavity is most of the field.
-import exec
 import json { Json }
 import web
-import ./client { log_in, node, pipe, send, start, timed, valve }
+import ./client { log_in, node, pipe, send, start, stop, timed, valve }
 
 const most_parts = 20_000
 const most_plans = 1_000
@@ -74,7 +73,7 @@ fn main() {
   }
 
   if invalid.any(it => it.replacement != replacement) { panic("a replacement is wrong") }
-  if exec.stop(server, :term, 10s) is not :exited(0) { panic("the server didn't stop cleanly") }
+  stop(server)
 }
 
 fn has_whole_cavity(review: Review) -> Bool {

@@ -1,9 +1,8 @@
 // Runs the built server with the quota on valves filled by tags of the greatest length. The plans
 // are as many as there can be, and each has the most valves, all of which are retagged.
-import exec
 import json { Json }
 import web
-import ./client { log_in, node, pipe, retag, send, start, timed, valve }
+import ./client { log_in, node, pipe, retag, send, start, stop, timed, valve }
 
 const most_valves = 20_000
 const most_plans = 1_000
@@ -60,7 +59,7 @@ fn main() {
   rivals = send(api, "rival", first.map(name => retag(name, name)))
   if rivals.invalidated_plans.size != most_plans { panic("a plan is still valid") }
   if not is_over_quota(api, retag("V0", "one-more")) { panic("the quota doesn't count old tags") }
-  if exec.stop(server, :term, 10s) is not :exited(0) { panic("the server didn't stop cleanly") }
+  stop(server)
 }
 
 fn is_over_quota(api: web.Client, change: Str) -> Bool {

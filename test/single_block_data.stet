@@ -1,9 +1,7 @@
 // Starts the built server on data that was written by the last release without `blocks`.
-import exec
-import io
 import json
 import web
-import ./client { log_in, start }
+import ./client { log_in, start_on, stop }
 
 // W1 feeds SEP by P1, through V1 and V2. The plan "far" closes V1, which revision 2 disputes. The
 // plan "near" was saved twice, and closes V2.
@@ -33,15 +31,12 @@ const near_review =
     + `"undoubled_path":null,"cavities":null,"removed_pipes":[],"unusable_valves":[]}`
 
 fn main() {
-  io.make_folders("data")
-  for (name, contents) in old_files { io.save("data/{name}", contents) }
-
-  server = start()
+  server = start_on(old_files)
   api = log_in()
   for (plan, field, value) in expected {
     shown = json.parse(api.request("/plans/{plan}", web.Request {}).body).at(field).json()
     if shown != value { panic("a plan has changed") }
   }
 
-  if exec.stop(server, :term, 10s) is not :exited(0) { panic("the server didn't stop cleanly") }
+  stop(server)
 }
