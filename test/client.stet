@@ -5,7 +5,12 @@ import json { Json }
 import settings
 import web
 
+// The server's quotas.
+pub const most_parts = 20_000  // Each of nodes, pipes, and valves with their old tags.
 pub const most_edits = 1_000
+pub const most_plans = 1_000
+pub const most_valves_in_plan = 1_000
+pub const most_in_area = 200
 
 pub fn start() -> exec.Child {
   program = settings.program("PROGRAM") else panic("PROGRAM isn't set")
@@ -86,6 +91,23 @@ pub fn send(api: web.Client, name: Str, edits: [Text], after: Receipt? = none) -
   }
 
   receipt else panic("there were no edits")
+}
+
+// Saves as many plans as there can be. Each has that work area, which is JSON, and those valves.
+pub fn save_most_plans(api: web.Client, area: Str, valves: [Text], blocks: Int) {
+  plan = json.object().raw("work_area", area).texts("valves", valves).put("blocks", blocks).finish()
+  save = web.Request { method: "PUT", body: :json(plan) }
+  timed("all the plans", () => for n in 0..most_plans { _ = api.request("/plans/{n}", save) })
+}
+
+data Named { name: Text }
+data Diagram is Json { nodes: List<Named>, pipes: List<Named>, valves: List<Named> }
+
+pub fn check_diagram_is_full(api: web.Client) {
+  diagram = timed("the diagram", () => api.get_json<Diagram>("/diagram"))
+  if [diagram.nodes.size, diagram.pipes.size, diagram.valves.size] != [most_parts; 3] {
+    panic("the diagram isn't full")
+  }
 }
 
 pub fn timed<T: Owned, E>(what: Str, request: fn() -> T fails E) -> T {

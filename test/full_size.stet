@@ -3,12 +3,11 @@
 import json { Json }
 import web
 import ./client {
-  log_in, most_edits, node, pipe, Receipt, restart, send, start, stop, timed, valve,
+  check_diagram_is_full, log_in, most_edits, most_in_area, most_parts, most_plans,
+  most_valves_in_plan, node, pipe, Receipt, restart, save_most_plans, send, start, stop, timed,
+  valve,
 }
 
-const most_parts = 20_000
-const most_plans = 1_000
-const most_valves_in_plan = 1_000
 const most_in_page = 100
 
 // Reports the first pipe's new route, with enough valves for a full markup of these to near 1 MiB.
@@ -22,8 +21,6 @@ data History is Json { markups: List<Receipt>, next: Int? }
 data Review { status: Text, replacement: List<Text>? }
 data Plan is Json { review: Review }
 data Plans is Json { plans: List<Plan>, next: Text? }
-data Named { name: Text }
-data Diagram is Json { nodes: List<Named>, pipes: List<Named>, valves: List<Named> }
 
 // The reviews of the first 100 plans. Plans this large end a page before its limit.
 fn first_reviews(api: web.Client) -> List<Review> {
@@ -61,10 +58,10 @@ fn main() {
   if timed("the history", () => count_markups(api)) != latest { panic("a markup isn't listed") }
 
   _ = send(api, "header", List.filled_by(closed.size, n => valve(closed[n], "P0", n)))
-  stretches = List.filled_by(199, n => "\{\"pipe\":\"P0\",\"start\":{2_000 + n}}").join(",")
-  plan: Text = "\{\"work_area\":\{\"nodes\":[\"J0\"],\"stretches\":[{stretches}]},\"valves\":{json.encode(closed)}}"
-  save = web.Request { method: "PUT", body: :json(plan) }
-  timed("all the plans", () => for n in 0..most_plans { _ = api.request("/plans/{n}", save) })
+  stretches =
+    List.filled_by(most_in_area - 1, n => "\{\"pipe\":\"P0\",\"start\":{2_000 + n}}").join(",")
+  area = "\{\"nodes\":[\"J0\"],\"stretches\":[{stretches}]}"
+  save_most_plans(api, area, closed, blocks: 1)
 
   // The rest of the field is one long line, with room left for a bypass.
   var line = List<Text>()
@@ -87,11 +84,7 @@ fn main() {
 
   // It's all really on the disk.
   server = restart(server)
-  diagram = timed("the diagram", () => api.get_json<Diagram>("/diagram"))
-  if [diagram.nodes.size, diagram.pipes.size, diagram.valves.size] != [most_parts; 3] {
-    panic("the diagram isn't full")
-  }
-
+  check_diagram_is_full(api)
   if first_reviews(api).any(it => it.replacement != ["V1001", "V999"]) {
     panic("a replacement is wrong")
   }

@@ -2,12 +2,12 @@
 // most valves, each of those is a block on its own pipe, and its cavity is most of the field.
 import json { Json }
 import web
-import ./client { log_in, node, pipe, send, start, stop, timed, valve }
+import ./client {
+  check_diagram_is_full, log_in, most_in_area, most_parts, most_plans, most_valves_in_plan, node,
+  pipe, save_most_plans, send, start, stop, timed, valve,
+}
 
-const most_parts = 20_000
-const most_plans = 1_000
-const most_in_area = 200
-const layer_size = 500  // Two layers are the most valves that a plan can have.
+const layer_size = most_valves_in_plan / 2                      // A plan closes two layers.
 const header_size = most_parts - 2 * layer_size - most_in_area  // That leaves one pipe spare.
 
 data Cavity { valves: List<Text>, vents: List<Text> }
@@ -17,8 +17,6 @@ data Review { weak_path: WeakPath?, replacement: List<Text>?, cavities: List<Cav
 
 data Plan { review: Review }
 data Plans is Json { plans: List<Plan> }
-data Named { name: Text }
-data Diagram is Json { nodes: List<Named>, pipes: List<Named>, valves: List<Named> }
 
 fn reviews(api: web.Client, status: Str) -> List<Review> {
   page = timed("the {status} plans", () => api.get_json<Plans>("/plans?limit=50&status={status}"))
@@ -41,9 +39,7 @@ fn main() {
   }
 
   _ = send(api, "core", core)
-  plan: Text = "\{\"work_area\":\{\"nodes\":{json.encode(area)}},\"valves\":{json.encode(closed)},\"blocks\":2}"
-  save = web.Request { method: "PUT", body: :json(plan) }
-  timed("all the plans", () => for n in 0..most_plans { _ = api.request("/plans/{n}", save) })
+  save_most_plans(api, json.object().texts("nodes", area).finish(), closed, blocks: 2)
 
   // A long line of vents runs from H0. The rest only fills the quotas, and leaves room for a well.
   var field = List<Text>()
@@ -60,11 +56,7 @@ fn main() {
 
   well = [node("W2", "well"), pipe("spur", "W2", "H{header_size}")]
   if send(api, "well", well).invalidated_plans.size != most_plans { panic("a plan is still valid") }
-  diagram = api.get_json<Diagram>("/diagram")
-  if [diagram.nodes.size, diagram.pipes.size, diagram.valves.size] != [most_parts; 3] {
-    panic("the diagram isn't full")
-  }
-
+  check_diagram_is_full(api)
   if not reviews(api, "valid").is_empty() { panic("a plan is valid") }
   invalid = reviews(api, "invalid")
   replacement = (closed + ["H1"]).sorted()

@@ -2,14 +2,13 @@
 // are as many as there can be, and each has the most valves, all of which are retagged.
 import json { Json }
 import web
-import ./client { log_in, node, pipe, retag, send, start, stop, timed, valve }
-
-const most_valves = 20_000
-const most_plans = 1_000
-const most_valves_in_plan = 1_000
+import ./client {
+  log_in, most_parts, most_plans, most_valves_in_plan, node, pipe, retag, save_most_plans, send,
+  start, stop, timed, valve,
+}
 
 // Those that are left over go to one valve.
-const spare_tags = most_valves - 2 * most_valves_in_plan
+const spare_tags = most_parts - 2 * most_valves_in_plan
 
 data Cavity { valves: List<Text> }
 data Review { cavities: List<Cavity>? }
@@ -19,7 +18,7 @@ data Valve { name: Text, old_tags: List<Text> }
 data Diagram is Json { valves: List<Valve> }
 
 // These sort the other way from their numbers.
-fn tag(number: Int) -> Text { (most_valves - number).zero_pad(40) }
+fn tag(number: Int) -> Text { (most_parts - number).zero_pad(40) }
 
 fn main() {
   server = start()
@@ -35,9 +34,7 @@ fn main() {
   _ = send(api, "field", field)
   var last = send(api, "retag", List.filled_by(first.size, n => retag(first[n], tag(n))))
   closed = List.filled_by(first.size, n => tag(n))
-  plan: Text = "\{\"work_area\":\{\"nodes\":[\"S\"]},\"valves\":{json.encode(closed)},\"blocks\":2}"
-  save = web.Request { method: "PUT", body: :json(plan) }
-  timed("all the plans", () => for n in 0..most_plans { _ = api.request("/plans/{n}", save) })
+  save_most_plans(api, `{"nodes":["S"]}`, closed, blocks: 2)
 
   again = List.filled_by(spare_tags, n => retag("V0", tag(first.size + n)))
   last = send(api, "again", again, after: last)
