@@ -79,14 +79,12 @@ pub fn log_in() -> web.Client {
   api
 }
 
-// Sends the edits in as few markups as it can, and returns the last receipt. They're all based on
-// revision 0, unless `after` gives the latest receipt, and then each is on the one before.
-pub fn send(api: web.Client, name: Str, edits: [Text], after: Receipt? = none) -> Receipt {
-  var receipt = copy after
+// Sends the edits in as few markups as it can, all based on one revision. Returns the last receipt.
+pub fn send(api: web.Client, name: Str, base_revision: Int, edits: [Text]) -> Receipt {
+  var receipt: Receipt? = none
   for number, batch in edits.chunks(most_edits).list() {
-    base = if after is not none and receipt is some(last) { last.revision } else { 0 }
-    body: Text =
-      "\{\"name\":\"{name}{number}\",\"base_revision\":{base},\"edits\":[{batch.join(",")}]}"
+    markup = json.object().put("name", "{name}{number}").put("base_revision", base_revision)
+    body = markup.raw_list("edits", batch).finish()
     receipt = timed("markup {name}{number}", () => api.post_json<Receipt>("/markups", body))
   }
 

@@ -34,13 +34,13 @@ fn main() {
     panic("the diagram has changed")
   }
 
-  _ = send(api, "retag", [retag("V2", "HV-300")])
+  _ = send(api, "retag", 0, [retag("V2", "HV-300")])
   fifth = api.get_json<Receipt>("/markups/5")
-  _ = send(api, "found", [valve("HV-101", "P1", 30)], after: fifth)
+  _ = send(api, "found", fifth.revision, [valve("HV-101", "P1", 30)])
   if valves(api) != ["HV-101", "HV-103", "HV-300", "V4"] { panic("an old retag was news") }
 
   server = restart(server)
-  receipt = send(api, "late", [retag("V2", "HV-400"), retag("V5", "V6")])
+  receipt = send(api, "late", 0, [retag("V2", "HV-400"), retag("V5", "V6")])
   if valves(api) != ["HV-101", "HV-103", "HV-300 disputed", "V4", "V6 disputed"]
       or receipt.invalidated_plans != ["one"] {
     panic("a new retag or an old removal wasn't contested")

@@ -51,7 +51,7 @@ fn main() {
   }
 
   survey = get(api, "/markups/1")
-  receipt = send(api, "retag", [retag("V2", "HV-102")])
+  receipt = send(api, "retag", 0, [retag("V2", "HV-102")])
   if not receipt.invalidated_plans.is_empty() { panic("a plan was invalidated") }
 
   server = restart(server)

@@ -51,13 +51,13 @@ fn main() {
   // The one well feeds J0 through a pipe that has all of the plans' valves.
   closed = List.filled_by(most_valves_in_plan, n => "V{n}")
   ends = [node("W", "well"), node("J0", "junction")]
-  _ = send(api, "well", ends + [pipe("old", "W", "J0"), long_reroute()])
+  _ = send(api, "well", 0, ends + [pipe("old", "W", "J0"), long_reroute()])
 
   // A page of the largest markups can be read.
-  latest = send(api, "repeat", List.filled(most_in_page * most_edits, long_reroute())).revision
+  latest = send(api, "repeat", 0, List.filled(most_in_page * most_edits, long_reroute())).revision
   if timed("the history", () => count_markups(api)) != latest { panic("a markup isn't listed") }
 
-  _ = send(api, "header", List.filled_by(closed.size, n => valve(closed[n], "P0", n)))
+  _ = send(api, "header", 0, List.filled_by(closed.size, n => valve(closed[n], "P0", n)))
   stretches =
     List.filled_by(most_in_area - 1, n => "\{\"pipe\":\"P0\",\"start\":{2_000 + n}}").join(",")
   area = "\{\"nodes\":[\"J0\"],\"stretches\":[{stretches}]}"
@@ -70,7 +70,7 @@ fn main() {
     if n > closed.size { line.push(valve("V{n}", "P{n}", 1)) }
   }
 
-  if not send(api, "line", line).invalidated_plans.is_empty() { panic("a plan was invalidated") }
+  if not send(api, "line", 0, line).invalidated_plans.is_empty() { panic("a plan was invalidated") }
   if first_reviews(api).any(it => it.status != "valid") { panic("a plan isn't valid") }
 
   bypass = [
@@ -78,7 +78,7 @@ fn main() {
     valve("X", "bypass", 1),
     valve("Y", "bypass", 2),
   ]
-  if send(api, "bypass", bypass).invalidated_plans.size != most_plans {
+  if send(api, "bypass", 0, bypass).invalidated_plans.size != most_plans {
     panic("a plan is still valid")
   }
 

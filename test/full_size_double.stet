@@ -38,7 +38,7 @@ fn main() {
     closed.append(["A{n}", "B{n}"])
   }
 
-  _ = send(api, "core", core)
+  _ = send(api, "core", 0, core)
   save_most_plans(api, json.object().texts("nodes", area).finish(), closed, blocks: 2)
 
   // A long line of vents runs from H0. The rest only fills the quotas, and leaves room for a well.
@@ -49,13 +49,19 @@ fn main() {
 
   for n in 0..most_parts - header_size - most_in_area - 3 { field.push(node("J{n}", "junction")) }
   for n in 0..most_in_area { field.push(valve("X{n}", "S1", n)) }
-  if not send(api, "field", field).invalidated_plans.is_empty() { panic("a plan was invalidated") }
+  if not send(api, "field", 0, field).invalidated_plans.is_empty() {
+    panic("a plan was invalidated")
+  }
+
   if not reviews(api, "invalid").is_empty() { panic("a plan is invalid") }
   valid = reviews(api, "valid")
   if valid.is_empty() or not valid.all(has_whole_cavity) { panic("a cavity is wrong") }
 
   well = [node("W2", "well"), pipe("spur", "W2", "H{header_size}")]
-  if send(api, "well", well).invalidated_plans.size != most_plans { panic("a plan is still valid") }
+  if send(api, "well", 0, well).invalidated_plans.size != most_plans {
+    panic("a plan is still valid")
+  }
+
   check_diagram_is_full(api)
   if not reviews(api, "valid").is_empty() { panic("a plan is valid") }
   invalid = reviews(api, "invalid")

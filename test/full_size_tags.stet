@@ -3,8 +3,8 @@
 import json { Json }
 import web
 import ./client {
-  log_in, most_parts, most_plans, most_valves_in_plan, node, pipe, retag, save_most_plans, send,
-  start, stop, timed, valve,
+  log_in, most_edits, most_parts, most_plans, most_valves_in_plan, node, pipe, retag,
+  save_most_plans, send, start, stop, timed, valve,
 }
 
 // Those that are left over go to one valve.
@@ -31,13 +31,17 @@ fn main() {
     field.append([pipe(name, if n % 2 == 0 { "W" } else { "S" }, "H"), valve(name, name, 1)])
   }
 
-  _ = send(api, "field", field)
-  var last = send(api, "retag", List.filled_by(first.size, n => retag(first[n], tag(n))))
+  _ = send(api, "field", 0, field)
+  var last = send(api, "retag", 0, List.filled_by(first.size, n => retag(first[n], tag(n))))
   closed = List.filled_by(first.size, n => tag(n))
   save_most_plans(api, `{"nodes":["S"]}`, closed, blocks: 2)
 
+  // Each markup is based on the one before, or its retags would be rivals of that one's.
   again = List.filled_by(spare_tags, n => retag("V0", tag(first.size + n)))
-  last = send(api, "again", again, after: last)
+  for number, batch in again.chunks(most_edits).list() {
+    last = send(api, "again{number}-", last.revision, batch)
+  }
+
   latest = [tag(first.size + spare_tags - 1)] + closed[1..]
   valves = timed("the diagram", () => api.get_json<Diagram>("/diagram")).valves
   if valves.map(it => it.name) != latest.sorted() or valves[0].old_tags.size != spare_tags + 1 {
@@ -52,14 +56,14 @@ fn main() {
     }
   }
 
-  _ = send(api, "back", [retag("V0", "V0")], after: last)
-  rivals = send(api, "rival", first.map(name => retag(name, name)))
+  _ = send(api, "back", last.revision, [retag("V0", "V0")])
+  rivals = send(api, "rival", 0, first.map(name => retag(name, name)))
   if rivals.invalidated_plans.size != most_plans { panic("a plan is still valid") }
   if not is_over_quota(api, retag("V0", "one-more")) { panic("the quota doesn't count old tags") }
   stop(server)
 }
 
 fn is_over_quota(api: web.Client, change: Str) -> Bool {
-  _ = send(api, "over", [change]) catch refusal { return refusal.code == "409" }
+  _ = send(api, "over", 0, [change]) catch refusal { return refusal.code == "409" }
   false
 }
