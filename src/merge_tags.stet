@@ -12,8 +12,6 @@ spec fn is_present_and_open(diagram: Diagram, id: Str) -> Bool {
 // This reports that the valve is there, but not where. So it contests a removal, but no tee or
 // reroute.
 fn retag_valve(edit diagram: Diagram, author: Author, id: Name, tag: Name) -> Outcome {
-  require not diagram.tags.later.has(id)  // It's an id, and not a later tag.
-
   // It's refused just if there's no such valve, or a different one has had the tag.
   claim succeeds
     == ((old diagram).valves.row(id) is not none
