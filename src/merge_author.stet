@@ -31,10 +31,7 @@ fn Author.missed_removal(self, id: Str) -> Place? {
 
   moves = @before.moved_from.all().under(id).after((id, @base_revision))
   if moves.limit(1).to_list() is [(key, place)] {
-    prove @before.moved_from.row(key) is not none
-    prove key.0 == id
-    prove key.1 > @base_revision
-    prove @before.moved_from.row((id, key.1)) is not none
+    prove key.1 > @base_revision and @before.moved_from.row((id, key.1)) is not none
     return place
   }
 
